@@ -1,0 +1,23 @@
+# Notes
+
+## Open questions
+SPEC.md is a brief, so these were decided here. The owner may want them otherwise.
+
+- **Whose loss counts?** A trait can be gone from one garden and alive in the next. The librarian's
+  target says which is meant: every grower, or the library as a whole. The report shows both.
+- **What is the target?** A share of the traits that's still there in the last year, in a share of
+  the trials. Meeting either share exactly counts as meeting it.
+- **Where can incoming seed come from?** Only from another grower. There's no freezer of the
+  original stock, so a trait that the whole library has lost never returns.
+
+## Rules that must always hold
+1. Every bit that a plant inherits comes from the same position in the proper parent: one string
+   from its mother's two, and the other from its father's two.
+2. A trait that a grower has lost returns only through incoming seed, and seed comes in only when,
+   and from whom, the plan says.
+3. The recommendation is the smallest tested planting that met the target in the trials, or a
+   statement that none did.
+4. The tallies are exact: a trait is counted as lost when no plant carries it, and only then.
+5. Starting frequencies, self-pollination, crossovers and swaps happen at the rates that I gave.
+6. The same study and seed give the same report, on any number of cores.
+7. A mistake in my study is refused and explained, never guessed at.
