@@ -1,0 +1,88 @@
+// Genes packed into words. A plant is two bit strings, with one position for each trait, and a 1
+// means that the string carries the trait. This module works on one word of those strings.
+
+pub const word_bits = 64
+
+// The same word of a plant's two strings: the one that its mother gave it, and its father's.
+pub data Pair { maternal: u64, paternal: u64 }
+
+// The positions of a seed's parents in last year's planting. They're equal if it was selfed.
+pub data Mating { mother: u32, father: u32 }
+
+// Returns the traits that the plant has at least one copy of.
+pub inline fn Pair.carried(self) -> u64 {
+  claim every at in 0..64 { has(result, at) == carries(self, at) } by bits
+
+  @maternal | @paternal
+}
+
+// Returns a mask that changes value at each 1 in `crossovers`. It carries on from `previous`, which
+// is the mask for the word before, or 0 for the first word.
+pub inline fn crossover_mask(crossovers: u64, previous: u64) -> u64 {
+  claim has(result, 0) == (has(previous, 63) != has(crossovers, 0)) by bits
+  claim every at in 1..64 {
+    has(result, at) == (has(result, at - 1) != has(crossovers, at))
+  } by bits
+
+  // Each step doubles the span that a bit holds the parity of.
+  var mask = crossovers ^ (previous >> 63)
+  mask ^= mask <<% 1
+  mask ^= mask <<% 2
+  mask ^= mask <<% 4
+  mask ^= mask <<% 8
+  mask ^= mask <<% 16
+  mask ^ (mask <<% 32)
+}
+
+// Returns a word of an egg or a pollen grain. It copies the parent's paternal string where the mask
+// has a 1, and its maternal string elsewhere.
+pub inline fn splice(parent: Pair, mask: u64) -> u64 {
+  claim every at in 0..64 {
+    has(result, at) == has(if has(mask, at) { parent.paternal } else { parent.maternal }, at)
+  } by bits
+
+  claim comes_from(result, parent) by bits
+
+  parent.maternal ^ ((parent.maternal ^ parent.paternal) & mask)
+}
+
+// Fills in one word of every seed, from the same word of its parents.
+pub fn breed(
+  parents: [Pair],
+  matings: [Mating],
+  egg_masks: [u64],
+  pollen_masks: [u64],
+  edit seeds: [Pair],
+) {
+  require matings.size == seeds.size, egg_masks.size == seeds.size, pollen_masks.size == seeds.size
+  claim every i in 0..seeds.size { is_child(seeds[i], parents, matings[i]) }
+
+  for i, mating in matings {
+    invariant every done in 0..i { is_child(seeds[done], parents, matings[done]) }
+
+    seeds[i] = Pair {
+      maternal: splice(parents[mating.mother], egg_masks[i]),
+      paternal: splice(parents[mating.father], pollen_masks[i]),
+    }
+  }
+}
+
+pub spec fn is_child(seed: Pair, parents: [Pair], mating: Mating) -> Bool {
+  mating.mother < parents.size
+    and mating.father < parents.size
+    and comes_from(seed.maternal, parents[mating.mother])
+    and comes_from(seed.paternal, parents[mating.father])
+}
+
+// Every bit of the word is at the same position in one of the parent's strings.
+pub spec fn comes_from(word: u64, parent: Pair) -> Bool {
+  every at in 0..64 {
+    has(word, at) == has(parent.maternal, at) or has(word, at) == has(parent.paternal, at)
+  }
+}
+
+pub spec fn carries(plant: Pair, at: Int) -> Bool {
+  has(plant.maternal, at) or has(plant.paternal, at)
+}
+
+pub spec fn has(word: u64, at: Int) -> Bool { 0 <= at < 64 and (word >> at) & 1 == 1 }
