@@ -1,0 +1,39 @@
+// Plans for swapping seed among the growers, who are numbered from 0.
+import ./share { Share }
+
+// A number of growers, plants, traits, years or trials. A plant's position is kept in 32 bits.
+pub const max_count = (1 << 32) - 1
+pub type Count = Int where 1 <= it <= max_count
+
+// In a ring, seed comes from the next grower along. In a pool, it comes from any other grower.
+pub type Route = ring | pool
+
+// In each year that's a multiple of `interval`, each seed has this chance of coming from elsewhere.
+pub data Swap { route: Route, chance: Share, interval: Count }
+
+pub type Plan = alone | swapping(Swap)
+
+// Returns the swap that takes place before this year's sowing, if there is one.
+pub fn Plan.swap_in(self, year: Count) -> Swap? {
+  match self {
+    :swapping(swap) if year % swap.interval == 0 => swap
+    else => none
+  }
+}
+
+// Returns the plan as a study would give it.
+pub fn Plan.describe(self) -> Text {
+  :swapping(swap) = self else return "alone"
+  years = if swap.interval == 1 { "year" } else { "{swap.interval} years" }
+  "{swap.route.name} {share.format(swap.chance)} every {years}"
+}
+
+// The plan lets `donor`, who is one of the other growers, send seed to `grower` in this year.
+pub spec fn Plan.sends(self, year: Int, growers: Int, donor: Int, grower: Int) -> Bool {
+  self is :swapping(swap)
+    and year % swap.interval == 0
+    and swap.chance > 0
+    and 0 <= donor < growers
+    and donor != grower
+    and (swap.route is :pool or donor == grower + 1 or (donor == 0 and grower == growers - 1))
+}
