@@ -39,11 +39,6 @@ pub fn Odds.new(chances: [Share]) -> Odds {
   odds
 }
 
-// Returns the odds for each word of a string that has a bit for each chance.
-pub fn by_word(chances: [Share]) -> List<Odds> {
-  chances.chunks(word_bits).map(chunk => Odds(chunk))
-}
-
 // Replaces each word with an independent draw.
 pub fn Odds.fill(self, edit rng: Rng, edit words: [u64]) {
   for edit word in words {

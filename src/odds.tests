@@ -29,8 +29,3 @@ test "bits are independent, within a word and between words" {
   both = List.filled_by(words.size - distance, i => words[i] & words[i + distance])
   expect has_rate(both, 0b100, 0.25)
 }
-
-test "a long string is split into words" {
-  odds = by_word(List.filled(65, Share(share.whole)))
-  expect odds.map(word => word.certain) == [u64.max_value(), 1]
-}

@@ -1,0 +1,42 @@
+// Where the traits lie on the chromosomes, and how common each is in the library's first seed.
+import ./genes { word_bits }
+import ./odds { Odds }
+import ./plan { Count }
+import ./share { Share }
+
+// One word's worth of traits.
+pub data Segment {
+  // The bits that stand for a trait, which is all of them except in the last word.
+  traits: u64,
+  frequencies: Odds,
+
+  // The chance of changing strings just before each trait.
+  crossovers: Odds,
+}
+
+// The traits are laid out in order, and divided among the chromosomes as evenly as they can be.
+// `crossover` is the chance of one between two neighbors on a chromosome.
+pub fn segments(frequencies: [Share], chromosomes: Count, crossover: Share) -> List<Segment> {
+  // A chromosome is as likely to start from either string, whatever the one before it did.
+  chances = List.filled_by(frequencies.size, at => {
+    if starts_chromosome(at, frequencies.size, chromosomes) {
+      Share(share.whole / 2)
+    } else {
+      crossover
+    }
+  })
+
+  List.filled_by(frequencies.size.ceil_div(word_bits), word => {
+    start = word * word_bits
+    end = min(start + word_bits, frequencies.size)
+    Segment {
+      traits: u64.max_value() >> (word_bits - (end - start)),
+      frequencies: Odds(frequencies[start..end]),
+      crossovers: Odds(chances[start..end]),
+    }
+  })
+}
+
+fn starts_chromosome(at: Size, traits: Size, chromosomes: Count) -> Bool {
+  at == 0 or i128(at) * chromosomes / traits != i128(at - 1) * chromosomes / traits
+}

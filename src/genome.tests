@@ -1,0 +1,14 @@
+fn starts(traits: Size, chromosomes: Count) -> List<Int> {
+  List.filled_by(traits, at => at).filter(at => starts_chromosome(at, traits, chromosomes))
+}
+
+test "traits are divided evenly among the chromosomes" {
+  expect starts(10, 1) == [0]
+  expect starts(10, 3) == [0, 4, 7]
+  expect starts(3, 12) == [0, 1, 2]
+}
+
+test "only the last word has unused bits" {
+  expect segments(List.filled(66, Share(1)), 1, 0).map(word => word.traits) == [u64.max_value(), 3]
+  expect segments(List.filled(64, Share(1)), 1, 0).map(word => word.traits) == [u64.max_value()]
+}

@@ -1,0 +1,95 @@
+import ./pairing { Layout }
+import ./plan { Swap }
+
+fn alone(growers: Count, plants: Count, selfing: Share) -> Practice {
+  Practice { layout: Layout { growers, plants }, selfing, plan: :alone }
+}
+
+fn even_genome(traits: Size, frequency: Share) -> List<Segment> {
+  genome.segments(List.filled(traits, frequency), traits, 0)
+}
+
+fn carried_in(plants: [Pair]) -> u64 {
+  var traits = u64(0)
+  for plant in plants { traits |= plant.maternal | plant.paternal }
+  traits
+}
+
+// Returns the share of all positions at which a plant's two strings differ.
+fn Stock.mixed_share(self) -> F64 {
+  mixed =
+    @columns.sum(column => column.sum(plant => (plant.maternal ^ plant.paternal).count_ones()))
+  F64(mixed) / F64(64 * @columns.size * @matings.size)
+}
+
+test "the first planting has the given frequency, and is as inbred as its crop" {
+  // 2p(1 - p) is 0.32, and selfing leaves 1 - s / (2 - s) of that.
+  (selfing, mixed) = each((0, 0.32), (500_000, 0.2133), (1_000_000, 0.0))
+  var rng = random.new(1)
+  stock = Stock.sow(even_genome(128, 200_000), alone(50, 100, selfing), edit rng)
+  copies = stock.columns[1].sum(plant => plant.maternal.count_ones() + plant.paternal.count_ones())
+  expect (F64(copies) / 640_000.0 - 0.2).abs() < 0.003
+  expect (stock.mixed_share() - mixed).abs() < 0.01
+}
+
+// The textbook recurrence for the chance that two copies of a gene descend from one. They're in the
+// same plant for `inbreeding`, and in two different plants for `kinship`.
+fn inbreeding_after(years: Int, plants: F64, selfing: F64) -> F64 {
+  var inbreeding = selfing / (2.0 - selfing), kinship = 0.0
+  for _ in 0..years {
+    same_parent = (1.0 + inbreeding) / 2.0
+    inbreeding = selfing * same_parent + (1.0 - selfing) * kinship
+    kinship = same_parent / plants + (1.0 - 1.0 / plants) * kinship
+  }
+
+  inbreeding
+}
+
+expect inbreeding_after(4, 2.0, 0.0) == 0.5  // Wright's figure for a line of full siblings.
+
+test "variety fades as fast as theory says" {
+  (plants, percent) = each((2, 0), (4, 25), (5, 70))
+  segments = even_genome(64, 500_000)
+  var rng = random.new(1)
+  var stock = Stock.sow(segments, alone(2000, plants, percent * 10_000), edit rng)
+  for year in 1..=4 { stock.grow(segments, year, edit rng) }
+  expected = 1.0 - inbreeding_after(4, F64(plants), F64(percent) / 100.0)
+  expect (stock.mixed_share() / 0.5 - expected).abs() < 0.015
+}
+
+test "crossovers happen at the given rate, even between words" {
+  // There are two chromosomes of 70 traits. Every plant starts with one string of 0s and one of 1s,
+  // so that its eggs and pollen show their masks.
+  segments = genome.segments(List.filled(140, Share(1)), 2, 100_000)
+  var rng = random.new(1)
+  var stock = Stock.sow(segments, alone(1, 5000, 0), edit rng)
+  for edit column in stock.columns { column.fill(Pair { maternal: 0, paternal: u64.max_value() }) }
+  stock.grow(segments, 1, edit rng)
+
+  (first, second, rate) = each((0, 1, 0.1), (63, 64, 0.1), (69, 70, 0.5), (127, 129, 0.18))
+  var changes = 0
+  for i in 0..5000 {
+    (a, b) = (stock.columns[first / 64][i], stock.columns[second / 64][i])
+    changes += Int((a.maternal >> (first % 64)) & 1 != (b.maternal >> (second % 64)) & 1)
+    changes += Int((a.paternal >> (first % 64)) & 1 != (b.paternal >> (second % 64)) & 1)
+  }
+
+  expect (F64(changes) / 10_000.0 - rate).abs() < 0.02
+}
+
+test "a lost trait does return through a swap, and only then" {
+  segments = even_genome(64, 200_000)
+  swap = Swap { route: :ring, chance: 500_000, interval: 3 }
+  var rng = random.new(1), returns = 0
+  var stock = Stock.sow(segments, Practice { ..alone(3, 4, 0), plan: :swapping(swap) }, edit rng)
+  for year in 1..=12 {
+    own = carried_in(stock.columns[0][..4])
+    neighbor = carried_in(stock.columns[0][4..8])
+    stock.grow(segments, year, edit rng)
+    returned = carried_in(stock.columns[0][..4]) & ~own
+    expect returned & ~neighbor == 0 and (year % 3 == 0 or returned == 0)
+    returns += returned.count_ones()
+  }
+
+  expect returns > 0
+}
