@@ -1,0 +1,43 @@
+// What the librarian wants to know.
+import ./plan { Count, Plan }
+import ./share { Share }
+
+// One named trait, or several that are alike.
+pub data TraitGroup { name: Text, count: Count, frequency: Share }
+
+// Whose traits the target is about: each garden by itself, or all of them together.
+pub table Scope | phrase: Str {
+  grower        | "every grower"
+  library       | "the library"
+}
+
+pub data Target { scope: Scope, traits: Share, trials: Share }
+
+pub data Study {
+  growers: Count,
+  years: Count,
+  plantings: List<Count>,
+  selfing_rates: List<Share>,
+  plans: List<Plan>,
+  groups: List<TraitGroup>,
+  chromosomes: Count,
+  crossover: Share,
+
+  // A trait is at risk if it's still there, but in no more than this many plants.
+  at_risk: Count,
+  target: Target,
+}
+
+pub fn Study.trait_count(self) -> Int { @groups.sum(group => group.count) }
+
+// Returns each trait's starting frequency, in order.
+pub fn Study.frequencies(self) -> List<Share> {
+  @groups.flat_map(group => List.filled(group.count, group.frequency))
+}
+
+// Returns the years in which losses are counted: each decade, and the last. A long study skips
+// decades, so that there are no more than five.
+pub fn Study.census_years(self) -> List<Count> {
+  step = 10 * @years.ceil_div(50)
+  List.filled_by(@years.ceil_div(step), k => Count(min((k + 1) * step, @years)))
+}
