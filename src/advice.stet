@@ -1,0 +1,82 @@
+// Tries each planting under each plan, and recommends one.
+import ./pairing { Layout, Practice }
+import ./plan { Count, Plan }
+import ./share { Share }
+import ./study { Study }
+import ./trials { Sampling, Totals }
+
+pub data Outcome { plants: Count, totals: Totals }
+
+// What the trials showed for one plan at one selfing rate.
+pub data Finding { selfing: Share, plan: Plan, outcomes: List<Outcome>, recommended: Count? }
+
+// Returns a finding for each plan at the first selfing rate, then for each at the second, and so
+// on.
+pub fn compare(study: Study, sampling: Sampling) -> List<Finding> {
+  claim every finding in result {
+    is_smallest_to_meet(finding.recommended, finding.outcomes, sampling.trials, study.target.trials)
+  }
+
+  claim every finding in result {
+    finding.outcomes.map(outcome => outcome.plants) == study.plantings
+  }
+
+  var findings = List<Finding>()
+  for selfing in study.selfing_rates {
+    for plan in study.plans {
+      outcomes = study.plantings.map(plants => {
+        practice = Practice { layout: Layout { growers: study.growers, plants }, selfing, plan }
+        Outcome { plants, totals: trials.run(study, practice, sampling) }
+      })
+
+      recommended = recommend(outcomes, sampling.trials, study.target.trials)
+      findings.push(Finding { selfing, plan, outcomes, recommended })
+    }
+  }
+
+  findings
+}
+
+pub fn Outcome.meets(self, trial_count: Count, needed: Share) -> Bool {
+  share.is_reached(needed, @totals.successes, trial_count)
+}
+
+// Chance can make a larger planting miss where a smaller one met, so every outcome is looked at.
+fn recommend(outcomes: [Outcome], trial_count: Count, needed: Share) -> Count? {
+  claim is_smallest_to_meet(result, outcomes, trial_count, needed)
+
+  // Nobody is told a size that failed in every trial, or that none will do if one never failed.
+  claim if needed > 0 and result is some(plants) {
+    outcomes.any(outcome => outcome.plants == plants and outcome.totals.successes > 0)
+  }
+
+  claim if result is none {
+    outcomes.all(outcome => outcome.totals.successes < trial_count)
+  }
+
+  outcomes
+    .filter(outcome => outcome.meets(trial_count, needed))
+    .min_by(outcome => outcome.plants)
+    .map(outcome => outcome.plants)
+}
+
+spec fn is_smallest_to_meet(
+  answer: Count?,
+  outcomes: [Outcome],
+  trial_count: Int,
+  needed: Int,
+) -> Bool {
+  match answer {
+    none => every outcome in outcomes { not met(outcome, trial_count, needed) }
+    some(plants) => (any outcome in outcomes {
+      outcome.plants == plants and met(outcome, trial_count, needed)
+    })
+      and (every outcome in outcomes {
+        outcome.plants >= plants or not met(outcome, trial_count, needed)
+      })
+  }
+}
+
+spec fn met(outcome: Outcome, trial_count: Int, needed: Int) -> Bool {
+  outcome.totals.successes * 1_000_000 >= needed * trial_count
+}
