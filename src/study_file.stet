@@ -1,0 +1,174 @@
+// Reads a study, which has one setting on each line. README.md describes them.
+import ./plan { Count, Plan, Route, Swap }
+import ./share { Share }
+import ./study { Scope, Study, Target, TraitGroup }
+
+// It has no line if the mistake is in the study as a whole.
+pub data Mistake { line: Int? = none, message: Text }
+
+table Keyword | word: Str     | example: Str                   | repeats: Bool = false {
+  growers     | "growers"     | "growers 6"
+  years       | "years"       | "years 30"
+  plantings   | "plantings"   | "plantings 10 20 40"
+  selfing     | "selfing"     | "selfing 5% 95%"
+  one_trait   | "trait"       | "trait 5% purple pods"         | true
+  traits      | "traits"      | "traits 20 at 5% unseen genes" | true
+  plan        | "plan"        | "plan ring 10% every 3 years"  | true
+  target      | "target"      | "target every grower keeps 80% of traits in 90% of trials"
+  chromosomes | "chromosomes" | "chromosomes 11"
+  crossover   | "crossover"   | "crossover 10%"
+  at_risk     | "at-risk"     | "at-risk 3"
+}
+
+// The settings that have been read so far.
+type Draft {
+  seen: Set<Keyword> = Set(),
+  growers: Count? = none,
+  years: Count = 30,
+  plantings: List<Count> = [],
+  selfing_rates: List<Share> = [],
+  plans: List<Plan> = [],
+  groups: List<TraitGroup> = [],
+  chromosomes: Count = 10,
+  crossover: Share = 100_000,
+  at_risk: Count = 3,
+  target: Target? = none,
+}
+
+pub fn parse(text: Str) -> Study {
+  var draft = Draft {}
+  for index, line in text.trim_prefix("\u{feff}").lines() {
+    words = line.cut('#').0.words().list()
+    if words.is_empty() { continue }
+    draft.add(words[0], words[1..]) catch e { fail Mistake { line: index + 1, message: e.message } }
+  }
+
+  draft.finish()
+}
+
+fn Draft.add(edit self, first: Str, rest: [Str]) {
+  keyword = Keyword.all.first_where(keyword => keyword.word == first) else {
+    known = Keyword.all.map(keyword => keyword.word).join(", ")
+    fail Mistake { message: "'{first}' isn't a setting. The settings are {known}" }
+  }
+
+  if @seen.has(keyword) and not keyword.repeats {
+    fail Mistake { message: "{first} was given twice" }
+  }
+
+  @seen.add(keyword)
+
+  match (keyword, rest) {
+    (:growers, [count]) => @growers = read_count(count)
+    (:years, [count]) => @years = read_count(count)
+    (:plantings, [_, ..]) => @plantings = rest.map(count => read_count(count))
+    (:selfing, [_, ..]) => @selfing_rates = rest.map(rate => read_share(rate))
+    (:one_trait, [frequency, _, ..]) => @groups.push(read_group("1", frequency, rest[1..]))
+    (:traits, [count, "at", frequency, _, ..]) =>
+      @groups.push(read_group(count, frequency, rest[3..]))
+    (:plan, _) => @plans.push(read_plan(rest) else fail keyword.misshapen())
+    (:target, _) => @target = read_target(rest) else fail keyword.misshapen()
+    (:chromosomes, [count]) => @chromosomes = read_count(count)
+    (:crossover, [chance]) => @crossover = read_crossover(chance)
+    (:at_risk, [count]) => @at_risk = read_count(count)
+    else => fail keyword.misshapen()
+  }
+}
+
+fn Draft.finish(take self) -> Study {
+  growers = @growers else fail Keyword.growers.missing()
+  if @plantings.is_empty() { fail Keyword.plantings.missing() }
+  if @selfing_rates.is_empty() { fail Keyword.selfing.missing() }
+  if @groups.is_empty() { fail Keyword.one_trait.missing() }
+  if @plans.is_empty() { fail Keyword.plan.missing() }
+  target = @target else fail Keyword.target.missing()
+
+  if growers == 1 and @plans.any(plan => plan is :swapping(_)) {
+    fail Mistake { message: "swapping seed takes at least two growers" }
+  }
+
+  if @plantings.any(plants => plants > plan.max_count / growers) {
+    fail Mistake {
+      message: "the gardens can't hold more than {plan.max_count.with_commas()} plants in all",
+    }
+  }
+
+  @plantings.sort()
+  @plantings.dedup()
+  Study {
+    growers,
+    years: @years,
+    plantings: @plantings,
+    selfing_rates: @selfing_rates,
+    plans: @plans,
+    groups: @groups,
+    chromosomes: @chromosomes,
+    crossover: @crossover,
+    at_risk: @at_risk,
+    target,
+  }
+}
+
+fn Keyword.misshapen(self) -> Mistake { Mistake { message: "expected a line like: {@example}" } }
+
+fn Keyword.missing(self) -> Mistake {
+  Mistake { message: "the study needs a line like: {@example}" }
+}
+
+fn read_group(count: Str, frequency: Str, name: [Str]) -> TraitGroup {
+  group = TraitGroup {
+    name: name.join(" "),
+    count: read_count(count),
+    frequency: read_share(frequency),
+  }
+
+  if group.frequency == 0 {
+    fail Mistake { message: "a trait at 0% isn't there to be kept" }
+  }
+
+  group
+}
+
+// Returns none if the words don't have the shape of a plan.
+fn read_plan(words: [Str]) -> Plan? {
+  (route, chance, interval) = match words {
+    ["alone"] => return Plan.alone
+    [route, chance, "every", "year"] => (route, chance, "1")
+    [route, chance, "every", interval, "year" | "years"] => (route, chance, interval)
+    else => return none
+  }
+
+  :swapping(Swap {
+    route: try Route.from_name(route),
+    chance: read_share(chance),
+    interval: read_count(interval),
+  })
+}
+
+// Returns none if the words don't have the shape of a target.
+fn read_target(words: [Str]) -> Target? {
+  [article, noun, "keeps", traits, "of", "traits", "in", trials, "of", "trials"] =
+    words else return none
+  scope = try Scope.all.first_where(scope => scope.phrase == "{article} {noun}")
+  Target { scope, traits: read_share(traits), trials: read_share(trials) }
+}
+
+fn read_crossover(word: Str) -> Share {
+  chance = read_share(word)
+  if chance > share.whole / 2 {
+    fail Mistake { message: "crossover can't be over 50%, at which traits are already unlinked" }
+  }
+
+  chance
+}
+
+fn read_count(word: Str) -> Count {
+  if word.parse_digits(10) is some(number) and Count.of(number) is some(count) { return count }
+  fail Mistake { message: "'{word}' isn't a whole number from 1 to {plan.max_count.with_commas()}" }
+}
+
+fn read_share(word: Str) -> Share {
+  share.parse(word) else fail Mistake {
+    message: "'{word}' isn't a percentage from 0% to 100%, with at most four decimal places",
+  }
+}

@@ -1,0 +1,109 @@
+const shortest = """
+  growers 2
+  plantings 20 5 20
+  selfing 5% 95%
+  trait 2.5% purple pods
+  plan alone
+  target the library keeps 80% of traits in 90% of trials
+
+  """
+
+const every_setting = shortest + """
+  # A comment, and then a blank line.
+
+  years 45  # another comment
+  traits 20 at 1% unseen genes
+  plan ring 10% every 3 years
+  plan pool 0.5% every year
+  chromosomes 11
+  crossover 50%
+  at-risk 7
+  """
+
+fn mistake_in(text: Str) -> Mistake {
+  _ = parse(text) catch e { return e }
+  panic("the study was accepted")
+}
+
+test "every setting is read" {
+  expect parse(every_setting) == Study {
+    growers: 2,
+    years: 45,
+    plantings: [5, 20],
+    selfing_rates: [50_000, 950_000],
+    plans: [
+      :alone,
+      :swapping(Swap { route: :ring, chance: 100_000, interval: 3 }),
+      :swapping(Swap { route: :pool, chance: 5000, interval: 1 }),
+    ],
+    groups: [
+      TraitGroup { name: "purple pods", count: 1, frequency: 25_000 },
+      TraitGroup { name: "unseen genes", count: 20, frequency: 10_000 },
+    ],
+    chromosomes: 11,
+    crossover: 500_000,
+    at_risk: 7,
+    target: Target { scope: :library, traits: 800_000, trials: 900_000 },
+  }
+}
+
+test "the optional settings have defaults" {
+  study = parse(shortest)
+  expect (study.years, study.chromosomes, study.crossover, study.at_risk) == (30, 10, 100_000, 3)
+}
+
+test "a file from Windows reads the same" {
+  expect parse("\u{feff}" + every_setting.replace("\n", "\r\n")) == parse(every_setting)
+}
+
+test "a plan reads back as it's described" (plan: Plan) {
+  expect parse("{shortest}plan {plan.describe()}").plans[1] == plan
+}
+
+test "a bad line is refused, with its number" {
+  (line, message) = each(
+    ("yeras 30", "'yeras' isn't a setting"),
+    ("growers 3", "growers was given twice"),
+    ("years", "expected a line like: years 30"),
+    ("years 10 20", "expected a line like: years 30"),
+    ("years 0", "'0' isn't a whole number"),
+    ("years 4294967296", "'4294967296' isn't a whole number"),
+    ("years 99999999999999999999", "'99999999999999999999' isn't a whole number"),
+    ("trait 0.05 tall", "'0.05' isn't a percentage"),
+    ("trait 0% tall", "a trait at 0%"),
+    ("trait 5%", "expected a line like: trait"),
+    ("traits 5 5% tall", "expected a line like: traits"),
+    ("plan star 5% every year", "expected a line like: plan"),
+    ("plan ring 101% every year", "'101%' isn't a percentage"),
+    ("plan ring 5% every 0 years", "'0' isn't a whole number"),
+    ("crossover 50.1%", "crossover can't be over 50%"),
+  )
+
+  mistake = mistake_in(shortest + line)
+  expect mistake.line == 7 and mistake.message.starts_with(message)
+}
+
+test "a target has to say whose traits it means" {
+  expect parse(shortest.replace("the library", "every grower")).target.scope == :grower
+  expect mistake_in(shortest.replace("the library", "the grower")).line == 6
+}
+
+test "each required setting is asked for" {
+  line = shortest.lines()[each(0..6)]
+  mistake = mistake_in(shortest.replace(line, ""))
+  expect mistake.line is none
+  expect mistake.message.starts_with("the study needs a line like: {line.cut(' ').0} ")
+}
+
+test "settings that can't go together are refused" {
+  expect mistake_in(every_setting.replace("growers 2", "growers 1")).message.contains("two growers")
+  expect mistake_in(shortest.replace("20 5", "2147483648")).message.contains("plants in all")
+  expect parse(shortest.replace("20 5", "2147483647")).plantings == [20, 2_147_483_647]
+}
+
+test "a damaged study is read or refused, without a panic" (position: u16, new_byte: u8?) {
+  var bytes = copy every_setting.bytes
+  at = Int(position) % bytes.size
+  if new_byte is some(byte) { bytes[at] = byte } else { bytes.truncate(at) }
+  _ = parse(bytes.utf8_lossy()) catch e { expect not e.message.is_empty() }
+}
