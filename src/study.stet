@@ -6,9 +6,9 @@ import ./share { Share }
 pub data TraitGroup { name: Text, count: Count, frequency: Share }
 
 // Whose traits the target is about: each garden by itself, or all of them together.
-pub table Scope | phrase: Str {
-  grower        | "every grower"
-  library       | "the library"
+pub table Scope | phrase: Str    | holder: Str {
+  grower        | "every grower" | "a grower"
+  library       | "the library"  | "the library"
 }
 
 pub data Target { scope: Scope, traits: Share, trials: Share }

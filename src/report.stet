@@ -1,0 +1,104 @@
+// Words the findings for the librarian.
+import unicode { Align }
+import ./advice { Finding }
+import ./share
+import ./study { Study }
+import ./trials { Sampling }
+
+pub fn render(study: Study, sampling: Sampling, findings: [Finding]) -> Text {
+  var sections: List<Text> = [introduction(study, sampling)]
+  for finding in findings {
+    sections.push(
+      "Selfing {share.format(finding.selfing)}, plan {finding.plan.describe()}\n"
+        + loss_table(study, sampling, finding)
+    )
+  }
+
+  sections.push(recommendations(study, sampling, findings))
+  sections.join("\n")
+}
+
+fn introduction(study: Study, sampling: Sampling) -> Text {
+  growers = study.growers.with_noun("grower", "growers")
+  traits = study.trait_count().with_noun("trait", "traits")
+  years = study.years.with_noun("year", "years")
+  trial_count = sampling.trials.with_noun("trial", "trials")
+  scope = study.target.scope
+  kept = share.format(study.target.traits)
+  needed = share.format(study.target.trials)
+  few = study.at_risk.with_noun("plant", "plants")
+  """
+    {growers}, {traits}, {years}. {trial_count} of each planting, from seed {sampling.seed}.
+    Target: {scope.phrase} keeps {kept} of traits in {needed} of trials.
+    Losses are average numbers of traits.
+    A trait is at risk if {scope.holder} still has it at the end, but in at most {few}.
+
+    """
+}
+
+fn loss_table(study: Study, sampling: Sampling, finding: Finding) -> Text {
+  trial_count = F64(sampling.trials)
+  gardens = trial_count * F64(study.growers)
+  by_growers = year_columns(study, finding.outcomes.map(row => row.totals.lost_by_growers), gardens)
+  by_library =
+    year_columns(study, finding.outcomes.map(row => row.totals.lost_by_library), trial_count)
+
+  var rows: List<List<Text>> = [
+    ["", "lost by a grower", "lost by the library", "traits", "trials"],
+    ["plants", by_growers[0], by_library[0], "at risk", "on target"],
+  ]
+
+  for i, outcome in finding.outcomes {
+    rows.push([
+      outcome.plants.with_commas(),
+      by_growers[i + 1],
+      by_library[i + 1],
+      (F64(outcome.totals.at_risk) / judged_count(study, sampling)).to_fixed(2),
+      outcome.totals.successes.with_commas(),
+      if outcome.meets(sampling.trials, study.target.trials) { "met" } else { "missed" },
+    ])
+  }
+
+  unicode.format_table(rows, [Align.right; 5])
+}
+
+// Returns a heading, and then a line for each planting with its average loss in each census year.
+fn year_columns(study: Study, sums: [List<Int>], samples: F64) -> List<Text> {
+  years = study.census_years()
+  var rows: List<List<Text>> = [years.map(year => "yr {year}")]
+  for row in sums { rows.push(row.map(sum => (F64(sum) / samples).to_fixed(2))) }
+  text = unicode.format_table(rows, List.filled(years.size, Align.right))
+  text.lines().map(line => "  {line}")
+}
+
+// Returns how many gardens or libraries the totals for the target's scope are summed over.
+fn judged_count(study: Study, sampling: Sampling) -> F64 {
+  match study.target.scope {
+    :grower => F64(sampling.trials) * F64(study.growers)
+    :library => F64(sampling.trials)
+  }
+}
+
+fn recommendations(study: Study, sampling: Sampling, findings: [Finding]) -> Text {
+  var rows: List<List<Text>> = [["selfing", "plan", "each grower should save seed from"]]
+  for finding in findings {
+    rows.push([
+      share.format(finding.selfing),
+      finding.plan.describe(),
+      verdict(study, sampling, finding),
+    ])
+  }
+
+  "Recommendation: the smallest tested planting that met the target\n"
+    + unicode.format_table(rows, [Align.right])
+}
+
+fn verdict(study: Study, sampling: Sampling, finding: Finding) -> Text {
+  plants = finding.recommended else return "no tested planting met the target"
+  is_shaky = finding.outcomes.any(outcome => {
+    outcome.plants > plants and not outcome.meets(sampling.trials, study.target.trials)
+  })
+
+  plants.with_noun("plant", "plants")
+    + if is_shaky { " (but a larger planting missed)" } else { "" }
+}
