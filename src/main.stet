@@ -1,4 +1,4 @@
-// plants-to-save STUDY [--trials N] [--seed N]
+// plants-to-save STUDY [--trials N] [--seed N] [--by-trait]
 //
 // Exits with 1 for a mistake in the study, with 2 for a wrong option or a file that can't be read,
 // and with 3 if output was lost. Finding that no planting meets the target isn't a failure.
@@ -16,6 +16,7 @@ data Options {
   study: cli.FileOrDash,  // the study's file, or - for standard input
   trials: Count = 2000,   // how many trials to run of each planting
   seed: Int = 1,          // the same seed gives the same report
+  by_trait: Bool,         // also show how often each trait was lost
 }
 
 Options is cli.Cli { study as "STUDY" }
@@ -38,7 +39,7 @@ fn main() -> u8 {
 
   sampling = Sampling { trials: options.trials, seed: options.seed }
   findings = advice.compare(study, sampling)
-  io.write_stdout(report.render(study, sampling, findings)) catch e {
+  io.write_stdout(report.render(study, sampling, findings, options.by_trait)) catch e {
     return report_error(3, "the report is incomplete: {e}")
   }
 

@@ -37,6 +37,13 @@ test "it's an answer, and not a failure, if no planting will do" with scenarios 
   })
 }
 
+test "--by-trait adds a table for each plan" with scenarios {
+  with_tool(() => {
+    expect run_command("beans --trials 1").stdout.count("pod colors") == 0
+    expect run_command("beans --trials 1 --by-trait").stdout.count("pod colors") == 2
+  })
+}
+
 test "a seed repeats its figures, whatever else the study compares" with scenarios {
   with_tool(() => {
     row = lone_plant_row("5", beans)

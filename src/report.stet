@@ -5,13 +5,14 @@ import ./share
 import ./study { Study }
 import ./trials { Sampling }
 
-pub fn render(study: Study, sampling: Sampling, findings: [Finding]) -> Text {
+pub fn render(study: Study, sampling: Sampling, findings: [Finding], by_trait: Bool) -> Text {
   var sections: List<Text> = [introduction(study, sampling)]
   for finding in findings {
     sections.push(
       "Selfing {share.format(finding.selfing)}, plan {finding.plan.describe()}\n"
         + loss_table(study, sampling, finding)
     )
+    if by_trait { sections.push(trait_table(study, sampling, finding)) }
   }
 
   sections.push(recommendations(study, sampling, findings))
@@ -69,6 +70,27 @@ fn year_columns(study: Study, sums: [List<Int>], samples: F64) -> List<Text> {
   for row in sums { rows.push(row.map(sum => (F64(sum) / samples).to_fixed(2))) }
   text = unicode.format_table(rows, List.filled(years.size, Align.right))
   text.lines().map(line => "  {line}")
+}
+
+// Shows how often each trait was gone by the last year. A group's traits share a row.
+fn trait_table(study: Study, sampling: Sampling, finding: Finding) -> Text {
+  var heading: List<Text> = ["lost by {study.target.scope.holder}", "start"]
+  heading.append(finding.outcomes.map(outcome => outcome.plants.with_noun("plant", "plants")))
+
+  var rows: List<List<Text>> = [heading], first = 0
+  for group in study.groups {
+    samples = judged_count(study, sampling) * F64(group.count)
+    var row: List<Text> = [group.name, share.format(group.frequency)]
+    for outcome in finding.outcomes {
+      losses = outcome.totals.lost_by_trait[first..first + group.count].sum()
+      row.push("{(100.0 * F64(losses) / samples).to_fixed(1)}%")
+    }
+
+    rows.push(row)
+    first += group.count
+  }
+
+  unicode.format_table(rows, [Align.left] + List.filled(1 + finding.outcomes.size, Align.right))
 }
 
 // Returns how many gardens or libraries the totals for the target's scope are summed over.

@@ -34,7 +34,7 @@ fn finding(first: Int, second: Int, recommended: Count?) -> Finding {
 }
 
 test "a whole report" {
-  expect render(study_file.parse(sample), sampling, [finding(89, 90, 10)]) == """
+  expect render(study_file.parse(sample), sampling, [finding(89, 90, 10)], false) == """
     2 growers, 20 traits, 15 years. 100 trials of each planting, from seed 4.
     Target: every grower keeps 80% of traits in 90% of trials.
     Losses are average numbers of traits.
@@ -62,4 +62,13 @@ test "it says when nothing met the target, or a larger planting missed it" {
   study = study_file.parse(sample)
   expect verdict(study, sampling, finding(0, 89, none)) == "no tested planting met the target"
   expect verdict(study, sampling, finding(90, 89, 5)) == "5 plants (but a larger planting missed)"
+}
+
+test "each named trait or group has its chance of being lost" {
+  expect trait_table(study_file.parse(sample), sampling, finding(89, 90, 10)) == """
+    lost by a grower  start  5 plants  10 plants
+    purple pods         10%      5.0%       5.0%
+    unseen genes         5%     55.0%      55.0%
+
+    """
 }
