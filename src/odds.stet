@@ -2,13 +2,17 @@
 //
 // A bit is 1 if a random fraction is below its chance. All 64 fractions are drawn together, a
 // binary place at a time, and a bit is settled at the first place where the two differ. Half of the
-// bits are settled by each random word, so a whole word takes about eight.
-import random { Rng }
+// bits are settled by each random word, so few of the places are ever needed.
+import ./dice { Dice, Row, lanes }
 import ./genes { word_bits }
 import ./share { Share }
 
 // A chance is rounded down to this many binary places, which is far finer than a Share.
 const places = 32
+
+// This many places settle a whole row seven times in eight. Drawing them all is quicker than
+// stopping as soon as possible, at a point that the processor can't predict.
+const usual_places = 12
 
 pub type Odds {
   certain: u64,
@@ -40,15 +44,38 @@ pub fn Odds.new(chances: [Share]) -> Odds {
 }
 
 // Replaces each word with an independent draw.
-pub fn Odds.fill(self, edit rng: Rng, edit words: [u64]) {
-  for edit word in words {
-    var unsettled = @uncertain
-    word = @certain
-    for digit in @digits {
-      if unsettled == 0 { break }
-      differing = unsettled & rng.next()
-      word |= differing & digit
-      unsettled ^= differing
-    }
+pub simd fn Odds.fill(self, edit dice: Dice, edit words: [u64]) {
+  var at: Size = 0
+  while at + lanes <= words.size {
+    row = @draw(edit dice)
+    for k in 0..lanes { words[at + k] = row[k] }
+    at += lanes
+  }
+
+  if at < words.size { words[at..].copy_from(@draw(edit dice)[..words.size - at]) }
+}
+
+inline fn Odds.draw(self, edit dice: Dice) -> Row {
+  var row = [@certain; lanes], unsettled = [@uncertain; lanes]
+  for place in 0..usual_places {
+    settle(@digits[place], dice.roll(), edit row, edit unsettled)
+  }
+
+  for place in usual_places..places {
+    var remaining = u64(0)
+    for k in 0..lanes { remaining |= unsettled[k] }
+    if remaining == 0 { break }
+    settle(@digits[place], dice.roll(), edit row, edit unsettled)
+  }
+
+  row
+}
+
+// `differs` has a 1 where the random fraction's digit isn't the chance's. There, the fraction is
+// the smaller if the chance's digit is 1.
+inline fn settle(digit: u64, differs: Row, edit row: Row, edit unsettled: Row) {
+  for k in 0..lanes {
+    row[k] |= unsettled[k] & differs[k] & digit
+    unsettled[k] &= ~differs[k]
   }
 }

@@ -1,6 +1,9 @@
+import random
+
 fn draws(chances: [Share], count: Size) -> List<u64> {
   var rng = random.new(1), words = List.filled(count, u64(0))
-  Odds(chances).fill(edit rng, edit words)
+  var dice = Dice(edit rng)
+  Odds(chances).fill(edit dice, edit words)
   words
 }
 
@@ -28,4 +31,14 @@ test "bits are independent, within a word and between words" {
   distance = each(1, 4, 8, 16)
   both = List.filled_by(words.size - distance, i => words[i] & words[i + distance])
   expect has_rate(both, 0b100, 0.25)
+}
+
+test "a chance that's too small for the usual places still comes up at its rate" {
+  // This is below 2^-12. The mean is 256, with a standard deviation of 16.
+  ones = draws(List.filled(64, Share(200)), 20_000).sum(word => word.count_ones())
+  expect 176 <= ones <= 336
+}
+
+test "the words after the last whole row are drawn too" {
+  expect draws(List.filled(64, Share(500_000)), each(1, 7, 9)).all(word => word != 0)
 }

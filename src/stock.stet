@@ -1,5 +1,6 @@
 // The plants in all of the gardens, from one year to the next.
 import random { Rng }
+import ./dice { Dice }
 import ./genes { Mating, Pair, carries, is_child }
 import ./genome { Segment }
 import ./pairing { Practice }
@@ -15,6 +16,8 @@ pub type Stock {
   // The parents of the plants that are growing now.
   pub readonly matings: List<Mating>,
 
+  dice: Dice,
+
   // These are only kept so that a year doesn't have to allocate. The last two have a word for each
   // egg, and then one for each pollen grain.
   seeds: List<Pair>,
@@ -29,9 +32,10 @@ pub fn Stock.sow(genome: [Segment], practice: Practice, edit rng: Rng) -> Stock 
   size = practice.layout.size()
   inbreeding = settled_inbreeding(practice.selfing)
   is_inbred = List.filled_by(size, _ => rng.below(share.whole) < inbreeding)
+  var dice = Dice(edit rng)
   var columns = List<List<Pair>>(), words = List.filled(2 * size, u64(0))
   for segment in genome {
-    segment.frequencies.fill(edit rng, edit words)
+    segment.frequencies.fill(edit dice, edit words)
     columns.push(List.filled_by(size, i => {
       Pair { maternal: words[i], paternal: if is_inbred[i] { words[i] } else { words[size + i] } }
     }))
@@ -41,6 +45,7 @@ pub fn Stock.sow(genome: [Segment], practice: Practice, edit rng: Rng) -> Stock 
     practice,
     columns,
     matings: List.filled(size, Mating { mother: 0, father: 0 }),
+    dice,
     seeds: List.filled(size, Pair { maternal: 0, paternal: 0 }),
     crossovers: words,
     masks: List.filled(2 * size, u64(0)),
@@ -82,7 +87,7 @@ pub fn Stock.grow(edit self, genome: [Segment], year: Count, edit rng: Rng) {
   @practice.choose_parents(year, edit rng, edit @matings)
   @masks.fill(0)
   for word, segment in genome {
-    segment.crossovers.fill(edit rng, edit @crossovers)
+    segment.crossovers.fill(edit @dice, edit @crossovers)
     for i, edit mask in @masks { mask = genes.crossover_mask(@crossovers[i], mask) }
     genes.breed(@columns[word], @matings, @masks[..size], @masks[size..], edit @seeds)
     swap(edit @columns[word], edit @seeds)

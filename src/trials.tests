@@ -71,7 +71,7 @@ fn plain_run(study: Study, practice: Practice, sampling: Sampling) -> Totals {
 }
 
 test "the totals agree with counting one trait at a time on one core" {
-  (scope, kept) = each((Scope.grower, 500_000), (Scope.library, 700_000))
+  (scope, kept) = each((Scope.grower, 420_000), (Scope.library, 700_000))
   plan = each(Plan.alone, :swapping(Swap { route: :pool, chance: 100_000, interval: 4 }))
   study = sample_study(scope, 12, kept)
   practice = Practice { layout: Layout { growers: 3, plants: 5 }, selfing: 100_000, plan }
