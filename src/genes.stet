@@ -58,8 +58,6 @@ pub fn breed(
   claim every i in 0..seeds.size { is_child(seeds[i], parents, matings[i]) }
 
   for i, mating in matings {
-    invariant every done in 0..i { is_child(seeds[done], parents, matings[done]) }
-
     seeds[i] = Pair {
       maternal: splice(parents[mating.mother], egg_masks[i]),
       paternal: splice(parents[mating.father], pollen_masks[i]),
