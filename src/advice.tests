@@ -1,3 +1,6 @@
+import random { Rng }
+import ./study_file
+
 // Each row is a planting and its successes in 200 trials, of which the target needs 95%.
 fn advice_for(rows: [(Count, Int)]) -> Count? {
   outcomes = rows.map(((plants, successes)) => {
@@ -19,4 +22,90 @@ test "the smallest is chosen, whatever the order and whatever larger ones did" {
 test "nothing is recommended if nothing met the target" {
   expect advice_for([(10, 0), (20, 189)]) is none
   expect advice_for([]) is none
+}
+
+// A plain model of the breeding, written from README.md. It has a Bool for each gene, and shares no
+// code with the program, so the two can only agree on average. Its study is `modeled`.
+type Plant { strings: [List<Bool>; 2] }
+
+const modeled = """
+  growers 3
+  years 4
+  plantings 3
+  selfing 40%
+  traits 6 at 25% genes
+  chromosomes 2
+  crossover 10%
+  plan alone
+  plan ring 30% every 2 years
+  plan pool 30% every year
+  target every grower keeps 50% of traits in 90% of trials
+  """
+
+fn plain_founder(edit rng: Rng) -> Plant {
+  first = List.filled_by(6, _ => rng.chance(0.25))
+  second = List.filled_by(6, _ => rng.chance(0.25))
+  Plant { strings: if rng.chance(0.4 / (2.0 - 0.4)) { [first, first] } else { [first, second] } }
+}
+
+fn plain_gamete(parent: Plant, edit rng: Rng) -> List<Bool> {
+  var side = 0
+  List.filled_by(6, at => {
+    if rng.chance(if at % 3 == 0 { 0.5 } else { 0.1 }) { side = 1 - side }
+    parent.strings[side][at]
+  })
+}
+
+fn plain_seed(garden: [Plant], edit rng: Rng) -> Plant {
+  mother = rng.below(3)
+  father = if rng.chance(0.4) { mother } else { (mother + 1 + rng.below(2)) % 3 }
+  Plant {
+    strings: [plain_gamete(garden[mother], edit rng), plain_gamete(garden[father], edit rng)],
+  }
+}
+
+// Returns the three gardens after four years.
+fn plain_trial(plan: Str, edit rng: Rng) -> List<List<Plant>> {
+  var gardens = List.filled_by(3, _ => List.filled_by(3, _ => plain_founder(edit rng)))
+  for year in 1..=4 {
+    gardens = List.filled_by(3, grower => List.filled_by(3, _ => {
+      steps_away = match plan {
+        "ring" if year % 2 == 0 and rng.chance(0.3) => 1
+        "pool" if rng.chance(0.3) => 1 + rng.below(2)
+        else => 0
+      }
+
+      plain_seed(gardens[(grower + steps_away) % 3], edit rng)
+    }))
+  }
+
+  gardens
+}
+
+fn plain_lost(plants: [Plant]) -> Int {
+  List
+    .filled_by(6, at => plants.any(plant => plant.strings[0][at] or plant.strings[1][at]))
+    .count(kept => not kept)
+}
+
+test "the findings agree with a plain model's, on average" {
+  set_time_limit(120s)
+  trial_count = 2000
+  findings = compare(study_file.parse(modeled), Sampling { trials: trial_count, seed: 1 })
+  var rng = random.new(2)
+  for i, plan in ["alone", "ring", "pool"] {
+    var by_growers = 0, by_library = 0, successes = 0
+    for _ in 0..trial_count {
+      gardens = plain_trial(plan, edit rng)
+      by_growers += gardens.sum(garden => plain_lost(garden))
+      by_library += plain_lost(gardens[0] + gardens[1] + gardens[2])
+      successes += Int(gardens.all(garden => plain_lost(garden) <= 3))
+    }
+
+    // Each limit is about four standard deviations of the difference.
+    totals = findings[i].outcomes[0].totals
+    expect (totals.lost_by_growers[0] - by_growers).abs() < 700
+    expect (totals.lost_by_library[0] - by_library).abs() < 250
+    expect (totals.successes - successes).abs() < 125
+  }
 }

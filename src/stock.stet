@@ -13,7 +13,7 @@ pub type Stock {
   // columns[w][i] is word w of plant i's two strings, so that work on a word runs down one list.
   pub readonly columns: List<List<Pair>>,
 
-  // The parents of the plants that are growing now.
+  // The parents of the plants that are growing now. They mean nothing in year 0.
   pub readonly matings: List<Mating>,
 
   dice: Dice,
