@@ -1,0 +1,19 @@
+#!/bin/sh
+# Runs $PROGRAM on studies that are huge in one direction each. A trait at 100% can never be lost,
+# so each has an exact answer.
+set -eu
+
+keeps_everything() {
+  trials=$1
+  shift
+  printf '%s\n' "$@" 'selfing 10%' 'plan pool 10% every year' \
+    'target every grower keeps 100% of traits in 100% of trials' > study
+  "$PROGRAM" study --trials "$trials" > report
+  grep -Eq '^ *[0-9,]+( +0\.00){2,} +[0-9.,]+ +[0-9,]+  met$' report || { cat report; exit 1; }
+}
+
+keeps_everything 2 'growers 2' 'plantings 500000' 'traits 64 at 100% genes'
+keeps_everything 2 'growers 200000' 'plantings 1' 'trait 100% gene'
+keeps_everything 2 'growers 2' 'plantings 20' 'traits 100001 at 100% genes'
+keeps_everything 2 'growers 2' 'plantings 2' 'trait 100% gene' 'years 5000000'
+keeps_everything 2000000 'growers 2' 'plantings 2' 'trait 100% gene' 'years 1'
