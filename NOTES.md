@@ -21,3 +21,21 @@ SPEC.md is a brief, so these were decided here. The owner may want them otherwis
 5. Starting frequencies, self-pollination, crossovers and swaps happen at the rates that I gave.
 6. The same study and seed give the same report, on any number of cores.
 7. A mistake in my study is refused and explained, never guessed at.
+
+## Other rules
+- A trait that's missing from a grower's first planting counts as lost, and one at 0% is refused.
+- Year 1 is the first that's grown from saved seed. A swap every 5 years supplies the sowings of
+  years 5, 10 and so on, and losses are counted after it. So a study that ends in a swap year shows
+  the gardens at their best.
+- A garden of one plant always selfs, whatever the rate.
+- A plan that swaps needs at least two growers.
+- Losses are shown for each decade and the last year. Beyond 50 years, decades are skipped so that
+  there are at most five columns.
+- Plantings are tried in rising order, and a repeated one only once.
+- If a planting met the target but a larger one missed, the smaller is still recommended, with a
+  warning.
+- A planting's figures don't depend on which other plantings, plans or selfing rates are listed.
+- Only `trait`, `traits` and `plan` lines may be repeated.
+- Percentages have at most four decimal places, and `crossover` is at most 50%.
+- Counts go up to 4,294,967,295, and so do the plants in all of the gardens together. Memory runs
+  out first: each core needs about 55 bytes for a plant, and 16 more for each 64 of its traits.
