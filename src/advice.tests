@@ -1,4 +1,6 @@
 import random { Rng }
+import sim
+import ./plain
 import ./study_file
 
 // Each row is a planting and its successes in 200 trials, of which the target needs 95%.
@@ -108,4 +110,60 @@ test "the findings agree with a plain model's, on average" {
     expect (totals.lost_by_library[0] - by_library).abs() < 250
     expect (totals.successes - successes).abs() < 125
   }
+}
+
+fn expect_plain_totals(text: Str, sampling: Sampling) {
+  study = study_file.parse(text)
+  for i, finding in compare(study, sampling) {
+    expect finding.selfing == study.selfing_rates[i / study.plans.size]
+    expect finding.plan == study.plans[i % study.plans.size]
+    for outcome in finding.outcomes {
+      expect outcome.totals
+        == plain.run(study, outcome.plants, finding.selfing, finding.plan, sampling)
+    }
+  }
+}
+
+const library = embed "../studies/library.txt"
+
+test "a real study has the plain version's totals" {
+  set_time_limit(120s)
+  text = library.utf8_lossy().replace("6 12 25 50 100 200", each("6", "25"))
+  expect_plain_totals(text, Sampling { trials: 1, seed: 1 })
+}
+
+fn any_share() -> Text {
+  sim.one_of(["0%", "100%", "50%", "0.0001%", "99.9999%", "{Sim.below(100)}%", "{Sim.below(30)}%"])
+}
+
+fn any_plan() -> Text {
+  swap = "{any_share()} every {1 + Sim.below(3)} years"
+  sim.one_of(["alone", "ring {swap}", "pool {swap}"])
+}
+
+fn any_traits() -> Text {
+  count = sim.one_of([1, 64, 128, 1 + Sim.below(200)])
+  "traits {count} at {sim.one_of([100, 50, 1 + Sim.below(40)])}% genes"
+}
+
+fn several(separator: Str, item: fn() -> Text) -> Text {
+  List.filled_by(1 + Sim.below(3), _ => item()).join(separator)
+}
+
+test "generated studies have the plain version's totals" (seed: Int) {
+  set_time_limit(120s)
+  text = """
+    growers {2 + Sim.below(3)}
+    years {sim.one_of([1, 2, 3, 4, 11])}
+    plantings {1 + Sim.below(3)} {1 + Sim.below(20)}
+    selfing {several(" ", () => any_share())}
+    {several("\n", () => any_traits())}
+    {several("\n", () => "plan {any_plan()}")}
+    chromosomes {1 + Sim.below(12)}
+    crossover {sim.one_of([0, 50, Sim.below(50)])}%
+    at-risk {1 + Sim.below(9)}
+    target {sim.one_of(["every grower", "the library"])} keeps {any_share()} of traits in 50% of trials
+    """
+
+  expect_plain_totals(text, Sampling { trials: 1 + Sim.below(2), seed })
 }

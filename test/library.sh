@@ -1,0 +1,7 @@
+#!/bin/sh
+# Runs $PROGRAM on a seed library's full study. A seed has to keep giving the same report from one
+# version to the next, so that a librarian can repeat one that they've passed on.
+set -eu
+
+here=$(dirname "$0")
+"$PROGRAM" "$here/../studies/library.txt" --trials 100 --by-trait | diff "$here/library.report" -
