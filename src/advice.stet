@@ -1,8 +1,7 @@
 // Tries each planting under each plan, and recommends one.
-import ./pairing { Layout, Practice }
 import ./plan { Count, Plan }
 import ./share { Share }
-import ./study { Study }
+import ./study { Practice, Study }
 import ./trials { Sampling, Totals }
 
 pub data Outcome { plants: Count, totals: Totals }
@@ -13,26 +12,24 @@ pub data Finding { selfing: Share, plan: Plan, outcomes: List<Outcome>, recommen
 // Returns a finding for each plan at the first selfing rate, then for each at the second, and so
 // on.
 pub fn compare(study: Study, sampling: Sampling) -> List<Finding> {
-  claim result.size == study.selfing_rates.size * study.plans.size
-  claim every finding in result {
+  tested claim result.size == study.selfing_rates.size * study.plans.size
+  tested claim every finding in result {
     is_smallest_to_meet(finding.recommended, finding.outcomes, sampling.trials, study.target.trials)
   }
 
-  claim every finding in result {
+  tested claim every finding in result {
     finding.outcomes.map(outcome => outcome.plants) == study.plantings
   }
 
+  totals = trials.run(study, sampling)
   var findings = List<Finding>()
-  for selfing in study.selfing_rates {
-    for plan in study.plans {
-      outcomes = study.plantings.map(plants => {
-        practice = Practice { layout: Layout { growers: study.growers, plants }, selfing, plan }
-        Outcome { plants, totals: trials.run(study, practice, sampling) }
-      })
+  for k, Practice { selfing, plan } in study.practices() {
+    outcomes = List.filled_by(study.plantings.size, i => {
+      Outcome { plants: study.plantings[i], totals: totals[i][k] }
+    })
 
-      recommended = recommend(outcomes, sampling.trials, study.target.trials)
-      findings.push(Finding { selfing, plan, outcomes, recommended })
-    }
+    recommended = recommend(outcomes, sampling.trials, study.target.trials)
+    findings.push(Finding { selfing, plan, outcomes, recommended })
   }
 
   findings

@@ -1,5 +1,6 @@
 // Counts the traits that the gardens have lost.
 import ./genome { Segment }
+import ./pairing { Layout }
 import ./plan { Count }
 import ./stock { Stock }
 import ./study { Scope }
@@ -18,12 +19,12 @@ pub data Census {
 // Calls `on_lost` for each word of each garden, with the word's index and the traits that are gone.
 pub fn Census.of(
   stock: Stock,
+  layout: Layout,
   genome: [Segment],
   scope: Scope,
   at_risk: Count,
   on_lost: fn(Int, u64),
 ) -> Census {
-  layout = stock.practice.layout
   garden_size = match scope {
     :grower => layout.plants
     :library => layout.size()

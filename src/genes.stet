@@ -6,9 +6,6 @@ pub const word_bits = 64
 // The same word of a plant's two strings: the one that its mother gave it, and its father's.
 pub data Pair { maternal: u64, paternal: u64 }
 
-// The positions of a seed's parents in last year's planting. They're equal if it was selfed.
-pub data Mating { mother: u32, father: u32 }
-
 // Returns the traits that the plant has at least one copy of.
 pub inline fn Pair.carried(self) -> u64 {
   claim every at in 0..64 { has(result, at) == carries(self, at) } by bits
@@ -49,27 +46,29 @@ pub inline fn splice(parent: Pair, mask: u64) -> u64 {
 // Fills in one word of every seed, from the same word of its parents.
 pub fn breed(
   parents: [Pair],
-  matings: [Mating],
+  mothers: [u32],
+  fathers: [u32],
   egg_masks: [u64],
   pollen_masks: [u64],
   edit seeds: [Pair],
 ) {
-  require matings.size == seeds.size, egg_masks.size == seeds.size, pollen_masks.size == seeds.size
-  claim every i in 0..seeds.size { is_child(seeds[i], parents, matings[i]) }
+  require mothers.size == seeds.size, fathers.size == seeds.size
+  require egg_masks.size == seeds.size, pollen_masks.size == seeds.size
+  tested claim every i in 0..seeds.size { is_child(seeds[i], parents, mothers[i], fathers[i]) }
 
-  for i, mating in matings {
+  for i in 0..seeds.size {
     seeds[i] = Pair {
-      maternal: splice(parents[mating.mother], egg_masks[i]),
-      paternal: splice(parents[mating.father], pollen_masks[i]),
+      maternal: splice(parents[mothers[i]], egg_masks[i]),
+      paternal: splice(parents[fathers[i]], pollen_masks[i]),
     }
   }
 }
 
-pub spec fn is_child(seed: Pair, parents: [Pair], mating: Mating) -> Bool {
-  mating.mother < parents.size
-    and mating.father < parents.size
-    and comes_from(seed.maternal, parents[mating.mother])
-    and comes_from(seed.paternal, parents[mating.father])
+pub spec fn is_child(seed: Pair, parents: [Pair], mother: Int, father: Int) -> Bool {
+  0 <= mother < parents.size
+    and 0 <= father < parents.size
+    and comes_from(seed.maternal, parents[mother])
+    and comes_from(seed.paternal, parents[father])
 }
 
 // Every bit of the word is at the same position in one of the parent's strings.

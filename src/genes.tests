@@ -11,8 +11,7 @@ test "a mask carries on from the word before" {
 
 test "the egg is spliced from the mother, and the pollen from the father" {
   parents = [Pair { maternal: 0x11, paternal: 0x22 }, Pair { maternal: 0x44, paternal: 0x88 }]
-  matings = [Mating { mother: 1, father: 0 }, Mating { mother: 0, father: 0 }]
   var seeds = [Pair { maternal: 0, paternal: 0 }; 2]
-  breed(parents, matings, [0x0f, 0x00], [0xf0, 0xff], edit seeds)
+  breed(parents, [1, 0], [0, 0], [0x0f, 0x00], [0xf0, 0xff], edit seeds)
   expect seeds == [Pair { maternal: 0x48, paternal: 0x21 }, Pair { maternal: 0x11, paternal: 0x22 }]
 }

@@ -1,8 +1,14 @@
-import ./pairing { Layout }
-import ./plan { Swap }
+import ./plan { Plan, Swap }
 
-fn alone(growers: Count, plants: Count, selfing: Share) -> Practice {
-  Practice { layout: Layout { growers, plants }, selfing, plan: :alone }
+// Returns a nursery with just one stock.
+fn sown(
+  genome: [Segment],
+  growers: Count,
+  plants: Count,
+  selfing: Share,
+  plan: Plan = :alone,
+) -> Nursery {
+  Nursery.sow(genome, Layout { growers, plants }, [Practice { selfing, plan }], random.new(1))
 }
 
 fn even_genome(traits: Size, frequency: Share) -> List<Segment> {
@@ -19,14 +25,14 @@ fn carried_in(plants: [Pair]) -> u64 {
 fn Stock.mixed_share(self) -> F64 {
   mixed =
     @columns.sum(column => column.sum(plant => (plant.maternal ^ plant.paternal).count_ones()))
-  F64(mixed) / F64(64 * @columns.size * @matings.size)
+  F64(mixed) / F64(64 * @columns.size * @columns[0].size)
 }
 
 test "the first planting has the given frequency, and is as inbred as its crop" {
   // 2p(1 - p) is 0.32, and selfing leaves 1 - s / (2 - s) of that.
   (selfing, mixed) = each((0, 0.32), (500_000, 0.2133), (1_000_000, 0.0))
-  var rng = random.new(1)
-  stock = Stock.sow(even_genome(128, 200_000), alone(50, 100, selfing), edit rng)
+  nursery = sown(even_genome(128, 200_000), 50, 100, selfing)
+  stock = nursery.stocks[0]
   copies = stock.columns[1].sum(plant => plant.maternal.count_ones() + plant.paternal.count_ones())
   expect (F64(copies) / 640_000.0 - 0.2).abs() < 0.003
   expect (stock.mixed_share() - mixed).abs() < 0.01
@@ -50,21 +56,23 @@ expect inbreeding_after(4, 2.0, 0.0) == 0.5  // Wright's figure for a line of fu
 test "variety fades as fast as theory says" {
   (plants, percent) = each((2, 0), (4, 25), (5, 70))
   segments = even_genome(64, 500_000)
-  var rng = random.new(1)
-  var stock = Stock.sow(segments, alone(2000, plants, percent * 10_000), edit rng)
-  for year in 1..=4 { stock.grow(segments, year, edit rng) }
+  var nursery = sown(segments, 2000, plants, percent * 10_000)
+  for year in 1..=4 { nursery.grow(segments, year) }
   expected = 1.0 - inbreeding_after(4, F64(plants), F64(percent) / 100.0)
-  expect (stock.mixed_share() / 0.5 - expected).abs() < 0.015
+  expect (nursery.stocks[0].mixed_share() / 0.5 - expected).abs() < 0.015
 }
 
 test "crossovers happen at the given rate, even between words" {
   // There are two chromosomes of 70 traits. Every plant starts with one string of 0s and one of 1s,
   // so that its eggs and pollen show their masks.
   segments = genome.segments(List.filled(140, Share(1)), 2, 100_000)
-  var rng = random.new(1)
-  var stock = Stock.sow(segments, alone(1, 5000, 0), edit rng)
-  for edit column in stock.columns { column.fill(Pair { maternal: 0, paternal: u64.max_value() }) }
-  stock.grow(segments, 1, edit rng)
+  var nursery = sown(segments, 1, 5000, 0)
+  for edit column in nursery.stocks[0].columns {
+    column.fill(Pair { maternal: 0, paternal: u64.max_value() })
+  }
+
+  nursery.grow(segments, 1)
+  stock = nursery.stocks[0]
 
   (first, second, rate) = each((0, 1, 0.1), (63, 64, 0.1), (69, 70, 0.5), (127, 129, 0.18))
   var changes = 0
@@ -80,13 +88,13 @@ test "crossovers happen at the given rate, even between words" {
 test "a lost trait does return through a swap, and only then" {
   segments = even_genome(64, 200_000)
   swap = Swap { route: :ring, chance: 500_000, interval: 3 }
-  var rng = random.new(1), returns = 0
-  var stock = Stock.sow(segments, Practice { ..alone(3, 4, 0), plan: :swapping(swap) }, edit rng)
+  var returns = 0
+  var nursery = sown(segments, 3, 4, 0, :swapping(swap))
   for year in 1..=12 {
-    own = carried_in(stock.columns[0][..4])
-    neighbor = carried_in(stock.columns[0][4..8])
-    stock.grow(segments, year, edit rng)
-    returned = carried_in(stock.columns[0][..4]) & ~own
+    own = carried_in(nursery.stocks[0].columns[0][..4])
+    neighbor = carried_in(nursery.stocks[0].columns[0][4..8])
+    nursery.grow(segments, year)
+    returned = carried_in(nursery.stocks[0].columns[0][..4]) & ~own
     expect returned & ~neighbor == 0 and (year % 3 == 0 or returned == 0)
     returns += returned.count_ones()
   }

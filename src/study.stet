@@ -13,6 +13,9 @@ pub table Scope | phrase: Str    | holder: Str {
 
 pub data Target { scope: Scope, traits: Share, trials: Share }
 
+// How the growers keep their seed.
+pub data Practice { selfing: Share, plan: Plan }
+
 pub data Study {
   growers: Count,
   years: Count,
@@ -29,6 +32,18 @@ pub data Study {
 }
 
 pub fn Study.trait_count(self) -> Int { @groups.sum(group => group.count) }
+
+// Returns each plan at the first selfing rate, then each at the second, and so on.
+pub fn Study.practices(self) -> List<Practice> {
+  tested claim result.size == @selfing_rates.size * @plans.size
+
+  var practices = List<Practice>()
+  for selfing in @selfing_rates {
+    for plan in @plans { practices.push(Practice { selfing, plan }) }
+  }
+
+  practices
+}
 
 // Returns each trait's starting frequency, in order.
 pub fn Study.frequencies(self) -> List<Share> {
