@@ -6,15 +6,17 @@ import random { Rng }
 pub const lanes = 8
 pub type Row = [u64; lanes]
 
-pub type Dice { a: Row, b: Row, c: Row, d: Row }
+// The published state is a, b, c and d. Keeping the next b in place of c saves an instruction.
+pub type Dice { a: Row, b: Row, next_b: Row, d: Row }
 
 pub fn Dice.new(edit rng: Rng) -> Dice {
-  Dice {
-    a: seed_row(edit rng),
-    b: seed_row(edit rng),
-    c: seed_row(edit rng),
-    d: seed_row(edit rng),
-  }
+  Dice.of(seed_row(edit rng), seed_row(edit rng), seed_row(edit rng), seed_row(edit rng))
+}
+
+fn Dice.of(a: Row, b: Row, c: Row, d: Row) -> Dice {
+  var next_b = b
+  for k in 0..lanes { next_b[k] ^= a[k] ^ c[k] }
+  Dice { a, b, next_b, d }
 }
 
 // Returns 64 random bits in each lane.
@@ -22,13 +24,10 @@ pub inline fn Dice.roll(edit self) -> Row {
   var row = [u64(0); lanes]
   for k in 0..lanes {
     row[k] = (@a[k] +% @d[k]).rotate_left(23) +% @a[k]
-    shifted = @b[k] <<% 17
-    @c[k] ^= @a[k]
-    @d[k] ^= @b[k]
-    @b[k] ^= @c[k]
-    @a[k] ^= @d[k]
-    @c[k] ^= shifted
-    @d[k] = @d[k].rotate_left(45)
+    mixed = @b[k] ^ @d[k]
+    @a[k] ^= mixed
+    @d[k] = mixed.rotate_left(45)
+    (@b[k], @next_b[k]) = (@next_b[k], @a[k] ^ @b[k] ^ (@b[k] <<% 17))
   }
 
   row

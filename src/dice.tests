@@ -1,5 +1,5 @@
 test "each lane gives xoshiro256++'s published sequence" {
-  var dice = Dice { a: [1; lanes], b: [2; lanes], c: [3; lanes], d: [4; lanes] }
+  var dice = Dice.of([1; lanes], [2; lanes], [3; lanes], [4; lanes])
   for word in [
     u64(41_943_041),
     58_720_359,

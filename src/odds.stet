@@ -55,27 +55,44 @@ pub simd fn Odds.fill(self, edit dice: Dice, edit words: [u64]) {
   if at < words.size { words[at..].copy_from(@draw(edit dice)[..words.size - at]) }
 }
 
+// A roll has a 1 where the random fraction's digit isn't the chance's. At the first such place, the
+// fraction is the smaller if the chance's digit is 1.
 inline fn Odds.draw(self, edit dice: Dice) -> Row {
-  var row = [@certain; lanes], unsettled = [@uncertain; lanes]
-  for place in 0..usual_places {
-    settle(@digits[place], dice.roll(), edit row, edit unsettled)
+  var rolls = [[u64(0); lanes]; usual_places], settled = [~@uncertain; lanes]
+  for place in 0..usual_places { rolls[place] = dice.roll() }
+  for pair in 0..usual_places / 2 {
+    for k in 0..lanes {
+      settled[k] = settled[k] | rolls[2 * pair][k] | rolls[2 * pair + 1][k]
+    }
+  }
+
+  // Going backward lets an earlier place overrule a later one, in one instruction.
+  var row = [u64(0); lanes]
+  for step in 1..=usual_places {
+    place = usual_places - step
+    for k in 0..lanes {
+      row[k] = (rolls[place][k] & @digits[place]) | (~rolls[place][k] & row[k])
+    }
   }
 
   for place in usual_places..places {
-    var remaining = u64(0)
-    for k in 0..lanes { remaining |= unsettled[k] }
-    if remaining == 0 { break }
-    settle(@digits[place], dice.roll(), edit row, edit unsettled)
+    if is_full(settled) { break }
+    roll = dice.roll()
+    for k in 0..lanes {
+      row[k] |= ~settled[k] & roll[k] & @digits[place]
+      settled[k] |= roll[k]
+    }
   }
 
+  for k in 0..lanes { row[k] |= @certain }
   row
 }
 
-// `differs` has a 1 where the random fraction's digit isn't the chance's. There, the fraction is
-// the smaller if the chance's digit is 1.
-inline fn settle(digit: u64, differs: Row, edit row: Row, edit unsettled: Row) {
+inline fn is_full(row: Row) -> Bool {
+  var gaps = u32(0)
   for k in 0..lanes {
-    row[k] |= unsettled[k] & differs[k] & digit
-    unsettled[k] &= ~differs[k]
+    gaps |= if row[k] != u64.max_value() { u32(1) << k } else { 0 }
   }
+
+  gaps == 0
 }
