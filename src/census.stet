@@ -1,4 +1,5 @@
 // Counts the traits that the gardens have lost.
+import ./column { pair_at }
 import ./genome { Segment }
 import ./pairing { Layout }
 import ./plan { Count }
@@ -17,8 +18,8 @@ pub data Census {
 }
 
 // Calls `on_lost` for each word of each garden, with the word's index and the traits that are gone.
-pub fn Census.of(
-  stock: Stock,
+pub fn Census.of<width>(
+  stock: Stock<width>,
   layout: Layout,
   genome: [Segment],
   scope: Scope,
@@ -34,7 +35,12 @@ pub fn Census.of(
   for first in 0..layout.size() by garden_size {
     var lost_here = 0
     for word, segment in genome {
-      tally = Tally.of(stock.columns[word][first..first + garden_size])
+      tally = Tally.of(
+        List.filled_by(
+          garden_size,
+          i => pair_at<width>(stock.columns[word / width], first + i, word % width),
+        )
+      )
       lost = tally.at_most(0) & segment.traits
       lost_here += lost.count_ones()
       census.at_risk += (tally.at_most(u32(at_risk)) & segment.traits & ~lost).count_ones()

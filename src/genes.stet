@@ -43,34 +43,6 @@ pub inline fn splice(parent: Pair, mask: u64) -> u64 {
   parent.maternal ^ ((parent.maternal ^ parent.paternal) & mask)
 }
 
-// Fills in one word of every seed, from the same word of its parents.
-pub fn breed(
-  parents: [Pair],
-  mothers: [u32],
-  fathers: [u32],
-  egg_masks: [u64],
-  pollen_masks: [u64],
-  edit seeds: [Pair],
-) {
-  require mothers.size == seeds.size, fathers.size == seeds.size
-  require egg_masks.size == seeds.size, pollen_masks.size == seeds.size
-  tested claim every i in 0..seeds.size { is_child(seeds[i], parents, mothers[i], fathers[i]) }
-
-  for i in 0..seeds.size {
-    seeds[i] = Pair {
-      maternal: splice(parents[mothers[i]], egg_masks[i]),
-      paternal: splice(parents[fathers[i]], pollen_masks[i]),
-    }
-  }
-}
-
-pub spec fn is_child(seed: Pair, parents: [Pair], mother: Int, father: Int) -> Bool {
-  0 <= mother < parents.size
-    and 0 <= father < parents.size
-    and comes_from(seed.maternal, parents[mother])
-    and comes_from(seed.paternal, parents[father])
-}
-
 // Every bit of the word is at the same position in one of the parent's strings.
 pub spec fn comes_from(word: u64, parent: Pair) -> Bool {
   every at in 0..64 {

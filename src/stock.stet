@@ -1,7 +1,8 @@
 // The plants in all of the gardens, from one year to the next.
 import random { Rng }
+import ./column { is_child, pair_at, run_start }
 import ./dice { Dice }
-import ./genes { Pair, carries, is_child }
+import ./genes { carries }
 import ./genome { Segment }
 import ./pairing { Layout, Pairing }
 import ./plan { Count }
@@ -9,66 +10,65 @@ import ./share { Share }
 import ./study { Practice }
 
 // The plants that are grown under one practice.
-pub data Stock {
+pub data Stock<width> {
   selfing: Share,
 
   // The position of its plan in the nursery's pairings.
   pairing: Size,
 
-  // columns[w][i] is word w of plant i's two strings, so that work on a word runs down one list.
-  columns: List<List<Pair>>,
+  // One for each `width` words of the strings. Any words beyond the last trait are 0.
+  columns: List<List<u64>>,
 }
 
 // One trial of one planting, with a stock for each practice. A trial's crossovers are the same
 // under every practice, and drawing them is most of the work, so the stocks grow side by side.
-pub type Nursery {
+pub type Nursery<width> {
   pub readonly layout: Layout,
-  pub readonly stocks: List<Stock>,
+  pub readonly stocks: List<Stock<width>>,
 
   // One for each plan, with the parents of the plants that are growing now.
   pub readonly pairings: List<Pairing>,
 
   dice: Dice,
 
-  // These are only kept so that a year doesn't have to allocate. The last two have a word for each
-  // egg, and then one for each pollen grain.
+  // These are only kept so that a year doesn't have to allocate. The spare column takes the runs of
+  // crossovers, and then each stock's seeds.
   fathers: List<u32>,
-  seeds: List<Pair>,
-  crossovers: List<u64>,
   masks: List<u64>,
+  spare: List<u64>,
 }
-  claim @fathers.size == @layout.size() and @seeds.size == @fathers.size
+  claim @fathers.size == @layout.size()
+  claim @spare.size == column.length<width>(@layout.size()) and @masks.size == @spare.size
   claim every pairing in @pairings { pairing.layout == @layout }
   claim every stock in @stocks {
-    stock.pairing < @pairings.size and stock.columns.all(column => column.size == @seeds.size)
+    stock.pairing < @pairings.size and stock.columns.all(plants => plants.size == @spare.size)
   }
 
 // Sows every garden from the library's first seed, which is year 0.
-pub fn Nursery.sow(
+pub fn Nursery.sow<width>(
   genome: [Segment],
   layout: Layout,
   practices: [Practice],
   stream: Rng,
-) -> Nursery {
+) -> Nursery<width> {
   var rng = stream
   size = layout.size()
   inbreeding_draws = List.filled_by(size, _ => u32(rng.below(share.whole)))
-  var dice = Dice(edit rng), pairings = List<Pairing>(), stocks = List<Stock>()
+  var dice = Dice(edit rng), pairings = List<Pairing>(), stocks = List<Stock<width>>()
   for Practice { selfing, plan } in practices {
     pairing = pairings.find_where(known => known.plan == plan) else pairings.size
     if pairing == pairings.size { pairings.push(Pairing(layout, plan, rng)) }
     stocks.push(Stock { selfing, pairing, columns: [] })
   }
 
-  var words = List.filled(2 * size, u64(0))
-  for segment in genome {
-    segment.frequencies.fill(edit dice, edit words)
+  var runs = column.blank<width>(size)
+  for segments in genome.chunks(width) {
+    for word, segment in segments {
+      segment.frequencies.fill(edit dice, edit runs[run_start(size, word)..][..2 * size])
+    }
+
     for edit stock in stocks {
-      inbreeding = settled_inbreeding(stock.selfing)
-      stock.columns.push(List.filled_by(size, i => {
-        is_inbred = inbreeding_draws[i] < inbreeding
-        Pair { maternal: words[i], paternal: if is_inbred { words[i] } else { words[size + i] } }
-      }))
+      stock.columns.push(founders<width>(runs, segments.size, inbreeding_draws, stock.selfing))
     }
   }
 
@@ -78,10 +78,25 @@ pub fn Nursery.sow(
     pairings,
     dice,
     fathers: inbreeding_draws,
-    seeds: List.filled(size, Pair { maternal: 0, paternal: 0 }),
-    crossovers: words,
-    masks: List.filled(2 * size, u64(0)),
+    masks: column.blank<width>(size),
+    spare: runs,
   }
+}
+
+// Returns a column of the first planting, of which `words` words are used.
+fn founders<width>(runs: [u64], words: Size, inbreeding_draws: [u32], selfing: Share) -> List<u64> {
+  size = inbreeding_draws.size
+  inbreeding = settled_inbreeding(selfing)
+  var plants = column.blank<width>(size)
+  for word in 0..words {
+    run = runs[run_start(size, word)..]
+    for i, draw in inbreeding_draws {
+      plants[2 * width * i + word] = run[i]
+      plants[2 * width * i + width + word] = run[i + size * Int(draw >= inbreeding)]
+    }
+  }
+
+  plants
 }
 
 // A crop that has long selfed at a rate of s has two identical copies of a gene with a chance of
@@ -91,8 +106,8 @@ fn settled_inbreeding(selfing: Share) -> Share {
 }
 
 // Replaces every plant with one that's grown from saved or swapped seed.
-pub fn Nursery.grow(edit self, genome: [Segment], year: Count) {
-  require @stocks.all(stock => stock.columns.size == genome.size)
+pub fn Nursery.grow<width>(edit self, genome: [Segment], year: Count) {
+  require @stocks.all(stock => stock.columns.size == genome.size.ceil_div(width))
   tested claim every k in 0..@stocks.size {
     @stocks[k].has_proper_parents((old @stocks)[k], @pairings[@stocks[k].pairing], year)
   }
@@ -103,38 +118,58 @@ pub fn Nursery.grow(edit self, genome: [Segment], year: Count) {
 
   size = @layout.size()
   for edit pairing in @pairings { pairing.choose(year) }
-  @masks.fill(0)
-  for word, segment in genome {
-    segment.crossovers.fill(edit @dice, edit @crossovers)
-    for i, edit mask in @masks { mask = genes.crossover_mask(@crossovers[i], mask) }
+  for k in 0..genome.size.ceil_div(width) {
+    for word, segment in genome[k * width..].first_items(width) {
+      segment.crossovers.fill(edit @dice, edit @spare[run_start(size, word)..][..2 * size])
+    }
+
+    column.make_masks<width>(@spare, size, k == 0, edit @masks)
     for edit stock in @stocks {
       pairing = @pairings[stock.pairing]
       pairing.find_fathers(stock.selfing, edit @fathers)
-      edit column = stock.columns[word]
-      genes.breed(column, pairing.mothers, @fathers, @masks[..size], @masks[size..], edit @seeds)
-      swap(edit column, edit @seeds)
+      column.breed<width>(stock.columns[k], pairing.mothers, @fathers, @masks, edit @spare)
+      swap(edit stock.columns[k], edit @spare)
     }
   }
 }
 
 // Every bit comes from the proper parent, at the same position.
-spec fn Stock.has_proper_parents(self, before: Stock, pairing: Pairing, year: Int) -> Bool {
+spec fn Stock.has_proper_parents<width>(
+  self,
+  before: Stock<width>,
+  pairing: Pairing,
+  year: Int,
+) -> Bool {
   @columns.size == before.columns.size and every i in 0..pairing.layout.size() {
-    pairing.is_allowed(year, i, before.selfing) and every word in 0..@columns.size {
+    pairing.is_allowed(year, i, before.selfing) and every k in 0..@columns.size {
       father = pairing.father(i, before.selfing)
-      is_child(@columns[word][i], before.columns[word], pairing.mothers[i], father)
+      is_child<width>(@columns[k], i, before.columns[k], pairing.mothers[i], father)
     }
   }
 }
 
 // No trait appears from nowhere. A plant has one only if last year it was in the same garden, or in
 // one that the plan has sending seed there this year.
-spec fn Stock.has_nothing_new(self, before: Stock, pairing: Pairing, year: Int) -> Bool {
-  every word in 0..@columns.size {
+spec fn Stock.has_nothing_new<width>(
+  self,
+  before: Stock<width>,
+  pairing: Pairing,
+  year: Int,
+) -> Bool {
+  every k in 0..@columns.size {
     every i in 0..pairing.layout.size() {
-      every at in 0..64 {
-        if carries(@columns[word][i], at) {
-          was_within_reach(before.columns[word], at, pairing, year, pairing.layout.garden_of(i))
+      every word in 0..width {
+        every at in 0..64 {
+          if carries(pair_at<width>(@columns[k], i, word), at) {
+            was_within_reach<width>(
+              before.columns[k],
+              word,
+              at,
+              pairing,
+              year,
+              pairing.layout.garden_of(i),
+            )
+          }
         }
       }
     }
@@ -142,16 +177,17 @@ spec fn Stock.has_nothing_new(self, before: Stock, pairing: Pairing, year: Int) 
 }
 
 // Some plant carried the trait, in the grower's own garden or in one that may send them seed.
-spec fn was_within_reach(
-  plants: [Pair],
+spec fn was_within_reach<width>(
+  plants: [u64],
+  word: Size,
   at: Int,
   pairing: Pairing,
   year: Int,
   grower: Int,
 ) -> Bool {
-  any i in 0..plants.size {
+  any i in 0..pairing.layout.size() {
     garden = pairing.layout.garden_of(i)
-    carries(plants[i], at)
+    carries(pair_at<width>(plants, i, word), at)
       and (garden == grower or pairing.plan.sends(year, pairing.layout.growers, garden, grower))
   }
 }

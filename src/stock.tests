@@ -1,3 +1,4 @@
+import ./genes { Pair }
 import ./plan { Plan, Swap }
 
 // Returns a nursery with just one stock.
@@ -7,12 +8,20 @@ fn sown(
   plants: Count,
   selfing: Share,
   plan: Plan = :alone,
-) -> Nursery {
-  Nursery.sow(genome, Layout { growers, plants }, [Practice { selfing, plan }], random.new(1))
+) -> Nursery<2> {
+  Nursery.sow<2>(genome, Layout { growers, plants }, [Practice { selfing, plan }], random.new(1))
 }
 
 fn even_genome(traits: Size, frequency: Share) -> List<Segment> {
   genome.segments(List.filled(traits, frequency), traits, 0)
+}
+
+// Returns one word of every plant.
+fn Nursery.pairs<width>(self, word: Size) -> List<Pair> {
+  List.filled_by(
+    @layout.size(),
+    i => pair_at<width>(@stocks[0].columns[word / width], i, word % width),
+  )
 }
 
 fn carried_in(plants: [Pair]) -> u64 {
@@ -22,20 +31,18 @@ fn carried_in(plants: [Pair]) -> u64 {
 }
 
 // Returns the share of all positions at which a plant's two strings differ.
-fn Stock.mixed_share(self) -> F64 {
-  mixed =
-    @columns.sum(column => column.sum(plant => (plant.maternal ^ plant.paternal).count_ones()))
-  F64(mixed) / F64(64 * @columns.size * @columns[0].size)
+fn Nursery.mixed_share<width>(self, words: Size) -> F64 {
+  plants = List.filled_by(words, word => @pairs(word)).join([])
+  F64(plants.sum(plant => (plant.maternal ^ plant.paternal).count_ones())) / F64(64 * plants.size)
 }
 
 test "the first planting has the given frequency, and is as inbred as its crop" {
   // 2p(1 - p) is 0.32, and selfing leaves 1 - s / (2 - s) of that.
   (selfing, mixed) = each((0, 0.32), (500_000, 0.2133), (1_000_000, 0.0))
   nursery = sown(even_genome(128, 200_000), 50, 100, selfing)
-  stock = nursery.stocks[0]
-  copies = stock.columns[1].sum(plant => plant.maternal.count_ones() + plant.paternal.count_ones())
+  copies = nursery.pairs(1).sum(plant => plant.maternal.count_ones() + plant.paternal.count_ones())
   expect (F64(copies) / 640_000.0 - 0.2).abs() < 0.003
-  expect (stock.mixed_share() - mixed).abs() < 0.01
+  expect (nursery.mixed_share(2) - mixed).abs() < 0.01
 }
 
 // The textbook recurrence for the chance that two copies of a gene descend from one. They're in the
@@ -59,7 +66,7 @@ test "variety fades as fast as theory says" {
   var nursery = sown(segments, 2000, plants, percent * 10_000)
   for year in 1..=4 { nursery.grow(segments, year) }
   expected = 1.0 - inbreeding_after(4, F64(plants), F64(percent) / 100.0)
-  expect (nursery.stocks[0].mixed_share() / 0.5 - expected).abs() < 0.015
+  expect (nursery.mixed_share(1) / 0.5 - expected).abs() < 0.015
 }
 
 test "crossovers happen at the given rate, even between words" {
@@ -67,17 +74,19 @@ test "crossovers happen at the given rate, even between words" {
   // so that its eggs and pollen show their masks.
   segments = genome.segments(List.filled(140, Share(1)), 2, 100_000)
   var nursery = sown(segments, 1, 5000, 0)
-  for edit column in nursery.stocks[0].columns {
-    column.fill(Pair { maternal: 0, paternal: u64.max_value() })
+  for edit plants in nursery.stocks[0].columns {
+    for at, edit word in plants {
+      word = if at % 4 < 2 { 0 } else { u64.max_value() }
+    }
   }
 
   nursery.grow(segments, 1)
-  stock = nursery.stocks[0]
 
   (first, second, rate) = each((0, 1, 0.1), (63, 64, 0.1), (69, 70, 0.5), (127, 129, 0.18))
+  (left, right) = (nursery.pairs(first / 64), nursery.pairs(second / 64))
   var changes = 0
   for i in 0..5000 {
-    (a, b) = (stock.columns[first / 64][i], stock.columns[second / 64][i])
+    (a, b) = (left[i], right[i])
     changes += Int((a.maternal >> (first % 64)) & 1 != (b.maternal >> (second % 64)) & 1)
     changes += Int((a.paternal >> (first % 64)) & 1 != (b.paternal >> (second % 64)) & 1)
   }
@@ -91,10 +100,10 @@ test "a lost trait does return through a swap, and only then" {
   var returns = 0
   var nursery = sown(segments, 3, 4, 0, :swapping(swap))
   for year in 1..=12 {
-    own = carried_in(nursery.stocks[0].columns[0][..4])
-    neighbor = carried_in(nursery.stocks[0].columns[0][4..8])
+    own = carried_in(nursery.pairs(0)[..4])
+    neighbor = carried_in(nursery.pairs(0)[4..8])
     nursery.grow(segments, year)
-    returned = carried_in(nursery.stocks[0].columns[0][..4]) & ~own
+    returned = carried_in(nursery.pairs(0)[..4]) & ~own
     expect returned & ~neighbor == 0 and (year % 3 == 0 or returned == 0)
     returns += returned.count_ones()
   }

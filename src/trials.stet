@@ -74,18 +74,34 @@ fn Setup.run_trial(self, stream: random.Rng, edit totals: [List<Totals>]) {
   for i, plants in @study.plantings {
     layout = Layout { growers: @study.growers, plants }
 
-    // A plant has 16 bytes for each word of its strings, and 12 for its parents.
-    at_once = max(1, @nursery_bytes / layout.size() / (16 * @genome.size + 12))
-    for first in 0..@practices.size by at_once {
-      end = min(first + at_once, @practices.size)
-      var nursery = Nursery.sow(@genome, layout, @practices[first..end], stream)
-      @follow(edit nursery, edit totals[i][first..end])
+    // Wide columns are faster, but they waste any words that they have to spare, and need larger
+    // masks. So a planting that's too large to share its nursery gets the narrowest.
+    if @genome.size == 1 or @stocks_at_once(layout, 4) < 2 {
+      @run_planting<1>(layout, stream, edit totals[i])
+    } else if @genome.size == 2 {
+      @run_planting<2>(layout, stream, edit totals[i])
+    } else {
+      @run_planting<4>(layout, stream, edit totals[i])
     }
   }
 }
 
+fn Setup.stocks_at_once(self, layout: Layout, width: Size) -> Int {
+  // A plant has 16 bytes for each word of its strings, and 12 for its parents.
+  max(1, @nursery_bytes / layout.size() / (16 * @genome.size.round_up(width) + 12))
+}
+
+fn Setup.run_planting<width>(self, layout: Layout, stream: random.Rng, edit totals: [Totals]) {
+  at_once = @stocks_at_once(layout, width)
+  for first in 0..@practices.size by at_once {
+    end = min(first + at_once, @practices.size)
+    var nursery = Nursery.sow<width>(@genome, layout, @practices[first..end], stream)
+    @follow(edit nursery, edit totals[first..end])
+  }
+}
+
 // Grows the nursery to the last year, and adds each stock's losses to its totals.
-fn Setup.follow(self, edit nursery: Nursery, edit totals: [Totals]) {
+fn Setup.follow<width>(self, edit nursery: Nursery<width>, edit totals: [Totals]) {
   var year = 0
   for k, census_year in @census_years {
     while year < census_year {
@@ -97,7 +113,7 @@ fn Setup.follow(self, edit nursery: Nursery, edit totals: [Totals]) {
   }
 }
 
-fn Totals.add_census(edit self, setup: Setup, k: Size, stock: Stock, layout: Layout) {
+fn Totals.add_census<width>(edit self, setup: Setup, k: Size, stock: Stock<width>, layout: Layout) {
   Study { at_risk, target, .. } = setup.study
   @lost_by_growers[k] += Census.of(stock, layout, setup.genome, :grower, at_risk, (_, _) => {}).lost
   @lost_by_library[k] += Census.of(
