@@ -1,5 +1,4 @@
 // Counts the traits that the gardens have lost.
-import ./column { pair_at }
 import ./genome { Segment }
 import ./pairing { Layout }
 import ./plan { Count }
@@ -7,10 +6,33 @@ import ./stock { Stock }
 import ./study { Scope }
 import ./tally { Tally }
 
-// The losses in one scope: either each garden by itself, or all of them as one.
+// The first is summed over the gardens.
+pub data Losses { by_growers: Int = 0, by_library: Int = 0 }
+
+pub fn Losses.of<width>(stock: Stock<width>, layout: Layout, genome: [Segment]) -> Losses {
+  var losses = Losses {}
+  for k, plants in stock.columns {
+    segments = genome[k * width..].first_items(width)
+    var everywhere = [u64.max_value(); width]
+    for garden in plants[..2 * width * layout.size()].chunks(2 * width * layout.plants) {
+      lost = Tally.of<width>(garden, layout.plants, 0).lost
+      for word, segment in segments {
+        losses.by_growers += (lost[word] & segment.traits).count_ones()
+        everywhere[word] &= lost[word]
+      }
+    }
+
+    for word, segment in segments {
+      losses.by_library += (everywhere[word] & segment.traits).count_ones()
+    }
+  }
+
+  losses
+}
+
+// The state of one scope: either each garden by itself, or all of them as one.
 pub data Census {
-  // These two are summed over the gardens.
-  lost: Int = 0,
+  // This is summed over the gardens.
   at_risk: Int = 0,
 
   // The most traits that any one garden has lost.
@@ -34,20 +56,17 @@ pub fn Census.of<width>(
   var census = Census {}
   for first in 0..layout.size() by garden_size {
     var lost_here = 0
-    for word, segment in genome {
-      tally = Tally.of(
-        List.filled_by(
-          garden_size,
-          i => pair_at<width>(stock.columns[word / width], first + i, word % width),
-        )
-      )
-      lost = tally.at_most(0) & segment.traits
-      lost_here += lost.count_ones()
-      census.at_risk += (tally.at_most(u32(at_risk)) & segment.traits & ~lost).count_ones()
-      on_lost(word, lost)
+    for k, plants in stock.columns {
+      garden = plants[2 * width * first..][..2 * width * garden_size]
+      tally = Tally.of<width>(garden, garden_size, u32(at_risk))
+      for word, segment in genome[k * width..].first_items(width) {
+        lost = tally.lost[word] & segment.traits
+        lost_here += lost.count_ones()
+        census.at_risk += (tally.scarce[word] & segment.traits & ~lost).count_ones()
+        on_lost(k * width + word, lost)
+      }
     }
 
-    census.lost += lost_here
     census.worst = max(census.worst, lost_here)
   }
 

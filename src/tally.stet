@@ -1,102 +1,88 @@
-// Bit-sliced counters, which count the plants that carry each of a word's 64 traits at once.
-import ./genes { Pair, carries, has }
+// Bit-sliced counters, which count the plants that carry each of a column's traits at once.
+import ./column { pair_at }
+import ./genes { carries, has }
 
 const count_bits = 32
 
-// Bit t of slices[k] is bit k of trait t's count.
-pub type Tally { slices: [u64; count_bits] }
+// A bit for each of a column's traits.
+type Traits<width> = [u64; width]
 
-pub fn Tally.of(plants: [Pair]) -> Tally {
-  require plants.size < 1 << count_bits
-  claim every at in 0..64 {
-    result.has_counted(at) == plants.any(plant => carries(plant, at))
-  }
+pub data Tally<width> {
+  // The traits that no plant carries.
+  lost: Traits<width>,
 
-  // The two lowest slices stay in registers, and take four plants at a time, so a carry only
-  // ripples through the others once for every four.
-  var tally = Tally { slices: [0; count_bits] }, ones = u64(0), twos = u64(0)
-  var i: Size = 0
-  while i + 4 <= plants.size {
-    invariant every at in 0..64 {
-      (tally.has_counted(at) or has(ones, at) or has(twos, at))
-        == plants[..i].any(plant => carries(plant, at))
-    }
-
-    invariant tally.slices[0] == 0 and tally.slices[1] == 0
-
-    (partial, first_carry) = full_add(ones, plants[i].carried(), plants[i + 1].carried())
-    (sum, second_carry) = full_add(partial, plants[i + 2].carried(), plants[i + 3].carried())
-    (next_twos, fours) = full_add(twos, first_carry, second_carry)
-    (ones, twos) = (sum, next_twos)
-    tally.add_at(2, fours)
-    i += 4
-  }
-
-  tally.slices[0] = ones
-  tally.slices[1] = twos
-  for last in i..plants.size {
-    invariant every at in 0..64 {
-      tally.has_counted(at) == plants[..last].any(plant => carries(plant, at))
-    }
-
-    tally.add_at(0, plants[last].carried())
-  }
-
-  tally
+  // Those that no more than the limit do, including the lost ones.
+  scarce: Traits<width>,
 }
 
-// Returns the traits that no more than `limit` plants carry.
-pub fn Tally.at_most(self, limit: u32) -> u64 {
-  claim if limit == 0 {
-    every at in 0..64 { has(result, at) == not @has_counted(at) }
+// Counts these `count` plants, which are part of a column.
+pub simd fn Tally.of<width>(plants: [u64], count: Size, limit: u32) -> Tally<width> {
+  require plants.size == 2 * width * count
+  tested claim every word in 0..width {
+    every at in 0..64 {
+      has(result.lost[word], at)
+        == not any i in 0..count { carries(pair_at<width>(plants, i, word), at) }
+    }
   }
+
+  // Bit t of slices[k] is bit k of trait t's count. There are only as many as the limit needs, and
+  // a trait whose count outgrows them is `common`. The two lowest stay in registers, and take four
+  // plants at a time, so a carry only ripples through the others once for every four.
+  depth = max(2, limit.bit_width())
+  var slices = [[u64(0); width]; count_bits], common = [u64(0); width]
+  var ones = [u64(0); width], twos = [u64(0); width]
+  for first in 0..count by 4 {
+    var carriers = [[u64(0); width]; 4], carry = [u64(0); width]
+    for i in 0..4 {
+      if first + i < count { carriers[i] = carried<width>(plants, first + i) }
+    }
+
+    for w in 0..width {
+      (partial, first_carry) = full_add(ones[w], carriers[0][w], carriers[1][w])
+      (sum, second_carry) = full_add(partial, carriers[2][w], carriers[3][w])
+      ones[w] = sum
+      (twos[w], carry[w]) = full_add(twos[w], first_carry, second_carry)
+    }
+
+    for k in 2..depth {
+      var slice = slices[k]
+      for w in 0..width {
+        (slice[w], carry[w]) = (slice[w] ^ carry[w], slice[w] & carry[w])
+      }
+
+      slices[k] = slice
+    }
+
+    for w in 0..width { common[w] |= carry[w] }
+  }
+
+  (slices[0], slices[1]) = (ones, twos)
 
   // A higher bit that differs from the limit's overrules the lower ones.
-  var within = u64.max_value()
-  for k, slice in @slices {
-    invariant if limit == 0 {
-      every at in 0..64 {
-        has(within, at) == every low in 0..k { not has(@slices[low], at) }
+  var lost = [u64.max_value(); width], scarce = [u64.max_value(); width]
+  for k in 0..depth {
+    for w in 0..width {
+      lost[w] &= ~slices[k][w]
+      scarce[w] = if (limit >> k) & 1 == 1 {
+        scarce[w] | ~slices[k][w]
+      } else {
+        scarce[w] & ~slices[k][w]
       }
     }
-
-    within = if (limit >> k) & 1 == 1 { within | ~slice } else { within & ~slice }
   }
 
-  within
+  for w in 0..width {
+    (lost[w], scarce[w]) = (lost[w] & ~common[w], scarce[w] & ~common[w])
+  }
+
+  Tally { lost, scarce }
 }
 
-// Adds 2 to the power of `place` to the count of each of these traits.
-inline fn Tally.add_at(edit self, place: Size, traits: u64) {
-  claim every at in 0..64 {
-    @has_counted(at) == ((old self).has_counted(at) or has(traits, at))
-  }
-
-  claim every k in 0..min(place, count_bits) { @slices[k] == (old @slices)[k] }
-
-  var carry = traits, k = place
-  while carry != 0 {
-    invariant every at in 0..64 {
-      (@has_counted(at) or has(carry, at)) == ((old self).has_counted(at) or has(traits, at))
-    }
-
-    (@slices[k], carry) = (@slices[k] ^ carry, @slices[k] & carry)
-    k += 1
-  }
+inline fn carried<width>(plants: [u64], plant: Size) -> Traits<width> {
+  var traits = [u64(0); width]
+  for word in 0..width { traits[word] = pair_at<width>(plants, plant, word).carried() }
+  traits
 }
 
 // Adds three bits at each position, and returns the sums' low bits and their carries.
 inline fn full_add(a: u64, b: u64, c: u64) -> (u64, u64) { (a ^ b ^ c, (a & b) | (c & (a ^ b))) }
-
-// A trait is counted as lost when no plant carries it, and only then.
-pub proof fn lost_means_no_carrier(plants: [Pair], at: Int) {
-  require plants.size < 1 << count_bits, 0 <= at < 64
-  claim if Tally.of(plants) returns tally {
-    has(tally.at_most(0), at) == not plants.any(plant => carries(plant, at))
-  }
-}
-
-// The trait's count isn't 0.
-pub spec fn Tally.has_counted(self, at: Int) -> Bool {
-  any k in 0..count_bits { has(@slices[k], at) }
-}

@@ -1,7 +1,7 @@
 // Runs a study's seeded trials on all cores.
 import parallel
 import random
-import ./census { Census }
+import ./census { Census, Losses }
 import ./genes { word_bits }
 import ./genome { Segment }
 import ./pairing { Layout }
@@ -115,15 +115,9 @@ fn Setup.follow<width>(self, edit nursery: Nursery<width>, edit totals: [Totals]
 
 fn Totals.add_census<width>(edit self, setup: Setup, k: Size, stock: Stock<width>, layout: Layout) {
   Study { at_risk, target, .. } = setup.study
-  @lost_by_growers[k] += Census.of(stock, layout, setup.genome, :grower, at_risk, (_, _) => {}).lost
-  @lost_by_library[k] += Census.of(
-    stock,
-    layout,
-    setup.genome,
-    :library,
-    at_risk,
-    (_, _) => {},
-  ).lost
+  losses = Losses.of(stock, layout, setup.genome)
+  @lost_by_growers[k] += losses.by_growers
+  @lost_by_library[k] += losses.by_library
   if k + 1 < setup.census_years.size { return }
 
   last = Census.of(stock, layout, setup.genome, target.scope, at_risk, (word, lost) => {
