@@ -1,7 +1,12 @@
 // Chooses the parents of each of next year's plants.
 import random { Rng }
-import ./plan { Count, Plan, Route }
+import ./plan { Count, Plan, Route, Swap }
 import ./share { Share }
+import ./tape { Tape, is_doubtful, margin, scale }
+
+// The tape is read for this many seeds at a time.
+const batch = 16
+type Batch = [u32; batch]
 
 // Every grower has a garden of the same size, and the gardens' plants are stored end to end.
 pub data Layout { growers: Count, plants: Count } where i128(growers) * plants <= plan.max_count
@@ -10,23 +15,53 @@ pub fn Layout.size(self) -> Size { @growers * @plants }
 
 pub spec fn Layout.garden_of(self, position: Int) -> Int { position / @plants }
 
+// Where the next random draw comes from. The parents are the same either way, but the tape is
+// several times faster. A pairing leaves it for good at the first year that it can't settle.
+type Source = tape(position: Size) | stream(Rng)
+
 // The parents of each seed under one plan, at every selfing rate.
 pub type Pairing {
   pub readonly layout: Layout,
   pub readonly plan: Plan,
-  rng: Rng,
+  source: Source,
 
-  // A seed's father is its mother's partner, unless its draw is below the selfing rate.
+  // A seed's father is its mother's partner, unless its draw is below the selfing rate. These lists
+  // have room for a batch after the last seed.
   pub readonly mothers: List<u32>,
   partners: List<u32>,
   selfing_draws: List<u32>,
+
+  // The position of the first plant in each seed's own garden. Only reading the tape needs it.
+  homes: List<u32>,
 }
-  claim @mothers.size == @layout.size()
+  claim @mothers.size == @layout.size() + batch
   claim @partners.size == @mothers.size and @selfing_draws.size == @mothers.size
 
-pub fn Pairing.new(layout: Layout, plan: Plan, rng: Rng) -> Pairing {
-  blank = List.filled(layout.size(), u32(0))
-  Pairing { layout, plan, rng, mothers: blank, partners: blank, selfing_draws: blank }
+// `rng` is the tape's stream, after `position` draws.
+pub fn Pairing.new(layout: Layout, plan: Plan, tape: Tape, position: Size, rng: Rng) -> Pairing {
+  var source = Source.stream(rng), homes = List<u32>()
+
+  // A lone plant has no partner to draw, so its draws aren't spaced as the tape's reader expects.
+  if layout.plants > 1 and position + 3 * layout.size() < tape.draws().size {
+    source = :tape(position)
+    homes.reserve(layout.size() + batch)
+    for grower in 0..layout.growers { homes.grow_by(layout.plants, u32(grower * layout.plants)) }
+    homes.grow_by(batch, 0)
+  }
+
+  blank = List.filled(layout.size() + batch, u32(0))
+  Pairing { layout, plan, source, mothers: blank, partners: blank, selfing_draws: blank, homes }
+}
+
+// Returns a number of draws that will nearly always be enough for all of these years.
+pub fn draws_needed(layout: Layout, plan: Plan, years: Count) -> i128 {
+  needed = 3 * i128(layout.size()) * years + 5 * batch
+  :swapping(swap) = plan else return needed
+  seeds = i128(layout.size()) * (years / swap.interval)
+  match swap.route {
+    :ring => needed + seeds
+    :pool => needed + seeds + seeds * swap.chance / share.whole + seeds / 64 + batch
+  }
 }
 
 // The seed for this position has both parents in one garden. That's the grower's own, or else one
@@ -42,40 +77,62 @@ pub spec fn Pairing.father(self, seed: Int, selfing: Int) -> Int {
   if @selfing_draws[seed] < selfing { @mothers[seed] } else { @partners[seed] }
 }
 
-pub fn Pairing.choose(edit self, year: Count) {
+pub fn Pairing.choose(edit self, year: Count, tape: Tape) {
   tested claim @layout == old @layout and @plan == old @plan
 
   // At 0% every father is the partner, and at any other rate it's that or the mother.
-  tested claim every seed in 0..@mothers.size { @is_allowed(year, seed, 0) }
+  tested claim every seed in 0..@layout.size() { @is_allowed(year, seed, 0) }
 
   swap = @plan.swap_in(year)
-  Layout { growers, plants } = @layout
-  for grower in 0..growers {
-    for seed in grower * plants..(grower + 1) * plants {
-      var source = grower
-      if swap is some(due) and @rng.below(share.whole) < due.chance {
-        source = choose_donor(due.route, growers, grower, edit @rng)
+  var rng = match @source {
+    :stream(stream) => stream
+    :tape(position) => {
+      if @read_year(swap, tape.draws()[position..]) is some(used) {
+        @source = :tape(position + used)
+        return
       }
 
-      mother = @rng.below(plants)
-      @mothers[seed] = u32(source * plants + mother)
-      @partners[seed] = u32(source * plants + choose_other(plants, mother, edit @rng))
-      @selfing_draws[seed] = u32(@rng.below(share.whole))
+      tape.stream_at(position)
     }
   }
+
+  @draw_year(swap, edit rng)
+  @source = :stream(rng)
 }
 
 pub simd fn Pairing.find_fathers(self, selfing: Share, edit fathers: [u32]) {
-  require fathers.size == @mothers.size
+  require fathers.size == @layout.size()
   tested claim every seed in 0..fathers.size { fathers[seed] == @father(seed, selfing) }
 
-  (partners, draws) = (@partners[..fathers.size], @selfing_draws[..fathers.size])
-  for seed, mother in @mothers {
-    fathers[seed] = if draws[seed] < u32(selfing) { mother } else { partners[seed] }
+  size = fathers.size
+  (mothers, partners, draws) = (@mothers[..size], @partners[..size], @selfing_draws[..size])
+  for seed in 0..size {
+    (mother, partner) = (mothers[seed], partners[seed])
+    fathers[seed] = if draws[seed] < u32(selfing) { mother } else { partner }
   }
 }
 
-fn choose_donor(route: Route, growers: Count, grower: Size, edit rng: Rng) -> Int {
+fn Pairing.draw_year(edit self, swap: Swap?, edit stream: Rng) {
+  Layout { growers, plants } = @layout
+  var rng = stream
+  for grower in 0..growers {
+    for seed in grower * plants..(grower + 1) * plants {
+      var source = grower
+      if swap is some(due) and rng.below(share.whole) < due.chance {
+        source = choose_donor(due.route, growers, grower, edit rng)
+      }
+
+      mother = rng.below(plants)
+      @mothers[seed] = u32(source * plants + mother)
+      @partners[seed] = u32(source * plants + choose_other(plants, mother, edit rng))
+      @selfing_draws[seed] = u32(rng.below(share.whole))
+    }
+  }
+
+  stream = rng
+}
+
+inline fn choose_donor(route: Route, growers: Count, grower: Size, edit rng: Rng) -> Int {
   match route {
     :ring => if grower + 1 == growers { 0 } else { grower + 1 }
     :pool => choose_other(growers, grower, edit rng)
@@ -87,4 +144,133 @@ inline fn choose_other(count: Count, own: Size, edit rng: Rng) -> Int {
   if count == 1 { return own }
   other = rng.below(count - 1)
   other + Int(other >= own)
+}
+
+// Does what `draw_year` does, and returns how many draws it used. Returns none if they ran out, or
+// if any was doubtful.
+fn Pairing.read_year(edit self, swap: Swap?, draws: [u32]) -> Size? {
+  due = swap else return @read_alone(draws)
+
+  // A swap that's certain has no limit in 32 bits, and nor does it gain much from the tape.
+  limit = try tape.limit(due.chance)
+  match due.route {
+    :ring => @read_ring(limit, draws)
+    :pool => @read_pool(limit, draws)
+  }
+}
+
+// Each seed has a draw for its mother, one for her partner and one for selfing.
+simd fn Pairing.read_alone(edit self, draws: [u32]) -> Size? {
+  size = @layout.size()
+  if draws.size < 3 * (size + batch) { return none }
+
+  var margins = [u32.max_value(); batch]
+  for seed in 0..size by batch {
+    @read_batch<3>(seed, draws[3 * seed..][..3 * batch], @homes_at(seed), edit margins)
+  }
+
+  if @has_doubt(margins) { none } else { 3 * size }
+}
+
+// Each seed first has a draw for whether it's swapped.
+simd fn Pairing.read_ring(edit self, limit: u32, draws: [u32]) -> Size? {
+  size = @layout.size()
+  if draws.size < 4 * (size + batch) { return none }
+
+  (plants, last_home) = (u32(@layout.plants), u32(size - @layout.plants))
+  var margins = [u32.max_value(); batch]
+  for seed in 0..size by batch {
+    part = draws[4 * seed..][..4 * batch]
+    var gardens = @homes_at(seed)
+    for k in 0..batch {
+      next = if gardens[k] == last_home { 0 } else { gardens[k] +% plants }
+      gardens[k] = if part[4 * k] < limit { next } else { gardens[k] }
+    }
+
+    @read_batch<4>(seed, part, gardens, edit margins)
+  }
+
+  if @has_doubt(margins) { none } else { 4 * size }
+}
+
+// A swapped seed also has a draw for its donor, which shifts all of the later ones. So a batch is
+// only right up to the next such seed, and the following batch starts there.
+simd fn Pairing.read_pool(edit self, limit: u32, draws: [u32]) -> Size? {
+  size = @layout.size()
+  (plants, donors) = (u32(@layout.plants), u32(@layout.growers - 1))
+  if donors == 0 or draws.is_empty() { return none }
+
+  var margins = [u32.max_value(); batch], donor_margin = u32.max_value()
+  var seed: Size = 0, at: Size = 0, is_swapped = draws[0] < limit
+  while seed < size {
+    at += Int(is_swapped)
+    if draws.size - at < 4 * batch + 4 { return none }
+    part = draws[at..][..4 * batch + 4]
+
+    var gardens = @homes_at(seed)
+    other = scale(part[0], donors) * plants
+    donor = if other < gardens[0] { other } else { other + plants }
+    first_garden = if is_swapped { donor } else { gardens[0] }
+    for k in 0..batch {
+      gardens[k] = if k == 0 { first_garden } else { gardens[k] }
+    }
+
+    donor_margin = min(donor_margin, margin(part[0], donors))
+    @read_batch<4>(seed, part[..4 * batch], gardens, edit margins)
+
+    var later_swaps = u32(0)
+    for k in 0..batch {
+      later_swaps |= if part[4 * k + 4] < limit { u32(1) << k } else { 0 }
+    }
+
+    count = min(later_swaps.trailing_zeros() + 1, min(batch, size - seed))
+    (seed, at, is_swapped) = (seed + count, at + 4 * count, later_swaps != 0)
+  }
+
+  if @has_doubt(margins) or is_doubtful(donor_margin, donors) { none } else { at }
+}
+
+inline fn Pairing.homes_at(self, seed: Size) -> Batch {
+  part = @homes[seed..][..batch]
+  var homes = [u32(0); batch]
+  for k in 0..batch { homes[k] = part[k] }
+  homes
+}
+
+// Chooses a batch's parents in these gardens, from the last three of each seed's `spacing` draws.
+inline fn Pairing.read_batch<spacing>(
+  edit self,
+  seed: Size,
+  draws: [u32],
+  gardens: Batch,
+  edit margins: Batch,
+) {
+  require draws.size == spacing * batch
+
+  plants = u32(@layout.plants)
+  var mothers = [u32(0); batch], partners = [u32(0); batch], selfing = [u32(0); batch]
+  for k in 0..batch { mothers[k] = draws[spacing * k + spacing - 3] }
+  for k in 0..batch { partners[k] = draws[spacing * k + spacing - 2] }
+  for k in 0..batch { selfing[k] = draws[spacing * k + spacing - 1] }
+  for k in 0..batch {
+    margins[k] = min(margins[k], min(margin(mothers[k], plants), margin(partners[k], plants - 1)))
+    (mother, other) = (scale(mothers[k], plants), scale(partners[k], plants - 1))
+    mothers[k] = gardens[k] +% mother
+    partners[k] = gardens[k] +% other +% if other >= mother { 1 } else { 0 }
+    selfing[k] = scale(selfing[k], share.whole)
+  }
+
+  store(mothers, edit @mothers[seed..][..batch])
+  store(partners, edit @partners[seed..][..batch])
+  store(selfing, edit @selfing_draws[seed..][..batch])
+}
+
+inline fn store(values: Batch, edit list: [u32]) {
+  for k in 0..batch { list[k] = values[k] }
+}
+
+inline fn Pairing.has_doubt(self, margins: Batch) -> Bool {
+  var least = u32.max_value()
+  for k in 0..batch { least = min(least, margins[k]) }
+  is_doubtful(least, u32(@layout.plants))
 }

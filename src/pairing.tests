@@ -1,12 +1,25 @@
-import ./plan { Swap }
+import ./plain
+import ./tape { Spacing }
 
 data Mating { mother: u32, father: u32 }
 
+fn recording(stream: Rng, draws: i128) -> Tape {
+  var tape = Tape(Spacing(Size(draws)))
+  tape.record(stream)
+  tape
+}
+
+fn Pairing.matings(self, selfing: Share) -> List<Mating> {
+  var fathers = List.filled(@layout.size(), u32(0))
+  @find_fathers(selfing, edit fathers)
+  List.filled_by(fathers.size, i => Mating { mother: @mothers[i], father: fathers[i] })
+}
+
 fn matings_in(year: Count, layout: Layout, selfing: Share, plan: Plan) -> List<Mating> {
-  var pairing = Pairing(layout, plan, random.new(1)), fathers = List.filled(layout.size(), u32(0))
-  pairing.choose(year)
-  pairing.find_fathers(selfing, edit fathers)
-  List.filled_by(fathers.size, i => Mating { mother: pairing.mothers[i], father: fathers[i] })
+  tape = recording(random.new(1), draws_needed(layout, plan, year))
+  var pairing = Pairing(layout, plan, tape, 0, random.new(1))
+  pairing.choose(year, tape)
+  pairing.matings(selfing)
 }
 
 // Returns how many of grower 3's 6,000 seeds came from each of the four gardens.
@@ -56,4 +69,71 @@ test "in a pool, seed comes evenly from all of the others" {
 
 test "no seed moves between swaps" {
   expect sources(each(1, 4, 6), each(Route.all)) == [0, 0, 0, 6000]
+}
+
+// Checks four years against the plain version, and returns how many were read from the tape.
+fn years_on_tape(layout: Layout, plan: Plan, stream: Rng, tape_size: i128) -> Int {
+  tape = recording(stream, tape_size)
+  var pairing = Pairing(layout, plan, tape, 0, stream), rng = copy stream, years = 0
+  for year in 1..=4 {
+    pairing.choose(year, tape)
+    expect pairing.matings(400_000).map(seed => (Int(seed.mother), Int(seed.father)))
+      == plain.choose_parents(layout.growers, layout.plants, 400_000, plan, year, edit rng)
+    years += Int(pairing.source is :tape(_))
+  }
+
+  years
+}
+
+fn each_plan() -> Plan {
+  if each(true, false) { return :alone }
+  chance = each(0, 100_000, 999_999)
+  :swapping(Swap { route: each(Route.all), chance, interval: each(1, 2) })
+}
+
+test "the tape lasts, and gives the plain version's parents" {
+  layout = Layout { growers: each(2, 5), plants: each(2, 16, 37) }
+  plan = each_plan()
+  expect years_on_tape(layout, plan, random.new(1), draws_needed(layout, plan, 4)) == 4
+}
+
+test "the parents are the same if the tape runs out" {
+  layout = Layout { growers: 3, plants: 20 }
+  expect years_on_tape(layout, each_plan(), random.new(1), each(0, 200, 400, 600)) < 4
+}
+
+// Returns a stream in which the draw at this position is `draw`.
+fn stream_with(draw: u64, position: Int) -> Rng {
+  // These undo the multiplications by 9 and 5 that make a draw from b.
+  var b = (draw *% 0x8e38_e38e_38e3_8e39).rotate_right(7) *% 0xcccc_cccc_cccc_cccd
+  var a = u64(0x1234_5678_9abc_def1), c = u64(0x0fed_cba9_8765_4321), d = u64(0x1357_9bdf_0246_8ace)
+  for _ in 0..position {
+    mixed = d.rotate_right(45)
+    var earlier_b = b ^ c
+    for span in [17, 34] { earlier_b ^= earlier_b <<% span }
+    a ^= mixed
+    (b, c, d) = (earlier_b, b ^ earlier_b ^ a, mixed ^ earlier_b)
+  }
+
+  Rng.from_stand_in((a, b, c, d)) else panic("that's a valid state")
+}
+
+test "a doubtful draw is settled by the whole stream" {
+  // Each draw is just over a third of the way up, and its top 32 bits are just under.
+  draw = u64.max_value() / 3 + 1000
+  ring = Plan.swapping(Swap { route: :ring, chance: 100_000, interval: 1 })
+  pool = Plan.swapping(Swap { route: :pool, chance: 999_999, interval: 1 })
+
+  // The draws are in the second year, for a mother, a partner or a donor.
+  (plan, plants, position) = each(
+    (Plan.alone, 3, 12 * 3 + 33),
+    (Plan.alone, 4, 16 * 3 + 46),
+    (ring, 3, 12 * 4 + 45),
+    (pool, 3, 12 * 5 + 57),
+    (pool, 5, 20 * 5 + 96),
+  )
+
+  stream = stream_with(draw, position)
+  expect recording(stream, 1000).draws()[position] == draw >> 32
+  expect years_on_tape(Layout { growers: 4, plants }, plan, stream, 1000) <= 1
 }

@@ -1,13 +1,14 @@
 // The plants in all of the gardens, from one year to the next.
 import random { Rng }
 import ./column { is_child, pair_at, run_start }
-import ./dice { Dice }
+import ./dice { Dice, seed_draws }
 import ./genes { carries }
 import ./genome { Segment }
 import ./pairing { Layout, Pairing }
 import ./plan { Count }
 import ./share { Share }
 import ./study { Practice }
+import ./tape { Tape }
 
 // The plants that are grown under one practice.
 pub data Stock<width> {
@@ -44,12 +45,14 @@ pub type Nursery<width> {
     stock.pairing < @pairings.size and stock.columns.all(plants => plants.size == @spare.size)
   }
 
-// Sows every garden from the library's first seed, which is year 0.
+// Sows every garden from the library's first seed, which is year 0. The tape has a recording of the
+// same stream.
 pub fn Nursery.sow<width>(
   genome: [Segment],
   layout: Layout,
   practices: [Practice],
   stream: Rng,
+  tape: Tape,
 ) -> Nursery<width> {
   var rng = stream
   size = layout.size()
@@ -57,7 +60,10 @@ pub fn Nursery.sow<width>(
   var dice = Dice(edit rng), pairings = List<Pairing>(), stocks = List<Stock<width>>()
   for Practice { selfing, plan } in practices {
     pairing = pairings.find_where(known => known.plan == plan) else pairings.size
-    if pairing == pairings.size { pairings.push(Pairing(layout, plan, rng)) }
+    if pairing == pairings.size {
+      pairings.push(Pairing(layout, plan, tape, size + seed_draws, rng))
+    }
+
     stocks.push(Stock { selfing, pairing, columns: [] })
   }
 
@@ -106,7 +112,7 @@ fn settled_inbreeding(selfing: Share) -> Share {
 }
 
 // Replaces every plant with one that's grown from saved or swapped seed.
-pub fn Nursery.grow<width>(edit self, genome: [Segment], year: Count) {
+pub fn Nursery.grow<width>(edit self, genome: [Segment], year: Count, tape: Tape) {
   require @stocks.all(stock => stock.columns.size == genome.size.ceil_div(width))
   tested claim every k in 0..@stocks.size {
     @stocks[k].has_proper_parents((old @stocks)[k], @pairings[@stocks[k].pairing], year)
@@ -117,7 +123,7 @@ pub fn Nursery.grow<width>(edit self, genome: [Segment], year: Count) {
   }
 
   size = @layout.size()
-  for edit pairing in @pairings { pairing.choose(year) }
+  for edit pairing in @pairings { pairing.choose(year, tape) }
   for k in 0..genome.size.ceil_div(width) {
     for word, segment in genome[k * width..].first_items(width) {
       segment.crossovers.fill(edit @dice, edit @spare[run_start(size, word)..][..2 * size])
@@ -127,7 +133,7 @@ pub fn Nursery.grow<width>(edit self, genome: [Segment], year: Count) {
     for edit stock in @stocks {
       pairing = @pairings[stock.pairing]
       pairing.find_fathers(stock.selfing, edit @fathers)
-      column.breed<width>(stock.columns[k], pairing.mothers, @fathers, @masks, edit @spare)
+      column.breed<width>(stock.columns[k], pairing.mothers[..size], @fathers, @masks, edit @spare)
       swap(edit stock.columns[k], edit @spare)
     }
   }

@@ -1,5 +1,9 @@
 import ./genes { Pair }
 import ./plan { Plan, Swap }
+import ./tape { Spacing }
+
+// With nothing on the tape, a nursery draws from its stream as it goes.
+fn blank_tape() -> Tape { Tape(Spacing(0)) }
 
 // Returns a nursery with just one stock.
 fn sown(
@@ -9,7 +13,13 @@ fn sown(
   selfing: Share,
   plan: Plan = :alone,
 ) -> Nursery<2> {
-  Nursery.sow<2>(genome, Layout { growers, plants }, [Practice { selfing, plan }], random.new(1))
+  Nursery.sow<2>(
+    genome,
+    Layout { growers, plants },
+    [Practice { selfing, plan }],
+    random.new(1),
+    blank_tape(),
+  )
 }
 
 fn even_genome(traits: Size, frequency: Share) -> List<Segment> {
@@ -64,7 +74,7 @@ test "variety fades as fast as theory says" {
   (plants, percent) = each((2, 0), (4, 25), (5, 70))
   segments = even_genome(64, 500_000)
   var nursery = sown(segments, 2000, plants, percent * 10_000)
-  for year in 1..=4 { nursery.grow(segments, year) }
+  for year in 1..=4 { nursery.grow(segments, year, blank_tape()) }
   expected = 1.0 - inbreeding_after(4, F64(plants), F64(percent) / 100.0)
   expect (nursery.mixed_share(1) / 0.5 - expected).abs() < 0.015
 }
@@ -80,7 +90,7 @@ test "crossovers happen at the given rate, even between words" {
     }
   }
 
-  nursery.grow(segments, 1)
+  nursery.grow(segments, 1, blank_tape())
 
   (first, second, rate) = each((0, 1, 0.1), (63, 64, 0.1), (69, 70, 0.5), (127, 129, 0.18))
   (left, right) = (nursery.pairs(first / 64), nursery.pairs(second / 64))
@@ -102,7 +112,7 @@ test "a lost trait does return through a swap, and only then" {
   for year in 1..=12 {
     own = carried_in(nursery.pairs(0)[..4])
     neighbor = carried_in(nursery.pairs(0)[4..8])
-    nursery.grow(segments, year)
+    nursery.grow(segments, year, blank_tape())
     returned = carried_in(nursery.pairs(0)[..4]) & ~own
     expect returned & ~neighbor == 0 and (year % 3 == 0 or returned == 0)
     returns += returned.count_ones()

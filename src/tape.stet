@@ -2,7 +2,7 @@
 // parents from that same stream, so it's only drawn once, and eight stretches at a time.
 import random { Rng }
 import ./dice { Dice, Row, lanes }
-import ./share
+import ./share { Share }
 
 // The draws that each lane makes between one store and the next.
 const stride = 16
@@ -117,6 +117,9 @@ inline fn shorten(draw: u64) -> u32 {
 // Returns what `Rng.below(count)` makes of a shortened draw. That's exact for a share, and for any
 // other count unless the draw `is_doubtful`.
 pub inline fn scale(draw: u32, count: u32) -> u32 { u32((u64(draw) * u64(count)) >> 32) }
+
+// Returns the least shortened draw that doesn't stand for a share below `chance`, if there is one.
+pub fn limit(chance: Share) -> u32? { u32.of((chance << 32).ceil_div(share.whole)) }
 
 // Returns how far past the last boundary between two results a draw is, give or take `count`.
 pub inline fn margin(draw: u32, count: u32) -> u32 { draw *% count +% count }

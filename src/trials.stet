@@ -2,18 +2,23 @@
 import parallel
 import random
 import ./census { Census, Losses }
+import ./dice { seed_draws }
 import ./genes { word_bits }
 import ./genome { Segment }
-import ./pairing { Layout }
+import ./pairing { Layout, draws_needed }
 import ./plan { Count }
 import ./share
 import ./stock { Nursery, Stock }
+import ./tape { Spacing, Tape }
 import ./study { Practice, Study }
 
 const batches = 64
 
 // Stocks grow side by side only as far as they fit in this much memory, on each core.
 const nursery_bytes = 32 << 20
+
+// A tape holds up to this many draws, in 4 MB. A trial that needs more draws the rest as it goes.
+const longest_tape = 1 << 20
 
 pub data Sampling { trials: Count, seed: Int }
 
@@ -35,6 +40,7 @@ data Setup {
   genome: List<Segment>,
   census_years: List<Count>,
   practices: List<Practice>,
+  spacing: Spacing,
   nursery_bytes: Size,
 }
 
@@ -48,6 +54,7 @@ pub fn run(study: Study, sampling: Sampling, memory: Size = nursery_bytes) -> Li
     genome: genome.segments(study.frequencies(), study.chromosomes, study.crossover),
     census_years: study.census_years(),
     practices: study.practices(),
+    spacing: Spacing(tape_size(study)),
     nursery_bytes: memory,
   }
 
@@ -57,11 +64,17 @@ pub fn run(study: Study, sampling: Sampling, memory: Size = nursery_bytes) -> Li
     lost_by_trait: List.filled(study.trait_count(), 0),
   }
 
+  batch_size = sampling.trials.ceil_div(batches)
   parallel.fold(
-    sampling.trials,
+    sampling.trials.ceil_div(batch_size),
     batches,
     List.filled(study.plantings.size, List.filled(setup.practices.size, empty)),
-    (edit totals, trial) => setup.run_trial(random.stream(sampling.seed, trial), edit totals),
+    (edit totals, batch) => {
+      var tape = Tape(setup.spacing)
+      for trial in batch * batch_size..min((batch + 1) * batch_size, sampling.trials) {
+        setup.run_trial(random.stream(sampling.seed, trial), edit tape, edit totals)
+      }
+    },
     (edit totals, take batch) => {
       for i, row in batch {
         for k, part in row { totals[i][k].add(part) }
@@ -70,18 +83,26 @@ pub fn run(study: Study, sampling: Sampling, memory: Size = nursery_bytes) -> Li
   )
 }
 
-fn Setup.run_trial(self, stream: random.Rng, edit totals: [List<Totals>]) {
+// Returns how many draws a trial is likely to need, for its largest planting and its busiest plan.
+fn tape_size(study: Study) -> Size {
+  layout = Layout { growers: study.growers, plants: study.plantings.max() else return 0 }
+  needed = study.plans.map(plan => draws_needed(layout, plan, study.years)).max() else return 0
+  Size(min(layout.size() + seed_draws + needed, longest_tape))
+}
+
+fn Setup.run_trial(self, stream: random.Rng, edit tape: Tape, edit totals: [List<Totals>]) {
+  tape.record(stream)
   for i, plants in @study.plantings {
     layout = Layout { growers: @study.growers, plants }
 
     // Wide columns are faster, but they waste any words that they have to spare, and need larger
     // masks. So a planting that's too large to share its nursery gets the narrowest.
     if @genome.size == 1 or @stocks_at_once(layout, 4) < 2 {
-      @run_planting<1>(layout, stream, edit totals[i])
+      @run_planting<1>(layout, stream, tape, edit totals[i])
     } else if @genome.size == 2 {
-      @run_planting<2>(layout, stream, edit totals[i])
+      @run_planting<2>(layout, stream, tape, edit totals[i])
     } else {
-      @run_planting<4>(layout, stream, edit totals[i])
+      @run_planting<4>(layout, stream, tape, edit totals[i])
     }
   }
 }
@@ -91,22 +112,28 @@ fn Setup.stocks_at_once(self, layout: Layout, width: Size) -> Int {
   max(1, @nursery_bytes / layout.size() / (16 * @genome.size.round_up(width) + 12))
 }
 
-fn Setup.run_planting<width>(self, layout: Layout, stream: random.Rng, edit totals: [Totals]) {
+fn Setup.run_planting<width>(
+  self,
+  layout: Layout,
+  stream: random.Rng,
+  tape: Tape,
+  edit totals: [Totals],
+) {
   at_once = @stocks_at_once(layout, width)
   for first in 0..@practices.size by at_once {
     end = min(first + at_once, @practices.size)
-    var nursery = Nursery.sow<width>(@genome, layout, @practices[first..end], stream)
-    @follow(edit nursery, edit totals[first..end])
+    var nursery = Nursery.sow<width>(@genome, layout, @practices[first..end], stream, tape)
+    @follow(edit nursery, tape, edit totals[first..end])
   }
 }
 
 // Grows the nursery to the last year, and adds each stock's losses to its totals.
-fn Setup.follow<width>(self, edit nursery: Nursery<width>, edit totals: [Totals]) {
+fn Setup.follow<width>(self, edit nursery: Nursery<width>, tape: Tape, edit totals: [Totals]) {
   var year = 0
   for k, census_year in @census_years {
     while year < census_year {
       year += 1
-      nursery.grow(@genome, year)
+      nursery.grow(@genome, year, tape)
     }
 
     for i, stock in nursery.stocks { totals[i].add_census(self, k, stock, nursery.layout) }
