@@ -6,7 +6,7 @@ import ./study_file
 // Each row is a planting and its successes in 200 trials, of which the target needs 95%.
 fn advice_for(rows: [(Count, Int)]) -> Count? {
   outcomes = rows.map(((plants, successes)) => {
-    totals = Totals { lost_by_growers: [], lost_by_library: [], lost_by_trait: [], successes }
+    totals = Totals { lost_by_growers: [], lost_by_library: [], lost_by_group: [], successes }
     Outcome { plants, totals }
   })
 

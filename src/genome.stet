@@ -30,12 +30,33 @@ pub fn segments(frequencies: [Share], chromosomes: Count, crossover: Share) -> L
     start = word * word_bits
     end = min(start + word_bits, frequencies.size)
     Segment {
-      traits: u64.max_value() >> (word_bits - (end - start)),
+      traits: low_bits(end - start),
       frequencies: Odds(frequencies[start..end]),
       crossovers: Odds(chances[start..end]),
     }
   })
 }
+
+// The traits that one group has in one word.
+pub data GroupPart { group: Size, traits: u64 }
+
+// Returns the parts in each word, for groups of these sizes.
+pub fn group_parts(counts: [Count]) -> List<List<GroupPart>> {
+  var words = List<List<GroupPart>>(), at = 0
+  for group, count in counts {
+    end = at + count
+    while at < end {
+      if at % word_bits == 0 { words.push([]) }
+      bits = min(end - at, word_bits - at % word_bits)
+      words[at / word_bits].push(GroupPart { group, traits: low_bits(bits) << (at % word_bits) })
+      at += bits
+    }
+  }
+
+  words
+}
+
+fn low_bits(count: Int) -> u64 { u64.max_value() >> (word_bits - count) }
 
 fn starts_chromosome(at: Size, traits: Size, chromosomes: Count) -> Bool {
   at == 0 or i128(at) * chromosomes / traits != i128(at - 1) * chromosomes / traits

@@ -12,3 +12,11 @@ test "only the last word has unused bits" {
   expect segments(List.filled(66, Share(1)), 1, 0).map(word => word.traits) == [u64.max_value(), 3]
   expect segments(List.filled(64, Share(1)), 1, 0).map(word => word.traits) == [u64.max_value()]
 }
+
+test "a group has a part in each word that it reaches" {
+  expect group_parts([2, 127, 1]) == [
+    [GroupPart { group: 0, traits: 3 }, GroupPart { group: 1, traits: ~u64(3) }],
+    [GroupPart { group: 1, traits: u64.max_value() }],
+    [GroupPart { group: 1, traits: 1 }, GroupPart { group: 2, traits: 2 }],
+  ]
+}

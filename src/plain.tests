@@ -149,10 +149,11 @@ fn carriers(study: Study, plants: [Plant]) -> List<Int> {
 pub fn run(study: Study, plants: Int, selfing: Int, plan: Plan, sampling: Sampling) -> Totals {
   years = study.census_years()
   traits = study.trait_count()
+  group_of = List.filled_by(study.groups.size, k => List.filled(study.groups[k].count, k)).join([])
   var totals = Totals {
     lost_by_growers: List.filled(years.size, 0),
     lost_by_library: List.filled(years.size, 0),
-    lost_by_trait: List.filled(traits, 0),
+    lost_by_group: List.filled(study.groups.size, 0),
   }
 
   for trial in 0..sampling.trials {
@@ -171,7 +172,7 @@ pub fn run(study: Study, plants: Int, selfing: Int, plan: Plan, sampling: Sampli
 
       judged = if study.target.scope is :grower { gardens } else { library }
       for at in 0..traits {
-        totals.lost_by_trait[at] += judged.count(counts => counts[at] == 0)
+        totals.lost_by_group[group_of[at]] += judged.count(counts => counts[at] == 0)
       }
 
       totals.at_risk += judged.sum(counts => counts.count(count => 0 < count <= study.at_risk))

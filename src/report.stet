@@ -77,17 +77,16 @@ fn trait_table(study: Study, sampling: Sampling, finding: Finding) -> Text {
   var heading: List<Text> = ["lost by {study.target.scope.holder}", "start"]
   heading.append(finding.outcomes.map(outcome => outcome.plants.with_noun("plant", "plants")))
 
-  var rows: List<List<Text>> = [heading], first = 0
-  for group in study.groups {
+  var rows: List<List<Text>> = [heading]
+  for k, group in study.groups {
     samples = judged_count(study, sampling) * F64(group.count)
     var row: List<Text> = [group.name, share.format(group.frequency)]
     for outcome in finding.outcomes {
-      losses = outcome.totals.lost_by_trait[first..first + group.count].sum()
+      losses = outcome.totals.lost_by_group[k]
       row.push("{(100.0 * F64(losses) / samples).to_fixed(1)}%")
     }
 
     rows.push(row)
-    first += group.count
   }
 
   unicode.format_table(rows, [Align.left] + List.filled(1 + finding.outcomes.size, Align.right))

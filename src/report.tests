@@ -20,7 +20,7 @@ fn outcome(plants: Count, successes: Int) -> Outcome {
   totals = Totals {
     lost_by_growers: [1000, 2100],
     lost_by_library: [25, 300],
-    lost_by_trait: List.filled_by(20, at => if at == 0 { 10 } else { 110 }),
+    lost_by_group: [10, 19 * 110],
     at_risk: 50,
     successes,
   }

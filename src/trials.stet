@@ -3,8 +3,7 @@ import parallel
 import random
 import ./census { Census, Losses }
 import ./dice { seed_draws }
-import ./genes { word_bits }
-import ./genome { Segment }
+import ./genome { GroupPart, Segment }
 import ./pairing { Layout, draws_needed }
 import ./plan { Count }
 import ./share
@@ -12,7 +11,11 @@ import ./stock { Nursery, Stock }
 import ./tape { Spacing, Tape }
 import ./study { Practice, Study }
 
-const batches = 64
+// Each batch of trials keeps its own totals until the end. More batches keep the cores busier, so
+// there are as many as fit in this much memory, within these bounds.
+const totals_bytes = 16 << 20
+const fewest_batches = 8
+const most_batches = 64
 
 // Stocks grow side by side only as far as they fit in this much memory, on each core.
 const nursery_bytes = 32 << 20
@@ -27,7 +30,9 @@ pub data Totals {
   // These have an item for each census year. The first is also summed over the growers.
   lost_by_growers: List<Int>,
   lost_by_library: List<Int>,
-  lost_by_trait: List<Int>,
+
+  // This has an item for each of the study's groups of traits.
+  lost_by_group: List<Int>,
   at_risk: Int = 0,
 
   // The number of trials that ended with enough traits.
@@ -37,7 +42,9 @@ pub data Totals {
 // What all of a study's trials have in common.
 data Setup {
   study: read Study,
+  trait_count: Int,
   genome: List<Segment>,
+  group_parts: List<List<GroupPart>>,
   census_years: List<Count>,
   practices: List<Practice>,
   spacing: Spacing,
@@ -51,7 +58,9 @@ data Setup {
 pub fn run(study: Study, sampling: Sampling, memory: Size = nursery_bytes) -> List<List<Totals>> {
   setup = Setup {
     study,
+    trait_count: study.trait_count(),
     genome: genome.segments(study.frequencies(), study.chromosomes, study.crossover),
+    group_parts: genome.group_parts(study.groups.map(group => group.count)),
     census_years: study.census_years(),
     practices: study.practices(),
     spacing: Spacing(tape_size(study)),
@@ -61,9 +70,13 @@ pub fn run(study: Study, sampling: Sampling, memory: Size = nursery_bytes) -> Li
   empty = Totals {
     lost_by_growers: List.filled(setup.census_years.size, 0),
     lost_by_library: List.filled(setup.census_years.size, 0),
-    lost_by_trait: List.filled(study.trait_count(), 0),
+    lost_by_group: List.filled(study.groups.size, 0),
   }
 
+  outcomes = study.plantings.size * setup.practices.size
+  batches = (totals_bytes / max(1, outcomes) / (8 * study.groups.size + 200)).clamp(
+    fewest_batches, most_batches,
+  )
   batch_size = sampling.trials.ceil_div(batches)
   parallel.fold(
     sampling.trials.ceil_div(batch_size),
@@ -148,27 +161,20 @@ fn Totals.add_census<width>(edit self, setup: Setup, k: Size, stock: Stock<width
   if k + 1 < setup.census_years.size { return }
 
   last = Census.of(stock, layout, setup.genome, target.scope, at_risk, (word, lost) => {
-    count_bits(lost, edit @lost_by_trait[word * word_bits..])
+    for part in setup.group_parts[word] {
+      @lost_by_group[part.group] += (lost & part.traits).count_ones()
+    }
   })
 
-  traits = @lost_by_trait.size
+  traits = setup.trait_count
   @at_risk += last.at_risk
   @successes += Int(share.is_reached(target.traits, traits - last.worst, traits))
-}
-
-// Adds 1 to counts[i] for each bit i that's set.
-fn count_bits(word: u64, edit counts: [Int]) {
-  var rest = word
-  while rest != 0 {
-    counts[rest.trailing_zeros()] += 1
-    rest &= rest - 1
-  }
 }
 
 fn Totals.add(edit self, other: Totals) {
   for k, lost in other.lost_by_growers { @lost_by_growers[k] += lost }
   for k, lost in other.lost_by_library { @lost_by_library[k] += lost }
-  for at, lost in other.lost_by_trait { @lost_by_trait[at] += lost }
+  for k, lost in other.lost_by_group { @lost_by_group[k] += lost }
   @at_risk += other.at_risk
   @successes += other.successes
 }

@@ -33,6 +33,13 @@ test "the totals agree with counting one trait at a time on one core" {
   expect 0 < totals.successes < 70
 }
 
+test "each trait's own losses agree too" {
+  groups = List.filled(70, TraitGroup { name: "gene", count: 1, frequency: 100_000 })
+  study = Study { ..sample_study(each(Scope.all), 12, 0), groups }
+  sampling = Sampling { trials: 10, seed: 7 }
+  expect run(study, sampling)[0][0] == plain.run(study, 5, 100_000, :alone, sampling)
+}
+
 test "the totals are the same however few stocks fit in memory" {
   study = Study {
     ..sample_study(:grower, 4, 500_000),
@@ -48,8 +55,8 @@ test "the totals are the same however few stocks fit in memory" {
 test "a lone plant ends up keeping each trait with a chance of its starting frequency" {
   study = Study { ..sample_study(:grower, 20, 0), plantings: [1], selfing_rates: [0] }
   totals = run(study, Sampling { trials: 300, seed: 1 })[0][0]
-  expect (F64(totals.lost_by_trait[..40].sum()) / (900.0 * 40.0) - 0.9).abs() < 0.01
-  expect (F64(totals.lost_by_trait[40..].sum()) / (900.0 * 30.0) - 0.4).abs() < 0.02
+  expect (F64(totals.lost_by_group[0]) / (900.0 * 40.0) - 0.9).abs() < 0.01
+  expect (F64(totals.lost_by_group[1]) / (900.0 * 30.0) - 0.4).abs() < 0.02
 }
 
 test "losses are counted each decade, and in the last year" {
