@@ -13,7 +13,7 @@ test "each word of a wide plant follows its own mask" {
 
 test "a crossover changes one mask, from there to the end of the next column" {
   (plant, word, is_pollen) = (each(0, 7, 8, 10), each(0..4), each(false, true))
-  var crossovers = blank<4>(11), masks = blank<4>(11)
+  var crossovers = List.filled(length<4>(11), u64(0)), masks = List.filled(length<4>(11), u64(5))
   crossovers[run_start(11, word) + plant + 11 * Int(is_pollen)] = 1
   for is_first in [true, false] {
     make_masks<4>(crossovers, 11, is_first, edit masks)
@@ -31,4 +31,10 @@ test "a crossover changes one mask, from there to the end of the next column" {
 
     crossovers.fill(0)
   }
+}
+
+test "an inbred plant has its maternal string twice" {
+  var column = [u64(0); 8]
+  inbreed<2>([1, 2, 3, 4, 5, 6, 7, 8], [10, 9], 10, edit column)
+  expect column == [1, 2, 3, 4, 5, 6, 5, 6]
 }

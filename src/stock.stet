@@ -1,6 +1,6 @@
 // The plants in all of the gardens, from one year to the next.
 import random { Rng }
-import ./column { is_child, pair_at, run_start }
+import ./column { Shed, is_child, pair_at, run_start }
 import ./dice { Dice, seed_draws }
 import ./genes { carries }
 import ./genome { Segment }
@@ -17,7 +17,7 @@ pub data Stock<width> {
   // The position of its plan in the nursery's pairings.
   pairing: Size,
 
-  // One for each `width` words of the strings. Any words beyond the last trait are 0.
+  // One for each `width` words of the strings. Any words beyond the last trait mean nothing.
   columns: List<List<u64>>,
 }
 
@@ -53,6 +53,7 @@ pub fn Nursery.sow<width>(
   practices: [Practice],
   stream: Rng,
   tape: Tape,
+  edit shed: Shed,
 ) -> Nursery<width> {
   var rng = stream
   size = layout.size()
@@ -67,42 +68,29 @@ pub fn Nursery.sow<width>(
     stocks.push(Stock { selfing, pairing, columns: [] })
   }
 
-  var runs = column.blank<width>(size)
+  var runs = shed.take_column<width>(size), drawn = shed.take_column<width>(size)
   for segments in genome.chunks(width) {
     for word, segment in segments {
       segment.frequencies.fill(edit dice, edit runs[run_start(size, word)..][..2 * size])
     }
 
+    column.gather<width>(runs, size, edit drawn)
     for edit stock in stocks {
-      stock.columns.push(founders<width>(runs, segments.size, inbreeding_draws, stock.selfing))
+      var plants = shed.take_column<width>(size)
+      column.inbreed<width>(drawn, inbreeding_draws, settled_inbreeding(stock.selfing), edit plants)
+      stock.columns.push(plants)
     }
   }
 
-  Nursery {
-    layout,
-    stocks,
-    pairings,
-    dice,
-    fathers: inbreeding_draws,
-    masks: column.blank<width>(size),
-    spare: runs,
-  }
+  Nursery { layout, stocks, pairings, dice, fathers: inbreeding_draws, masks: drawn, spare: runs }
 }
 
-// Returns a column of the first planting, of which `words` words are used.
-fn founders<width>(runs: [u64], words: Size, inbreeding_draws: [u32], selfing: Share) -> List<u64> {
-  size = inbreeding_draws.size
-  inbreeding = settled_inbreeding(selfing)
-  var plants = column.blank<width>(size)
-  for word in 0..words {
-    run = runs[run_start(size, word)..]
-    for i, draw in inbreeding_draws {
-      plants[2 * width * i + word] = run[i]
-      plants[2 * width * i + width + word] = run[i + size * Int(draw >= inbreeding)]
-    }
+pub fn Nursery.clear_away<width>(take self, edit shed: Shed) {
+  shed.put_away(@masks)
+  shed.put_away(@spare)
+  for stock in take @stocks {
+    for plants in take stock.columns { shed.put_away(plants) }
   }
-
-  plants
 }
 
 // A crop that has long selfed at a rate of s has two identical copies of a gene with a chance of

@@ -13,12 +13,14 @@ fn sown(
   selfing: Share,
   plan: Plan = :alone,
 ) -> Nursery<2> {
+  var shed = Shed()
   Nursery.sow<2>(
     genome,
     Layout { growers, plants },
     [Practice { selfing, plan }],
     random.new(1),
     blank_tape(),
+    edit shed,
   )
 }
 

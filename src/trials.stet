@@ -2,6 +2,7 @@
 import parallel
 import random
 import ./census { Census, Losses }
+import ./column { Shed }
 import ./dice { seed_draws }
 import ./genome { GroupPart, Segment }
 import ./pairing { Layout, draws_needed }
@@ -105,17 +106,20 @@ fn tape_size(study: Study) -> Size {
 
 fn Setup.run_trial(self, stream: random.Rng, edit tape: Tape, edit totals: [List<Totals>]) {
   tape.record(stream)
-  for i, plants in @study.plantings {
+
+  // Plantings are in rising order. Starting from the largest, each fits in the last one's columns.
+  var shed = Shed()
+  for i, plants in reverse @study.plantings {
     layout = Layout { growers: @study.growers, plants }
 
     // Wide columns are faster, but they waste any words that they have to spare, and need larger
     // masks. So a planting that's too large to share its nursery gets the narrowest.
     if @genome.size == 1 or @stocks_at_once(layout, 4) < 2 {
-      @run_planting<1>(layout, stream, tape, edit totals[i])
+      @run_planting<1>(layout, stream, tape, edit shed, edit totals[i])
     } else if @genome.size == 2 {
-      @run_planting<2>(layout, stream, tape, edit totals[i])
+      @run_planting<2>(layout, stream, tape, edit shed, edit totals[i])
     } else {
-      @run_planting<4>(layout, stream, tape, edit totals[i])
+      @run_planting<4>(layout, stream, tape, edit shed, edit totals[i])
     }
   }
 }
@@ -130,13 +134,16 @@ fn Setup.run_planting<width>(
   layout: Layout,
   stream: random.Rng,
   tape: Tape,
+  edit shed: Shed,
   edit totals: [Totals],
 ) {
   at_once = @stocks_at_once(layout, width)
   for first in 0..@practices.size by at_once {
     end = min(first + at_once, @practices.size)
-    var nursery = Nursery.sow<width>(@genome, layout, @practices[first..end], stream, tape)
+    var nursery =
+      Nursery.sow<width>(@genome, layout, @practices[first..end], stream, tape, edit shed)
     @follow(edit nursery, tape, edit totals[first..end])
+    nursery.clear_away(edit shed)
   }
 }
 
