@@ -18,7 +18,7 @@ pub type Odds {
   certain: u64,
   uncertain: u64,
 
-  // digits[k] has the digit at binary place k + 1 of each uncertain bit's chance.
+  // digits[k] has the digit at binary place k + 1 of each bit's chance, where 100% is 0.111…
   digits: [u64; places],
 }
 
@@ -31,6 +31,7 @@ pub fn Odds.new(chances: [Share]) -> Odds {
     bit = u64(1) << at
     if chance == share.whole {
       odds.certain |= bit
+      for edit digit in odds.digits { digit |= bit }
     } else if chance > 0 {
       odds.uncertain |= bit
       fraction = (chance << places) / share.whole
@@ -67,7 +68,7 @@ inline fn Odds.draw(self, edit dice: Dice) -> Row {
   }
 
   // Going backward lets an earlier place overrule a later one, in one instruction.
-  var row = [u64(0); lanes]
+  var row = [@certain; lanes]
   for step in 1..=usual_places {
     place = usual_places - step
     for k in 0..lanes {
@@ -84,7 +85,6 @@ inline fn Odds.draw(self, edit dice: Dice) -> Row {
     }
   }
 
-  for k in 0..lanes { row[k] |= @certain }
   row
 }
 

@@ -25,8 +25,8 @@ pub type Pairing {
   pub readonly plan: Plan,
   source: Source,
 
-  // A seed's father is its mother's partner, unless its draw is below the selfing rate. These lists
-  // have room for a batch after the last seed.
+  // A seed's father is its mother's partner, unless its shortened draw stands for a share below the
+  // selfing rate. These lists have room for a batch after the last seed.
   pub readonly mothers: List<u32>,
   partners: List<u32>,
   selfing_draws: List<u32>,
@@ -74,7 +74,7 @@ pub spec fn Pairing.is_allowed(self, year: Int, seed: Int, selfing: Int) -> Bool
 }
 
 pub spec fn Pairing.father(self, seed: Int, selfing: Int) -> Int {
-  if @selfing_draws[seed] < selfing { @mothers[seed] } else { @partners[seed] }
+  if scale(@selfing_draws[seed], share.whole) < selfing { @mothers[seed] } else { @partners[seed] }
 }
 
 pub fn Pairing.choose(edit self, year: Count, tape: Tape) {
@@ -106,9 +106,24 @@ pub simd fn Pairing.find_fathers(self, selfing: Share, edit fathers: [u32]) {
 
   size = fathers.size
   (mothers, partners, draws) = (@mothers[..size], @partners[..size], @selfing_draws[..size])
-  for seed in 0..size {
-    (mother, partner) = (mothers[seed], partners[seed])
-    fathers[seed] = if draws[seed] < u32(selfing) { mother } else { partner }
+  if selfing == share.whole { return fathers.copy_from(mothers) }
+
+  limit = tape.least_draw(selfing)
+  var seed: Size = 0
+  while seed + batch <= size {
+    var found = [u32(0); batch]
+    for k in 0..batch {
+      (mother, partner) = (mothers[seed + k], partners[seed + k])
+      found[k] = if draws[seed + k] < limit { mother } else { partner }
+    }
+
+    store(found, edit fathers[seed..seed + batch])
+    seed += batch
+  }
+
+  for last in seed..size {
+    (mother, partner) = (mothers[last], partners[last])
+    fathers[last] = if draws[last] < limit { mother } else { partner }
   }
 }
 
@@ -125,7 +140,7 @@ fn Pairing.draw_year(edit self, swap: Swap?, edit stream: Rng) {
       mother = rng.below(plants)
       @mothers[seed] = u32(source * plants + mother)
       @partners[seed] = u32(source * plants + choose_other(plants, mother, edit rng))
-      @selfing_draws[seed] = u32(rng.below(share.whole))
+      @selfing_draws[seed] = tape.least_draw(rng.below(share.whole))
     }
   }
 
@@ -151,8 +166,9 @@ inline fn choose_other(count: Count, own: Size, edit rng: Rng) -> Int {
 fn Pairing.read_year(edit self, swap: Swap?, draws: [u32]) -> Size? {
   due = swap else return @read_alone(draws)
 
-  // A swap that's certain has no limit in 32 bits, and nor does it gain much from the tape.
-  limit = try tape.limit(due.chance)
+  if due.chance == share.whole { return none }  // It has no limit in 32 bits.
+
+  limit = tape.least_draw(due.chance)
   match due.route {
     :ring => @read_ring(limit, draws)
     :pool => @read_pool(limit, draws)
@@ -206,6 +222,7 @@ simd fn Pairing.read_pool(edit self, limit: u32, draws: [u32]) -> Size? {
     at += Int(is_swapped)
     if draws.size - at < 4 * batch + 4 { return none }
     part = draws[at..][..4 * batch + 4]
+    for line in 0..3 { draws.prefetch(at + 512 + batch * line) }
 
     var gardens = @homes_at(seed)
     other = scale(part[0], donors) * plants
@@ -248,21 +265,33 @@ inline fn Pairing.read_batch<spacing>(
   require draws.size == spacing * batch
 
   plants = u32(@layout.plants)
-  var mothers = [u32(0); batch], partners = [u32(0); batch], selfing = [u32(0); batch]
-  for k in 0..batch { mothers[k] = draws[spacing * k + spacing - 3] }
-  for k in 0..batch { partners[k] = draws[spacing * k + spacing - 2] }
-  for k in 0..batch { selfing[k] = draws[spacing * k + spacing - 1] }
+  var rows = [[u32(0); batch]; spacing]
+  for row in 0..spacing {
+    for k in 0..batch { rows[row][k] = draws[batch * row + k] }
+  }
+
+  var mothers = every_nth<spacing>(rows, spacing - 3)
+  var partners = every_nth<spacing>(rows, spacing - 2)
+  selfing = every_nth<spacing>(rows, spacing - 1)
   for k in 0..batch {
     margins[k] = min(margins[k], min(margin(mothers[k], plants), margin(partners[k], plants - 1)))
     (mother, other) = (scale(mothers[k], plants), scale(partners[k], plants - 1))
     mothers[k] = gardens[k] +% mother
     partners[k] = gardens[k] +% other +% if other >= mother { 1 } else { 0 }
-    selfing[k] = scale(selfing[k], share.whole)
   }
 
   store(mothers, edit @mothers[seed..][..batch])
   store(partners, edit @partners[seed..][..batch])
   store(selfing, edit @selfing_draws[seed..][..batch])
+}
+
+inline fn every_nth<n>(rows: [Batch; n], first: Size) -> Batch {
+  var items = [u32(0); batch]
+  for k in 0..batch {
+    items[k] = rows[(n * k + first) / batch][(n * k + first) % batch]
+  }
+
+  items
 }
 
 inline fn store(values: Batch, edit list: [u32]) {

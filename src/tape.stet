@@ -118,8 +118,13 @@ inline fn shorten(draw: u64) -> u32 {
 // other count unless the draw `is_doubtful`.
 pub inline fn scale(draw: u32, count: u32) -> u32 { u32((u64(draw) * u64(count)) >> 32) }
 
-// Returns the least shortened draw that doesn't stand for a share below `chance`, if there is one.
-pub fn limit(chance: Share) -> u32? { u32.of((chance << 32).ceil_div(share.whole)) }
+// Returns the least shortened draw that stands for this share.
+pub inline fn least_draw(part: Share) -> u32 {
+  require part < share.whole
+  tested claim every draw: u32 { (draw < result) == (scale(draw, share.whole) < part) }
+
+  u32((part << 32).ceil_div(share.whole))
+}
 
 // Returns how far past the last boundary between two results a draw is, give or take `count`.
 pub inline fn margin(draw: u32, count: u32) -> u32 { draw *% count +% count }
