@@ -53,6 +53,15 @@ pub fn Pairing.new(layout: Layout, plan: Plan, tape: Tape, position: Size, rng: 
   Pairing { layout, plan, source, mothers: blank, partners: blank, selfing_draws: blank, homes }
 }
 
+// The tape is slower than the stream if most of each batch goes to waste.
+pub fn gains_from_tape(layout: Layout, plan: Plan) -> Bool {
+  if plan is :swapping(swap) and swap.route is :pool and swap.chance > share.whole / 2 {
+    return false
+  }
+
+  layout.plants > 1 and layout.size() >= batch / 2
+}
+
 // Returns a number of draws that will nearly always be enough for all of these years.
 pub fn draws_needed(layout: Layout, plan: Plan, years: Count) -> i128 {
   needed = 3 * i128(layout.size()) * years + 5 * batch

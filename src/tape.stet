@@ -71,6 +71,8 @@ pub fn Tape.draws(self) -> [u32] {
 
 // Replaces what was on the tape.
 pub simd fn Tape.record(edit self, stream: Rng) {
+  if @recorded.is_empty() { return }
+
   var origin = Dice.in_step(stream)
   @starts = origin.sum_of_states(@spacing.terms)
 

@@ -5,7 +5,7 @@ import ./census { Census, Losses }
 import ./column { Shed }
 import ./dice { seed_draws }
 import ./genome { GroupPart, Segment }
-import ./pairing { Layout, draws_needed }
+import ./pairing { Layout, draws_needed, gains_from_tape }
 import ./plan { Count }
 import ./share
 import ./stock { Nursery, Stock }
@@ -97,11 +97,19 @@ pub fn run(study: Study, sampling: Sampling, memory: Size = nursery_bytes) -> Li
   )
 }
 
-// Returns how many draws a trial is likely to need, for its largest planting and its busiest plan.
+// Returns how many draws a trial is likely to read from its tape.
 fn tape_size(study: Study) -> Size {
-  layout = Layout { growers: study.growers, plants: study.plantings.max() else return 0 }
-  needed = study.plans.map(plan => draws_needed(layout, plan, study.years)).max() else return 0
-  Size(min(layout.size() + seed_draws + needed, longest_tape))
+  var size: Size = 0
+  for plants in study.plantings {
+    layout = Layout { growers: study.growers, plants }
+    if draws_needed(layout, :alone, 1) > longest_tape / 2 { continue }
+    for plan in study.plans.filter(plan => gains_from_tape(layout, plan)) {
+      needed = layout.size() + seed_draws + draws_needed(layout, plan, study.years)
+      size = max(size, Size(min(needed, longest_tape)))
+    }
+  }
+
+  size
 }
 
 fn Setup.run_trial(self, stream: random.Rng, edit tape: Tape, edit totals: [List<Totals>]) {
