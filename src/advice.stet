@@ -12,12 +12,12 @@ pub data Finding { selfing: Share, plan: Plan, outcomes: List<Outcome>, recommen
 // Returns a finding for each plan at the first selfing rate, then for each at the second, and so
 // on.
 pub fn compare(study: Study, sampling: Sampling) -> List<Finding> {
-  tested claim result.size == study.selfing_rates.size * study.plans.size
-  tested claim every finding in result {
+  claim result.size == study.selfing_rates.size * study.plans.size
+  claim every finding in result {
     is_smallest_to_meet(finding.recommended, finding.outcomes, sampling.trials, study.target.trials)
   }
 
-  tested claim every finding in result {
+  claim every finding in result {
     finding.outcomes.map(outcome => outcome.plants) == study.plantings
   }
 

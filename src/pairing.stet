@@ -87,7 +87,7 @@ pub spec fn Pairing.father(self, seed: Int, selfing: Int) -> Int {
 }
 
 pub fn Pairing.choose(edit self, year: Count, tape: Tape) {
-  tested claim @layout == old @layout and @plan == old @plan
+  claim @layout == old @layout and @plan == old @plan
 
   // At 0% every father is the partner, and at any other rate it's that or the mother.
   tested claim every seed in 0..@layout.size() { @is_allowed(year, seed, 0) }
@@ -111,7 +111,7 @@ pub fn Pairing.choose(edit self, year: Count, tape: Tape) {
 
 pub simd fn Pairing.find_fathers(self, selfing: Share, edit fathers: [u32]) {
   require fathers.size == @layout.size()
-  tested claim every seed in 0..fathers.size { fathers[seed] == @father(seed, selfing) }
+  claim every seed in 0..fathers.size { fathers[seed] == @father(seed, selfing) }
 
   size = fathers.size
   (mothers, partners, draws) = (@mothers[..size], @partners[..size], @selfing_draws[..size])

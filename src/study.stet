@@ -35,7 +35,7 @@ pub fn Study.trait_count(self) -> Int { @groups.sum(group => group.count) }
 
 // Returns each plan at the first selfing rate, then each at the second, and so on.
 pub fn Study.practices(self) -> List<Practice> {
-  tested claim result.size == @selfing_rates.size * @plans.size
+  claim result.size == @selfing_rates.size * @plans.size
 
   var practices = List<Practice>()
   for selfing in @selfing_rates {

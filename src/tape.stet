@@ -109,8 +109,8 @@ pub fn Tape.stream_at(self, position: Size) -> Rng {
 // Returns a draw's top 32 bits. They're rounded up if they'd otherwise stand for a smaller share
 // than the whole draw does.
 inline fn shorten(draw: u64) -> u32 {
-  tested claim scale(result, share.whole) == draw.mul_high(share.whole)
-  tested claim (draw >> 32) <= result <= (draw >> 32) + 1
+  claim scale(result, share.whole) == draw.mul_high(share.whole)
+  claim (draw >> 32) <= result <= (draw >> 32) + 1
 
   is_carried = draw *% share.whole < (draw & 0xffff_ffff) *% share.whole
   u32.wrap((draw >> 32) +% if is_carried { 1 } else { 0 })
@@ -123,7 +123,7 @@ pub inline fn scale(draw: u32, count: u32) -> u32 { u32((u64(draw) * u64(count))
 // Returns the least shortened draw that stands for this share.
 pub inline fn least_draw(part: Share) -> u32 {
   require part < share.whole
-  tested claim every draw: u32 { (draw < result) == (scale(draw, share.whole) < part) }
+  claim every draw: u32 { (draw < result) == (scale(draw, share.whole) < part) }
 
   u32((part << 32).ceil_div(share.whole))
 }
