@@ -103,9 +103,7 @@ pub simd fn breed<width>(
 ) {
   require fathers.size == mothers.size, parents.size >= 2 * width * mothers.size
   require masks.size == parents.size, seeds.size == parents.size
-  claim every i in 0..mothers.size {
-    is_child<width>(seeds, i, parents, mothers[i], fathers[i])
-  }
+  claim every i in 0..mothers.size { is_child<width>(seeds, i, parents, mothers[i], fathers[i]) }
 
   for i in 0..mothers.size {
     mother = plant_at<width>(parents, mothers.size, mothers[i])

@@ -9,8 +9,8 @@ import ./pairing { Layout, draws_needed, gains_from_tape }
 import ./plan { Count }
 import ./share
 import ./stock { Nursery, Stock }
-import ./tape { Spacing, Tape }
 import ./study { Practice, Study }
+import ./tape { Spacing, Tape }
 
 // Each batch of trials keeps its own totals until the end. More batches keep the cores busier, so
 // there are as many as fit in this much memory, within these bounds.
@@ -74,13 +74,10 @@ pub fn run(study: Study, sampling: Sampling, memory: Size = nursery_bytes) -> Li
     lost_by_group: List.filled(study.groups.size, 0),
   }
 
-  outcomes = study.plantings.size * setup.practices.size
-  batches = (totals_bytes / max(1, outcomes) / (8 * study.groups.size + 200)).clamp(
-    fewest_batches, most_batches,
-  )
-  batch_size = sampling.trials.ceil_div(batches)
+  batch_size = sampling.trials.ceil_div(setup.batch_count())
+  batches = sampling.trials.ceil_div(batch_size)
   parallel.fold(
-    sampling.trials.ceil_div(batch_size),
+    batches,
     batches,
     List.filled(study.plantings.size, List.filled(setup.practices.size, empty)),
     (edit totals, batch) => {
@@ -97,11 +94,19 @@ pub fn run(study: Study, sampling: Sampling, memory: Size = nursery_bytes) -> Li
   )
 }
 
+fn Setup.batch_count(self) -> Int {
+  // Totals take about 200 bytes, apart from their groups.
+  batch_bytes = @study.plantings.size * @practices.size * (200 + 8 * @study.groups.size)
+  (totals_bytes / max(1, batch_bytes)).clamp(fewest_batches, most_batches)
+}
+
 // Returns how many draws a trial is likely to read from its tape.
 fn tape_size(study: Study) -> Size {
   var size: Size = 0
   for plants in study.plantings {
     layout = Layout { growers: study.growers, plants }
+
+    // A planting that would run off the tape within two years gains nothing from it.
     if draws_needed(layout, :alone, 1) > longest_tape / 2 { continue }
     for plan in study.plans.filter(plan => gains_from_tape(layout, plan)) {
       needed = layout.size() + seed_draws + draws_needed(layout, plan, study.years)
