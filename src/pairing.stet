@@ -208,7 +208,7 @@ simd fn Pairing.read_ring(edit self, limit: u32, draws: [u32]) -> Size? {
     part = draws[4 * seed..][..4 * batch]
     var gardens = @homes_at(seed)
     for k in 0..batch {
-      next = if gardens[k] == last_home { 0 } else { gardens[k] +% plants }
+      next = if gardens[k] == last_home { 0 } else { gardens[k] + plants }
       gardens[k] = if part[4 * k] < limit { next } else { gardens[k] }
     }
 
@@ -285,8 +285,8 @@ inline fn Pairing.read_batch<spacing>(
   for k in 0..batch {
     margins[k] = min(margins[k], min(margin(mothers[k], plants), margin(partners[k], plants - 1)))
     (mother, other) = (scale(mothers[k], plants), scale(partners[k], plants - 1))
-    mothers[k] = gardens[k] +% mother
-    partners[k] = gardens[k] +% other +% if other >= mother { 1 } else { 0 }
+    mothers[k] = gardens[k] + mother
+    partners[k] = gardens[k] + other + if other >= mother { 1 } else { 0 }
   }
 
   store(mothers, edit @mothers[seed..][..batch])

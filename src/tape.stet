@@ -113,7 +113,7 @@ inline fn shorten(draw: u64) -> u32 {
   claim (draw >> 32) <= result <= (draw >> 32) + 1
 
   is_carried = draw *% share.whole < (draw & 0xffff_ffff) *% share.whole
-  u32.wrap((draw >> 32) +% if is_carried { 1 } else { 0 })
+  u32((draw >> 32) + if is_carried { 1 } else { 0 })
 }
 
 // Returns what `Rng.below(count)` makes of a shortened draw. That's exact for a share, and for any
