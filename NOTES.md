@@ -9,6 +9,9 @@ SPEC.md is a brief, so these were decided here. The owner may want them otherwis
   the trials. Meeting either share exactly counts as meeting it.
 - **Where can incoming seed come from?** Only from another grower. There's no freezer of the
   original stock, so a trait that the whole library has lost never returns.
+- **Must a seed give the same figures in every version?** Yes, so that an old report can be
+  repeated. Over half of the time goes on drawing crossovers exactly as the first version did, and
+  a cheaper way would change every figure slightly.
 
 ## Rules that must always hold
 1. Every bit that a plant inherits comes from the same position in the proper parent: one string
@@ -19,7 +22,7 @@ SPEC.md is a brief, so these were decided here. The owner may want them otherwis
    statement that none did.
 4. The tallies are exact: a trait is counted as lost when no plant carries it, and only then.
 5. Starting frequencies, self-pollination, crossovers and swaps happen at the rates that I gave.
-6. The same study and seed give the same report, on any number of cores.
+6. The same study and seed give the same report, on any number of cores and in every version.
 7. A mistake in my study is refused and explained, never guessed at.
 
 ## Other rules
@@ -38,4 +41,5 @@ SPEC.md is a brief, so these were decided here. The owner may want them otherwis
 - Only `trait`, `traits` and `plan` lines may be repeated.
 - Percentages have at most four decimal places, and `crossover` is at most 50%.
 - Counts go up to 4,294,967,295, and so do the plants in all of the gardens together. Memory runs
-  out first: each core needs about 55 bytes for a plant, and 16 more for each 64 of its traits.
+  out first: each core needs about 50 bytes for a plant, and 16 more for each 64 of its traits.
+  To go faster, a core may use up to about 70 MB on plantings that need less.

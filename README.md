@@ -7,7 +7,7 @@ save seed from.
     stet build
     tmp/main studies/heirloom.txt
 
-That study breeds 670 million plants in 60,000 trials, and takes about 3 seconds on four cores. The
+That study breeds 670 million plants in 60,000 trials, and takes about a second on four cores. The
 report has a table for each plan at each selfing rate, and ends with the recommendations:
 
     Selfing 10%, plan pool 10% every year
@@ -64,24 +64,41 @@ the recommendation as a floor.
 The first planting is drawn from the starting frequencies. For a selfing rate s, a plant in it has
 two identical strings with a chance of s / (2 - s), as in a crop that has always selfed that much.
 
+## Why it's fast
+studies/library.txt breeds 1.5 billion plants of 200 traits. On four cores that takes about 4.5
+seconds and 11 MB with AVX-512, and about twice as long with only AVX2.
+
+- A trial's crossovers are the same for every plan and selfing rate, so those grow side by side and
+  the masks are drawn once (src/stock.stet). That's still over half of the time.
+- Up to 256 traits of a plant are kept together, and spliced as one vector (src/column.stet).
+- Every planting and plan chooses parents from the same random stream. It's recorded once for each
+  trial (src/tape.stet), and read for sixteen seeds at a time (src/pairing.stet).
+
+None of that changes a figure. src/plain.tests has a plain version that draws the same numbers.
+
 ## What's proved
-- Each year, every bit of a plant comes from the same position in one of its mother's two strings,
-  or for its other string, its father's. Both parents grew in one garden: the grower's own, or one
-  that the plan has sending them seed that year.
-- A plant has a trait only if last year it was in the same garden, or in one that the plan has
-  sending seed there that year. So a lost trait returns only through incoming seed.
-- A mask changes strings at each crossover and nowhere else, and a splice follows its mask.
-- The counters find a trait lost when none of the counted plants carries it, and only then.
+- Given each seed's mother and father, breeding takes every bit of one of its strings from the same
+  position in one of the mother's two, and every bit of the other from the father's. Choosing those
+  parents, and keeping each year's seeds for the next, are only tested.
+- Within a word, and from the word before it, a mask changes strings at each crossover and nowhere
+  else, and a splice follows its mask. Giving each plant its own masks is only tested.
 - The recommendation is the smallest of the study's plantings whose count of successful trials met
   the target. There's none only if no count did. Running and counting those trials, and printing
   the recommendation, are only tested.
 
 ## What's only tested
+The first three are written as claims, which the tests check but which aren't proved.
+
+- Each year, a plant's bits come from parents that both grew in one garden: the grower's own, or one
+  that the plan has sending them seed that year.
+- A plant has a trait only if last year it was in the same garden, or in one that the plan has
+  sending seed there that year. So a lost trait returns only through incoming seed.
+- The counters find a trait lost when none of the counted plants carries it, and only then.
 - The rates of founding, selfing, crossing over and swapping, against textbook genetics and a plain
   model that has a Bool for each gene.
-- The exact counts, the traits at risk and each trial's success, against counting one trait at a
-  time.
-- That a seed gives the same report on one core as on several.
+- The exact counts, the traits at risk and each trial's success, against the plain version, on real
+  and generated studies.
+- That a seed gives the same report on one core as on several, and the same as it did before.
 - Reading a study, and the wording of the report.
 
 Indexes and arithmetic are checked at run time wherever they aren't proved safe.
