@@ -1,4 +1,6 @@
 // Chooses the parents of each of next year's plants.
+part proofs/pairing
+
 import random { Rng }
 import ./plan { Count, Plan, Route, Swap }
 import ./share { Share }
@@ -36,16 +38,31 @@ pub type Pairing {
 }
   claim @mothers.size == @layout.size() + batch
   claim @partners.size == @mothers.size and @selfing_draws.size == @mothers.size
+  claim if @source is :tape(_) { has_homes(@layout, @homes) }
 
 // `rng` is the tape's stream, after `position` draws.
 pub fn Pairing.new(layout: Layout, plan: Plan, tape: Tape, position: Size, rng: Rng) -> Pairing {
+  claim result.layout == layout and result.plan == plan
+
   var source = Source.stream(rng), homes = List<u32>()
 
   // A lone plant has no partner to draw, so its draws aren't spaced as the tape's reader expects.
   if layout.plants > 1 and position + 3 * layout.size() < tape.draws().size {
     source = :tape(position)
     homes.reserve(layout.size() + batch)
-    for grower in 0..layout.growers { homes.grow_by(layout.plants, u32(grower * layout.plants)) }
+    for grower in 0..layout.growers {
+      invariant homes.size == grower * layout.plants
+      invariant every seed in 0..homes.size {
+        homes[seed] == layout.garden_of(seed) * layout.plants
+      }
+
+      prove every seed in homes.size..homes.size + layout.plants {
+        layout.garden_of(seed) == grower
+      }
+
+      homes.grow_by(layout.plants, u32(grower * layout.plants))
+    }
+
     homes.grow_by(batch, 0)
   }
 
@@ -89,8 +106,15 @@ pub spec fn Pairing.father(self, seed: Int, selfing: Int) -> Int {
 pub fn Pairing.choose(edit self, year: Count, tape: Tape) {
   claim @layout == old @layout and @plan == old @plan
 
-  // At 0% every father is the partner, and at any other rate it's that or the mother.
-  tested claim every seed in 0..@layout.size() { @is_allowed(year, seed, 0) }
+  claim every seed in 0..@layout.size() {
+    every selfing: Share { @is_allowed(year, seed, selfing) }
+  }
+
+  // Nothing is selfed at 0% unless it's alone in its garden, and everything is at 100%.
+  claim every seed in 0..@layout.size() {
+    (@father(seed, 0) != @mothers[seed] or @layout.plants == 1)
+      and @father(seed, share.whole) == @mothers[seed]
+  }
 
   swap = @plan.swap_in(year)
   var rng = match @source {
@@ -137,10 +161,18 @@ pub simd fn Pairing.find_fathers(self, selfing: Share, edit fathers: [u32]) {
 }
 
 fn Pairing.draw_year(edit self, swap: Swap?, edit stream: Rng) {
+  claim @layout == old @layout and @plan == old @plan
+  claim @has_matched(open_route(swap), @layout.size())
+
   Layout { growers, plants } = @layout
   var rng = stream
   for grower in 0..growers {
+    invariant @has_matched(open_route(swap), grower * plants)
+
     for seed in grower * plants..(grower + 1) * plants {
+      invariant @has_matched(open_route(swap), seed)
+
+      prove @layout.garden_of(seed) == grower
       var source = grower
       if swap is some(due) and rng.below(share.whole) < due.chance {
         source = choose_donor(due.route, growers, grower, edit rng)
@@ -150,6 +182,14 @@ fn Pairing.draw_year(edit self, swap: Swap?, edit stream: Rng) {
       @mothers[seed] = u32(source * plants + mother)
       @partners[seed] = u32(source * plants + choose_other(plants, mother, edit rng))
       @selfing_draws[seed] = tape.least_draw(rng.below(share.whole))
+      proof couple_is_match(
+        @layout,
+        open_route(swap),
+        seed,
+        source,
+        @mothers[seed],
+        @partners[seed],
+      )
     }
   }
 
@@ -173,6 +213,10 @@ inline fn choose_other(count: Count, own: Size, edit rng: Rng) -> Int {
 // Does what `draw_year` does, and returns how many draws it used. Returns none if they ran out, or
 // if any was doubtful.
 fn Pairing.read_year(edit self, swap: Swap?, draws: [u32]) -> Size? {
+  proved require has_homes(@layout, @homes)
+  claim @is_set_up_as(old self)
+  claim if result is not none { @has_matched(open_route(swap), @layout.size()) }
+
   due = swap else return @read_alone(draws)
 
   if due.chance == share.whole { return none }  // It has no limit in 32 bits.
@@ -186,11 +230,17 @@ fn Pairing.read_year(edit self, swap: Swap?, draws: [u32]) -> Size? {
 
 // Each seed has a draw for its mother, one for her partner and one for selfing.
 simd fn Pairing.read_alone(edit self, draws: [u32]) -> Size? {
+  proved require has_homes(@layout, @homes)
+  claim @is_set_up_as(old self)
+  claim if result is not none { @has_matched(none, @layout.size()) }
+
   size = @layout.size()
   if draws.size < 3 * (size + batch) { return none }
 
   var margins = [u32.max_value(); batch]
   for seed in 0..size by batch {
+    invariant @is_set_up_as(old self) and @has_matched(none, seed)
+
     @read_batch<3>(seed, draws[3 * seed..][..3 * batch], @homes_at(seed), edit margins)
   }
 
@@ -199,12 +249,19 @@ simd fn Pairing.read_alone(edit self, draws: [u32]) -> Size? {
 
 // Each seed first has a draw for whether it's swapped.
 simd fn Pairing.read_ring(edit self, limit: u32, draws: [u32]) -> Size? {
+  proved require has_homes(@layout, @homes)
+  spec route = if limit > 0 { some(Route.ring) } else { none }
+  claim @is_set_up_as(old self)
+  claim if result is not none { @has_matched(route, @layout.size()) }
+
   size = @layout.size()
   if draws.size < 4 * (size + batch) { return none }
 
   (plants, last_home) = (u32(@layout.plants), u32(size - @layout.plants))
   var margins = [u32.max_value(); batch]
   for seed in 0..size by batch {
+    invariant @is_set_up_as(old self) and @has_matched(route, seed)
+
     part = draws[4 * seed..][..4 * batch]
     var gardens = @homes_at(seed)
     for k in 0..batch {
@@ -221,6 +278,11 @@ simd fn Pairing.read_ring(edit self, limit: u32, draws: [u32]) -> Size? {
 // A swapped seed also has a draw for its donor, which shifts all of the later ones. So a batch is
 // only right up to the next such seed, and the following batch starts there.
 simd fn Pairing.read_pool(edit self, limit: u32, draws: [u32]) -> Size? {
+  proved require has_homes(@layout, @homes)
+  spec route = if limit > 0 { some(Route.pool) } else { none }
+  claim @is_set_up_as(old self)
+  claim if result is not none { @has_matched(route, @layout.size()) }
+
   size = @layout.size()
   (plants, donors) = (u32(@layout.plants), u32(@layout.growers - 1))
   if donors == 0 or draws.is_empty() { return none }
@@ -228,6 +290,9 @@ simd fn Pairing.read_pool(edit self, limit: u32, draws: [u32]) -> Size? {
   var margins = [u32.max_value(); batch], donor_margin = u32.max_value()
   var seed: Size = 0, at: Size = 0, is_swapped = draws[0] < limit
   while seed < size {
+    invariant @is_set_up_as(old self) and @has_matched(route, seed)
+    invariant limit > 0 or not is_swapped
+
     at += Int(is_swapped)
     if draws.size - at < 4 * batch + 4 { return none }
     part = draws[at..][..4 * batch + 4]
@@ -257,6 +322,8 @@ simd fn Pairing.read_pool(edit self, limit: u32, draws: [u32]) -> Size? {
 }
 
 inline fn Pairing.homes_at(self, seed: Size) -> Batch {
+  claim every k in 0..batch { result[k] == @homes[seed + k] }
+
   part = @homes[seed..][..batch]
   var homes = [u32(0); batch]
   for k in 0..batch { homes[k] = part[k] }
@@ -272,6 +339,15 @@ inline fn Pairing.read_batch<spacing>(
   edit margins: Batch,
 ) {
   require draws.size == spacing * batch
+  proved require @layout.plants > 1
+  claim @is_set_up_as(old self)
+  claim every i in 0..seed {
+    @mothers[i] == (old @mothers)[i] and @partners[i] == (old @partners)[i]
+  }
+
+  claim every i in seed..seed + batch {
+    is_couple(@layout, gardens[i - seed], @mothers[i], @partners[i])
+  }
 
   plants = u32(@layout.plants)
   var rows = [[u32(0); batch]; spacing]

@@ -118,7 +118,11 @@ inline fn shorten(draw: u64) -> u32 {
 
 // Returns what `Rng.below(count)` makes of a shortened draw. That's exact for a share, and for any
 // other count unless the draw `is_doubtful`.
-pub inline fn scale(draw: u32, count: u32) -> u32 { u32((u64(draw) * u64(count)) >> 32) }
+pub inline fn scale(draw: u32, count: u32) -> u32 {
+  claim result < count or count == 0
+
+  u32((u64(draw) * u64(count)) >> 32)
+}
 
 // Returns the least shortened draw that stands for this share.
 pub inline fn least_draw(part: Share) -> u32 {
