@@ -1,7 +1,9 @@
 // A column has `width` words of every plant's two strings: first the maternal words of a plant, and
 // then its paternal ones. At a width of 4, that's one cache line and one vector for each plant.
-import ./dice { lanes }
-import ./genes { Pair, comes_from, crossover_mask, splice }
+part proofs/column
+
+import ./dice { Row, lanes }
+import ./genes { Pair, comes_from, crossover_mask, is_mask, is_splice, splice }
 import ./plan
 import ./share { Share }
 
@@ -40,6 +42,10 @@ pub simd fn gather<width>(runs: [u64], plants: Size, edit column: [u64]) {
 // Makes the masks for a column of eggs and pollen, from runs of crossovers. Unless it's the first
 // column, they carry on from the masks that were there.
 pub simd fn make_masks<width>(crossovers: [u64], plants: Size, is_first: Bool, edit masks: [u64]) {
+  claim every i in 0..plants {
+    has_masks<width>(masks, i, crossovers, plants, if is_first { none } else { some(old masks) })
+  }
+
   from_runs<width>(crossovers, plants, not is_first, edit masks, (word, previous) => {
     crossover_mask(word, previous)
   })
@@ -54,26 +60,132 @@ inline fn from_runs<width>(
   convert: fn(u64, u64) -> u64,
 ) {
   require plants <= plan.max_count, runs.size == length<width>(plants), column.size == runs.size
+  spec before = old column
+  claim every i in 0..plants {
+    is_converted<width>(column, i, i, runs, plants, carries_on, before, convert)
+  }
 
   rows_of_plants = plants.ceil_div(lanes)
+  prove plants.round_up(lanes) == lanes * rows_of_plants
   for at in 0..rows_of_plants {
-    edit tile = column[2 * width * lanes * at..][..2 * width * lanes]
-    var rows = [[u64(0); lanes]; 2 * width]
-    for side in 0..2 {
-      var row = [u64(0); lanes]
-      if carries_on {
-        for k in 0..lanes { row[k] = tile[2 * width * k + width * side + width - 1] }
-      }
+    invariant every i in 0..lanes * at {
+      is_converted<width>(column, i, i, runs, plants, carries_on, before, convert)
+    }
 
-      for word in 0..width {
-        start = 2 * word * lanes * rows_of_plants + side * plants + lanes * at
-        for k in 0..lanes { row[k] = convert(runs[start + k], row[k]) }
-        rows[width * side + word] = row
+    invariant every j in 2 * width * lanes * at..column.size { column[j] == before[j] }
+
+    (start, end) = (2 * width * lanes * at, 2 * width * lanes * (at + 1))
+    spec earlier = column[start..end]
+    convert_tile<width>(runs, plants, lanes * at, carries_on, edit column[start..end], convert)
+    prove every i in lanes * at..lanes * at + lanes {
+      is_converted<width>(column, i, i, runs, plants, carries_on, before, convert)
+    } by {
+      prove is_converted<width>(
+        column[start..end],
+        i - lanes * at,
+        i,
+        runs,
+        plants,
+        carries_on,
+        earlier,
+        convert,
+      )
+    }
+  }
+}
+
+// A tile has a row of plants, starting with the one at `first`.
+inline fn convert_tile<width>(
+  runs: [u64],
+  plants: Size,
+  first: Size,
+  carries_on: Bool,
+  edit tile: [u64],
+  convert: fn(u64, u64) -> u64,
+) {
+  proved require tile.size == 2 * width * lanes
+  proved require runs.size == length<width>(plants), first + lanes <= plants.round_up(lanes)
+  claim every k in 0..lanes {
+    is_converted<width>(tile, k, first + k, runs, plants, carries_on, old tile, convert)
+  }
+
+  (last_eggs, last_pollen) = if carries_on {
+    (last_words<width>(tile, 0), last_words<width>(tile, 1))
+  } else {
+    ([u64(0); lanes], [u64(0); lanes])
+  }
+
+  eggs = convert_rows<width>(runs, plants, first, last_eggs, convert)
+  pollen = convert_rows<width>(runs, plants, plants + first, last_pollen, convert)
+  store_rows<width>([eggs, pollen], edit tile)
+  prove every k in 0..lanes {
+    every word in 0..width {
+      tile[2 * width * k + word] == eggs[word][k]
+        and tile[2 * width * k + width + word] == pollen[word][k]
+    }
+  }
+}
+
+// Returns the last word of one string, for each plant in the tile.
+inline fn last_words<width>(tile: [u64], side: Size) -> Row {
+  claim every k in 0..lanes { result[k] == tile[2 * width * k + width * side + width - 1] }
+
+  var row = [u64(0); lanes]
+  for k in 0..lanes { row[k] = tile[2 * width * k + width * side + width - 1] }
+  row
+}
+
+// Returns a row for each word of the strings whose draws start at `first` in each run.
+inline fn convert_rows<width>(
+  runs: [u64],
+  plants: Size,
+  first: Size,
+  last: Row,
+  convert: fn(u64, u64) -> u64,
+) -> [Row; width] {
+  claim every k in 0..lanes {
+    is_lane<width>(result, k, runs, plants, first + k, last[k], convert)
+  }
+
+  var rows = [[u64(0); lanes]; width], row = last
+  for word in 0..width {
+    invariant row == if word > 0 { rows[word - 1] } else { last }
+    invariant every done in 0..word {
+      every k in 0..lanes {
+        rows[done][k] == convert(
+          runs[run_start(plants, done) + first + k],
+          if done > 0 { rows[done - 1][k] } else { last[k] },
+        )
       }
     }
 
+    start = run_start(plants, word) + first
+    spec previous = row
     for k in 0..lanes {
-      for word in 0..2 * width { tile[2 * width * k + word] = rows[word][k] }
+      invariant every done in 0..k { row[done] == convert(runs[start + done], previous[done]) }
+      invariant every later in k..lanes { row[later] == previous[later] }
+
+      row[k] = convert(runs[start + k], row[k])
+    }
+
+    rows[word] = row
+  }
+
+  rows
+}
+
+inline fn store_rows<width>(rows: [[Row; width]; 2], edit tile: [u64]) {
+  claim every k in 0..lanes {
+    every side in 0..2 {
+      every word in 0..width {
+        tile[2 * width * k + width * side + word] == rows[side][word][k]
+      }
+    }
+  }
+
+  for k in 0..lanes {
+    for word in 0..2 * width {
+      tile[2 * width * k + word] = rows[word / width][word % width][k]
     }
   }
 }
@@ -104,8 +216,16 @@ pub simd fn breed<width>(
   require fathers.size == mothers.size, parents.size >= 2 * width * mothers.size
   require masks.size == parents.size, seeds.size == parents.size
   claim every i in 0..mothers.size { is_child<width>(seeds, i, parents, mothers[i], fathers[i]) }
+  claim every i in 0..mothers.size {
+    is_spliced<width>(seeds, i, parents, mothers[i], fathers[i], masks)
+  }
 
   for i in 0..mothers.size {
+    invariant every done in 0..i {
+      is_child<width>(seeds, done, parents, mothers[done], fathers[done])
+        and is_spliced<width>(seeds, done, parents, mothers[done], fathers[done], masks)
+    }
+
     mother = plant_at<width>(parents, mothers.size, mothers[i])
     father = plant_at<width>(parents, mothers.size, fathers[i])
     var maternal = [u64(0); 2 * width], paternal = [u64(0); 2 * width]
@@ -144,5 +264,45 @@ pub spec fn is_child<width>(
     child = pair_at<width>(seeds, seed, word)
     comes_from(child.maternal, pair_at<width>(parents, mother, word))
       and comes_from(child.paternal, pair_at<width>(parents, father, word))
+  }
+}
+
+// The seed's strings are its mother's and its father's, each spliced by the seed's own mask.
+pub spec fn is_spliced<width>(
+  seeds: [u64],
+  seed: Size,
+  parents: [u64],
+  mother: Size,
+  father: Size,
+  masks: [u64],
+) -> Bool {
+  every word in 0..width {
+    (child, mask) = (pair_at<width>(seeds, seed, word), pair_at<width>(masks, seed, word))
+    is_splice(child.maternal, pair_at<width>(parents, mother, word), mask.maternal)
+      and is_splice(child.paternal, pair_at<width>(parents, father, word), mask.paternal)
+  }
+}
+
+// The masks for this seed's egg and pollen follow its own crossovers. Each word carries on from the
+// one before it, which for the first word is in the masks of the column before, if there is one.
+pub spec fn has_masks<width>(
+  masks: [u64],
+  seed: Size,
+  crossovers: [u64],
+  plants: Size,
+  column_before: [u64]?,
+) -> Bool {
+  every word in 0..width {
+    previous = if word > 0 {
+      pair_at<width>(masks, seed, word - 1)
+    } else if column_before is some(before) {
+      pair_at<width>(before, seed, width - 1)
+    } else {
+      Pair { maternal: 0, paternal: 0 }
+    }
+
+    (mask, run) = (pair_at<width>(masks, seed, word), run_start(plants, word))
+    is_mask(mask.maternal, crossovers[run + seed], previous.maternal)
+      and is_mask(mask.paternal, crossovers[run + plants + seed], previous.paternal)
   }
 }

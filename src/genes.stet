@@ -16,10 +16,7 @@ pub inline fn Pair.carried(self) -> u64 {
 // Returns a mask that changes value at each 1 in `crossovers`. It carries on from `previous`, which
 // is the mask for the word before, or 0 for the first word.
 pub inline fn crossover_mask(crossovers: u64, previous: u64) -> u64 {
-  claim has(result, 0) == (has(previous, 63) != has(crossovers, 0)) by bits
-  claim every at in 1..64 {
-    has(result, at) == (has(result, at - 1) != has(crossovers, at))
-  } by bits
+  claim is_mask(result, crossovers, previous) by bits
 
   // Each step doubles the span that a bit holds the parity of.
   var mask = crossovers ^ (previous >> 63)
@@ -34,13 +31,23 @@ pub inline fn crossover_mask(crossovers: u64, previous: u64) -> u64 {
 // Returns a word of an egg or a pollen grain. It copies the parent's paternal string where the mask
 // has a 1, and its maternal string elsewhere.
 pub inline fn splice(parent: Pair, mask: u64) -> u64 {
-  claim every at in 0..64 {
-    has(result, at) == has(if has(mask, at) { parent.paternal } else { parent.maternal }, at)
-  } by bits
-
+  claim is_splice(result, parent, mask) by bits
   claim comes_from(result, parent) by bits
 
   parent.maternal ^ ((parent.maternal ^ parent.paternal) & mask)
+}
+
+// The mask starts as `previous` ended, and changes value at each crossover and nowhere else.
+pub spec fn is_mask(mask: u64, crossovers: u64, previous: u64) -> Bool {
+  has(mask, 0) == (has(previous, 63) != has(crossovers, 0))
+    and every at in 1..64 { has(mask, at) == (has(mask, at - 1) != has(crossovers, at)) }
+}
+
+// Each bit of the word is from the string that the mask names there.
+pub spec fn is_splice(word: u64, parent: Pair, mask: u64) -> Bool {
+  every at in 0..64 {
+    has(word, at) == has(if has(mask, at) { parent.paternal } else { parent.maternal }, at)
+  }
 }
 
 // Every bit of the word is at the same position in one of the parent's strings.
