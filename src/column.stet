@@ -49,6 +49,8 @@ pub simd fn make_masks<width>(crossovers: [u64], plants: Size, is_first: Bool, e
   from_runs<width>(crossovers, plants, not is_first, edit masks, (word, previous) => {
     crossover_mask(word, previous)
   })
+
+  prove every word in 0..width { run_start(plants, word) == word * (crossovers.size / width) }
 }
 
 // `convert` gets each word of a string, and what it made of the one before.
@@ -253,33 +255,43 @@ inline fn plant_at<width>(column: [u64], plants: Size, position: Size) -> [u64; 
   words
 }
 
+// One word of a plant's strings, as the claims see it. They don't share `pair_at` with the code.
+pub spec fn pair_in(column: [u64], width: Int, plant: Int, word: Int) -> Pair {
+  first = 2 * width * plant
+  Pair { maternal: word_in(column, first + word), paternal: word_in(column, first + width + word) }
+}
+
+spec fn word_in(words: [u64], at: Int) -> u64 {
+  if 0 <= at < words.size { words[at] } else { 0 }
+}
+
 pub spec fn is_child<width>(
   seeds: [u64],
-  seed: Size,
+  seed: Int,
   parents: [u64],
-  mother: Size,
-  father: Size,
+  mother: Int,
+  father: Int,
 ) -> Bool {
   every word in 0..width {
-    child = pair_at<width>(seeds, seed, word)
-    comes_from(child.maternal, pair_at<width>(parents, mother, word))
-      and comes_from(child.paternal, pair_at<width>(parents, father, word))
+    child = pair_in(seeds, width, seed, word)
+    comes_from(child.maternal, pair_in(parents, width, mother, word))
+      and comes_from(child.paternal, pair_in(parents, width, father, word))
   }
 }
 
 // The seed's strings are its mother's and its father's, each spliced by the seed's own mask.
 pub spec fn is_spliced<width>(
   seeds: [u64],
-  seed: Size,
+  seed: Int,
   parents: [u64],
-  mother: Size,
-  father: Size,
+  mother: Int,
+  father: Int,
   masks: [u64],
 ) -> Bool {
   every word in 0..width {
-    (child, mask) = (pair_at<width>(seeds, seed, word), pair_at<width>(masks, seed, word))
-    is_splice(child.maternal, pair_at<width>(parents, mother, word), mask.maternal)
-      and is_splice(child.paternal, pair_at<width>(parents, father, word), mask.paternal)
+    (child, mask) = (pair_in(seeds, width, seed, word), pair_in(masks, width, seed, word))
+    is_splice(child.maternal, pair_in(parents, width, mother, word), mask.maternal)
+      and is_splice(child.paternal, pair_in(parents, width, father, word), mask.paternal)
   }
 }
 
@@ -287,22 +299,22 @@ pub spec fn is_spliced<width>(
 // one before it, which for the first word is in the masks of the column before, if there is one.
 pub spec fn has_masks<width>(
   masks: [u64],
-  seed: Size,
+  seed: Int,
   crossovers: [u64],
-  plants: Size,
+  plants: Int,
   column_before: [u64]?,
 ) -> Bool {
   every word in 0..width {
     previous = if word > 0 {
-      pair_at<width>(masks, seed, word - 1)
+      pair_in(masks, width, seed, word - 1)
     } else if column_before is some(before) {
-      pair_at<width>(before, seed, width - 1)
+      pair_in(before, width, seed, width - 1)
     } else {
       Pair { maternal: 0, paternal: 0 }
     }
 
-    (mask, run) = (pair_at<width>(masks, seed, word), run_start(plants, word))
-    is_mask(mask.maternal, crossovers[run + seed], previous.maternal)
-      and is_mask(mask.paternal, crossovers[run + plants + seed], previous.paternal)
+    (mask, run) = (pair_in(masks, width, seed, word), word * (crossovers.size / width))
+    is_mask(mask.maternal, word_in(crossovers, run + seed), previous.maternal)
+      and is_mask(mask.paternal, word_in(crossovers, run + plants + seed), previous.paternal)
   }
 }

@@ -99,6 +99,12 @@ pub spec fn Pairing.is_allowed(self, year: Int, seed: Int, selfing: Int) -> Bool
     and (source == grower or @plan.sends(year, @layout.growers, source, grower))
 }
 
+pub spec fn Pairing.follows_plan(self, year: Int) -> Bool {
+  every seed in 0..@layout.size() {
+    every selfing: Share { @is_allowed(year, seed, selfing) }
+  }
+}
+
 pub spec fn Pairing.father(self, seed: Int, selfing: Int) -> Int {
   if scale(@selfing_draws[seed], share.whole) < selfing { @mothers[seed] } else { @partners[seed] }
 }
@@ -106,9 +112,7 @@ pub spec fn Pairing.father(self, seed: Int, selfing: Int) -> Int {
 pub fn Pairing.choose(edit self, year: Count, tape: Tape) {
   claim @layout == old @layout and @plan == old @plan
 
-  claim every seed in 0..@layout.size() {
-    every selfing: Share { @is_allowed(year, seed, selfing) }
-  }
+  claim @follows_plan(year)
 
   // Nothing is selfed at 0% unless it's alone in its garden, and everything is at 100%.
   claim every seed in 0..@layout.size() {

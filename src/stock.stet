@@ -1,18 +1,18 @@
 // The plants in all of the gardens, from one year to the next.
 import random { Rng }
-import ./column { Shed, is_child, pair_at, run_start }
+import ./column { Shed, is_child, pair_in, run_start }
 import ./dice { Dice, seed_draws }
 import ./genes { carries }
 import ./genome { Segment }
 import ./pairing { Layout, Pairing }
-import ./plan { Count }
+import ./plan { Plan }
 import ./share { Share }
 import ./study { Practice }
 import ./tape { Tape }
 
 // The plants that are grown under one practice.
 pub data Stock<width> {
-  selfing: Share,
+  practice: Practice,
 
   // The position of its plan in the nursery's pairings.
   pairing: Size,
@@ -21,11 +21,17 @@ pub data Stock<width> {
   columns: List<List<u64>>,
 }
 
+// The first planting is year 0.
+type Year = Int where 0 <= it <= plan.max_count
+
 // One trial of one planting, with a stock for each practice. A trial's crossovers are the same
 // under every practice, and drawing them is most of the work, so the stocks grow side by side.
 pub type Nursery<width> {
   pub readonly layout: Layout,
   pub readonly stocks: List<Stock<width>>,
+
+  // The year of the plants that are growing now.
+  pub readonly year: Year,
 
   // One for each plan, with the parents of the plants that are growing now.
   pub readonly pairings: List<Pairing>,
@@ -44,6 +50,7 @@ pub type Nursery<width> {
   claim every stock in @stocks {
     stock.pairing < @pairings.size and stock.columns.all(plants => plants.size == @spare.size)
   }
+  claim every stock in @stocks { @pairings[stock.pairing].plan == stock.practice.plan }
 
 // Sows every garden from the library's first seed, which is year 0. The tape has a recording of the
 // same stream.
@@ -55,34 +62,64 @@ pub fn Nursery.sow<width>(
   tape: Tape,
   edit shed: Shed,
 ) -> Nursery<width> {
+  claim result.year == 0 and result.layout == layout and result.stocks.size == practices.size
+  claim every k, stock in result.stocks {
+    stock.practice == practices[k] and stock.columns.size == genome.size.ceil_div(width)
+  }
+
   var rng = stream
   size = layout.size()
   inbreeding_draws = List.filled_by(size, _ => u32(rng.below(share.whole)))
   var dice = Dice(edit rng), pairings = List<Pairing>(), stocks = List<Stock<width>>()
-  for Practice { selfing, plan } in practices {
-    pairing = pairings.find_where(known => known.plan == plan) else pairings.size
-    if pairing == pairings.size {
-      pairings.push(Pairing(layout, plan, tape, size + seed_draws, rng))
+  for at, practice in practices {
+    invariant every pairing in pairings { pairing.layout == layout }
+    invariant stocks.size == at and every k, stock in stocks {
+      stock.is_for(practices[k], pairings) and stock.columns.size == 0
     }
 
-    stocks.push(Stock { selfing, pairing, columns: [] })
+    pairing = pairings.find_where(known => known.plan == practice.plan) else pairings.size
+    if pairing == pairings.size {
+      pairings.push(Pairing(layout, practice.plan, tape, size + seed_draws, rng))
+    }
+
+    stocks.push(Stock { practice, pairing, columns: [] })
   }
 
   var runs = shed.take_column<width>(size), drawn = shed.take_column<width>(size)
-  for segments in genome.chunks(width) {
-    for word, segment in segments {
+  for k in 0..genome.size.ceil_div(width) {
+    invariant stocks.size == practices.size and every s, stock in stocks {
+      stock.is_for(practices[s], pairings)
+        and stock.columns.size == k
+        and every plants in stock.columns { plants.size == runs.size }
+    }
+
+    for word, segment in genome[k * width..].first_items(width) {
       segment.frequencies.fill(edit dice, edit runs[run_start(size, word)..][..2 * size])
     }
 
     column.gather<width>(runs, size, edit drawn)
     for edit stock in stocks {
       var plants = shed.take_column<width>(size)
-      column.inbreed<width>(drawn, inbreeding_draws, settled_inbreeding(stock.selfing), edit plants)
+      inbreeding = settled_inbreeding(stock.practice.selfing)
+      column.inbreed<width>(drawn, inbreeding_draws, inbreeding, edit plants)
       stock.columns.push(plants)
     }
   }
 
-  Nursery { layout, stocks, pairings, dice, fathers: inbreeding_draws, masks: drawn, spare: runs }
+  Nursery {
+    layout,
+    stocks,
+    year: 0,
+    pairings,
+    dice,
+    fathers: inbreeding_draws,
+    masks: drawn,
+    spare: runs,
+  }
+}
+
+spec fn Stock.is_for<width>(self, practice: Practice, pairings: [Pairing]) -> Bool {
+  @practice == practice and @pairing < pairings.size and pairings[@pairing].plan == practice.plan
 }
 
 pub fn Nursery.clear_away<width>(take self, edit shed: Shed) {
@@ -99,32 +136,151 @@ fn settled_inbreeding(selfing: Share) -> Share {
   selfing * share.whole / (2 * share.whole - selfing)
 }
 
-// Replaces every plant with one that's grown from saved or swapped seed.
-pub fn Nursery.grow<width>(edit self, genome: [Segment], year: Count, tape: Tape) {
+// Goes on to the next year, replacing every plant with one that's grown from saved or swapped seed.
+pub fn Nursery.grow<width>(edit self, genome: [Segment], tape: Tape) {
   require @stocks.all(stock => stock.columns.size == genome.size.ceil_div(width))
-  tested claim every k in 0..@stocks.size {
-    @stocks[k].has_proper_parents((old @stocks)[k], @pairings[@stocks[k].pairing], year)
+  claim @year == old @year + 1 and @is_laid_out_as(old self)
+  claim every k in 0..@stocks.size {
+    @stocks[k].has_proper_parents((old @stocks)[k], @pairings[@stocks[k].pairing], @year)
   }
 
-  tested claim every k in 0..@stocks.size {
-    @stocks[k].has_nothing_new((old @stocks)[k], @pairings[@stocks[k].pairing], year)
-  }
+  claim every k in 0..@stocks.size { @stocks[k].has_nothing_new((old @stocks)[k], @layout, @year) }
 
-  size = @layout.size()
-  for edit pairing in @pairings { pairing.choose(year, tape) }
+  @year += 1
+  @choose_parents(tape)
+  spec chosen = @pairings
   for k in 0..genome.size.ceil_div(width) {
-    for word, segment in genome[k * width..].first_items(width) {
-      segment.crossovers.fill(edit @dice, edit @spare[run_start(size, word)..][..2 * size])
+    invariant @year == old @year + 1 and @is_laid_out_as(old self) and identical(@pairings, chosen)
+    invariant every s in 0..@stocks.size {
+      every c in 0..@stocks[s].columns.size {
+        (now, was) = (@stocks[s].columns[c], (old @stocks)[s].columns[c])
+        if c < k {
+          are_children<width>(now, was, @pairings[@stocks[s].pairing], @stocks[s].practice.selfing)
+        } else {
+          now == was
+        }
+      }
     }
 
-    column.make_masks<width>(@spare, size, k == 0, edit @masks)
-    for edit stock in @stocks {
-      pairing = @pairings[stock.pairing]
-      pairing.find_fathers(stock.selfing, edit @fathers)
-      column.breed<width>(stock.columns[k], pairing.mothers[..size], @fathers, @masks, edit @spare)
-      swap(edit stock.columns[k], edit @spare)
-    }
+    @draw_masks(genome, k)
+    @breed_column(k)
   }
+
+  prove every k in 0..@stocks.size {
+    @stocks[k].has_proper_parents((old @stocks)[k], @pairings[@stocks[k].pairing], @year)
+  }
+
+  prove every k in 0..@stocks.size {
+    @stocks[k].has_nothing_new((old @stocks)[k], @layout, @year)
+  } by {
+    proper_parents_bring_nothing_new<width>(
+      @stocks[k],
+      (old @stocks)[k],
+      @pairings[@stocks[k].pairing],
+      @year,
+    )
+  }
+}
+
+inline fn Nursery.choose_parents<width>(edit self, tape: Tape) {
+  require @year > 0
+  claim @year == old @year and @layout == old @layout and identical(@stocks, old @stocks)
+  claim every pairing in @pairings { pairing.follows_plan(@year) }
+
+  for k in 0..@pairings.size {
+    invariant @pairings.size == (old @pairings).size
+    invariant every i in 0..@pairings.size {
+      @pairings[i].layout == @layout and @pairings[i].plan == (old @pairings)[i].plan
+    }
+
+    invariant every i in 0..k { @pairings[i].follows_plan(@year) }
+
+    @pairings[k].choose(@year, tape)
+  }
+}
+
+inline fn Nursery.draw_masks<width>(edit self, genome: [Segment], k: Size) {
+  size = @layout.size()
+  for word, segment in genome[k * width..].first_items(width) {
+    segment.crossovers.fill(edit @dice, edit @spare[run_start(size, word)..][..2 * size])
+  }
+
+  column.make_masks<width>(@spare, size, k == 0, edit @masks)
+}
+
+inline fn Nursery.breed_column<width>(edit self, k: Size) {
+  claim @is_laid_out_as(old self)
+  claim every s in 0..@stocks.size {
+    @stocks[s].has_bred((old @stocks)[s], k, @pairings[(old @stocks)[s].pairing])
+  }
+
+  for s, edit stock in @stocks {
+    invariant @spare.size == (old @spare).size
+    invariant every i in 0..s {
+      @stocks[i].has_bred((old @stocks)[i], k, @pairings[(old @stocks)[i].pairing])
+    }
+
+    invariant every i in s..@stocks.size { @stocks[i] == (old @stocks)[i] }
+
+    stock.breed(k, @pairings[stock.pairing], @masks, edit @fathers, edit @spare)
+  }
+}
+
+// Column `k` has the children of the plants that were there, and nothing else has changed.
+spec fn Stock.has_bred<width>(self, before: Stock<width>, k: Int, pairing: Pairing) -> Bool {
+  @practice == before.practice
+    and @pairing == before.pairing
+    and @columns.size == before.columns.size
+    and 0 <= k < @columns.size
+    and @columns[k].size == before.columns[k].size
+    and (every c in 0..@columns.size { c == k or @columns[c] == before.columns[c] })
+    and are_children<width>(@columns[k], before.columns[k], pairing, before.practice.selfing)
+}
+
+inline fn Stock.breed<width>(
+  edit self,
+  k: Size,
+  pairing: Pairing,
+  masks: [u64],
+  edit fathers: [u32],
+  edit spare: List<u64>,
+) {
+  claim @has_bred(old self, k, pairing) and spare.size == (old spare).size
+
+  pairing.find_fathers(@practice.selfing, edit fathers)
+  column.breed<width>(@columns[k], pairing.mothers[..fathers.size], fathers, masks, edit spare)
+  swap(edit @columns[k], edit spare)
+}
+
+// It has the same gardens, and the same stocks under the same practices.
+pub spec fn Nursery.is_laid_out_as<width>(self, before: Nursery<width>) -> Bool {
+  @layout == before.layout and @stocks.size == before.stocks.size and every k in 0..@stocks.size {
+    @stocks[k].practice == before.stocks[k].practice
+      and @stocks[k].pairing == before.stocks[k].pairing
+      and @stocks[k].columns.size == before.stocks[k].columns.size
+  }
+}
+
+spec fn are_children<width>(
+  seeds: [u64],
+  parents: [u64],
+  pairing: Pairing,
+  selfing: Share,
+) -> Bool {
+  opaque
+  every i in 0..pairing.layout.size() {
+    is_child<width>(seeds, i, parents, pairing.mothers[i], pairing.father(i, selfing))
+  }
+}
+
+proof fn proper_parents_bring_nothing_new<width>(
+  stock: Stock<width>,
+  before: Stock<width>,
+  pairing: Pairing,
+  year: Int,
+) {
+  require stock.has_proper_parents(before, pairing, year)
+  claim stock.has_nothing_new(before, pairing.layout, year)
 }
 
 // Every bit comes from the proper parent, at the same position.
@@ -134,12 +290,15 @@ spec fn Stock.has_proper_parents<width>(
   pairing: Pairing,
   year: Int,
 ) -> Bool {
-  @columns.size == before.columns.size and every i in 0..pairing.layout.size() {
-    pairing.is_allowed(year, i, before.selfing) and every k in 0..@columns.size {
-      father = pairing.father(i, before.selfing)
-      is_child<width>(@columns[k], i, before.columns[k], pairing.mothers[i], father)
+  Practice { selfing, plan } = before.practice
+  pairing.plan == plan
+    and @columns.size == before.columns.size
+    and every i in 0..pairing.layout.size() {
+      pairing.is_allowed(year, i, selfing) and every k in 0..@columns.size {
+        father = pairing.father(i, selfing)
+        is_child<width>(@columns[k], i, before.columns[k], pairing.mothers[i], father)
+      }
     }
-  }
 }
 
 // No trait appears from nowhere. A plant has one only if last year it was in the same garden, or in
@@ -147,21 +306,23 @@ spec fn Stock.has_proper_parents<width>(
 spec fn Stock.has_nothing_new<width>(
   self,
   before: Stock<width>,
-  pairing: Pairing,
+  layout: Layout,
   year: Int,
 ) -> Bool {
-  every k in 0..@columns.size {
-    every i in 0..pairing.layout.size() {
+  opaque
+  @columns.size == before.columns.size and every k in 0..@columns.size {
+    every i in 0..layout.size() {
       every word in 0..width {
         every at in 0..64 {
-          if carries(pair_at<width>(@columns[k], i, word), at) {
+          if carries(pair_in(@columns[k], width, i, word), at) {
             was_within_reach<width>(
               before.columns[k],
               word,
               at,
-              pairing,
+              layout,
+              before.practice.plan,
               year,
-              pairing.layout.garden_of(i),
+              layout.garden_of(i),
             )
           }
         }
@@ -173,15 +334,16 @@ spec fn Stock.has_nothing_new<width>(
 // Some plant carried the trait, in the grower's own garden or in one that may send them seed.
 spec fn was_within_reach<width>(
   plants: [u64],
-  word: Size,
+  word: Int,
   at: Int,
-  pairing: Pairing,
+  layout: Layout,
+  plan: Plan,
   year: Int,
   grower: Int,
 ) -> Bool {
-  any i in 0..pairing.layout.size() {
-    garden = pairing.layout.garden_of(i)
-    carries(pair_at<width>(plants, i, word), at)
-      and (garden == grower or pairing.plan.sends(year, pairing.layout.growers, garden, grower))
+  any i in 0..layout.size() {
+    garden = layout.garden_of(i)
+    carries(pair_in(plants, width, i, word), at)
+      and (garden == grower or plan.sends(year, layout.growers, garden, grower))
   }
 }

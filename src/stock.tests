@@ -1,5 +1,6 @@
+import ./column { pair_at }
 import ./genes { Pair }
-import ./plan { Plan, Swap }
+import ./plan { Count, Swap }
 import ./tape { Spacing }
 
 // With nothing on the tape, a nursery draws from its stream as it goes.
@@ -76,7 +77,7 @@ test "variety fades as fast as theory says" {
   (plants, percent) = each((2, 0), (4, 25), (5, 70))
   segments = even_genome(64, 500_000)
   var nursery = sown(segments, 2000, plants, percent * 10_000)
-  for year in 1..=4 { nursery.grow(segments, year, blank_tape()) }
+  for _ in 1..=4 { nursery.grow(segments, blank_tape()) }
   expected = 1.0 - inbreeding_after(4, F64(plants), F64(percent) / 100.0)
   expect (nursery.mixed_share(1) / 0.5 - expected).abs() < 0.015
 }
@@ -92,7 +93,7 @@ test "crossovers happen at the given rate, even between words" {
     }
   }
 
-  nursery.grow(segments, 1, blank_tape())
+  nursery.grow(segments, blank_tape())
 
   (first, second, rate) = each((0, 1, 0.1), (63, 64, 0.1), (69, 70, 0.5), (127, 129, 0.18))
   (left, right) = (nursery.pairs(first / 64), nursery.pairs(second / 64))
@@ -114,7 +115,7 @@ test "a lost trait does return through a swap, and only then" {
   for year in 1..=12 {
     own = carried_in(nursery.pairs(0)[..4])
     neighbor = carried_in(nursery.pairs(0)[4..8])
-    nursery.grow(segments, year, blank_tape())
+    nursery.grow(segments, blank_tape())
     returned = carried_in(nursery.pairs(0)[..4]) & ~own
     expect returned & ~neighbor == 0 and (year % 3 == 0 or returned == 0)
     returns += returned.count_ones()

@@ -1,7 +1,7 @@
 // Bit-sliced counters, which count the plants that carry each of a column's traits at once.
 part proofs/tally
 
-import ./column { pair_at }
+import ./column { pair_at, pair_in }
 import ./genes { carries, has }
 
 const count_bits = 32
@@ -22,8 +22,7 @@ pub data Tally<width> {
 
 // Whether a plant has a copy of the trait at this bit of this word, in a column of this width.
 pub spec fn is_carrier(column: [u64], width: Int, plant: Int, word: Int, at: Int) -> Bool {
-  first = 2 * width * plant
-  has(column.get(first + word) else 0, at) or has(column.get(first + width + word) else 0, at)
+  carries(pair_in(column, width, plant, word), at)
 }
 
 // How many of the column's first `count` plants do.
@@ -36,8 +35,7 @@ pub simd fn Tally.of<width>(plants: [u64], count: Size, limit: u32) -> Tally<wid
   require plants.size == 2 * width * count
   claim every word in 0..width {
     every at in 0..64 {
-      has(result.lost[word], at)
-        == not any i in 0..count { carries(pair_at<width>(plants, i, word), at) }
+      has(result.lost[word], at) == not any i in 0..count { is_carrier(plants, width, i, word, at) }
     }
   }
 

@@ -162,13 +162,8 @@ fn Setup.run_planting<width>(
 
 // Grows the nursery to the last year, and adds each stock's losses to its totals.
 fn Setup.follow<width>(self, edit nursery: Nursery<width>, tape: Tape, edit totals: [Totals]) {
-  var year = 0
   for k, census_year in @census_years {
-    while year < census_year {
-      year += 1
-      nursery.grow(@genome, year, tape)
-    }
-
+    while nursery.year < census_year { nursery.grow(@genome, tape) }
     for i, stock in nursery.stocks { totals[i].add_census(self, k, stock, nursery.layout) }
   }
 }
