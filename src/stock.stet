@@ -1,6 +1,6 @@
 // The plants in all of the gardens, from one year to the next.
 import random { Rng }
-import ./column { Shed, is_child, pair_in, run_start }
+import ./column { Shed, has_masks, is_child, is_spliced, pair_in, run_start }
 import ./dice { Dice, seed_draws }
 import ./genes { carries }
 import ./genome { Segment }
@@ -21,6 +21,8 @@ pub data Stock<width> {
   columns: List<List<u64>>,
 }
 
+spec data Draw { crossovers: List<u64>, masks: List<u64> }
+
 // The first planting is year 0.
 type Year = Int where 0 <= it <= plan.max_count
 
@@ -36,6 +38,9 @@ pub type Nursery<width> {
   // One for each plan, with the parents of the plants that are growing now.
   pub readonly pairings: List<Pairing>,
 
+  // For each column, the crossovers that were drawn this year, and the masks that were made of
+  // them.
+  draws: ProofOnly<List<Draw>>,
   dice: Dice,
 
   // These are only kept so that a year doesn't have to allocate. The spare column takes the runs of
@@ -111,6 +116,7 @@ pub fn Nursery.sow<width>(
     stocks,
     year: 0,
     pairings,
+    draws: proof_only([]),
     dice,
     fathers: inbreeding_draws,
     masks: drawn,
@@ -146,16 +152,32 @@ pub fn Nursery.grow<width>(edit self, genome: [Segment], tape: Tape) {
 
   claim every k in 0..@stocks.size { @stocks[k].has_nothing_new((old @stocks)[k], @layout, @year) }
 
+  // Each seed has one mask for its egg and one for its pollen, which run the whole length of its
+  // strings, and every stock's seeds are spliced by them.
+  claim @draws.size == genome.size.ceil_div(width) and are_joined<width>(@draws, @layout.size())
+  claim every k in 0..@stocks.size {
+    @stocks[k].follows_masks((old @stocks)[k], @pairings[@stocks[k].pairing], @draws)
+  }
+
   @year += 1
+  @draws = proof_only([])
   @choose_parents(tape)
   spec chosen = @pairings
   for k in 0..genome.size.ceil_div(width) {
     invariant @year == old @year + 1 and @is_laid_out_as(old self) and identical(@pairings, chosen)
+    invariant @draws.size == k and are_joined<width>(@draws, @layout.size())
+    invariant k == 0 or @draws[k - 1].masks == @masks
     invariant every s in 0..@stocks.size {
       every c in 0..@stocks[s].columns.size {
         (now, was) = (@stocks[s].columns[c], (old @stocks)[s].columns[c])
         if c < k {
-          are_children<width>(now, was, @pairings[@stocks[s].pairing], @stocks[s].practice.selfing)
+          are_children<width>(
+            now,
+            was,
+            @pairings[@stocks[s].pairing],
+            @stocks[s].practice.selfing,
+            @draws[c].masks,
+          )
         } else {
           now == was
         }
@@ -200,24 +222,30 @@ inline fn Nursery.choose_parents<width>(edit self, tape: Tape) {
 }
 
 inline fn Nursery.draw_masks<width>(edit self, genome: [Segment], k: Size) {
+  proved require @draws.size == k and are_joined<width>(@draws, @layout.size())
+  proved require k == 0 or @draws[k - 1].masks == @masks
+  claim @draws.size == k + 1 and are_joined<width>(@draws, @layout.size())
+  claim @draws[k].masks == @masks and every c in 0..k { @draws[c].masks == (old @draws)[c].masks }
+
   size = @layout.size()
   for word, segment in genome[k * width..].first_items(width) {
     segment.crossovers.fill(edit @dice, edit @spare[run_start(size, word)..][..2 * size])
   }
 
   column.make_masks<width>(@spare, size, k == 0, edit @masks)
+  @draws = proof_only(@draws + [Draw { crossovers: @spare, masks: @masks }])
 }
 
 inline fn Nursery.breed_column<width>(edit self, k: Size) {
   claim @is_laid_out_as(old self)
   claim every s in 0..@stocks.size {
-    @stocks[s].has_bred((old @stocks)[s], k, @pairings[(old @stocks)[s].pairing])
+    @stocks[s].has_bred((old @stocks)[s], k, @pairings[(old @stocks)[s].pairing], @masks)
   }
 
   for s, edit stock in @stocks {
     invariant @spare.size == (old @spare).size
     invariant every i in 0..s {
-      @stocks[i].has_bred((old @stocks)[i], k, @pairings[(old @stocks)[i].pairing])
+      @stocks[i].has_bred((old @stocks)[i], k, @pairings[(old @stocks)[i].pairing], @masks)
     }
 
     invariant every i in s..@stocks.size { @stocks[i] == (old @stocks)[i] }
@@ -227,14 +255,20 @@ inline fn Nursery.breed_column<width>(edit self, k: Size) {
 }
 
 // Column `k` has the children of the plants that were there, and nothing else has changed.
-spec fn Stock.has_bred<width>(self, before: Stock<width>, k: Int, pairing: Pairing) -> Bool {
+spec fn Stock.has_bred<width>(
+  self,
+  before: Stock<width>,
+  k: Int,
+  pairing: Pairing,
+  masks: [u64],
+) -> Bool {
   @practice == before.practice
     and @pairing == before.pairing
     and @columns.size == before.columns.size
     and 0 <= k < @columns.size
     and @columns[k].size == before.columns[k].size
     and (every c in 0..@columns.size { c == k or @columns[c] == before.columns[c] })
-    and are_children<width>(@columns[k], before.columns[k], pairing, before.practice.selfing)
+    and are_children<width>(@columns[k], before.columns[k], pairing, before.practice.selfing, masks)
 }
 
 inline fn Stock.breed<width>(
@@ -245,7 +279,7 @@ inline fn Stock.breed<width>(
   edit fathers: [u32],
   edit spare: List<u64>,
 ) {
-  claim @has_bred(old self, k, pairing) and spare.size == (old spare).size
+  claim @has_bred(old self, k, pairing, masks) and spare.size == (old spare).size
 
   pairing.find_fathers(@practice.selfing, edit fathers)
   column.breed<width>(@columns[k], pairing.mothers[..fathers.size], fathers, masks, edit spare)
@@ -266,10 +300,13 @@ spec fn are_children<width>(
   parents: [u64],
   pairing: Pairing,
   selfing: Share,
+  masks: [u64],
 ) -> Bool {
   opaque
   every i in 0..pairing.layout.size() {
-    is_child<width>(seeds, i, parents, pairing.mothers[i], pairing.father(i, selfing))
+    (mother, father) = (pairing.mothers[i], pairing.father(i, selfing))
+    is_child<width>(seeds, i, parents, mother, father)
+      and is_spliced<width>(seeds, i, parents, mother, father, masks)
   }
 }
 
@@ -299,6 +336,37 @@ spec fn Stock.has_proper_parents<width>(
         is_child<width>(@columns[k], i, before.columns[k], pairing.mothers[i], father)
       }
     }
+}
+
+// In each column, every seed's masks follow its crossovers, and carry on from the column before.
+spec fn are_joined<width>(draws: [Draw], seeds: Int) -> Bool {
+  every k in 0..draws.size {
+    before = if k == 0 { none } else { some(draws[k - 1].masks[..]) }
+    every i in 0..seeds {
+      has_masks<width>(draws[k].masks, i, draws[k].crossovers, seeds, before)
+    }
+  }
+}
+
+spec fn Stock.follows_masks<width>(
+  self,
+  before: Stock<width>,
+  pairing: Pairing,
+  draws: [Draw],
+) -> Bool {
+  @columns.size == draws.size and before.columns.size == draws.size and every k in 0..draws.size {
+    every i in 0..pairing.layout.size() {
+      father = pairing.father(i, before.practice.selfing)
+      is_spliced<width>(
+        @columns[k],
+        i,
+        before.columns[k],
+        pairing.mothers[i],
+        father,
+        draws[k].masks,
+      )
+    }
+  }
 }
 
 // No trait appears from nowhere. A plant has one only if last year it was in the same garden, or in
