@@ -1,30 +1,56 @@
 // Counts the traits that the gardens have lost.
-import ./genome { Segment }
-import ./pairing { Layout }
+part proofs/census
+
+import ./crop { Crop }
+import ./genes { has, word_bits }
+import ./genome { trait_bits }
 import ./plan { Count }
-import ./stock { Stock }
+import ./stock { Nursery }
 import ./study { Scope }
-import ./tally { Tally }
+import ./tally { Tally, carriers, is_carrier }
 
 // The first is summed over the gardens.
 pub data Losses { by_growers: Int = 0, by_library: Int = 0 }
 
-pub fn Losses.of<width>(stock: Stock<width>, layout: Layout, genome: [Segment]) -> Losses {
+pub fn Losses.of<width>(nursery: Nursery<width>, stock: Size, traits: Size) -> Losses {
+  require stock < nursery.stocks.size
+  require nursery.stocks[stock].columns.size == traits.ceil_div(word_bits * width)
+  spec crop = Crop.of(nursery, stock, traits)
+  claim result.by_growers == crop.lost(:grower) and result.by_library == crop.lost(:library)
+
+  layout = nursery.layout
   var losses = Losses {}
-  for k, plants in stock.columns {
-    segments = genome[k * width..].first_items(width)
-    var everywhere = [u64.max_value(); width]
-    for garden in plants[..2 * width * layout.size()].chunks(2 * width * layout.plants) {
-      lost = Tally.of<width>(garden, layout.plants, 0).lost
-      for word, segment in segments {
-        losses.by_growers += (lost[word] & segment.traits).count_ones()
-        everywhere[word] &= lost[word]
-      }
+  for k, plants in nursery.stocks[stock].columns {
+    spec done = min(traits, 64 * width * k)
+
+    invariant losses.by_growers == lost_by_first(crop, layout.growers, done)
+    invariant losses.by_library == crop.lost_in(:library, 0, done)
+
+    spec next = min(traits, 64 * width * (k + 1))
+    spec before = losses.by_growers
+    var everywhere = trait_bits<width>(k, traits)
+    for garden in 0..layout.growers {
+      invariant losses.by_growers
+        == before + lost_by_first(crop, garden, next) - lost_by_first(crop, garden, done)
+      invariant marks<width>(everywhere, k, crop, 0, garden * layout.plants, 0, 0)
+
+      lost = tally_garden<width>(
+        plants,
+        garden * layout.plants,
+        layout.plants,
+        0,
+        k,
+        traits,
+        proof_only(crop),
+      ).lost
+      proof count_marks<width>(lost, k, crop, garden * layout.plants, layout.plants, 0, 0)
+      losses.by_growers += count_traits<width>(lost)
+      proof carriers_add_up(crop, garden * layout.plants, layout.plants)
+      everywhere = in_both<width>(everywhere, lost)
     }
 
-    for word, segment in segments {
-      losses.by_library += (everywhere[word] & segment.traits).count_ones()
-    }
+    proof count_marks<width>(everywhere, k, crop, 0, layout.growers * layout.plants, 0, 0)
+    losses.by_library += count_traits<width>(everywhere)
   }
 
   losses
@@ -41,34 +67,145 @@ pub data Census {
 
 // Calls `on_lost` for each word of each garden, with the word's index and the traits that are gone.
 pub fn Census.of<width>(
-  stock: Stock<width>,
-  layout: Layout,
-  genome: [Segment],
+  nursery: Nursery<width>,
+  stock: Size,
+  traits: Size,
   scope: Scope,
   at_risk: Count,
   on_lost: fn(Int, u64),
 ) -> Census {
-  garden_size = match scope {
-    :grower => layout.plants
-    :library => layout.size()
+  require stock < nursery.stocks.size
+  require nursery.stocks[stock].columns.size == traits.ceil_div(word_bits * width)
+  spec crop = Crop.of(nursery, stock, traits)
+  claim result.at_risk == crop.at_risk(scope, at_risk)
+  claim every garden in 0..crop.gardens(scope) {
+    crop.lost_in(scope, garden, traits) <= result.worst
+  }
+
+  claim any garden in 0..crop.gardens(scope) { crop.lost_in(scope, garden, traits) == result.worst }
+
+  (gardens, garden_size) = match scope {
+    :grower => (Size(nursery.layout.growers), Size(nursery.layout.plants))
+    :library => (Size(1), nursery.layout.size())
   }
 
   var census = Census {}
-  for first in 0..layout.size() by garden_size {
-    var lost_here = 0
-    for k, plants in stock.columns {
-      garden = plants[2 * width * first..][..2 * width * garden_size]
-      tally = Tally.of<width>(garden, garden_size, u32(at_risk))
-      for word, segment in genome[k * width..].first_items(width) {
-        lost = tally.lost[word] & segment.traits
-        lost_here += lost.count_ones()
-        census.at_risk += (tally.scarce[word] & segment.traits & ~lost).count_ones()
-        on_lost(k * width + word, lost)
+  for garden in 0..gardens {
+    invariant census.at_risk
+      == range_list(0, garden).sum(g => crop.at_risk_in(scope, g, traits, at_risk))
+    invariant every g in 0..garden { crop.lost_in(scope, g, traits) <= census.worst }
+    invariant if garden == 0 {
+      census.worst == 0
+    } else {
+      any g in 0..garden { crop.lost_in(scope, g, traits) == census.worst }
+    }
+
+    var lost_here = 0, at_risk_here = 0
+    for k, plants in nursery.stocks[stock].columns {
+      spec done = min(traits, 64 * width * k)
+
+      invariant lost_here == crop.lost_in(scope, garden, done)
+      invariant at_risk_here == crop.at_risk_in(scope, garden, done, at_risk)
+
+      found = tally_garden<width>(
+        plants,
+        garden * garden_size,
+        garden_size,
+        u32(at_risk),
+        k,
+        traits,
+        proof_only(crop),
+      )
+      proof count_marks<width>(found.lost, k, crop, garden * garden_size, garden_size, 0, 0)
+      proof count_marks<width>(
+        found.at_risk,
+        k,
+        crop,
+        garden * garden_size,
+        garden_size,
+        1,
+        at_risk,
+      )
+      lost_here += count_traits<width>(found.lost)
+      at_risk_here += count_traits<width>(found.at_risk)
+      for word in 0..min(width, traits.ceil_div(word_bits) - k * width) {
+        on_lost(k * width + word, found.lost[word])
       }
     }
 
+    census.at_risk += at_risk_here
     census.worst = max(census.worst, lost_here)
   }
 
   census
+}
+
+// One garden's traits in one column. A bit that stands for no trait is 0.
+data Found<width> { lost: [u64; width], at_risk: [u64; width] }
+
+// Tallies the `size` plants that start at `first`, in the crop's column `k`.
+inline fn tally_garden<width>(
+  plants: [u64],
+  first: Size,
+  size: Size,
+  limit: u32,
+  k: Size,
+  traits: Size,
+  crop: ProofOnly<Crop>,
+) -> Found<width> {
+  proved require crop.width == width,
+    crop.traits == traits,
+    k < crop.columns.size,
+    crop.columns[k] == plants
+  claim marks<width>(result.lost, k, crop, first, size, 0, 0)
+  claim marks<width>(result.at_risk, k, crop, first, size, 1, limit)
+
+  garden = plants[2 * width * first..][..2 * width * size]
+  tally = Tally.of<width>(garden, size, limit)
+  prove every word in 0..width {
+    every at in 0..64 {
+      carriers(garden, width, size, word, at)
+        == crop.carriers(first, size, 64 * (width * k + word) + at)
+    }
+  } by {
+    same_carriers<width>(crop, k, garden, first, size, word, at)
+  }
+
+  bits = trait_bits<width>(k, traits)
+  Found {
+    lost: in_both<width>(bits, tally.lost),
+    at_risk: in_both<width>(bits, except<width>(tally.scarce, tally.lost)),
+  }
+}
+
+inline fn in_both<width>(a: [u64; width], b: [u64; width]) -> [u64; width] {
+  claim every word in 0..width {
+    every at in 0..64 {
+      has(result[word], at) == (has(a[word], at) and has(b[word], at))
+    }
+  }
+
+  var both = a
+  for word in 0..width { both[word] &= b[word] }
+  both
+}
+
+inline fn except<width>(a: [u64; width], b: [u64; width]) -> [u64; width] {
+  claim every word in 0..width {
+    every at in 0..64 {
+      has(result[word], at) == (has(a[word], at) and not has(b[word], at))
+    }
+  }
+
+  var rest = a
+  for word in 0..width { rest[word] &= ~b[word] }
+  rest
+}
+
+inline fn count_traits<width>(words: [u64; width]) -> Int {
+  claim result == ones_in<width>(words, width)
+
+  var count = 0
+  for word in 0..width { count += words[word].count_ones() }
+  count
 }

@@ -1,13 +1,11 @@
 // Where the traits lie on the chromosomes, and how common each is in the library's first seed.
-import ./genes { word_bits }
+import ./genes { has, word_bits }
 import ./odds { Odds }
 import ./plan { Count }
 import ./share { Share }
 
 // One word's worth of traits.
 pub data Segment {
-  // The bits that stand for a trait, which is all of them except in the last word.
-  traits: u64,
   frequencies: Odds,
 
   // The chance of changing strings just before each trait.
@@ -29,12 +27,25 @@ pub fn segments(frequencies: [Share], chromosomes: Count, crossover: Share) -> L
   List.filled_by(frequencies.size.ceil_div(word_bits), word => {
     start = word * word_bits
     end = min(start + word_bits, frequencies.size)
-    Segment {
-      traits: low_bits(end - start),
-      frequencies: Odds(frequencies[start..end]),
-      crossovers: Odds(chances[start..end]),
-    }
+    Segment { frequencies: Odds(frequencies[start..end]), crossovers: Odds(chances[start..end]) }
   })
+}
+
+// Returns the bits of column `k` that stand for one of this many traits.
+pub inline fn trait_bits<width>(k: Size, traits: Size) -> [u64; width] {
+  claim every word in 0..width {
+    every at in 0..64 {
+      has(result[word], at) == (64 * (width * k + word) + at < traits)
+    }
+  }
+
+  var bits = [u64(0); width]
+  for word in 0..width {
+    left = traits - word_bits * (width * k + word)
+    if left > 0 { bits[word] = low_bits(min(left, word_bits)) }
+  }
+
+  bits
 }
 
 // The traits that one group has in one word.
@@ -56,7 +67,12 @@ pub fn group_parts(counts: [Count]) -> List<List<GroupPart>> {
   words
 }
 
-fn low_bits(count: Int) -> u64 { u64.max_value() >> (word_bits - count) }
+inline fn low_bits(count: Int) -> u64 {
+  require 1 <= count <= word_bits
+  claim every at in 0..64 { has(result, at) == (at < count) } by bits
+
+  u64.max_value() >> (word_bits - count)
+}
 
 fn starts_chromosome(at: Size, traits: Size, chromosomes: Count) -> Bool {
   at == 0 or i128(at) * chromosomes / traits != i128(at - 1) * chromosomes / traits

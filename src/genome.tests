@@ -9,8 +9,9 @@ test "traits are divided evenly among the chromosomes" {
 }
 
 test "only the last word has unused bits" {
-  expect segments(List.filled(66, Share(1)), 1, 0).map(word => word.traits) == [u64.max_value(), 3]
-  expect segments(List.filled(64, Share(1)), 1, 0).map(word => word.traits) == [u64.max_value()]
+  expect trait_bits<4>(0, 66) == [u64.max_value(), 3, 0, 0]
+  expect trait_bits<2>(0, 64) == [u64.max_value(), 0]
+  expect trait_bits<2>(1, 129) == [1, 0]
 }
 
 test "a group has a part in each word that it reaches" {

@@ -8,7 +8,7 @@ import ./genome { GroupPart, Segment }
 import ./pairing { Layout, draws_needed, gains_from_tape }
 import ./plan { Count }
 import ./share
-import ./stock { Nursery, Stock }
+import ./stock { Nursery }
 import ./study { Practice, Study }
 import ./tape { Spacing, Tape }
 
@@ -43,7 +43,7 @@ pub data Totals {
 // What all of a study's trials have in common.
 data Setup {
   study: read Study,
-  trait_count: Int,
+  trait_count: Size,
   genome: List<Segment>,
   group_parts: List<List<GroupPart>>,
   census_years: List<Count>,
@@ -164,18 +164,24 @@ fn Setup.run_planting<width>(
 fn Setup.follow<width>(self, edit nursery: Nursery<width>, tape: Tape, edit totals: [Totals]) {
   for k, census_year in @census_years {
     while nursery.year < census_year { nursery.grow(@genome, tape) }
-    for i, stock in nursery.stocks { totals[i].add_census(self, k, stock, nursery.layout) }
+    for i in 0..nursery.stocks.size { totals[i].add_census(self, k, nursery, i) }
   }
 }
 
-fn Totals.add_census<width>(edit self, setup: Setup, k: Size, stock: Stock<width>, layout: Layout) {
+fn Totals.add_census<width>(
+  edit self,
+  setup: Setup,
+  k: Size,
+  nursery: Nursery<width>,
+  stock: Size,
+) {
   Study { at_risk, target, .. } = setup.study
-  losses = Losses.of(stock, layout, setup.genome)
+  losses = Losses.of(nursery, stock, setup.trait_count)
   @lost_by_growers[k] += losses.by_growers
   @lost_by_library[k] += losses.by_library
   if k + 1 < setup.census_years.size { return }
 
-  last = Census.of(stock, layout, setup.genome, target.scope, at_risk, (word, lost) => {
+  last = Census.of(nursery, stock, setup.trait_count, target.scope, at_risk, (word, lost) => {
     for part in setup.group_parts[word] {
       @lost_by_group[part.group] += (lost & part.traits).count_ones()
     }
