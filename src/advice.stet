@@ -1,8 +1,9 @@
 // Tries each planting under each plan, and recommends one.
+import ./ledger { Totals }
 import ./plan { Count, Plan }
 import ./share { Share }
 import ./study { Practice, Study }
-import ./trials { Sampling, Totals }
+import ./trials { Sampling }
 
 pub data Outcome { plants: Count, totals: Totals }
 
@@ -21,11 +22,11 @@ pub fn compare(study: Study, sampling: Sampling) -> List<Finding> {
     finding.outcomes.map(outcome => outcome.plants) == study.plantings
   }
 
-  totals = trials.run(study, sampling)
+  ledgers = trials.run(study, sampling)
   var findings = List<Finding>()
   for k, Practice { selfing, plan } in study.practices() {
     outcomes = List.filled_by(study.plantings.size, i => {
-      Outcome { plants: study.plantings[i], totals: totals[i][k] }
+      Outcome { plants: study.plantings[i], totals: ledgers[i][k].totals }
     })
 
     recommended = recommend(outcomes, sampling.trials, study.target.trials)

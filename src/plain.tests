@@ -1,9 +1,10 @@
 // The plain version of the trials. It follows one plan at one selfing rate, a word at a time, on
 // one core. It draws the same random numbers as the program, so their totals have to be equal.
 import random { Rng }
+import ./ledger { Totals }
 import ./plan { Plan }
 import ./study { Study }
-import ./trials { Sampling, Totals }
+import ./trials { Sampling }
 
 // A word for each 64 traits.
 type Plant { maternal: List<u64>, paternal: List<u64> }

@@ -1,7 +1,7 @@
 import ./advice { Outcome }
+import ./ledger { Totals }
 import ./plan { Count }
 import ./study_file
-import ./trials { Totals }
 
 const sample = """
   growers 2

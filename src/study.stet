@@ -31,18 +31,24 @@ pub data Study {
   target: Target,
 }
 
-pub fn Study.trait_count(self) -> Int { @groups.sum(group => group.count) }
+pub fn Study.trait_count(self) -> Size {
+  claim result == @all_traits()
+
+  @groups.sum(group => group.count)
+}
+
+pub spec fn Study.all_traits(self) -> Int { @groups.sum(group => group.count) }
 
 // Returns each plan at the first selfing rate, then each at the second, and so on.
 pub fn Study.practices(self) -> List<Practice> {
   claim result.size == @selfing_rates.size * @plans.size
-
-  var practices = List<Practice>()
-  for selfing in @selfing_rates {
-    for plan in @plans { practices.push(Practice { selfing, plan }) }
+  claim every k, practice in result {
+    practice.selfing == @selfing_rates[k / @plans.size] and practice.plan == @plans[k % @plans.size]
   }
 
-  practices
+  List.filled_by(@selfing_rates.size * @plans.size, k => {
+    Practice { selfing: @selfing_rates[k / @plans.size], plan: @plans[k % @plans.size] }
+  })
 }
 
 // Returns each trait's starting frequency, in order.
@@ -53,6 +59,9 @@ pub fn Study.frequencies(self) -> List<Share> {
 // Returns the years in which losses are counted: each decade, and the last. A long study skips
 // decades, so that there are no more than five.
 pub fn Study.census_years(self) -> List<Count> {
+  claim result.size > 0 and result[result.size - 1] == @years
+  claim every k in 1..result.size { result[k - 1] < result[k] }
+
   step = 10 * @years.ceil_div(50)
   List.filled_by(@years.ceil_div(step), k => Count(min((k + 1) * step, @years)))
 }

@@ -1,13 +1,12 @@
 // Runs a study's seeded trials on all cores.
 import parallel
 import random
-import ./census { Census, Losses }
 import ./column { Shed }
 import ./dice { seed_draws }
-import ./genome { GroupPart, Segment }
+import ./genome { Segment }
+import ./ledger { Ledger, Survey }
 import ./pairing { Layout, draws_needed, gains_from_tape }
 import ./plan { Count }
-import ./share
 import ./stock { Nursery }
 import ./study { Practice, Study }
 import ./tape { Spacing, Tape }
@@ -26,77 +25,137 @@ const longest_tape = 1 << 20
 
 pub data Sampling { trials: Count, seed: Int }
 
-// Each number is a sum over the trials. Those with no year are for the last, in the target's scope.
-pub data Totals {
-  // These have an item for each census year. The first is also summed over the growers.
-  lost_by_growers: List<Int>,
-  lost_by_library: List<Int>,
-
-  // This has an item for each of the study's groups of traits.
-  lost_by_group: List<Int>,
-  at_risk: Int = 0,
-
-  // The number of trials that ended with enough traits.
-  successes: Int = 0,
-}
-
 // What all of a study's trials have in common.
 data Setup {
-  study: read Study,
-  trait_count: Size,
+  survey: Survey,
   genome: List<Segment>,
-  group_parts: List<List<GroupPart>>,
-  census_years: List<Count>,
   practices: List<Practice>,
   spacing: Spacing,
   nursery_bytes: Size,
 }
 
-// Returns a list for each planting, with the totals for each of the study's practices.
+// Returns a list for each planting, with a ledger for each of the study's practices.
 //
 // Each trial has a random stream of its own, so the totals don't depend on which core runs it, or
 // on what else the study compares.
-pub fn run(study: Study, sampling: Sampling, memory: Size = nursery_bytes) -> List<List<Totals>> {
+pub fn run(study: Study, sampling: Sampling, memory: Size = nursery_bytes) -> List<List<Ledger>> {
+  claim result.size == study.plantings.size
+  claim every i, row in result {
+    row.size == study.practices().size and every k, ledger in row {
+      ledger.is_true_of(study, study.census_years(), study.plantings[i], study.practices()[k])
+        and ledger.has_counted(sampling.trials)
+    }
+  }
+
   setup = Setup {
-    study,
-    trait_count: study.trait_count(),
+    survey: Survey(study),
     genome: genome.segments(study.frequencies(), study.chromosomes, study.crossover),
-    group_parts: genome.group_parts(study.groups.map(group => group.count)),
-    census_years: study.census_years(),
     practices: study.practices(),
     spacing: Spacing(tape_size(study)),
     nursery_bytes: memory,
   }
 
-  empty = Totals {
-    lost_by_growers: List.filled(setup.census_years.size, 0),
-    lost_by_library: List.filled(setup.census_years.size, 0),
-    lost_by_group: List.filled(study.groups.size, 0),
+  batch_size = sampling.trials.ceil_div(setup.batch_count())
+  batches = parallel.filled_by(sampling.trials.ceil_div(batch_size), batch => {
+    setup.run_batch(
+      sampling.seed,
+      batch * batch_size,
+      min((batch + 1) * batch_size, sampling.trials),
+    )
+  })
+
+  var ledgers = setup.blank_ledgers()
+  for at, batch in batches {
+    invariant setup.has_run(ledgers, min(at * batch_size, sampling.trials))
+
+    setup.add_batch(
+      batch,
+      edit ledgers,
+      proof_only(at * batch_size),
+      proof_only(min((at + 1) * batch_size, sampling.trials) - at * batch_size),
+    )
   }
 
-  batch_size = sampling.trials.ceil_div(setup.batch_count())
-  batches = sampling.trials.ceil_div(batch_size)
-  parallel.fold(
-    batches,
-    batches,
-    List.filled(study.plantings.size, List.filled(setup.practices.size, empty)),
-    (edit totals, batch) => {
-      var tape = Tape(setup.spacing)
-      for trial in batch * batch_size..min((batch + 1) * batch_size, sampling.trials) {
-        setup.run_trial(random.stream(sampling.seed, trial), edit tape, edit totals)
+  ledgers
+}
+
+// Each planting has a true ledger for each practice, of this many trials.
+spec fn Setup.has_run(self, ledgers: [List<Ledger>], trials: Int) -> Bool {
+  ledgers.size == @survey.study.plantings.size and every i in 0..ledgers.size {
+    @has_run_planting(ledgers[i], @survey.study.plantings[i], trials)
+  }
+}
+
+spec fn Setup.has_run_planting(self, ledgers: [Ledger], plants: Int, trials: Int) -> Bool {
+  ledgers.size == @practices.size
+    and every k in 0..ledgers.size { @has_run_practice(ledgers[k], plants, @practices[k], trials) }
+}
+
+spec fn Setup.has_run_practice(
+  self,
+  ledger: Ledger,
+  plants: Int,
+  practice: Practice,
+  trials: Int,
+) -> Bool {
+  ledger.is_true_of(@survey.study, @survey.years, plants, practice) and ledger.has_counted(trials)
+}
+
+fn Setup.blank_ledgers(self) -> List<List<Ledger>> {
+  claim @has_run(result, 0)
+
+  blank = Ledger(@survey.study, @survey.years)
+  List.filled(@survey.study.plantings.size, List.filled(@practices.size, blank))
+}
+
+fn Setup.run_batch(self, seed: Int, first: Size, end: Size) -> List<List<Ledger>> {
+  require first <= end
+  claim @has_run(result, end - first)
+
+  var ledgers = @blank_ledgers(), tape = Tape(@spacing)
+  for trial in first..end {
+    invariant @has_run(ledgers, trial - first)
+
+    @run_trial(random.stream(seed, trial), edit tape, edit ledgers, proof_only(trial - first))
+  }
+
+  ledgers
+}
+
+fn Setup.add_batch(
+  self,
+  batch: [List<Ledger>],
+  edit ledgers: [List<Ledger>],
+  done: ProofOnly<Int>,
+  more: ProofOnly<Int>,
+) {
+  proved require @has_run(ledgers, done), @has_run(batch, more)
+  claim @has_run(ledgers, done + more)
+
+  for i, edit row in ledgers {
+    invariant every j in 0..ledgers.size {
+      @has_run_planting(
+        ledgers[j],
+        @survey.study.plantings[j],
+        if j < i { done + more } else { done },
+      )
+    }
+
+    spec plants = @survey.study.plantings[i]
+    for k, edit ledger in row {
+      invariant row.size == @practices.size and every j in 0..row.size {
+        @has_run_practice(row[j], plants, @practices[j], if j < k { done + more } else { done })
       }
-    },
-    (edit totals, take batch) => {
-      for i, row in batch {
-        for k, part in row { totals[i][k].add(part) }
-      }
-    },
-  )
+
+      ledger.add(batch[i][k], @survey, proof_only(plants), proof_only(@practices[k]))
+    }
+  }
 }
 
 fn Setup.batch_count(self) -> Int {
   // Totals take about 200 bytes, apart from their groups.
-  batch_bytes = @study.plantings.size * @practices.size * (200 + 8 * @study.groups.size)
+  batch_bytes =
+    @survey.study.plantings.size * @practices.size * (200 + 8 * @survey.study.groups.size)
   (totals_bytes / max(1, batch_bytes)).clamp(fewest_batches, most_batches)
 }
 
@@ -117,22 +176,35 @@ fn tape_size(study: Study) -> Size {
   size
 }
 
-fn Setup.run_trial(self, stream: random.Rng, edit tape: Tape, edit totals: [List<Totals>]) {
+fn Setup.run_trial(
+  self,
+  stream: random.Rng,
+  edit tape: Tape,
+  edit ledgers: [List<Ledger>],
+  done: ProofOnly<Int>,
+) {
+  proved require @has_run(ledgers, done)
+  claim @has_run(ledgers, done + 1)
+
   tape.record(stream)
 
   // Plantings are in rising order. Starting from the largest, each fits in the last one's columns.
   var shed = Shed()
-  for i, plants in reverse @study.plantings {
-    layout = Layout { growers: @study.growers, plants }
+  for i, plants in reverse @survey.study.plantings {
+    invariant every j in 0..ledgers.size {
+      @has_run_planting(ledgers[j], @survey.study.plantings[j], if j < i { done } else { done + 1 })
+    }
+
+    layout = Layout { growers: @survey.study.growers, plants }
 
     // Wide columns are faster, but they waste any words that they have to spare, and need larger
     // masks. So a planting that's too large to share its nursery gets the narrowest.
     if @genome.size == 1 or @stocks_at_once(layout, 4) < 2 {
-      @run_planting<1>(layout, stream, tape, edit shed, edit totals[i])
+      @run_planting<1>(layout, stream, tape, edit shed, edit ledgers[i], done)
     } else if @genome.size == 2 {
-      @run_planting<2>(layout, stream, tape, edit shed, edit totals[i])
+      @run_planting<2>(layout, stream, tape, edit shed, edit ledgers[i], done)
     } else {
-      @run_planting<4>(layout, stream, tape, edit shed, edit totals[i])
+      @run_planting<4>(layout, stream, tape, edit shed, edit ledgers[i], done)
     }
   }
 }
@@ -148,54 +220,91 @@ fn Setup.run_planting<width>(
   stream: random.Rng,
   tape: Tape,
   edit shed: Shed,
-  edit totals: [Totals],
+  edit ledgers: [Ledger],
+  done: ProofOnly<Int>,
 ) {
+  proved require layout.growers == @survey.study.growers,
+    @has_run_planting(ledgers, layout.plants, done)
+  claim @has_run_planting(ledgers, layout.plants, done + 1)
+
   at_once = @stocks_at_once(layout, width)
   for first in 0..@practices.size by at_once {
+    invariant every k in 0..ledgers.size {
+      @has_run_practice(
+        ledgers[k],
+        layout.plants,
+        @practices[k],
+        if k < first { done + 1 } else { done },
+      )
+    }
+
     end = min(first + at_once, @practices.size)
     var nursery =
       Nursery.sow<width>(@genome, layout, @practices[first..end], stream, tape, edit shed)
-    @follow(edit nursery, tape, edit totals[first..end])
+    @follow(edit nursery, tape, edit ledgers[first..end], done)
     nursery.clear_away(edit shed)
   }
 }
 
-// Grows the nursery to the last year, and adds each stock's losses to its totals.
-fn Setup.follow<width>(self, edit nursery: Nursery<width>, tape: Tape, edit totals: [Totals]) {
-  for k, census_year in @census_years {
-    while nursery.year < census_year { nursery.grow(@genome, tape) }
-    for i in 0..nursery.stocks.size { totals[i].add_census(self, k, nursery, i) }
+// Grows the nursery to the last year, and adds each stock's losses to its ledger.
+fn Setup.follow<width>(
+  self,
+  edit nursery: Nursery<width>,
+  tape: Tape,
+  edit ledgers: [Ledger],
+  done: ProofOnly<Int>,
+) {
+  spec sown = old nursery
+  proved require nursery.year == 0, nursery.layout.growers == @survey.study.growers
+  proved require ledgers.size == nursery.stocks.size and every i in 0..ledgers.size {
+    @has_run_practice(ledgers[i], nursery.layout.plants, nursery.stocks[i].practice, done)
+  }
+
+  claim every i in 0..ledgers.size {
+    @has_run_practice(ledgers[i], sown.layout.plants, sown.stocks[i].practice, done + 1)
+  }
+
+  for k, census_year in @survey.years {
+    invariant nursery.is_laid_out_as(sown)
+    invariant nursery.year == if k == 0 { 0 } else { @survey.years[k - 1] }
+    invariant every i in 0..ledgers.size {
+      @has_reached(ledgers[i], sown.layout.plants, sown.stocks[i].practice, done, k)
+    }
+
+    while nursery.year < census_year {
+      invariant nursery.is_laid_out_as(sown) and nursery.year <= census_year
+
+      nursery.grow(@genome, tape)
+    }
+
+    for stock, edit ledger in ledgers {
+      invariant every i in 0..ledgers.size {
+        @has_reached(
+          ledgers[i],
+          sown.layout.plants,
+          sown.stocks[i].practice,
+          done,
+          if i < stock { k + 1 } else { k },
+        )
+      }
+
+      ledger.add_census(@survey, k, nursery, stock)
+    }
   }
 }
 
-fn Totals.add_census<width>(
-  edit self,
-  setup: Setup,
-  k: Size,
-  nursery: Nursery<width>,
-  stock: Size,
-) {
-  Study { at_risk, target, .. } = setup.study
-  losses = Losses.of(nursery, stock, setup.trait_count)
-  @lost_by_growers[k] += losses.by_growers
-  @lost_by_library[k] += losses.by_library
-  if k + 1 < setup.census_years.size { return }
-
-  last = Census.of(nursery, stock, setup.trait_count, target.scope, at_risk, (word, lost) => {
-    for part in setup.group_parts[word] {
-      @lost_by_group[part.group] += (lost & part.traits).count_ones()
+// The ledger has `done` whole trials, and this many censuses of the next.
+spec fn Setup.has_reached(
+  self,
+  ledger: Ledger,
+  plants: Int,
+  practice: Practice,
+  done: Int,
+  censuses: Int,
+) -> Bool {
+  ledger.is_true_of(@survey.study, @survey.years, plants, practice)
+    and ledger.crops.size == @survey.years.size
+    and every k, crops in ledger.crops {
+      crops.size == if k < censuses { done + 1 } else { done }
     }
-  })
-
-  traits = setup.trait_count
-  @at_risk += last.at_risk
-  @successes += Int(share.is_reached(target.traits, traits - last.worst, traits))
-}
-
-fn Totals.add(edit self, other: Totals) {
-  for k, lost in other.lost_by_growers { @lost_by_growers[k] += lost }
-  for k, lost in other.lost_by_library { @lost_by_library[k] += lost }
-  for k, lost in other.lost_by_group { @lost_by_group[k] += lost }
-  @at_risk += other.at_risk
-  @successes += other.successes
 }

@@ -1,5 +1,7 @@
+import ./ledger { Totals }
 import ./plain
 import ./plan { Plan, Swap }
+import ./share
 import ./study { Scope, Target, TraitGroup }
 
 // It has 70 traits, so the second word is only partly used.
@@ -28,7 +30,7 @@ test "the totals agree with counting one trait at a time on one core" {
   plan = each(Plan.alone, pool)
   study = Study { ..sample_study(scope, 12, kept), plans: [plan] }
   sampling = Sampling { trials: 70, seed: 7 }
-  totals = run(study, sampling)[0][0]
+  totals = run(study, sampling)[0][0].totals
   expect totals == plain.run(study, 5, 100_000, plan, sampling)
   expect 0 < totals.successes < 70
 }
@@ -37,7 +39,11 @@ test "each trait's own losses agree too" {
   groups = List.filled(70, TraitGroup { name: "gene", count: 1, frequency: 100_000 })
   study = Study { ..sample_study(each(Scope.all), 12, 0), groups }
   sampling = Sampling { trials: 10, seed: 7 }
-  expect run(study, sampling)[0][0] == plain.run(study, 5, 100_000, :alone, sampling)
+  expect run(study, sampling)[0][0].totals == plain.run(study, 5, 100_000, :alone, sampling)
+}
+
+fn totals_in(ledgers: [List<Ledger>]) -> List<List<Totals>> {
+  ledgers.map(row => row.map(ledger => ledger.totals))
 }
 
 test "the totals are the same however few stocks fit in memory" {
@@ -49,12 +55,13 @@ test "the totals are the same however few stocks fit in memory" {
   }
 
   sampling = Sampling { trials: 2, seed: 7 }
-  expect run(study, sampling, memory: each(0, 1500, 3000)) == run(study, sampling)
+  expect totals_in(run(study, sampling, memory: each(0, 1500, 3000)))
+    == totals_in(run(study, sampling))
 }
 
 test "a lone plant ends up keeping each trait with a chance of its starting frequency" {
   study = Study { ..sample_study(:grower, 20, 0), plantings: [1], selfing_rates: [0] }
-  totals = run(study, Sampling { trials: 300, seed: 1 })[0][0]
+  totals = run(study, Sampling { trials: 300, seed: 1 })[0][0].totals
   expect (F64(totals.lost_by_group[0]) / (900.0 * 40.0) - 0.9).abs() < 0.01
   expect (F64(totals.lost_by_group[1]) / (900.0 * 30.0) - 0.4).abs() < 0.02
 }

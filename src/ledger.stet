@@ -1,0 +1,191 @@
+// Adds up the censuses of one planting under one practice, over many trials.
+import ./census { Census, Losses }
+import ./crop { Crop }
+import ./genome { GroupPart }
+import ./plan { Count }
+import ./share
+import ./stock { Nursery }
+import ./study { Practice, Study, Target }
+
+// Each number is a sum over the trials. Those with no year are for the last, in the target's scope.
+pub data Totals {
+  // These have an item for each census year. The first is also summed over the growers.
+  lost_by_growers: List<Int>,
+  lost_by_library: List<Int>,
+
+  // This has an item for each of the study's groups of traits.
+  lost_by_group: List<Int>,
+  at_risk: Int = 0,
+
+  // The number of trials that ended with enough traits.
+  successes: Int = 0,
+}
+
+pub type Ledger {
+  pub readonly totals: Totals,
+
+  // For each census year, the crops that have been counted. Only proofs keep them.
+  pub readonly crops: ProofOnly<List<List<Crop>>>,
+}
+
+// Every crop that was counted is of this planting and this practice, in the year of its census, and
+// the totals are exactly those crops' own.
+pub spec fn Ledger.is_true_of(
+  self,
+  study: Study,
+  years: [Count],
+  plants: Int,
+  practice: Practice,
+) -> Bool {
+  opaque
+  Totals { lost_by_growers, lost_by_library, at_risk, successes, .. } = @totals
+  @crops.size == years.size
+    and lost_by_growers.size == years.size
+    and lost_by_library.size == years.size
+    and (every k in 0..years.size {
+      (every crop in @crops[k] { is_grown_as(crop, study, plants, practice, years[k]) })
+        and lost_by_growers[k] == @crops[k].sum(crop => crop.lost(:grower))
+        and lost_by_library[k] == @crops[k].sum(crop => crop.lost(:library))
+    })
+    and years.size > 0
+    and at_risk
+      == @crops[years.size - 1].sum(crop => crop.at_risk(study.target.scope, study.at_risk))
+    and successes == @crops[years.size - 1].count(crop => keeps_enough(crop, study.target))
+}
+
+pub spec fn is_grown_as(
+  crop: Crop,
+  study: Study,
+  plants: Int,
+  practice: Practice,
+  year: Int,
+) -> Bool {
+  crop.layout.growers == study.growers
+    and crop.layout.plants == plants
+    and crop.practice == practice
+    and crop.year == year
+    and crop.traits == study.all_traits()
+}
+
+// Every garden in the target's scope still has the target's share of the traits.
+pub spec fn keeps_enough(crop: Crop, target: Target) -> Bool {
+  opaque
+  every garden in 0..crop.gardens(target.scope) {
+    kept = crop.traits - crop.lost_in(target.scope, garden, crop.traits)
+    kept * 1_000_000 >= target.traits * crop.traits
+  }
+}
+
+// Returns a ledger in which nothing has been counted.
+pub fn Ledger.new(study: Study, years: [Count]) -> Ledger {
+  require years.size > 0
+  claim result.has_counted(0)
+  claim every plants: Count {
+    every practice: Practice { result.is_true_of(study, years, plants, practice) }
+  }
+
+  totals = Totals {
+    lost_by_growers: List.filled(years.size, 0),
+    lost_by_library: List.filled(years.size, 0),
+    lost_by_group: List.filled(study.groups.size, 0),
+  }
+
+  Ledger { totals, crops: proof_only(years.map(_ => no_crops())) }
+}
+
+spec fn no_crops() -> List<Crop> { [] }
+
+// It has a crop from each of this many trials, in every census year.
+pub spec fn Ledger.has_counted(self, trials: Int) -> Bool {
+  every crops in @crops { crops.size == trials }
+}
+
+// What a census needs to know of the study, worked out once.
+pub type Survey {
+  pub readonly study: read Study,
+  pub readonly years: List<Count>,
+  traits: Size,
+  group_parts: List<List<GroupPart>>,
+}
+  claim @traits == @study.all_traits()
+  claim every k in 1..@years.size { @years[k - 1] < @years[k] }
+
+pub fn Survey.new(study: Study) -> Survey {
+  claim identical(result.study, study) and result.years == study.census_years()
+
+  Survey {
+    study,
+    years: study.census_years(),
+    traits: study.trait_count(),
+    group_parts: genome.group_parts(study.groups.map(group => group.count)),
+  }
+}
+
+// Counts one of the nursery's stocks, as the census for the survey's year `k`.
+pub fn Ledger.add_census<width>(
+  edit self,
+  survey: Survey,
+  k: Size,
+  nursery: Nursery<width>,
+  stock: Size,
+) {
+  require k < survey.years.size, stock < nursery.stocks.size
+  spec plants = nursery.layout.plants
+  spec practice = nursery.stocks[stock].practice
+  proved require nursery.year == survey.years[k], nursery.layout.growers == survey.study.growers
+  proved require @is_true_of(survey.study, survey.years, plants, practice)
+  claim @is_true_of(survey.study, survey.years, plants, practice)
+  claim @crops == (old @crops).with_item_at(
+    k,
+    (old @crops)[k] + [Crop.of(nursery, stock, survey.study.all_traits())],
+  )
+
+  Study { at_risk, target, .. } = survey.study
+  traits = survey.traits
+  spec crop = Crop.of(nursery, stock, traits)
+  @crops = proof_only(@crops.with_item_at(k, @crops[k] + [crop]))
+  losses = Losses.of(nursery, stock, traits)
+  @totals.lost_by_growers[k] += losses.by_growers
+  @totals.lost_by_library[k] += losses.by_library
+  if k + 1 < survey.years.size { return }
+
+  last = Census.of(nursery, stock, traits, target.scope, at_risk, (word, lost) => {
+    for part in survey.group_parts[word] {
+      @totals.lost_by_group[part.group] += (lost & part.traits).count_ones()
+    }
+  })
+
+  is_success = share.is_reached(target.traits, traits - last.worst, traits)
+  prove is_success == keeps_enough(crop, target)
+  @totals.at_risk += last.at_risk
+  @totals.successes += Int(is_success)
+}
+
+// Adds in the ledger of some other trials.
+pub fn Ledger.add(
+  edit self,
+  other: Ledger,
+  survey: Survey,
+  plants: ProofOnly<Count>,
+  practice: ProofOnly<Practice>,
+) {
+  proved require @is_true_of(survey.study, survey.years, plants, practice)
+  proved require other.is_true_of(survey.study, survey.years, plants, practice)
+  claim @crops.size == other.crops.size
+  claim every k, crops in @crops { crops == (old @crops)[k] + other.crops[k] }
+  claim @is_true_of(survey.study, survey.years, plants, practice)
+
+  add_each(edit @totals.lost_by_growers, other.totals.lost_by_growers)
+  add_each(edit @totals.lost_by_library, other.totals.lost_by_library)
+  add_each(edit @totals.lost_by_group, other.totals.lost_by_group)
+  @totals.at_risk += other.totals.at_risk
+  @totals.successes += other.totals.successes
+  @crops = proof_only(range_list(0, @crops.size).map(k => @crops[k] + other.crops[k]))
+}
+
+fn add_each(edit sums: [Int], more: [Int]) {
+  require more.size == sums.size
+  claim every k in 0..sums.size { sums[k] == (old sums)[k] + more[k] }
+
+  for k, count in more { sums[k] += count }
+}
