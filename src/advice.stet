@@ -1,11 +1,18 @@
 // Tries each planting under each plan, and recommends one.
-import ./ledger { Totals }
+import ./crop { Crop }
+import ./ledger { Totals, is_grown_as, keeps_enough }
 import ./plan { Count, Plan }
 import ./share { Share }
 import ./study { Practice, Study }
 import ./trials { Sampling }
 
-pub data Outcome { plants: Count, totals: Totals }
+pub data Outcome {
+  plants: Count,
+  totals: Totals,
+
+  // For each census year, the crops that those are the totals of.
+  crops: ProofOnly<List<List<Crop>>> = proof_only([]),
+}
 
 // What the trials showed for one plan at one selfing rate.
 pub data Finding { selfing: Share, plan: Plan, outcomes: List<Outcome>, recommended: Count? }
@@ -22,11 +29,45 @@ pub fn compare(study: Study, sampling: Sampling) -> List<Finding> {
     finding.outcomes.map(outcome => outcome.plants) == study.plantings
   }
 
+  claim every k, finding in result {
+    finding.selfing == study.selfing_rates[k / study.plans.size]
+      and finding.plan == study.plans[k % study.plans.size]
+  }
+
+  // Each outcome has the totals of every trial of its planting, under the finding's own practice.
+  claim every finding in result {
+    every outcome in finding.outcomes {
+      outcome.totals.are_of(
+        outcome.crops,
+        study,
+        study.census_years(),
+        outcome.plants,
+        finding.practice(),
+      ) and every crops in outcome.crops { crops.size == sampling.trials }
+    }
+  }
+
+  // So the successes that decide the recommendation are the trials that ended with enough traits.
+  claim every finding in result {
+    every outcome in finding.outcomes {
+      outcome.crops.last() is some(harvest)
+        and harvest.size == sampling.trials
+        and (every crop in harvest {
+          is_grown_as(crop, study, outcome.plants, finding.practice(), study.years)
+        })
+        and outcome.totals.successes == harvest.count(crop => keeps_enough(crop, study.target))
+    }
+  }
+
   ledgers = trials.run(study, sampling)
   var findings = List<Finding>()
   for k, Practice { selfing, plan } in study.practices() {
     outcomes = List.filled_by(study.plantings.size, i => {
-      Outcome { plants: study.plantings[i], totals: ledgers[i][k].totals }
+      Outcome {
+        plants: study.plantings[i],
+        totals: ledgers[i][k].totals,
+        crops: ledgers[i][k].crops,
+      }
     })
 
     recommended = recommend(outcomes, sampling.trials, study.target.trials)
@@ -35,6 +76,8 @@ pub fn compare(study: Study, sampling: Sampling) -> List<Finding> {
 
   findings
 }
+
+spec fn Finding.practice(self) -> Practice { Practice { selfing: @selfing, plan: @plan } }
 
 pub fn Outcome.meets(self, trial_count: Count, needed: Share) -> Bool {
   share.is_reached(needed, @totals.successes, trial_count)

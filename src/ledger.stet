@@ -28,8 +28,6 @@ pub type Ledger {
   pub readonly crops: ProofOnly<List<List<Crop>>>,
 }
 
-// Every crop that was counted is of this planting and this practice, in the year of its census, and
-// the totals are exactly those crops' own.
 pub spec fn Ledger.is_true_of(
   self,
   study: Study,
@@ -37,20 +35,33 @@ pub spec fn Ledger.is_true_of(
   plants: Int,
   practice: Practice,
 ) -> Bool {
+  @totals.are_of(@crops, study, years, plants, practice)
+}
+
+// The crops of each census are of this planting and this practice, in that census's year, and these
+// are exactly their totals.
+pub spec fn Totals.are_of(
+  self,
+  crops: [List<Crop>],
+  study: Study,
+  years: [Count],
+  plants: Int,
+  practice: Practice,
+) -> Bool {
   opaque
-  Totals { lost_by_growers, lost_by_library, at_risk, successes, .. } = @totals
-  @crops.size == years.size
+  Totals { lost_by_growers, lost_by_library, at_risk, successes, .. } = self
+  crops.size == years.size
     and lost_by_growers.size == years.size
     and lost_by_library.size == years.size
     and (every k in 0..years.size {
-      (every crop in @crops[k] { is_grown_as(crop, study, plants, practice, years[k]) })
-        and lost_by_growers[k] == @crops[k].sum(crop => crop.lost(:grower))
-        and lost_by_library[k] == @crops[k].sum(crop => crop.lost(:library))
+      (every crop in crops[k] { is_grown_as(crop, study, plants, practice, years[k]) })
+        and lost_by_growers[k] == crops[k].sum(crop => crop.lost(:grower))
+        and lost_by_library[k] == crops[k].sum(crop => crop.lost(:library))
     })
     and years.size > 0
     and at_risk
-      == @crops[years.size - 1].sum(crop => crop.at_risk(study.target.scope, study.at_risk))
-    and successes == @crops[years.size - 1].count(crop => keeps_enough(crop, study.target))
+      == crops[years.size - 1].sum(crop => crop.at_risk(study.target.scope, study.at_risk))
+    and successes == crops[years.size - 1].count(crop => keeps_enough(crop, study.target))
 }
 
 pub spec fn is_grown_as(
