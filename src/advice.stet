@@ -119,6 +119,6 @@ spec fn is_smallest_to_meet(
   }
 }
 
-spec fn met(outcome: Outcome, trial_count: Int, needed: Int) -> Bool {
+pub spec fn met(outcome: Outcome, trial_count: Int, needed: Int) -> Bool {
   outcome.totals.successes * 1_000_000 >= needed * trial_count
 }

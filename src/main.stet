@@ -26,6 +26,20 @@ fn report_error(exit_code: u8, message: Str) -> u8 {
 }
 
 fn main() -> u8 {
+  // The report is of the findings for the study that was read, with the options that were given.
+  claim before io.write_stdout(printed) {
+    any cli.read<Options>(_, _, _, _, _) returned options {
+      any study_file.parse(_) returned study {
+        sampling = Sampling { trials: options.trials, seed: options.seed }
+        printed == report.render(study, sampling, advice.compare(study, sampling), options.by_trait)
+      }
+    }
+  }
+
+  claim io.write_stdout.calls.size <= 1
+  claim never uses Stdout except [io.write_stdout, cli.read, cli.report]
+  claim if result == 0 { io.write_stdout returned _ or cli.report called }
+
   options = cli.read<Options>("plants-to-save") catch e { return cli.report(e) }
   bytes = io.reader_or_stdin(options.study.path()).read_all() catch e {
     return report_error(2, "{e}")

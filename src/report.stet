@@ -1,11 +1,16 @@
 // Words the findings for the librarian.
 import unicode { Align }
-import ./advice { Finding }
+import ./advice { Finding, met }
 import ./share
 import ./study { Study }
 import ./trials { Sampling }
 
 pub fn render(study: Study, sampling: Sampling, findings: [Finding], by_trait: Bool) -> Text {
+  claim result.bytes.ends_with(
+    recommendation_title
+      + unicode.format_table(recommendation_rows(study, sampling, findings), [Align.right])
+  )
+
   var sections: List<Text> = [introduction(study, sampling)]
   for finding in findings {
     sections.push(
@@ -15,8 +20,7 @@ pub fn render(study: Study, sampling: Sampling, findings: [Finding], by_trait: B
     if by_trait { sections.push(trait_table(study, sampling, finding)) }
   }
 
-  sections.push(recommendations(study, sampling, findings))
-  sections.join("\n")
+  sections.join("\n") + "\n" + recommendations(study, sampling, findings)
 }
 
 fn introduction(study: Study, sampling: Sampling) -> Text {
@@ -100,7 +104,24 @@ fn judged_count(study: Study, sampling: Sampling) -> F64 {
   }
 }
 
+const recommendation_title = "Recommendation: the smallest tested planting that met the target\n"
+
 fn recommendations(study: Study, sampling: Sampling, findings: [Finding]) -> Text {
+  recommendation_title
+    + unicode.format_table(recommendation_rows(study, sampling, findings), [Align.right])
+}
+
+// Returns the headings, and then a row for each finding.
+fn recommendation_rows(study: Study, sampling: Sampling, findings: [Finding]) -> List<List<Text>> {
+  claim result.size == 1 + findings.size
+  claim every k, finding in findings {
+    row = result[1 + k]
+    row.size == 3
+      and row[0] == share.format(finding.selfing)
+      and row[1] == finding.plan.describe()
+      and row[2] == wording(finding, sampling.trials, study.target.trials)
+  }
+
   var rows: List<List<Text>> = [["selfing", "plan", "each grower should save seed from"]]
   for finding in findings {
     rows.push([
@@ -110,11 +131,12 @@ fn recommendations(study: Study, sampling: Sampling, findings: [Finding]) -> Tex
     ])
   }
 
-  "Recommendation: the smallest tested planting that met the target\n"
-    + unicode.format_table(rows, [Align.right])
+  rows
 }
 
 fn verdict(study: Study, sampling: Sampling, finding: Finding) -> Text {
+  claim result == wording(finding, sampling.trials, study.target.trials)
+
   plants = finding.recommended else return "no tested planting met the target"
   is_shaky = finding.outcomes.any(outcome => {
     outcome.plants > plants and not outcome.meets(sampling.trials, study.target.trials)
@@ -122,4 +144,16 @@ fn verdict(study: Study, sampling: Sampling, finding: Finding) -> Text {
 
   plants.with_noun("plant", "plants")
     + if is_shaky { " (but a larger planting missed)" } else { "" }
+}
+
+// The recommended planting, with a warning just if a larger one missed the target.
+spec fn wording(finding: Finding, trial_count: Int, needed: Int) -> [u8] {
+  plants = finding.recommended else return "no tested planting met the target"
+  is_steady = every outcome in finding.outcomes {
+    outcome.plants <= plants or met(outcome, trial_count, needed)
+  }
+
+  decimal_with_commas(plants)
+    + (if plants == 1 { " plant" } else { " plants" })
+    + (if is_steady { "" } else { " (but a larger planting missed)" })
 }
