@@ -1,4 +1,6 @@
 // The plants in all of the gardens, from one year to the next.
+part proofs/stock
+
 import random { Rng }
 import ./column { Shed, has_masks, is_child, is_spliced, pair_in, run_start }
 import ./dice { Dice, seed_draws }
@@ -124,10 +126,6 @@ pub fn Nursery.sow<width>(
   }
 }
 
-spec fn Stock.is_for<width>(self, practice: Practice, pairings: [Pairing]) -> Bool {
-  @practice == practice and @pairing < pairings.size and pairings[@pairing].plan == practice.plan
-}
-
 pub fn Nursery.clear_away<width>(take self, edit shed: Shed) {
   shed.put_away(@masks)
   shed.put_away(@spare)
@@ -151,6 +149,18 @@ pub fn Nursery.grow<width>(edit self, genome: [Segment], tape: Tape) {
   }
 
   claim every k in 0..@stocks.size { @stocks[k].has_nothing_new((old @stocks)[k], @layout, @year) }
+
+  // Whatever the plan means, a trait that the whole library has lost never returns, and nor does
+  // one that a grower has lost, in a year with no swap.
+  claim every k in 0..@stocks.size {
+    @stocks[k].regains_nothing((old @stocks)[k], 0, @layout.size())
+  }
+
+  claim every k in 0..@stocks.size {
+    every grower in 0..@layout.growers {
+      @stocks[k].regains_only_in_swaps((old @stocks)[k], @layout, @year, grower)
+    }
+  }
 
   // Each seed has one mask for its egg and one for its pollen, which run the whole length of its
   // strings, and every stock's seeds are spliced by them.
@@ -201,6 +211,20 @@ pub fn Nursery.grow<width>(edit self, genome: [Segment], tape: Tape) {
       @pairings[@stocks[k].pairing],
       @year,
     )
+  }
+
+  prove every k in 0..@stocks.size {
+    @stocks[k].regains_nothing((old @stocks)[k], 0, @layout.size())
+  } by {
+    library_regains_nothing<width>(@stocks[k], (old @stocks)[k], @layout, @year)
+  }
+
+  prove every k in 0..@stocks.size {
+    every grower in 0..@layout.growers {
+      @stocks[k].regains_only_in_swaps((old @stocks)[k], @layout, @year, grower)
+    }
+  } by {
+    garden_regains_nothing<width>(@stocks[k], (old @stocks)[k], @layout, @year, grower)
   }
 }
 
@@ -254,23 +278,6 @@ inline fn Nursery.breed_column<width>(edit self, k: Size) {
   }
 }
 
-// Column `k` has the children of the plants that were there, and nothing else has changed.
-spec fn Stock.has_bred<width>(
-  self,
-  before: Stock<width>,
-  k: Int,
-  pairing: Pairing,
-  masks: [u64],
-) -> Bool {
-  @practice == before.practice
-    and @pairing == before.pairing
-    and @columns.size == before.columns.size
-    and 0 <= k < @columns.size
-    and @columns[k].size == before.columns[k].size
-    and (every c in 0..@columns.size { c == k or @columns[c] == before.columns[c] })
-    and are_children<width>(@columns[k], before.columns[k], pairing, before.practice.selfing, masks)
-}
-
 inline fn Stock.breed<width>(
   edit self,
   k: Size,
@@ -293,31 +300,6 @@ pub spec fn Nursery.is_laid_out_as<width>(self, before: Nursery<width>) -> Bool 
       and @stocks[k].pairing == before.stocks[k].pairing
       and @stocks[k].columns.size == before.stocks[k].columns.size
   }
-}
-
-spec fn are_children<width>(
-  seeds: [u64],
-  parents: [u64],
-  pairing: Pairing,
-  selfing: Share,
-  masks: [u64],
-) -> Bool {
-  opaque
-  every i in 0..pairing.layout.size() {
-    (mother, father) = (pairing.mothers[i], pairing.father(i, selfing))
-    is_child<width>(seeds, i, parents, mother, father)
-      and is_spliced<width>(seeds, i, parents, mother, father, masks)
-  }
-}
-
-proof fn proper_parents_bring_nothing_new<width>(
-  stock: Stock<width>,
-  before: Stock<width>,
-  pairing: Pairing,
-  year: Int,
-) {
-  require stock.has_proper_parents(before, pairing, year)
-  claim stock.has_nothing_new(before, pairing.layout, year)
 }
 
 // Every bit comes from the proper parent, at the same position.
@@ -392,6 +374,33 @@ spec fn Stock.has_nothing_new<width>(
               year,
               layout.garden_of(i),
             )
+          }
+        }
+      }
+    }
+  }
+}
+
+spec fn Stock.regains_only_in_swaps<width>(
+  self,
+  before: Stock<width>,
+  layout: Layout,
+  year: Int,
+  grower: Int,
+) -> Bool {
+  (before.practice.plan is :swapping(swap) and swap.chance > 0 and year % swap.interval == 0)
+    or @regains_nothing(before, grower * layout.plants, (grower + 1) * layout.plants)
+}
+
+// The plants from `first` up to `end` have no trait that they all lacked before.
+spec fn Stock.regains_nothing<width>(self, before: Stock<width>, first: Int, end: Int) -> Bool {
+  opaque
+  @columns.size == before.columns.size and every k in 0..@columns.size {
+    every word in 0..width {
+      every at in 0..64 {
+        every i in first..end {
+          if carries(pair_in(@columns[k], width, i, word), at) {
+            any j in first..end { carries(pair_in(before.columns[k], width, j, word), at) }
           }
         }
       }
