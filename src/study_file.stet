@@ -34,8 +34,11 @@ type Draft {
   at_risk: Count = 3,
   target: Target? = none,
 }
+  claim @crossover <= 500_000 and every group in @groups { group.frequency > 0 }
 
 pub fn parse(text: Str) -> Study {
+  claim if succeeds { is_complete(result) and is_possible(result) }
+
   var draft = Draft {}
   for index, line in text.trim_prefix("\u{feff}").lines() {
     words = line.cut('#').0.words().list()
@@ -44,6 +47,22 @@ pub fn parse(text: Str) -> Study {
   }
 
   draft.finish()
+}
+
+// It has something of each kind that there has to be.
+spec fn is_complete(study: Study) -> Bool {
+  study.plantings.size > 0
+    and study.selfing_rates.size > 0
+    and study.plans.size > 0
+    and study.groups.size > 0
+}
+
+// It asks for nothing that the trials can't do.
+spec fn is_possible(study: Study) -> Bool {
+  (every plants in study.plantings { study.growers * plants <= plan.max_count })
+    and (every listed in study.plans { listed is :alone or study.growers > 1 })
+    and (every group in study.groups { group.frequency > 0 })
+    and study.crossover <= 500_000
 }
 
 fn Draft.add(edit self, first: Str, rest: [Str]) {
