@@ -167,3 +167,20 @@ test "generated studies have the plain version's totals" (seed: Int) {
 
   expect_plain_totals(text, Sampling { trials: 1 + Sim.below(2), seed })
 }
+
+test "a lone grower has the plain version's totals, even in a planting too large for a tape" {
+  set_time_limit(120s)
+  (plants, years) = each((1, 51), (9, 51), (175_000, 1))
+  text = """
+    growers 1
+    years {years}
+    plantings {plants}
+    selfing 30%
+    trait 40% common
+    traits 5 at 0.0005% rare
+    plan alone
+    target every grower keeps 15% of traits in 50% of trials
+    """
+
+  expect_plain_totals(text, Sampling { trials: 1, seed: 3 })
+}
