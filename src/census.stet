@@ -93,7 +93,6 @@ pub fn Census.of<width>(
   for garden in 0..gardens {
     invariant census.at_risk
       == range_list(0, garden).sum(g => crop.at_risk_in(scope, g, traits, at_risk))
-    invariant every g in 0..garden { crop.lost_in(scope, g, traits) <= census.worst }
     invariant if garden == 0 {
       census.worst == 0
     } else {

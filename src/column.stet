@@ -51,6 +51,13 @@ pub simd fn make_masks<width>(crossovers: [u64], plants: Size, is_first: Bool, e
   })
 
   prove every word in 0..width { run_start(plants, word) == word * (crossovers.size / width) }
+
+  // Without this step, the proof takes the long search.
+  prove every i in 0..plants {
+    has_masks<width>(masks, i, crossovers, plants, if is_first { none } else { some(old masks) })
+  } by {
+    converted_are_masks<width>(masks, i, crossovers, plants, is_first, old masks)
+  }
 }
 
 // `convert` gets each word of a string, and what it made of the one before.

@@ -39,6 +39,7 @@ pub inline fn splice(parent: Pair, mask: u64) -> u64 {
 
 // The mask starts as `previous` ended, and changes value at each crossover and nowhere else.
 pub spec fn is_mask(mask: u64, crossovers: u64, previous: u64) -> Bool {
+  opaque
   has(mask, 0) == (has(previous, 63) != has(crossovers, 0))
     and every at in 1..64 { has(mask, at) == (has(mask, at - 1) != has(crossovers, at)) }
 }

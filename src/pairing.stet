@@ -50,18 +50,7 @@ pub fn Pairing.new(layout: Layout, plan: Plan, tape: Tape, position: Size, rng: 
   if layout.plants > 1 and position + 3 * layout.size() < tape.draws().size {
     source = :tape(position)
     homes.reserve(layout.size() + batch)
-    for grower in 0..layout.growers {
-      invariant homes.size == grower * layout.plants
-      invariant every seed in 0..homes.size {
-        homes[seed] == layout.garden_of(seed) * layout.plants
-      }
-
-      prove every seed in homes.size..homes.size + layout.plants {
-        layout.garden_of(seed) == grower
-      }
-
-      homes.grow_by(layout.plants, u32(grower * layout.plants))
-    }
+    for grower in 0..layout.growers { homes.grow_by(layout.plants, u32(grower * layout.plants)) }
 
     homes.grow_by(batch, 0)
   }
@@ -186,14 +175,6 @@ fn Pairing.draw_year(edit self, swap: Swap?, edit stream: Rng) {
       @mothers[seed] = u32(source * plants + mother)
       @partners[seed] = u32(source * plants + choose_other(plants, mother, edit rng))
       @selfing_draws[seed] = tape.least_draw(rng.below(share.whole))
-      proof couple_is_match(
-        @layout,
-        open_route(swap),
-        seed,
-        source,
-        @mothers[seed],
-        @partners[seed],
-      )
     }
   }
 

@@ -78,12 +78,7 @@ pub fn Nursery.sow<width>(
   size = layout.size()
   inbreeding_draws = List.filled_by(size, _ => u32(rng.below(share.whole)))
   var dice = Dice(edit rng), pairings = List<Pairing>(), stocks = List<Stock<width>>()
-  for at, practice in practices {
-    invariant every pairing in pairings { pairing.layout == layout }
-    invariant stocks.size == at and every k, stock in stocks {
-      stock.is_for(practices[k], pairings) and stock.columns.size == 0
-    }
-
+  for practice in practices {
     pairing = pairings.find_where(known => known.plan == practice.plan) else pairings.size
     if pairing == pairings.size {
       pairings.push(Pairing(layout, practice.plan, tape, size + seed_draws, rng))
@@ -176,7 +171,6 @@ pub fn Nursery.grow<width>(edit self, genome: [Segment], tape: Tape) {
   for k in 0..genome.size.ceil_div(width) {
     invariant @year == old @year + 1 and @is_laid_out_as(old self) and identical(@pairings, chosen)
     invariant @draws.size == k and are_joined<width>(@draws, @layout.size())
-    invariant k == 0 or @draws[k - 1].masks == @masks
     invariant every s in 0..@stocks.size {
       every c in 0..@stocks[s].columns.size {
         (now, was) = (@stocks[s].columns[c], (old @stocks)[s].columns[c])
@@ -233,16 +227,7 @@ inline fn Nursery.choose_parents<width>(edit self, tape: Tape) {
   claim @year == old @year and @layout == old @layout and identical(@stocks, old @stocks)
   claim every pairing in @pairings { pairing.follows_plan(@year) }
 
-  for k in 0..@pairings.size {
-    invariant @pairings.size == (old @pairings).size
-    invariant every i in 0..@pairings.size {
-      @pairings[i].layout == @layout and @pairings[i].plan == (old @pairings)[i].plan
-    }
-
-    invariant every i in 0..k { @pairings[i].follows_plan(@year) }
-
-    @pairings[k].choose(@year, tape)
-  }
+  for edit pairing in @pairings { pairing.choose(@year, tape) }
 }
 
 inline fn Nursery.draw_masks<width>(edit self, genome: [Segment], k: Size) {
@@ -266,14 +251,7 @@ inline fn Nursery.breed_column<width>(edit self, k: Size) {
     @stocks[s].has_bred((old @stocks)[s], k, @pairings[(old @stocks)[s].pairing], @masks)
   }
 
-  for s, edit stock in @stocks {
-    invariant @spare.size == (old @spare).size
-    invariant every i in 0..s {
-      @stocks[i].has_bred((old @stocks)[i], k, @pairings[(old @stocks)[i].pairing], @masks)
-    }
-
-    invariant every i in s..@stocks.size { @stocks[i] == (old @stocks)[i] }
-
+  for edit stock in @stocks {
     stock.breed(k, @pairings[stock.pairing], @masks, edit @fathers, edit @spare)
   }
 }

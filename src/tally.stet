@@ -169,7 +169,6 @@ inline fn ripple<width>(
 
   var carry = fours
   for k in 2..depth {
-    invariant every later in k..depth { slices[later] == (old slices)[later] }
     invariant every w in 0..width {
       every at in 0..64 {
         count_in<width>(slices, 2, k, w, at) + worth(carry[w], at, k)
@@ -182,8 +181,6 @@ inline fn ripple<width>(
     for w in 0..width { (slice[w], carry[w]) = full_add(slice[w], carry[w], 0) }
 
     slices[k] = slice
-    proof same_slices_count_alike<width>(before, slices, 2, k)
-    prove 1 << (k + 1) == 2 * (1 << k)
     prove every w in 0..width {
       every at in 0..64 {
         worth(slices[k][w], at, k) + worth(carry[w], at, k + 1)

@@ -114,8 +114,6 @@ fn Setup.run_batch(self, seed: Int, first: Size, end: Size) -> List<List<Ledger>
 
   var ledgers = @blank_ledgers(), tape = Tape(@spacing)
   for trial in first..end {
-    invariant @has_run(ledgers, trial - first)
-
     @run_trial(random.stream(seed, trial), edit tape, edit ledgers, proof_only(trial - first))
   }
 
@@ -265,17 +263,11 @@ fn Setup.follow<width>(
   }
 
   for k, census_year in @survey.years {
-    invariant nursery.is_laid_out_as(sown)
-    invariant nursery.year == if k == 0 { 0 } else { @survey.years[k - 1] }
     invariant every i in 0..ledgers.size {
       @has_reached(ledgers[i], sown.layout.plants, sown.stocks[i].practice, done, k)
     }
 
-    while nursery.year < census_year {
-      invariant nursery.is_laid_out_as(sown) and nursery.year <= census_year
-
-      nursery.grow(@genome, tape)
-    }
+    while nursery.year < census_year { nursery.grow(@genome, tape) }
 
     for stock, edit ledger in ledgers {
       invariant every i in 0..ledgers.size {

@@ -129,16 +129,9 @@ proof fn same_carriers<width>(
   claim carriers(garden, width, size, word, at) == crop.carriers(first, size, position)
 
   prove position / 64 == width * k + word and position % 64 == at
-  prove position / 64 / width == k and position / 64 % width == word
   prove every i in 0..size {
     is_carrier(garden, width, i, word, at) == crop.carries(first + i, position)
   }
-
-  count_same(
-    range_list(0, size),
-    i => is_carrier(garden, width, i, word, at),
-    i => crop.carries(first + i, position),
-  )
 }
 
 proof fn carriers_add_up(crop: Crop, first: Int, size: Int) {

@@ -46,3 +46,65 @@ spec fn is_converted<width>(
     }
   }
 }
+
+proof fn converted_are_masks<width>(
+  masks: [u64],
+  seed: Size,
+  crossovers: [u64],
+  plants: Size,
+  is_first: Bool,
+  before: [u64],
+) {
+  require seed < plants <= plan.max_count, crossovers.size == length<width>(plants)
+  require masks.size == crossovers.size, before.size == masks.size
+  require is_converted<width>(
+    masks,
+    seed,
+    seed,
+    crossovers,
+    plants,
+    not is_first,
+    before,
+    (word, previous) => crossover_mask(word, previous),
+  )
+  claim has_masks<width>(
+    masks,
+    seed,
+    crossovers,
+    plants,
+    if is_first { none } else { some(before) },
+  )
+
+  // Each word of the egg's mask, and then of the pollen's.
+  prove every word in 0..width {
+    is_mask(
+      masks[2 * width * seed + word],
+      crossovers[word * (crossovers.size / width) + seed],
+      if word > 0 {
+        masks[2 * width * seed + word - 1]
+      } else if is_first {
+        0
+      } else {
+        before[2 * width * seed + width - 1]
+      },
+    )
+  } by {
+    cases word
+  }
+
+  prove every word in 0..width {
+    is_mask(
+      masks[2 * width * seed + width + word],
+      crossovers[word * (crossovers.size / width) + plants + seed],
+      if word > 0 {
+        masks[2 * width * seed + width + word - 1]
+      } else if is_first {
+        0
+      } else {
+        before[2 * width * seed + 2 * width - 1]
+      },
+    )
+  } by {
+    cases word
+  }
+}

@@ -50,19 +50,3 @@ spec fn is_couple(layout: Layout, first: Int, mother: Int, partner: Int) -> Bool
     and first <= partner < first + layout.plants
     and (partner != mother or layout.plants == 1)
 }
-
-proof fn couple_is_match(
-  layout: Layout,
-  route: Route?,
-  seed: Int,
-  garden: Int,
-  mother: Int,
-  partner: Int,
-) {
-  require is_supplier(layout, route, garden, layout.garden_of(seed))
-  require is_couple(layout, garden * layout.plants, mother, partner)
-  claim is_match(layout, route, seed, mother, partner)
-
-  index_splits(garden, mother - garden * layout.plants, layout.plants)
-  index_splits(garden, partner - garden * layout.plants, layout.plants)
-}

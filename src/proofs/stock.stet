@@ -66,9 +66,4 @@ proof fn garden_regains_nothing<width>(
 ) {
   require stock.has_nothing_new(before, layout, year), 0 <= grower < layout.growers
   claim stock.regains_only_in_swaps(before, layout, year, grower)
-
-  prove (grower + 1) * layout.plants <= layout.size()
-  prove every i in 0..layout.size() {
-    (layout.garden_of(i) == grower) == (grower * layout.plants <= i < (grower + 1) * layout.plants)
-  }
 }

@@ -63,8 +63,6 @@ proof fn next_bit_of(limit: u32, k: Int) {
   claim 0 <= low_part(limit, k) < 1 << k and 1 << (k + 1) == 2 * (1 << k)
   claim low_part(limit, k + 1)
     == low_part(limit, k) + if (limit >> k) & 1 == 1 { 1 << k } else { 0 }
-
-  cases k
 }
 
 proof fn whole_of(limit: u32, bits: Int) {
@@ -85,6 +83,7 @@ proof fn four_more(plants: [u64], width: Int, first: Int, count: Int, word: Int,
       + one_if(first + 2 < count and is_carrier(plants, width, first + 2, word, at))
       + one_if(first + 3 < count and is_carrier(plants, width, first + 3, word, at))
 
+  // There's a step for each of the four plants.
   one_more(plants, width, first, word, at)
   one_more(plants, width, first + 1, word, at)
   one_more(plants, width, first + 2, word, at)
