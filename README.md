@@ -77,28 +77,53 @@ seconds and 11 MB with AVX-512, and about twice as long with only AVX2.
 None of that changes a figure. src/plain.tests has a plain version that draws the same numbers.
 
 ## What's proved
-- Given each seed's mother and father, breeding takes every bit of one of its strings from the same
-  position in one of the mother's two, and every bit of the other from the father's. Choosing those
-  parents, and keeping each year's seeds for the next, are only tested.
-- Within a word, and from the word before it, a mask changes strings at each crossover and nowhere
-  else, and a splice follows its mask. Giving each plant its own masks is only tested.
-- The recommendation is the smallest of the study's plantings whose count of successful trials met
-  the target. There's none only if no count did. Running and counting those trials, and printing
-  the recommendation, are only tested.
+`stet prove` proves all of these, for every study and seed, in runs that finish.
+
+**A year's breeding** (src/stock.stet)
+- Every bit of one of a seed's strings is from the same position in one of its mother's two, and
+  every bit of the other is from its father's.
+- Both parents grew in one garden: the grower's own, or one that the stock's plan has sending them
+  seed that year. That holds whether they were chosen from the tape or from the stream.
+- So a plant has a trait only if last year it was in one of those gardens. A trait that a grower has
+  lost doesn't return in a year with no swap, and one that the library has lost never does.
+- An egg or a pollen grain changes strings at each of its own crossovers and nowhere else, along its
+  whole length.
+- Each stock keeps the plan and selfing rate that it was sown with, and each year's breeding adds
+  one to its year. At 100% every plant is selfed, and at 0% none is unless it's alone in its garden.
+
+These don't say how often seed comes in, plants are selfed at other rates, or crossovers happen, nor
+what the first planting holds. Those are only tested.
+
+**The figures** (src/crop.stet says what they mean, and src/advice.stet has the claims)
+- A trait is counted as lost just when no plant in the garden, or in the library, carries it. It's
+  at risk just when at least one plant does, and no more than the limit.
+- A trial succeeds just when every garden, or the library, ends with the target's share of traits.
+- The totals of losses, traits at risk and successes are exact sums over as many trials as you asked
+  for. Each of those had that row's planting and that table's plan and selfing rate, and was counted
+  in the census year. The last census is in the study's last year.
+
+That each trial has its own random numbers is only tested, and so are the totals for `--by-trait`.
+
+**The recommendation** (src/advice.stet, src/report.stet and src/main.stet)
+- It's the smallest of the study's plantings that succeeded in the target's share of the trials, and
+  there's none only if none did.
+- The report ends with a table that has a row for each plan at each selfing rate. The row gives that
+  planting, with a warning just if a larger one missed, or says that none met the target.
+- The only report that's printed is that one, for the study as it was parsed and the options given.
+
+Lining up the table, spelling a plan or a percentage, and printing the other tables are only tested.
+
+**A study** that's accepted has a planting, a selfing rate, a plan and a trait. Its gardens aren't
+too large, no lone grower swaps, no trait starts at 0% and `crossover` is at most 50%. That it means
+what its file says, and that a good one is accepted, are only tested.
 
 ## What's only tested
-The first three are written as claims, which the tests check but which aren't proved.
-
-- Each year, a plant's bits come from parents that both grew in one garden: the grower's own, or one
-  that the plan has sending them seed that year.
-- A plant has a trait only if last year it was in the same garden, or in one that the plan has
-  sending seed there that year. So a lost trait returns only through incoming seed.
-- The counters find a trait lost when none of the counted plants carries it, and only then.
 - The rates of founding, selfing, crossing over and swapping, against textbook genetics and a plain
   model that has a Bool for each gene.
-- The exact counts, the traits at risk and each trial's success, against the plain version, on real
-  and generated studies.
+- That the tape gives the same parents as the stream.
+- Every total, including each trait's losses, against the plain version, on real and generated
+  studies.
 - That a seed gives the same report on one core as on several, and the same as it did before.
-- Reading a study, and the wording of the report.
+- Reading a study, the messages for its mistakes, and the rest of the report.
 
-Indexes and arithmetic are checked at run time wherever they aren't proved safe.
+Indexes, arithmetic and each `require` are checked at run time wherever they aren't proved safe.
