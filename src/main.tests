@@ -70,3 +70,12 @@ test "each kind of mistake has its message and exit code" with scenarios {
       == refusal(2, "--trials must be 1 to 4294967295 (see --help)")
   })
 }
+
+test "a setting isn't dropped because the line before it ends oddly" with scenarios {
+  with_tool(() => {
+    ending = each("\r", "\u{2028}")
+    study = beans.replace("pod colors", "pod colors{ending}traits 20 at 1% rare genes")
+    expect run_command("- --trials 10", input: study)
+      == refusal(1, "line 5: it goes on after an unusual line break. Retype that with Enter")
+  })
+}
