@@ -56,6 +56,23 @@ test "a file from Windows reads the same" {
   expect parse("\u{feff}" + every_setting.replace("\n", "\r\n")) == parse(every_setting)
 }
 
+// The characters that Unicode says must start a new line.
+const line_breaks: List<Text> = ["\n", "\u{b}", "\u{c}", "\r", "\u{85}", "\u{2028}", "\u{2029}"]
+
+test "however a line ends, the next is read as its own or that line is refused" {
+  lines = every_setting.lines()
+  at = each(1..lines.size)
+  comment = each("", " # a remark")
+  ending = each(line_breaks) + each("", "\r", "\n")
+  text = lines[..at].join("\n") + comment + ending + lines[at..].join("\n")
+  study = parse(text) catch e {
+    expect e.line == at and ending != "\n" and ending != "\r\n"
+    return
+  }
+
+  expect study == parse(every_setting)
+}
+
 test "a plan reads back as it's described" (plan: Plan) {
   expect parse("{shortest}plan {plan.describe()}").plans[1] == plan
 }
