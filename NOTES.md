@@ -39,6 +39,8 @@ SPEC.md is a brief, so these were decided here. The owner may want them otherwis
   warning.
 - A planting's figures don't depend on which other plantings, plans or selfing rates are listed.
 - Only `trait`, `traits` and `plan` lines may be repeated.
+- Lines end with LF or CR LF. A line that has text on both sides of any other line break, such as a
+  lone CR or U+2028, is refused, even in a comment.
 - Percentages have at most four decimal places, and `crossover` is at most 50%.
 - Counts go up to 4,294,967,295, and so do the plants in all of the gardens together. Memory runs
   out first: each core needs about 50 bytes for a plant, and 16 more for each 64 of its traits.

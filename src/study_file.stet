@@ -1,4 +1,5 @@
 // Reads a study, which has one setting on each line. README.md describes them.
+import unicode
 import ./plan { Count, Plan, Route, Swap }
 import ./share { Share }
 import ./study { Scope, Study, Target, TraitGroup }
@@ -41,12 +42,27 @@ pub fn parse(text: Str) -> Study {
 
   var draft = Draft {}
   for index, line in text.trim_prefix("\u{feff}").lines() {
-    words = line.cut('#').0.words().list()
+    parts = unicode.split_where(line, c => is_unusual_break(c)).filter(part => not part.is_blank())
+    if parts.size > 1 {
+      fail Mistake {
+        line: index + 1,
+        message: "it goes on after an unusual line break. Retype that with Enter",
+      }
+    }
+
+    content = parts.first() else continue
+    words = content.cut('#').0.words().list()
     if words.is_empty() { continue }
     draft.add(words[0], words[1..]) catch e { fail Mistake { line: index + 1, message: e.message } }
   }
 
   draft.finish()
+}
+
+// Some editors start a new line at these characters, and others don't. So what follows one may be
+// meant as a setting, or as more of a name or a comment.
+fn is_unusual_break(c: Char) -> Bool {
+  c is '\r' | '\u{b}' | '\u{c}' | '\u{85}' | '\u{2028}' | '\u{2029}'
 }
 
 // It has something of each kind that there has to be.

@@ -73,6 +73,11 @@ test "however a line ends, the next is read as its own or that line is refused" 
   expect study == parse(every_setting)
 }
 
+test "an unusual line break is harmless with nothing on one side of it" {
+  ending = each("\r\r\n", "\n\r", "\n\u{c}\n", "\u{2028}\n")
+  expect parse(every_setting.replace("\n", ending)) == parse(every_setting)
+}
+
 test "a plan reads back as it's described" (plan: Plan) {
   expect parse("{shortest}plan {plan.describe()}").plans[1] == plan
 }
