@@ -91,8 +91,9 @@ None of that changes a figure. src/plain.tests has a plain version that draws th
 - Each stock keeps the plan and selfing rate that it was sown with, and each year's breeding adds
   one to its year. At 100% every plant is selfed, and at 0% none is unless it's alone in its garden.
 
-These don't say how often seed comes in, plants are selfed at other rates, or crossovers happen, nor
-what the first planting holds. Those are only tested.
+These say what can happen, but not how often. So it's only tested that every plant is as likely to
+be a parent, that the first planting has your frequencies, and that swaps, crossovers and selfing
+between 0% and 100% happen at your rates. Every figure depends on those.
 
 **The figures** (src/crop.stet says what they mean, and src/advice.stet has the claims)
 - A trait is counted as lost just when no plant in the garden, or in the library, carries it. It's
@@ -102,24 +103,27 @@ what the first planting holds. Those are only tested.
   for. Each of those had that row's planting and that table's plan and selfing rate, and was counted
   in the census year. The last census is in the study's last year.
 
-That each trial has its own random numbers is only tested, and so are the totals for `--by-trait`.
+It's only tested that each trial has its own random numbers, and that `--seed` chooses them. So are
+the totals for `--by-trait`, and turning any total into the average that's printed.
 
 **The recommendation** (src/advice.stet, src/report.stet and src/main.stet)
 - It's the smallest of the study's plantings that succeeded in the target's share of the trials, and
   there's none only if none did.
 - The report ends with a table that has a row for each plan at each selfing rate. The row gives that
   planting, with a warning just if a larger one missed, or says that none met the target.
-- The only report that's printed is that one, for the study as it was parsed and the options given.
+- The only report that's printed is that one, for the study as it was parsed and the trials that you
+  asked for.
 
 Lining up the table, spelling a plan or a percentage, and printing the other tables are only tested.
 
-**A study** that's accepted has a planting, a selfing rate, a plan and a trait. Its gardens aren't
-too large, no lone grower swaps, no trait starts at 0% and `crossover` is at most 50%. That it means
-what its file says, and that a good one is accepted, are only tested.
+**A study** that's accepted has a planting, a selfing rate, a plan and a trait. No lone grower
+swaps, no trait starts at 0% and `crossover` is at most 50%. Its gardens hold at most 4,294,967,295
+plants, which may not fit in memory. That it means what its file says, and that a good one is
+accepted, are only tested.
 
 ## What's only tested
 - The rates of founding, selfing, crossing over and swapping, against textbook genetics and a plain
-  model that has a Bool for each gene.
+  model that has a Bool for each gene. Also that parents and a pool's donors are chosen evenly.
 - That the tape gives the same parents as the stream.
 - Every total, including each trait's losses, against the plain version, on real and generated
   studies.
