@@ -3,6 +3,17 @@
 ## Open questions
 SPEC.md is a brief, so these were decided here. The owner may want them otherwise.
 
+- **Should a plan be judged just after a swap?** The target is checked in the last year alone, so a
+  plan looks best if that's a swap year, as the default of 30 is for a swap every 5 or 10 years. For
+  studies/heirloom.txt at 10% selfing, with plantings in steps of ten, `pool 50% every 10 years`
+  needs 50 plants over 30 years but 100 over 29. The report doesn't warn of this. It could, or it
+  could judge the year before the last swap too, which would change old reports.
+- **Should a likely slip be refused?** These are all accepted with no warning. A trait's line that's
+  given twice counts as two traits. `#` starts a comment even in a name, so `accession #12` and
+  `accession #13` are both shown as `accession`. A swap every 50 years in a 30-year study never
+  happens. Refusing them would also refuse any old study that meant it.
+- **Should a study be refused if it won't fit in memory?** It isn't, since that depends on the
+  machine. `plantings 1000000000` takes memory until it runs out, and gives no report.
 - **Whose loss counts?** A trait can be gone from one garden and alive in the next. The librarian's
   target says which is meant: every grower, or the library as a whole. The report shows both.
 - **What is the target?** A share of the traits that's still there in the last year, in a share of
@@ -44,4 +55,6 @@ SPEC.md is a brief, so these were decided here. The owner may want them otherwis
 - Percentages have at most four decimal places, and `crossover` is at most 50%.
 - Counts go up to 4,294,967,295, and so do the plants in all of the gardens together. Memory runs
   out first: each core needs about 50 bytes for a plant, and 16 more for each 64 of its traits.
-  To go faster, a core may use up to about 70 MB on plantings that need less.
+  To go faster, a core may use about 70 MB on plantings that need less, and more if there are
+  hundreds of pairs of a plan and a selfing rate. The totals need about 80 bytes for each `trait` or
+  `traits` line, times the numbers of plantings, plans and selfing rates.
