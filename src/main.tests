@@ -79,3 +79,151 @@ test "a setting isn't dropped because the line before it ends oddly" with scenar
       == refusal(1, "line 5: it goes on after an unusual line break. Retype that with Enter")
   })
 }
+
+test "a planting that only the last swap rescues has a note" with scenarios {
+  study = """
+    growers 6
+    plantings 30 60 90 120
+    selfing 10%
+    traits 30 at 20% common genes
+    traits 30 at 5% rare genes
+    plan alone
+    plan pool 50% every 10 years
+    plan pool 10% every year
+    target every grower keeps 75% of traits in 90% of trials
+    """
+
+  stdout = """
+    6 growers, 60 traits, 30 years. 200 trials of each planting, from seed 1.
+    Target: every grower keeps 75% of traits in 90% of trials.
+    Losses are average numbers of traits.
+    A trait is at risk if a grower still has it at the end, but in at most 3 plants.
+
+    Selfing 10%, plan alone
+                 lost by a grower    lost by the library   traits     trials
+    plants    yr 10  yr 20  yr 30    yr 10  yr 20  yr 30  at risk  on target
+        30    22.47  32.23  37.66     1.82   6.17   9.71     2.43          0  missed
+        60    12.21  20.75  26.84     0.10   1.26   3.28     2.79          0  missed
+        90     7.45  14.81  20.11     0.01   0.28   1.14     2.57          0  missed
+       120     4.56  10.83  15.93     0.00   0.06   0.47     2.32          1  missed
+
+    Selfing 10%, plan pool 50% every 10 years
+                 lost by a grower    lost by the library   traits     trials
+    plants    yr 10  yr 20  yr 30    yr 10  yr 20  yr 30  at risk  on target
+        30     7.76  11.54  14.59     1.72   6.25  10.28    12.41         58  missed
+        60     1.86   4.13   6.42     0.09   1.23   3.39     8.71        199  met
+        90     0.45   1.52   2.82     0.01   0.28   1.14     6.31        200  met
+       120     0.12   0.52   1.29     0.00   0.04   0.39     4.40        200  met
+
+    Selfing 10%, plan pool 10% every year
+                 lost by a grower    lost by the library   traits     trials
+    plants    yr 10  yr 20  yr 30    yr 10  yr 20  yr 30  at risk  on target
+        30    11.20  14.53  17.51     1.77   6.00  10.17    10.34          4  missed
+        60     3.82   6.15   8.22     0.09   1.21   3.38     7.68        195  met
+        90     1.35   2.78   4.21     0.00   0.28   1.17     6.06        200  met
+       120     0.53   1.32   2.28     0.00   0.06   0.41     4.66        200  met
+
+    Recommendation: the smallest tested planting that met the target
+    selfing  plan                     each grower should save seed from
+        10%  alone                    no tested planting met the target
+        10%  pool 50% every 10 years  60 plants (in year 29, before the last swap, it takes 120)
+        10%  pool 10% every year      60 plants
+
+    """
+
+  with_tool(() => {
+    expect run_command("- --trials 200", input: study) == CommandResult { exit_code: 0, stdout }
+  })
+}
+
+test "the note says if no planting met the target in both years" with scenarios {
+  study = """
+    growers 6
+    years 21
+    plantings 30 60
+    selfing 10%
+    traits 30 at 20% common genes
+    traits 30 at 5% rare genes
+    plan pool 50% every 10 years
+    plan pool 50% every 2 years
+    plan pool 50% every 21 years
+    target every grower keeps 75% of traits in 90% of trials
+    """
+
+  stdout = """
+    6 growers, 60 traits, 21 years. 200 trials of each planting, from seed 1.
+    Target: every grower keeps 75% of traits in 90% of trials.
+    Losses are average numbers of traits.
+    A trait is at risk if a grower still has it at the end, but in at most 3 plants.
+
+    Selfing 10%, plan pool 50% every 10 years
+                 lost by a grower    lost by the library   traits     trials
+    plants    yr 10  yr 20  yr 21    yr 10  yr 20  yr 21  at risk  on target
+        30     7.76  11.54  14.19     1.72   6.25   6.71    11.26         51  missed
+        60     1.86   4.13   5.94     0.09   1.23   1.46     8.27        200  met
+
+    Selfing 10%, plan pool 50% every 2 years
+                 lost by a grower    lost by the library   traits     trials
+    plants    yr 10  yr 20  yr 21    yr 10  yr 20  yr 21  at risk  on target
+        30     6.88  10.80  13.19     1.85   6.46   6.92    10.96         90  missed
+        60     1.47   3.62   5.26     0.06   1.33   1.51     7.99        200  met
+
+    Selfing 10%, plan pool 50% every 21 years
+                 lost by a grower    lost by the library   traits     trials
+    plants    yr 10  yr 20  yr 21    yr 10  yr 20  yr 21  at risk  on target
+        30    22.47  32.23  12.17     1.82   6.17   6.57    15.35        119  missed
+        60    12.21  20.75   4.47     0.10   1.26   1.39    10.50        200  met
+
+    Recommendation: the smallest tested planting that met the target
+    selfing  plan                     each grower should save seed from
+        10%  pool 50% every 10 years  60 plants (in year 19, before the last swap, it takes more than was tested)
+        10%  pool 50% every 2 years   60 plants
+        10%  pool 50% every 21 years  60 plants (in year 20, before the last swap, it takes more than was tested)
+
+    """
+
+  with_tool(() => {
+    expect run_command("- --trials 200", input: study) == CommandResult { exit_code: 0, stdout }
+  })
+}
+
+test "the note follows the warning that a larger planting missed" with scenarios {
+  study = """
+    growers 2
+    years 6
+    plantings 6 7 8 9 10 11 12 20
+    selfing 50%
+    traits 10 at 30% pod colors
+    plan ring 50% every 6 years
+    target every grower keeps 80% of traits in 80% of trials
+    """
+
+  stdout = """
+    2 growers, 10 traits, 6 years. 5 trials of each planting, from seed 1.
+    Target: every grower keeps 80% of traits in 80% of trials.
+    Losses are average numbers of traits.
+    A trait is at risk if a grower still has it at the end, but in at most 3 plants.
+
+    Selfing 50%, plan ring 50% every 6 years
+            lost by a grower  lost by the library   traits     trials
+    plants              yr 6                 yr 6  at risk  on target
+         6              3.40                 2.80     4.00          1  missed
+         7              2.40                 1.60     5.20          3  missed
+         8              1.70                 1.20     4.80          3  missed
+         9              0.70                 0.40     4.70          5  met
+        10              1.20                 0.80     4.00          4  met
+        11              1.10                 0.40     1.90          3  missed
+        12              0.30                 0.00     3.10          5  met
+        20              0.30                 0.00     1.00          5  met
+
+    Recommendation: the smallest tested planting that met the target
+    selfing  plan                    each grower should save seed from
+        50%  ring 50% every 6 years  9 plants (but a larger planting missed) (in year 5, before the last swap, it takes 12)
+
+    """
+
+  with_tool(() => {
+    expect run_command("- --trials 5 --seed 1", input: study)
+      == CommandResult { exit_code: 0, stdout }
+  })
+}
