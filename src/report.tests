@@ -1,6 +1,7 @@
+import sim
 import ./advice { Outcome }
 import ./ledger { Totals }
-import ./plan { Count }
+import ./plan { Count, Plan }
 import ./study_file
 
 const sample = """
@@ -71,4 +72,62 @@ test "each named trait or group has its chance of being lost" {
     unseen genes         5%     55.0%      55.0%
 
     """
+}
+
+// Returns the plantings that would meet the target if the study ended in this year.
+fn enough_in(year: Count, study: Study, finding: Finding, drawn: Sampling) -> List<Count> {
+  ended = Study { ..study, years: year, selfing_rates: [finding.selfing], plans: [finding.plan] }
+  advice.compare(ended, drawn)[0].outcomes
+    .filter(row => row.totals.successes * 1_000_000 >= study.target.trials * drawn.trials)
+    .map(row => row.plants)
+}
+
+// Works out how a recommendation's row should end, from studies that stop in each of the two years.
+fn expected_ending(study: Study, finding: Finding, drawn: Sampling) -> Text {
+  at_end = enough_in(study.years, study, finding, drawn)
+  plants = at_end.min() else return "no tested planting met the target"
+  var ending = plants.with_noun("plant", "plants")
+  if study.plantings.any(larger => larger > plants and not at_end.has(larger)) {
+    ending.add(" (but a larger planting missed)")
+  }
+
+  :swapping(swap) = finding.plan else return ending
+  if swap.interval == 1 { return ending }
+  var last_swap = study.years
+  while last_swap % swap.interval != 0 { last_swap -= 1 }
+  before = enough_in(last_swap - 1, study, finding, drawn)
+  if before.has(plants) { return ending }
+  in_both = before.filter(size => at_end.has(size)).min()
+  needed = if in_both is some(size) { "{size}" } else { "more than was tested" }
+  "{ending} (in year {last_swap - 1}, before the last swap, it takes {needed})"
+}
+
+fn any_swap(years: Int) -> Text {
+  chance = sim.one_of([0, 50, 100, Sim.below(100)])
+  interval = sim.one_of([years, 1 + Sim.below(years), 1 + Sim.below(min(years, 3))])
+  "{sim.one_of(["ring", "pool"])} {chance}% every {interval} years"
+}
+
+test "a row has a note just if its planting would miss before the last swap" (seed: Int) {
+  set_time_limit(120s)
+  years = 1 + Sim.below(24)
+  scope = sim.one_of(["every grower", "every grower", "the library"])
+  study = study_file.parse("""
+    growers {2 + Sim.below(3)}
+    years {years}
+    plantings {List.filled_by(5, _ => "{1 + Sim.below(24)}").join(" ")}
+    selfing 10% {Sim.below(101)}%
+    traits {sim.one_of([10, 70, 130])} at 30% genes
+    plan {any_swap(years)}
+    plan alone
+    plan {any_swap(years)}
+    target {scope} keeps {50 + Sim.below(40)}% of traits in {sim.one_of([50, 75, 100])}% of trials
+    """)
+
+  drawn = Sampling { trials: 1 + Sim.below(4), seed }
+  findings = advice.compare(study, drawn)
+  report = render(study, drawn, findings, false)
+  for k, row in report.lines().last_items(findings.size) {
+    expect row.ends_with("  {expected_ending(study, findings[k], drawn)}")
+  }
 }
