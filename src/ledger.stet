@@ -19,6 +19,9 @@ pub data Totals {
 
   // The number of trials that ended with enough traits.
   successes: Int = 0,
+
+  // The number that had enough in the year before the plan's last swap, if there is such a year.
+  successes_before_swap: Int = 0,
 }
 
 pub type Ledger {
@@ -172,6 +175,22 @@ pub fn Ledger.add_census<width>(
   @totals.successes += Int(is_success)
 }
 
+// Judges one of the nursery's stocks, in the year before its plan's last swap.
+pub fn Ledger.judge_before_swap<width>(
+  edit self,
+  survey: Survey,
+  nursery: Nursery<width>,
+  stock: Size,
+) {
+  require stock < nursery.stocks.size
+
+  Study { at_risk, target, .. } = survey.study
+  traits = survey.traits
+  census = Census.of(nursery, stock, traits, target.scope, at_risk, (_, _) => {})
+  is_success = share.is_reached(target.traits, traits - census.worst, traits)
+  @totals.successes_before_swap += Int(is_success)
+}
+
 // Adds in the ledger of some other trials.
 pub fn Ledger.add(
   edit self,
@@ -191,6 +210,7 @@ pub fn Ledger.add(
   add_each(edit @totals.lost_by_group, other.totals.lost_by_group)
   @totals.at_risk += other.totals.at_risk
   @totals.successes += other.totals.successes
+  @totals.successes_before_swap += other.totals.successes_before_swap
   @crops = proof_only(range_list(0, @crops.size).map(k => @crops[k] + other.crops[k]))
 }
 

@@ -148,6 +148,22 @@ fn carriers(study: Study, plants: [Plant]) -> List<Int> {
 }
 
 pub fn run(study: Study, plants: Int, selfing: Int, plan: Plan, sampling: Sampling) -> Totals {
+  var totals = run_to_end(study, plants, selfing, plan, sampling)
+
+  // The year before the last swap is counted just as if the study had ended then.
+  if plan is :swapping(swap) and swap.interval >= 2 {
+    var last_swap = 0
+    while last_swap + swap.interval <= study.years { last_swap += swap.interval }
+    if last_swap > 0 {
+      shorter = Study { ..study, years: last_swap - 1 }
+      totals.successes_before_swap = run_to_end(shorter, plants, selfing, plan, sampling).successes
+    }
+  }
+
+  totals
+}
+
+fn run_to_end(study: Study, plants: Int, selfing: Int, plan: Plan, sampling: Sampling) -> Totals {
   years = study.census_years()
   traits = study.trait_count()
   group_of = List.filled_by(study.groups.size, k => List.filled(study.groups[k].count, k)).join([])

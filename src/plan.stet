@@ -21,6 +21,20 @@ pub fn Plan.swap_in(self, year: Count) -> Swap? {
   }
 }
 
+// Returns the year before the last swap in a study of this length, when the gardens have gone
+// longest without new seed. There's none unless the plan swaps, and has years between its swaps.
+pub fn Plan.year_before_last_swap(self, years: Count) -> Count? {
+  claim (result is not none) == (self is :swapping(swap) and 2 <= swap.interval <= years)
+  claim if result is some(year) and self is :swapping(swap) {
+    (year + 1) % swap.interval == 0 and year < years <= year + swap.interval
+  }
+
+  match self {
+    :swapping(swap) if 2 <= swap.interval <= years => Count(years - years % swap.interval - 1)
+    else => none
+  }
+}
+
 // Returns the plan as a study would give it.
 pub fn Plan.describe(self) -> Text {
   :swapping(swap) = self else return "alone"

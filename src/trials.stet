@@ -267,7 +267,15 @@ fn Setup.follow<width>(
       @has_reached(ledgers[i], sown.layout.plants, sown.stocks[i].practice, done, k)
     }
 
-    while nursery.year < census_year { nursery.grow(@genome, tape) }
+    while nursery.year < census_year {
+      nursery.grow(@genome, tape)
+      for stock, edit ledger in ledgers {
+        plan = nursery.stocks[stock].practice.plan
+        if plan.year_before_last_swap(@survey.study.years) == nursery.year {
+          ledger.judge_before_swap(@survey, nursery, stock)
+        }
+      }
+    }
 
     for stock, edit ledger in ledgers {
       invariant every i in 0..ledgers.size {

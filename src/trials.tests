@@ -72,3 +72,22 @@ test "losses are counted each decade, and in the last year" {
   expect sample_study(:grower, 50, 0).census_years() == [10, 20, 30, 40, 50]
   expect sample_study(:grower, 51, 0).census_years() == [20, 40, 51]
 }
+
+test "a plan that swaps every 2 years or more is also judged in the year before its last swap" {
+  expect pool.year_before_last_swap(each(4..8)) == 3
+  expect pool.year_before_last_swap(8) == 7
+  expect pool.year_before_last_swap(3) is none
+  expect Plan.alone.year_before_last_swap(8) is none
+
+  yearly = Plan.swapping(Swap { route: :ring, chance: 100_000, interval: 1 })
+  expect yearly.year_before_last_swap(8) is none
+}
+
+test "the year before the last swap has its own successes, even if it's a census year" {
+  plan = Plan.swapping(Swap { route: :pool, chance: 500_000, interval: 11 })
+  study = Study { ..sample_study(:grower, each(11, 21), 300_000), plans: [plan] }
+  sampling = Sampling { trials: 20, seed: 7 }
+  totals = run(study, sampling)[0][0].totals
+  expect totals == plain.run(study, 5, 100_000, plan, sampling)
+  expect totals.successes_before_swap > 0
+}
