@@ -3,11 +3,6 @@
 ## Open questions
 SPEC.md is a brief, so these were decided here. The owner may want them otherwise.
 
-- **Should a plan be judged just after a swap?** The target is checked in the last year alone, so a
-  plan looks best if that's a swap year, as the default of 30 is for a swap every 5 or 10 years. For
-  studies/heirloom.txt at 10% selfing, with plantings in steps of ten, `pool 50% every 10 years`
-  needs 50 plants over 30 years but 100 over 29. The report doesn't warn of this. It could, or it
-  could judge the year before the last swap too, which would change old reports.
 - **Should a likely slip be refused?** These are all accepted with no warning. A trait's line that's
   given twice counts as two traits. `#` starts a comment even in a name, so `accession #12` and
   `accession #13` are both shown as `accession`. A swap every 50 years in a 30-year study never
@@ -33,8 +28,11 @@ SPEC.md is a brief, so these were decided here. The owner may want them otherwis
    statement that none did.
 4. The tallies are exact: a trait is counted as lost when no plant carries it, and only then.
 5. Starting frequencies, self-pollination, crossovers and swaps happen at the rates that I gave.
-6. The same study and seed give the same report, on any number of cores and in every version.
+6. The same study and seed give the same figures and recommended plantings, on any number of cores
+   and in every version, though a report may gain a note.
 7. A mistake in my study is refused and explained, never guessed at.
+8. A row has the note about the last swap just when its recommended planting missed the target in
+   the year before that plan's last swap.
 
 ## Other rules
 - A trait that's missing from a grower's first planting counts as lost, and one at 0% is refused.

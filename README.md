@@ -28,6 +28,15 @@ report has a table for each plan at each selfing rate, and ends with the recomme
         95%  ring 10% every 5 years  no tested planting met the target
         95%  pool 10% every year     160 plants
 
+The last year decides the recommendation, and a swap shortly before it can hide that the gardens
+fail between swaps. So a plan that swaps every 2 years or more is also judged in the year before its
+last swap, by the same trials and target, just as if the study had ended then. If the recommended
+planting missed in that year, its row gives the smallest one that met the target in both years, or
+says that none did:
+
+    50 plants (in year 29, before the last swap, it takes 100)
+    50 plants (in year 29, before the last swap, it takes more than was tested)
+
 `--trials N` sets the number of trials of each planting (2,000), `--seed N` chooses other random
 numbers, and `--by-trait` also shows how often each trait was lost. A study named `-` is read from
 standard input. The exit code is 0 for a report, even if no planting met the target, 1 for a mistake

@@ -15,7 +15,21 @@ pub data Outcome {
 }
 
 // What the trials showed for one plan at one selfing rate.
-pub data Finding { selfing: Share, plan: Plan, outcomes: List<Outcome>, recommended: Count? }
+pub data Finding {
+  selfing: Share,
+  plan: Plan,
+  outcomes: List<Outcome>,
+  recommended: Count?,
+  shortfall: Shortfall? = none,
+}
+
+// The recommended planting missed the target in this year, the one before the plan's last swap.
+pub data Shortfall {
+  year: Count,
+
+  // The smallest tested planting that met the target both then and in the last year.
+  enough: Count?,
+}
 
 // Returns a finding for each plan at the first selfing rate, then for each at the second, and so
 // on.
@@ -71,7 +85,8 @@ pub fn compare(study: Study, sampling: Sampling) -> List<Finding> {
     })
 
     recommended = recommend(outcomes, sampling.trials, study.target.trials)
-    findings.push(Finding { selfing, plan, outcomes, recommended })
+    shortfall = find_shortfall(study, plan, outcomes, recommended, sampling.trials)
+    findings.push(Finding { selfing, plan, outcomes, recommended, shortfall })
   }
 
   findings
@@ -100,6 +115,25 @@ fn recommend(outcomes: [Outcome], trial_count: Count, needed: Share) -> Count? {
     .filter(outcome => outcome.meets(trial_count, needed))
     .min_by(outcome => outcome.plants)
     .map(outcome => outcome.plants)
+}
+
+// A swap refills the gardens, so the last year can hide that they fail between swaps.
+fn find_shortfall(
+  study: Study,
+  plan: Plan,
+  outcomes: [Outcome],
+  recommended: Count?,
+  trial_count: Count,
+) -> Shortfall? {
+  plants = try recommended
+  year = try plan.year_before_last_swap(study.years)
+  needed = study.target.trials
+  met_then = outcomes.filter(outcome => {
+    share.is_reached(needed, outcome.totals.successes_before_swap, trial_count)
+  })
+
+  if met_then.any(outcome => outcome.plants == plants) { return none }
+  Shortfall { year, enough: recommend(met_then, trial_count, needed) }
 }
 
 spec fn is_smallest_to_meet(

@@ -26,6 +26,38 @@ test "nothing is recommended if nothing met the target" {
   expect advice_for([]) is none
 }
 
+// Each row is a planting, and its successes in 200 trials in years 29 and 35. The target needs 95%.
+fn shortfall_for(rows: [(Count, Int, Int)]) -> Shortfall? {
+  study = study_file.parse("""
+    growers 2
+    years 35
+    plantings 10
+    selfing 10%
+    trait 5% purple pods
+    plan pool 50% every 10 years
+    target every grower keeps 100% of traits in 95% of trials
+    """)
+
+  outcomes = rows.map(((plants, successes_before_swap, successes)) => {
+    blank = Totals { lost_by_growers: [], lost_by_library: [], lost_by_group: [] }
+    Outcome { plants, totals: Totals { ..blank, successes, successes_before_swap } }
+  })
+
+  find_shortfall(study, study.plans[0], outcomes, recommend(outcomes, 200, 950_000), 200)
+}
+
+test "there's a shortfall just if the recommended planting missed before the last swap" {
+  expect shortfall_for([(10, 0, 0), (20, 190, 190), (40, 0, 200)]) is none
+  expect shortfall_for([(10, 0, 0), (20, 0, 189)]) is none
+  expect shortfall_for([(10, 189, 190), (20, 190, 190)]) == Shortfall { year: 29, enough: 20 }
+}
+
+test "a planting is only enough if it met the target in both years" {
+  expect shortfall_for([(80, 200, 200), (5, 200, 0), (10, 0, 200), (20, 200, 189), (40, 190, 190)])
+    == Shortfall { year: 29, enough: 40 }
+  expect shortfall_for([(10, 0, 200), (20, 200, 189)]) == Shortfall { year: 29, enough: none }
+}
+
 // A plain model of the breeding, written from README.md. It has a Bool for each gene, and shares no
 // code with the program, so the two can only agree on average. Its study is `modeled`.
 type Plant { strings: [List<Bool>; 2] }

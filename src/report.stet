@@ -1,6 +1,6 @@
 // Words the findings for the librarian.
 import unicode { Align }
-import ./advice { Finding, met }
+import ./advice { Finding, Shortfall, met }
 import ./share
 import ./study { Study }
 import ./trials { Sampling }
@@ -143,10 +143,17 @@ fn verdict(study: Study, sampling: Sampling, finding: Finding) -> Text {
   })
 
   plants.with_noun("plant", "plants")
-    + if is_shaky { " (but a larger planting missed)" } else { "" }
+    + (if is_shaky { " (but a larger planting missed)" } else { "" })
+    + (if finding.shortfall is some(shortfall) { shortfall_note(shortfall) } else { "" })
 }
 
-// The recommended planting, with a warning just if a larger one missed the target.
+fn shortfall_note(shortfall: Shortfall) -> Text {
+  enough = shortfall.enough.map(plants => plants.with_commas()) else "more than was tested"
+  " (in year {shortfall.year.with_commas()}, before the last swap, it takes {enough})"
+}
+
+// The recommended planting, with a warning just if a larger one missed the target, and then a note
+// just if it has a shortfall.
 spec fn wording(finding: Finding, trial_count: Int, needed: Int) -> [u8] {
   plants = finding.recommended else return "no tested planting met the target"
   is_steady = every outcome in finding.outcomes {
@@ -156,4 +163,14 @@ spec fn wording(finding: Finding, trial_count: Int, needed: Int) -> [u8] {
   decimal_with_commas(plants)
     + (if plants == 1 { " plant" } else { " plants" })
     + (if is_steady { "" } else { " (but a larger planting missed)" })
+    + note_wording(finding.shortfall)
+}
+
+spec fn note_wording(shortfall: Shortfall?) -> [u8] {
+  Shortfall { year, enough } = shortfall else return ""
+  " (in year "
+    + decimal_with_commas(year)
+    + ", before the last swap, it takes "
+    + (if enough is some(plants) { decimal_with_commas(plants) } else { "more than was tested" })
+    + ")"
 }

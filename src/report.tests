@@ -65,6 +65,12 @@ test "it says when nothing met the target, or a larger planting missed it" {
   expect verdict(study, sampling, finding(90, 89, 5)) == "5 plants (but a larger planting missed)"
 }
 
+test "both of the note's numbers take commas" {
+  shortfall = Shortfall { year: 1999, enough: 1000 }
+  expect verdict(study_file.parse(sample), sampling, Finding { ..finding(90, 90, 5), shortfall })
+    == "5 plants (in year 1,999, before the last swap, it takes 1,000)"
+}
+
 test "each named trait or group has its chance of being lost" {
   expect trait_table(study_file.parse(sample), sampling, finding(89, 90, 10)) == """
     lost by a grower  start  5 plants  10 plants

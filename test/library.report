@@ -114,8 +114,8 @@ rare unseen genes       5%     90.5%      84.3%      74.1%      53.2%       30.5
 Recommendation: the smallest tested planting that met the target
 selfing  plan                    each grower should save seed from
      5%  alone                   no tested planting met the target
-     5%  ring 10% every 5 years  100 plants
+     5%  ring 10% every 5 years  100 plants (in year 39, before the last swap, it takes 200)
      5%  pool 10% every year     50 plants
     95%  alone                   no tested planting met the target
-    95%  ring 10% every 5 years  200 plants
+    95%  ring 10% every 5 years  200 plants (in year 39, before the last swap, it takes more than was tested)
     95%  pool 10% every year     100 plants

@@ -1,6 +1,7 @@
 #!/bin/sh
-# Runs $PROGRAM on a seed library's full study. A seed has to keep giving the same report from one
-# version to the next, so that a librarian can repeat one that they've passed on.
+# Runs $PROGRAM on a seed library's full study. A seed has to keep its figures and recommended
+# plantings from one version to the next, so that a librarian can repeat a report that they've
+# passed on.
 set -eu
 
 here=$(dirname "$0")
