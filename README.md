@@ -120,6 +120,10 @@ the totals for `--by-trait`, and turning any total into the average that's print
   there's none only if none did.
 - The report ends with a table that has a row for each plan at each selfing rate. The row gives that
   planting, with a warning just if a larger one missed, or says that none met the target.
+- A row has the note about the last swap just if its plan swaps every 2 years or more, and its
+  planting missed the target in the year before the last swap. That year's successes are an exact
+  count over as many trials. The note gives the year, and the smallest planting that met the target
+  in both years, which is always a larger one, or says that none did.
 - The only report that's printed is that one, for the study as it was parsed and the trials that you
   asked for.
 
@@ -136,7 +140,8 @@ accepted, are only tested.
 - That the tape gives the same parents as the stream.
 - Every total, including each trait's losses, against the plain version, on real and generated
   studies.
-- That a seed gives the same report on one core as on several, and the same as it did before.
+- That the year before the last swap is judged just as in a study that ends then.
+- That a seed gives the same report on one core as on several, and the same figures as before.
 - Reading a study, the messages for its mistakes, and the rest of the report.
 
 Indexes, arithmetic and each `require` are checked at run time wherever they aren't proved safe.

@@ -12,6 +12,7 @@ pub data Outcome {
 
   // For each census year, the crops that those are the totals of.
   crops: ProofOnly<List<List<Crop>>> = proof_only([]),
+  crops_before_swap: ProofOnly<List<Crop>> = proof_only([]),
 }
 
 // What the trials showed for one plan at one selfing rate.
@@ -73,6 +74,43 @@ pub fn compare(study: Study, sampling: Sampling) -> List<Finding> {
     }
   }
 
+  claim every finding in result {
+    is_shortfall(
+      finding.shortfall, study, finding.plan, finding.outcomes, finding.recommended,
+      sampling.trials,
+    )
+  }
+
+  // The successes that decide a shortfall are the trials that had enough traits in its year.
+  claim every finding in result {
+    if finding.plan.year_before_last_swap(study.years) is some(year) {
+      every outcome in finding.outcomes {
+        harvest = outcome.crops_before_swap
+        harvest.size == sampling.trials
+          and (every crop in harvest {
+            is_grown_as(crop, study, outcome.plants, finding.practice(), year)
+          })
+          and outcome.totals.successes_before_swap
+            == harvest.count(crop => keeps_enough(crop, study.target))
+      }
+    }
+  }
+
+  // Nobody is told a size that failed in every trial before the last swap, unless they're warned.
+  // And the warning never asks for fewer plants.
+  claim every finding in result {
+    if finding.recommended is some(plants) and finding.plan is :swapping(swap) {
+      match finding.shortfall {
+        some(shortfall) => if shortfall.enough is some(enough) { enough > plants }
+        none => if study.target.trials > 0 and 2 <= swap.interval <= study.years {
+          any outcome in finding.outcomes {
+            outcome.plants == plants and outcome.totals.successes_before_swap > 0
+          }
+        }
+      }
+    }
+  }
+
   ledgers = trials.run(study, sampling)
   var findings = List<Finding>()
   for k, Practice { selfing, plan } in study.practices() {
@@ -81,6 +119,7 @@ pub fn compare(study: Study, sampling: Sampling) -> List<Finding> {
         plants: study.plantings[i],
         totals: ledgers[i][k].totals,
         crops: ledgers[i][k].crops,
+        crops_before_swap: ledgers[i][k].crops_before_swap,
       }
     })
 
@@ -125,6 +164,8 @@ fn find_shortfall(
   recommended: Count?,
   trial_count: Count,
 ) -> Shortfall? {
+  claim is_shortfall(result, study, plan, outcomes, recommended, trial_count)
+
   plants = try recommended
   year = try plan.year_before_last_swap(study.years)
   needed = study.target.trials
@@ -151,6 +192,32 @@ spec fn is_smallest_to_meet(
         outcome.plants >= plants or not met(outcome, trial_count, needed)
       })
   }
+}
+
+// There's a shortfall just if the recommended planting missed in the year before the last swap. It
+// gives that year, and the smallest planting that met the target in both years.
+spec fn is_shortfall(
+  answer: Shortfall?,
+  study: Study,
+  plan: Plan,
+  outcomes: [Outcome],
+  recommended: Count?,
+  trial_count: Int,
+) -> Bool {
+  plants = recommended else return answer is none
+  year = plan.year_before_last_swap(study.years) else return answer is none
+  needed = study.target.trials
+  met_then = outcomes.filter(outcome => met_before_swap(outcome, trial_count, needed))
+  match answer {
+    none => any outcome in met_then { outcome.plants == plants }
+    some(shortfall) => (every outcome in met_then { outcome.plants != plants })
+      and shortfall.year == year
+      and is_smallest_to_meet(shortfall.enough, met_then, trial_count, needed)
+  }
+}
+
+spec fn met_before_swap(outcome: Outcome, trial_count: Int, needed: Int) -> Bool {
+  outcome.totals.successes_before_swap * 1_000_000 >= needed * trial_count
 }
 
 pub spec fn met(outcome: Outcome, trial_count: Int, needed: Int) -> Bool {

@@ -2,7 +2,7 @@
 import ./census { Census, Losses }
 import ./crop { Crop }
 import ./genome { GroupPart }
-import ./plan { Count }
+import ./plan { Count, Plan }
 import ./share
 import ./stock { Nursery }
 import ./study { Practice, Study, Target }
@@ -29,6 +29,9 @@ pub type Ledger {
 
   // For each census year, the crops that have been counted. Only proofs keep them.
   pub readonly crops: ProofOnly<List<List<Crop>>>,
+
+  // The same, for the year before the plan's last swap.
+  pub readonly crops_before_swap: ProofOnly<List<Crop>>,
 }
 
 pub spec fn Ledger.is_true_of(
@@ -39,6 +42,25 @@ pub spec fn Ledger.is_true_of(
   practice: Practice,
 ) -> Bool {
   @totals.are_of(@crops, study, years, plants, practice)
+    and is_count_before_swap(
+      @totals.successes_before_swap, @crops_before_swap, study, plants, practice,
+    )
+}
+
+// The crops are of this planting and this practice, in the year before the plan's last swap, and
+// exactly this many of them have enough traits.
+pub spec fn is_count_before_swap(
+  successes: Int,
+  crops: [Crop],
+  study: Study,
+  plants: Int,
+  practice: Practice,
+) -> Bool {
+  opaque
+  (every crop in crops {
+    practice.plan.year_before_last_swap(study.years) is some(year)
+      and is_grown_as(crop, study, plants, practice, year)
+  }) and successes == crops.count(crop => keeps_enough(crop, study.target))
 }
 
 // The crops of each census are of this planting and this practice, in that census's year, and these
@@ -93,7 +115,7 @@ pub spec fn keeps_enough(crop: Crop, target: Target) -> Bool {
 // Returns a ledger in which nothing has been counted.
 pub fn Ledger.new(study: Study, years: [Count]) -> Ledger {
   require years.size > 0
-  claim result.has_counted(0)
+  claim result.has_counted(0) and result.crops_before_swap.size == 0
   claim every plants: Count {
     every practice: Practice { result.is_true_of(study, years, plants, practice) }
   }
@@ -104,7 +126,11 @@ pub fn Ledger.new(study: Study, years: [Count]) -> Ledger {
     lost_by_group: List.filled(study.groups.size, 0),
   }
 
-  Ledger { totals, crops: proof_only(years.map(_ => no_crops())) }
+  Ledger {
+    totals,
+    crops: proof_only(years.map(_ => no_crops())),
+    crops_before_swap: proof_only([]),
+  }
 }
 
 spec fn no_crops() -> List<Crop> { [] }
@@ -112,6 +138,14 @@ spec fn no_crops() -> List<Crop> { [] }
 // It has a crop from each of this many trials, in every census year.
 pub spec fn Ledger.has_counted(self, trials: Int) -> Bool {
   every crops in @crops { crops.size == trials }
+}
+
+// If the plan has a year before its last swap, it has that year's crop from each of this many
+// trials, and from one more if that has got so far by `reached`.
+pub spec fn Ledger.has_judged(self, study: Study, plan: Plan, trials: Int, reached: Int) -> Bool {
+  if plan.year_before_last_swap(study.years) is some(year) {
+    @crops_before_swap.size == if year <= reached { trials + 1 } else { trials }
+  }
 }
 
 // What a census needs to know of the study, worked out once.
@@ -123,6 +157,7 @@ pub type Survey {
 }
   claim @traits == @study.all_traits()
   claim every k in 1..@years.size { @years[k - 1] < @years[k] }
+  claim @years.size > 0 and @years[@years.size - 1] == @study.years
 
 pub fn Survey.new(study: Study) -> Survey {
   claim identical(result.study, study) and result.years == study.census_years()
@@ -153,6 +188,7 @@ pub fn Ledger.add_census<width>(
     k,
     (old @crops)[k] + [Crop.of(nursery, stock, survey.study.all_traits())],
   )
+  claim @crops_before_swap == old @crops_before_swap
 
   Study { at_risk, target, .. } = survey.study
   traits = survey.traits
@@ -183,11 +219,21 @@ pub fn Ledger.judge_before_swap<width>(
   stock: Size,
 ) {
   require stock < nursery.stocks.size
+  spec plants = nursery.layout.plants
+  spec practice = nursery.stocks[stock].practice
+  spec crop = Crop.of(nursery, stock, survey.study.all_traits())
+  proved require practice.plan.year_before_last_swap(survey.study.years) == nursery.year
+  proved require nursery.layout.growers == survey.study.growers
+  proved require @is_true_of(survey.study, survey.years, plants, practice)
+  claim @is_true_of(survey.study, survey.years, plants, practice)
+  claim @crops_before_swap == old @crops_before_swap + [crop] and @crops == old @crops
 
   Study { at_risk, target, .. } = survey.study
   traits = survey.traits
+  @crops_before_swap = proof_only(@crops_before_swap + [crop])
   census = Census.of(nursery, stock, traits, target.scope, at_risk, (_, _) => {})
   is_success = share.is_reached(target.traits, traits - census.worst, traits)
+  prove is_success == keeps_enough(crop, target)
   @totals.successes_before_swap += Int(is_success)
 }
 
@@ -203,6 +249,7 @@ pub fn Ledger.add(
   proved require other.is_true_of(survey.study, survey.years, plants, practice)
   claim @crops.size == other.crops.size
   claim every k, crops in @crops { crops == (old @crops)[k] + other.crops[k] }
+  claim @crops_before_swap == old @crops_before_swap + other.crops_before_swap
   claim @is_true_of(survey.study, survey.years, plants, practice)
 
   add_each(edit @totals.lost_by_growers, other.totals.lost_by_growers)
@@ -212,6 +259,7 @@ pub fn Ledger.add(
   @totals.successes += other.totals.successes
   @totals.successes_before_swap += other.totals.successes_before_swap
   @crops = proof_only(range_list(0, @crops.size).map(k => @crops[k] + other.crops[k]))
+  @crops_before_swap = proof_only(@crops_before_swap + other.crops_before_swap)
 }
 
 fn add_each(edit sums: [Int], more: [Int]) {

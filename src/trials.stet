@@ -44,6 +44,7 @@ pub fn run(study: Study, sampling: Sampling, memory: Size = nursery_bytes) -> Li
     row.size == study.practices().size and every k, ledger in row {
       ledger.is_true_of(study, study.census_years(), study.plantings[i], study.practices()[k])
         and ledger.has_counted(sampling.trials)
+        and ledger.has_judged(study, study.practices()[k].plan, sampling.trials, 0)
     }
   }
 
@@ -98,7 +99,9 @@ spec fn Setup.has_run_practice(
   practice: Practice,
   trials: Int,
 ) -> Bool {
-  ledger.is_true_of(@survey.study, @survey.years, plants, practice) and ledger.has_counted(trials)
+  ledger.is_true_of(@survey.study, @survey.years, plants, practice)
+    and ledger.has_counted(trials)
+    and ledger.has_judged(@survey.study, practice.plan, trials, 0)
 }
 
 fn Setup.blank_ledgers(self) -> List<List<Ledger>> {
@@ -263,18 +266,18 @@ fn Setup.follow<width>(
   }
 
   for k, census_year in @survey.years {
+    invariant nursery.year == if k == 0 { 0 } else { @survey.years[k - 1] }
     invariant every i in 0..ledgers.size {
-      @has_reached(ledgers[i], sown.layout.plants, sown.stocks[i].practice, done, k)
+      @has_reached(ledgers[i], sown.layout.plants, sown.stocks[i].practice, done, k, nursery.year)
     }
 
     while nursery.year < census_year {
-      nursery.grow(@genome, tape)
-      for stock, edit ledger in ledgers {
-        plan = nursery.stocks[stock].practice.plan
-        if plan.year_before_last_swap(@survey.study.years) == nursery.year {
-          ledger.judge_before_swap(@survey, nursery, stock)
-        }
+      invariant every i in 0..ledgers.size {
+        @has_reached(ledgers[i], sown.layout.plants, sown.stocks[i].practice, done, k, nursery.year)
       }
+
+      nursery.grow(@genome, tape)
+      @judge_before_swaps(nursery, edit ledgers, done, proof_only(k))
     }
 
     for stock, edit ledger in ledgers {
@@ -285,6 +288,7 @@ fn Setup.follow<width>(
           sown.stocks[i].practice,
           done,
           if i < stock { k + 1 } else { k },
+          nursery.year,
         )
       }
 
@@ -293,7 +297,38 @@ fn Setup.follow<width>(
   }
 }
 
-// The ledger has `done` whole trials, and this many censuses of the next.
+// Judges each stock whose plan has its last swap next year.
+inline fn Setup.judge_before_swaps<width>(
+  self,
+  nursery: Nursery<width>,
+  edit ledgers: [Ledger],
+  done: ProofOnly<Int>,
+  censuses: ProofOnly<Int>,
+) {
+  spec plants = nursery.layout.plants
+  proved require nursery.layout.growers == @survey.study.growers
+  proved require ledgers.size == nursery.stocks.size and every i in 0..ledgers.size {
+    @has_reached(ledgers[i], plants, nursery.stocks[i].practice, done, censuses, nursery.year - 1)
+  }
+
+  claim every i in 0..ledgers.size {
+    @has_reached(ledgers[i], plants, nursery.stocks[i].practice, done, censuses, nursery.year)
+  }
+
+  for stock, edit ledger in ledgers {
+    invariant every i in 0..ledgers.size {
+      year = if i < stock { nursery.year } else { nursery.year - 1 }
+      @has_reached(ledgers[i], plants, nursery.stocks[i].practice, done, censuses, year)
+    }
+
+    plan = nursery.stocks[stock].practice.plan
+    if plan.year_before_last_swap(@survey.study.years) == nursery.year {
+      ledger.judge_before_swap(@survey, nursery, stock)
+    }
+  }
+}
+
+// The ledger has `done` whole trials, and this many censuses of the next, which is in this year.
 spec fn Setup.has_reached(
   self,
   ledger: Ledger,
@@ -301,8 +336,10 @@ spec fn Setup.has_reached(
   practice: Practice,
   done: Int,
   censuses: Int,
+  year: Int,
 ) -> Bool {
   ledger.is_true_of(@survey.study, @survey.years, plants, practice)
+    and ledger.has_judged(@survey.study, practice.plan, done, year)
     and ledger.crops.size == @survey.years.size
     and every k, crops in ledger.crops {
       crops.size == if k < censuses { done + 1 } else { done }
