@@ -227,3 +227,37 @@ test "the note follows the warning that a larger planting missed" with scenarios
       == CommandResult { exit_code: 0, stdout }
   })
 }
+
+test "two traits whose names differ only in a comment are refused" with scenarios {
+  study = """
+    growers 2
+    plantings 5
+    selfing 10%
+    plan alone
+    trait 5% accession #12
+    trait 5% accession #13
+    target every grower keeps 75% of traits in 90% of trials
+    """
+
+  with_tool(() => {
+    expect run_command("-", input: study)
+      == refusal(1, "line 6: the trait 'accession' was given twice")
+  })
+}
+
+test "a repeated trait is refused, whatever its count, frequency or spacing" with scenarios {
+  study = """
+    growers 2
+    plantings 5
+    selfing 10%
+    plan pool 50% every 50 years
+    trait 5% purple pods
+    traits 3 at 20%  purple   pods
+    target every grower keeps 75% of traits in 90% of trials
+    """
+
+  with_tool(() => {
+    expect run_command("-", input: study)
+      == refusal(1, "line 6: the trait 'purple pods' was given twice")
+  })
+}
