@@ -39,6 +39,7 @@ type Draft {
 
 pub fn parse(text: Str) -> Study {
   claim if succeeds { is_complete(result) and is_possible(result) }
+  claim if succeeds { have_own_names(result.groups) }
 
   var draft = Draft {}
   for index, line in text.trim_prefix("\u{feff}").lines() {
@@ -79,6 +80,12 @@ spec fn is_possible(study: Study) -> Bool {
     and (every listed in study.plans { listed is :alone or study.growers > 1 })
     and (every group in study.groups { group.frequency > 0 })
     and study.crossover <= 500_000
+}
+
+spec fn have_own_names(groups: [TraitGroup]) -> Bool {
+  every k in 0..groups.size {
+    every earlier in 0..k { groups[earlier].name != groups[k].name }
+  }
 }
 
 fn Draft.add(edit self, first: Str, rest: [Str]) {

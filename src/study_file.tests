@@ -1,3 +1,5 @@
+import sim
+
 const shortest = """
   growers 2
   plantings 20 5 20
@@ -121,6 +123,39 @@ test "settings that can't go together are refused" {
   expect mistake_in(every_setting.replace("growers 2", "growers 1")).message.contains("two growers")
   expect mistake_in(shortest.replace("20 5", "2147483648")).message.contains("plants in all")
   expect parse(shortest.replace("20 5", "2147483647")).plantings == [20, 2_147_483_647]
+}
+
+// Ways to type a name, and how each is printed. A table leaves out a direction mark, and shows any
+// control character as U+FFFD.
+const spellings: List<(Text, Text)> = [
+  ("tall vines", "tall vines"),
+  (" tall \t vines ", "tall vines"),
+  ("tall vines #12", "tall vines"),
+  ("tall vines\u{200e}", "tall vines"),
+  ("\u{200f} tall \u{61c} vines", "tall vines"),
+  ("Tall vines", "Tall vines"),
+  ("tallvines", "tallvines"),
+  ("tall", "tall"),
+  ("tall\u{1}", "tall\u{fffd}"),
+  ("tall\u{2}", "tall\u{fffd}"),
+]
+
+test "traits are accepted until one would be printed with an earlier one's name" (count: u8) {
+  var text = copy shortest, printed: List<Text> = ["purple pods"]
+  for line in 7..=8 + Int(count) % 5 {
+    (typed, name) = sim.one_of(spellings)
+    text.add(
+      "{sim.one_of(["trait 5%", "trait 40%", "traits 1 at 5%", "traits 9 at 1%"])} {typed}\n"
+    )
+    if printed.has(name) {
+      expect mistake_in(text + "trait 5% purple pods")
+        == Mistake { line, message: "the trait '{name}' was given twice" }
+      return
+    }
+
+    printed.push(name)
+    expect parse(text).groups.size == printed.size
+  }
 }
 
 test "a damaged study is read or refused, without a panic" (position: u16, new_byte: u8?) {
