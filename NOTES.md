@@ -3,10 +3,8 @@
 ## Open questions
 SPEC.md is a brief, so these were decided here. The owner may want them otherwise.
 
-- **Should a likely slip be refused?** These are all accepted with no warning. A trait's line that's
-  given twice counts as two traits. `#` starts a comment even in a name, so `accession #12` and
-  `accession #13` are both shown as `accession`. A swap every 50 years in a 30-year study never
-  happens. Refusing them would also refuse any old study that meant it.
+- **Should a likely slip be refused?** A swap every 50 years in a 30-year study never happens, and
+  is accepted with no warning. Refusing it would also refuse any old study that meant it.
 - **Should a study be refused if it won't fit in memory?** It isn't, since that depends on the
   machine. `plantings 1000000000` takes memory until it runs out, and gives no report.
 - **Whose loss counts?** A trait can be gone from one garden and alive in the next. The librarian's
@@ -48,6 +46,8 @@ SPEC.md is a brief, so these were decided here. The owner may want them otherwis
   warning.
 - A planting's figures don't depend on which other plantings, plans or selfing rates are listed.
 - Only `trait`, `traits` and `plan` lines may be repeated.
+- A trait's name is printed and compared without its direction marks, and with U+FFFD for each
+  control character. Letters that only look alike, such as the two ways to encode an accent, differ.
 - Lines end with LF or CR LF. A line that has text on both sides of any other line break, such as a
   lone CR or U+2028, is refused, even in a comment.
 - Percentages have at most four decimal places, and `crossover` is at most 50%.

@@ -46,6 +46,10 @@ in the study, 2 for a wrong option or an unreadable file, and 3 if the report co
 A study has one setting on each line, in any order, and `#` starts a comment. It needs `growers`,
 `plantings`, `selfing`, a `target`, and at least one trait and one plan.
 
+Each `trait` or `traits` line needs a name of its own. Names are compared as they'd be printed, so
+capitals matter and extra spaces don't. A name can't hold a `#`, since that starts a comment
+anywhere: write `accession 12`, and not `accession #12`.
+
 | Line | Meaning |
 |-|-|
 | `growers 6` | How many gardens there are |
@@ -130,8 +134,9 @@ the totals for `--by-trait`, and turning any total into the average that's print
 Lining up the table, spelling a plan or a percentage, and printing the other tables are only tested.
 
 **A study** that's accepted has a planting, a selfing rate, a plan and a trait. No lone grower
-swaps, no trait starts at 0% and `crossover` is at most 50%. Its gardens hold at most 4,294,967,295
-plants, which may not fit in memory. That it means what its file says, and that a good one is
+swaps, no trait starts at 0%, no two `trait` or `traits` lines have the same name, and `crossover`
+is at most 50%. Its gardens hold at most 4,294,967,295 plants, which may not fit in memory. That it
+means what its file says, that names which print alike count as the same, and that a good one is
 accepted, are only tested.
 
 ## What's only tested

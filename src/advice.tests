@@ -173,13 +173,13 @@ fn any_plan() -> Text {
   sim.one_of(["alone", "ring {swap}", "pool {swap}"])
 }
 
-fn any_traits() -> Text {
+fn any_traits(number: Int) -> Text {
   count = sim.one_of([1, 64, 128, 1 + Sim.below(200)])
-  "traits {count} at {sim.one_of([100, 50, 1 + Sim.below(40)])}% genes"
+  "traits {count} at {sim.one_of([100, 50, 1 + Sim.below(40)])}% genes {number}"
 }
 
-fn several(separator: Str, item: fn() -> Text) -> Text {
-  List.filled_by(1 + Sim.below(3), _ => item()).join(separator)
+fn several(separator: Str, item: fn(Int) -> Text) -> Text {
+  List.filled_by(1 + Sim.below(3), k => item(k)).join(separator)
 }
 
 test "generated studies have the plain version's totals" (seed: Int) {
@@ -188,9 +188,9 @@ test "generated studies have the plain version's totals" (seed: Int) {
     growers {2 + Sim.below(3)}
     years {sim.one_of([1, 2, 3, 4, 11])}
     plantings {1 + Sim.below(3)} {1 + Sim.below(20)}
-    selfing {several(" ", () => any_share())}
-    {several("\n", () => any_traits())}
-    {several("\n", () => "plan {any_plan()}")}
+    selfing {several(" ", _ => any_share())}
+    {several("\n", k => any_traits(k))}
+    {several("\n", _ => "plan {any_plan()}")}
     chromosomes {1 + Sim.below(12)}
     crossover {sim.one_of([0, 50, Sim.below(50)])}%
     at-risk {1 + Sim.below(9)}

@@ -30,12 +30,14 @@ type Draft {
   selfing_rates: List<Share> = [],
   plans: List<Plan> = [],
   groups: List<TraitGroup> = [],
+  group_names: Set<Text> = Set(),
   chromosomes: Count = 10,
   crossover: Share = 100_000,
   at_risk: Count = 3,
   target: Target? = none,
 }
   claim @crossover <= 500_000 and every group in @groups { group.frequency > 0 }
+  claim have_own_names(@groups) and every group in @groups { @group_names.has(group.name) }
 
 pub fn parse(text: Str) -> Study {
   claim if succeeds { is_complete(result) and is_possible(result) }
@@ -105,9 +107,9 @@ fn Draft.add(edit self, first: Str, rest: [Str]) {
     (:years, [count]) => @years = read_count(count)
     (:plantings, [_, ..]) => @plantings = rest.map(count => read_count(count))
     (:selfing, [_, ..]) => @selfing_rates = rest.map(rate => read_share(rate))
-    (:one_trait, [frequency, _, ..]) => @groups.push(read_group("1", frequency, rest[1..]))
+    (:one_trait, [frequency, _, ..]) => @add_group(read_group("1", frequency, rest[1..]))
     (:traits, [count, "at", frequency, _, ..]) =>
-      @groups.push(read_group(count, frequency, rest[3..]))
+      @add_group(read_group(count, frequency, rest[3..]))
     (:plan, _) => @plans.push(read_plan(rest) else fail keyword.misshapen())
     (:target, _) => @target = read_target(rest) else fail keyword.misshapen()
     (:chromosomes, [count]) => @chromosomes = read_count(count)
@@ -115,6 +117,17 @@ fn Draft.add(edit self, first: Str, rest: [Str]) {
     (:at_risk, [count]) => @at_risk = read_count(count)
     else => fail keyword.misshapen()
   }
+}
+
+fn Draft.add_group(edit self, take group: TraitGroup) {
+  proved require group.frequency > 0
+
+  if @group_names.has(group.name) {
+    fail Mistake { message: "the trait '{group.name}' was given twice" }
+  }
+
+  @group_names.add(group.name)
+  @groups.push(group)
 }
 
 fn Draft.finish(take self) -> Study {
@@ -159,7 +172,7 @@ fn Keyword.missing(self) -> Mistake {
 
 fn read_group(count: Str, frequency: Str, name: [Str]) -> TraitGroup {
   group = TraitGroup {
-    name: name.join(" "),
+    name: printed_name(name),
     count: read_count(count),
     frequency: read_share(frequency),
   }
@@ -169,6 +182,12 @@ fn read_group(count: Str, frequency: Str, name: [Str]) -> TraitGroup {
   }
 
   group
+}
+
+// The report's tables leave out some invisible characters and replace others, so names that were
+// typed differently can be printed alike.
+fn printed_name(words: [Str]) -> Text {
+  unicode.format_table([[words.join(" ")]], []).words().list().join(" ")
 }
 
 // Returns none if the words don't have the shape of a plan.
