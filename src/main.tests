@@ -261,3 +261,21 @@ test "a repeated trait is refused, whatever its count, frequency or spacing" wit
       == refusal(1, "line 6: the trait 'purple pods' was given twice")
   })
 }
+
+test "a swap that would come after the study's end is refused" with scenarios {
+  study = """
+    growers 2
+    plantings 5
+    selfing 10%
+    plan ring 10% every 9 years
+    plan pool 50% every 10 years
+    trait 5% purple pods
+    years 9
+    target every grower keeps 75% of traits in 90% of trials
+    """
+
+  with_tool(() => {
+    expect run_command("-", input: study)
+      == refusal(1, "line 5: this plan's first swap is in year 10, but the study ends in year 9")
+  })
+}
