@@ -43,6 +43,13 @@ pub fn parse(text: Str) -> Study {
   claim if succeeds { is_complete(result) and is_possible(result) }
   claim if succeeds { have_own_names(result.groups) }
 
+  // The year of each plan's first swap is one that the study reaches.
+  claim if succeeds {
+    every listed in result.plans {
+      if listed is :swapping(swap) { swap.interval <= result.years }
+    }
+  }
+
   var draft = Draft {}
   for index, line in text.trim_prefix("\u{feff}").lines() {
     parts = unicode.split_where(line, c => is_unusual_break(c)).filter(part => not part.is_blank())

@@ -158,6 +158,49 @@ test "traits are accepted until one would be printed with an earlier one's name"
   }
 }
 
+test "the first plan that would never swap is refused, wherever the years are given" (
+  given: Count?,
+  position: u8,
+) {
+  years = given else 30
+  var lines = shortest.lines().map(line => Text(line)), too_long = List<(Text, Int)>()
+  for _ in 0..1 + Sim.below(3) {
+    interval = sim.one_of([1, years, min(years + 1, plan.max_count), plan.max_count])
+    line = "plan {sim.one_of(["ring 10%", "pool 50%", "pool 0%"])} every {interval} years"
+    lines.append([line, sim.one_of(["", "# a remark"])])
+    if interval > years { too_long.push((line, interval)) }
+  }
+
+  if given is not none {
+    lines.insert(Int(position) % (lines.size + 1), "years {years}")
+  }
+
+  text = lines.join("\n")
+  (line, interval) = too_long.first() else {
+    expect parse(text).years == years
+    return
+  }
+
+  expect mistake_in(text) == Mistake {
+    line: lines.find(line).map(index => index + 1),
+    message: "this plan's first swap is in year {interval}, but the study ends in year {years}",
+  }
+}
+
+test "any other mistake is reported before a swap that never comes" {
+  (good, bad) = each(
+    ("plan alone", "plan"),
+    ("plan alone", "trait 5% purple pods"),
+    ("selfing 5% 95%", ""),
+    ("growers 2", "growers 1"),
+    ("20 5", "2147483648"),
+  )
+
+  faulty = shortest.replace(good, bad)
+  expect mistake_in("plan pool 5% every 31 years\n{faulty}")
+    == mistake_in("plan pool 5% every 30 years\n{faulty}")
+}
+
 test "a damaged study is read or refused, without a panic" (position: u16, new_byte: u8?) {
   var bytes = copy every_setting.bytes
   at = Int(position) % bytes.size
