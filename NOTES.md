@@ -3,8 +3,6 @@
 ## Open questions
 SPEC.md is a brief, so these were decided here. The owner may want them otherwise.
 
-- **Should a likely slip be refused?** A swap every 50 years in a 30-year study never happens, and
-  is accepted with no warning. Refusing it would also refuse any old study that meant it.
 - **Should a study be refused if it won't fit in memory?** It isn't, since that depends on the
   machine. `plantings 1000000000` takes memory until it runs out, and gives no report.
 - **Whose loss counts?** A trait can be gone from one garden and alive in the next. The librarian's
@@ -39,6 +37,8 @@ SPEC.md is a brief, so these were decided here. The owner may want them otherwis
   the gardens at their best.
 - A garden of one plant always selfs, whatever the rate.
 - A plan that swaps needs at least two growers.
+- A plan whose interval is longer than the study is refused even at 0%, but only if the study has no
+  other mistake. The message gives both years as a study would, with no commas.
 - Losses are shown for each decade and the last year. Beyond 50 years, decades are skipped so that
   there are at most five columns.
 - Plantings are tried in rising order, and a repeated one only once.

@@ -58,7 +58,7 @@ anywhere: write `accession 12`, and not `accession #12`.
 | `trait 5% purple skin` | A trait, and the share of gene copies that have it in the first seed |
 | `traits 30 at 5% rare genes` | Several traits that start equally common |
 | `plan alone` | No swapping |
-| `plan ring 10% every 5 years` | In those years, each seed has this chance of coming from the next grower along |
+| `plan ring 10% every 5 years` | In those years, each seed has this chance of coming from the next grower along. The interval can't be longer than the study |
 | `plan pool 10% every year` | The same, but from any of the other growers |
 | `target every grower keeps 75% of traits in 90% of trials` | What's good enough in the last year. With `the library` in place of `every grower`, a trait is kept if any garden has it |
 | `years 30` | How many generations to grow (30 by default) |
@@ -134,10 +134,10 @@ the totals for `--by-trait`, and turning any total into the average that's print
 Lining up the table, spelling a plan or a percentage, and printing the other tables are only tested.
 
 **A study** that's accepted has a planting, a selfing rate, a plan and a trait. No lone grower
-swaps, no trait starts at 0%, no two `trait` or `traits` lines have the same name, and `crossover`
-is at most 50%. Its gardens hold at most 4,294,967,295 plants, which may not fit in memory. That it
-means what its file says, that names which print alike count as the same, and that a good one is
-accepted, are only tested.
+swaps, no plan's interval is longer than the study, no trait starts at 0%, no two `trait` or
+`traits` lines have the same name, and `crossover` is at most 50%. Its gardens hold at most
+4,294,967,295 plants, which may not fit in memory. That it means what its file says, that names
+which print alike count as the same, and that a good one is accepted, are only tested.
 
 ## What's only tested
 - The rates of founding, selfing, crossing over and swapping, against textbook genetics and a plain

@@ -168,8 +168,8 @@ fn any_share() -> Text {
   sim.one_of(["0%", "100%", "50%", "0.0001%", "99.9999%", "{Sim.below(100)}%", "{Sim.below(30)}%"])
 }
 
-fn any_plan() -> Text {
-  swap = "{any_share()} every {1 + Sim.below(3)} years"
+fn any_plan(years: Int) -> Text {
+  swap = "{any_share()} every {1 + Sim.below(min(years, 3))} years"
   sim.one_of(["alone", "ring {swap}", "pool {swap}"])
 }
 
@@ -184,13 +184,14 @@ fn several(separator: Str, item: fn(Int) -> Text) -> Text {
 
 test "generated studies have the plain version's totals" (seed: Int) {
   set_time_limit(120s)
+  years = sim.one_of([1, 2, 3, 4, 11])
   text = """
     growers {2 + Sim.below(3)}
-    years {sim.one_of([1, 2, 3, 4, 11])}
+    years {years}
     plantings {1 + Sim.below(3)} {1 + Sim.below(20)}
     selfing {several(" ", _ => any_share())}
     {several("\n", k => any_traits(k))}
-    {several("\n", _ => "plan {any_plan()}")}
+    {several("\n", _ => "plan {any_plan(years)}")}
     chromosomes {1 + Sim.below(12)}
     crossover {sim.one_of([0, 50, Sim.below(50)])}%
     at-risk {1 + Sim.below(9)}

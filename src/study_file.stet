@@ -21,6 +21,9 @@ table Keyword | word: Str     | example: Str                   | repeats: Bool =
   at_risk     | "at-risk"     | "at-risk 3"
 }
 
+// A plan can't be checked until the study's length is known, so it keeps its line's number.
+data ListedPlan { line: Int, plan: Plan }
+
 // The settings that have been read so far.
 type Draft {
   seen: Set<Keyword> = Set(),
@@ -28,7 +31,7 @@ type Draft {
   years: Count = 30,
   plantings: List<Count> = [],
   selfing_rates: List<Share> = [],
-  plans: List<Plan> = [],
+  plans: List<ListedPlan> = [],
   groups: List<TraitGroup> = [],
   group_names: Set<Text> = Set(),
   chromosomes: Count = 10,
@@ -63,7 +66,9 @@ pub fn parse(text: Str) -> Study {
     content = parts.first() else continue
     words = content.cut('#').0.words().list()
     if words.is_empty() { continue }
-    draft.add(words[0], words[1..]) catch e { fail Mistake { line: index + 1, message: e.message } }
+    draft.add(index + 1, words[0], words[1..]) catch e {
+      fail Mistake { line: index + 1, message: e.message }
+    }
   }
 
   draft.finish()
@@ -97,7 +102,7 @@ spec fn have_own_names(groups: [TraitGroup]) -> Bool {
   }
 }
 
-fn Draft.add(edit self, first: Str, rest: [Str]) {
+fn Draft.add(edit self, line: Int, first: Str, rest: [Str]) {
   keyword = Keyword.all.first_where(keyword => keyword.word == first) else {
     known = Keyword.all.map(keyword => keyword.word).join(", ")
     fail Mistake { message: "'{first}' isn't a setting. The settings are {known}" }
@@ -117,7 +122,8 @@ fn Draft.add(edit self, first: Str, rest: [Str]) {
     (:one_trait, [frequency, _, ..]) => @add_group(read_group("1", frequency, rest[1..]))
     (:traits, [count, "at", frequency, _, ..]) =>
       @add_group(read_group(count, frequency, rest[3..]))
-    (:plan, _) => @plans.push(read_plan(rest) else fail keyword.misshapen())
+    (:plan, _) =>
+      @plans.push(ListedPlan { line, plan: read_plan(rest) else fail keyword.misshapen() })
     (:target, _) => @target = read_target(rest) else fail keyword.misshapen()
     (:chromosomes, [count]) => @chromosomes = read_count(count)
     (:crossover, [chance]) => @crossover = read_crossover(chance)
@@ -145,13 +151,23 @@ fn Draft.finish(take self) -> Study {
   if @plans.is_empty() { fail Keyword.plan.missing() }
   target = @target else fail Keyword.target.missing()
 
-  if growers == 1 and @plans.any(plan => plan is :swapping(_)) {
+  if growers == 1 and @plans.any(listed => listed.plan is :swapping(_)) {
     fail Mistake { message: "swapping seed takes at least two growers" }
   }
 
   if @plantings.any(plants => plants > plan.max_count / growers) {
     fail Mistake {
       message: "the gardens can't hold more than {plan.max_count.with_commas()} plants in all",
+    }
+  }
+
+  for listed in @plans {
+    if listed.plan is :swapping(swap) and swap.interval > @years {
+      fail Mistake {
+        line: listed.line,
+        message: "this plan's first swap is in year {swap.interval}, "
+          + "but the study ends in year {@years}",
+      }
     }
   }
 
@@ -162,7 +178,7 @@ fn Draft.finish(take self) -> Study {
     years: @years,
     plantings: @plantings,
     selfing_rates: @selfing_rates,
-    plans: @plans,
+    plans: @plans.map(listed => listed.plan),
     groups: @groups,
     chromosomes: @chromosomes,
     crossover: @crossover,

@@ -81,7 +81,7 @@ test "an unusual line break is harmless with nothing on one side of it" {
 }
 
 test "a plan reads back as it's described" (plan: Plan) {
-  expect parse("{shortest}plan {plan.describe()}").plans[1] == plan
+  expect parse("{shortest}years 4294967295\nplan {plan.describe()}").plans[1] == plan
 }
 
 test "a bad line is refused, with its number" {
