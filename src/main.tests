@@ -279,3 +279,20 @@ test "a swap that would come after the study's end is refused" with scenarios {
       == refusal(1, "line 5: this plan's first swap is in year 10, but the study ends in year 9")
   })
 }
+
+test "a count with a comma is told to use digits alone" with scenarios {
+  study = """
+    growers 2
+    years 1,000
+    plantings 5
+    selfing 10%
+    plan alone
+    trait 5% purple pods
+    target every grower keeps 75% of traits in 90% of trials
+    """
+
+  with_tool(() => {
+    expect run_command("-", input: study)
+      == refusal(1, "line 2: '1,000' isn't a whole number from 1 to 4294967295, in digits alone")
+  })
+}
