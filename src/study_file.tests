@@ -107,6 +107,25 @@ test "a bad line is refused, with its number" {
   expect mistake.line == 7 and mistake.message.starts_with(message)
 }
 
+test "wherever a count is refused, the limits in the message can be typed in its place" {
+  (good, shape) = each(
+    ("growers 2", "growers N"),
+    ("plantings 20 5 20", "plantings 1 N"),
+    ("years 45", "years N"),
+    ("traits 20", "traits N"),
+    ("every 3 years", "every N years"),
+    ("chromosomes 11", "chromosomes N"),
+    ("at-risk 7", "at-risk N"),
+  )
+
+  bad = each("1,000", "1_000", "1.0", "1e3", "+5", "-1", "ten", "0", "4294967296")
+  refused = mistake_in(every_setting.replace(good, shape.replace("N", bad)))
+  words = refused.message.words().list()
+  for limit in [words[6], words[8]] { _ = read_count(limit.trim_suffix(",")) }
+
+  expect refused.message == "'{bad}' isn't a whole number from 1 to 4294967295, in digits alone"
+}
+
 test "a target has to say whose traits it means" {
   expect parse(shortest.replace("the library", "every grower")).target.scope == :grower
   expect mistake_in(shortest.replace("the library", "the grower")).line == 6
