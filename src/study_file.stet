@@ -248,7 +248,9 @@ fn read_crossover(word: Str) -> Share {
 
 fn read_count(word: Str) -> Count {
   if word.parse_digits(10) is some(number) and Count.of(number) is some(count) { return count }
-  fail Mistake { message: "'{word}' isn't a whole number from 1 to {plan.max_count.with_commas()}" }
+  fail Mistake {
+    message: "'{word}' isn't a whole number from 1 to {plan.max_count}, in digits alone",
+  }
 }
 
 fn read_share(word: Str) -> Share {
