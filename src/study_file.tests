@@ -58,6 +58,23 @@ test "a file from Windows reads the same" {
   expect parse("\u{feff}" + every_setting.replace("\n", "\r\n")) == parse(every_setting)
 }
 
+test "a no-break space means the same as a space, wherever it is" (position: u16) {
+  text = every_setting + sim.one_of(["", "\ntrait 5% purple pods", "\nplan ring 5% every 46 years"])
+  at = Int(position) % (text.size + 1)
+  spaced = text[..at] + " " + text[at..]
+  var pasted = ""
+  for c in spaced.chars {
+    pasted.push_char(if c == ' ' and Sim.below(2) == 0 { '\u{a0}' } else { c })
+  }
+
+  study = parse(spaced) catch e {
+    expect mistake_in(pasted) == e
+    return
+  }
+
+  expect parse(pasted) == study
+}
+
 // The characters that Unicode says must start a new line.
 const line_breaks: List<Text> = ["\n", "\u{b}", "\u{c}", "\r", "\u{85}", "\u{2028}", "\u{2029}"]
 
