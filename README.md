@@ -44,7 +44,8 @@ in the study, 2 for a wrong option or an unreadable file, and 3 if the report co
 
 ## Writing a study
 A study has one setting on each line, in any order, and `#` starts a comment. It needs `growers`,
-`plantings`, `selfing`, a `target`, and at least one trait and one plan.
+`plantings`, `selfing`, a `target`, and at least one trait and one plan. Counts are
+written in digits alone, as in `1000`, and a no-break space (U+00A0) is read as an ordinary one.
 
 Each `trait` or `traits` line needs a name of its own. Names are compared as they'd be printed, so
 capitals matter and extra spaces don't. A name can't hold a `#`, since that starts a comment

@@ -53,8 +53,10 @@ pub fn parse(text: Str) -> Study {
     }
   }
 
+  // Text that's pasted from an email may have no-break spaces, which look like any others.
+  spaced = text.trim_prefix("\u{feff}").replace("\u{a0}", " ")
   var draft = Draft {}
-  for index, line in text.trim_prefix("\u{feff}").lines() {
+  for index, line in spaced.lines() {
     parts = unicode.split_where(line, c => is_unusual_break(c)).filter(part => not part.is_blank())
     if parts.size > 1 {
       fail Mistake {
