@@ -67,6 +67,18 @@ anywhere: write `accession 12`, and not `accession #12`.
 | `crossover 10%` | The chance of a crossover between neighboring traits on a chromosome (10%) |
 | `at-risk 3` | A trait that's left in no more than this many plants is at risk (3) |
 
+## How large a study can be
+Counts go up to 4,294,967,295, and so do the plants in all of the gardens together, but memory runs
+out first. A study that's too large for memory isn't refused. It takes memory until there's no more,
+and then exits with 102 or is killed by the system, with no report.
+
+- Each core needs about 50 bytes for each plant in the gardens, and 16 more for each 64 of its
+  traits. So 20 million plants with 64 traits take about 1.3 GB on each core.
+- To go faster, a core may use about 70 MB on plantings that need less, and more if there are
+  hundreds of pairs of a plan and a selfing rate.
+- The totals need about 80 bytes for each `trait` or `traits` line, times the numbers of plantings,
+  plans and selfing rates.
+
 ## The model
 Each plant is two bit strings, with a bit for each trait. Each year, every garden is replaced by the
 same number of seedlings. A seedling's mother is any plant in the garden that its seed came from.
