@@ -12,6 +12,8 @@ pub data Outcome {
 
   // For each census year, the crops that those are the totals of.
   crops: ProofOnly<List<List<Crop>>> = proof_only([]),
+
+  // The same, for the year before the plan's last swap.
   crops_before_swap: ProofOnly<List<Crop>> = proof_only([]),
 }
 

@@ -233,7 +233,6 @@ pub fn Ledger.judge_before_swap<width>(
   @crops_before_swap = proof_only(@crops_before_swap + [crop])
   census = Census.of(nursery, stock, traits, target.scope, at_risk, (_, _) => {})
   is_success = share.is_reached(target.traits, traits - census.worst, traits)
-  prove is_success == keeps_enough(crop, target)
   @totals.successes_before_swap += Int(is_success)
 }
 

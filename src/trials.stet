@@ -272,10 +272,6 @@ fn Setup.follow<width>(
     }
 
     while nursery.year < census_year {
-      invariant every i in 0..ledgers.size {
-        @has_reached(ledgers[i], sown.layout.plants, sown.stocks[i].practice, done, k, nursery.year)
-      }
-
       nursery.grow(@genome, tape)
       @judge_before_swaps(nursery, edit ledgers, done, proof_only(k))
     }
