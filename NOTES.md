@@ -20,7 +20,7 @@ None.
 
 ## Other rules
 - Meeting either of the target's shares exactly counts as meeting it.
-- Incoming seed is only from other growers, so a trait that the whole library has lost never returns.
+- Seed comes only from other growers, so a trait that the whole library has lost never returns.
 - A trait that's missing from a grower's first planting counts as lost, and one at 0% is refused.
 - Year 1 is the first that's grown from saved seed. A swap every 5 years supplies the sowings of
   years 5, 10 and so on, and losses are counted after it. So a study that ends in a swap year shows

@@ -17,3 +17,11 @@ keeps_everything 2 'growers 200000' 'plantings 1' 'trait 100% gene'
 keeps_everything 2 'growers 2' 'plantings 20' 'traits 100001 at 100% genes'
 keeps_everything 2 'growers 2' 'plantings 2' 'trait 100% gene' 'years 5000000'
 keeps_everything 2000000 'growers 2' 'plantings 2' 'trait 100% gene' 'years 1'
+
+# A repeat is found among very many names, without comparing each with all of the others.
+{ seq -f 'trait 5%% gene %g' 500000; echo 'traits 2 at 1% gene 1'; } > study
+code=0
+"$PROGRAM" study > report 2> error || code=$?
+[ "$code" = 1 ]
+[ ! -s report ]
+grep -q "line 500001: the trait 'gene 1' was given twice" error
