@@ -101,7 +101,7 @@ pub fn compare(study: Study, sampling: Sampling) -> List<Finding> {
   // Nobody is told a size that failed in every trial before the last swap, unless they're warned.
   // And the warning never asks for fewer plants.
   claim every finding in result {
-    if finding.recommended is some(plants) and finding.plan is :swapping(swap) {
+    if finding.recommended is some(plants) and finding.plan.swap is some(swap) {
       match finding.shortfall {
         some(shortfall) => if shortfall.enough is some(enough) { enough > plants }
         none => if study.target.trials > 0 and 2 <= swap.interval <= study.years {

@@ -61,7 +61,7 @@ pub fn Pairing.new(layout: Layout, plan: Plan, tape: Tape, position: Size, rng: 
 
 // The tape is slower than the stream if most of each batch goes to waste.
 pub fn gains_from_tape(layout: Layout, plan: Plan) -> Bool {
-  if plan is :swapping(swap) and swap.route is :pool and swap.chance > share.whole / 2 {
+  if plan.swap is some(swap) and swap.route is :pool and swap.chance > share.whole / 2 {
     return false
   }
 
@@ -71,7 +71,7 @@ pub fn gains_from_tape(layout: Layout, plan: Plan) -> Bool {
 // Returns a number of draws that will nearly always be enough for all of these years.
 pub fn draws_needed(layout: Layout, plan: Plan, years: Count) -> i128 {
   needed = 3 * i128(layout.size()) * years + 5 * batch
-  :swapping(swap) = plan else return needed
+  swap = plan.swap else return needed
   seeds = i128(layout.size()) * (years / swap.interval)
   match swap.route {
     :ring => needed + seeds

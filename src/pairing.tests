@@ -1,4 +1,5 @@
 import ./plain
+import ./plan { alone }
 import ./tape { Spacing }
 
 data Mating { mother: u32, father: u32 }
@@ -26,7 +27,7 @@ fn matings_in(year: Count, layout: Layout, selfing: Share, plan: Plan) -> List<M
 fn sources(year: Count, route: Route) -> List<Int> {
   swap = Swap { route, chance: 300_000, interval: 5 }
   layout = Layout { growers: 4, plants: 6000 }
-  seeds = matings_in(year, layout, 0, :swapping(swap))[18_000..]
+  seeds = matings_in(year, layout, 0, Plan { swap })[18_000..]
   List.filled_by(4, garden => seeds.count(seed => seed.mother / 6000 == garden))
 }
 
@@ -36,20 +37,20 @@ fn is_near(count: Int, mean: Int) -> Bool { (count - mean).abs() <= 5 * mean.isq
 test "plants are selfed at the given rate, and never by accident" {
   percent = each(0, 30, 100)
   layout = Layout { growers: 5000, plants: 2 }
-  matings = matings_in(1, layout, percent * 10_000, :alone)
+  matings = matings_in(1, layout, percent * 10_000, alone)
   expect is_near(matings.count(seed => seed.mother == seed.father), percent * 100)
   expect is_near(matings.count(seed => seed.mother != seed.father), (100 - percent) * 100)
 }
 
 test "a lone plant pollinates itself" {
   layout = Layout { growers: 2, plants: 1 }
-  expect matings_in(1, layout, 0, :alone)
+  expect matings_in(1, layout, 0, alone)
     == [Mating { mother: 0, father: 0 }, Mating { mother: 1, father: 1 }]
 }
 
 test "every two plants in a garden are equally likely to be crossed" {
   layout = Layout { growers: 4000, plants: 3 }
-  matings = matings_in(1, layout, 0, :alone)
+  matings = matings_in(1, layout, 0, alone)
   for (mother, father) in [(0, 1), (0, 2), (1, 0), (1, 2), (2, 0), (2, 1)] {
     expect is_near(
       matings.count(seed => seed.mother % 3 == mother and seed.father % 3 == father),
@@ -86,9 +87,9 @@ fn years_on_tape(layout: Layout, plan: Plan, stream: Rng, tape_size: i128) -> In
 }
 
 fn each_plan() -> Plan {
-  if each(true, false) { return :alone }
+  if each(true, false) { return alone }
   chance = each(0, 100_000, 999_999)
-  :swapping(Swap { route: each(Route.all), chance, interval: each(1, 2) })
+  Plan { swap: Swap { route: each(Route.all), chance, interval: each(1, 2) } }
 }
 
 test "the tape lasts, and gives the plain version's parents" {
@@ -121,13 +122,13 @@ fn stream_with(draw: u64, position: Int) -> Rng {
 test "a doubtful draw is settled by the whole stream" {
   // Each draw is just over a third of the way up, and its top 32 bits are just under.
   draw = u64.max_value() / 3 + 1000
-  ring = Plan.swapping(Swap { route: :ring, chance: 100_000, interval: 1 })
-  pool = Plan.swapping(Swap { route: :pool, chance: 999_999, interval: 1 })
+  ring = Plan { swap: Swap { route: :ring, chance: 100_000, interval: 1 } }
+  pool = Plan { swap: Swap { route: :pool, chance: 999_999, interval: 1 } }
 
   // The draws are in the second year, for a mother, a partner or a donor.
   (plan, plants, position) = each(
-    (Plan.alone, 3, 12 * 3 + 33),
-    (Plan.alone, 4, 16 * 3 + 46),
+    (alone, 3, 12 * 3 + 33),
+    (alone, 4, 16 * 3 + 46),
     (ring, 3, 12 * 4 + 45),
     (pool, 3, 12 * 5 + 57),
     (pool, 5, 20 * 5 + 96),

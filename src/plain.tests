@@ -90,7 +90,7 @@ pub fn choose_parents(
 ) -> List<(Int, Int)> {
   List.filled_by(growers * plants, seed => {
     var source = seed / plants
-    if plan is :swapping(swap)
+    if plan.swap is some(swap)
         and year % swap.interval == 0
         and rng.below(1_000_000) < swap.chance {
       source = match swap.route {
@@ -151,7 +151,7 @@ pub fn run(study: Study, plants: Int, selfing: Int, plan: Plan, sampling: Sampli
   var totals = run_to_end(study, plants, selfing, plan, sampling)
 
   // The year before the last swap is counted just as if the study had ended then.
-  if plan is :swapping(swap) and swap.interval >= 2 {
+  if plan.swap is some(swap) and swap.interval >= 2 {
     var last_swap = 0
     while last_swap + swap.interval <= study.years { last_swap += swap.interval }
     if last_swap > 0 {

@@ -11,12 +11,14 @@ pub type Route = ring | pool
 // In each year that's a multiple of `interval`, each seed has this chance of coming from elsewhere.
 pub data Swap { route: Route, chance: Share, interval: Count }
 
-pub type Plan = alone | swapping(Swap)
+pub data Plan { swap: Swap? = none }
+
+pub const alone = Plan {}
 
 // Returns the swap that takes place before this year's sowing, if there is one.
 pub fn Plan.swap_in(self, year: Count) -> Swap? {
-  match self {
-    :swapping(swap) if year % swap.interval == 0 => swap
+  match @swap {
+    some(swap) if year % swap.interval == 0 => swap
     else => none
   }
 }
@@ -24,27 +26,27 @@ pub fn Plan.swap_in(self, year: Count) -> Swap? {
 // Returns the year before the last swap in a study of this length, when the gardens have gone
 // longest without new seed. There's none unless the plan swaps, and has years between its swaps.
 pub fn Plan.year_before_last_swap(self, years: Count) -> Count? {
-  claim (result is not none) == (self is :swapping(swap) and 2 <= swap.interval <= years)
-  claim if result is some(year) and self is :swapping(swap) {
+  claim (result is not none) == (@swap is some(swap) and 2 <= swap.interval <= years)
+  claim if result is some(year) and @swap is some(swap) {
     (year + 1) % swap.interval == 0 and year < years <= year + swap.interval
   }
 
-  match self {
-    :swapping(swap) if 2 <= swap.interval <= years => Count(years - years % swap.interval - 1)
+  match @swap {
+    some(swap) if 2 <= swap.interval <= years => Count(years - years % swap.interval - 1)
     else => none
   }
 }
 
 // Returns the plan as a study would give it.
 pub fn Plan.describe(self) -> Text {
-  :swapping(swap) = self else return "alone"
+  swap = @swap else return "alone"
   years = if swap.interval == 1 { "year" } else { "{swap.interval} years" }
   "{swap.route.name} {share.format(swap.chance)} every {years}"
 }
 
 // The plan lets `donor`, who is one of the other growers, send seed to `grower` in this year.
 pub spec fn Plan.sends(self, year: Int, growers: Int, donor: Int, grower: Int) -> Bool {
-  self is :swapping(swap)
+  @swap is some(swap)
     and year % swap.interval == 0
     and swap.chance > 0
     and 0 <= donor < growers

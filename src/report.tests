@@ -1,7 +1,7 @@
 import sim
 import ./advice { Outcome }
 import ./ledger { Totals }
-import ./plan { Count, Plan }
+import ./plan { Count, alone }
 import ./study_file
 
 const sample = """
@@ -31,7 +31,7 @@ fn outcome(plants: Count, successes: Int) -> Outcome {
 
 fn finding(first: Int, second: Int, recommended: Count?) -> Finding {
   outcomes: List<Outcome> = [outcome(5, first), outcome(10, second)]
-  Finding { selfing: 50_000, plan: :alone, outcomes, recommended }
+  Finding { selfing: 50_000, plan: alone, outcomes, recommended }
 }
 
 test "a whole report" {
@@ -97,7 +97,7 @@ fn expected_ending(study: Study, finding: Finding, drawn: Sampling) -> Text {
     ending.add(" (but a larger planting missed)")
   }
 
-  :swapping(swap) = finding.plan else return ending
+  swap = finding.plan.swap else return ending
   if swap.interval == 1 { return ending }
   var last_swap = study.years
   while last_swap % swap.interval != 0 { last_swap -= 1 }

@@ -366,7 +366,7 @@ spec fn Stock.regains_only_in_swaps<width>(
   year: Int,
   grower: Int,
 ) -> Bool {
-  (before.practice.plan is :swapping(swap) and swap.chance > 0 and year % swap.interval == 0)
+  (before.practice.plan.swap is some(swap) and swap.chance > 0 and year % swap.interval == 0)
     or @regains_nothing(before, grower * layout.plants, (grower + 1) * layout.plants)
 }
 

@@ -1,6 +1,6 @@
 import ./column { pair_at }
 import ./genes { Pair }
-import ./plan { Count, Swap }
+import ./plan { Count, Swap, alone }
 import ./tape { Spacing }
 
 // With nothing on the tape, a nursery draws from its stream as it goes.
@@ -12,7 +12,7 @@ fn sown(
   growers: Count,
   plants: Count,
   selfing: Share,
-  plan: Plan = :alone,
+  plan: Plan = alone,
 ) -> Nursery<2> {
   var shed = Shed()
   Nursery.sow<2>(
@@ -111,7 +111,7 @@ test "a lost trait does return through a swap, and only then" {
   segments = even_genome(64, 200_000)
   swap = Swap { route: :ring, chance: 500_000, interval: 3 }
   var returns = 0
-  var nursery = sown(segments, 3, 4, 0, :swapping(swap))
+  var nursery = sown(segments, 3, 4, 0, Plan { swap })
   for year in 1..=12 {
     own = carried_in(nursery.pairs(0)[..4])
     neighbor = carried_in(nursery.pairs(0)[4..8])

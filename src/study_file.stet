@@ -1,6 +1,6 @@
 // Reads a study, which has one setting on each line. README.md describes them.
 import unicode
-import ./plan { Count, Plan, Route, Swap }
+import ./plan { Count, Plan, Route, Swap, alone }
 import ./share { Share }
 import ./study { Scope, Study, Target, TraitGroup }
 
@@ -49,7 +49,7 @@ pub fn parse(text: Str) -> Study {
   // The year of each plan's first swap is one that the study reaches.
   claim if succeeds {
     every listed in result.plans {
-      if listed is :swapping(swap) { swap.interval <= result.years }
+      if listed.swap is some(swap) { swap.interval <= result.years }
     }
   }
 
@@ -93,7 +93,7 @@ spec fn is_complete(study: Study) -> Bool {
 // It asks for nothing that the trials can't do.
 spec fn is_possible(study: Study) -> Bool {
   (every plants in study.plantings { study.growers * plants <= plan.max_count })
-    and (every listed in study.plans { listed is :alone or study.growers > 1 })
+    and (every listed in study.plans { listed.swap is none or study.growers > 1 })
     and (every group in study.groups { group.frequency > 0 })
     and study.crossover <= 500_000
 }
@@ -153,7 +153,7 @@ fn Draft.finish(take self) -> Study {
   if @plans.is_empty() { fail Keyword.plan.missing() }
   target = @target else fail Keyword.target.missing()
 
-  if growers == 1 and @plans.any(listed => listed.plan is :swapping(_)) {
+  if growers == 1 and @plans.any(listed => listed.plan.swap is not none) {
     fail Mistake { message: "swapping seed takes at least two growers" }
   }
 
@@ -164,7 +164,7 @@ fn Draft.finish(take self) -> Study {
   }
 
   for listed in @plans {
-    if listed.plan is :swapping(swap) and swap.interval > @years {
+    if listed.plan.swap is some(swap) and swap.interval > @years {
       fail Mistake {
         line: listed.line,
         message: "this plan's first swap is in year {swap.interval}, "
@@ -218,17 +218,19 @@ fn printed_name(words: [Str]) -> Text {
 // Returns none if the words don't have the shape of a plan.
 fn read_plan(words: [Str]) -> Plan? {
   (route, chance, interval) = match words {
-    ["alone"] => return Plan.alone
+    ["alone"] => return alone
     [route, chance, "every", "year"] => (route, chance, "1")
     [route, chance, "every", interval, "year" | "years"] => (route, chance, interval)
     else => return none
   }
 
-  :swapping(Swap {
+  swap = Swap {
     route: try Route.from_name(route),
     chance: read_share(chance),
     interval: read_count(interval),
-  })
+  }
+
+  Plan { swap }
 }
 
 // Returns none if the words don't have the shape of a target.

@@ -34,9 +34,9 @@ test "every setting is read" {
     plantings: [5, 20],
     selfing_rates: [50_000, 950_000],
     plans: [
-      :alone,
-      :swapping(Swap { route: :ring, chance: 100_000, interval: 3 }),
-      :swapping(Swap { route: :pool, chance: 5000, interval: 1 }),
+      alone,
+      Plan { swap: Swap { route: :ring, chance: 100_000, interval: 3 } },
+      Plan { swap: Swap { route: :pool, chance: 5000, interval: 1 } },
     ],
     groups: [
       TraitGroup { name: "purple pods", count: 1, frequency: 25_000 },

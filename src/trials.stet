@@ -6,7 +6,7 @@ import ./dice { seed_draws }
 import ./genome { Segment }
 import ./ledger { Ledger, Survey }
 import ./pairing { Layout, draws_needed, gains_from_tape }
-import ./plan { Count }
+import ./plan { Count, alone }
 import ./stock { Nursery }
 import ./study { Practice, Study }
 import ./tape { Spacing, Tape }
@@ -167,7 +167,7 @@ fn tape_size(study: Study) -> Size {
     layout = Layout { growers: study.growers, plants }
 
     // A planting that would run off the tape within two years gains nothing from it.
-    if draws_needed(layout, :alone, 1) > longest_tape / 2 { continue }
+    if draws_needed(layout, alone, 1) > longest_tape / 2 { continue }
     for plan in study.plans.filter(plan => gains_from_tape(layout, plan)) {
       needed = layout.size() + seed_draws + draws_needed(layout, plan, study.years)
       size = max(size, Size(min(needed, longest_tape)))

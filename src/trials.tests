@@ -11,7 +11,7 @@ fn sample_study(scope: Scope, years: Count, kept: share.Share) -> Study {
     years,
     plantings: [5],
     selfing_rates: [100_000],
-    plans: [:alone],
+    plans: [alone],
     groups: [
       TraitGroup { name: "rare", count: 40, frequency: 100_000 },
       TraitGroup { name: "common", count: 30, frequency: 600_000 },
@@ -23,11 +23,11 @@ fn sample_study(scope: Scope, years: Count, kept: share.Share) -> Study {
   }
 }
 
-const pool = Plan.swapping(Swap { route: :pool, chance: 100_000, interval: 4 })
+const pool = Plan { swap: Swap { route: :pool, chance: 100_000, interval: 4 } }
 
 test "the totals agree with counting one trait at a time on one core" {
   (scope, kept) = each((Scope.grower, 420_000), (Scope.library, 700_000))
-  plan = each(Plan.alone, pool)
+  plan = each(alone, pool)
   study = Study { ..sample_study(scope, 12, kept), plans: [plan] }
   sampling = Sampling { trials: 70, seed: 7 }
   totals = run(study, sampling)[0][0].totals
@@ -39,7 +39,7 @@ test "each trait's own losses agree too" {
   groups = List.filled(70, TraitGroup { name: "gene", count: 1, frequency: 100_000 })
   study = Study { ..sample_study(each(Scope.all), 12, 0), groups }
   sampling = Sampling { trials: 10, seed: 7 }
-  expect run(study, sampling)[0][0].totals == plain.run(study, 5, 100_000, :alone, sampling)
+  expect run(study, sampling)[0][0].totals == plain.run(study, 5, 100_000, alone, sampling)
 }
 
 fn totals_in(ledgers: [List<Ledger>]) -> List<List<Totals>> {
@@ -51,7 +51,7 @@ test "the totals are the same however few stocks fit in memory" {
     ..sample_study(:grower, 4, 500_000),
     plantings: [2, 5],
     selfing_rates: [0, 700_000],
-    plans: [:alone, pool, :alone],
+    plans: [alone, pool, alone],
   }
 
   sampling = Sampling { trials: 2, seed: 7 }
@@ -77,14 +77,14 @@ test "a plan that swaps every 2 years or more is also judged in the year before 
   expect pool.year_before_last_swap(each(4..8)) == 3
   expect pool.year_before_last_swap(8) == 7
   expect pool.year_before_last_swap(3) is none
-  expect Plan.alone.year_before_last_swap(8) is none
+  expect alone.year_before_last_swap(8) is none
 
-  yearly = Plan.swapping(Swap { route: :ring, chance: 100_000, interval: 1 })
+  yearly = Plan { swap: Swap { route: :ring, chance: 100_000, interval: 1 } }
   expect yearly.year_before_last_swap(8) is none
 }
 
 test "the year before the last swap has its own successes, even if it's a census year" {
-  plan = Plan.swapping(Swap { route: :pool, chance: 500_000, interval: 11 })
+  plan = Plan { swap: Swap { route: :pool, chance: 500_000, interval: 11 } }
   study = Study { ..sample_study(:grower, each(11, 21), 300_000), plans: [plan] }
   sampling = Sampling { trials: 20, seed: 7 }
   totals = run(study, sampling)[0][0].totals
