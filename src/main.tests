@@ -335,3 +335,57 @@ test "a study with no-break spaces is read, and they're printed as spaces" with 
       == CommandResult { exit_code: 0, stdout }
   })
 }
+
+test "a reserve with no shelf life is refused" with scenarios {
+  study = """
+    growers 2
+    plantings 5
+    selfing 0%
+    plan alone with reserve 25% every year
+    trait 50% red
+    target every grower keeps 75% of traits in 90% of trials
+    """
+
+  with_tool(() => {
+    expect run_command("-", input: study)
+      == refusal(1, "the study needs a line like: shelf-life 10")
+  })
+}
+
+test "a draw that would come after the study's end is refused" with scenarios {
+  study = """
+    growers 2
+    plantings 5
+    selfing 0%
+    plan ring 10% every 9 years with reserve 25% every 10 years
+    plan pool 10% every 12 years
+    shelf-life 10
+    years 9
+    trait 50% red
+    target every grower keeps 75% of traits in 90% of trials
+    """
+
+  with_tool(() => {
+    expect run_command("-", input: study)
+      == refusal(1, "line 4: this plan's first draw is in year 10, but the study ends in year 9")
+  })
+}
+
+test "a misshapen reserve is shown an example of one" with scenarios {
+  study = """
+    growers 2
+    plantings 5
+    selfing 0%
+    plan alone with reserve 25% renewed every 10 years
+    shelf-life 10
+    trait 50% red
+    target every grower keeps 75% of traits in 90% of trials
+    """
+
+  with_tool(() => {
+    expect run_command("-", input: study) == refusal(
+      1,
+      "line 4: expected a line like: plan alone with reserve 25% every year renewed every 10 years",
+    )
+  })
+}

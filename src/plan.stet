@@ -1,4 +1,4 @@
-// Plans for swapping seed among the growers, who are numbered from 0.
+// Plans for storing seed, and for swapping it among the growers, who are numbered from 0.
 import ./share { Share }
 
 // A number of growers, plants, traits, years or trials. A plant's position is kept in 32 bits.
@@ -11,7 +11,12 @@ pub type Route = ring | pool
 // In each year that's a multiple of `interval`, each seed has this chance of coming from elsewhere.
 pub data Swap { route: Route, chance: Share, interval: Count }
 
-pub data Plan { swap: Swap? = none }
+// Seed that's stored from every garden's plants in year 0, and afresh in each multiple of
+// `renewal`. In each year that's a multiple of `interval`, each seed has this chance of being drawn
+// from it.
+pub data Reserve { chance: Share, interval: Count, renewal: Count? = none, shelf_life: Count }
+
+pub data Plan { swap: Swap? = none, reserve: Reserve? = none }
 
 pub const alone = Plan {}
 
@@ -39,9 +44,19 @@ pub fn Plan.year_before_last_swap(self, years: Count) -> Count? {
 
 // Returns the plan as a study would give it.
 pub fn Plan.describe(self) -> Text {
-  swap = @swap else return "alone"
-  years = if swap.interval == 1 { "year" } else { "{swap.interval} years" }
-  "{swap.route.name} {share.format(swap.chance)} every {years}"
+  swapping = match @swap {
+    some(swap) => "{swap.route.name} {share.format(swap.chance)} {how_often(swap.interval)}"
+    none => "alone"
+  }
+
+  reserve = @reserve else return swapping
+  drawing = "{swapping} with reserve {share.format(reserve.chance)} {how_often(reserve.interval)}"
+  renewal = reserve.renewal else return drawing
+  "{drawing} renewed {how_often(renewal)}"
+}
+
+fn how_often(interval: Count) -> Text {
+  if interval == 1 { "every year" } else { "every {interval} years" }
 }
 
 // The plan lets `donor`, who is one of the other growers, send seed to `grower` in this year.

@@ -1,6 +1,6 @@
 // Reads a study, which has one setting on each line. README.md describes them.
 import unicode
-import ./plan { Count, Plan, Route, Swap, alone }
+import ./plan { Count, Plan, Reserve, Route, Swap }
 import ./share { Share }
 import ./study { Scope, Study, Target, TraitGroup }
 
@@ -19,10 +19,16 @@ table Keyword | word: Str     | example: Str                   | repeats: Bool =
   chromosomes | "chromosomes" | "chromosomes 11"
   crossover   | "crossover"   | "crossover 10%"
   at_risk     | "at-risk"     | "at-risk 3"
+  shelf_life  | "shelf-life"  | "shelf-life 10"
 }
 
+const reserve_example = "plan alone with reserve 25% every year renewed every 10 years"
+
 // A plan can't be checked until the study's length is known, so it keeps its line's number.
-data ListedPlan { line: Int, plan: Plan }
+data ListedPlan { line: Int, swap: Swap?, reserve: ListedReserve? }
+
+// A reserve's shelf life is on another line, which may come later.
+data ListedReserve { chance: Share, interval: Count, renewal: Count? }
 
 // The settings that have been read so far.
 type Draft {
@@ -38,6 +44,7 @@ type Draft {
   crossover: Share = 100_000,
   at_risk: Count = 3,
   target: Target? = none,
+  shelf_life: Count? = none,
 }
   claim @crossover <= 500_000 and every group in @groups { group.frequency > 0 }
   claim have_own_names(@groups) and every group in @groups { @group_names.has(group.name) }
@@ -50,6 +57,13 @@ pub fn parse(text: Str) -> Study {
   claim if succeeds {
     every listed in result.plans {
       if listed.swap is some(swap) { swap.interval <= result.years }
+    }
+  }
+
+  // So is the year of its first draw.
+  claim if succeeds {
+    every listed in result.plans {
+      if listed.reserve is some(reserve) { reserve.interval <= result.years }
     }
   }
 
@@ -124,12 +138,12 @@ fn Draft.add(edit self, line: Int, first: Str, rest: [Str]) {
     (:one_trait, [frequency, _, ..]) => @add_group(read_group("1", frequency, rest[1..]))
     (:traits, [count, "at", frequency, _, ..]) =>
       @add_group(read_group(count, frequency, rest[3..]))
-    (:plan, _) =>
-      @plans.push(ListedPlan { line, plan: read_plan(rest) else fail keyword.misshapen() })
+    (:plan, _) => @plans.push(read_plan(line, rest) else fail misshapen_plan(rest))
     (:target, _) => @target = read_target(rest) else fail keyword.misshapen()
     (:chromosomes, [count]) => @chromosomes = read_count(count)
     (:crossover, [chance]) => @crossover = read_crossover(chance)
     (:at_risk, [count]) => @at_risk = read_count(count)
+    (:shelf_life, [count]) => @shelf_life = read_count(count)
     else => fail keyword.misshapen()
   }
 }
@@ -152,8 +166,9 @@ fn Draft.finish(take self) -> Study {
   if @groups.is_empty() { fail Keyword.one_trait.missing() }
   if @plans.is_empty() { fail Keyword.plan.missing() }
   target = @target else fail Keyword.target.missing()
+  plans = @plans.map(listed => listed.finish(@shelf_life))
 
-  if growers == 1 and @plans.any(listed => listed.plan.swap is not none) {
+  if growers == 1 and @plans.any(listed => listed.swap is not none) {
     fail Mistake { message: "swapping seed takes at least two growers" }
   }
 
@@ -164,12 +179,12 @@ fn Draft.finish(take self) -> Study {
   }
 
   for listed in @plans {
-    if listed.plan.swap is some(swap) and swap.interval > @years {
-      fail Mistake {
-        line: listed.line,
-        message: "this plan's first swap is in year {swap.interval}, "
-          + "but the study ends in year {@years}",
-      }
+    if listed.swap is some(swap) and swap.interval > @years {
+      fail listed.starts_too_late("swap", swap.interval, @years)
+    }
+
+    if listed.reserve is some(reserve) and reserve.interval > @years {
+      fail listed.starts_too_late("draw", reserve.interval, @years)
     }
   }
 
@@ -180,12 +195,33 @@ fn Draft.finish(take self) -> Study {
     years: @years,
     plantings: @plantings,
     selfing_rates: @selfing_rates,
-    plans: @plans.map(listed => listed.plan),
+    plans,
     groups: @groups,
     chromosomes: @chromosomes,
     crossover: @crossover,
     at_risk: @at_risk,
     target,
+  }
+}
+
+fn ListedPlan.finish(self, shelf_life: Count?) -> Plan {
+  ListedReserve { chance, interval, renewal } = @reserve else return Plan { swap: @swap }
+  years = shelf_life else fail Keyword.shelf_life.missing()
+  Plan { swap: @swap, reserve: Reserve { chance, interval, renewal, shelf_life: years } }
+}
+
+fn ListedPlan.starts_too_late(self, event: Str, first_year: Count, years: Count) -> Mistake {
+  Mistake {
+    line: @line,
+    message: "this plan's first {event} is in year {first_year}, but the study ends in year {years}",
+  }
+}
+
+fn misshapen_plan(words: [Str]) -> Mistake {
+  if words.has("with") or words.has("reserve") {
+    Mistake { message: "expected a line like: {reserve_example}" }
+  } else {
+    Keyword.plan.misshapen()
   }
 }
 
@@ -215,22 +251,57 @@ fn printed_name(words: [Str]) -> Text {
   unicode.format_table([[words.join(" ")]], []).words().list().join(" ")
 }
 
-// Returns none if the words don't have the shape of a plan.
-fn read_plan(words: [Str]) -> Plan? {
-  (route, chance, interval) = match words {
-    ["alone"] => return alone
-    [route, chance, "every", "year"] => (route, chance, "1")
-    [route, chance, "every", interval, "year" | "years"] => (route, chance, interval)
-    else => return none
+// Returns none if the words don't have the shape of a plan, even if a number is wrong too.
+fn read_plan(line: Int, words: [Str]) -> ListedPlan? {
+  (swap_words, rest) = try cut_swap(words)
+  reserve_words = if rest.is_empty() { none } else { some(try match_reserve(rest)) }
+  ListedPlan {
+    line,
+    swap: swap_words.map(swap => swap.read_numbers()),
+    reserve: reserve_words.map(reserve => reserve.read_numbers()),
   }
+}
 
-  swap = Swap {
-    route: try Route.from_name(route),
-    chance: read_share(chance),
-    interval: read_count(interval),
+// The two parts of a plan's line, with their numbers still to be read.
+data SwapWords { route: Route, chance: Str, interval: Str }
+data ReserveWords { chance: Str, interval: Str, renewal: Str? = none }
+
+// Returns the swap that a plan starts with, unless that's `alone`, and the words after it.
+fn cut_swap(words: [Str]) -> (SwapWords?, [Str])? {
+  if words is ["alone", ..] { return (none, words[1..]) }
+  [route, chance, ..] = words else return none
+  (interval, rest) = try cut_interval(words[2..])
+  (SwapWords { route: try Route.from_name(route), chance, interval }, rest)
+}
+
+fn match_reserve(words: [Str]) -> ReserveWords? {
+  ["with", "reserve", chance, ..] = words else return none
+  (interval, rest) = try cut_interval(words[3..])
+  if rest.is_empty() { return ReserveWords { chance, interval } }
+  if rest[0] != "renewed" { return none }
+  (renewal, []) = (try cut_interval(rest[1..])) else return none
+  ReserveWords { chance, interval, renewal }
+}
+
+// Returns the number in a leading "every 5 years", and the words after that phrase.
+fn cut_interval(words: [Str]) -> (Str, [Str])? {
+  match words {
+    ["every", interval, "year" | "years", ..] => (interval, words[3..])
+    ["every", "year", ..] => ("1", words[2..])
+    else => none
   }
+}
 
-  Plan { swap }
+fn SwapWords.read_numbers(self) -> Swap {
+  Swap { route: @route, chance: read_share(@chance), interval: read_count(@interval) }
+}
+
+fn ReserveWords.read_numbers(self) -> ListedReserve {
+  ListedReserve {
+    chance: read_share(@chance),
+    interval: read_count(@interval),
+    renewal: @renewal.map(years => read_count(years)),
+  }
 }
 
 // Returns none if the words don't have the shape of a target.

@@ -1,4 +1,5 @@
 import sim
+import ./plan { alone }
 
 const shortest = """
   growers 2
@@ -17,9 +18,11 @@ const every_setting = shortest + """
   traits 20 at 1% unseen genes
   plan ring 10% every 3 years
   plan pool 0.5% every year
+  plan alone with reserve 25% every 2 years renewed every 8 years
   chromosomes 11
   crossover 50%
   at-risk 7
+  shelf-life 12
   """
 
 fn mistake_in(text: Str) -> Mistake {
@@ -37,6 +40,7 @@ test "every setting is read" {
       alone,
       Plan { swap: Swap { route: :ring, chance: 100_000, interval: 3 } },
       Plan { swap: Swap { route: :pool, chance: 5000, interval: 1 } },
+      Plan { reserve: Reserve { chance: 250_000, interval: 2, renewal: 8, shelf_life: 12 } },
     ],
     groups: [
       TraitGroup { name: "purple pods", count: 1, frequency: 25_000 },
@@ -98,7 +102,9 @@ test "an unusual line break is harmless with nothing on one side of it" {
 }
 
 test "a plan reads back as it's described" (plan: Plan) {
-  expect parse("{shortest}years 4294967295\nplan {plan.describe()}").plans[1] == plan
+  shelf_life = plan.reserve?.shelf_life else 1
+  text = "{shortest}years 4294967295\nplan {plan.describe()}\nshelf-life {shelf_life}"
+  expect parse(text).plans[1] == plan
 }
 
 test "a bad line is refused, with its number" {
@@ -117,6 +123,10 @@ test "a bad line is refused, with its number" {
     ("plan star 5% every year", "expected a line like: plan"),
     ("plan ring 101% every year", "'101%' isn't a percentage"),
     ("plan ring 5% every 0 years", "'0' isn't a whole number"),
+    ("plan ring with every year", "'with' isn't a percentage"),
+    ("plan alone with reserve 25 every year", "'25' isn't a percentage"),
+    ("plan ring 5% every 0 years with reserve 25 every year", "'0' isn't a whole number"),
+    ("shelf-life 10 years", "expected a line like: shelf-life 10"),
     ("crossover 50.1%", "crossover can't be over 50%"),
   )
 
@@ -133,6 +143,9 @@ test "wherever a count is refused, the limits in the message can be typed in its
     ("every 3 years", "every N years"),
     ("chromosomes 11", "chromosomes N"),
     ("at-risk 7", "at-risk N"),
+    ("every 2 years", "every N years"),
+    ("every 8 years", "every N years"),
+    ("shelf-life 12", "shelf-life N"),
   )
 
   bad = each("1,000", "1_000", "1.0", "1e3", "+5", "-1", "ten", "0", "4294967296")
@@ -223,18 +236,87 @@ test "the first plan that would never swap is refused, wherever the years are gi
   }
 }
 
-test "any other mistake is reported before a swap that never comes" {
+test "any other mistake is reported before a swap or a draw that never comes" {
   (good, bad) = each(
     ("plan alone", "plan"),
     ("plan alone", "trait 5% purple pods"),
     ("selfing 5% 95%", ""),
     ("growers 2", "growers 1"),
     ("20 5", "2147483648"),
+    ("shelf-life 5", "plan alone with reserve 5% every year"),
   )
 
-  faulty = shortest.replace(good, bad)
-  expect mistake_in("plan pool 5% every 31 years\n{faulty}")
-    == mistake_in("plan pool 5% every 30 years\n{faulty}")
+  faulty = "{shortest}shelf-life 5".replace(good, bad)
+  start = each("plan pool 5%", "plan alone with reserve 5%")
+  expect mistake_in("{start} every 31 years\nplan ring 5% every year\n{faulty}")
+    == mistake_in("{start} every 30 years\nplan ring 5% every year\n{faulty}")
+}
+
+test "late swaps and draws are refused plan by plan, the swap first" {
+  (swap, draw, line, first) = each(
+    (31, 32, 8, "swap is in year 31"),
+    (32, 31, 8, "swap is in year 32"),
+    (30, 1000, 8, "draw is in year 1000"),
+    (30, 30, 9, "swap is in year 40"),
+  )
+
+  text = shortest + """
+    shelf-life 5
+    plan ring 5% every {swap} years with reserve 0% every {draw} years renewed every 99 years
+    plan pool 5% every 40 years
+    """
+
+  expect mistake_in(text)
+    == Mistake { line, message: "this plan's first {first}, but the study ends in year 30" }
+}
+
+test "a lone grower may have a reserve" {
+  text = shortest.replace("growers 2", "growers 1") + "shelf-life 5\n"
+  expect parse(text + "plan alone with reserve 5% every 1 year").plans[1]
+    == Plan { reserve: Reserve { chance: 50_000, interval: 1, shelf_life: 5 } }
+}
+
+test "shelf-life is the last setting, is given once, and changes nothing without a reserve" {
+  expect mistake_in("shelf life 5").message.ends_with("crossover, at-risk, shelf-life")
+  expect mistake_in("shelf-life 5\nshelf-life 5")
+    == Mistake { line: 2, message: "shelf-life was given twice" }
+  expect parse(shortest + "shelf-life 5") == parse(shortest)
+}
+
+test "shelf-life is asked for after any other missing line, and before settings that clash" {
+  text = shortest.replace("alone", "ring 5% every year with reserve 5% every year")
+  line = text.lines()[each(0..6)]
+  expect mistake_in(text.replace(line, "")).message
+    .starts_with("the study needs a line like: {line.cut(' ').0} ")
+  expect mistake_in(text.replace("growers 2", each("growers 1", "growers 4294967295")))
+    == Mistake { message: "the study needs a line like: shelf-life 10" }
+}
+
+test "a misshapen plan is shown a reserve if it has the word with or reserve" {
+  words = each(
+    "with",
+    "reserve 25% every year",
+    "with reserve 25% every year",
+    "alone with reserve",
+    "alone with 25% every year",
+    "alone reserve 25% every year",
+    "alone with reserve 25% every 5",
+    "alone with reserve 25% every year renewed",
+    "alone with reserve 25% every year replaced every year",
+    "alone with reserve 25% every year renewed every year renewed every year",
+    "alone with reserve 25% every year with reserve 25% every year",
+    "star 5% every year with reserve 101% every year",
+    "ring 101% every year with reserve 25%",
+  )
+
+  example = "plan alone with reserve 25% every year renewed every 10 years"
+  expect mistake_in("plan {words}")
+    == Mistake { line: 1, message: "expected a line like: {example}" }
+}
+
+test "any other misshapen plan is shown a ring" {
+  words = each("", "alone renewed every year", "alone without reserves", "ring 5% # with reserve")
+  expect mistake_in("plan {words}").message == "expected a line like: plan ring 10% every 3 years"
 }
 
 test "a damaged study is read or refused, without a panic" (position: u16, new_byte: u8?) {
