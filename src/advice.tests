@@ -170,7 +170,9 @@ fn any_share() -> Text {
 
 fn any_plan(years: Int) -> Text {
   swap = "{any_share()} every {1 + Sim.below(min(years, 3))} years"
+  reserve = " with reserve {any_share()} every {1 + Sim.below(min(years, 3))} years"
   sim.one_of(["alone", "ring {swap}", "pool {swap}"])
+    + sim.one_of(["", "", reserve, "{reserve} renewed every {1 + Sim.below(5)} years"])
 }
 
 fn any_traits(number: Int) -> Text {
@@ -195,6 +197,7 @@ test "generated studies have the plain version's totals" (seed: Int) {
     chromosomes {1 + Sim.below(12)}
     crossover {sim.one_of([0, 50, Sim.below(50)])}%
     at-risk {1 + Sim.below(9)}
+    shelf-life {sim.one_of([1, 2, years, years + 1, 1 + Sim.below(years)])}
     target {sim.one_of(["every grower", "the library"])} keeps {any_share()} of traits in 50% of trials
     """
 

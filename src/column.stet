@@ -235,21 +235,52 @@ pub simd fn breed<width>(
         and is_spliced<width>(seeds, done, parents, mothers[done], fathers[done], masks)
     }
 
-    mother = plant_at<width>(parents, mothers.size, mothers[i])
-    father = plant_at<width>(parents, mothers.size, fathers[i])
-    var maternal = [u64(0); 2 * width], paternal = [u64(0); 2 * width]
-    for k in 0..2 * width {
-      maternal[k] = if k < width { mother[k] } else { father[k - width] }
-    }
+    breed_one<width>(parents, mothers, fathers, masks, i, edit seeds)
+  }
+}
 
-    for k in 0..2 * width {
-      paternal[k] = if k < width { mother[k + width] } else { father[k] }
-    }
+// Does the same for just the seeds at these positions.
+pub simd fn breed_some<width>(
+  parents: [u64],
+  mothers: [u32],
+  fathers: [u32],
+  masks: [u64],
+  positions: [u32],
+  edit seeds: [u64],
+) {
+  require fathers.size == mothers.size, parents.size >= 2 * width * mothers.size
+  require masks.size == parents.size, seeds.size == parents.size
 
-    for k in 0..2 * width {
-      at = 2 * width * i + k
-      seeds[at] = splice(Pair { maternal: maternal[k], paternal: paternal[k] }, masks[at])
-    }
+  for position in positions {
+    breed_one<width>(parents, mothers, fathers, masks, position, edit seeds)
+  }
+}
+
+inline fn breed_one<width>(
+  parents: [u64],
+  mothers: [u32],
+  fathers: [u32],
+  masks: [u64],
+  i: Size,
+  edit seeds: [u64],
+) {
+  proved require parents.size >= 2 * width * mothers.size
+  proved require masks.size == parents.size, seeds.size == parents.size
+
+  mother = plant_at<width>(parents, mothers.size, mothers[i])
+  father = plant_at<width>(parents, mothers.size, fathers[i])
+  var maternal = [u64(0); 2 * width], paternal = [u64(0); 2 * width]
+  for k in 0..2 * width {
+    maternal[k] = if k < width { mother[k] } else { father[k - width] }
+  }
+
+  for k in 0..2 * width {
+    paternal[k] = if k < width { mother[k + width] } else { father[k] }
+  }
+
+  for k in 0..2 * width {
+    at = 2 * width * i + k
+    seeds[at] = splice(Pair { maternal: maternal[k], paternal: paternal[k] }, masks[at])
   }
 }
 

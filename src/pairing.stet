@@ -35,6 +35,12 @@ pub type Pairing {
 
   // The position of the first plant in each seed's own garden. Only reading the tape needs it.
   homes: List<u32>,
+
+  // The seeds that are drawn from the reserve, whose parents are among the plants that it's from.
+  pub readonly drawn: List<u32>,
+
+  // The reserve has its own random numbers, so that it doesn't change the other seeds' parents.
+  reserve_rng: Rng,
 }
   claim @mothers.size == @layout.size() + batch
   claim @partners.size == @mothers.size and @selfing_draws.size == @mothers.size
@@ -56,7 +62,23 @@ pub fn Pairing.new(layout: Layout, plan: Plan, tape: Tape, position: Size, rng: 
   }
 
   blank = List.filled(layout.size() + batch, u32(0))
-  Pairing { layout, plan, source, mothers: blank, partners: blank, selfing_draws: blank, homes }
+  Pairing {
+    layout,
+    plan,
+    source,
+    mothers: blank,
+    partners: blank,
+    selfing_draws: blank,
+    homes,
+    drawn: [],
+    reserve_rng: branch_from(rng),
+  }
+}
+
+// Returns an unrelated stream, which is seeded by this one's next number.
+fn branch_from(stream: Rng) -> Rng {
+  var rng = copy stream
+  random.new(rng.next())
 }
 
 // The tape is slower than the stream if most of each batch goes to waste.
@@ -109,6 +131,11 @@ pub fn Pairing.choose(edit self, year: Count, tape: Tape) {
       and @father(seed, share.whole) == @mothers[seed]
   }
 
+  @choose_from_gardens(year, tape)
+  @draw_from_reserve(@plan.draw_chance_in(year))
+}
+
+inline fn Pairing.choose_from_gardens(edit self, year: Count, tape: Tape) {
   swap = @plan.swap_in(year)
   var rng = match @source {
     :stream(stream) => stream
@@ -124,6 +151,24 @@ pub fn Pairing.choose(edit self, year: Count, tape: Tape) {
 
   @draw_year(swap, edit rng)
   @source = :stream(rng)
+}
+
+// A drawn seed's parents keep the places that were chosen for them, but in any of the gardens.
+fn Pairing.draw_from_reserve(edit self, chance: Share) {
+  @drawn.clear()
+  if chance == 0 { return }
+
+  Layout { growers, plants } = @layout
+  var rng = @reserve_rng
+  for seed in 0..@layout.size() {
+    if rng.below(share.whole) >= chance { continue }
+    first = rng.below(growers) * plants
+    @mothers[seed] = u32(first + @mothers[seed] % plants)
+    @partners[seed] = u32(first + @partners[seed] % plants)
+    @drawn.push(u32(seed))
+  }
+
+  @reserve_rng = rng
 }
 
 pub simd fn Pairing.find_fathers(self, selfing: Share, edit fathers: [u32]) {

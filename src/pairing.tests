@@ -1,5 +1,5 @@
 import ./plain
-import ./plan { alone }
+import ./plan { Reserve, alone }
 import ./tape { Spacing }
 
 data Mating { mother: u32, father: u32 }
@@ -16,11 +16,15 @@ fn Pairing.matings(self, selfing: Share) -> List<Mating> {
   List.filled_by(fathers.size, i => Mating { mother: @mothers[i], father: fathers[i] })
 }
 
-fn matings_in(year: Count, layout: Layout, selfing: Share, plan: Plan) -> List<Mating> {
+fn chosen_in(year: Count, layout: Layout, plan: Plan) -> Pairing {
   tape = recording(random.new(1), draws_needed(layout, plan, year))
   var pairing = Pairing(layout, plan, tape, 0, random.new(1))
   pairing.choose(year, tape)
-  pairing.matings(selfing)
+  pairing
+}
+
+fn matings_in(year: Count, layout: Layout, selfing: Share, plan: Plan) -> List<Mating> {
+  chosen_in(year, layout, plan).matings(selfing)
 }
 
 // Returns how many of grower 3's 6,000 seeds came from each of the four gardens.
@@ -70,6 +74,45 @@ test "in a pool, seed comes evenly from all of the others" {
 
 test "no seed moves between swaps" {
   expect sources(each(1, 4, 6), each(Route.all)) == [0, 0, 0, 6000]
+}
+
+test "seeds are drawn at the given rate, evenly from every garden, and selfed as usual" {
+  swap = each(none, some(Swap { route: :ring, chance: share.whole, interval: 1 }))
+  reserve = Reserve { chance: 400_000, interval: 1, shelf_life: 1 }
+  pairing = chosen_in(1, Layout { growers: 4, plants: 6000 }, Plan { swap, reserve })
+  matings = pairing.matings(250_000)
+  drawn = pairing.drawn.filter(seed => seed >= 18_000).map(seed => matings[seed])
+  expect is_near(drawn.size, 2400) and is_near(drawn.count(seed => seed.mother == seed.father), 600)
+  for garden in 0..4 {
+    expect is_near(
+      drawn.count(seed => seed.mother / 6000 == garden and seed.father / 6000 == garden),
+      600,
+    )
+  }
+}
+
+test "the seeds that aren't drawn have the parents that they'd have with no reserve" {
+  (layout, plan) = (Layout { growers: 3, plants: 20 }, each_plan())
+  reserve = Reserve { chance: 500_000, interval: 1, shelf_life: 2 }
+  pairing = chosen_in(2, layout, Plan { ..plan, reserve })
+  without = matings_in(2, layout, 400_000, plan)
+  for seed, mating in pairing.matings(400_000) {
+    expect mating == without[seed] or pairing.drawn.has(u32(seed))
+  }
+}
+
+fn years_with_draws(interval: Count, renewal: Count?, shelf_life: Count) -> List<Int> {
+  plan = Plan { reserve: Reserve { chance: share.whole, interval, renewal, shelf_life } }
+  layout = Layout { growers: 1, plants: 3 }
+  List.filled_by(12, k => k + 1).filter(year => not chosen_in(year, layout, plan).drawn.is_empty())
+}
+
+test "seed is drawn in multiples of the interval, unless it's too old" {
+  expect years_with_draws(1, none, 3) == [1, 2, 3]
+  expect years_with_draws(5, none, 10) == [5, 10]
+  expect years_with_draws(1, 5, 2) == [1, 2, 6, 7, 11, 12]
+  expect years_with_draws(4, 4, 4) == [4, 8, 12]
+  expect years_with_draws(4, 4, 3) == []
 }
 
 // Checks four years against the plain version, and returns how many were read from the tape.

@@ -106,6 +106,17 @@ pub fn choose_parents(
   })
 }
 
+// Gives each drawn seed parents in any garden of the stored plants, which are numbered after the
+// growing ones.
+fn draw_seeds(growers: Int, plants: Int, chance: Int, edit matings: [(Int, Int)], edit rng: Rng) {
+  for edit mating in matings {
+    if rng.below(1_000_000) < chance {
+      first = (growers + rng.below(growers)) * plants
+      mating = (first + mating.0 % plants, first + mating.1 % plants)
+    }
+  }
+}
+
 fn another(count: Int, own: Int, edit rng: Rng) -> Int {
   if count == 1 { return own }
   other = rng.below(count - 1)
@@ -177,9 +188,21 @@ fn run_to_end(study: Study, plants: Int, selfing: Int, plan: Plan, sampling: Sam
     var rng = random.stream(sampling.seed, trial)
     (founders, first_dice) = sow(study, study.growers * plants, selfing, edit rng)
     var crop = founders, dice = copy first_dice
+    var stored = founders, stored_in = 0, ahead = copy rng
+    var reserve_rng = random.new(ahead.next())
     for year in 1..=study.years {
-      matings = choose_parents(study.growers, plants, selfing, plan, year, edit rng)
-      crop = breed(study, crop, matings, edit dice)
+      var matings = choose_parents(study.growers, plants, selfing, plan, year, edit rng)
+      if plan.reserve is some(reserve)
+          and year % reserve.interval == 0
+          and year <= stored_in + reserve.shelf_life {
+        draw_seeds(study.growers, plants, reserve.chance, edit matings, edit reserve_rng)
+      }
+
+      crop = breed(study, crop + stored, matings, edit dice)
+      if plan.reserve?.renewal is some(renewal) and year % renewal == 0 {
+        (stored, stored_in) = (crop, year)
+      }
+
       k = years.find(year) else continue
       gardens = crop.chunks(plants).map(garden => carriers(study, garden))
       library = List.filled(1, carriers(study, crop))

@@ -28,6 +28,27 @@ pub fn Plan.swap_in(self, year: Count) -> Swap? {
   }
 }
 
+// Returns the chance that each of this year's seeds is drawn from the reserve.
+pub fn Plan.draw_chance_in(self, year: Count) -> Share {
+  match @reserve {
+    some(reserve) if year % reserve.interval == 0 and reserve.can_be_sown_in(year) => reserve.chance
+    else => 0
+  }
+}
+
+// Returns true unless the seed is too old. A renewal in this year comes too late for its sowing.
+pub fn Reserve.can_be_sown_in(self, year: Int) -> Bool {
+  require year > 0
+
+  age = if @renewal is some(renewal) { (year - 1) % renewal + 1 } else { year }
+  age <= @shelf_life
+}
+
+// Returns true if seed from this year's plants replaces the reserve.
+pub fn Plan.renews_in(self, year: Count) -> Bool {
+  @reserve is some(reserve) and reserve.renewal is some(renewal) and year % renewal == 0
+}
+
 // Returns the year before the last swap in a study of this length, when the gardens have gone
 // longest without new seed. There's none unless the plan swaps, and has years between its swaps.
 pub fn Plan.year_before_last_swap(self, years: Count) -> Count? {

@@ -21,6 +21,10 @@ pub data Stock<width> {
 
   // One for each `width` words of the strings. Any words beyond the last trait mean nothing.
   columns: List<List<u64>>,
+
+  // The columns of the plants that its reserve's seed is from, if it has a reserve. That never runs
+  // out, so a seed is only bred from them when it's drawn.
+  stored: List<List<u64>> = [],
 }
 
 spec data Draw { crossovers: List<u64>, masks: List<u64> }
@@ -104,6 +108,12 @@ pub fn Nursery.sow<width>(
       var plants = shed.take_column<width>(size)
       inbreeding = settled_inbreeding(stock.practice.selfing)
       column.inbreed<width>(drawn, inbreeding_draws, inbreeding, edit plants)
+      if stock.practice.plan.reserve is not none {
+        var stored = shed.take_column<width>(size)
+        stored.copy_from(plants)
+        stock.stored.push(stored)
+      }
+
       stock.columns.push(plants)
     }
   }
@@ -126,6 +136,7 @@ pub fn Nursery.clear_away<width>(take self, edit shed: Shed) {
   shed.put_away(@spare)
   for stock in take @stocks {
     for plants in take stock.columns { shed.put_away(plants) }
+    for plants in take stock.stored { shed.put_away(plants) }
   }
 }
 
@@ -135,7 +146,8 @@ fn settled_inbreeding(selfing: Share) -> Share {
   selfing * share.whole / (2 * share.whole - selfing)
 }
 
-// Goes on to the next year, replacing every plant with one that's grown from saved or swapped seed.
+// Goes on to the next year, replacing every plant with one that's grown from saved, swapped or
+// stored seed. Then it renews any reserves that are due.
 pub fn Nursery.grow<width>(edit self, genome: [Segment], tape: Tape) {
   require @stocks.all(stock => stock.columns.size == genome.size.ceil_div(width))
   claim @year == old @year + 1 and @is_laid_out_as(old self)
@@ -191,6 +203,8 @@ pub fn Nursery.grow<width>(edit self, genome: [Segment], tape: Tape) {
     @draw_masks(genome, k)
     @breed_column(k)
   }
+
+  @renew_reserves()
 
   prove every k in 0..@stocks.size {
     @stocks[k].has_proper_parents((old @stocks)[k], @pairings[@stocks[k].pairing], @year)
@@ -267,8 +281,23 @@ inline fn Stock.breed<width>(
   claim @has_bred(old self, k, pairing, masks) and spare.size == (old spare).size
 
   pairing.find_fathers(@practice.selfing, edit fathers)
-  column.breed<width>(@columns[k], pairing.mothers[..fathers.size], fathers, masks, edit spare)
+  mothers = pairing.mothers[..fathers.size]
+  column.breed<width>(@columns[k], mothers, fathers, masks, edit spare)
+
+  // Drawn seeds are bred over again, so that the first pass has no choice to make for each seed.
+  if not pairing.drawn.is_empty() {
+    column.breed_some<width>(@stored[k], mothers, fathers, masks, pairing.drawn, edit spare)
+  }
+
   swap(edit @columns[k], edit spare)
+}
+
+inline fn Nursery.renew_reserves<width>(edit self) {
+  for edit stock in @stocks {
+    if stock.practice.plan.renews_in(@year) {
+      for k, edit stored in stock.stored { stored.copy_from(stock.columns[k]) }
+    }
+  }
 }
 
 // It has the same gardens, and the same stocks under the same practices.

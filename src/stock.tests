@@ -1,6 +1,6 @@
 import ./column { pair_at }
 import ./genes { Pair }
-import ./plan { Count, Swap, alone }
+import ./plan { Count, Reserve, Swap, alone }
 import ./tape { Spacing }
 
 // With nothing on the tape, a nursery draws from its stream as it goes.
@@ -122,4 +122,20 @@ test "a lost trait does return through a swap, and only then" {
   }
 
   expect returns > 0
+}
+
+test "a lost trait does return through a draw, and only while the seed lasts" {
+  segments = even_genome(64, 200_000)
+  reserve = Reserve { chance: 500_000, interval: 3, shelf_life: 6 }
+  var nursery = sown(segments, 1, 4, 0, Plan { reserve }), years = List<Int>()
+  founding = carried_in(nursery.pairs(0))
+  for year in 1..=12 {
+    own = carried_in(nursery.pairs(0))
+    nursery.grow(segments, blank_tape())
+    returned = carried_in(nursery.pairs(0)) & ~own
+    expect returned & ~founding == 0
+    if returned != 0 { years.push(year) }
+  }
+
+  expect years == [3, 6]
 }

@@ -32,6 +32,7 @@ data Setup {
   practices: List<Practice>,
   spacing: Spacing,
   nursery_bytes: Size,
+  has_reserves: Bool,
 }
 
 // Returns a list for each planting, with a ledger for each of the study's practices.
@@ -54,6 +55,7 @@ pub fn run(study: Study, sampling: Sampling, memory: Size = nursery_bytes) -> Li
     practices: study.practices(),
     spacing: Spacing(tape_size(study)),
     nursery_bytes: memory,
+    has_reserves: study.plans.any(plan => plan.reserve is not none),
   }
 
   batch_size = sampling.trials.ceil_div(setup.batch_count())
@@ -211,8 +213,10 @@ fn Setup.run_trial(
 }
 
 fn Setup.stocks_at_once(self, layout: Layout, width: Size) -> Int {
-  // A plant has 16 bytes for each word of its strings, and 12 for its parents.
-  max(1, @nursery_bytes / layout.size() / (16 * @genome.size.round_up(width) + 12))
+  // A plant has 16 bytes for each word of its strings, and 12 for its parents. A reserve takes
+  // about as much again.
+  plant_bytes = (16 * @genome.size.round_up(width) + 12) * if @has_reserves { 2 } else { 1 }
+  max(1, @nursery_bytes / layout.size() / plant_bytes)
 }
 
 fn Setup.run_planting<width>(

@@ -1,6 +1,6 @@
 import ./ledger { Totals }
 import ./plain
-import ./plan { Plan, Swap }
+import ./plan { Plan, Reserve, Swap }
 import ./share
 import ./study { Scope, Target, TraitGroup }
 
@@ -24,6 +24,7 @@ fn sample_study(scope: Scope, years: Count, kept: share.Share) -> Study {
 }
 
 const pool = Plan { swap: Swap { route: :pool, chance: 100_000, interval: 4 } }
+const reserve = Reserve { chance: 250_000, interval: 2, renewal: 3, shelf_life: 2 }
 
 test "the totals agree with counting one trait at a time on one core" {
   (scope, kept) = each((Scope.grower, 420_000), (Scope.library, 700_000))
@@ -51,7 +52,7 @@ test "the totals are the same however few stocks fit in memory" {
     ..sample_study(:grower, 4, 500_000),
     plantings: [2, 5],
     selfing_rates: [0, 700_000],
-    plans: [alone, pool, alone],
+    plans: [alone, pool, Plan { reserve }, alone],
   }
 
   sampling = Sampling { trials: 2, seed: 7 }
