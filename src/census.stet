@@ -1,7 +1,7 @@
 // Counts the traits that the gardens have lost.
 part proofs/census
 
-import ./crop { Crop }
+import ./crop { Crop, Fate }
 import ./genes { has, word_bits }
 import ./genome { trait_bits }
 import ./plan { Count }
@@ -43,14 +43,15 @@ pub fn Losses.of<width>(nursery: Nursery<width>, stock: Size, traits: Size) -> L
         traits,
         proof_only(crop),
       ).lost
-      proof count_marks<width>(lost, k, crop, garden * layout.plants, layout.plants, 0, 0)
+      proof count_marks<width>(lost, k, crop, :grower, garden, :lost)
       losses.by_growers += count_traits<width>(lost)
       proof carriers_add_up(crop, garden * layout.plants, layout.plants)
       everywhere = in_both<width>(everywhere, lost)
     }
 
-    proof count_marks<width>(everywhere, k, crop, 0, layout.growers * layout.plants, 0, 0)
-    losses.by_library += count_traits<width>(everywhere)
+    gone = except<width>(everywhere, in_reserve(nursery, stock, k, traits))
+    proof count_marks<width>(gone, k, crop, :library, 0, :lost)
+    losses.by_library += count_traits<width>(gone)
   }
 
   losses
@@ -106,7 +107,7 @@ pub fn Census.of<width>(
       invariant lost_here == crop.lost_in(scope, garden, done)
       invariant at_risk_here == crop.at_risk_in(scope, garden, done, at_risk)
 
-      found = tally_garden<width>(
+      var found = tally_garden<width>(
         plants,
         garden * garden_size,
         garden_size,
@@ -115,16 +116,12 @@ pub fn Census.of<width>(
         traits,
         proof_only(crop),
       )
-      proof count_marks<width>(found.lost, k, crop, garden * garden_size, garden_size, 0, 0)
-      proof count_marks<width>(
-        found.at_risk,
-        k,
-        crop,
-        garden * garden_size,
-        garden_size,
-        1,
-        at_risk,
-      )
+      if scope is :library {
+        found = found.with_reserve(in_reserve(nursery, stock, k, traits))
+      }
+
+      proof count_marks<width>(found.lost, k, crop, scope, garden, :lost)
+      proof count_marks<width>(found.at_risk, k, crop, scope, garden, :at_risk(at_risk))
       lost_here += count_traits<width>(found.lost)
       at_risk_here += count_traits<width>(found.at_risk)
       for word in 0..min(width, traits.ceil_div(word_bits) - k * width) {
@@ -141,6 +138,46 @@ pub fn Census.of<width>(
 
 // One garden's traits in one column. A bit that stands for no trait is 0.
 data Found<width> { lost: [u64; width], at_risk: [u64; width] }
+
+// A trait that's only in reserve isn't lost, but it's at risk.
+inline fn Found.with_reserve<width>(self, reserve: [u64; width]) -> Found<width> {
+  Found {
+    lost: except<width>(@lost, reserve),
+    at_risk: in_either<width>(@at_risk, in_both<width>(@lost, reserve)),
+  }
+}
+
+// Returns the traits of column `k` that the stock has in a reserve which could be sown next year.
+inline fn in_reserve<width>(
+  nursery: Nursery<width>,
+  stock: Size,
+  k: Size,
+  traits: Size,
+) -> [u64; width] {
+  require stock < nursery.stocks.size
+  spec crop = Crop.of(nursery, stock, traits)
+  claim every word in 0..width {
+    every at in 0..64 {
+      position = 64 * (width * k + word) + at
+      has(result[word], at) == (position < traits and crop.has_in_reserve(position))
+    }
+  }
+
+  reserve = nursery.stocks[stock].practice.plan.reserve else return [0; width]
+  if not reserve.can_be_sown_in(nursery.year + 1) { return [0; width] }
+
+  parents = nursery.stocks[stock].stored[k]
+  found = tally_garden<width>(
+    parents,
+    0,
+    nursery.layout.size(),
+    0,
+    k,
+    traits,
+    proof_only(crop.reserve_parents()),
+  )
+  except<width>(trait_bits<width>(k, traits), found.lost)
+}
 
 // Tallies the `size` plants that start at `first`, in the crop's column `k`.
 inline fn tally_garden<width>(
@@ -187,6 +224,18 @@ inline fn in_both<width>(a: [u64; width], b: [u64; width]) -> [u64; width] {
   var both = a
   for word in 0..width { both[word] &= b[word] }
   both
+}
+
+inline fn in_either<width>(a: [u64; width], b: [u64; width]) -> [u64; width] {
+  claim every word in 0..width {
+    every at in 0..64 {
+      has(result[word], at) == (has(a[word], at) or has(b[word], at))
+    }
+  }
+
+  var either = a
+  for word in 0..width { either[word] |= b[word] }
+  either
 }
 
 inline fn except<width>(a: [u64; width], b: [u64; width]) -> [u64; width] {

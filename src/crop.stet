@@ -12,6 +12,9 @@ pub spec data Crop {
   traits: Int,
   width: Int,
   columns: List<List<u64>>,
+
+  // The columns of the plants that its reserve's seed is from.
+  stored: List<List<u64>>,
 }
 
 // The plants that this stock has now.
@@ -25,6 +28,7 @@ pub spec fn Crop.of<width>(nursery: Nursery<width>, stock: Int, traits: Int) -> 
     traits,
     width,
     columns: nursery.stocks[stock].columns,
+    stored: nursery.stocks[stock].stored,
   }
 }
 
@@ -40,6 +44,9 @@ pub spec fn Crop.carries(self, plant: Int, position: Int) -> Bool {
 // How many of the `size` plants that start at `first` carry the trait.
 pub spec fn Crop.carriers(self, first: Int, size: Int, position: Int) -> Int {
   opaque
+
+  claim result >= 0
+
   range_list(0, size).count(i => @carries(first + i, position))
 }
 
@@ -52,20 +59,40 @@ pub spec fn Crop.garden_size(self, scope: Scope) -> Int {
   if scope is :grower { @layout.plants } else { @layout.growers * @layout.plants }
 }
 
-// How many of the first `traits` traits have from `low` to `high` carriers among those plants.
-pub spec fn Crop.traits_with(self, first: Int, size: Int, traits: Int, low: Int, high: Int) -> Int {
+pub spec fn Crop.reserve_parents(self) -> Crop { Crop { ..self, columns: @stored } }
+
+// There's a reserve that could be sown next year, and one of its parents carries the trait.
+pub spec fn Crop.has_in_reserve(self, position: Int) -> Bool {
+  @practice.plan.reserve is some(reserve)
+    and @year + 1 <= reserve.year_stored(@year) + reserve.shelf_life
+    and @reserve_parents().carriers(0, @layout.growers * @layout.plants, position) > 0
+}
+
+pub spec type Fate = lost | at_risk(limit: Int)
+
+// A garden keeps what its plants carry, and the library also keeps what it has in reserve. A trait
+// is at risk if it's kept, but in no more than `limit` growing plants.
+pub spec fn Crop.has_fate(self, scope: Scope, garden: Int, position: Int, fate: Fate) -> Bool {
+  growing = @carriers(garden * @garden_size(scope), @garden_size(scope), position)
+  is_kept = growing > 0 or (scope is :library and @has_in_reserve(position))
+  match fate {
+    :lost => not is_kept
+    :at_risk(limit) => is_kept and growing <= limit
+  }
+}
+
+// How many of the first `traits` traits have this fate in the garden.
+pub spec fn Crop.traits_with(self, scope: Scope, garden: Int, traits: Int, fate: Fate) -> Int {
   opaque
-  range_list(0, traits).count(position => low <= @carriers(first, size, position) <= high)
+  range_list(0, traits).count(position => @has_fate(scope, garden, position, fate))
 }
 
-// How many of the first `traits` traits no plant in the garden carries.
 pub spec fn Crop.lost_in(self, scope: Scope, garden: Int, traits: Int) -> Int {
-  @traits_with(garden * @garden_size(scope), @garden_size(scope), traits, 0, 0)
+  @traits_with(scope, garden, traits, :lost)
 }
 
-// How many of them are there, but in no more than `limit` plants.
 pub spec fn Crop.at_risk_in(self, scope: Scope, garden: Int, traits: Int, limit: Int) -> Int {
-  @traits_with(garden * @garden_size(scope), @garden_size(scope), traits, 1, limit)
+  @traits_with(scope, garden, traits, :at_risk(limit))
 }
 
 // These two are summed over the scope's gardens.

@@ -389,3 +389,90 @@ test "a misshapen reserve is shown an example of one" with scenarios {
     )
   })
 }
+
+test "the library keeps what its reserve has, and that's at risk" with scenarios {
+  study = """
+    growers 1
+    years 4
+    plantings 1
+    selfing 0%
+    at-risk 1
+    target the library keeps 0% of traits in 90% of trials
+    trait 80% red
+    shelf-life 5
+    plan alone
+    plan alone with reserve 100% every year
+    plan alone with reserve 100% every year renewed every 2 years
+    """
+
+  stdout = """
+    1 grower, 1 trait, 4 years. 500,000 trials of each planting, from seed 1.
+    Target: the library keeps 0% of traits in 90% of trials.
+    Losses are average numbers of traits.
+    A trait is at risk if the library still has it at the end, but in at most 1 plant.
+    Stored seed lasts 5 years, and the library keeps a trait while its reserve has it.
+
+    Selfing 0%, plan alone
+            lost by a grower  lost by the library   traits     trials
+    plants              yr 4                 yr 4  at risk  on target
+         1              0.19                 0.19     0.81    500,000  met
+
+    Selfing 0%, plan alone with reserve 100% every year
+            lost by a grower  lost by the library   traits     trials
+    plants              yr 4                 yr 4  at risk  on target
+         1              0.12                 0.04     0.96    500,000  met
+
+    Selfing 0%, plan alone with reserve 100% every year renewed every 2 years
+            lost by a grower  lost by the library   traits     trials
+    plants              yr 4                 yr 4  at risk  on target
+         1              0.16                 0.16     0.84    500,000  met
+
+    Recommendation: the smallest tested planting that met the target
+    selfing  plan                                                      each grower should save seed from
+         0%  alone                                                     1 plant
+         0%  alone with reserve 100% every year                        1 plant
+         0%  alone with reserve 100% every year renewed every 2 years  1 plant
+
+    """
+
+  with_tool(() => {
+    expect run_command("- --trials 500000", input: study) == CommandResult { exit_code: 0, stdout }
+  })
+}
+
+test "seed that isn't drawn is swapped, and a reserve isn't counted in its last year"
+    with scenarios {
+  study = """
+    growers 2
+    years 3
+    plantings 1
+    selfing 0%
+    at-risk 1
+    target the library keeps 0% of traits in 90% of trials
+    trait 77% red
+    shelf-life 3
+    plan ring 100% every year with reserve 50% every year
+    """
+
+  stdout = """
+    2 growers, 1 trait, 3 years. 500,000 trials of each planting, from seed 1.
+    Target: the library keeps 0% of traits in 90% of trials.
+    Losses are average numbers of traits.
+    A trait is at risk if the library still has it at the end, but in at most 1 plant.
+    Stored seed lasts 3 years, and the library keeps a trait while its reserve has it.
+
+    Selfing 0%, plan ring 100% every year with reserve 50% every year
+            lost by a grower  lost by the library   traits     trials
+    plants              yr 3                 yr 3  at risk  on target
+         1              0.17                 0.06     0.22    500,000  met
+
+    Recommendation: the smallest tested planting that met the target
+    selfing  plan                                              each grower should save seed from
+         0%  ring 100% every year with reserve 50% every year  1 plant
+
+    """
+
+  with_tool(() => {
+    expect run_command("- --trials 500000", input: study) == CommandResult { exit_code: 0, stdout }
+  })
+}

@@ -206,16 +206,25 @@ fn run_to_end(study: Study, plants: Int, selfing: Int, plan: Plan, sampling: Sam
       k = years.find(year) else continue
       gardens = crop.chunks(plants).map(garden => carriers(study, garden))
       library = List.filled(1, carriers(study, crop))
+      lasts = plan.reserve is some(reserve) and year + 1 <= stored_in + reserve.shelf_life
+      with_reserve = List.filled(1, carriers(study, if lasts { crop + stored } else { crop }))
       totals.lost_by_growers[k] += gardens.sum(counts => counts.count(count => count == 0))
-      totals.lost_by_library[k] += library[0].count(count => count == 0)
+      totals.lost_by_library[k] += with_reserve[0].count(count => count == 0)
       if year < study.years { continue }
 
-      judged = if study.target.scope is :grower { gardens } else { library }
-      for at in 0..traits {
-        totals.lost_by_group[group_of[at]] += judged.count(counts => counts[at] == 0)
+      (judged, growing) = if study.target.scope is :grower {
+        (gardens, gardens)
+      } else {
+        (with_reserve, library)
       }
 
-      totals.at_risk += judged.sum(counts => counts.count(count => 0 < count <= study.at_risk))
+      for at in 0..traits {
+        totals.lost_by_group[group_of[at]] += judged.count(counts => counts[at] == 0)
+        for garden, counts in judged {
+          totals.at_risk += Int(counts[at] > 0 and growing[garden][at] <= study.at_risk)
+        }
+      }
+
       kept = judged.map(counts => counts.count(count => count > 0))
       totals.successes += Int(kept.all(count => count * 1_000_000 >= study.target.traits * traits))
     }

@@ -39,6 +39,7 @@ pub fn Plan.draw_chance_in(self, year: Count) -> Share {
 // Returns true unless the seed is too old. A renewal in this year comes too late for its sowing.
 pub fn Reserve.can_be_sown_in(self, year: Int) -> Bool {
   require year > 0
+  claim result == (year <= @year_stored(year - 1) + @shelf_life)
 
   age = if @renewal is some(renewal) { (year - 1) % renewal + 1 } else { year }
   age <= @shelf_life
@@ -78,6 +79,11 @@ pub fn Plan.describe(self) -> Text {
 
 fn how_often(interval: Count) -> Text {
   if interval == 1 { "every year" } else { "every {interval} years" }
+}
+
+// The year of the plants that the seed is from, once any renewal in this year is done.
+pub spec fn Reserve.year_stored(self, year: Int) -> Int {
+  if @renewal is some(renewal) { year - year % renewal } else { 0 }
 }
 
 // The plan lets `donor`, who is one of the other growers, send seed to `grower` in this year.

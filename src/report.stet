@@ -39,6 +39,14 @@ fn introduction(study: Study, sampling: Sampling) -> Text {
     A trait is at risk if {scope.holder} still has it at the end, but in at most {few}.
 
     """
+    + reserve_line(study)
+}
+
+// A study has one shelf life for all of its reserves.
+fn reserve_line(study: Study) -> Text {
+  reserve = study.plans.filter_map(plan => plan.reserve).first() else return ""
+  years = reserve.shelf_life.with_noun("year", "years")
+  "Stored seed lasts {years}, and the library keeps a trait while its reserve has it.\n"
 }
 
 fn loss_table(study: Study, sampling: Sampling, finding: Finding) -> Text {

@@ -1,3 +1,4 @@
+import sim
 import ./ledger { Totals }
 import ./plain
 import ./plan { Plan, Reserve, Swap }
@@ -28,7 +29,7 @@ const reserve = Reserve { chance: 250_000, interval: 2, renewal: 3, shelf_life: 
 
 test "the totals agree with counting one trait at a time on one core" {
   (scope, kept) = each((Scope.grower, 420_000), (Scope.library, 700_000))
-  plan = each(alone, pool)
+  plan = each(alone, pool, Plan { ..pool, reserve })
   study = Study { ..sample_study(scope, 12, kept), plans: [plan] }
   sampling = Sampling { trials: 70, seed: 7 }
   totals = run(study, sampling)[0][0].totals
@@ -41,6 +42,45 @@ test "each trait's own losses agree too" {
   study = Study { ..sample_study(each(Scope.all), 12, 0), groups }
   sampling = Sampling { trials: 10, seed: 7 }
   expect run(study, sampling)[0][0].totals == plain.run(study, 5, 100_000, alone, sampling)
+}
+
+test "a reserve at 0% changes no grower's figures, but the library keeps more" {
+  plan = each(alone, pool)
+  unused = Reserve { chance: 0, interval: 1, renewal: each(none, some(5)), shelf_life: 20 }
+  study = Study {
+    ..sample_study(:grower, 12, 420_000),
+    plans: [plan, Plan { ..plan, reserve: unused }],
+  }
+
+  ledgers = run(study, Sampling { trials: 20, seed: 7 })[0]
+  (without, stored) = (ledgers[0].totals, ledgers[1].totals)
+  expect Totals { ..stored, lost_by_library: without.lost_by_library } == without
+  expect stored.lost_by_library[1] < without.lost_by_library[1]
+}
+
+test "the library never regains a trait, as its reserve is drawn on, expires and is renewed" (
+  seed: Int,
+) {
+  drawn_on = Reserve {
+    chance: 250_000 * Sim.below(5),
+    interval: 1 + Sim.below(4),
+    renewal: Count.of(Sim.below(7)),
+    shelf_life: 1 + Sim.below(7),
+  }
+
+  groups = List.filled(70, TraitGroup { name: "gene", count: 1, frequency: 100_000 })
+  var lost = List.filled(70, 0)
+  for years in 1..=10 {
+    study = Study {
+      ..sample_study(:library, years, 0),
+      groups,
+      plans: [Plan { ..pool, reserve: drawn_on }],
+    }
+
+    now = run(study, Sampling { trials: 1, seed })[0][0].totals.lost_by_group
+    for k in 0..70 { expect now[k] >= lost[k] }
+    lost = now
+  }
 }
 
 fn totals_in(ledgers: [List<Ledger>]) -> List<List<Totals>> {

@@ -21,6 +21,24 @@ spec fn marks<width>(
   }
 }
 
+// They're set for just the traits that have this fate in the garden.
+spec fn marks_fate<width>(
+  words: [u64; width],
+  k: Int,
+  crop: Crop,
+  scope: Scope,
+  garden: Int,
+  fate: Fate,
+) -> Bool {
+  every word in 0..width {
+    every at in 0..64 {
+      position = 64 * (width * k + word) + at
+      has(words[word], at)
+        == (position < crop.traits and crop.has_fate(scope, garden, position, fate))
+    }
+  }
+}
+
 spec fn ones_in<width>(words: [u64; width], count: Int) -> Int {
   decreases count
 
@@ -52,24 +70,20 @@ proof fn count_bits(
   bits: Int,
   start: Int,
   crop: Crop,
-  first: Int,
-  size: Int,
-  low: Int,
-  high: Int,
+  scope: Scope,
+  garden: Int,
+  fate: Fate,
 ) {
   require 0 <= start, 0 <= bits <= 64
   require every at in 0..64 {
-    has(word, at)
-      == (start + at < crop.traits and low <= crop.carriers(first, size, start + at) <= high)
+    has(word, at) == (start + at < crop.traits and crop.has_fate(scope, garden, start + at, fate))
   }
 
   decreases bits
-  claim crop.traits_with(first, size, min(crop.traits, start + bits), low, high)
-    == crop.traits_with(first, size, min(crop.traits, start), low, high) + ones_below(word, bits)
+  claim crop.traits_with(scope, garden, min(crop.traits, start + bits), fate)
+    == crop.traits_with(scope, garden, min(crop.traits, start), fate) + ones_below(word, bits)
 
-  if bits > 0 {
-    count_bits(word, bits - 1, start, crop, first, size, low, high)
-  }
+  if bits > 0 { count_bits(word, bits - 1, start, crop, scope, garden, fate) }
 }
 
 proof fn count_words<width>(
@@ -77,20 +91,19 @@ proof fn count_words<width>(
   count: Int,
   k: Int,
   crop: Crop,
-  first: Int,
-  size: Int,
-  low: Int,
-  high: Int,
+  scope: Scope,
+  garden: Int,
+  fate: Fate,
 ) {
-  require 0 <= k, 0 <= count <= width, marks<width>(words, k, crop, first, size, low, high)
+  require 0 <= k, 0 <= count <= width, marks_fate<width>(words, k, crop, scope, garden, fate)
   decreases count
-  claim crop.traits_with(first, size, min(crop.traits, 64 * (width * k + count)), low, high)
-    == crop.traits_with(first, size, min(crop.traits, 64 * width * k), low, high)
+  claim crop.traits_with(scope, garden, min(crop.traits, 64 * (width * k + count)), fate)
+    == crop.traits_with(scope, garden, min(crop.traits, 64 * width * k), fate)
       + ones_in<width>(words, count)
 
   if count > 0 {
-    count_words<width>(words, count - 1, k, crop, first, size, low, high)
-    count_bits(words[count - 1], 64, 64 * (width * k + count - 1), crop, first, size, low, high)
+    count_words<width>(words, count - 1, k, crop, scope, garden, fate)
+    count_bits(words[count - 1], 64, 64 * (width * k + count - 1), crop, scope, garden, fate)
     ones_are_counted(words[count - 1])
   }
 }
@@ -99,17 +112,16 @@ proof fn count_marks<width>(
   words: [u64; width],
   k: Int,
   crop: Crop,
-  first: Int,
-  size: Int,
-  low: Int,
-  high: Int,
+  scope: Scope,
+  garden: Int,
+  fate: Fate,
 ) {
-  require 0 <= k, marks<width>(words, k, crop, first, size, low, high)
-  claim crop.traits_with(first, size, min(crop.traits, 64 * width * (k + 1)), low, high)
-    == crop.traits_with(first, size, min(crop.traits, 64 * width * k), low, high)
+  require 0 <= k, marks_fate<width>(words, k, crop, scope, garden, fate)
+  claim crop.traits_with(scope, garden, min(crop.traits, 64 * width * (k + 1)), fate)
+    == crop.traits_with(scope, garden, min(crop.traits, 64 * width * k), fate)
       + ones_in<width>(words, width)
 
-  count_words<width>(words, width, k, crop, first, size, low, high)
+  count_words<width>(words, width, k, crop, scope, garden, fate)
 }
 
 proof fn same_carriers<width>(
