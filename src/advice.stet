@@ -1,7 +1,7 @@
 // Tries each planting under each plan, and recommends one.
 import ./crop { Crop }
 import ./ledger { Totals, is_grown_as, keeps_enough }
-import ./plan { Count, Plan }
+import ./plan { Count, Plan, Refill }
 import ./share { Share }
 import ./study { Practice, Study }
 import ./trials { Sampling }
@@ -13,8 +13,8 @@ pub data Outcome {
   // For each census year, the crops that those are the totals of.
   crops: ProofOnly<List<List<Crop>>> = proof_only([]),
 
-  // The same, for the year before the plan's last swap.
-  crops_before_swap: ProofOnly<List<Crop>> = proof_only([]),
+  // The same, for the year before the last of each Refill.
+  crops_before: ProofOnly<[List<Crop>; 2]> = proof_only([[], []]),
 }
 
 // What the trials showed for one plan at one selfing rate.
@@ -85,15 +85,17 @@ pub fn compare(study: Study, sampling: Sampling) -> List<Finding> {
 
   // The successes that decide a shortfall are the trials that had enough traits in its year.
   claim every finding in result {
-    if finding.plan.year_before_last_swap(study.years) is some(year) {
-      every outcome in finding.outcomes {
-        harvest = outcome.crops_before_swap
-        harvest.size == sampling.trials
-          and (every crop in harvest {
-            is_grown_as(crop, study, outcome.plants, finding.practice(), year)
-          })
-          and outcome.totals.successes_before_swap
-            == harvest.count(crop => keeps_enough(crop, study.target))
+    every refill: Refill {
+      if finding.plan.year_before_last(refill, study.years) is some(year) {
+        every outcome in finding.outcomes {
+          harvest = outcome.crops_before[Int(refill)]
+          harvest.size == sampling.trials
+            and (every crop in harvest {
+              is_grown_as(crop, study, outcome.plants, finding.practice(), year)
+            })
+            and outcome.totals.successes_before[Int(refill)]
+              == harvest.count(crop => keeps_enough(crop, study.target))
+        }
       }
     }
   }
@@ -106,7 +108,7 @@ pub fn compare(study: Study, sampling: Sampling) -> List<Finding> {
         some(shortfall) => if shortfall.enough is some(enough) { enough > plants }
         none => if study.target.trials > 0 and 2 <= swap.interval <= study.years {
           any outcome in finding.outcomes {
-            outcome.plants == plants and outcome.totals.successes_before_swap > 0
+            outcome.plants == plants and outcome.totals.successes_before[Int(Refill.swap)] > 0
           }
         }
       }
@@ -121,7 +123,7 @@ pub fn compare(study: Study, sampling: Sampling) -> List<Finding> {
         plants: study.plantings[i],
         totals: ledgers[i][k].totals,
         crops: ledgers[i][k].crops,
-        crops_before_swap: ledgers[i][k].crops_before_swap,
+        crops_before: ledgers[i][k].crops_before,
       }
     })
 
@@ -169,10 +171,10 @@ fn find_shortfall(
   claim is_shortfall(result, study, plan, outcomes, recommended, trial_count)
 
   plants = try recommended
-  year = try plan.year_before_last_swap(study.years)
+  year = try plan.year_before_last(:swap, study.years)
   needed = study.target.trials
   met_then = outcomes.filter(outcome => {
-    share.is_reached(needed, outcome.totals.successes_before_swap, trial_count)
+    share.is_reached(needed, outcome.totals.successes_before[Int(Refill.swap)], trial_count)
   })
 
   if met_then.any(outcome => outcome.plants == plants) { return none }
@@ -207,7 +209,7 @@ spec fn is_shortfall(
   trial_count: Int,
 ) -> Bool {
   plants = recommended else return answer is none
-  year = plan.year_before_last_swap(study.years) else return answer is none
+  year = plan.year_before_last(:swap, study.years) else return answer is none
   needed = study.target.trials
   met_then = outcomes.filter(outcome => met_before_swap(outcome, trial_count, needed))
   match answer {
@@ -219,7 +221,7 @@ spec fn is_shortfall(
 }
 
 spec fn met_before_swap(outcome: Outcome, trial_count: Int, needed: Int) -> Bool {
-  outcome.totals.successes_before_swap * 1_000_000 >= needed * trial_count
+  outcome.totals.successes_before[Int(Refill.swap)] * 1_000_000 >= needed * trial_count
 }
 
 pub spec fn met(outcome: Outcome, trial_count: Int, needed: Int) -> Bool {

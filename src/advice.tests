@@ -38,9 +38,9 @@ fn shortfall_for(rows: [(Count, Int, Int)]) -> Shortfall? {
     target every grower keeps 100% of traits in 95% of trials
     """)
 
-  outcomes = rows.map(((plants, successes_before_swap, successes)) => {
+  outcomes = rows.map(((plants, before_swap, successes)) => {
     blank = Totals { lost_by_growers: [], lost_by_library: [], lost_by_group: [] }
-    Outcome { plants, totals: Totals { ..blank, successes, successes_before_swap } }
+    Outcome { plants, totals: Totals { ..blank, successes, successes_before: [before_swap, 0] } }
   })
 
   find_shortfall(study, study.plans[0], outcomes, recommend(outcomes, 200, 950_000), 200)

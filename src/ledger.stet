@@ -2,7 +2,7 @@
 import ./census { Census, Losses }
 import ./crop { Crop }
 import ./genome { GroupPart }
-import ./plan { Count, Plan }
+import ./plan { Count, Plan, Refill }
 import ./share
 import ./stock { Nursery }
 import ./study { Practice, Study, Target }
@@ -20,8 +20,9 @@ pub data Totals {
   // The number of trials that ended with enough traits.
   successes: Int = 0,
 
-  // The number that had enough in the year before the plan's last swap, if there is such a year.
-  successes_before_swap: Int = 0,
+  // For each Refill, the number that had enough in the year before the last, if there's such a
+  // year.
+  successes_before: [Int; 2] = [0, 0],
 }
 
 pub type Ledger {
@@ -30,8 +31,8 @@ pub type Ledger {
   // For each census year, the crops that have been counted. Only proofs keep them.
   pub readonly crops: ProofOnly<List<List<Crop>>>,
 
-  // The same, for the year before the plan's last swap.
-  pub readonly crops_before_swap: ProofOnly<List<Crop>>,
+  // The same, for the year before the last of each Refill.
+  pub readonly crops_before: ProofOnly<[List<Crop>; 2]>,
 }
 
 pub spec fn Ledger.is_true_of(
@@ -41,15 +42,23 @@ pub spec fn Ledger.is_true_of(
   plants: Int,
   practice: Practice,
 ) -> Bool {
-  @totals.are_of(@crops, study, years, plants, practice)
-    and is_count_before_swap(
-      @totals.successes_before_swap, @crops_before_swap, study, plants, practice,
+  @totals.are_of(@crops, study, years, plants, practice) and every refill: Refill {
+    at = Int(refill)
+    is_count_before(
+      refill,
+      @totals.successes_before[at],
+      @crops_before[at],
+      study,
+      plants,
+      practice,
     )
+  }
 }
 
-// The crops are of this planting and this practice, in the year before the plan's last swap, and
+// The crops are of this planting and this practice, in the year before the last such refill, and
 // exactly this many of them have enough traits.
-pub spec fn is_count_before_swap(
+pub spec fn is_count_before(
+  refill: Refill,
   successes: Int,
   crops: [Crop],
   study: Study,
@@ -58,7 +67,7 @@ pub spec fn is_count_before_swap(
 ) -> Bool {
   opaque
   (every crop in crops {
-    practice.plan.year_before_last_swap(study.years) is some(year)
+    practice.plan.year_before_last(refill, study.years) is some(year)
       and is_grown_as(crop, study, plants, practice, year)
   }) and successes == crops.count(crop => keeps_enough(crop, study.target))
 }
@@ -115,7 +124,7 @@ pub spec fn keeps_enough(crop: Crop, target: Target) -> Bool {
 // Returns a ledger in which nothing has been counted.
 pub fn Ledger.new(study: Study, years: [Count]) -> Ledger {
   require years.size > 0
-  claim result.has_counted(0) and result.crops_before_swap.size == 0
+  claim result.has_counted(0) and every crops in result.crops_before { crops.size == 0 }
   claim every plants: Count {
     every practice: Practice { result.is_true_of(study, years, plants, practice) }
   }
@@ -129,7 +138,7 @@ pub fn Ledger.new(study: Study, years: [Count]) -> Ledger {
   Ledger {
     totals,
     crops: proof_only(years.map(_ => no_crops())),
-    crops_before_swap: proof_only([]),
+    crops_before: proof_only([no_crops(), no_crops()]),
   }
 }
 
@@ -140,11 +149,13 @@ pub spec fn Ledger.has_counted(self, trials: Int) -> Bool {
   every crops in @crops { crops.size == trials }
 }
 
-// If the plan has a year before its last swap, it has that year's crop from each of this many
-// trials, and from one more if that has got so far by `reached`.
+// If the plan has a year before its last swap or draw, it has that year's crop from each of this
+// many trials, and from one more if that has got so far by `reached`.
 pub spec fn Ledger.has_judged(self, study: Study, plan: Plan, trials: Int, reached: Int) -> Bool {
-  if plan.year_before_last_swap(study.years) is some(year) {
-    @crops_before_swap.size == if year <= reached { trials + 1 } else { trials }
+  every refill: Refill {
+    if plan.year_before_last(refill, study.years) is some(year) {
+      @crops_before[Int(refill)].size == if year <= reached { trials + 1 } else { trials }
+    }
   }
 }
 
@@ -188,7 +199,7 @@ pub fn Ledger.add_census<width>(
     k,
     (old @crops)[k] + [Crop.of(nursery, stock, survey.study.all_traits())],
   )
-  claim @crops_before_swap == old @crops_before_swap
+  claim @crops_before == old @crops_before
 
   Study { at_risk, target, .. } = survey.study
   traits = survey.traits
@@ -211,9 +222,10 @@ pub fn Ledger.add_census<width>(
   @totals.successes += Int(is_success)
 }
 
-// Judges one of the nursery's stocks, in the year before its plan's last swap.
-pub fn Ledger.judge_before_swap<width>(
+// Judges one of the nursery's stocks, in the year before its plan's last swap or draw.
+pub fn Ledger.judge_before<width>(
   edit self,
+  refill: Refill,
   survey: Survey,
   nursery: Nursery<width>,
   stock: Size,
@@ -222,18 +234,22 @@ pub fn Ledger.judge_before_swap<width>(
   spec plants = nursery.layout.plants
   spec practice = nursery.stocks[stock].practice
   spec crop = Crop.of(nursery, stock, survey.study.all_traits())
-  proved require practice.plan.year_before_last_swap(survey.study.years) == nursery.year
+  proved require practice.plan.year_before_last(refill, survey.study.years) == nursery.year
   proved require nursery.layout.growers == survey.study.growers
   proved require @is_true_of(survey.study, survey.years, plants, practice)
   claim @is_true_of(survey.study, survey.years, plants, practice)
-  claim @crops_before_swap == old @crops_before_swap + [crop] and @crops == old @crops
+  claim @crops_before == with_crop(old @crops_before, refill, crop) and @crops == old @crops
 
   Study { at_risk, target, .. } = survey.study
   traits = survey.traits
-  @crops_before_swap = proof_only(@crops_before_swap + [crop])
+  @crops_before = proof_only(with_crop(@crops_before, refill, crop))
   census = Census.of(nursery, stock, traits, target.scope, at_risk, (_, _) => {})
   is_success = share.is_reached(target.traits, traits - census.worst, traits)
-  @totals.successes_before_swap += Int(is_success)
+  @totals.successes_before[Int(refill)] += Int(is_success)
+}
+
+spec fn with_crop(crops: [List<Crop>; 2], refill: Refill, crop: Crop) -> [List<Crop>; 2] {
+  if Int(refill) == 0 { [crops[0] + [crop], crops[1]] } else { [crops[0], crops[1] + [crop]] }
 }
 
 // Adds in the ledger of some other trials.
@@ -248,7 +264,7 @@ pub fn Ledger.add(
   proved require other.is_true_of(survey.study, survey.years, plants, practice)
   claim @crops.size == other.crops.size
   claim every k, crops in @crops { crops == (old @crops)[k] + other.crops[k] }
-  claim @crops_before_swap == old @crops_before_swap + other.crops_before_swap
+  claim every k, crops in @crops_before { crops == (old @crops_before)[k] + other.crops_before[k] }
   claim @is_true_of(survey.study, survey.years, plants, practice)
 
   add_each(edit @totals.lost_by_growers, other.totals.lost_by_growers)
@@ -256,9 +272,10 @@ pub fn Ledger.add(
   add_each(edit @totals.lost_by_group, other.totals.lost_by_group)
   @totals.at_risk += other.totals.at_risk
   @totals.successes += other.totals.successes
-  @totals.successes_before_swap += other.totals.successes_before_swap
+  add_each(edit @totals.successes_before, other.totals.successes_before)
   @crops = proof_only(range_list(0, @crops.size).map(k => @crops[k] + other.crops[k]))
-  @crops_before_swap = proof_only(@crops_before_swap + other.crops_before_swap)
+  @crops_before =
+    proof_only([@crops_before[0] + other.crops_before[0], @crops_before[1] + other.crops_before[1]])
 }
 
 fn add_each(edit sums: [Int], more: [Int]) {

@@ -161,13 +161,15 @@ fn carriers(study: Study, plants: [Plant]) -> List<Int> {
 pub fn run(study: Study, plants: Int, selfing: Int, plan: Plan, sampling: Sampling) -> Totals {
   var totals = run_to_end(study, plants, selfing, plan, sampling)
 
-  // The year before the last swap is counted just as if the study had ended then.
-  if plan.swap is some(swap) and swap.interval >= 2 {
-    var last_swap = 0
-    while last_swap + swap.interval <= study.years { last_swap += swap.interval }
-    if last_swap > 0 {
-      shorter = Study { ..study, years: last_swap - 1 }
-      totals.successes_before_swap = run_to_end(shorter, plants, selfing, plan, sampling).successes
+  // The year before the last swap, or the last draw, is counted just as if the study had ended
+  // then.
+  for k, given in [plan.swap?.interval, plan.reserve?.interval] {
+    interval = given else continue
+    var last = 0
+    while last + interval <= study.years { last += interval }
+    if interval >= 2 and last > 0 {
+      shorter = Study { ..study, years: last - 1 }
+      totals.successes_before[k] = run_to_end(shorter, plants, selfing, plan, sampling).successes
     }
   }
 

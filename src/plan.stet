@@ -20,6 +20,9 @@ pub data Plan { swap: Swap? = none, reserve: Reserve? = none }
 
 pub const alone = Plan {}
 
+// The ways that seed comes into a garden.
+pub type Refill = swap | draw
+
 // Returns the swap that takes place before this year's sowing, if there is one.
 pub fn Plan.swap_in(self, year: Count) -> Swap? {
   match @swap {
@@ -50,17 +53,23 @@ pub fn Plan.renews_in(self, year: Count) -> Bool {
   @reserve is some(reserve) and reserve.renewal is some(renewal) and year % renewal == 0
 }
 
-// Returns the year before the last swap in a study of this length, when the gardens have gone
-// longest without new seed. There's none unless the plan swaps, and has years between its swaps.
-pub fn Plan.year_before_last_swap(self, years: Count) -> Count? {
-  claim (result is not none) == (@swap is some(swap) and 2 <= swap.interval <= years)
-  claim if result is some(year) and @swap is some(swap) {
-    (year + 1) % swap.interval == 0 and year < years <= year + swap.interval
+// Returns the year before the last swap or draw in a study of this length, when the gardens have
+// gone longest without one. There's none unless the plan has them, with years in between.
+pub fn Plan.year_before_last(self, refill: Refill, years: Count) -> Count? {
+  spec given = if refill is :swap { @swap?.interval } else { @reserve?.interval }
+  claim (result is not none) == (given is some(gap) and 2 <= gap <= years)
+  claim if result is some(year) and given is some(gap) {
+    (year + 1) % gap == 0 and year < years <= year + gap
   }
 
-  match @swap {
-    some(swap) if 2 <= swap.interval <= years => Count(years - years % swap.interval - 1)
-    else => none
+  interval = try @interval_of(refill)
+  if 2 <= interval <= years { Count(years - years % interval - 1) } else { none }
+}
+
+pub fn Plan.interval_of(self, refill: Refill) -> Count? {
+  match refill {
+    :swap => @swap?.interval
+    :draw => @reserve?.interval
   }
 }
 

@@ -6,7 +6,7 @@ import ./dice { seed_draws }
 import ./genome { Segment }
 import ./ledger { Ledger, Survey }
 import ./pairing { Layout, draws_needed, gains_from_tape }
-import ./plan { Count, alone }
+import ./plan { Count, Refill, alone }
 import ./stock { Nursery }
 import ./study { Practice, Study }
 import ./tape { Spacing, Tape }
@@ -277,7 +277,7 @@ fn Setup.follow<width>(
 
     while nursery.year < census_year {
       nursery.grow(@genome, tape)
-      @judge_before_swaps(nursery, edit ledgers, done, proof_only(k))
+      @judge_before_refills(nursery, edit ledgers, done, proof_only(k))
     }
 
     for stock, edit ledger in ledgers {
@@ -297,8 +297,8 @@ fn Setup.follow<width>(
   }
 }
 
-// Judges each stock whose plan has its last swap next year.
-inline fn Setup.judge_before_swaps<width>(
+// Judges each stock whose plan has its last swap or draw next year.
+inline fn Setup.judge_before_refills<width>(
   self,
   nursery: Nursery<width>,
   edit ledgers: [Ledger],
@@ -322,8 +322,10 @@ inline fn Setup.judge_before_swaps<width>(
     }
 
     plan = nursery.stocks[stock].practice.plan
-    if plan.year_before_last_swap(@survey.study.years) == nursery.year {
-      ledger.judge_before_swap(@survey, nursery, stock)
+    for refill in Refill.all {
+      if plan.year_before_last(refill, @survey.study.years) == nursery.year {
+        ledger.judge_before(refill, @survey, nursery, stock)
+      }
     }
   }
 }

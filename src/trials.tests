@@ -115,13 +115,13 @@ test "losses are counted each decade, and in the last year" {
 }
 
 test "a plan that swaps every 2 years or more is also judged in the year before its last swap" {
-  expect pool.year_before_last_swap(each(4..8)) == 3
-  expect pool.year_before_last_swap(8) == 7
-  expect pool.year_before_last_swap(3) is none
-  expect alone.year_before_last_swap(8) is none
+  expect pool.year_before_last(:swap, each(4..8)) == 3
+  expect pool.year_before_last(:swap, 8) == 7
+  expect pool.year_before_last(:swap, 3) is none
+  expect alone.year_before_last(:swap, 8) is none
 
   yearly = Plan { swap: Swap { route: :ring, chance: 100_000, interval: 1 } }
-  expect yearly.year_before_last_swap(8) is none
+  expect yearly.year_before_last(:swap, 8) is none
 }
 
 test "the year before the last swap has its own successes, even if it's a census year" {
@@ -130,5 +130,15 @@ test "the year before the last swap has its own successes, even if it's a census
   sampling = Sampling { trials: 20, seed: 7 }
   totals = run(study, sampling)[0][0].totals
   expect totals == plain.run(study, 5, 100_000, plan, sampling)
-  expect totals.successes_before_swap > 0
+  expect totals.successes_before[Int(Refill.swap)] > 0
+}
+
+test "so does the year before the last draw, whether or not it's the swap's" {
+  (scope, kept) = each((Scope.grower, 450_000), (Scope.library, 700_000))
+  plan = Plan { ..pool, reserve: Reserve { ..reserve, interval: each(4, 5, 11) } }
+  study = Study { ..sample_study(scope, 12, kept), plans: [plan] }
+  sampling = Sampling { trials: 20, seed: 7 }
+  totals = run(study, sampling)[0][0].totals
+  expect totals == plain.run(study, 5, 100_000, plan, sampling)
+  expect totals.successes_before[Int(Refill.draw)] > 0
 }
