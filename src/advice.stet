@@ -23,10 +23,11 @@ pub data Finding {
   plan: Plan,
   outcomes: List<Outcome>,
   recommended: Count?,
-  shortfall: Shortfall? = none,
+  swap_shortfall: Shortfall? = none,
+  draw_shortfall: Shortfall? = none,
 }
 
-// The recommended planting missed the target in this year, the one before the plan's last swap.
+// The recommended planting missed the target in this year, the one before the last swap or draw.
 pub data Shortfall {
   year: Count,
 
@@ -77,10 +78,17 @@ pub fn compare(study: Study, sampling: Sampling) -> List<Finding> {
   }
 
   claim every finding in result {
-    is_shortfall(
-      finding.shortfall, study, finding.plan, finding.outcomes, finding.recommended,
-      sampling.trials,
-    )
+    every refill: Refill {
+      is_shortfall(
+        finding.shortfall(refill),
+        refill,
+        study,
+        finding.plan,
+        finding.outcomes,
+        finding.recommended,
+        sampling.trials,
+      )
+    }
   }
 
   // The successes that decide a shortfall are the trials that had enough traits in its year.
@@ -100,15 +108,18 @@ pub fn compare(study: Study, sampling: Sampling) -> List<Finding> {
     }
   }
 
-  // Nobody is told a size that failed in every trial before the last swap, unless they're warned.
-  // And the warning never asks for fewer plants.
+  // Nobody is told a size that failed in every trial before the last swap or draw, unless they're
+  // warned. And the warning never asks for fewer plants.
   claim every finding in result {
-    if finding.recommended is some(plants) and finding.plan.swap is some(swap) {
-      match finding.shortfall {
-        some(shortfall) => if shortfall.enough is some(enough) { enough > plants }
-        none => if study.target.trials > 0 and 2 <= swap.interval <= study.years {
-          any outcome in finding.outcomes {
-            outcome.plants == plants and outcome.totals.successes_before[Int(Refill.swap)] > 0
+    every refill: Refill {
+      if finding.recommended is some(plants)
+          and finding.plan.interval_of(refill) is some(interval) {
+        match finding.shortfall(refill) {
+          some(shortfall) => if shortfall.enough is some(enough) { enough > plants }
+          none => if study.target.trials > 0 and 2 <= interval <= study.years {
+            any outcome in finding.outcomes {
+              outcome.plants == plants and outcome.totals.successes_before[Int(refill)] > 0
+            }
           }
         }
       }
@@ -128,14 +139,19 @@ pub fn compare(study: Study, sampling: Sampling) -> List<Finding> {
     })
 
     recommended = recommend(outcomes, sampling.trials, study.target.trials)
-    shortfall = find_shortfall(study, plan, outcomes, recommended, sampling.trials)
-    findings.push(Finding { selfing, plan, outcomes, recommended, shortfall })
+    swap_shortfall = find_shortfall(:swap, study, plan, outcomes, recommended, sampling.trials)
+    draw_shortfall = find_shortfall(:draw, study, plan, outcomes, recommended, sampling.trials)
+    findings.push(Finding { selfing, plan, outcomes, recommended, swap_shortfall, draw_shortfall })
   }
 
   findings
 }
 
 spec fn Finding.practice(self) -> Practice { Practice { selfing: @selfing, plan: @plan } }
+
+spec fn Finding.shortfall(self, refill: Refill) -> Shortfall? {
+  if refill is :swap { @swap_shortfall } else { @draw_shortfall }
+}
 
 pub fn Outcome.meets(self, trial_count: Count, needed: Share) -> Bool {
   share.is_reached(needed, @totals.successes, trial_count)
@@ -160,21 +176,22 @@ fn recommend(outcomes: [Outcome], trial_count: Count, needed: Share) -> Count? {
     .map(outcome => outcome.plants)
 }
 
-// A swap refills the gardens, so the last year can hide that they fail between swaps.
+// A swap or a draw refills the gardens, so the last year can hide that they fail in between.
 fn find_shortfall(
+  refill: Refill,
   study: Study,
   plan: Plan,
   outcomes: [Outcome],
   recommended: Count?,
   trial_count: Count,
 ) -> Shortfall? {
-  claim is_shortfall(result, study, plan, outcomes, recommended, trial_count)
+  claim is_shortfall(result, refill, study, plan, outcomes, recommended, trial_count)
 
   plants = try recommended
-  year = try plan.year_before_last(:swap, study.years)
+  year = try plan.year_before_last(refill, study.years)
   needed = study.target.trials
   met_then = outcomes.filter(outcome => {
-    share.is_reached(needed, outcome.totals.successes_before[Int(Refill.swap)], trial_count)
+    share.is_reached(needed, outcome.totals.successes_before[Int(refill)], trial_count)
   })
 
   if met_then.any(outcome => outcome.plants == plants) { return none }
@@ -198,10 +215,11 @@ spec fn is_smallest_to_meet(
   }
 }
 
-// There's a shortfall just if the recommended planting missed in the year before the last swap. It
-// gives that year, and the smallest planting that met the target in both years.
+// There's a shortfall just if the recommended planting missed in the year before the last refill.
+// It gives that year, and the smallest planting that met the target in both years.
 spec fn is_shortfall(
   answer: Shortfall?,
+  refill: Refill,
   study: Study,
   plan: Plan,
   outcomes: [Outcome],
@@ -209,9 +227,9 @@ spec fn is_shortfall(
   trial_count: Int,
 ) -> Bool {
   plants = recommended else return answer is none
-  year = plan.year_before_last(:swap, study.years) else return answer is none
+  year = plan.year_before_last(refill, study.years) else return answer is none
   needed = study.target.trials
-  met_then = outcomes.filter(outcome => met_before_swap(outcome, trial_count, needed))
+  met_then = outcomes.filter(outcome => met_before(refill, outcome, trial_count, needed))
   match answer {
     none => any outcome in met_then { outcome.plants == plants }
     some(shortfall) => (every outcome in met_then { outcome.plants != plants })
@@ -220,8 +238,8 @@ spec fn is_shortfall(
   }
 }
 
-spec fn met_before_swap(outcome: Outcome, trial_count: Int, needed: Int) -> Bool {
-  outcome.totals.successes_before[Int(Refill.swap)] * 1_000_000 >= needed * trial_count
+spec fn met_before(refill: Refill, outcome: Outcome, trial_count: Int, needed: Int) -> Bool {
+  outcome.totals.successes_before[Int(refill)] * 1_000_000 >= needed * trial_count
 }
 
 pub spec fn met(outcome: Outcome, trial_count: Int, needed: Int) -> Bool {

@@ -43,7 +43,7 @@ fn shortfall_for(rows: [(Count, Int, Int)]) -> Shortfall? {
     Outcome { plants, totals: Totals { ..blank, successes, successes_before: [before_swap, 0] } }
   })
 
-  find_shortfall(study, study.plans[0], outcomes, recommend(outcomes, 200, 950_000), 200)
+  find_shortfall(:swap, study, study.plans[0], outcomes, recommend(outcomes, 200, 950_000), 200)
 }
 
 test "there's a shortfall just if the recommended planting missed before the last swap" {

@@ -1,6 +1,7 @@
 // Words the findings for the librarian.
 import unicode { Align }
 import ./advice { Finding, Shortfall, met }
+import ./plan { Refill }
 import ./share
 import ./study { Study }
 import ./trials { Sampling }
@@ -150,35 +151,44 @@ fn verdict(study: Study, sampling: Sampling, finding: Finding) -> Text {
     outcome.plants > plants and not outcome.meets(sampling.trials, study.target.trials)
   })
 
+  is_same_year = finding.swap_shortfall?.year == finding.draw_shortfall?.year
   plants.with_noun("plant", "plants")
     + (if is_shaky { " (but a larger planting missed)" } else { "" })
-    + (if finding.shortfall is some(shortfall) { shortfall_note(shortfall) } else { "" })
+    + shortfall_note(finding.swap_shortfall, :swap)
+    + (if is_same_year { "" } else { shortfall_note(finding.draw_shortfall, :draw) })
 }
 
-fn shortfall_note(shortfall: Shortfall) -> Text {
-  enough = shortfall.enough.map(plants => plants.with_commas()) else "more than was tested"
-  " (in year {shortfall.year.with_commas()}, before the last swap, it takes {enough})"
+fn shortfall_note(shortfall: Shortfall?, refill: Refill) -> Text {
+  Shortfall { year, enough } = shortfall else return ""
+  needed = enough.map(plants => plants.with_commas()) else "more than was tested"
+  " (in year {year.with_commas()}, before the last {refill.name}, it takes {needed})"
 }
 
 // The recommended planting, with a warning just if a larger one missed the target, and then a note
-// just if it has a shortfall.
+// for each shortfall, unless that would repeat a year.
 spec fn wording(finding: Finding, trial_count: Int, needed: Int) -> [u8] {
   plants = finding.recommended else return "no tested planting met the target"
   is_steady = every outcome in finding.outcomes {
     outcome.plants <= plants or met(outcome, trial_count, needed)
   }
 
+  is_repeat = finding.swap_shortfall is some(swap)
+    and finding.draw_shortfall is some(draw)
+    and swap.year == draw.year
   decimal_with_commas(plants)
     + (if plants == 1 { " plant" } else { " plants" })
     + (if is_steady { "" } else { " (but a larger planting missed)" })
-    + note_wording(finding.shortfall)
+    + note_wording(finding.swap_shortfall, "swap")
+    + (if is_repeat { "" } else { note_wording(finding.draw_shortfall, "draw") })
 }
 
-spec fn note_wording(shortfall: Shortfall?) -> [u8] {
+spec fn note_wording(shortfall: Shortfall?, refill: [u8]) -> [u8] {
   Shortfall { year, enough } = shortfall else return ""
   " (in year "
     + decimal_with_commas(year)
-    + ", before the last swap, it takes "
+    + ", before the last "
+    + refill
+    + ", it takes "
     + (if enough is some(plants) { decimal_with_commas(plants) } else { "more than was tested" })
     + ")"
 }

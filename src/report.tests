@@ -66,9 +66,11 @@ test "it says when nothing met the target, or a larger planting missed it" {
 }
 
 test "both of the note's numbers take commas" {
-  shortfall = Shortfall { year: 1999, enough: 1000 }
-  expect verdict(study_file.parse(sample), sampling, Finding { ..finding(90, 90, 5), shortfall })
-    == "5 plants (in year 1,999, before the last swap, it takes 1,000)"
+  swap_shortfall = Shortfall { year: 1999, enough: 1000 }
+  expect verdict(study_file.parse(sample), sampling, Finding {
+    ..finding(90, 90, 5),
+    swap_shortfall,
+  }) == "5 plants (in year 1,999, before the last swap, it takes 1,000)"
 }
 
 test "each named trait or group has its chance of being lost" {
@@ -97,24 +99,40 @@ fn expected_ending(study: Study, finding: Finding, drawn: Sampling) -> Text {
     ending.add(" (but a larger planting missed)")
   }
 
-  swap = finding.plan.swap else return ending
-  if swap.interval == 1 { return ending }
-  var last_swap = study.years
-  while last_swap % swap.interval != 0 { last_swap -= 1 }
-  before = enough_in(last_swap - 1, study, finding, drawn)
-  if before.has(plants) { return ending }
-  in_both = before.filter(size => at_end.has(size)).min()
-  needed = if in_both is some(size) { "{size}" } else { "more than was tested" }
-  "{ending} (in year {last_swap - 1}, before the last swap, it takes {needed})"
+  var judged = Set<Int>()
+  for (name, given) in [
+    ("swap", finding.plan.swap?.interval),
+    ("draw", finding.plan.reserve?.interval),
+  ] {
+    interval = given else continue
+    var last = study.years
+    while last % interval != 0 { last -= 1 }
+    if interval == 1 or judged.has(last) { continue }
+    judged.add(last)
+    before = enough_in(last - 1, study, finding, drawn)
+    if before.has(plants) { continue }
+    in_both = before.filter(size => at_end.has(size)).min()
+    needed = if in_both is some(size) { "{size}" } else { "more than was tested" }
+    ending.add(" (in year {last - 1}, before the last {name}, it takes {needed})")
+  }
+
+  ending
 }
 
-fn any_swap(years: Int) -> Text {
+fn any_schedule(years: Int) -> Text {
   chance = sim.one_of([0, 50, 100, Sim.below(100)])
   interval = sim.one_of([years, 1 + Sim.below(years), 1 + Sim.below(min(years, 3))])
-  "{sim.one_of(["ring", "pool"])} {chance}% every {interval} years"
+  "{chance}% every {interval} years"
 }
 
-test "a row has a note just if its planting would miss before the last swap" (seed: Int) {
+fn any_swap(years: Int) -> Text { "{sim.one_of(["ring", "pool"])} {any_schedule(years)}" }
+
+fn any_reserve(years: Int) -> Text {
+  "with reserve {any_schedule(years)}"
+    + sim.one_of(["", " renewed every {1 + Sim.below(25)} years"])
+}
+
+test "a row has a note just if its planting would miss before the last swap or draw" (seed: Int) {
   set_time_limit(120s)
   years = 1 + Sim.below(24)
   scope = sim.one_of(["every grower", "every grower", "the library"])
@@ -127,6 +145,9 @@ test "a row has a note just if its planting would miss before the last swap" (se
     plan {any_swap(years)}
     plan alone
     plan {any_swap(years)}
+    plan alone {any_reserve(years)}
+    plan {any_swap(years)} {any_reserve(years)}
+    shelf-life {years}
     target {scope} keeps {50 + Sim.below(40)}% of traits in {sim.one_of([50, 75, 100])}% of trials
     """)
 

@@ -1,6 +1,6 @@
 // Reads a study, which has one setting on each line. README.md describes them.
 import unicode
-import ./plan { Count, Plan, Reserve, Route, Swap }
+import ./plan { Count, Plan, Refill, Reserve, Route, Swap }
 import ./share { Share }
 import ./study { Scope, Study, Target, TraitGroup }
 
@@ -180,11 +180,11 @@ fn Draft.finish(take self) -> Study {
 
   for listed in @plans {
     if listed.swap is some(swap) and swap.interval > @years {
-      fail listed.starts_too_late("swap", swap.interval, @years)
+      fail listed.starts_too_late(:swap, swap.interval, @years)
     }
 
     if listed.reserve is some(reserve) and reserve.interval > @years {
-      fail listed.starts_too_late("draw", reserve.interval, @years)
+      fail listed.starts_too_late(:draw, reserve.interval, @years)
     }
   }
 
@@ -210,10 +210,11 @@ fn ListedPlan.finish(self, shelf_life: Count?) -> Plan {
   Plan { swap: @swap, reserve: Reserve { chance, interval, renewal, shelf_life: years } }
 }
 
-fn ListedPlan.starts_too_late(self, event: Str, first_year: Count, years: Count) -> Mistake {
+fn ListedPlan.starts_too_late(self, refill: Refill, first_year: Count, years: Count) -> Mistake {
   Mistake {
     line: @line,
-    message: "this plan's first {event} is in year {first_year}, but the study ends in year {years}",
+    message: "this plan's first {refill.name} is in year {first_year}, "
+      + "but the study ends in year {years}",
   }
 }
 
