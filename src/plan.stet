@@ -48,6 +48,23 @@ pub fn Reserve.can_be_sown_in(self, year: Int) -> Bool {
   age <= @shelf_life
 }
 
+// Returns the first year of a study this long in which a draw is due, but the seed is too old.
+pub fn Plan.first_stale_draw(self, years: Count) -> Count? {
+  claim match result {
+    some(first) => first <= years
+      and @has_stale_draw(first)
+      and every year in 1..first { not @has_stale_draw(year) }
+    none => every year in 1..=years { not @has_stale_draw(year) }
+  }
+
+  reserve = try @reserve
+  for year in 1..=years {
+    if year % reserve.interval == 0 and not reserve.can_be_sown_in(year) { return year }
+  }
+
+  none
+}
+
 // Returns true if seed from this year's plants replaces the reserve.
 pub fn Plan.renews_in(self, year: Count) -> Bool {
   @reserve is some(reserve) and reserve.renewal is some(renewal) and year % renewal == 0
@@ -93,6 +110,12 @@ fn how_often(interval: Count) -> Text {
 // The year of the plants that the seed is from, once any renewal in this year is done.
 pub spec fn Reserve.year_stored(self, year: Int) -> Int {
   if @renewal is some(renewal) { year - year % renewal } else { 0 }
+}
+
+spec fn Plan.has_stale_draw(self, year: Int) -> Bool {
+  @reserve is some(reserve)
+    and year % reserve.interval == 0
+    and year > reserve.year_stored(year - 1) + reserve.shelf_life
 }
 
 // The plan lets `donor`, who is one of the other growers, send seed to `grower` in this year.

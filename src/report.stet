@@ -1,7 +1,7 @@
 // Words the findings for the librarian.
 import unicode { Align }
 import ./advice { Finding, Shortfall, met }
-import ./plan { Refill }
+import ./plan { Count, Refill }
 import ./share
 import ./study { Study }
 import ./trials { Sampling }
@@ -128,7 +128,9 @@ fn recommendation_rows(study: Study, sampling: Sampling, findings: [Finding]) ->
     row.size == 3
       and row[0] == share.format(finding.selfing)
       and row[1] == finding.plan.describe()
-      and row[2] == wording(finding, sampling.trials, study.target.trials)
+      and row[2]
+        == wording(finding, sampling.trials, study.target.trials)
+          + stale_wording(finding.plan.first_stale_draw(study.years))
   }
 
   var rows: List<List<Text>> = [["selfing", "plan", "each grower should save seed from"]]
@@ -136,7 +138,7 @@ fn recommendation_rows(study: Study, sampling: Sampling, findings: [Finding]) ->
     rows.push([
       share.format(finding.selfing),
       finding.plan.describe(),
-      verdict(study, sampling, finding),
+      verdict(study, sampling, finding) + stale_note(finding.plan.first_stale_draw(study.years)),
     ])
   }
 
@@ -162,6 +164,13 @@ fn shortfall_note(shortfall: Shortfall?, refill: Refill) -> Text {
   Shortfall { year, enough } = shortfall else return ""
   needed = enough.map(plants => plants.with_commas()) else "more than was tested"
   " (in year {year.with_commas()}, before the last {refill.name}, it takes {needed})"
+}
+
+fn stale_note(first_stale_draw: Count?) -> Text {
+  claim result == stale_wording(first_stale_draw)
+
+  year = first_stale_draw else return ""
+  " (the reserve was too old to sow in year {year.with_commas()})"
 }
 
 // The recommended planting, with a warning just if a larger one missed the target, and then a note
@@ -191,4 +200,9 @@ spec fn note_wording(shortfall: Shortfall?, refill: [u8]) -> [u8] {
     + ", it takes "
     + (if enough is some(plants) { decimal_with_commas(plants) } else { "more than was tested" })
     + ")"
+}
+
+spec fn stale_wording(first_stale_draw: Count?) -> [u8] {
+  year = first_stale_draw else return ""
+  " (the reserve was too old to sow in year " + decimal_with_commas(year) + ")"
 }

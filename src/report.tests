@@ -119,6 +119,22 @@ fn expected_ending(study: Study, finding: Finding, drawn: Sampling) -> Text {
   ending
 }
 
+// Works out the note that follows those, by aging the seed a year at a time.
+fn expected_stale_note(study: Study, finding: Finding) -> Text {
+  reserve = finding.plan.reserve else return ""
+  var age = 0
+  for year in 1..=study.years {
+    age += 1
+    if year % reserve.interval == 0 and age > reserve.shelf_life {
+      return " (the reserve was too old to sow in year {year})"
+    }
+
+    if reserve.renewal == age { age = 0 }
+  }
+
+  ""
+}
+
 fn any_schedule(years: Int) -> Text {
   chance = sim.one_of([0, 50, 100, Sim.below(100)])
   interval = sim.one_of([years, 1 + Sim.below(years), 1 + Sim.below(min(years, 3))])
@@ -147,7 +163,7 @@ test "a row has a note just if its planting would miss before the last swap or d
     plan {any_swap(years)}
     plan alone {any_reserve(years)}
     plan {any_swap(years)} {any_reserve(years)}
-    shelf-life {years}
+    shelf-life {sim.one_of([years, 1 + Sim.below(years)])}
     target {scope} keeps {50 + Sim.below(40)}% of traits in {sim.one_of([50, 75, 100])}% of trials
     """)
 
@@ -155,6 +171,7 @@ test "a row has a note just if its planting would miss before the last swap or d
   findings = advice.compare(study, drawn)
   report = render(study, drawn, findings, false)
   for k, row in report.lines().last_items(findings.size) {
-    expect row.ends_with("  {expected_ending(study, findings[k], drawn)}")
+    stale = expected_stale_note(study, findings[k])
+    expect row.ends_with("  {expected_ending(study, findings[k], drawn)}{stale}")
   }
 }
