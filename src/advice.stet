@@ -14,7 +14,7 @@ pub data Outcome {
   crops: ProofOnly<List<List<Crop>>> = proof_only([]),
 
   // The same, for the year before the last of each Refill.
-  crops_before: ProofOnly<[List<Crop>; 2]> = proof_only([[], []]),
+  crops_before: ProofOnly<List<List<Crop>>> = proof_only([]),
 }
 
 // What the trials showed for one plan at one selfing rate.

@@ -250,8 +250,23 @@ pub simd fn breed_some<width>(
 ) {
   require fathers.size == mothers.size, parents.size >= 2 * width * mothers.size
   require masks.size == parents.size, seeds.size == parents.size
+  claim every i in positions {
+    i < mothers.size
+      and is_child<width>(seeds, i, parents, mothers[i], fathers[i])
+      and is_spliced<width>(seeds, i, parents, mothers[i], fathers[i], masks)
+  }
 
-  for position in positions {
+  claim are_same_except<width>(seeds, old seeds, mothers.size, positions)
+
+  for at, position in positions {
+    invariant every i in positions[..at] {
+      i < mothers.size
+        and is_child<width>(seeds, i, parents, mothers[i], fathers[i])
+        and is_spliced<width>(seeds, i, parents, mothers[i], fathers[i], masks)
+    }
+
+    invariant are_same_except<width>(seeds, old seeds, mothers.size, positions)
+
     breed_one<width>(parents, mothers, fathers, masks, position, edit seeds)
   }
 }
@@ -301,6 +316,14 @@ pub spec fn pair_in(column: [u64], width: Int, plant: Int, word: Int) -> Pair {
 
 spec fn word_in(words: [u64], at: Int) -> u64 {
   if 0 <= at < words.size { words[at] } else { 0 }
+}
+
+spec fn are_same_except<width>(now: [u64], before: [u64], plants: Int, positions: [u32]) -> Bool {
+  every i in 0..plants {
+    (any position in positions { position == i }) or every word in 0..width {
+      pair_in(now, width, i, word) == pair_in(before, width, i, word)
+    }
+  }
 }
 
 pub spec fn is_child<width>(

@@ -63,8 +63,7 @@ pub spec fn Crop.reserve_parents(self) -> Crop { Crop { ..self, columns: @stored
 
 // There's a reserve that could be sown next year, and one of its parents carries the trait.
 pub spec fn Crop.has_in_reserve(self, position: Int) -> Bool {
-  @practice.plan.reserve is some(reserve)
-    and @year + 1 <= reserve.year_stored(@year) + reserve.shelf_life
+  @practice.plan.has_live_reserve(@year + 1)
     and @reserve_parents().carriers(0, @layout.growers * @layout.plants, position) > 0
 }
 

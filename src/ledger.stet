@@ -32,8 +32,9 @@ pub type Ledger {
   pub readonly crops: ProofOnly<List<List<Crop>>>,
 
   // The same, for the year before the last of each Refill.
-  pub readonly crops_before: ProofOnly<[List<Crop>; 2]>,
+  pub readonly crops_before: ProofOnly<List<List<Crop>>>,
 }
+  claim @crops_before.size == 2
 
 pub spec fn Ledger.is_true_of(
   self,
@@ -238,18 +239,16 @@ pub fn Ledger.judge_before<width>(
   proved require nursery.layout.growers == survey.study.growers
   proved require @is_true_of(survey.study, survey.years, plants, practice)
   claim @is_true_of(survey.study, survey.years, plants, practice)
-  claim @crops_before == with_crop(old @crops_before, refill, crop) and @crops == old @crops
+  spec at = Int(refill)
+  claim @crops_before == (old @crops_before).with_item_at(at, (old @crops_before)[at] + [crop])
+  claim @crops == old @crops
 
   Study { at_risk, target, .. } = survey.study
   traits = survey.traits
-  @crops_before = proof_only(with_crop(@crops_before, refill, crop))
+  @crops_before = proof_only(@crops_before.with_item_at(at, @crops_before[at] + [crop]))
   census = Census.of(nursery, stock, traits, target.scope, at_risk, (_, _) => {})
   is_success = share.is_reached(target.traits, traits - census.worst, traits)
   @totals.successes_before[Int(refill)] += Int(is_success)
-}
-
-spec fn with_crop(crops: [List<Crop>; 2], refill: Refill, crop: Crop) -> [List<Crop>; 2] {
-  if Int(refill) == 0 { [crops[0] + [crop], crops[1]] } else { [crops[0], crops[1] + [crop]] }
 }
 
 // Adds in the ledger of some other trials.
@@ -274,8 +273,7 @@ pub fn Ledger.add(
   @totals.successes += other.totals.successes
   add_each(edit @totals.successes_before, other.totals.successes_before)
   @crops = proof_only(range_list(0, @crops.size).map(k => @crops[k] + other.crops[k]))
-  @crops_before =
-    proof_only([@crops_before[0] + other.crops_before[0], @crops_before[1] + other.crops_before[1]])
+  @crops_before = proof_only(range_list(0, 2).map(k => @crops_before[k] + other.crops_before[k]))
 }
 
 fn add_each(edit sums: [Int], more: [Int]) {

@@ -102,12 +102,21 @@ pub fn draws_needed(layout: Layout, plan: Plan, years: Count) -> i128 {
 }
 
 // The seed for this position has both parents in one garden. That's the grower's own, or else one
-// that the plan lets them have seed from this year.
+// that the plan lets them have seed from this year. A drawn seed may be from any garden, but only
+// if the plan has a draw this year, and the reserve is within its shelf life.
 pub spec fn Pairing.is_allowed(self, year: Int, seed: Int, selfing: Int) -> Bool {
   grower = @layout.garden_of(seed)
   source = @layout.garden_of(@mothers[seed])
   @layout.garden_of(@father(seed, selfing)) == source
-    and (source == grower or @plan.sends(year, @layout.growers, source, grower))
+    and if @is_drawn(seed) {
+      source < @layout.growers and @plan.may_draw(year)
+    } else {
+      source == grower or @plan.sends(year, @layout.growers, source, grower)
+    }
+}
+
+pub spec fn Pairing.is_drawn(self, seed: Int) -> Bool {
+  any position in @drawn { position == seed }
 }
 
 pub spec fn Pairing.follows_plan(self, year: Int) -> Bool {
@@ -136,6 +145,9 @@ pub fn Pairing.choose(edit self, year: Count, tape: Tape) {
 }
 
 inline fn Pairing.choose_from_gardens(edit self, year: Count, tape: Tape) {
+  claim @layout == old @layout and @plan == old @plan
+  claim @has_matched(open_route(@plan.swap_in(year)), @layout.size())
+
   swap = @plan.swap_in(year)
   var rng = match @source {
     :stream(stream) => stream
@@ -155,12 +167,19 @@ inline fn Pairing.choose_from_gardens(edit self, year: Count, tape: Tape) {
 
 // A drawn seed's parents keep the places that were chosen for them, but in any of the gardens.
 fn Pairing.draw_from_reserve(edit self, chance: Share) {
+  proved require @has_matched(any_garden(), @layout.size())
+  claim @layout == old @layout and @plan == old @plan
+  claim @has_matched(any_garden(), @layout.size()) and @differs_only_if_drawn(old self)
+  claim chance > 0 or @drawn.size == 0
+
   @drawn.clear()
   if chance == 0 { return }
 
   Layout { growers, plants } = @layout
   var rng = @reserve_rng
   for seed in 0..@layout.size() {
+    invariant @has_matched(any_garden(), @layout.size()) and @differs_only_if_drawn(old self)
+
     if rng.below(share.whole) >= chance { continue }
     first = rng.below(growers) * plants
     @mothers[seed] = u32(first + @mothers[seed] % plants)

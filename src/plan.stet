@@ -33,6 +33,8 @@ pub fn Plan.swap_in(self, year: Count) -> Swap? {
 
 // Returns the chance that each of this year's seeds is drawn from the reserve.
 pub fn Plan.draw_chance_in(self, year: Count) -> Share {
+  claim (result > 0) == @may_draw(year)
+
   match @reserve {
     some(reserve) if year % reserve.interval == 0 and reserve.can_be_sown_in(year) => reserve.chance
     else => 0
@@ -112,10 +114,21 @@ pub spec fn Reserve.year_stored(self, year: Int) -> Int {
   if @renewal is some(renewal) { year - year % renewal } else { 0 }
 }
 
-spec fn Plan.has_stale_draw(self, year: Int) -> Bool {
+// There's a reserve, and it's within its shelf life at this year's sowing.
+pub spec fn Plan.has_live_reserve(self, year: Int) -> Bool {
+  @reserve is some(reserve) and year <= reserve.year_stored(year - 1) + reserve.shelf_life
+}
+
+// The plan lets seed be drawn from its reserve in this year.
+pub spec fn Plan.may_draw(self, year: Int) -> Bool {
   @reserve is some(reserve)
     and year % reserve.interval == 0
-    and year > reserve.year_stored(year - 1) + reserve.shelf_life
+    and reserve.chance > 0
+    and @has_live_reserve(year)
+}
+
+spec fn Plan.has_stale_draw(self, year: Int) -> Bool {
+  @reserve is some(reserve) and year % reserve.interval == 0 and not @has_live_reserve(year)
 }
 
 // The plan lets `donor`, who is one of the other growers, send seed to `grower` in this year.

@@ -78,6 +78,10 @@ pub fn Nursery.sow<width>(
     stock.practice == practices[k] and stock.columns.size == genome.size.ceil_div(width)
   }
 
+  claim every stock in result.stocks {
+    stock.practice.plan.reserve is none or stock.stored == stock.columns
+  }
+
   var rng = stream
   size = layout.size()
   inbreeding_draws = List.filled_by(size, _ => u32(rng.below(share.whole)))
@@ -96,6 +100,7 @@ pub fn Nursery.sow<width>(
     invariant stocks.size == practices.size and every s, stock in stocks {
       stock.is_for(practices[s], pairings)
         and stock.columns.size == k
+        and (stock.practice.plan.reserve is none or stock.stored == stock.columns)
         and every plants in stock.columns { plants.size == runs.size }
     }
 
@@ -157,15 +162,17 @@ pub fn Nursery.grow<width>(edit self, genome: [Segment], tape: Tape) {
 
   claim every k in 0..@stocks.size { @stocks[k].has_nothing_new((old @stocks)[k], @layout, @year) }
 
+  claim every k in 0..@stocks.size { @stocks[k].is_renewed_on_time((old @stocks)[k], @year) }
+
   // Whatever the plan means, a trait that the whole library has lost never returns, and nor does
-  // one that a grower has lost, in a year with no swap.
+  // one that a grower has lost, in a year with no swap or draw.
   claim every k in 0..@stocks.size {
-    @stocks[k].regains_nothing((old @stocks)[k], 0, @layout.size())
+    @stocks[k].holds_nothing_new((old @stocks)[k], @layout, @year)
   }
 
   claim every k in 0..@stocks.size {
     every grower in 0..@layout.growers {
-      @stocks[k].regains_only_in_swaps((old @stocks)[k], @layout, @year, grower)
+      @stocks[k].regains_only_in_refills((old @stocks)[k], @layout, @year, grower)
     }
   }
 
@@ -183,6 +190,7 @@ pub fn Nursery.grow<width>(edit self, genome: [Segment], tape: Tape) {
   for k in 0..genome.size.ceil_div(width) {
     invariant @year == old @year + 1 and @is_laid_out_as(old self) and identical(@pairings, chosen)
     invariant @draws.size == k and are_joined<width>(@draws, @layout.size())
+    invariant every s in 0..@stocks.size { @stocks[s].stored == (old @stocks)[s].stored }
     invariant every s in 0..@stocks.size {
       every c in 0..@stocks[s].columns.size {
         (now, was) = (@stocks[s].columns[c], (old @stocks)[s].columns[c])
@@ -190,6 +198,7 @@ pub fn Nursery.grow<width>(edit self, genome: [Segment], tape: Tape) {
           are_children<width>(
             now,
             was,
+            (old @stocks)[s].stored_column(c),
             @pairings[@stocks[s].pairing],
             @stocks[s].practice.selfing,
             @draws[c].masks,
@@ -222,14 +231,14 @@ pub fn Nursery.grow<width>(edit self, genome: [Segment], tape: Tape) {
   }
 
   prove every k in 0..@stocks.size {
-    @stocks[k].regains_nothing((old @stocks)[k], 0, @layout.size())
+    @stocks[k].holds_nothing_new((old @stocks)[k], @layout, @year)
   } by {
     library_regains_nothing<width>(@stocks[k], (old @stocks)[k], @layout, @year)
   }
 
   prove every k in 0..@stocks.size {
     every grower in 0..@layout.growers {
-      @stocks[k].regains_only_in_swaps((old @stocks)[k], @layout, @year, grower)
+      @stocks[k].regains_only_in_refills((old @stocks)[k], @layout, @year, grower)
     }
   } by {
     garden_regains_nothing<width>(@stocks[k], (old @stocks)[k], @layout, @year, grower)
@@ -293,11 +302,24 @@ inline fn Stock.breed<width>(
 }
 
 inline fn Nursery.renew_reserves<width>(edit self) {
-  for edit stock in @stocks {
-    if stock.practice.plan.renews_in(@year) {
-      for k, edit stored in stock.stored { stored.copy_from(stock.columns[k]) }
-    }
+  require @year > 0
+  claim @is_laid_out_as(old self) and @year == old @year
+  claim identical(@pairings, old @pairings) and identical(@draws, old @draws)
+  claim every s in 0..@stocks.size {
+    @stocks[s].columns == (old @stocks)[s].columns
+      and @stocks[s].is_renewed_on_time((old @stocks)[s], @year)
   }
+
+  for edit stock in @stocks {
+    if stock.practice.plan.renews_in(@year) { copy_columns(stock.columns, edit stock.stored) }
+  }
+}
+
+fn copy_columns(from: [List<u64>], edit to: [List<u64>]) {
+  require to.size == from.size
+  claim to == from
+
+  for k, edit plants in to { plants.copy_from(from[k]) }
 }
 
 // It has the same gardens, and the same stocks under the same practices.
@@ -307,6 +329,28 @@ pub spec fn Nursery.is_laid_out_as<width>(self, before: Nursery<width>) -> Bool 
       and @stocks[k].pairing == before.stocks[k].pairing
       and @stocks[k].columns.size == before.stocks[k].columns.size
   }
+}
+
+// The reserve is from this year's plants if a renewal was due. Otherwise it has the same seed as
+// before, which dates from the same year.
+spec fn Stock.is_renewed_on_time<width>(self, before: Stock<width>, year: Int) -> Bool {
+  reserve = before.practice.plan.reserve else return true
+  if reserve.renewal is some(renewal) and year % renewal == 0 {
+    @stored == @columns and reserve.year_stored(year) == year
+  } else {
+    @stored == before.stored and reserve.year_stored(year) == reserve.year_stored(year - 1)
+  }
+}
+
+spec fn Stock.stored_column<width>(self, k: Int) -> [u64] {
+  if 0 <= k < @stored.size { @stored[k] } else { [] }
+}
+
+// Column `k` of the plants that this seed's parents are among.
+spec fn Stock.parents_of<width>(self, pairing: Pairing, seed: Int, k: Int) -> [u64] {
+  require 0 <= k < @columns.size
+
+  if pairing.is_drawn(seed) { @stored_column(k) } else { @columns[k] }
 }
 
 // Every bit comes from the proper parent, at the same position.
@@ -322,7 +366,13 @@ spec fn Stock.has_proper_parents<width>(
     and every i in 0..pairing.layout.size() {
       pairing.is_allowed(year, i, selfing) and every k in 0..@columns.size {
         father = pairing.father(i, selfing)
-        is_child<width>(@columns[k], i, before.columns[k], pairing.mothers[i], father)
+        is_child<width>(
+          @columns[k],
+          i,
+          before.parents_of(pairing, i, k),
+          pairing.mothers[i],
+          father,
+        )
       }
     }
 }
@@ -349,7 +399,7 @@ spec fn Stock.follows_masks<width>(
       is_spliced<width>(
         @columns[k],
         i,
-        before.columns[k],
+        before.parents_of(pairing, i, k),
         pairing.mothers[i],
         father,
         draws[k].masks,
@@ -359,7 +409,7 @@ spec fn Stock.follows_masks<width>(
 }
 
 // No trait appears from nowhere. A plant has one only if last year it was in the same garden, or in
-// one that the plan has sending seed there this year.
+// one that the plan has sending seed there this year, or if it's in a reserve that may be drawn on.
 spec fn Stock.has_nothing_new<width>(
   self,
   before: Stock<width>,
@@ -381,6 +431,8 @@ spec fn Stock.has_nothing_new<width>(
               year,
               layout.garden_of(i),
             )
+              or (before.practice.plan.may_draw(year)
+                and is_carried<width>(before.stored_column(k), layout, word, at))
           }
         }
       }
@@ -388,7 +440,7 @@ spec fn Stock.has_nothing_new<width>(
   }
 }
 
-spec fn Stock.regains_only_in_swaps<width>(
+spec fn Stock.regains_only_in_refills<width>(
   self,
   before: Stock<width>,
   layout: Layout,
@@ -396,7 +448,38 @@ spec fn Stock.regains_only_in_swaps<width>(
   grower: Int,
 ) -> Bool {
   (before.practice.plan.swap is some(swap) and swap.chance > 0 and year % swap.interval == 0)
+    or before.practice.plan.may_draw(year)
     or @regains_nothing(before, grower * layout.plants, (grower + 1) * layout.plants)
+}
+
+// The library has no trait that it lacked the year before.
+spec fn Stock.holds_nothing_new<width>(
+  self,
+  before: Stock<width>,
+  layout: Layout,
+  year: Int,
+) -> Bool {
+  opaque
+  @columns.size == before.columns.size and every k in 0..@columns.size {
+    every word in 0..width {
+      every at in 0..64 {
+        if @holds(layout, year, k, word, at) { before.holds(layout, year - 1, k, word, at) }
+      }
+    }
+  }
+}
+
+// The library has the trait growing, or in a reserve that could be sown next year.
+spec fn Stock.holds<width>(self, layout: Layout, year: Int, k: Int, word: Int, at: Int) -> Bool {
+  require 0 <= k < @columns.size
+
+  is_carried<width>(@columns[k], layout, word, at)
+    or (@practice.plan.has_live_reserve(year + 1)
+      and is_carried<width>(@stored_column(k), layout, word, at))
+}
+
+spec fn is_carried<width>(plants: [u64], layout: Layout, word: Int, at: Int) -> Bool {
+  any i in 0..layout.size() { carries(pair_in(plants, width, i, word), at) }
 }
 
 // The plants from `first` up to `end` have no trait that they all lacked before.

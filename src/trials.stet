@@ -276,6 +276,11 @@ fn Setup.follow<width>(
     }
 
     while nursery.year < census_year {
+      invariant nursery.year <= census_year and nursery.is_laid_out_as(sown)
+      invariant every i in 0..ledgers.size {
+        @has_reached(ledgers[i], sown.layout.plants, sown.stocks[i].practice, done, k, nursery.year)
+      }
+
       nursery.grow(@genome, tape)
       @judge_before_refills(nursery, edit ledgers, done, proof_only(k))
     }

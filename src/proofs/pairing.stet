@@ -18,6 +18,16 @@ spec fn open_route(swap: Swap?) -> Route? {
   if swap is some(due) and due.chance > 0 { due.route } else { none }
 }
 
+// A reserve reaches the same gardens as a pool does: the seed's own, and all of the others.
+spec fn any_garden() -> Route? { Route.pool }
+
+spec fn Pairing.differs_only_if_drawn(self, before: Pairing) -> Bool {
+  @layout == before.layout and every seed in 0..@layout.size() {
+    @is_drawn(seed)
+      or (@mothers[seed] == before.mothers[seed] and @partners[seed] == before.partners[seed])
+  }
+}
+
 // The mother and her partner grow in one garden, which is the seed's own or one on this route. They
 // aren't the same plant, unless it's the only one there.
 spec fn is_match(layout: Layout, route: Route?, seed: Int, mother: Int, partner: Int) -> Bool {

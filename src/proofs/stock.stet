@@ -15,22 +15,32 @@ spec fn Stock.has_bred<width>(
 ) -> Bool {
   @practice == before.practice
     and @pairing == before.pairing
+    and @stored == before.stored
     and @columns.size == before.columns.size
     and 0 <= k < @columns.size
     and @columns[k].size == before.columns[k].size
     and (every c in 0..@columns.size { c == k or @columns[c] == before.columns[c] })
-    and are_children<width>(@columns[k], before.columns[k], pairing, before.practice.selfing, masks)
+    and are_children<width>(
+      @columns[k],
+      before.columns[k],
+      before.stored_column(k),
+      pairing,
+      before.practice.selfing,
+      masks,
+    )
 }
 
 spec fn are_children<width>(
   seeds: [u64],
-  parents: [u64],
+  growing: [u64],
+  stored: [u64],
   pairing: Pairing,
   selfing: Share,
   masks: [u64],
 ) -> Bool {
   opaque
   every i in 0..pairing.layout.size() {
+    parents = if pairing.is_drawn(i) { stored } else { growing }
     (mother, father) = (pairing.mothers[i], pairing.father(i, selfing))
     is_child<width>(seeds, i, parents, mother, father)
       and is_spliced<width>(seeds, i, parents, mother, father, masks)
@@ -54,7 +64,8 @@ proof fn library_regains_nothing<width>(
   year: Int,
 ) {
   require stock.has_nothing_new(before, layout, year)
-  claim stock.regains_nothing(before, 0, layout.size())
+  require stock.practice == before.practice, stock.is_renewed_on_time(before, year)
+  claim stock.holds_nothing_new(before, layout, year)
 }
 
 proof fn garden_regains_nothing<width>(
@@ -65,5 +76,5 @@ proof fn garden_regains_nothing<width>(
   grower: Int,
 ) {
   require stock.has_nothing_new(before, layout, year), 0 <= grower < layout.growers
-  claim stock.regains_only_in_swaps(before, layout, year, grower)
+  claim stock.regains_only_in_refills(before, layout, year, grower)
 }
