@@ -73,6 +73,9 @@ const modeled = """
   plan alone
   plan ring 30% every 2 years
   plan pool 30% every year
+  plan alone with reserve 60% every year
+  plan pool 30% every year with reserve 60% every 2 years renewed every 3 years
+  shelf-life 2
   target every grower keeps 50% of traits in 90% of trials
   """
 
@@ -98,22 +101,30 @@ fn plain_seed(garden: [Plant], edit rng: Rng) -> Plant {
   }
 }
 
-// Returns the three gardens after four years.
-fn plain_trial(plan: Str, edit rng: Rng) -> List<List<Plant>> {
+// Returns the three gardens after four years, and the parents of any seed that lasts to a fifth.
+fn plain_trial(plan: Str, edit rng: Rng) -> (List<List<Plant>>, List<Plant>) {
   var gardens = List.filled_by(3, _ => List.filled_by(3, _ => plain_founder(edit rng)))
+  var stored = gardens, stored_in = 0
   for year in 1..=4 {
+    is_draw_due = plan == "stored" or (plan == "renewed" and year % 2 == 0)
     gardens = List.filled_by(3, grower => List.filled_by(3, _ => {
+      if is_draw_due and year <= stored_in + 2 and rng.chance(0.6) {
+        return plain_seed(stored[rng.below(3)], edit rng)
+      }
+
       steps_away = match plan {
         "ring" if year % 2 == 0 and rng.chance(0.3) => 1
-        "pool" if rng.chance(0.3) => 1 + rng.below(2)
+        "pool" | "renewed" if rng.chance(0.3) => 1 + rng.below(2)
         else => 0
       }
 
       plain_seed(gardens[(grower + steps_away) % 3], edit rng)
     }))
+
+    if plan == "renewed" and year == 3 { (stored, stored_in) = (gardens, year) }
   }
 
-  gardens
+  (gardens, if 5 <= stored_in + 2 { stored.join([]) } else { [] })
 }
 
 fn plain_lost(plants: [Plant]) -> Int {
@@ -127,12 +138,12 @@ test "the findings agree with a plain model's, on average" {
   trial_count = 2000
   findings = compare(study_file.parse(modeled), Sampling { trials: trial_count, seed: 1 })
   var rng = random.new(2)
-  for i, plan in ["alone", "ring", "pool"] {
+  for i, plan in ["alone", "ring", "pool", "stored", "renewed"] {
     var by_growers = 0, by_library = 0, successes = 0
     for _ in 0..trial_count {
-      gardens = plain_trial(plan, edit rng)
+      (gardens, in_reserve) = plain_trial(plan, edit rng)
       by_growers += gardens.sum(garden => plain_lost(garden))
-      by_library += plain_lost(gardens[0] + gardens[1] + gardens[2])
+      by_library += plain_lost(gardens[0] + gardens[1] + gardens[2] + in_reserve)
       successes += Int(gardens.all(garden => plain_lost(garden) <= 3))
     }
 
