@@ -258,15 +258,7 @@ pub simd fn breed_some<width>(
 
   claim are_same_except<width>(seeds, old seeds, mothers.size, positions)
 
-  for at, position in positions {
-    invariant every i in positions[..at] {
-      i < mothers.size
-        and is_child<width>(seeds, i, parents, mothers[i], fathers[i])
-        and is_spliced<width>(seeds, i, parents, mothers[i], fathers[i], masks)
-    }
-
-    invariant are_same_except<width>(seeds, old seeds, mothers.size, positions)
-
+  for position in positions {
     breed_one<width>(parents, mothers, fathers, masks, position, edit seeds)
   }
 }

@@ -190,7 +190,6 @@ pub fn Nursery.grow<width>(edit self, genome: [Segment], tape: Tape) {
   for k in 0..genome.size.ceil_div(width) {
     invariant @year == old @year + 1 and @is_laid_out_as(old self) and identical(@pairings, chosen)
     invariant @draws.size == k and are_joined<width>(@draws, @layout.size())
-    invariant every s in 0..@stocks.size { @stocks[s].stored == (old @stocks)[s].stored }
     invariant every s in 0..@stocks.size {
       every c in 0..@stocks[s].columns.size {
         (now, was) = (@stocks[s].columns[c], (old @stocks)[s].columns[c])

@@ -271,9 +271,6 @@ fn Setup.follow<width>(
 
   for k, census_year in @survey.years {
     invariant nursery.year == if k == 0 { 0 } else { @survey.years[k - 1] }
-    invariant every i in 0..ledgers.size {
-      @has_reached(ledgers[i], sown.layout.plants, sown.stocks[i].practice, done, k, nursery.year)
-    }
 
     while nursery.year < census_year {
       invariant nursery.year <= census_year and nursery.is_laid_out_as(sown)
