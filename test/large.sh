@@ -6,10 +6,12 @@ set -eu
 keeps_everything() {
   trials=$1
   shift
-  printf '%s\n' "$@" 'selfing 10%' 'plan pool 10% every year' \
+  printf '%s\n' "$@" 'selfing 10%' 'plan pool 10% every year' 'shelf-life 2' \
+    'plan pool 10% every year with reserve 50% every year renewed every 3 years' \
     'target every grower keeps 100% of traits in 100% of trials' > study
   "$PROGRAM" study --trials "$trials" > report
-  grep -Eq '^ *[0-9,]+( +0\.00){2,} +[0-9.,]+ +[0-9,]+  met$' report || { cat report; exit 1; }
+  perfect='^ *[0-9,]+( +0\.00){2,} +[0-9.,]+ +[0-9,]+  met$'
+  [ "$(grep -Ec "$perfect" report)" = 2 ] || { cat report; exit 1; }
 }
 
 keeps_everything 2 'growers 2' 'plantings 500000' 'traits 64 at 100% genes'
