@@ -37,7 +37,7 @@ None.
 - A plan that's misshapen anywhere is refused for that, before any bad number in it.
 - Whether a reserve could be sown next year goes by its age alone. So the library keeps its traits
   even at 0%, if next year has no draw, and in the study's last year.
-- A draw in a renewal year is from the old seed. A renewal also replaces seed that's too old.
+- A renewal also replaces seed that's too old, so draws start again after it.
 - A plan that swaps every year has no note about its last swap, so it can have the one about its
   last draw even if both fall in the last year.
 - Losses are shown for each decade and the last year. Beyond 50 years, decades are skipped so that

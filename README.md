@@ -1,8 +1,8 @@
 # How Many Plants to Save
 
 A command for a community seed library. It breeds simulated seed stocks for decades, compares plans
-for swapping seed by the traits that they lose, and recommends how many plants each grower should
-save seed from.
+for swapping and storing seed by the traits that they lose, and recommends how many plants each
+grower should save seed from.
 
     stet build
     tmp/main studies/heirloom.txt
@@ -61,11 +61,65 @@ anywhere: write `accession 12`, and not `accession #12`.
 | `plan alone` | No swapping |
 | `plan ring 10% every 5 years` | In those years, each seed has this chance of coming from the next grower along. The interval can't be longer than the study |
 | `plan pool 10% every year` | The same, but from any of the other growers |
-| `target every grower keeps 75% of traits in 90% of trials` | What's good enough in the last year. With `the library` in place of `every grower`, a trait is kept if any garden has it |
+| `plan alone with reserve 25% every year renewed every 10 years` | Any plan may end with a reserve of stored seed, as the next section explains |
+| `target every grower keeps 75% of traits in 90% of trials` | What's good enough in the last year. With `the library` in place of `every grower`, a trait is kept if any garden has it, or the reserve does |
 | `years 30` | How many generations to grow (30 by default) |
 | `chromosomes 10` | The traits are divided evenly among these, in the order listed (10) |
 | `crossover 10%` | The chance of a crossover between neighboring traits on a chromosome (10%) |
 | `at-risk 3` | A trait that's left in no more than this many plants is at risk (3) |
+| `shelf-life 10` | How many years stored seed lasts. It's needed if any plan has a reserve, and otherwise changes nothing |
+
+## Keeping a reserve
+A reserve is seed that the library stores for later years. studies/reserve.txt tries three of them
+for six growers who never swap:
+
+    growers 6
+    years 30
+    plantings 10 15 25 40 80 200
+    selfing 10%
+
+    trait 40% early ripening
+    trait 15% drought tolerance
+    trait 5% purple skin
+    trait 2% mildew resistance
+    traits 30 at 20% common unseen genes
+    traits 30 at 5% rare unseen genes
+
+    plan alone
+    plan alone with reserve 25% every year renewed every 10 years
+    plan alone with reserve 50% every 10 years renewed every 10 years
+    plan alone with reserve 25% every year
+    shelf-life 10
+
+    target every grower keeps 75% of traits in 90% of trials
+
+They need 200 plants each with no reserve, and 25 with one that's drawn on yearly and kept fresh:
+
+    selfing  plan                                                          each grower should save seed from
+        10%  alone                                                         200 plants
+        10%  alone with reserve 25% every year renewed every 10 years      25 plants
+        10%  alone with reserve 50% every 10 years renewed every 10 years  40 plants (in year 29, before the last draw, it takes 200)
+        10%  alone with reserve 25% every year                             200 plants (the reserve was too old to sow in year 11)
+
+**Storing.** The reserve starts as seed from every garden's plants of year 0, and never runs out. In
+each multiple of the `renewed` interval, after sowing and before counting, seed from that year's
+plants replaces all of it. Without `renewed`, that never happens. With `shelf-life 10`, seed that's
+stored in year 0 can be sown in years 1 to 10.
+
+**Drawing.** In each multiple of the reserve's own interval, which can't be longer than the study,
+each seed has that chance of being drawn from it. The others follow the rest of the plan, swaps
+included. A drawn seed is equally likely to be from any garden, its grower's included, and is bred
+as usual from that garden's plants of the year of storing. Nothing is drawn while it's too old.
+
+**Counting.** A grower keeps only what's growing in their garden. The library also keeps any trait
+that the reserve's parents carry, if the reserve could still be sown next year. That goes for its
+columns, its target and `--by-trait`. "At risk" counts growing plants alone, so a trait that the
+library has only in reserve is at risk.
+
+**Notes.** A plan that draws every 2 years or more is also judged in the year before its last draw,
+just as for a swap, but separately. If both are the same year, only the swap's note is given. If the
+seed is too old for a draw, the row ends with the first such year, even if no planting met the
+target. Both notes go by the calendar, even at 0%, and the last draw counts even if it's too old.
 
 ## How large a study can be
 Counts go up to 4,294,967,295, and so do the plants in all of the gardens together, but memory runs
@@ -74,6 +128,8 @@ and then exits with 102 or is killed by the system, with no report.
 
 - Each core needs about 50 bytes for each plant in the gardens, and 16 more for each 64 of its
   traits. So 20 million plants with 64 traits take about 1.3 GB on each core.
+- A reserve takes up to 8 more bytes for each plant, and another 16 for each 64 of its traits. That
+  makes those 20 million about 1.7 GB.
 - To go faster, a core may use about 70 MB on plantings that need less, and more if there are
   hundreds of pairs of a plan and a selfing rate.
 - The totals need about 80 bytes for each `trait` or `traits` line, times the numbers of plantings,
@@ -109,21 +165,26 @@ None of that changes a figure. src/plain.tests has a plain version that draws th
 - Every bit of one of a seed's strings is from the same position in one of its mother's two, and
   every bit of the other is from its father's.
 - Both parents grew in one garden: the grower's own, or one that the stock's plan has sending them
-  seed that year. That holds whether they were chosen from the tape or from the stream.
-- So a plant has a trait only if last year it was in one of those gardens. A trait that a grower has
-  lost doesn't return in a year with no swap, and one that the library has lost never does.
+  seed that year. That holds whether they were chosen from the tape or from the stream. The
+  exception is a drawn seed, whose parents are the stored plants of any one garden.
+- The stored plants are those of year 0 until the first renewal, and then those of the latest. A
+  seed is only drawn in a multiple of the reserve's interval, and never at 0% or past its shelf life.
+- So a plant has a trait only if last year it was in one of those gardens, or in a reserve that may
+  be drawn on. A trait that a grower has lost doesn't return in a year with no swap or draw, and one
+  that the library has lost never does.
 - An egg or a pollen grain changes strings at each of its own crossovers and nowhere else, along its
   whole length.
 - Each stock keeps the plan and selfing rate that it was sown with, and each year's breeding adds
   one to its year. At 100% every plant is selfed, and at 0% none is unless it's alone in its garden.
 
 These say what can happen, but not how often. So it's only tested that every plant is as likely to
-be a parent, that the first planting has your frequencies, and that swaps, crossovers and selfing
-between 0% and 100% happen at your rates. Every figure depends on those.
+be a parent, that the first planting has your frequencies, and that swaps, draws, crossovers and
+selfing between 0% and 100% happen at your rates. Every figure depends on those.
 
 **The figures** (src/crop.stet says what they mean, and src/advice.stet has the claims)
-- A trait is counted as lost just when no plant in the garden, or in the library, carries it. It's
-  at risk just when at least one plant does, and no more than the limit.
+- A trait is counted as lost just when no plant in the garden, or in the library, carries it, except
+  that the library keeps what the stored plants carry if their seed could be sown next year. It's at
+  risk just when it isn't lost, and no more growing plants than the limit carry it.
 - A trial succeeds just when every garden, or the library, ends with the target's share of traits.
 - The totals of losses, traits at risk and successes are exact sums over as many trials as you asked
   for. Each of those had that row's planting and that table's plan and selfing rate, and was counted
@@ -141,24 +202,31 @@ the totals for `--by-trait`, and turning any total into the average that's print
   planting missed the target in the year before the last swap. That year's successes are an exact
   count over as many trials. The note gives the year, and the smallest planting that met the target
   in both years, which is always a larger one, or says that none did.
+- The same goes for the note about the last draw, except that it's left out if the swap's note gives
+  the same year.
+- A row says that the reserve was too old just if it was for a draw in the study, and gives the
+  first such year.
 - The only report that's printed is that one, for the study as it was parsed and the trials that you
   asked for.
 
-Lining up the table, spelling a plan or a percentage, and printing the other tables are only tested.
+Lining up the table, spelling a plan or a percentage, and printing the rest of the report are only
+tested.
 
 **A study** that's accepted has a planting, a selfing rate, a plan and a trait. No lone grower
-swaps, no plan's interval is longer than the study, no trait starts at 0%, no two `trait` or
-`traits` lines have the same name, and `crossover` is at most 50%. Its gardens hold at most
+swaps, no plan's first swap or draw is after the study's end, no trait starts at 0%, no two `trait`
+or `traits` lines have the same name, and `crossover` is at most 50%. Its gardens hold at most
 4,294,967,295 plants, which may not fit in memory. That it means what its file says, that names
 which print alike count as the same, and that a good one is accepted, are only tested.
 
 ## What's only tested
 - The rates of founding, selfing, crossing over and swapping, against textbook genetics and a plain
   model that has a Bool for each gene. Also that parents and a pool's donors are chosen evenly.
+- The rate of drawing, that a drawn seed's garden is chosen evenly, and that a reserve at 0% changes
+  no grower's figures.
 - That the tape gives the same parents as the stream.
 - Every total, including each trait's losses, against the plain version, on real and generated
   studies.
-- That the year before the last swap is judged just as in a study that ends then.
+- That the year before the last swap or draw is judged just as in a study that ends then.
 - That a seed gives the same report on one core as on several, and the same figures as before.
 - Reading a study, the messages for its mistakes, and the rest of the report.
 
