@@ -23,6 +23,8 @@ None.
    gives that year.
 9. Seed is never sown past its shelf life.
 10. A reserve at 0% changes no grower's figures.
+11. A trial is on target just when it keeps both the target's share and every trait that I named.
+12. Naming a trait changes no figure for traits lost or at risk.
 
 ## Other rules
 - Meeting either of the target's shares exactly counts as meeting it.
@@ -46,7 +48,9 @@ None.
 - If a planting met the target but a larger one missed, the smaller is still recommended, with a
   warning.
 - A planting's figures don't depend on which other plantings, plans or selfing rates are listed.
-- Only `trait`, `traits` and `plan` lines may be repeated.
+- Only `trait`, `traits`, `plan` and `must-keep` lines may be repeated.
+- A `must-keep` name that no trait has is reported straight after any missing line, `shelf-life`
+  included, and only the first is. A name that's given twice is refused for that, even if it's unknown.
 - A trait's name is printed and compared without its direction marks, and with U+FFFD for each
   control character. Letters that only look alike, such as the two ways to encode an accent, differ.
 - Lines end with LF or CR LF. A line that has text on both sides of any other line break, such as a
