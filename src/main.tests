@@ -648,3 +648,41 @@ test "the fifth line and the notes take commas, and a plan doesn't" with scenari
     expect run_command("- --trials 10", input: study) == CommandResult { exit_code: 0, stdout }
   })
 }
+
+const mildew = """
+  growers 2
+  years 10
+  plantings 10 20 40 160
+  selfing 10%
+  trait 40% early ripening
+  trait 5% mildew resistance
+  traits 10 at 20% unseen genes
+  plan alone
+  target every grower keeps 75% of traits in 70% of trials
+
+  """
+
+test "each mistake in a must-keep line is refused" with scenarios {
+  (lines, message) = each(
+    ("must-keep # mildew resistance\n", "line 10: expected a line like: must-keep purple pods"),
+    ("must-keep early ripening\nmust-keep mildew\n", "line 11: no trait is named 'mildew'"),
+    (
+      "must-keep mildew resistance\nmust-keep mildew  resistance\n",
+      "line 11: must-keep 'mildew resistance' was given twice",
+    ),
+  )
+
+  with_tool(() => {
+    expect run_command("-", input: mildew + lines) == refusal(1, message)
+  })
+}
+
+test "a line that isn't a setting is told of must-keep" with scenarios {
+  with_tool(() => {
+    expect run_command("-", input: mildew + "keep mildew resistance\n") == refusal(
+      1,
+      "line 10: 'keep' isn't a setting. The settings are growers, years, plantings, selfing, "
+        + "trait, traits, plan, target, chromosomes, crossover, at-risk, shelf-life, must-keep",
+    )
+  })
+}

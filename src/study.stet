@@ -11,7 +11,14 @@ pub table Scope | phrase: Str    | holder: Str {
   library       | "the library"  | "the library"
 }
 
-pub data Target { scope: Scope, traits: Share, trials: Share }
+pub data Target {
+  scope: Scope,
+  traits: Share,
+  trials: Share,
+
+  // The names of the groups whose traits all have to be kept, in the order that they were given.
+  must_keep: List<Text> = [],
+}
 
 // How the growers keep their seed.
 pub data Practice { selfing: Share, plan: Plan }

@@ -20,6 +20,7 @@ table Keyword | word: Str     | example: Str                   | repeats: Bool =
   crossover   | "crossover"   | "crossover 10%"
   at_risk     | "at-risk"     | "at-risk 3"
   shelf_life  | "shelf-life"  | "shelf-life 10"
+  must_keep   | "must-keep"   | "must-keep purple pods"        | true
 }
 
 const reserve_example = "plan alone with reserve 25% every year renewed every 10 years"
@@ -45,6 +46,9 @@ type Draft {
   at_risk: Count = 3,
   target: Target? = none,
   shelf_life: Count? = none,
+
+  // The line of each `must-keep` name, whose trait may come later.
+  must_keep: Map<Text, Int> = Map(),
 }
   claim @crossover <= 500_000 and every group in @groups { group.frequency > 0 }
   claim have_own_names(@groups) and every group in @groups { @group_names.has(group.name) }
@@ -144,6 +148,7 @@ fn Draft.add(edit self, line: Int, first: Str, rest: [Str]) {
     (:crossover, [chance]) => @crossover = read_crossover(chance)
     (:at_risk, [count]) => @at_risk = read_count(count)
     (:shelf_life, [count]) => @shelf_life = read_count(count)
+    (:must_keep, [_, ..]) => @add_must_keep(line, printed_name(rest))
     else => fail keyword.misshapen()
   }
 }
@@ -159,6 +164,14 @@ fn Draft.add_group(edit self, take group: TraitGroup) {
   @groups.push(group)
 }
 
+fn Draft.add_must_keep(edit self, line: Int, name: Str) {
+  if @must_keep.has(name) {
+    fail Mistake { message: "must-keep '{name}' was given twice" }
+  }
+
+  @must_keep[name] = line
+}
+
 fn Draft.finish(take self) -> Study {
   growers = @growers else fail Keyword.growers.missing()
   if @plantings.is_empty() { fail Keyword.plantings.missing() }
@@ -167,6 +180,10 @@ fn Draft.finish(take self) -> Study {
   if @plans.is_empty() { fail Keyword.plan.missing() }
   target = @target else fail Keyword.target.missing()
   plans = @plans.map(listed => listed.finish(@shelf_life))
+
+  for name, line in @must_keep {
+    if not @group_names.has(name) { fail Mistake { line, message: "no trait is named '{name}'" } }
+  }
 
   if growers == 1 and @plans.any(listed => listed.swap is not none) {
     fail Mistake { message: "swapping seed takes at least two growers" }
@@ -200,7 +217,7 @@ fn Draft.finish(take self) -> Study {
     chromosomes: @chromosomes,
     crossover: @crossover,
     at_risk: @at_risk,
-    target,
+    target: Target { ..target, must_keep: @must_keep.keys() },
   }
 }
 

@@ -15,6 +15,8 @@ const every_setting = shortest + """
   # A comment, and then a blank line.
 
   years 45  # another comment
+  must-keep unseen genes
+  must-keep purple pods
   traits 20 at 1% unseen genes
   plan ring 10% every 3 years
   plan pool 0.5% every year
@@ -49,7 +51,12 @@ test "every setting is read" {
     chromosomes: 11,
     crossover: 500_000,
     at_risk: 7,
-    target: Target { scope: :library, traits: 800_000, trials: 900_000 },
+    target: Target {
+      scope: :library,
+      traits: 800_000,
+      trials: 900_000,
+      must_keep: ["unseen genes", "purple pods"],
+    },
   }
 }
 
@@ -127,6 +134,7 @@ test "a bad line is refused, with its number" {
     ("plan alone with reserve 25 every year", "'25' isn't a percentage"),
     ("plan ring 5% every 0 years with reserve 25 every year", "'0' isn't a whole number"),
     ("shelf-life 10 years", "expected a line like: shelf-life 10"),
+    ("must-keep", "expected a line like: must-keep purple pods"),
     ("crossover 50.1%", "crossover can't be over 50%"),
   )
 
@@ -207,6 +215,42 @@ test "traits are accepted until one would be printed with an earlier one's name"
   }
 }
 
+test "must-keep finds a trait, above or below, just if their names would be printed alike" {
+  (trait_typed, trait_name) = each(spellings)
+  (typed, name) = each(spellings)
+  (text, line) = each(
+    ("{shortest}must-keep {typed}\ntrait 5% {trait_typed}", 7),
+    ("{shortest}traits 3 at 5% {trait_typed}\nmust-keep {typed}", 8),
+  )
+
+  if name == trait_name {
+    expect parse(text).target.must_keep == [name]
+  } else {
+    expect mistake_in(text) == Mistake { line, message: "no trait is named '{name}'" }
+  }
+}
+
+test "a name that must be kept twice is refused, and otherwise the first unknown one is" {
+  (first_typed, first) = each(spellings)
+  (second_typed, second) = each(spellings)
+  mistake = mistake_in("{shortest}must-keep {first_typed}\nmust-keep {second_typed}")
+  if first == second {
+    expect mistake == Mistake { line: 8, message: "must-keep '{first}' was given twice" }
+  } else {
+    expect mistake == Mistake { line: 7, message: "no trait is named '{first}'" }
+  }
+}
+
+test "an unknown name is reported after any missing line, and before settings that clash" {
+  rest = shortest.replace("alone", "ring 5% every year with reserve 5% every year")
+  text = "must-keep purple\n{rest}shelf-life 5"
+  line = text.lines()[each(1..8)]
+  expect mistake_in(text.replace(line, "")).message
+    .starts_with("the study needs a line like: {line.cut(' ').0} ")
+  expect mistake_in(text.replace("growers 2", each("growers 1", "growers 4294967295")))
+    == Mistake { line: 1, message: "no trait is named 'purple'" }
+}
+
 test "the first plan that would never swap is refused, wherever the years are given" (
   given: Count?,
   position: u8,
@@ -241,6 +285,7 @@ test "any other mistake is reported before a swap or a draw that never comes" {
     ("plan alone", "plan"),
     ("plan alone", "trait 5% purple pods"),
     ("selfing 5% 95%", ""),
+    ("plan alone", "must-keep tall vines"),
     ("growers 2", "growers 1"),
     ("20 5", "2147483648"),
     ("shelf-life 5", "plan alone with reserve 5% every year"),
@@ -276,8 +321,11 @@ test "a lone grower may have a reserve" {
     == Plan { reserve: Reserve { chance: 50_000, interval: 1, shelf_life: 5 } }
 }
 
-test "shelf-life is the last setting, is given once, and changes nothing without a reserve" {
-  expect mistake_in("shelf life 5").message.ends_with("crossover, at-risk, shelf-life")
+test "must-keep is last in the list of settings" {
+  expect mistake_in("shelf life 5").message.ends_with("crossover, at-risk, shelf-life, must-keep")
+}
+
+test "shelf-life is given once, and changes nothing without a reserve" {
   expect mistake_in("shelf-life 5\nshelf-life 5")
     == Mistake { line: 2, message: "shelf-life was given twice" }
   expect parse(shortest + "shelf-life 5") == parse(shortest)
