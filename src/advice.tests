@@ -198,12 +198,15 @@ fn several(separator: Str, item: fn(Int) -> Text) -> Text {
 test "generated studies have the plain version's totals" (seed: Int) {
   set_time_limit(120s)
   years = sim.one_of([1, 2, 3, 4, 11])
+  traits = several("\n", k => any_traits(k))
+  must_keep = List.filled_by(traits.lines().size, k => sim.one_of(["", "", "must-keep genes {k}"]))
   text = """
     growers {2 + Sim.below(3)}
     years {years}
     plantings {1 + Sim.below(3)} {1 + Sim.below(20)}
     selfing {several(" ", _ => any_share())}
-    {several("\n", k => any_traits(k))}
+    {traits}
+    {must_keep.join("\n")}
     {several("\n", _ => "plan {any_plan(years)}")}
     chromosomes {1 + Sim.below(12)}
     crossover {sim.one_of([0, 50, Sim.below(50)])}%

@@ -64,8 +64,13 @@ pub data Census {
 
   // The most traits that any one garden has lost.
   worst: Int = 0,
+
+  // No garden has lost a trait that must be kept.
+  keeps_named: Bool = true,
 }
 
+// `named` has a 1 for each trait that must be kept.
+//
 // Calls `on_lost` for each word of each garden, with the word's index and the traits that are gone.
 pub fn Census.of<width>(
   nursery: Nursery<width>,
@@ -73,6 +78,7 @@ pub fn Census.of<width>(
   traits: Size,
   scope: Scope,
   at_risk: Count,
+  named: [u64],
   on_lost: fn(Int, u64),
 ) -> Census {
   require stock < nursery.stocks.size
@@ -126,6 +132,7 @@ pub fn Census.of<width>(
       at_risk_here += count_traits<width>(found.at_risk)
       for word in 0..min(width, traits.ceil_div(word_bits) - k * width) {
         on_lost(k * width + word, found.lost[word])
+        if found.lost[word] & named[k * width + word] != 0 { census.keeps_named = false }
       }
     }
 

@@ -48,6 +48,18 @@ pub inline fn trait_bits<width>(k: Size, traits: Size) -> [u64; width] {
   bits
 }
 
+// Returns words that have a bit for each trait, which is 1 if the trait is chosen.
+pub fn pack(chosen: [Bool]) -> List<u64> {
+  var words = List.filled(chosen.size.ceil_div(word_bits), u64(0))
+  for position, is_chosen in chosen {
+    if is_chosen {
+      words[position / word_bits] |= u64(1) << (position % word_bits)
+    }
+  }
+
+  words
+}
+
 // The traits that one group has in one word.
 pub data GroupPart { group: Size, traits: u64 }
 

@@ -14,6 +14,11 @@ test "only the last word has unused bits" {
   expect trait_bits<2>(1, 129) == [1, 0]
 }
 
+test "each chosen trait has its own bit" {
+  expect pack(List.filled_by(129, at => at is 0 | 63 | 65)) == [1 | (u64(1) << 63), 2, 0]
+  expect pack(List.filled(64, true)) == [u64.max_value()]
+}
+
 test "a group has a part in each word that it reaches" {
   expect group_parts([2, 127, 1]) == [
     [GroupPart { group: 0, traits: 3 }, GroupPart { group: 1, traits: ~u64(3) }],

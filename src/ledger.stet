@@ -166,6 +166,9 @@ pub type Survey {
   pub readonly years: List<Count>,
   traits: Size,
   group_parts: List<List<GroupPart>>,
+
+  // These words have a 1 for each trait that must be kept.
+  named: List<u64>,
 }
   claim @traits == @study.all_traits()
   claim every k in 1..@years.size { @years[k - 1] < @years[k] }
@@ -179,7 +182,12 @@ pub fn Survey.new(study: Study) -> Survey {
     years: study.census_years(),
     traits: study.trait_count(),
     group_parts: genome.group_parts(study.groups.map(group => group.count)),
+    named: genome.pack(study.named_traits()),
   }
+}
+
+fn Survey.is_on_target(self, census: Census) -> Bool {
+  census.keeps_named and share.is_reached(@study.target.traits, @traits - census.worst, @traits)
 }
 
 // Counts one of the nursery's stocks, as the census for the survey's year `k`.
@@ -211,13 +219,13 @@ pub fn Ledger.add_census<width>(
   @totals.lost_by_library[k] += losses.by_library
   if k + 1 < survey.years.size { return }
 
-  last = Census.of(nursery, stock, traits, target.scope, at_risk, (word, lost) => {
+  last = Census.of(nursery, stock, traits, target.scope, at_risk, survey.named, (word, lost) => {
     for part in survey.group_parts[word] {
       @totals.lost_by_group[part.group] += (lost & part.traits).count_ones()
     }
   })
 
-  is_success = share.is_reached(target.traits, traits - last.worst, traits)
+  is_success = survey.is_on_target(last)
   prove is_success == keeps_enough(crop, target)
   @totals.at_risk += last.at_risk
   @totals.successes += Int(is_success)
@@ -246,8 +254,8 @@ pub fn Ledger.judge_before<width>(
   Study { at_risk, target, .. } = survey.study
   traits = survey.traits
   @crops_before = proof_only(@crops_before.with_item_at(at, @crops_before[at] + [crop]))
-  census = Census.of(nursery, stock, traits, target.scope, at_risk, (_, _) => {})
-  is_success = share.is_reached(target.traits, traits - census.worst, traits)
+  census = Census.of(nursery, stock, traits, target.scope, at_risk, survey.named, (_, _) => {})
+  is_success = survey.is_on_target(census)
   @totals.successes_before[Int(refill)] += Int(is_success)
 }
 

@@ -228,7 +228,13 @@ fn run_to_end(study: Study, plants: Int, selfing: Int, plan: Plan, sampling: Sam
       }
 
       kept = judged.map(counts => counts.count(count => count > 0))
-      totals.successes += Int(kept.all(count => count * 1_000_000 >= study.target.traits * traits))
+      var is_on_target = kept.all(count => count * 1_000_000 >= study.target.traits * traits)
+      for at in 0..traits {
+        is_named = study.target.must_keep.has(study.groups[group_of[at]].name)
+        if is_named and judged.any(counts => counts[at] == 0) { is_on_target = false }
+      }
+
+      totals.successes += Int(is_on_target)
     }
   }
 

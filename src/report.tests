@@ -158,6 +158,8 @@ test "a row has a note just if its planting would miss before the last swap or d
     plantings {List.filled_by(5, _ => "{1 + Sim.below(24)}").join(" ")}
     selfing 10% {Sim.below(101)}%
     traits {sim.one_of([10, 70, 130])} at 30% genes
+    trait 30% flavor
+    {sim.one_of(["", "must-keep flavor"])}
     plan {any_swap(years)}
     plan alone
     plan {any_swap(years)}

@@ -63,6 +63,12 @@ pub fn Study.frequencies(self) -> List<Share> {
   @groups.flat_map(group => List.filled(group.count, group.frequency))
 }
 
+// Returns whether each trait must be kept, in the same order.
+pub fn Study.named_traits(self) -> List<Bool> {
+  names = Set.of(@target.must_keep)
+  @groups.flat_map(group => List.filled(group.count, names.has(group.name)))
+}
+
 // Returns the years in which losses are counted: each decade, and the last. A long study skips
 // decades, so that there are no more than five.
 pub fn Study.census_years(self) -> List<Count> {

@@ -142,3 +142,57 @@ test "so does the year before the last draw, whether or not it's the swap's" {
   expect totals == plain.run(study, 5, 100_000, plan, sampling)
   expect totals.successes_before[Int(Refill.draw)] > 0
 }
+
+fn naming(names: List<Text>, study: Study) -> Study {
+  Study { ..study, target: Target { ..study.target, must_keep: names } }
+}
+
+test "a trial misses just if it lost the named trait, wherever that is in its word and column" {
+  at = each(0, 63, 64, 127, 128, 255, 256, 300)
+  groups = List.filled_by(at + each(1, 2), k => {
+    TraitGroup { name: "gene {k}", count: 1, frequency: 100_000 }
+  })
+
+  study = naming(["gene {at}"], Study { ..sample_study(:library, 8, 0), groups })
+  totals = run(study, Sampling { trials: 20, seed: 7 })[0][0].totals
+  expect totals.successes == 20 - totals.lost_by_group[at]
+  expect 0 < totals.successes < 20
+}
+
+test "naming traits costs successes in each year that's judged, and changes no other total" {
+  (scope, kept, frequency) =
+    each((Scope.grower, 380_000, 500_000), (Scope.library, 700_000, 150_000))
+  plan = Plan { ..pool, reserve: Reserve { ..reserve, interval: 5 } }
+  unnamed = Study {
+    ..sample_study(scope, 13, kept),
+    plans: [plan],
+    groups: [
+      TraitGroup { name: "unseen", count: 63, frequency: 200_000 },
+      TraitGroup { name: "flavor", count: 2, frequency },
+    ],
+  }
+
+  named = naming(["flavor"], unnamed)
+  sampling = Sampling { trials: 40, seed: 7 }
+  (without, totals) = (run(unnamed, sampling)[0][0].totals, run(named, sampling)[0][0].totals)
+  expect totals == plain.run(named, 5, 100_000, plan, sampling)
+
+  Totals { successes, successes_before, .. } = without
+  expect 0 < totals.successes < successes
+  for k, count in totals.successes_before { expect 0 < count < successes_before[k] }
+  expect Totals { ..totals, successes, successes_before } == without
+}
+
+test "a named trait that's only in reserve is kept by the library, while its seed lasts" {
+  (scope, shelf_life, is_kept) =
+    each((Scope.library, 21, true), (Scope.library, 20, false), (Scope.grower, 21, false))
+  study = Study {
+    ..sample_study(scope, 20, 0),
+    growers: 1,
+    plantings: [8],
+    plans: [Plan { reserve: Reserve { chance: 0, interval: 1, shelf_life } }],
+  }
+
+  totals = run(naming(["common"], study), Sampling { trials: 10, seed: 7 })[0][0].totals
+  expect totals.successes == if is_kept { 10 } else { 0 }
+}
