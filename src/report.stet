@@ -33,10 +33,11 @@ fn introduction(study: Study, sampling: Sampling) -> Text {
   kept = share.format(study.target.traits)
   needed = share.format(study.target.trials)
   few = study.at_risk.with_noun("plant", "plants")
+  must_keep = study.target.must_keep.map(name => "Must keep: {name}\n").join("")
   """
     {growers}, {traits}, {years}. {trial_count} of each planting, from seed {sampling.seed}.
     Target: {scope.phrase} keeps {kept} of traits in {needed} of trials.
-    Losses are average numbers of traits.
+    {must_keep}Losses are average numbers of traits.
     A trait is at risk if {scope.holder} still has it at the end, but in at most {few}.
 
     """
