@@ -1,6 +1,6 @@
 // Tries each planting under each plan, and recommends one.
 import ./crop { Crop }
-import ./ledger { Totals, is_grown_as, keeps_enough }
+import ./ledger { Totals, is_grown_as, is_on_target }
 import ./plan { Count, Plan, Refill }
 import ./share { Share }
 import ./study { Practice, Study }
@@ -65,7 +65,7 @@ pub fn compare(study: Study, sampling: Sampling) -> List<Finding> {
     }
   }
 
-  // So the successes that decide the recommendation are the trials that ended with enough traits.
+  // So the successes that decide the recommendation are the trials that ended on target.
   claim every finding in result {
     every outcome in finding.outcomes {
       outcome.crops.last() is some(harvest)
@@ -73,7 +73,7 @@ pub fn compare(study: Study, sampling: Sampling) -> List<Finding> {
         and (every crop in harvest {
           is_grown_as(crop, study, outcome.plants, finding.practice(), study.years)
         })
-        and outcome.totals.successes == harvest.count(crop => keeps_enough(crop, study.target))
+        and outcome.totals.successes == harvest.count(crop => is_on_target(crop, study))
     }
   }
 
@@ -91,7 +91,7 @@ pub fn compare(study: Study, sampling: Sampling) -> List<Finding> {
     }
   }
 
-  // The successes that decide a shortfall are the trials that had enough traits in its year.
+  // The successes that decide a shortfall are the trials that were on target in its year.
   claim every finding in result {
     every refill: Refill {
       if finding.plan.year_before_last(refill, study.years) is some(year) {
@@ -102,7 +102,7 @@ pub fn compare(study: Study, sampling: Sampling) -> List<Finding> {
               is_grown_as(crop, study, outcome.plants, finding.practice(), year)
             })
             and outcome.totals.successes_before[Int(refill)]
-              == harvest.count(crop => keeps_enough(crop, study.target))
+              == harvest.count(crop => is_on_target(crop, study))
         }
       }
     }
@@ -145,6 +145,46 @@ pub fn compare(study: Study, sampling: Sampling) -> List<Finding> {
   }
 
   findings
+}
+
+// If every grower must keep some traits, nobody is told a size at which they never all did.
+pub proof fn recommended_kept_named(study: Study, sampling: Sampling, finding: Finding) {
+  require compare(study, sampling).has(finding), finding.recommended is not none
+  require study.target.scope is :grower, study.target.trials > 0
+  claim any outcome in finding.outcomes {
+    outcome.plants == finding.recommended
+      and outcome.crops.last() is some(harvest)
+      and any crop in harvest { grows_named(crop, study) }
+  }
+
+  prove every outcome in finding.outcomes {
+    if met(outcome, sampling.trials, study.target.trials) {
+      any crop in outcome.crops[outcome.crops.size - 1] { grows_named(crop, study) }
+    }
+  } by {
+    a_success_grows_named(outcome.crops[outcome.crops.size - 1], study)
+  }
+}
+
+proof fn a_success_grows_named(harvest: [Crop], study: Study) {
+  require study.target.scope is :grower
+  claim if harvest.count(crop => is_on_target(crop, study)) > 0 {
+    any crop in harvest { grows_named(crop, study) }
+  }
+
+  prove every crop in harvest {
+    if is_on_target(crop, study) { grows_named(crop, study) }
+  }
+}
+
+// Each garden has a plant that carries each named trait.
+spec fn grows_named(crop: Crop, study: Study) -> Bool {
+  plants = crop.layout.plants
+  every position in 0..crop.traits {
+    every garden in 0..crop.layout.growers {
+      if study.is_named(position) { crop.carriers(garden * plants, plants, position) > 0 }
+    }
+  }
 }
 
 spec fn Finding.practice(self) -> Practice { Practice { selfing: @selfing, plan: @plan } }

@@ -83,6 +83,7 @@ pub fn Census.of<width>(
 ) -> Census {
   require stock < nursery.stocks.size
   require nursery.stocks[stock].columns.size == traits.ceil_div(word_bits * width)
+  require named.size == traits.ceil_div(word_bits)
   spec crop = Crop.of(nursery, stock, traits)
   claim result.at_risk == crop.at_risk(scope, at_risk)
   claim every garden in 0..crop.gardens(scope) {
@@ -90,6 +91,9 @@ pub fn Census.of<width>(
   }
 
   claim any garden in 0..crop.gardens(scope) { crop.lost_in(scope, garden, traits) == result.worst }
+  claim result.keeps_named == every position in 0..traits {
+    if has(named[position / 64], position % 64) { crop.keeps(scope, position) }
+  }
 
   (gardens, garden_size) = match scope {
     :grower => (Size(nursery.layout.growers), Size(nursery.layout.plants))
@@ -106,12 +110,18 @@ pub fn Census.of<width>(
       any g in 0..garden { crop.lost_in(scope, g, traits) == census.worst }
     }
 
+    invariant census.keeps_named
+      == every g in 0..garden { keeps_named_in(crop, scope, g, named, traits) }
+
+    spec others_keep = census.keeps_named
     var lost_here = 0, at_risk_here = 0
     for k, plants in nursery.stocks[stock].columns {
       spec done = min(traits, 64 * width * k)
 
       invariant lost_here == crop.lost_in(scope, garden, done)
       invariant at_risk_here == crop.at_risk_in(scope, garden, done, at_risk)
+      invariant census.keeps_named
+        == (others_keep and keeps_named_in(crop, scope, garden, named, done))
 
       var found = tally_garden<width>(
         plants,
@@ -131,7 +141,13 @@ pub fn Census.of<width>(
       lost_here += count_traits<width>(found.lost)
       at_risk_here += count_traits<width>(found.at_risk)
       for word in 0..min(width, traits.ceil_div(word_bits) - k * width) {
+        spec checked = min(traits, 64 * (width * k + word))
+
+        invariant census.keeps_named
+          == (others_keep and keeps_named_in(crop, scope, garden, named, checked))
+
         on_lost(k * width + word, found.lost[word])
+        proof keeps_named_word(found.lost[word], k * width + word, named, crop, scope, garden)
         if found.lost[word] & named[k * width + word] != 0 { census.keeps_named = false }
       }
     }

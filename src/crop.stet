@@ -94,6 +94,11 @@ pub spec fn Crop.at_risk_in(self, scope: Scope, garden: Int, traits: Int, limit:
   @traits_with(scope, garden, traits, :at_risk(limit))
 }
 
+// None of the scope's gardens has lost the trait.
+pub spec fn Crop.keeps(self, scope: Scope, position: Int) -> Bool {
+  every garden in 0..@gardens(scope) { not @has_fate(scope, garden, position, :lost) }
+}
+
 // These two are summed over the scope's gardens.
 pub spec fn Crop.lost(self, scope: Scope) -> Int {
   range_list(0, @gardens(scope)).sum(garden => @lost_in(scope, garden, @traits))

@@ -50,6 +50,11 @@ pub inline fn trait_bits<width>(k: Size, traits: Size) -> [u64; width] {
 
 // Returns words that have a bit for each trait, which is 1 if the trait is chosen.
 pub fn pack(chosen: [Bool]) -> List<u64> {
+  claim result.size == chosen.size.ceil_div(64)
+  claim every position, is_chosen in chosen {
+    has(result[position / 64], position % 64) == is_chosen
+  }
+
   var words = List.filled(chosen.size.ceil_div(word_bits), u64(0))
   for position, is_chosen in chosen {
     if is_chosen {

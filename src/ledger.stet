@@ -1,6 +1,7 @@
 // Adds up the censuses of one planting under one practice, over many trials.
 import ./census { Census, Losses }
 import ./crop { Crop }
+import ./genes { has }
 import ./genome { GroupPart }
 import ./plan { Count, Plan, Refill }
 import ./share
@@ -17,10 +18,10 @@ pub data Totals {
   lost_by_group: List<Int>,
   at_risk: Int = 0,
 
-  // The number of trials that ended with enough traits.
+  // The number of trials that ended on target.
   successes: Int = 0,
 
-  // For each Refill, the number that had enough in the year before the last, if there's such a
+  // For each Refill, the number that were on target in the year before the last, if there's such a
   // year.
   successes_before: [Int; 2] = [0, 0],
 }
@@ -57,7 +58,7 @@ pub spec fn Ledger.is_true_of(
 }
 
 // The crops are of this planting and this practice, in the year before the last such refill, and
-// exactly this many of them have enough traits.
+// exactly this many of them are on target.
 pub spec fn is_count_before(
   refill: Refill,
   successes: Int,
@@ -70,7 +71,7 @@ pub spec fn is_count_before(
   (every crop in crops {
     practice.plan.year_before_last(refill, study.years) is some(year)
       and is_grown_as(crop, study, plants, practice, year)
-  }) and successes == crops.count(crop => keeps_enough(crop, study.target))
+  }) and successes == crops.count(crop => is_on_target(crop, study))
 }
 
 // The crops of each census are of this planting and this practice, in that census's year, and these
@@ -96,7 +97,7 @@ pub spec fn Totals.are_of(
     and years.size > 0
     and at_risk
       == crops[years.size - 1].sum(crop => crop.at_risk(study.target.scope, study.at_risk))
-    and successes == crops[years.size - 1].count(crop => keeps_enough(crop, study.target))
+    and successes == crops[years.size - 1].count(crop => is_on_target(crop, study))
 }
 
 pub spec fn is_grown_as(
@@ -113,8 +114,16 @@ pub spec fn is_grown_as(
     and crop.traits == study.all_traits()
 }
 
+// Every garden in the target's scope has both the target's share and each trait that it names.
+pub spec fn is_on_target(crop: Crop, study: Study) -> Bool {
+  opaque
+  keeps_enough(crop, study.target) and every position in 0..crop.traits {
+    if study.is_named(position) { crop.keeps(study.target.scope, position) }
+  }
+}
+
 // Every garden in the target's scope still has the target's share of the traits.
-pub spec fn keeps_enough(crop: Crop, target: Target) -> Bool {
+spec fn keeps_enough(crop: Crop, target: Target) -> Bool {
   opaque
   every garden in 0..crop.gardens(target.scope) {
     kept = crop.traits - crop.lost_in(target.scope, garden, crop.traits)
@@ -171,6 +180,9 @@ pub type Survey {
   named: List<u64>,
 }
   claim @traits == @study.all_traits()
+  claim @named.size == @traits.ceil_div(64) and every position in 0..@traits {
+    has(@named[position / 64], position % 64) == @study.is_named(position)
+  }
   claim every k in 1..@years.size { @years[k - 1] < @years[k] }
   claim @years.size > 0 and @years[@years.size - 1] == @study.years
 
@@ -186,7 +198,7 @@ pub fn Survey.new(study: Study) -> Survey {
   }
 }
 
-fn Survey.is_on_target(self, census: Census) -> Bool {
+fn Survey.is_success(self, census: Census) -> Bool {
   census.keeps_named and share.is_reached(@study.target.traits, @traits - census.worst, @traits)
 }
 
@@ -225,8 +237,8 @@ pub fn Ledger.add_census<width>(
     }
   })
 
-  is_success = survey.is_on_target(last)
-  prove is_success == keeps_enough(crop, target)
+  is_success = survey.is_success(last)
+  prove is_success == is_on_target(crop, survey.study)
   @totals.at_risk += last.at_risk
   @totals.successes += Int(is_success)
 }
@@ -255,7 +267,7 @@ pub fn Ledger.judge_before<width>(
   traits = survey.traits
   @crops_before = proof_only(@crops_before.with_item_at(at, @crops_before[at] + [crop]))
   census = Census.of(nursery, stock, traits, target.scope, at_risk, survey.named, (_, _) => {})
-  is_success = survey.is_on_target(census)
+  is_success = survey.is_success(census)
   @totals.successes_before[Int(refill)] += Int(is_success)
 }
 

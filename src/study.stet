@@ -65,8 +65,38 @@ pub fn Study.frequencies(self) -> List<Share> {
 
 // Returns whether each trait must be kept, in the same order.
 pub fn Study.named_traits(self) -> List<Bool> {
+  claim result.size == @all_traits()
+  claim every position, is_named in result { is_named == @is_named(position) }
+
   names = Set.of(@target.must_keep)
-  @groups.flat_map(group => List.filled(group.count, names.has(group.name)))
+  var named = List<Bool>()
+  for k, group in @groups {
+    invariant named.size == @traits_before(k)
+    invariant every j in 0..k { @traits_before(j) + @groups[j].count <= named.size }
+    invariant every position, is_named in named { is_named == @is_named_among(k, position) }
+
+    named.grow_by(group.count, names.has(group.name))
+  }
+
+  named
+}
+
+// The trait at this position is in a group that the target names.
+pub spec fn Study.is_named(self, position: Int) -> Bool { @is_named_among(@groups.size, position) }
+
+spec fn Study.is_named_among(self, groups: Int, position: Int) -> Bool {
+  require groups <= @groups.size
+
+  any k in 0..groups {
+    @target.must_keep.has(@groups[k].name) and 0 <= position - @traits_before(k) < @groups[k].count
+  }
+}
+
+// The position of group k's first trait.
+spec fn Study.traits_before(self, k: Int) -> Int {
+  require 0 <= k <= @groups.size
+
+  @groups[..k].sum(group => group.count)
 }
 
 // Returns the years in which losses are counted: each decade, and the last. A long study skips

@@ -52,10 +52,20 @@ type Draft {
 }
   claim @crossover <= 500_000 and every group in @groups { group.frequency > 0 }
   claim have_own_names(@groups) and every group in @groups { @group_names.has(group.name) }
+  claim every name in @group_names {
+    any group in @groups { group.name == name }
+  }
 
 pub fn parse(text: Str) -> Study {
   claim if succeeds { is_complete(result) and is_possible(result) }
   claim if succeeds { have_own_names(result.groups) }
+
+  // A misspelled name never leaves the target easier than the librarian meant.
+  claim if succeeds {
+    every name in result.target.must_keep {
+      any group in result.groups { group.name == name }
+    }
+  }
 
   // The year of each plan's first swap is one that the study reaches.
   claim if succeeds {

@@ -153,3 +153,39 @@ proof fn carriers_add_up(crop: Crop, first: Int, size: Int) {
       == (crop.carriers(0, first, position) == 0 and crop.carriers(first, size, position) == 0)
   }
 }
+
+// The garden hasn't lost any of the first `traits` traits that has a 1 in `named`.
+spec fn keeps_named_in(crop: Crop, scope: Scope, garden: Int, named: [u64], traits: Int) -> Bool {
+  require traits <= 64 * named.size
+
+  every position in 0..traits {
+    if has(named[position / 64], position % 64) {
+      not crop.has_fate(scope, garden, position, :lost)
+    }
+  }
+}
+
+proof fn keeps_named_word(
+  lost: u64,
+  word: Int,
+  named: [u64],
+  crop: Crop,
+  scope: Scope,
+  garden: Int,
+) {
+  require 0 <= word < named.size
+  require every at in 0..64 {
+    has(lost, at)
+      == (64 * word + at < crop.traits and crop.has_fate(scope, garden, 64 * word + at, :lost))
+  }
+
+  claim keeps_named_in(crop, scope, garden, named, min(crop.traits, 64 * (word + 1)))
+    == (keeps_named_in(crop, scope, garden, named, min(crop.traits, 64 * word))
+      and lost & named[word] == 0)
+
+  share_no_bit(lost, named[word])
+}
+
+proof fn share_no_bit(a: u64, b: u64) {
+  claim (a & b == 0) == every at in 0..64 { not (has(a, at) and has(b, at)) } by bits
+}
