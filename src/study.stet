@@ -72,8 +72,6 @@ pub fn Study.named_traits(self) -> List<Bool> {
   var named = List<Bool>()
   for k, group in @groups {
     invariant named.size == @traits_before(k)
-    invariant every j in 0..k { @traits_before(j) + @groups[j].count <= named.size }
-    invariant every position, is_named in named { is_named == @is_named_among(k, position) }
 
     named.grow_by(group.count, names.has(group.name))
   }
@@ -82,12 +80,8 @@ pub fn Study.named_traits(self) -> List<Bool> {
 }
 
 // The trait at this position is in a group that the target names.
-pub spec fn Study.is_named(self, position: Int) -> Bool { @is_named_among(@groups.size, position) }
-
-spec fn Study.is_named_among(self, groups: Int, position: Int) -> Bool {
-  require groups <= @groups.size
-
-  any k in 0..groups {
+pub spec fn Study.is_named(self, position: Int) -> Bool {
+  any k in 0..@groups.size {
     @target.must_keep.has(@groups[k].name) and 0 <= position - @traits_before(k) < @groups[k].count
   }
 }

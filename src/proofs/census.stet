@@ -182,10 +182,4 @@ proof fn keeps_named_word(
   claim keeps_named_in(crop, scope, garden, named, min(crop.traits, 64 * (word + 1)))
     == (keeps_named_in(crop, scope, garden, named, min(crop.traits, 64 * word))
       and lost & named[word] == 0)
-
-  share_no_bit(lost, named[word])
-}
-
-proof fn share_no_bit(a: u64, b: u64) {
-  claim (a & b == 0) == every at in 0..64 { not (has(a, at) and has(b, at)) } by bits
 }
