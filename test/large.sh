@@ -27,3 +27,17 @@ code=0
 [ "$code" = 1 ]
 [ ! -s report ]
 grep -q "line 500001: the trait 'gene 1' was given twice" error
+
+# As many names can be required. Of all those traits, only one is ever missing.
+requiring() {
+  printf '%s\n' 'growers 2' 'years 2' 'plantings 2' 'selfing 10%' 'plan alone' \
+    'target every grower keeps 99% of traits in 50% of trials' > study
+  { seq -f 'must-keep gene %g' "$1"; seq -f 'trait 100%% gene %g' 499999; } >> study
+  echo 'trait 0.0001% gene 500000' >> study
+  "$PROGRAM" study --trials 2 > report
+  [ "$(grep -c '^Must keep: gene' report)" = "$1" ]
+  [ "$(tail -n 1 report)" = "    10%  alone  $2" ]
+}
+
+requiring 499999 '2 plants'
+requiring 500000 'no tested planting met the target'
