@@ -63,6 +63,7 @@ anywhere: write `accession 12`, and not `accession #12`.
 | `plan pool 10% every year` | The same, but from any of the other growers |
 | `plan alone with reserve 25% every year renewed every 10 years` | Any plan may end with a reserve of stored seed, as the next section explains |
 | `target every grower keeps 75% of traits in 90% of trials` | What's good enough in the last year. With `the library` in place of `every grower`, a trait is kept if any garden has it, or the reserve does |
+| `must-keep purple skin` | A trait that the target needs as well as its share of all traits. Use one line for each name |
 | `years 30` | How many generations to grow (30 by default) |
 | `chromosomes 10` | The traits are divided evenly among these, in the order listed (10) |
 | `crossover 10%` | The chance of a crossover between neighboring traits on a chromosome (10%) |
@@ -120,6 +121,24 @@ library has only in reserve is at risk.
 just as for a swap, but separately. If both are the same year, only the swap's note is given. If the
 seed is too old for a draw, the row ends with the first such year, even if no planting met the
 target. Both notes go by the calendar, even at 0%, and the last draw counts even if it's too old.
+
+## Naming a trait that must be kept
+A variety is often grown for one trait, which a share of all traits doesn't protect. At the 80 plants
+recommended for the yearly pool in studies/heirloom.txt, a grower loses mildew resistance 51.6% of
+the time. One more line adds it to the target:
+
+    must-keep mildew resistance
+
+A trial is then on target only if it keeps that trait as well as the target's share of all traits.
+The `target` line still says who must keep them, and in what share of trials. The years before the
+last swap and draw are judged the same way, and no figure for traits lost or at risk changes. None of
+that study's plantings is then enough. With 320 and 640 added, that pool takes 640.
+
+The name is that of a `trait` or `traits` line, above or below, and is compared as those names are.
+For a `traits` line, all of its traits must be kept. A name that's unknown or given twice is refused.
+The report lists the names straight after its `Target:` line, in the order that you gave them:
+
+    Must keep: mildew resistance
 
 ## How large a study can be
 Counts go up to 4,294,967,295, and so do the plants in all of the gardens together, but memory runs
@@ -185,7 +204,8 @@ selfing between 0% and 100% happen at your rates. Every figure depends on those.
 - A trait is counted as lost just when no plant in the garden, or in the library, carries it, except
   that the library keeps what the stored plants carry if their seed could be sown next year. It's at
   risk just when it isn't lost, and no more growing plants than the limit carry it.
-- A trial succeeds just when every garden, or the library, ends with the target's share of traits.
+- A trial is on target just when every garden, or the library, ends with both the target's share of
+  traits and every trait of each line that `must-keep` names.
 - The totals of losses, traits at risk and successes are exact sums over as many trials as you asked
   for. Each of those had that row's planting and that table's plan and selfing rate, and was counted
   in the census year. The last census is in the study's last year.
@@ -196,6 +216,8 @@ the totals for `--by-trait`, and turning any total into the average that's print
 **The recommendation** (src/advice.stet, src/report.stet and src/main.stet)
 - It's the smallest of the study's plantings that succeeded in the target's share of the trials, and
   there's none only if none did.
+- So if every grower must keep some traits, in more than 0% of trials, the recommended planting had a
+  trial that ended with all of them growing in every garden.
 - The report ends with a table that has a row for each plan at each selfing rate. The row gives that
   planting, with a warning just if a larger one missed, or says that none met the target.
 - A row has the note about the last swap just if its plan swaps every 2 years or more, and its
@@ -214,15 +236,17 @@ tested.
 
 **A study** that's accepted has a planting, a selfing rate, a plan and a trait. No lone grower
 swaps, no plan's first swap or draw is after the study's end, no trait starts at 0%, no two `trait`
-or `traits` lines have the same name, and `crossover` is at most 50%. Its gardens hold at most
-4,294,967,295 plants, which may not fit in memory. That it means what its file says, that names
-which print alike count as the same, and that a good one is accepted, are only tested.
+or `traits` lines have the same name, each `must-keep` name is one of theirs, and `crossover` is at
+most 50%. Its gardens hold at most 4,294,967,295 plants, which may not fit in memory. That it means
+what its file says, that names which print alike count as the same, and that a good one is accepted,
+are only tested.
 
 ## What's only tested
 - The rates of founding, selfing, crossing over and swapping, against textbook genetics and a plain
   model that has a Bool for each gene. Also that parents and a pool's donors are chosen evenly.
 - The rate of drawing, that a drawn seed's garden is chosen evenly, and that a reserve at 0% changes
   no grower's figures.
+- That naming a trait changes no figure for traits lost or at risk.
 - That the tape gives the same parents as the stream.
 - Every total, including each trait's losses, against the plain version, on real and generated
   studies.
