@@ -180,44 +180,47 @@ None of that changes a figure. src/plain.tests has a plain version that draws th
 ## What's proved
 `stet prove` proves all of these, for every study and seed, in runs that finish.
 
+The proofs are about the study as the program read it. It's only tested that this is what your file
+says, with no setting or `must-keep` line dropped or misread.
+
 **A year's breeding** (src/stock.stet)
 - Every bit of one of a seed's strings is from the same position in one of its mother's two, and
   every bit of the other is from its father's.
-- Both parents grew in one garden: the grower's own, or one that the stock's plan has sending them
-  seed that year. That holds whether they were chosen from the tape or from the stream. The
-  exception is a drawn seed, whose parents are the stored plants of any one garden.
-- The stored plants are those of year 0 until the first renewal, and then those of the latest. A
-  seed is only drawn in a multiple of the reserve's interval, and never at 0% or past its shelf life.
+- Both parents grew in one garden: the grower's own, or one that sends them seed that year under the
+  plan. A seed that's drawn from the reserve may be from any one garden.
+- A drawn seed's parents grew in the year of the latest renewal, or in year 0 if there's been none.
+  Seed is only drawn in a multiple of the reserve's interval, and never at 0% or past its shelf life.
 - So a plant has a trait only if last year it was in one of those gardens, or in a reserve that may
   be drawn on. A trait that a grower has lost doesn't return in a year with no swap or draw, and one
   that the library has lost never does.
 - An egg or a pollen grain changes strings at each of its own crossovers and nowhere else, along its
   whole length.
-- Each stock keeps the plan and selfing rate that it was sown with, and each year's breeding adds
-  one to its year. At 100% every plant is selfed, and at 0% none is unless it's alone in its garden.
+- A trial keeps its plan and selfing rate throughout, and breeds one generation a year. At 100%
+  selfing every plant is selfed, and at 0% none is unless it's alone in its garden.
 
 These say what can happen, but not how often. So it's only tested that every plant is as likely to
-be a parent, that the first planting has your frequencies, and that swaps, draws, crossovers and
-selfing between 0% and 100% happen at your rates. Every figure depends on those.
+be a parent, that each trait starts at its own frequency, that the traits are divided among your
+chromosomes, and that swaps, draws, crossovers and selfing between 0% and 100% happen at your rates.
+Every figure depends on those.
 
 **The figures** (src/crop.stet says what they mean, and src/advice.stet has the claims)
-- A trait is counted as lost just when no plant in the garden, or in the library, carries it, except
-  that the library keeps what the stored plants carry if their seed could be sown next year. It's at
-  risk just when it isn't lost, and no more growing plants than the limit carry it.
-- A trial is on target just when every garden, or the library, ends with both the target's share of
-  traits and every trait of each line that `must-keep` names.
-- The totals of losses, traits at risk and successes are exact sums over as many trials as you asked
-  for. Each of those had that row's planting and that table's plan and selfing rate, and was counted
-  in the census year. The last census is in the study's last year.
+- A grower has lost a trait just when no plant in their garden carries it. The library has lost it
+  just when every grower has, and it isn't in a reserve that's young enough to sow next year.
+- A trait is at risk just when it isn't lost, but is in no more growing plants than `at-risk` says.
+- A trial is on target just when every grower, or the library if that's your target, ends with both
+  the target's share of traits and every `must-keep` trait. For a `traits` line, that's all of them.
+- For each planting, plan and selfing rate, the totals are exact sums over as many trials as you
+  asked for. Losses are counted in each year that's shown. Traits at risk and trials on target are
+  counted in the study's last year.
 
-It's only tested that each trial has its own random numbers, and that `--seed` chooses them. So are
-the totals for `--by-trait`, and turning any total into the average that's printed.
+It's only tested that each trial has its own random numbers, that `--seed` chooses them, and that
+the totals for `--by-trait` are right.
 
 **The recommendation** (src/advice.stet, src/report.stet and src/main.stet)
-- It's the smallest of the study's plantings that succeeded in the target's share of the trials, and
-  there's none only if none did.
-- So if every grower must keep some traits, in more than 0% of trials, the recommended planting had a
-  trial that ended with all of them growing in every garden.
+- It's the smallest of the study's plantings that was on target in the target's share of the trials,
+  and there's none only if none was.
+- So with an `every grower` target for more than 0% of trials, at least one trial of the recommended
+  planting ended with every `must-keep` trait growing in every garden.
 - The report ends with a table that has a row for each plan at each selfing rate. The row gives that
   planting, with a warning just if a larger one missed, or says that none met the target.
 - A row has the note about the last swap just if its plan swaps every 2 years or more, and its
@@ -226,20 +229,19 @@ the totals for `--by-trait`, and turning any total into the average that's print
   in both years, which is always a larger one, or says that none did.
 - The same goes for the note about the last draw, except that it's left out if the swap's note gives
   the same year.
-- A row says that the reserve was too old just if it was for a draw in the study, and gives the
-  first such year.
-- The only report that's printed is that one, for the study as it was parsed and the trials that you
-  asked for.
+- A row says that the reserve was too old just if a draw fell due while the seed was past its shelf
+  life. It gives the first such year.
+- No other report is printed, and this one is for your study and the trials that you asked for.
 
-Lining up the table, spelling a plan or a percentage, and printing the rest of the report are only
-tested.
+That table's layout, and its spelling of a plan or a percentage, are only tested. So is everything
+that's printed above it, including the averages, `met` and `missed`, and the `Must keep:` lines.
 
 **A study** that's accepted has a planting, a selfing rate, a plan and a trait. No lone grower
 swaps, no plan's first swap or draw is after the study's end, no trait starts at 0%, no two `trait`
 or `traits` lines have the same name, each `must-keep` name is one of theirs, and `crossover` is at
-most 50%. Its gardens hold at most 4,294,967,295 plants, which may not fit in memory. That it means
-what its file says, that names which print alike count as the same, and that a good one is accepted,
-are only tested.
+most 50%. Its gardens hold at most 4,294,967,295 plants, which may not fit in memory. It's only
+tested that a line which breaks these rules is refused and not just skipped, that names which print
+alike count as the same, and that a good study is accepted.
 
 ## What's only tested
 - The rates of founding, selfing, crossing over and swapping, against textbook genetics and a plain
