@@ -59,3 +59,41 @@ README.md or NOTES.md allows each of these, but each could hurt a user. The wors
   line dropped, unknown names accepted, the starting frequencies given to the wrong traits,
   chromosomes joined together, and `met` and `missed` exchanged in the tables. That copy failed the
   tests.
+
+## 2027-01-07, at 6ffefe8
+**No bug found.** I looked where the review above didn't. Its four questions are still open.
+
+### For the owner to decide
+README.md or NOTES.md allows both of these.
+
+1. **Question 2 above isn't only about yearly draws.** Take studies/reserve.txt with `shelf-life 4`
+   and just `plan alone with reserve 50% every 2 years renewed every 30 years`. Over 30 or 31 years
+   it takes 200 plants. Over 32 or 33 it recommends 80, and warns that year 31 takes 200. Over 34 or
+   35 it still recommends 80, but that warning is gone, since it looks back only to the last draw.
+   The row says just that the reserve was too old in year 6. Should any plan get a note for the year
+   before its draws start again?
+2. **A planting with a space between its thousands is read as two.** Take studies/heirloom.txt with
+   `plantings 40 1 280`, where the last space is a no-break one (U+00A0), as a French spreadsheet
+   might write 1,280. It tries 1, 40 and 280 plants. For `alone` at 95% selfing it says that no
+   tested planting met the target, though 1,280 does. The tables show what was tried, and `1,280` is
+   refused. Should a no-break space between digits be refused too?
+
+### What I tried
+- **The fast paths.** 959 random studies gave the same report as a scratch copy with the shortcuts
+  turned off. They had trait counts around 64, 128 and 256, plantings around multiples of 16, up to
+  300,000 plants, rates from 0.0001% to 100%, and extreme seeds. 327 more gave the same report under
+  valgrind, which has no AVX-512.
+- **Earlier versions.** Of the 959, those with no reserve or `must-keep` matched f723135, 3e7870e,
+  f34c091, 2789cf3 and a03cabb, apart from the newer note about the last swap. Those with a reserve
+  and no `must-keep` matched a03cabb.
+- **Exact answers.** 70 studies of a million trials, each with two named traits in gardens of one to
+  three plants, agreed with an exact Markov chain within 2.4 standard errors. Some pairs lay on both
+  sides of a chromosome's end. Starting frequencies from 0.0001% to 0.0245% agreed within 1.4.
+- **Seeds.** The seeds from -1,000 to 999 varied like independent samples, and studies/reserve.txt
+  got the same recommendations from seeds 1 to 10.
+- **Signals and streams.** An interrupt while reading or breeding ends the run at once, with no
+  partial report. Slow non-blocking pipes, a terminal, a named pipe and odd file names all worked. A
+  closed output and a limit on file size each exited with 3.
+- **Large studies of ordinary shapes.** 50,000 traits, 200 pairs of plan and selfing rate with 20
+  plantings, 196 reserve plans, 5,000 growers, and heavy swapping. On four cores the slowest took
+  27 s, and the largest 277 MB.
