@@ -176,7 +176,14 @@ pub fn run(study: Study, plants: Int, selfing: Int, plan: Plan, sampling: Sampli
   totals
 }
 
-fn run_to_end(study: Study, plants: Int, selfing: Int, plan: Plan, sampling: Sampling) -> Totals {
+pub fn run_to_end(
+  study: Study,
+  plants: Int,
+  selfing: Int,
+  plan: Plan,
+  sampling: Sampling,
+  counts_reserve: Bool = true,
+) -> Totals {
   years = study.census_years()
   traits = study.trait_count()
   group_of = List.filled_by(study.groups.size, k => List.filled(study.groups[k].count, k)).join([])
@@ -209,7 +216,8 @@ fn run_to_end(study: Study, plants: Int, selfing: Int, plan: Plan, sampling: Sam
       gardens = crop.chunks(plants).map(garden => carriers(study, garden))
       library = List.filled(1, carriers(study, crop))
       lasts = plan.reserve is some(reserve) and year + 1 <= stored_in + reserve.shelf_life
-      with_reserve = List.filled(1, carriers(study, if lasts { crop + stored } else { crop }))
+      held = if lasts and counts_reserve { crop + stored } else { crop }
+      with_reserve = List.filled(1, carriers(study, held))
       totals.lost_by_growers[k] += gardens.sum(counts => counts.count(count => count == 0))
       totals.lost_by_library[k] += with_reserve[0].count(count => count == 0)
       if year < study.years { continue }

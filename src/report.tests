@@ -1,6 +1,7 @@
 import sim
 import ./advice { Outcome }
 import ./ledger { Totals }
+import ./plain
 import ./plan { Count, alone }
 import ./study_file
 
@@ -90,7 +91,22 @@ fn enough_in(year: Count, study: Study, finding: Finding, drawn: Sampling) -> Li
     .map(row => row.plants)
 }
 
-// Works out how a recommendation's row should end, from studies that stop in each of the two years.
+// Returns the plantings whose growing plants meet the target in the plain version's last year.
+fn enough_growing(study: Study, finding: Finding, drawn: Sampling) -> List<Count> {
+  study.plantings.filter(plants => {
+    totals =
+      plain.run_to_end(study, plants, finding.selfing, finding.plan, drawn, counts_reserve: false)
+    totals.successes * 1_000_000 >= study.target.trials * drawn.trials
+  })
+}
+
+fn smallest_in_both(some_sizes: [Count], others: [Count]) -> Text {
+  size = some_sizes.filter(size => others.has(size)).min() else return "more than was tested"
+  "{size}"
+}
+
+// Works out how a recommendation's row should end, from studies that stop in each year that's
+// judged, and from one that doesn't count the reserve.
 fn expected_ending(study: Study, finding: Finding, drawn: Sampling) -> Text {
   at_end = enough_in(study.years, study, finding, drawn)
   plants = at_end.min() else return "no tested planting met the target"
@@ -111,9 +127,15 @@ fn expected_ending(study: Study, finding: Finding, drawn: Sampling) -> Text {
     judged.add(last)
     before = enough_in(last - 1, study, finding, drawn)
     if before.has(plants) { continue }
-    in_both = before.filter(size => at_end.has(size)).min()
-    needed = if in_both is some(size) { "{size}" } else { "more than was tested" }
+    needed = smallest_in_both(before, at_end)
     ending.add(" (in year {last - 1}, before the last {name}, it takes {needed})")
+  }
+
+  if study.target.scope is :library and finding.plan.reserve is not none {
+    growing = enough_growing(study, finding, drawn)
+    if not growing.has(plants) {
+      ending.add(" (counting only growing plants, it takes {smallest_in_both(growing, at_end)})")
+    }
   }
 
   ending
@@ -133,6 +155,15 @@ fn expected_stale_note(study: Study, finding: Finding) -> Text {
   }
 
   ""
+}
+
+fn expect_notes(study: Study, drawn: Sampling) {
+  findings = advice.compare(study, drawn)
+  report = render(study, drawn, findings, false)
+  for k, row in report.lines().last_items(findings.size) {
+    stale = expected_stale_note(study, findings[k])
+    expect row.ends_with("  {expected_ending(study, findings[k], drawn)}{stale}")
+  }
 }
 
 fn any_schedule(years: Int) -> Text {
@@ -169,11 +200,25 @@ test "a row has a note just if its planting would miss before the last swap or d
     target {scope} keeps {50 + Sim.below(40)}% of traits in {sim.one_of([50, 75, 100])}% of trials
     """)
 
-  drawn = Sampling { trials: 1 + Sim.below(4), seed }
-  findings = advice.compare(study, drawn)
-  report = render(study, drawn, findings, false)
-  for k, row in report.lines().last_items(findings.size) {
-    stale = expected_stale_note(study, findings[k])
-    expect row.ends_with("  {expected_ending(study, findings[k], drawn)}{stale}")
-  }
+  expect_notes(study, Sampling { trials: 1 + Sim.below(4), seed })
+}
+
+test "a row has a note just if its growing plants would miss the library's target" (seed: Int) {
+  set_time_limit(120s)
+  years = 1 + Sim.below(12)
+  study = study_file.parse("""
+    growers 2
+    years {years}
+    plantings {List.filled_by(4, _ => "{1 + Sim.below(10)}").join(" ")}
+    selfing {Sim.below(101)}%
+    traits {sim.one_of([10, 70, 130])} at 30% genes
+    trait 30% flavor
+    {sim.one_of(["", "must-keep flavor"])}
+    plan alone {any_reserve(years)}
+    plan {any_swap(years)} {any_reserve(years)}
+    shelf-life {sim.one_of([years, years + 1, 1 + Sim.below(2 * years)])}
+    target the library keeps {50 + Sim.below(40)}% of traits in {sim.one_of([50, 100])}% of trials
+    """)
+
+  expect_notes(study, Sampling { trials: 1 + Sim.below(3), seed })
 }
