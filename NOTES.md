@@ -25,6 +25,8 @@ None.
 10. A reserve at 0% changes no grower's figures.
 11. A trial is on target just when it keeps both the target's share and every trait that I named.
 12. Naming a trait changes no figure for traits lost or at risk.
+13. With a `the library` target, a reserve plan's row has the note about growing plants just when its
+    recommended planting missed the target in the last year by those plants alone.
 
 ## Other rules
 - Meeting either of the target's shares exactly counts as meeting it.

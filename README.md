@@ -122,6 +122,15 @@ just as for a swap, but separately. If both are the same year, only the swap's n
 seed is too old for a draw, the row ends with the first such year, even if no planting met the
 target. Both notes go by the calendar, even at 0%, and the last draw counts even if it's too old.
 
+**Stored seed can hide failing gardens.** The library may meet its target only through seed that's
+about to expire, or to be replaced at a renewal. So with a `the library` target, a reserve plan's
+last year is also judged by its growing plants alone, with the same trials and target. If the
+recommended planting missed that way, its row gives the smallest one that met the target both ways,
+or says that none did. This note comes before the one about old seed:
+
+    10 plants (counting only growing plants, it takes 160)
+    10 plants (counting only growing plants, it takes more than was tested)
+
 ## Naming a trait that must be kept
 A variety is often grown for one trait, which a share of all traits doesn't protect. At the 80 plants
 recommended for the yearly pool in studies/heirloom.txt, a grower loses mildew resistance 51.6% of

@@ -25,13 +25,15 @@ pub data Finding {
   recommended: Count?,
   swap_shortfall: Shortfall? = none,
   draw_shortfall: Shortfall? = none,
+  growing_shortfall: Shortfall? = none,
 }
 
-// The recommended planting missed the target in this year, the one before the last swap or draw.
+// The recommended planting missed the target when it was judged another way: in the year before the
+// last swap or draw, or in the last year by its growing plants alone.
 pub data Shortfall {
   year: Count,
 
-  // The smallest tested planting that met the target both then and in the last year.
+  // The smallest tested planting that met the target both that way and the usual one.
   enough: Count?,
 }
 
@@ -126,6 +128,41 @@ pub fn compare(study: Study, sampling: Sampling) -> List<Finding> {
     }
   }
 
+  claim every finding in result {
+    is_growing_shortfall(
+      finding.growing_shortfall, study, finding.plan, finding.outcomes, finding.recommended,
+      sampling.trials,
+    )
+  }
+
+  // The successes that decide that are the trials that ended on target without their stored seed.
+  claim every finding in result {
+    if study.target.scope is :library and finding.plan.reserve is not none {
+      every outcome in finding.outcomes {
+        outcome.crops.last() is some(harvest)
+          and outcome.totals.successes_growing
+            == harvest.count(crop => is_on_target(crop.growing(), study))
+      }
+    }
+  }
+
+  // The library is never told a size whose gardens failed in every trial, unless it's warned. And
+  // the warning never asks for fewer plants.
+  claim every finding in result {
+    if finding.recommended is some(plants) {
+      match finding.growing_shortfall {
+        some(shortfall) => if shortfall.enough is some(enough) { enough > plants }
+        none => if study.target.trials > 0
+            and study.target.scope is :library
+            and finding.plan.reserve is not none {
+          any outcome in finding.outcomes {
+            outcome.plants == plants and outcome.totals.successes_growing > 0
+          }
+        }
+      }
+    }
+  }
+
   ledgers = trials.run(study, sampling)
   var findings = List<Finding>()
   for k, Practice { selfing, plan } in study.practices() {
@@ -141,7 +178,16 @@ pub fn compare(study: Study, sampling: Sampling) -> List<Finding> {
     recommended = recommend(outcomes, sampling.trials, study.target.trials)
     swap_shortfall = find_shortfall(:swap, study, plan, outcomes, recommended, sampling.trials)
     draw_shortfall = find_shortfall(:draw, study, plan, outcomes, recommended, sampling.trials)
-    findings.push(Finding { selfing, plan, outcomes, recommended, swap_shortfall, draw_shortfall })
+    growing_shortfall = find_growing_shortfall(study, plan, outcomes, recommended, sampling.trials)
+    findings.push(Finding {
+      selfing,
+      plan,
+      outcomes,
+      recommended,
+      swap_shortfall,
+      draw_shortfall,
+      growing_shortfall,
+    })
   }
 
   findings
@@ -234,6 +280,37 @@ fn find_shortfall(
     share.is_reached(needed, outcome.totals.successes_before[Int(refill)], trial_count)
   })
 
+  shortfall_of(plants, year, met_then, trial_count, needed)
+}
+
+// Stored seed can keep the library on target long after its gardens have failed.
+fn find_growing_shortfall(
+  study: Study,
+  plan: Plan,
+  outcomes: [Outcome],
+  recommended: Count?,
+  trial_count: Count,
+) -> Shortfall? {
+  claim is_growing_shortfall(result, study, plan, outcomes, recommended, trial_count)
+
+  plants = try recommended
+  if not study.target.counts_reserve_of(plan) { return none }
+  needed = study.target.trials
+  met_then = outcomes.filter(outcome => {
+    share.is_reached(needed, outcome.totals.successes_growing, trial_count)
+  })
+
+  shortfall_of(plants, study.years, met_then, trial_count, needed)
+}
+
+// `met_then` has the outcomes that met the target when they were judged the other way.
+fn shortfall_of(
+  plants: Count,
+  year: Count,
+  met_then: [Outcome],
+  trial_count: Count,
+  needed: Share,
+) -> Shortfall? {
   if met_then.any(outcome => outcome.plants == plants) { return none }
   Shortfall { year, enough: recommend(met_then, trial_count, needed) }
 }
@@ -255,8 +332,7 @@ spec fn is_smallest_to_meet(
   }
 }
 
-// There's a shortfall just if the recommended planting missed in the year before the last refill.
-// It gives that year, and the smallest planting that met the target in both years.
+// The recommended planting is judged in the year before the last refill, if there's such a year.
 spec fn is_shortfall(
   answer: Shortfall?,
   refill: Refill,
@@ -270,6 +346,36 @@ spec fn is_shortfall(
   year = plan.year_before_last(refill, study.years) else return answer is none
   needed = study.target.trials
   met_then = outcomes.filter(outcome => met_before(refill, outcome, trial_count, needed))
+  is_shortfall_of(answer, plants, year, met_then, trial_count, needed)
+}
+
+// It's judged by its growing plants alone, if the plan has a reserve and the target is the
+// library's.
+spec fn is_growing_shortfall(
+  answer: Shortfall?,
+  study: Study,
+  plan: Plan,
+  outcomes: [Outcome],
+  recommended: Count?,
+  trial_count: Int,
+) -> Bool {
+  plants = recommended else return answer is none
+  if study.target.scope is :grower or plan.reserve is none { return answer is none }
+  needed = study.target.trials
+  met_then = outcomes.filter(outcome => met_growing(outcome, trial_count, needed))
+  is_shortfall_of(answer, plants, study.years, met_then, trial_count, needed)
+}
+
+// There's a shortfall just if the planting isn't among those that met the target the other way. It
+// gives the year, and the smallest planting that met the target both ways.
+spec fn is_shortfall_of(
+  answer: Shortfall?,
+  plants: Int,
+  year: Int,
+  met_then: [Outcome],
+  trial_count: Int,
+  needed: Int,
+) -> Bool {
   match answer {
     none => any outcome in met_then { outcome.plants == plants }
     some(shortfall) => (every outcome in met_then { outcome.plants != plants })
@@ -280,6 +386,10 @@ spec fn is_shortfall(
 
 spec fn met_before(refill: Refill, outcome: Outcome, trial_count: Int, needed: Int) -> Bool {
   outcome.totals.successes_before[Int(refill)] * 1_000_000 >= needed * trial_count
+}
+
+spec fn met_growing(outcome: Outcome, trial_count: Int, needed: Int) -> Bool {
+  outcome.totals.successes_growing * 1_000_000 >= needed * trial_count
 }
 
 pub spec fn met(outcome: Outcome, trial_count: Int, needed: Int) -> Bool {

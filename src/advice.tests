@@ -26,6 +26,35 @@ test "nothing is recommended if nothing met the target" {
   expect advice_for([]) is none
 }
 
+// Each row is a planting, and its successes in 200 trials, first by its growing plants alone and
+// then with its reserve. The target needs 95%.
+fn growing_shortfall_for(rows: [(Count, Int, Int)]) -> Shortfall? {
+  study = study_file.parse("""
+    growers 2
+    plantings 10
+    selfing 10%
+    trait 5% purple pods
+    plan alone with reserve 0% every year
+    shelf-life 31
+    target the library keeps 100% of traits in 95% of trials
+    """)
+
+  outcomes = rows.map(((plants, successes_growing, successes)) => {
+    blank = Totals { lost_by_growers: [], lost_by_library: [], lost_by_group: [] }
+    Outcome { plants, totals: Totals { ..blank, successes, successes_growing } }
+  })
+
+  find_growing_shortfall(study, study.plans[0], outcomes, recommend(outcomes, 200, 950_000), 200)
+}
+
+test "growing plants that meet the target exactly are enough, and one trial short isn't" {
+  expect growing_shortfall_for([(10, 190, 200), (20, 0, 200)]) is none
+  expect growing_shortfall_for([(10, 0, 0), (20, 0, 189)]) is none
+  expect growing_shortfall_for([(40, 200, 200), (10, 189, 200), (20, 190, 190)])
+    == Shortfall { year: 30, enough: 20 }
+  expect growing_shortfall_for([(10, 189, 200)]) == Shortfall { year: 30, enough: none }
+}
+
 // Each row is a planting, and its successes in 200 trials in years 29 and 35. The target needs 95%.
 fn shortfall_for(rows: [(Count, Int, Int)]) -> Shortfall? {
   study = study_file.parse("""

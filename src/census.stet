@@ -69,7 +69,8 @@ pub data Census {
   keeps_named: Bool = true,
 }
 
-// `named` has a 1 for each trait that must be kept.
+// `named` has a 1 for each trait that must be kept. Unless `counts_reserve` is true, the library
+// keeps only what's growing.
 //
 // Calls `on_lost` for each word of each garden, with the word's index and the traits that are gone.
 pub fn Census.of<width>(
@@ -77,6 +78,7 @@ pub fn Census.of<width>(
   stock: Size,
   traits: Size,
   scope: Scope,
+  counts_reserve: Bool,
   at_risk: Count,
   named: [u64],
   on_lost: fn(Int, u64),
@@ -84,7 +86,8 @@ pub fn Census.of<width>(
   require stock < nursery.stocks.size
   require nursery.stocks[stock].columns.size == traits.ceil_div(word_bits * width)
   require named.size == traits.ceil_div(word_bits)
-  spec crop = Crop.of(nursery, stock, traits)
+  spec whole = Crop.of(nursery, stock, traits)
+  spec crop = if counts_reserve { whole } else { whole.growing() }
   claim result.at_risk == crop.at_risk(scope, at_risk)
   claim every garden in 0..crop.gardens(scope) {
     crop.lost_in(scope, garden, traits) <= result.worst
@@ -132,7 +135,7 @@ pub fn Census.of<width>(
         traits,
         proof_only(crop),
       )
-      if scope is :library {
+      if scope is :library and counts_reserve {
         found = found.with_reserve(in_reserve(nursery, stock, k, traits))
       }
 

@@ -59,6 +59,9 @@ pub spec fn Crop.garden_size(self, scope: Scope) -> Int {
   if scope is :grower { @layout.plants } else { @layout.growers * @layout.plants }
 }
 
+// The same plants, with no stored seed.
+pub spec fn Crop.growing(self) -> Crop { Crop { ..self, stored: [] } }
+
 pub spec fn Crop.reserve_parents(self) -> Crop { Crop { ..self, columns: @stored } }
 
 // There's a reserve that could be sown next year, and one of its parents carries the trait.

@@ -21,6 +21,9 @@ pub data Totals {
   // The number of trials that ended on target.
   successes: Int = 0,
 
+  // The number whose growing plants alone did, if the target counts a reserve.
+  successes_growing: Int = 0,
+
   // For each Refill, the number that were on target in the year before the last, if there's such a
   // year.
   successes_before: [Int; 2] = [0, 0],
@@ -85,7 +88,7 @@ pub spec fn Totals.are_of(
   practice: Practice,
 ) -> Bool {
   opaque
-  Totals { lost_by_growers, lost_by_library, at_risk, successes, .. } = self
+  Totals { lost_by_growers, lost_by_library, at_risk, successes, successes_growing, .. } = self
   crops.size == years.size
     and lost_by_growers.size == years.size
     and lost_by_library.size == years.size
@@ -98,6 +101,9 @@ pub spec fn Totals.are_of(
     and at_risk
       == crops[years.size - 1].sum(crop => crop.at_risk(study.target.scope, study.at_risk))
     and successes == crops[years.size - 1].count(crop => is_on_target(crop, study))
+    and if study.target.counts_reserve_of(practice.plan) {
+      successes_growing == crops[years.size - 1].count(crop => is_on_target(crop.growing(), study))
+    }
 }
 
 pub spec fn is_grown_as(
@@ -202,6 +208,18 @@ fn Survey.is_success(self, census: Census) -> Bool {
   census.keeps_named and share.is_reached(@study.target.traits, @traits - census.worst, @traits)
 }
 
+// Returns true if one of the nursery's stocks is on target now.
+fn Survey.judge<width>(self, nursery: Nursery<width>, stock: Size, counts_reserve: Bool) -> Bool {
+  require stock < nursery.stocks.size
+  spec crop = Crop.of(nursery, stock, @study.all_traits())
+  claim result == is_on_target(if counts_reserve { crop } else { crop.growing() }, @study)
+
+  Study { at_risk, target, .. } = @study
+  @is_success(
+    Census.of(nursery, stock, @traits, target.scope, counts_reserve, at_risk, @named, (_, _) => {})
+  )
+}
+
 // Counts one of the nursery's stocks, as the census for the survey's year `k`.
 pub fn Ledger.add_census<width>(
   edit self,
@@ -231,16 +249,28 @@ pub fn Ledger.add_census<width>(
   @totals.lost_by_library[k] += losses.by_library
   if k + 1 < survey.years.size { return }
 
-  last = Census.of(nursery, stock, traits, target.scope, at_risk, survey.named, (word, lost) => {
-    for part in survey.group_parts[word] {
-      @totals.lost_by_group[part.group] += (lost & part.traits).count_ones()
-    }
-  })
+  last = Census.of(
+    nursery,
+    stock,
+    traits,
+    target.scope,
+    counts_reserve: true,
+    at_risk,
+    survey.named,
+    (word, lost) => {
+      for part in survey.group_parts[word] {
+        @totals.lost_by_group[part.group] += (lost & part.traits).count_ones()
+      }
+    },
+  )
 
   is_success = survey.is_success(last)
   prove is_success == is_on_target(crop, survey.study)
   @totals.at_risk += last.at_risk
   @totals.successes += Int(is_success)
+  if target.counts_reserve_of(nursery.stocks[stock].practice.plan) {
+    @totals.successes_growing += Int(survey.judge(nursery, stock, counts_reserve: false))
+  }
 }
 
 // Judges one of the nursery's stocks, in the year before its plan's last swap or draw.
@@ -263,12 +293,8 @@ pub fn Ledger.judge_before<width>(
   claim @crops_before == (old @crops_before).with_item_at(at, (old @crops_before)[at] + [crop])
   claim @crops == old @crops
 
-  Study { at_risk, target, .. } = survey.study
-  traits = survey.traits
   @crops_before = proof_only(@crops_before.with_item_at(at, @crops_before[at] + [crop]))
-  census = Census.of(nursery, stock, traits, target.scope, at_risk, survey.named, (_, _) => {})
-  is_success = survey.is_success(census)
-  @totals.successes_before[Int(refill)] += Int(is_success)
+  @totals.successes_before[Int(refill)] += Int(survey.judge(nursery, stock, counts_reserve: true))
 }
 
 // Adds in the ledger of some other trials.
@@ -291,6 +317,7 @@ pub fn Ledger.add(
   add_each(edit @totals.lost_by_group, other.totals.lost_by_group)
   @totals.at_risk += other.totals.at_risk
   @totals.successes += other.totals.successes
+  @totals.successes_growing += other.totals.successes_growing
   add_each(edit @totals.successes_before, other.totals.successes_before)
   @crops = proof_only(range_list(0, @crops.size).map(k => @crops[k] + other.crops[k]))
   @crops_before = proof_only(range_list(0, 2).map(k => @crops_before[k] + other.crops_before[k]))

@@ -173,6 +173,11 @@ pub fn run(study: Study, plants: Int, selfing: Int, plan: Plan, sampling: Sampli
     }
   }
 
+  if study.target.scope is :library and plan.reserve is not none {
+    totals.successes_growing =
+      run_to_end(study, plants, selfing, plan, sampling, counts_reserve: false).successes
+  }
+
   totals
 }
 

@@ -159,12 +159,21 @@ fn verdict(study: Study, sampling: Sampling, finding: Finding) -> Text {
     + (if is_shaky { " (but a larger planting missed)" } else { "" })
     + shortfall_note(finding.swap_shortfall, :swap)
     + (if is_same_year { "" } else { shortfall_note(finding.draw_shortfall, :draw) })
+    + growing_note(finding.growing_shortfall)
 }
 
 fn shortfall_note(shortfall: Shortfall?, refill: Refill) -> Text {
   Shortfall { year, enough } = shortfall else return ""
-  needed = enough.map(plants => plants.with_commas()) else "more than was tested"
-  " (in year {year.with_commas()}, before the last {refill.name}, it takes {needed})"
+  " (in year {year.with_commas()}, before the last {refill.name}, it takes {amount(enough)})"
+}
+
+fn growing_note(shortfall: Shortfall?) -> Text {
+  Shortfall { enough, .. } = shortfall else return ""
+  " (counting only growing plants, it takes {amount(enough)})"
+}
+
+fn amount(enough: Count?) -> Text {
+  enough.map(plants => plants.with_commas()) else "more than was tested"
 }
 
 fn stale_note(first_stale_draw: Count?) -> Text {
@@ -190,6 +199,7 @@ spec fn wording(finding: Finding, trial_count: Int, needed: Int) -> [u8] {
     + (if is_steady { "" } else { " (but a larger planting missed)" })
     + note_wording(finding.swap_shortfall, "swap")
     + (if is_repeat { "" } else { note_wording(finding.draw_shortfall, "draw") })
+    + growing_wording(finding.growing_shortfall)
 }
 
 spec fn note_wording(shortfall: Shortfall?, refill: [u8]) -> [u8] {
@@ -199,8 +209,17 @@ spec fn note_wording(shortfall: Shortfall?, refill: [u8]) -> [u8] {
     + ", before the last "
     + refill
     + ", it takes "
-    + (if enough is some(plants) { decimal_with_commas(plants) } else { "more than was tested" })
+    + amount_wording(enough)
     + ")"
+}
+
+spec fn growing_wording(shortfall: Shortfall?) -> [u8] {
+  Shortfall { enough, .. } = shortfall else return ""
+  " (counting only growing plants, it takes " + amount_wording(enough) + ")"
+}
+
+spec fn amount_wording(enough: Count?) -> [u8] {
+  if enough is some(plants) { decimal_with_commas(plants) } else { "more than was tested" }
 }
 
 spec fn stale_wording(first_stale_draw: Count?) -> [u8] {

@@ -177,10 +177,11 @@ test "naming traits costs successes in each year that's judged, and changes no o
   (without, totals) = (run(unnamed, sampling)[0][0].totals, run(named, sampling)[0][0].totals)
   expect totals == plain.run(named, 5, 100_000, plan, sampling)
 
-  Totals { successes, successes_before, .. } = without
+  Totals { successes, successes_growing, successes_before, .. } = without
   expect 0 < totals.successes < successes
   for k, count in totals.successes_before { expect 0 < count < successes_before[k] }
-  expect Totals { ..totals, successes, successes_before } == without
+  if scope is :library { expect 0 < totals.successes_growing < successes_growing }
+  expect Totals { ..totals, successes, successes_growing, successes_before } == without
 }
 
 test "a named trait that's only in reserve is kept by the library, while its seed lasts" {
@@ -195,4 +196,5 @@ test "a named trait that's only in reserve is kept by the library, while its see
 
   totals = run(naming(["common"], study), Sampling { trials: 10, seed: 7 })[0][0].totals
   expect totals.successes == if is_kept { 10 } else { 0 }
+  expect totals.successes_growing == 0
 }
