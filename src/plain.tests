@@ -158,6 +158,24 @@ fn carriers(study: Study, plants: [Plant]) -> List<Int> {
   })
 }
 
+// Returns the last year in which draws start again, by aging the seed a year at a time.
+pub fn last_restart(plan: Plan, years: Int) -> Int? {
+  reserve = try plan.reserve
+  var age = 0, was_too_old = false, last: Int? = none
+  for year in 1..=years {
+    age += 1
+    if year % reserve.interval == 0 {
+      is_too_old = age > reserve.shelf_life
+      if was_too_old and not is_too_old { last = year }
+      was_too_old = is_too_old
+    }
+
+    if reserve.renewal == age { age = 0 }
+  }
+
+  last
+}
+
 pub fn run(study: Study, plants: Int, selfing: Int, plan: Plan, sampling: Sampling) -> Totals {
   var totals = run_to_end(study, plants, selfing, plan, sampling)
 

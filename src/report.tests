@@ -105,6 +105,15 @@ fn smallest_in_both(some_sizes: [Count], others: [Count]) -> Text {
   "{size}"
 }
 
+// Returns the year of the last swap or draw, unless there's one every year.
+fn last_after_a_gap(given: Count?, years: Int) -> Int? {
+  interval = try given
+  if interval == 1 { return none }
+  var last = years
+  while last % interval != 0 { last -= 1 }
+  last
+}
+
 // Works out how a recommendation's row should end, from studies that stop in each year that's
 // judged, and from one that doesn't count the reserve.
 fn expected_ending(study: Study, finding: Finding, drawn: Sampling) -> Text {
@@ -116,19 +125,18 @@ fn expected_ending(study: Study, finding: Finding, drawn: Sampling) -> Text {
   }
 
   var judged = Set<Int>()
-  for (name, given) in [
-    ("swap", finding.plan.swap?.interval),
-    ("draw", finding.plan.reserve?.interval),
+  for (event, given) in [
+    ("the last swap", last_after_a_gap(finding.plan.swap?.interval, study.years)),
+    ("the last draw", last_after_a_gap(finding.plan.reserve?.interval, study.years)),
+    ("draws start again", plain.last_restart(finding.plan, study.years)),
   ] {
-    interval = given else continue
-    var last = study.years
-    while last % interval != 0 { last -= 1 }
-    if interval == 1 or judged.has(last) { continue }
+    last = given else continue
+    if judged.has(last) { continue }
     judged.add(last)
     before = enough_in(last - 1, study, finding, drawn)
     if before.has(plants) { continue }
     needed = smallest_in_both(before, at_end)
-    ending.add(" (in year {last - 1}, before the last {name}, it takes {needed})")
+    ending.add(" (in year {last - 1}, before {event}, it takes {needed})")
   }
 
   if study.target.scope is :library and finding.plan.reserve is not none {
@@ -218,6 +226,32 @@ test "a row has a note just if its growing plants would miss the library's targe
     plan {any_swap(years)} {any_reserve(years)}
     shelf-life {sim.one_of([years, years + 1, 1 + Sim.below(2 * years)])}
     target the library keeps {50 + Sim.below(40)}% of traits in {sim.one_of([50, 100])}% of trials
+    """)
+
+  expect_notes(study, Sampling { trials: 1 + Sim.below(3), seed })
+}
+
+test "a row has a note just if its planting would miss before draws start again" (seed: Int) {
+  set_time_limit(120s)
+  years = 4 + Sim.below(21)
+  reserves = List.filled_by(3, _ => {
+    "with reserve {sim.one_of([0, 50, 100, 100])}% every {1 + Sim.below(3)} years "
+      + "renewed every {2 + Sim.below(years)} years"
+  })
+
+  study = study_file.parse("""
+    growers {3 + Sim.below(3)}
+    years {years}
+    plantings 3 6 12 24 {1 + Sim.below(48)}
+    selfing {Sim.below(101)}%
+    traits {sim.one_of([10, 70, 130])} at 30% genes
+    trait 30% flavor
+    {sim.one_of(["", "must-keep flavor"])}
+    plan alone {reserves[0]}
+    plan alone {reserves[1]}
+    plan {any_swap(years)} {reserves[2]}
+    shelf-life {1 + Sim.below(4)}
+    target every grower keeps {50 + Sim.below(40)}% of traits in {sim.one_of([50, 100])}% of trials
     """)
 
   expect_notes(study, Sampling { trials: 1 + Sim.below(3), seed })
