@@ -20,7 +20,7 @@ None.
 7. A mistake in my study is refused and explained, never guessed at.
 8. A row has the note about the last swap just when its recommended planting missed the target in
    the year before that plan's last swap. The same goes for the last draw, unless the swap's note
-   gives that year.
+   gives that year, and for the last time that draws start again, unless either of those notes does.
 9. Seed is never sown past its shelf life.
 10. A reserve at 0% changes no grower's figures.
 11. A trial is on target just when it keeps both the target's share and every trait that I named.

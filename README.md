@@ -122,6 +122,14 @@ just as for a swap, but separately. If both are the same year, only the swap's n
 seed is too old for a draw, the row ends with the first such year, even if no planting met the
 target. Both notes go by the calendar, even at 0%, and the last draw counts even if it's too old.
 
+**Draws that start again can hide a bad stretch.** They start again at a draw whose seed is young
+enough, if it was too old for the draw that was due before. That goes by the calendar too, even at 0%
+and for yearly draws. The year before they last start again is judged just as for the last swap. Its
+note follows the last draw's, and is left out if that or the swap's gives the same year:
+
+    80 plants (in year 30, before draws start again, it takes 200)
+    80 plants (in year 30, before draws start again, it takes more than was tested)
+
 **Stored seed can hide failing gardens.** The library may meet its target only through seed that's
 about to expire, or to be replaced at a renewal. So with a `the library` target, a reserve plan's
 last year is also judged by its growing plants alone, with the same trials and target. If the
@@ -139,9 +147,9 @@ the time. One more line adds it to the target:
     must-keep mildew resistance
 
 A trial is then on target only if it keeps that trait as well as the target's share of all traits.
-The `target` line still says who must keep them, and in what share of trials. The years before the
-last swap and draw are judged the same way, and no figure for traits lost or at risk changes. None of
-that study's plantings is then enough. With 320 and 640 added, that pool takes 640.
+The `target` line still says who must keep them, and in what share of trials. The notes on a
+recommendation go by the same target, and no figure for traits lost or at risk changes. None of that
+study's plantings is then enough. With 320 and 640 added, that pool takes 640.
 
 The name is that of a `trait` or `traits` line, above or below, and is compared as those names are.
 For a `traits` line, all of its traits must be kept. A name that's unknown or given twice is refused.

@@ -25,11 +25,12 @@ pub data Finding {
   recommended: Count?,
   swap_shortfall: Shortfall? = none,
   draw_shortfall: Shortfall? = none,
+  restart_shortfall: Shortfall? = none,
   growing_shortfall: Shortfall? = none,
 }
 
 // The recommended planting missed the target when it was judged another way: in the year before the
-// last swap or draw, or in the last year by its growing plants alone.
+// last swap, draw or restart, or in the last year by its growing plants alone.
 pub data Shortfall {
   year: Count,
 
@@ -110,15 +111,14 @@ pub fn compare(study: Study, sampling: Sampling) -> List<Finding> {
     }
   }
 
-  // Nobody is told a size that failed in every trial before the last swap or draw, unless they're
+  // Nobody is told a size that failed in every trial before the last refill, unless they're
   // warned. And the warning never asks for fewer plants.
   claim every finding in result {
     every refill: Refill {
-      if finding.recommended is some(plants)
-          and finding.plan.interval_of(refill) is some(interval) {
+      if finding.recommended is some(plants) {
         match finding.shortfall(refill) {
           some(shortfall) => if shortfall.enough is some(enough) { enough > plants }
-          none => if study.target.trials > 0 and 2 <= interval <= study.years {
+          none => if study.target.trials > 0 and finding.plan.has_gap_before(refill, study.years) {
             any outcome in finding.outcomes {
               outcome.plants == plants and outcome.totals.successes_before[Int(refill)] > 0
             }
@@ -178,6 +178,8 @@ pub fn compare(study: Study, sampling: Sampling) -> List<Finding> {
     recommended = recommend(outcomes, sampling.trials, study.target.trials)
     swap_shortfall = find_shortfall(:swap, study, plan, outcomes, recommended, sampling.trials)
     draw_shortfall = find_shortfall(:draw, study, plan, outcomes, recommended, sampling.trials)
+    restart_shortfall =
+      find_shortfall(:restart, study, plan, outcomes, recommended, sampling.trials)
     growing_shortfall = find_growing_shortfall(study, plan, outcomes, recommended, sampling.trials)
     findings.push(Finding {
       selfing,
@@ -186,6 +188,7 @@ pub fn compare(study: Study, sampling: Sampling) -> List<Finding> {
       recommended,
       swap_shortfall,
       draw_shortfall,
+      restart_shortfall,
       growing_shortfall,
     })
   }
@@ -236,7 +239,11 @@ spec fn grows_named(crop: Crop, study: Study) -> Bool {
 spec fn Finding.practice(self) -> Practice { Practice { selfing: @selfing, plan: @plan } }
 
 spec fn Finding.shortfall(self, refill: Refill) -> Shortfall? {
-  if refill is :swap { @swap_shortfall } else { @draw_shortfall }
+  match refill {
+    :swap => @swap_shortfall
+    :draw => @draw_shortfall
+    :restart => @restart_shortfall
+  }
 }
 
 pub fn Outcome.meets(self, trial_count: Count, needed: Share) -> Bool {

@@ -69,7 +69,7 @@ fn shortfall_for(rows: [(Count, Int, Int)]) -> Shortfall? {
 
   outcomes = rows.map(((plants, before_swap, successes)) => {
     blank = Totals { lost_by_growers: [], lost_by_library: [], lost_by_group: [] }
-    Outcome { plants, totals: Totals { ..blank, successes, successes_before: [before_swap, 0] } }
+    Outcome { plants, totals: Totals { ..blank, successes, successes_before: [before_swap, 0, 0] } }
   })
 
   find_shortfall(:swap, study, study.plans[0], outcomes, recommend(outcomes, 200, 950_000), 200)

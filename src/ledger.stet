@@ -1,4 +1,5 @@
 // Adds up the censuses of one planting under one practice, over many trials.
+import arrays
 import ./census { Census, Losses }
 import ./crop { Crop }
 import ./genes { has }
@@ -26,19 +27,22 @@ pub data Totals {
 
   // For each Refill, the number that were on target in the year before the last, if there's such a
   // year.
-  successes_before: [Int; 2] = [0, 0],
+  successes_before: [Int; 3] = [0, 0, 0],
 }
 
 pub type Ledger {
   pub readonly totals: Totals,
 
+  // For each Refill, the year before its plan's last, if there's such a year.
+  pub readonly years_before: [Count?; 3],
+
   // For each census year, the crops that have been counted. Only proofs keep them.
   pub readonly crops: ProofOnly<List<List<Crop>>>,
 
-  // The same, for the year before the last of each Refill.
+  // The same, for each of `years_before`.
   pub readonly crops_before: ProofOnly<List<List<Crop>>>,
 }
-  claim @crops_before.size == 2
+  claim @crops_before.size == 3
 
 pub spec fn Ledger.is_true_of(
   self,
@@ -49,14 +53,15 @@ pub spec fn Ledger.is_true_of(
 ) -> Bool {
   @totals.are_of(@crops, study, years, plants, practice) and every refill: Refill {
     at = Int(refill)
-    is_count_before(
-      refill,
-      @totals.successes_before[at],
-      @crops_before[at],
-      study,
-      plants,
-      practice,
-    )
+    @years_before[at] == practice.plan.year_before_last(refill, study.years)
+      and is_count_before(
+        refill,
+        @totals.successes_before[at],
+        @crops_before[at],
+        study,
+        plants,
+        practice,
+      )
   }
 }
 
@@ -138,12 +143,10 @@ spec fn keeps_enough(crop: Crop, target: Target) -> Bool {
 }
 
 // Returns a ledger in which nothing has been counted.
-pub fn Ledger.new(study: Study, years: [Count]) -> Ledger {
+pub fn Ledger.new(study: Study, years: [Count], practice: Practice) -> Ledger {
   require years.size > 0
   claim result.has_counted(0) and every crops in result.crops_before { crops.size == 0 }
-  claim every plants: Count {
-    every practice: Practice { result.is_true_of(study, years, plants, practice) }
-  }
+  claim every plants: Count { result.is_true_of(study, years, plants, practice) }
 
   totals = Totals {
     lost_by_growers: List.filled(years.size, 0),
@@ -153,8 +156,12 @@ pub fn Ledger.new(study: Study, years: [Count]) -> Ledger {
 
   Ledger {
     totals,
+    years_before: arrays.map(
+      Refill.all,
+      refill => practice.plan.year_before_last(refill, study.years),
+    ),
     crops: proof_only(years.map(_ => no_crops())),
-    crops_before: proof_only([no_crops(), no_crops()]),
+    crops_before: proof_only([no_crops(), no_crops(), no_crops()]),
   }
 }
 
@@ -165,7 +172,7 @@ pub spec fn Ledger.has_counted(self, trials: Int) -> Bool {
   every crops in @crops { crops.size == trials }
 }
 
-// If the plan has a year before its last swap or draw, it has that year's crop from each of this
+// If the plan has a year before the last of a Refill, it has that year's crop from each of this
 // many trials, and from one more if that has got so far by `reached`.
 pub spec fn Ledger.has_judged(self, study: Study, plan: Plan, trials: Int, reached: Int) -> Bool {
   every refill: Refill {
@@ -273,7 +280,7 @@ pub fn Ledger.add_census<width>(
   }
 }
 
-// Judges one of the nursery's stocks, in the year before its plan's last swap or draw.
+// Judges one of the nursery's stocks, in the year before its plan's last such refill.
 pub fn Ledger.judge_before<width>(
   edit self,
   refill: Refill,
@@ -320,7 +327,7 @@ pub fn Ledger.add(
   @totals.successes_growing += other.totals.successes_growing
   add_each(edit @totals.successes_before, other.totals.successes_before)
   @crops = proof_only(range_list(0, @crops.size).map(k => @crops[k] + other.crops[k]))
-  @crops_before = proof_only(range_list(0, 2).map(k => @crops_before[k] + other.crops_before[k]))
+  @crops_before = proof_only(range_list(0, 3).map(k => @crops_before[k] + other.crops_before[k]))
 }
 
 fn add_each(edit sums: [Int], more: [Int]) {

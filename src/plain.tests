@@ -191,6 +191,11 @@ pub fn run(study: Study, plants: Int, selfing: Int, plan: Plan, sampling: Sampli
     }
   }
 
+  if last_restart(plan, study.years) is some(last) {
+    shorter = Study { ..study, years: last - 1 }
+    totals.successes_before[2] = run_to_end(shorter, plants, selfing, plan, sampling).successes
+  }
+
   if study.target.scope is :library and plan.reserve is not none {
     totals.successes_growing =
       run_to_end(study, plants, selfing, plan, sampling, counts_reserve: false).successes

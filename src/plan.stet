@@ -20,8 +20,9 @@ pub data Plan { swap: Swap? = none, reserve: Reserve? = none }
 
 pub const alone = Plan {}
 
-// The ways that seed comes into a garden.
-pub type Refill = swap | draw
+// The ways that seed comes into a garden. A restart is a draw whose seed is young enough, after one
+// whose seed was too old.
+pub type Refill = swap | draw | restart
 
 // Returns the swap that takes place before this year's sowing, if there is one.
 pub fn Plan.swap_in(self, year: Count) -> Swap? {
@@ -72,24 +73,44 @@ pub fn Plan.renews_in(self, year: Count) -> Bool {
   @reserve is some(reserve) and reserve.renewal is some(renewal) and year % renewal == 0
 }
 
-// Returns the year before the last swap or draw in a study of this length, when the gardens have
+// Returns the year before the last such refill in a study of this length, when the gardens have
 // gone longest without one. There's none unless the plan has them, with years in between.
+//
+// Finding the last restart may look at every year, so don't call this once a year.
 pub fn Plan.year_before_last(self, refill: Refill, years: Count) -> Count? {
-  spec given = if refill is :swap { @swap?.interval } else { @reserve?.interval }
-  claim (result is not none) == (given is some(gap) and 2 <= gap <= years)
-  claim if result is some(year) and given is some(gap) {
-    (year + 1) % gap == 0 and year < years <= year + gap
+  claim (result is not none) == @has_gap_before(refill, years)
+  claim if result is some(year) {
+    year < years and match refill {
+      :swap => @swap is some(swap) and is_last_multiple(year + 1, swap.interval, years)
+      :draw => @reserve is some(reserve) and is_last_multiple(year + 1, reserve.interval, years)
+      :restart => @restarts_in(year + 1)
+        and every later in year + 2..=years { not @restarts_in(later) }
+    }
   }
 
-  interval = try @interval_of(refill)
+  match refill {
+    :swap => year_before_last_multiple(try @swap?.interval, years)
+    :draw => year_before_last_multiple(try @reserve?.interval, years)
+    :restart => @year_before_last_restart(years)
+  }
+}
+
+fn year_before_last_multiple(interval: Count, years: Count) -> Count? {
   if 2 <= interval <= years { Count(years - years % interval - 1) } else { none }
 }
 
-pub fn Plan.interval_of(self, refill: Refill) -> Count? {
-  match refill {
-    :swap => @swap?.interval
-    :draw => @reserve?.interval
+fn Plan.year_before_last_restart(self, years: Count) -> Count? {
+  reserve = try @reserve
+  for before in reverse reserve.interval..years {
+    year = before + 1
+    if year % reserve.interval == 0
+        and reserve.can_be_sown_in(year)
+        and not reserve.can_be_sown_in(year - reserve.interval) {
+      return before
+    }
   }
+
+  none
 }
 
 // Returns the plan as a study would give it.
@@ -129,6 +150,28 @@ pub spec fn Plan.may_draw(self, year: Int) -> Bool {
 
 spec fn Plan.has_stale_draw(self, year: Int) -> Bool {
   @reserve is some(reserve) and year % reserve.interval == 0 and not @has_live_reserve(year)
+}
+
+spec fn is_last_multiple(year: Int, interval: Count, years: Int) -> Bool {
+  year % interval == 0 and years < year + interval
+}
+
+// A draw is due in this year and the seed is young enough, but it was too old for the draw before.
+spec fn Plan.restarts_in(self, year: Int) -> Bool {
+  @reserve is some(reserve)
+    and year > reserve.interval
+    and year % reserve.interval == 0
+    and @has_live_reserve(year)
+    and not @has_live_reserve(year - reserve.interval)
+}
+
+// A study of this length has such a refill, in a year that follows one without.
+pub spec fn Plan.has_gap_before(self, refill: Refill, years: Int) -> Bool {
+  match refill {
+    :swap => @swap is some(swap) and 2 <= swap.interval <= years
+    :draw => @reserve is some(reserve) and 2 <= reserve.interval <= years
+    :restart => any year in 1..=years { @restarts_in(year) }
+  }
 }
 
 // The plan lets `donor`, who is one of the other growers, send seed to `grower` in this year.

@@ -1,7 +1,7 @@
 // Words the findings for the librarian.
 import unicode { Align }
 import ./advice { Finding, Shortfall, met }
-import ./plan { Count, Refill }
+import ./plan { Count }
 import ./share
 import ./study { Study }
 import ./trials { Sampling }
@@ -154,17 +154,21 @@ fn verdict(study: Study, sampling: Sampling, finding: Finding) -> Text {
     outcome.plants > plants and not outcome.meets(sampling.trials, study.target.trials)
   })
 
-  is_same_year = finding.swap_shortfall?.year == finding.draw_shortfall?.year
+  Finding { swap_shortfall, draw_shortfall, restart_shortfall, growing_shortfall, .. } = finding
+  is_new_draw = draw_shortfall?.year != swap_shortfall?.year
+  is_new_restart = restart_shortfall?.year != swap_shortfall?.year
+    and restart_shortfall?.year != draw_shortfall?.year
   plants.with_noun("plant", "plants")
     + (if is_shaky { " (but a larger planting missed)" } else { "" })
-    + shortfall_note(finding.swap_shortfall, :swap)
-    + (if is_same_year { "" } else { shortfall_note(finding.draw_shortfall, :draw) })
-    + growing_note(finding.growing_shortfall)
+    + shortfall_note(swap_shortfall, "the last swap")
+    + (if is_new_draw { shortfall_note(draw_shortfall, "the last draw") } else { "" })
+    + growing_note(growing_shortfall)
+    + (if is_new_restart { shortfall_note(restart_shortfall, "draws start again") } else { "" })
 }
 
-fn shortfall_note(shortfall: Shortfall?, refill: Refill) -> Text {
+fn shortfall_note(shortfall: Shortfall?, refill: Str) -> Text {
   Shortfall { year, enough } = shortfall else return ""
-  " (in year {year.with_commas()}, before the last {refill.name}, it takes {amount(enough)})"
+  " (in year {year.with_commas()}, before {refill}, it takes {amount(enough)})"
 }
 
 fn growing_note(shortfall: Shortfall?) -> Text {
@@ -191,22 +195,27 @@ spec fn wording(finding: Finding, trial_count: Int, needed: Int) -> [u8] {
     outcome.plants <= plants or met(outcome, trial_count, needed)
   }
 
-  is_repeat = finding.swap_shortfall is some(swap)
-    and finding.draw_shortfall is some(draw)
-    and swap.year == draw.year
+  (swap, draw, restart) =
+    (finding.swap_shortfall, finding.draw_shortfall, finding.restart_shortfall)
+  is_repeat = share_a_year(restart, swap) or share_a_year(restart, draw)
   decimal_with_commas(plants)
     + (if plants == 1 { " plant" } else { " plants" })
     + (if is_steady { "" } else { " (but a larger planting missed)" })
-    + note_wording(finding.swap_shortfall, "swap")
-    + (if is_repeat { "" } else { note_wording(finding.draw_shortfall, "draw") })
+    + note_wording(swap, "the last swap")
+    + (if share_a_year(draw, swap) { "" } else { note_wording(draw, "the last draw") })
     + growing_wording(finding.growing_shortfall)
+    + (if is_repeat { "" } else { note_wording(restart, "draws start again") })
+}
+
+spec fn share_a_year(one: Shortfall?, other: Shortfall?) -> Bool {
+  one is some(first) and other is some(second) and first.year == second.year
 }
 
 spec fn note_wording(shortfall: Shortfall?, refill: [u8]) -> [u8] {
   Shortfall { year, enough } = shortfall else return ""
   " (in year "
     + decimal_with_commas(year)
-    + ", before the last "
+    + ", before "
     + refill
     + ", it takes "
     + amount_wording(enough)

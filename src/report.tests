@@ -74,6 +74,20 @@ test "both of the note's numbers take commas" {
   }) == "5 plants (in year 1,999, before the last swap, it takes 1,000)"
 }
 
+test "the notes come in order, and take commas" {
+  noted = Finding {
+    ..finding(90, 90, 5),
+    draw_shortfall: Shortfall { year: 1999, enough: none },
+    growing_shortfall: Shortfall { year: 2000, enough: 3000 },
+    restart_shortfall: Shortfall { year: 1500, enough: 1000 },
+  }
+
+  expect verdict(study_file.parse(sample), sampling, noted)
+    == "5 plants (in year 1,999, before the last draw, it takes more than was tested)"
+      + " (counting only growing plants, it takes 3,000)"
+      + " (in year 1,500, before draws start again, it takes 1,000)"
+}
+
 test "each named trait or group has its chance of being lost" {
   expect trait_table(study_file.parse(sample), sampling, finding(89, 90, 10)) == """
     lost by a grower  start  5 plants  10 plants

@@ -109,8 +109,8 @@ spec fn Setup.has_run_practice(
 fn Setup.blank_ledgers(self) -> List<List<Ledger>> {
   claim @has_run(result, 0)
 
-  blank = Ledger(@survey.study, @survey.years)
-  List.filled(@survey.study.plantings.size, List.filled(@practices.size, blank))
+  blanks = @practices.map(practice => Ledger(@survey.study, @survey.years, practice))
+  List.filled(@survey.study.plantings.size, blanks)
 }
 
 fn Setup.run_batch(self, seed: Int, first: Size, end: Size) -> List<List<Ledger>> {
@@ -299,7 +299,7 @@ fn Setup.follow<width>(
   }
 }
 
-// Judges each stock whose plan has its last swap or draw next year.
+// Judges each stock whose plan has its last swap, draw or restart next year.
 inline fn Setup.judge_before_refills<width>(
   self,
   nursery: Nursery<width>,
@@ -323,9 +323,8 @@ inline fn Setup.judge_before_refills<width>(
       @has_reached(ledgers[i], plants, nursery.stocks[i].practice, done, censuses, year)
     }
 
-    plan = nursery.stocks[stock].practice.plan
     for refill in Refill.all {
-      if plan.year_before_last(refill, @survey.study.years) == nursery.year {
+      if ledger.years_before[Int(refill)] == nursery.year {
         ledger.judge_before(refill, @survey, nursery, stock)
       }
     }

@@ -143,6 +143,21 @@ test "so does the year before the last draw, whether or not it's the swap's" {
   expect totals.successes_before[Int(Refill.draw)] > 0
 }
 
+test "draws last start again where aging the seed says, on every small calendar" {
+  for interval in 1..=6 {
+    for renewal in 0..=9 {
+      for shelf_life in 1..=9 {
+        stored = Reserve { chance: 0, interval, renewal: Count.of(renewal), shelf_life }
+        plan = Plan { reserve: stored }
+        for years in 1..=40 {
+          expect plan.year_before_last(:restart, years).map(before => before + 1)
+            == plain.last_restart(plan, years)
+        }
+      }
+    }
+  }
+}
+
 fn naming(names: List<Text>, study: Study) -> Study {
   Study { ..study, target: Target { ..study.target, must_keep: names } }
 }
@@ -162,7 +177,10 @@ test "a trial misses just if it lost the named trait, wherever that is in its wo
 test "naming traits costs successes in each year that's judged, and changes no other total" {
   (scope, kept, frequency) =
     each((Scope.grower, 380_000, 500_000), (Scope.library, 700_000, 150_000))
-  plan = Plan { ..pool, reserve: Reserve { ..reserve, interval: 5 } }
+
+  // Draws only start again with the second of these.
+  (renewal, years_judged) = each((3, 2), (8, 3))
+  plan = Plan { ..pool, reserve: Reserve { ..reserve, interval: 5, renewal: Count(renewal) } }
   unnamed = Study {
     ..sample_study(scope, 13, kept),
     plans: [plan],
@@ -179,7 +197,7 @@ test "naming traits costs successes in each year that's judged, and changes no o
 
   Totals { successes, successes_growing, successes_before, .. } = without
   expect 0 < totals.successes < successes
-  for k, count in totals.successes_before { expect 0 < count < successes_before[k] }
+  for k in 0..years_judged { expect 0 < totals.successes_before[k] < successes_before[k] }
   if scope is :library { expect 0 < totals.successes_growing < successes_growing }
   expect Totals { ..totals, successes, successes_growing, successes_before } == without
 }
