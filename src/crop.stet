@@ -60,7 +60,11 @@ pub spec fn Crop.garden_size(self, scope: Scope) -> Int {
 }
 
 // The same plants, with no stored seed.
-pub spec fn Crop.growing(self) -> Crop { Crop { ..self, stored: [] } }
+pub spec fn Crop.growing(self) -> Crop {
+  claim every position in 0..@traits { not result.has_in_reserve(position) }
+
+  Crop { ..self, stored: [] }
+}
 
 pub spec fn Crop.reserve_parents(self) -> Crop { Crop { ..self, columns: @stored } }
 
