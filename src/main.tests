@@ -1168,3 +1168,23 @@ test "that note follows the swap's and the draw's, and never repeats their year"
     expect run_command("- --trials 200", input: study) == CommandResult { exit_code: 0, stdout }
   })
 }
+
+test "must-keep with a numbered name isn't read as another trait" with scenarios {
+  study = """
+    growers 6
+    plantings 10 20 40 80 160
+    selfing 10%
+    trait 40% accession
+    trait 2% accession 12
+    plan pool 10% every year
+    target every grower keeps 50% of traits in 90% of trials
+    must-keep accession #12
+    """
+
+  with_tool(() => {
+    expect run_command("- --trials 10", input: study) == refusal(
+      1,
+      "line 8: a name can't hold a #. Remove it, or put a space after it to start a comment",
+    )
+  })
+}
