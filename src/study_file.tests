@@ -230,6 +230,40 @@ test "must-keep finds a trait, above or below, just if their names would be prin
   }
 }
 
+const hash_message = "a name can't hold a #. Remove it, or put a space after it to start a comment"
+
+test "a # starts a comment, unless it's a name's line and the first is followed by a digit" {
+  lines = every_setting.lines().map(line => Text(line.cut('#').0.trim()))
+  at = each(0..lines.size)
+  (comment, is_numbered) = each(
+    ("#0", true),
+    ("#9", true),
+    ("#12b # a remark", true),
+    ("#", false),
+    ("# 12", false),
+    ("#\u{a0}12", false),
+    ("##12", false),
+    ("#first of #12", false),
+    ("#/", false),
+    ("#:", false),
+    ("#\u{663}", false),
+  )
+
+  var commented = copy lines
+  commented[at] = each("", "\u{a0}") + lines[at] + each("", " ") + comment
+  text = commented.join("\n")
+  if is_numbered and lines[at].cut(' ').0 is "trait" | "traits" | "must-keep" {
+    expect mistake_in(text) == Mistake { line: at + 1, message: hash_message }
+  } else {
+    expect parse(text) == parse(every_setting)
+  }
+}
+
+test "a name that's only a # and a number is refused for its #" {
+  line = each("trait 5% #12", "traits 3 at 5% #12", "must-keep #12", "must-keep#12")
+  expect mistake_in(shortest + line) == Mistake { line: 7, message: hash_message }
+}
+
 test "a name that must be kept twice is refused, and otherwise the first unknown one is" {
   (first_typed, first) = each(spellings)
   (second_typed, second) = each(spellings)
