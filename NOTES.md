@@ -16,7 +16,7 @@ None.
    be sown next year. "At risk" counts growing plants alone.
 5. Starting frequencies, self-pollination, crossovers, swaps and draws happen at the rates that I gave.
 6. The same study and seed give the same figures and recommended plantings, on any number of cores
-   and in every version, though a report may gain a note.
+   and in every version that accepts the study, though a report may gain a note.
 7. A mistake in my study is refused and explained, never guessed at.
 8. A row has the note about the last swap just when its recommended planting missed the target in
    the year before that plan's last swap. The same goes for the last draw, unless the swap's note
@@ -38,6 +38,7 @@ None.
 - A plan that swaps needs at least two growers.
 - A plan whose first swap or draw is after the study's end is refused even at 0%, but only if the
   study has no other mistake. The message gives both years as a study would, with no commas.
+- A name's line with a `#` before a digit is refused for that, before any other mistake in its words.
 - A plan that's misshapen anywhere is refused for that, before any bad number in it.
 - Whether a reserve could be sown next year goes by its age alone. So the library keeps its traits
   even at 0%, if next year has no draw, and in the study's last year.

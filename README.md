@@ -48,8 +48,11 @@ A study has one setting on each line, in any order, and `#` starts a comment. It
 written in digits alone, as in `1000`, and a no-break space (U+00A0) is read as an ordinary one.
 
 Each `trait` or `traits` line needs a name of its own. Names are compared as they'd be printed, so
-capitals matter and extra spaces don't. A name can't hold a `#`, since that starts a comment
-anywhere: write `accession 12`, and not `accession #12`.
+capitals matter and extra spaces don't. A name can't hold a `#`, so write `accession 12`, and not
+`accession #12`. A `trait`, `traits` or `must-keep` line is refused if its first `#` is directly
+followed by a digit, 0 to 9. Every other `#` starts a comment, as in `accession # 12`.
+
+    line 8: a name can't hold a #. Remove it, or put a space after it to start a comment
 
 | Line | Meaning |
 |-|-|

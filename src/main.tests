@@ -228,7 +228,7 @@ test "the note follows the warning that a larger planting missed" with scenarios
   })
 }
 
-test "two traits whose names differ only in a comment are refused" with scenarios {
+test "two traits whose names differ only after a # are refused" with scenarios {
   study = """
     growers 2
     plantings 5
@@ -240,7 +240,11 @@ test "two traits whose names differ only in a comment are refused" with scenario
     """
 
   with_tool(() => {
-    expect run_command("-", input: study)
+    expect run_command("-", input: study) == refusal(
+      1,
+      "line 5: a name can't hold a #. Remove it, or put a space after it to start a comment",
+    )
+    expect run_command("-", input: study.replace("#", "# "))
       == refusal(1, "line 6: the trait 'accession' was given twice")
   })
 }

@@ -94,11 +94,7 @@ pub fn parse(text: Str) -> Study {
     }
 
     content = parts.first() else continue
-    words = content.cut('#').0.words().list()
-    if words.is_empty() { continue }
-    draft.add(index + 1, words[0], words[1..]) catch e {
-      fail Mistake { line: index + 1, message: e.message }
-    }
+    draft.add(index + 1, content) catch e { fail Mistake { line: index + 1, message: e.message } }
   }
 
   draft.finish()
@@ -132,10 +128,21 @@ spec fn have_own_names(groups: [TraitGroup]) -> Bool {
   }
 }
 
-fn Draft.add(edit self, line: Int, first: Str, rest: [Str]) {
+fn Draft.add(edit self, line: Int, content: Str) {
+  (setting, comment) = content.cut('#')
+  words = setting.words().list()
+  if words.is_empty() { return }
+  (first, rest) = (words[0], words[1..])
   keyword = Keyword.all.first_where(keyword => keyword.word == first) else {
     known = Keyword.all.map(keyword => keyword.word).join(", ")
     fail Mistake { message: "'{first}' isn't a setting. The settings are {known}" }
+  }
+
+  // In "accession #12", the number was probably meant as part of the name.
+  if keyword is :one_trait | :traits | :must_keep and comment?.get(0) is some('0'..='9') {
+    fail Mistake {
+      message: "a name can't hold a #. Remove it, or put a space after it to start a comment",
+    }
   }
 
   if @seen.has(keyword) and not keyword.repeats {

@@ -187,7 +187,7 @@ test "settings that can't go together are refused" {
 const spellings: List<(Text, Text)> = [
   ("tall vines", "tall vines"),
   (" tall \t vines ", "tall vines"),
-  ("tall vines #12", "tall vines"),
+  ("tall vines # 12", "tall vines"),
   ("tall vines\u{200e}", "tall vines"),
   ("\u{200f} tall \u{61c} vines", "tall vines"),
   ("Tall vines", "Tall vines"),
