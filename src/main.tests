@@ -1192,3 +1192,22 @@ test "must-keep with a numbered name isn't read as another trait" with scenarios
     )
   })
 }
+
+test "a planting with a no-break space between its thousands isn't read as two" with scenarios {
+  study = """
+    growers 6
+    plantings 40 1\u{a0}280
+    selfing 95%
+    traits 30 at 20% common unseen genes
+    traits 30 at 5% rare unseen genes
+    plan alone
+    target every grower keeps 75% of traits in 90% of trials
+    """
+
+  with_tool(() => {
+    expect run_command("- --trials 200", input: study) == refusal(
+      1,
+      "line 2: a no-break space before three digits may mark thousands. Remove it, or retype it as an ordinary space",
+    )
+  })
+}
