@@ -86,6 +86,40 @@ test "a no-break space means the same as a space, wherever it is" (position: u16
   expect parse(pasted) == study
 }
 
+const thousands_message = "a no-break space before three digits may mark thousands. "
+  + "Remove it, or retype it as an ordinary space"
+
+test "plantings are read as they're typed, unless a no-break space may mark thousands" (count: u8) {
+  var line = sim.one_of(["", "\u{a0}"]) + "plantings", typed = List<Int>(), is_unclear = false
+  for k in 0..=Int(count) % 4 {
+    gap = sim.one_of(["\u{a0}", "\u{a0}", " ", "\t", " \u{a0}", "\u{a0} ", "\u{a0}\u{a0}"])
+    (digits, plants) = sim.one_of([("280", 280), ("005", 5), ("1", 1), ("40", 40), ("1280", 1280)])
+    line.add(gap + digits)
+    typed.push(plants)
+    if k > 0 and gap == "\u{a0}" and digits.size == 3 { is_unclear = true }
+  }
+
+  line.add(sim.one_of(["", "\u{a0}", "#1", " # not 1\u{a0}280", "\r"]))
+  text = shortest.replace("plantings 20 5 20", line)
+  if is_unclear {
+    expect mistake_in(text) == Mistake { line: 2, message: thousands_message }
+  } else {
+    expect Set.of(parse(text).plantings.map(plants => Int(plants))) == Set.of(typed)
+  }
+}
+
+test "a planting with round thousands is refused for its space, and not for its zeros" {
+  plantings = each("1\u{a0}000", "5 1\u{a0}000\u{a0}000")
+  expect mistake_in(shortest.replace("20 5 20", plantings))
+    == Mistake { line: 2, message: thousands_message }
+}
+
+test "on any other line, a no-break space before three digits is a space" {
+  text = shortest + "trait 5% lot 1\u{a0}280\nmust-keep lot\u{a0}1\u{a0}280"
+  expect parse(text).target.must_keep == ["lot 1 280"]
+  expect mistake_in(shortest + "years 1\u{a0}280") == mistake_in(shortest + "years 1 280")
+}
+
 // The characters that Unicode says must start a new line.
 const line_breaks: List<Text> = ["\n", "\u{b}", "\u{c}", "\r", "\u{85}", "\u{2028}", "\u{2029}"]
 
