@@ -39,6 +39,7 @@ None.
 - A plan whose first swap or draw is after the study's end is refused even at 0%, but only if the
   study has no other mistake. The message gives both years as a study would, with no commas.
 - A name's line with a `#` before a digit is refused for that, before any other mistake in its words.
+  So is a `plantings` line with a no-break space that may mark thousands.
 - A plan that's misshapen anywhere is refused for that, before any bad number in it.
 - Whether a reserve could be sown next year goes by its age alone. So the library keeps its traits
   even at 0%, if next year has no draw, and in the study's last year.

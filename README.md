@@ -47,6 +47,12 @@ A study has one setting on each line, in any order, and `#` starts a comment. It
 `plantings`, `selfing`, a `target`, and at least one trait and one plan. Counts are
 written in digits alone, as in `1000`, and a no-break space (U+00A0) is read as an ordinary one.
 
+An ordinary space always separates two plantings, so `plantings 1 280` tries 1 and 280. But a
+spreadsheet may write 1,280 with a no-break space. So among the numbers of a `plantings` line, one
+that has a digit before it and exactly three digits after it is refused:
+
+    line 2: a no-break space before three digits may mark thousands. Remove it, or retype it as an ordinary space
+
 Each `trait` or `traits` line needs a name of its own. Names are compared as they'd be printed, so
 capitals matter and extra spaces don't. A name can't hold a `#`, so write `accession 12`, and not
 `accession #12`. A `trait`, `traits` or `must-keep` line is refused if its first `#` is directly

@@ -23,6 +23,11 @@ table Keyword | word: Str     | example: Str                   | repeats: Bool =
   must_keep   | "must-keep"   | "must-keep purple pods"        | true
 }
 
+// Text that's pasted from an email may have these, which look like any other space.
+const no_break_space = "\u{a0}"
+
+const ascii_digits = ascii_set("0123456789")
+
 const reserve_example = "plan alone with reserve 25% every year renewed every 10 years"
 
 // A plan can't be checked until the study's length is known, so it keeps its line's number.
@@ -81,10 +86,8 @@ pub fn parse(text: Str) -> Study {
     }
   }
 
-  // Text that's pasted from an email may have no-break spaces, which look like any others.
-  spaced = text.trim_prefix("\u{feff}").replace("\u{a0}", " ")
   var draft = Draft {}
-  for index, line in spaced.lines() {
+  for index, line in text.trim_prefix("\u{feff}").lines() {
     parts = unicode.split_where(line, c => is_unusual_break(c)).filter(part => not part.is_blank())
     if parts.size > 1 {
       fail Mistake {
@@ -130,7 +133,8 @@ spec fn have_own_names(groups: [TraitGroup]) -> Bool {
 
 fn Draft.add(edit self, line: Int, content: Str) {
   (setting, comment) = content.cut('#')
-  words = setting.words().list()
+  spaced = setting.replace(no_break_space, " ")
+  words = spaced.words().list()
   if words.is_empty() { return }
   (first, rest) = (words[0], words[1..])
   keyword = Keyword.all.first_where(keyword => keyword.word == first) else {
@@ -142,6 +146,13 @@ fn Draft.add(edit self, line: Int, content: Str) {
   if keyword is :one_trait | :traits | :must_keep and comment?.get(0) is some('0'..='9') {
     fail Mistake {
       message: "a name can't hold a #. Remove it, or put a space after it to start a comment",
+    }
+  }
+
+  if keyword is :plantings and may_mark_thousands(setting) {
+    fail Mistake {
+      message: "a no-break space before three digits may mark thousands. "
+        + "Remove it, or retype it as an ordinary space",
     }
   }
 
@@ -168,6 +179,17 @@ fn Draft.add(edit self, line: Int, content: Str) {
     (:must_keep, [_, ..]) => @add_must_keep(line, printed_name(rest))
     else => fail keyword.misshapen()
   }
+}
+
+// A spreadsheet may write 1,280 with a no-break space in place of the comma.
+fn may_mark_thousands(setting: Str) -> Bool {
+  var follows_digit = false
+  for piece in setting.split_text(no_break_space) {
+    if follows_digit and piece.bytes.skip(0, ascii_digits) == 3 { return true }
+    follows_digit = piece.bytes.last() is some('0'..='9')
+  }
+
+  false
 }
 
 fn Draft.add_group(edit self, take group: TraitGroup) {

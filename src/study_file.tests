@@ -69,7 +69,9 @@ test "a file from Windows reads the same" {
   expect parse("\u{feff}" + every_setting.replace("\n", "\r\n")) == parse(every_setting)
 }
 
-test "a no-break space means the same as a space, wherever it is" (position: u16) {
+test "a no-break space means the same as a space, wherever it can't mark thousands" (
+  position: u16,
+) {
   text = every_setting + sim.one_of(["", "\ntrait 5% purple pods", "\nplan ring 5% every 46 years"])
   at = Int(position) % (text.size + 1)
   spaced = text[..at] + " " + text[at..]
