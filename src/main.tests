@@ -1211,3 +1211,66 @@ test "a planting with a no-break space between its thousands isn't read as two" 
     )
   })
 }
+
+test "a trait whose name is only a direction mark is refused" with scenarios {
+  study = """
+    growers 2
+    plantings 5
+    selfing 10%
+    trait 40% early ripening
+    trait 5% \u{200e}
+    plan alone
+    target every grower keeps 75% of traits in 90% of trials
+    """
+
+  with_tool(() => {
+    expect run_command("- --trials 10 --by-trait", input: study)
+      == refusal(1, "line 5: expected a line like: trait 5% purple pods")
+  })
+}
+
+test "a #, a no-break space or a direction mark that can't mislead is still accepted"
+    with scenarios {
+  study = """
+    #1 of our studies
+    growers 2 #3 joins next year
+    years 5
+    plantings 4\u{a0}40\u{a0}1280 \u{a0}160 # not 1\u{a0}280
+    selfing 10%
+    trait 20% lot 1\u{a0}280 # from packet #12
+    traits 3 at 40% \u{200e}pod colors #first choice
+    plan alone
+    target every grower keeps 50% of traits in 90% of trials
+    must-keep lot 1 280 # 12 growers asked
+    """
+
+  stdout = """
+    2 growers, 4 traits, 5 years. 50 trials of each planting, from seed 1.
+    Target: every grower keeps 50% of traits in 90% of trials.
+    Must keep: lot 1 280
+    Losses are average numbers of traits.
+    A trait is at risk if a grower still has it at the end, but in at most 3 plants.
+
+    Selfing 10%, plan alone
+            lost by a grower  lost by the library   traits     trials
+    plants              yr 5                 yr 5  at risk  on target
+         4              1.62                 0.72     1.34          4  missed
+        40              0.00                 0.00     0.03         50  met
+       160              0.00                 0.00     0.00         50  met
+     1,280              0.00                 0.00     0.00         50  met
+
+    lost by a grower  start  4 plants  40 plants  160 plants  1,280 plants
+    lot 1 280           20%     63.0%       0.0%        0.0%          0.0%
+    pod colors          40%     33.0%       0.0%        0.0%          0.0%
+
+    Recommendation: the smallest tested planting that met the target
+    selfing  plan   each grower should save seed from
+        10%  alone  40 plants
+
+    """
+
+  with_tool(() => {
+    expect run_command("- --trials 50 --by-trait", input: study)
+      == CommandResult { exit_code: 0, stdout }
+  })
+}
