@@ -64,6 +64,9 @@ type Draft {
 pub fn parse(text: Str) -> Study {
   claim if succeeds { is_complete(result) and is_possible(result) }
   claim if succeeds { have_own_names(result.groups) }
+  claim if succeeds {
+    every group in result.groups { group.name.size > 0 }
+  }
 
   // A misspelled name never leaves the target easier than the librarian meant.
   claim if succeeds {

@@ -266,6 +266,14 @@ test "must-keep finds a trait, above or below, just if their names would be prin
   }
 }
 
+test "a name of only direction marks is refused just as a missing one is" {
+  start = each("trait 5%", "trait 0%", "traits 3 at 5%", "traits x at 5", "must-keep")
+  marks =
+    each("\u{200e}", "\u{200f}", "\u{61c}") + each("", "\u{200e}", " \u{200f}", "\u{a0}\u{61c}")
+  ending = each("", " # a remark") + "\nyears 0"
+  expect mistake_in("{shortest}{start} {marks}{ending}") == mistake_in("{shortest}{start}{ending}")
+}
+
 const hash_message = "a name can't hold a #. Remove it, or put a space after it to start a comment"
 
 test "a # starts a comment, unless it's a name's line and the first is followed by a digit" {
