@@ -55,8 +55,8 @@ None.
 - Only `trait`, `traits`, `plan` and `must-keep` lines may be repeated.
 - A `must-keep` name that no trait has is reported straight after any missing line, `shelf-life`
   included, and only the first is. A name that's given twice is refused for that, even if it's unknown.
-- A trait's name is printed and compared without its direction marks, and with U+FFFD for each
-  control character. Letters that only look alike, such as the two ways to encode an accent, differ.
+- A trait's name is printed and compared with U+FFFD for each control character. Letters that only
+  look alike, such as the two ways to encode an accent, differ.
 - Lines end with LF or CR LF. A line that has text on both sides of any other line break, such as a
   lone CR or U+2028, is refused, even in a comment.
 - Percentages have at most four decimal places, and `crossover` is at most 50%.

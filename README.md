@@ -54,9 +54,13 @@ that has a digit before it and exactly three digits after it is refused:
     line 2: a no-break space before three digits may mark thousands. Remove it, or retype it as an ordinary space
 
 Each `trait` or `traits` line needs a name of its own. Names are compared as they'd be printed, so
-capitals matter and extra spaces don't. A name can't hold a `#`, so write `accession 12`, and not
-`accession #12`. A `trait`, `traits` or `must-keep` line is refused if its first `#` is directly
-followed by a digit, 0 to 9. Every other `#` starts a comment, as in `accession # 12`.
+capitals matter and extra spaces don't. Invisible direction marks (U+200E, U+200F and U+061C) are
+dropped. If that leaves nothing of a name, its `trait`, `traits` or `must-keep` line is refused just
+as if it had none.
+
+A name can't hold a `#`, so write `accession 12`, and not `accession #12`. A `trait`, `traits` or
+`must-keep` line is refused if its first `#` is directly followed by a digit, 0 to 9. Every other `#`
+starts a comment, as in `accession # 12`.
 
     line 8: a name can't hold a #. Remove it, or put a space after it to start a comment
 

@@ -56,6 +56,7 @@ type Draft {
   must_keep: Map<Text, Int> = Map(),
 }
   claim @crossover <= 500_000 and every group in @groups { group.frequency > 0 }
+  claim every group in @groups { group.name.size > 0 }
   claim have_own_names(@groups) and every group in @groups { @group_names.has(group.name) }
   claim every name in @group_names {
     any group in @groups { group.name == name }
@@ -170,16 +171,17 @@ fn Draft.add(edit self, line: Int, content: Str) {
     (:years, [count]) => @years = read_count(count)
     (:plantings, [_, ..]) => @plantings = rest.map(count => read_count(count))
     (:selfing, [_, ..]) => @selfing_rates = rest.map(rate => read_share(rate))
-    (:one_trait, [frequency, _, ..]) => @add_group(read_group("1", frequency, rest[1..]))
-    (:traits, [count, "at", frequency, _, ..]) =>
-      @add_group(read_group(count, frequency, rest[3..]))
+    (:one_trait, [frequency, ..]) =>
+      @add_group(read_group("1", frequency, keyword.read_name(rest[1..])))
+    (:traits, [count, "at", frequency, ..]) =>
+      @add_group(read_group(count, frequency, keyword.read_name(rest[3..])))
     (:plan, _) => @plans.push(read_plan(line, rest) else fail misshapen_plan(rest))
     (:target, _) => @target = read_target(rest) else fail keyword.misshapen()
     (:chromosomes, [count]) => @chromosomes = read_count(count)
     (:crossover, [chance]) => @crossover = read_crossover(chance)
     (:at_risk, [count]) => @at_risk = read_count(count)
     (:shelf_life, [count]) => @shelf_life = read_count(count)
-    (:must_keep, [_, ..]) => @add_must_keep(line, printed_name(rest))
+    (:must_keep, _) => @add_must_keep(line, keyword.read_name(rest))
     else => fail keyword.misshapen()
   }
 }
@@ -196,7 +198,7 @@ fn may_mark_thousands(setting: Str) -> Bool {
 }
 
 fn Draft.add_group(edit self, take group: TraitGroup) {
-  proved require group.frequency > 0
+  proved require group.frequency > 0, group.name.size > 0
 
   if @group_names.has(group.name) {
     fail Mistake { message: "the trait '{group.name}' was given twice" }
@@ -291,13 +293,8 @@ fn Keyword.missing(self) -> Mistake {
   Mistake { message: "the study needs a line like: {@example}" }
 }
 
-fn read_group(count: Str, frequency: Str, name: [Str]) -> TraitGroup {
-  group = TraitGroup {
-    name: printed_name(name),
-    count: read_count(count),
-    frequency: read_share(frequency),
-  }
-
+fn read_group(count: Str, frequency: Str, name: Str) -> TraitGroup {
+  group = TraitGroup { name, count: read_count(count), frequency: read_share(frequency) }
   if group.frequency == 0 {
     fail Mistake { message: "a trait at 0% isn't there to be kept" }
   }
@@ -305,10 +302,12 @@ fn read_group(count: Str, frequency: Str, name: [Str]) -> TraitGroup {
   group
 }
 
-// The report's tables leave out some invisible characters and replace others, so names that were
-// typed differently can be printed alike.
-fn printed_name(words: [Str]) -> Text {
-  unicode.format_table([[words.join(" ")]], []).words().list().join(" ")
+// Returns a name as it would be printed. The report's tables leave out some invisible characters
+// and replace others, so names that were typed differently can be printed alike, or not at all.
+fn Keyword.read_name(self, words: [Str]) -> Text {
+  name = unicode.format_table([[words.join(" ")]], []).words().list().join(" ")
+  if name.is_empty() { fail @misshapen() }
+  name
 }
 
 // Returns none if the words don't have the shape of a plan, even if a number is wrong too.
