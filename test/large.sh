@@ -41,3 +41,11 @@ requiring() {
 
 requiring 499999 '2 plants'
 requiring 500000 'no tested planting met the target'
+
+# The gardens fail long before the end, while the reserve never does. Its draws never start again,
+# which takes a look at every year to find out, so that mustn't be done once a year.
+printf '%s\n' 'growers 20' 'years 1000000' 'plantings 1' 'selfing 10%' 'traits 10 at 50% genes' \
+  'plan pool 50% every year with reserve 0% every year' 'shelf-life 4294967295' \
+  'target the library keeps 100% of traits in 100% of trials' > study
+"$PROGRAM" study --trials 2 > report
+tail -n 1 report | grep -q '  1 plant (counting only growing plants, it takes more than was tested)$'
