@@ -1,7 +1,9 @@
 # Notes
 
 ## Open questions
-None.
+- Should a name that's invisible for another reason be refused too? Only direction marks are dropped,
+  so a name that's just a zero-width space (U+200B) is accepted, and `--by-trait` shows a row that
+  looks nameless.
 
 ## Rules that must always hold
 1. Every bit that a plant inherits comes from the same position in the proper parent: one string

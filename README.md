@@ -258,7 +258,12 @@ the totals for `--by-trait` are right.
   count over as many trials. The note gives the year, and the smallest planting that met the target
   in both years, which is always a larger one, or says that none did.
 - The same goes for the note about the last draw, except that it's left out if the swap's note gives
-  the same year.
+  the same year. It also goes for the note about draws that start again, for any plan in which they
+  do, except that it's left out if either of those notes gives the same year.
+- A row has the note about growing plants just if the target is the library's, its plan has a
+  reserve, and its planting missed the target in the last year when stored seed isn't counted. Those
+  successes are an exact count over the same trials. The note gives the smallest planting that met
+  the target both ways, which is always a larger one, or says that none did.
 - A row says that the reserve was too old just if a draw fell due while the seed was past its shelf
   life. It gives the first such year.
 - No other report is printed, and this one is for your study and the trials that you asked for.
@@ -267,11 +272,13 @@ That table's layout, and its spelling of a plan or a percentage, are only tested
 that's printed above it, including the averages, `met` and `missed`, and the `Must keep:` lines.
 
 **A study** that's accepted has a planting, a selfing rate, a plan and a trait. No lone grower
-swaps, no plan's first swap or draw is after the study's end, no trait starts at 0%, no two `trait`
-or `traits` lines have the same name, each `must-keep` name is one of theirs, and `crossover` is at
-most 50%. Its gardens hold at most 4,294,967,295 plants, which may not fit in memory. It's only
-tested that a line which breaks these rules is refused and not just skipped, that names which print
-alike count as the same, and that a good study is accepted.
+swaps, no plan's first swap or draw is after the study's end, no trait starts at 0%, no trait's name
+is empty, no two `trait` or `traits` lines have the same name, each `must-keep` name is one of
+theirs, and `crossover` is at most 50%. Its gardens hold at most 4,294,967,295 plants, which may not
+fit in memory. It's only tested that a line which breaks these rules is refused and not just skipped,
+that direction marks are dropped, that names which print alike count as the same, and that a good
+study is accepted. So are the refusals of a `#` before a digit and of a no-break space that may mark
+thousands.
 
 ## What's only tested
 - The rates of founding, selfing, crossing over and swapping, against textbook genetics and a plain
@@ -282,7 +289,8 @@ alike count as the same, and that a good study is accepted.
 - That the tape gives the same parents as the stream.
 - Every total, including each trait's losses, against the plain version, on real and generated
   studies.
-- That the year before the last swap or draw is judged just as in a study that ends then.
+- That the year before the last swap or draw, or before draws start again, is judged just as in a
+  study that ends then.
 - That a seed gives the same report on one core as on several, and the same figures as before.
 - Reading a study, the messages for its mistakes, and the rest of the report.
 
