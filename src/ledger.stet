@@ -1,5 +1,4 @@
 // Adds up the censuses of one planting under one practice, over many trials.
-import arrays
 import ./census { Census, Losses }
 import ./crop { Crop }
 import ./genes { has }
@@ -156,10 +155,11 @@ pub fn Ledger.new(study: Study, years: [Count], practice: Practice) -> Ledger {
 
   Ledger {
     totals,
-    years_before: arrays.map(
-      Refill.all,
-      refill => practice.plan.year_before_last(refill, study.years),
-    ),
+    years_before: [
+      practice.plan.year_before_last(:swap, study.years),
+      practice.plan.year_before_last(:draw, study.years),
+      practice.plan.year_before_last(:restart, study.years),
+    ],
     crops: proof_only(years.map(_ => no_crops())),
     crops_before: proof_only([no_crops(), no_crops(), no_crops()]),
   }
