@@ -56,7 +56,8 @@ that has a digit before it and exactly three digits after it is refused:
 Each `trait` or `traits` line needs a name of its own. Names are compared as they'd be printed, so
 capitals matter and extra spaces don't. Invisible direction marks (U+200E, U+200F and U+061C) are
 dropped. If that leaves nothing of a name, its `trait`, `traits` or `must-keep` line is refused just
-as if it had none.
+as if it had none. Only direction marks are dropped, so a name that's just a zero-width space
+(U+200B) is accepted, and looks blank in the report.
 
 A name can't hold a `#`, so write `accession 12`, and not `accession #12`. A `trait`, `traits` or
 `must-keep` line is refused if its first `#` is directly followed by a digit, 0 to 9. Every other `#`
