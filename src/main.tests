@@ -1,8 +1,9 @@
-// These tests run the real main on a simulated machine.
+// These tests run the real main on a simulated machine. Those here are about its options and exit
+// codes, and src/command has a file for each other subject.
 import server/scenarios { CommandResult, run_command, write_file }
 
 // One plant almost never keeps these twenty traits, and sixty almost always do.
-const beans = """
+pub const beans = """
   growers 2
   years 3
   plantings 60 1 90
@@ -19,6 +20,30 @@ fn with_tool(scene: fn()) {
 
 fn refusal(exit_code: u8, message: Str) -> CommandResult {
   CommandResult { exit_code, stderr: "plants-to-save: {message}\n" }
+}
+
+// Expects the study to be refused with just this message.
+pub fn expect_refusal(study: Str, message: Str, options: Str = "") {
+  with_tool(() => {
+    expect run_command("- {options}", input: study) == refusal(1, message)
+  })
+}
+
+const reports = embed "command/reports/"
+
+// Expects exactly the report in src/command/reports/NAME.txt. `showing` quotes the parts of it that
+// the test is about.
+pub fn expect_report(study: Str, options: Str, name: Str, showing: [Str]) {
+  with_tool(() => {
+    run = run_command("- {options}", input: study)
+    for part in showing { expect run.stdout.contains(part) }
+    expect run == saved_report(name)
+  })
+}
+
+fn saved_report(name: Str) -> CommandResult {
+  saved = reports.first_where(file => file.0 == "{name}.txt") else panic("there's no such report")
+  CommandResult { exit_code: 0, stdout: saved.1.utf8_lossy() }
 }
 
 test "it recommends a planting for each plan" with scenarios {
@@ -68,15 +93,6 @@ test "each kind of mistake has its message and exit code" with scenarios {
     expect run_command("peas") == refusal(2, "\"peas\": no such file or folder")
     expect run_command("beans --trials 0")
       == refusal(2, "--trials must be 1 to 4294967295 (see --help)")
-  })
-}
-
-test "a setting isn't dropped because the line before it ends oddly" with scenarios {
-  with_tool(() => {
-    ending = each("\r", "\u{2028}")
-    study = beans.replace("pod colors", "pod colors{ending}traits 20 at 1% rare genes")
-    expect run_command("- --trials 10", input: study)
-      == refusal(1, "line 5: it goes on after an unusual line break. Retype that with Enter")
   })
 }
 
@@ -228,44 +244,6 @@ test "the note follows the warning that a larger planting missed" with scenarios
   })
 }
 
-test "two traits whose names differ only after a # are refused" with scenarios {
-  study = """
-    growers 2
-    plantings 5
-    selfing 10%
-    plan alone
-    trait 5% accession #12
-    trait 5% accession #13
-    target every grower keeps 75% of traits in 90% of trials
-    """
-
-  with_tool(() => {
-    expect run_command("-", input: study) == refusal(
-      1,
-      "line 5: a name can't hold a #. Remove it, or put a space after it to start a comment",
-    )
-    expect run_command("-", input: study.replace("#", "# "))
-      == refusal(1, "line 6: the trait 'accession' was given twice")
-  })
-}
-
-test "a repeated trait is refused, whatever its count, frequency or spacing" with scenarios {
-  study = """
-    growers 2
-    plantings 5
-    selfing 10%
-    plan pool 50% every 50 years
-    trait 5% purple pods
-    traits 3 at 20%  purple   pods
-    target every grower keeps 75% of traits in 90% of trials
-    """
-
-  with_tool(() => {
-    expect run_command("-", input: study)
-      == refusal(1, "line 6: the trait 'purple pods' was given twice")
-  })
-}
-
 test "a swap that would come after the study's end is refused" with scenarios {
   study = """
     growers 2
@@ -281,62 +259,6 @@ test "a swap that would come after the study's end is refused" with scenarios {
   with_tool(() => {
     expect run_command("-", input: study)
       == refusal(1, "line 5: this plan's first swap is in year 10, but the study ends in year 9")
-  })
-}
-
-test "a count with a comma is told to use digits alone" with scenarios {
-  study = """
-    growers 2
-    years 1,000
-    plantings 5
-    selfing 10%
-    plan alone
-    trait 5% purple pods
-    target every grower keeps 75% of traits in 90% of trials
-    """
-
-  with_tool(() => {
-    expect run_command("-", input: study)
-      == refusal(1, "line 2: '1,000' isn't a whole number from 1 to 4294967295, in digits alone")
-  })
-}
-
-test "a study with no-break spaces is read, and they're printed as spaces" with scenarios {
-  study = """
-    growers\u{a0}2
-    plantings 4\u{a0}40
-    selfing 10%
-    traits 10 at 30%\u{a0}pod\u{a0}colors
-    trait 100% Pod colors
-    plan ring 50%\u{a0}every 30 years
-    target the library keeps 80% of traits in 90% of trials
-    """
-
-  stdout = """
-    2 growers, 11 traits, 30 years. 50 trials of each planting, from seed 1.
-    Target: the library keeps 80% of traits in 90% of trials.
-    Losses are average numbers of traits.
-    A trait is at risk if the library still has it at the end, but in at most 3 plants.
-
-    Selfing 10%, plan ring 50% every 30 years
-                 lost by a grower    lost by the library   traits     trials
-    plants    yr 10  yr 20  yr 30    yr 10  yr 20  yr 30  at risk  on target
-         4     5.42   6.52   4.81     2.74   4.10   4.56     1.76          2  missed
-        40     0.16   0.86   0.40     0.00   0.10   0.32     0.22         50  met
-
-    lost by the library  start  4 plants  40 plants
-    pod colors             30%     45.6%       3.2%
-    Pod colors            100%      0.0%       0.0%
-
-    Recommendation: the smallest tested planting that met the target
-    selfing  plan                     each grower should save seed from
-        10%  ring 50% every 30 years  40 plants
-
-    """
-
-  with_tool(() => {
-    expect run_command("- --trials 50 --by-trait", input: study)
-      == CommandResult { exit_code: 0, stdout }
   })
 }
 
@@ -1170,107 +1092,5 @@ test "that note follows the swap's and the draw's, and never repeats their year"
 
   with_tool(() => {
     expect run_command("- --trials 200", input: study) == CommandResult { exit_code: 0, stdout }
-  })
-}
-
-test "must-keep with a numbered name isn't read as another trait" with scenarios {
-  study = """
-    growers 6
-    plantings 10 20 40 80 160
-    selfing 10%
-    trait 40% accession
-    trait 2% accession 12
-    plan pool 10% every year
-    target every grower keeps 50% of traits in 90% of trials
-    must-keep accession #12
-    """
-
-  with_tool(() => {
-    expect run_command("- --trials 10", input: study) == refusal(
-      1,
-      "line 8: a name can't hold a #. Remove it, or put a space after it to start a comment",
-    )
-  })
-}
-
-test "a planting with a no-break space between its thousands isn't read as two" with scenarios {
-  study = """
-    growers 6
-    plantings 40 1\u{a0}280
-    selfing 95%
-    traits 30 at 20% common unseen genes
-    traits 30 at 5% rare unseen genes
-    plan alone
-    target every grower keeps 75% of traits in 90% of trials
-    """
-
-  with_tool(() => {
-    expect run_command("- --trials 200", input: study) == refusal(
-      1,
-      "line 2: a no-break space before three digits may mark thousands. Remove it, or retype it as an ordinary space",
-    )
-  })
-}
-
-test "a trait whose name is only a direction mark is refused" with scenarios {
-  study = """
-    growers 2
-    plantings 5
-    selfing 10%
-    trait 40% early ripening
-    trait 5% \u{200e}
-    plan alone
-    target every grower keeps 75% of traits in 90% of trials
-    """
-
-  with_tool(() => {
-    expect run_command("- --trials 10 --by-trait", input: study)
-      == refusal(1, "line 5: expected a line like: trait 5% purple pods")
-  })
-}
-
-test "a #, a no-break space or a direction mark that can't mislead is still accepted"
-    with scenarios {
-  study = """
-    #1 of our studies
-    growers 2 #3 joins next year
-    years 5
-    plantings 4\u{a0}40\u{a0}1280 \u{a0}160 # not 1\u{a0}280
-    selfing 10%
-    trait 20% lot 1\u{a0}280 # from packet #12
-    traits 3 at 40% \u{200e}pod colors #first choice
-    plan alone
-    target every grower keeps 50% of traits in 90% of trials
-    must-keep lot 1 280 # 12 growers asked
-    """
-
-  stdout = """
-    2 growers, 4 traits, 5 years. 50 trials of each planting, from seed 1.
-    Target: every grower keeps 50% of traits in 90% of trials.
-    Must keep: lot 1 280
-    Losses are average numbers of traits.
-    A trait is at risk if a grower still has it at the end, but in at most 3 plants.
-
-    Selfing 10%, plan alone
-            lost by a grower  lost by the library   traits     trials
-    plants              yr 5                 yr 5  at risk  on target
-         4              1.62                 0.72     1.34          4  missed
-        40              0.00                 0.00     0.03         50  met
-       160              0.00                 0.00     0.00         50  met
-     1,280              0.00                 0.00     0.00         50  met
-
-    lost by a grower  start  4 plants  40 plants  160 plants  1,280 plants
-    lot 1 280           20%     63.0%       0.0%        0.0%          0.0%
-    pod colors          40%     33.0%       0.0%        0.0%          0.0%
-
-    Recommendation: the smallest tested planting that met the target
-    selfing  plan   each grower should save seed from
-        10%  alone  40 plants
-
-    """
-
-  with_tool(() => {
-    expect run_command("- --trials 50 --by-trait", input: study)
-      == CommandResult { exit_code: 0, stdout }
   })
 }
