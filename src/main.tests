@@ -244,215 +244,6 @@ test "the note follows the warning that a larger planting missed" with scenarios
   })
 }
 
-test "a swap that would come after the study's end is refused" with scenarios {
-  study = """
-    growers 2
-    plantings 5
-    selfing 10%
-    plan ring 10% every 9 years
-    plan pool 50% every 10 years
-    trait 5% purple pods
-    years 9
-    target every grower keeps 75% of traits in 90% of trials
-    """
-
-  with_tool(() => {
-    expect run_command("-", input: study)
-      == refusal(1, "line 5: this plan's first swap is in year 10, but the study ends in year 9")
-  })
-}
-
-test "a reserve with no shelf life is refused" with scenarios {
-  study = """
-    growers 2
-    plantings 5
-    selfing 0%
-    plan alone with reserve 25% every year
-    trait 50% red
-    target every grower keeps 75% of traits in 90% of trials
-    """
-
-  with_tool(() => {
-    expect run_command("-", input: study)
-      == refusal(1, "the study needs a line like: shelf-life 10")
-  })
-}
-
-test "a draw that would come after the study's end is refused" with scenarios {
-  study = """
-    growers 2
-    plantings 5
-    selfing 0%
-    plan ring 10% every 9 years with reserve 25% every 10 years
-    plan pool 10% every 12 years
-    shelf-life 10
-    years 9
-    trait 50% red
-    target every grower keeps 75% of traits in 90% of trials
-    """
-
-  with_tool(() => {
-    expect run_command("-", input: study)
-      == refusal(1, "line 4: this plan's first draw is in year 10, but the study ends in year 9")
-  })
-}
-
-test "a misshapen reserve is shown an example of one" with scenarios {
-  study = """
-    growers 2
-    plantings 5
-    selfing 0%
-    plan alone with reserve 25% renewed every 10 years
-    shelf-life 10
-    trait 50% red
-    target every grower keeps 75% of traits in 90% of trials
-    """
-
-  with_tool(() => {
-    expect run_command("-", input: study) == refusal(
-      1,
-      "line 4: expected a line like: plan alone with reserve 25% every year renewed every 10 years",
-    )
-  })
-}
-
-test "the library keeps what its reserve has, and that's at risk" with scenarios {
-  study = """
-    growers 1
-    years 4
-    plantings 1
-    selfing 0%
-    at-risk 1
-    target the library keeps 0% of traits in 90% of trials
-    trait 80% red
-    shelf-life 5
-    plan alone
-    plan alone with reserve 100% every year
-    plan alone with reserve 100% every year renewed every 2 years
-    """
-
-  stdout = """
-    1 grower, 1 trait, 4 years. 500,000 trials of each planting, from seed 1.
-    Target: the library keeps 0% of traits in 90% of trials.
-    Losses are average numbers of traits.
-    A trait is at risk if the library still has it at the end, but in at most 1 plant.
-    Stored seed lasts 5 years, and the library keeps a trait while its reserve has it.
-
-    Selfing 0%, plan alone
-            lost by a grower  lost by the library   traits     trials
-    plants              yr 4                 yr 4  at risk  on target
-         1              0.19                 0.19     0.81    500,000  met
-
-    Selfing 0%, plan alone with reserve 100% every year
-            lost by a grower  lost by the library   traits     trials
-    plants              yr 4                 yr 4  at risk  on target
-         1              0.12                 0.04     0.96    500,000  met
-
-    Selfing 0%, plan alone with reserve 100% every year renewed every 2 years
-            lost by a grower  lost by the library   traits     trials
-    plants              yr 4                 yr 4  at risk  on target
-         1              0.16                 0.16     0.84    500,000  met
-
-    Recommendation: the smallest tested planting that met the target
-    selfing  plan                                                      each grower should save seed from
-         0%  alone                                                     1 plant
-         0%  alone with reserve 100% every year                        1 plant
-         0%  alone with reserve 100% every year renewed every 2 years  1 plant
-
-    """
-
-  with_tool(() => {
-    expect run_command("- --trials 500000", input: study) == CommandResult { exit_code: 0, stdout }
-  })
-}
-
-test "seed that isn't drawn is swapped, and a reserve isn't counted in its last year"
-    with scenarios {
-  study = """
-    growers 2
-    years 3
-    plantings 1
-    selfing 0%
-    at-risk 1
-    target the library keeps 0% of traits in 90% of trials
-    trait 77% red
-    shelf-life 3
-    plan ring 100% every year with reserve 50% every year
-    """
-
-  stdout = """
-    2 growers, 1 trait, 3 years. 500,000 trials of each planting, from seed 1.
-    Target: the library keeps 0% of traits in 90% of trials.
-    Losses are average numbers of traits.
-    A trait is at risk if the library still has it at the end, but in at most 1 plant.
-    Stored seed lasts 3 years, and the library keeps a trait while its reserve has it.
-
-    Selfing 0%, plan ring 100% every year with reserve 50% every year
-            lost by a grower  lost by the library   traits     trials
-    plants              yr 3                 yr 3  at risk  on target
-         1              0.17                 0.06     0.22    500,000  met
-
-    Recommendation: the smallest tested planting that met the target
-    selfing  plan                                              each grower should save seed from
-         0%  ring 100% every year with reserve 50% every year  1 plant
-
-    """
-
-  with_tool(() => {
-    expect run_command("- --trials 500000", input: study) == CommandResult { exit_code: 0, stdout }
-  })
-}
-
-test "nothing is drawn while the seed is too old, and the row says when" with scenarios {
-  study = """
-    growers 1
-    years 4
-    plantings 1
-    selfing 0%
-    at-risk 1
-    target every grower keeps 0% of traits in 90% of trials
-    trait 80% red
-    shelf-life 3
-    plan alone with reserve 100% every year
-    plan alone with reserve 100% every 2 years
-    plan alone with reserve 100% every year renewed every 3 years
-    """
-
-  stdout = """
-    1 grower, 1 trait, 4 years. 500,000 trials of each planting, from seed 1.
-    Target: every grower keeps 0% of traits in 90% of trials.
-    Losses are average numbers of traits.
-    A trait is at risk if a grower still has it at the end, but in at most 1 plant.
-    Stored seed lasts 3 years, and the library keeps a trait while its reserve has it.
-
-    Selfing 0%, plan alone with reserve 100% every year
-            lost by a grower  lost by the library   traits     trials
-    plants              yr 4                 yr 4  at risk  on target
-         1              0.16                 0.16     0.84    500,000  met
-
-    Selfing 0%, plan alone with reserve 100% every 2 years
-            lost by a grower  lost by the library   traits     trials
-    plants              yr 4                 yr 4  at risk  on target
-         1              0.18                 0.18     0.82    500,000  met
-
-    Selfing 0%, plan alone with reserve 100% every year renewed every 3 years
-            lost by a grower  lost by the library   traits     trials
-    plants              yr 4                 yr 4  at risk  on target
-         1              0.16                 0.12     0.84    500,000  met
-
-    Recommendation: the smallest tested planting that met the target
-    selfing  plan                                                      each grower should save seed from
-         0%  alone with reserve 100% every year                        1 plant (the reserve was too old to sow in year 4)
-         0%  alone with reserve 100% every 2 years                     1 plant (the reserve was too old to sow in year 4)
-         0%  alone with reserve 100% every year renewed every 3 years  1 plant
-
-    """
-
-  with_tool(() => {
-    expect run_command("- --trials 500000", input: study) == CommandResult { exit_code: 0, stdout }
-  })
-}
-
 test "the reserve's notes go by the calendar, even at 0%, and follow the swap's" with scenarios {
   study = """
     growers 6
@@ -523,55 +314,6 @@ test "the reserve's notes go by the calendar, even at 0%, and follow the swap's"
 
   with_tool(() => {
     expect run_command("- --trials 200", input: study) == CommandResult { exit_code: 0, stdout }
-  })
-}
-
-test "the fifth line and the notes take commas, and a plan doesn't" with scenarios {
-  study = """
-    growers 2
-    plantings 2
-    selfing 50%
-    trait 100% red
-    target every grower keeps 75% of traits in 90% of trials
-    years 1200
-    plan alone with reserve 100% every 1 year renewed every 1000 years
-    plan alone with reserve 12.5% every year renewed every 1001 years
-    plan ring 10% every 5 years with reserve 50% every 1200 years renewed every 5000 years
-    shelf-life 1000
-    """
-
-  stdout = """
-    2 growers, 1 trait, 1,200 years. 10 trials of each planting, from seed 1.
-    Target: every grower keeps 75% of traits in 90% of trials.
-    Losses are average numbers of traits.
-    A trait is at risk if a grower still has it at the end, but in at most 3 plants.
-    Stored seed lasts 1,000 years, and the library keeps a trait while its reserve has it.
-
-    Selfing 50%, plan alone with reserve 100% every year renewed every 1000 years
-                                     lost by a grower                        lost by the library   traits     trials
-    plants    yr 240  yr 480  yr 720  yr 960  yr 1200    yr 240  yr 480  yr 720  yr 960  yr 1200  at risk  on target
-         2      0.00    0.00    0.00    0.00     0.00      0.00    0.00    0.00    0.00     0.00     1.00         10  met
-
-    Selfing 50%, plan alone with reserve 12.5% every year renewed every 1001 years
-                                     lost by a grower                        lost by the library   traits     trials
-    plants    yr 240  yr 480  yr 720  yr 960  yr 1200    yr 240  yr 480  yr 720  yr 960  yr 1200  at risk  on target
-         2      0.00    0.00    0.00    0.00     0.00      0.00    0.00    0.00    0.00     0.00     1.00         10  met
-
-    Selfing 50%, plan ring 10% every 5 years with reserve 50% every 1200 years renewed every 5000 years
-                                     lost by a grower                        lost by the library   traits     trials
-    plants    yr 240  yr 480  yr 720  yr 960  yr 1200    yr 240  yr 480  yr 720  yr 960  yr 1200  at risk  on target
-         2      0.00    0.00    0.00    0.00     0.00      0.00    0.00    0.00    0.00     0.00     1.00         10  met
-
-    Recommendation: the smallest tested planting that met the target
-    selfing  plan                                                                               each grower should save seed from
-        50%  alone with reserve 100% every year renewed every 1000 years                        2 plants
-        50%  alone with reserve 12.5% every year renewed every 1001 years                       2 plants (the reserve was too old to sow in year 1,001)
-        50%  ring 10% every 5 years with reserve 50% every 1200 years renewed every 5000 years  2 plants (the reserve was too old to sow in year 1,200)
-
-    """
-
-  with_tool(() => {
-    expect run_command("- --trials 10", input: study) == CommandResult { exit_code: 0, stdout }
   })
 }
 

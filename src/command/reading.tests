@@ -1,4 +1,4 @@
-// How the command reads a study's lines, numbers and names.
+// How the command reads a study's lines, numbers, names and plans.
 import server/scenarios
 import ../main { beans, expect_refusal, expect_report }
 
@@ -153,4 +153,41 @@ test "a #, a no-break space or a direction mark that can't mislead is still acce
     "4 plants  40 plants  160 plants  1,280 plants\n",
     "\npod colors ",
   ])
+}
+
+test "a swap that would come after the study's end is refused" with scenarios {
+  study = """
+    growers 2
+    plantings 5
+    selfing 10%
+    plan ring 10% every 9 years
+    plan pool 50% every 10 years
+    trait 5% purple pods
+    years 9
+    target every grower keeps 75% of traits in 90% of trials
+    """
+
+  expect_refusal(
+    study,
+    "line 5: this plan's first swap is in year 10, but the study ends in year 9",
+  )
+}
+
+test "a draw that would come after the study's end is refused" with scenarios {
+  study = """
+    growers 2
+    plantings 5
+    selfing 0%
+    plan ring 10% every 9 years with reserve 25% every 10 years
+    plan pool 10% every 12 years
+    shelf-life 10
+    years 9
+    trait 50% red
+    target every grower keeps 75% of traits in 90% of trials
+    """
+
+  expect_refusal(
+    study,
+    "line 4: this plan's first draw is in year 10, but the study ends in year 9",
+  )
 }
