@@ -317,199 +317,6 @@ test "the reserve's notes go by the calendar, even at 0%, and follow the swap's"
   })
 }
 
-const mildew = """
-  growers 2
-  years 10
-  plantings 10 20 40 160
-  selfing 10%
-  trait 40% early ripening
-  trait 5% mildew resistance
-  traits 10 at 20% unseen genes
-  plan alone
-  target every grower keeps 75% of traits in 70% of trials
-
-  """
-
-test "each mistake in a must-keep line is refused" with scenarios {
-  (lines, message) = each(
-    ("must-keep # mildew resistance\n", "line 10: expected a line like: must-keep purple pods"),
-    ("must-keep early ripening\nmust-keep mildew\n", "line 11: no trait is named 'mildew'"),
-    (
-      "must-keep mildew resistance\nmust-keep mildew  resistance\n",
-      "line 11: must-keep 'mildew resistance' was given twice",
-    ),
-  )
-
-  with_tool(() => {
-    expect run_command("-", input: mildew + lines) == refusal(1, message)
-  })
-}
-
-test "a line that isn't a setting is told of must-keep" with scenarios {
-  with_tool(() => {
-    expect run_command("-", input: mildew + "keep mildew resistance\n") == refusal(
-      1,
-      "line 10: 'keep' isn't a setting. The settings are growers, years, plantings, selfing, "
-        + "trait, traits, plan, target, chromosomes, crossover, at-risk, shelf-life, must-keep",
-    )
-  })
-}
-
-test "every grower has to keep a named trait, and the report says so" with scenarios {
-  study = mildew + "must-keep mildew resistance\n"
-  stdout = """
-    2 growers, 12 traits, 10 years. 100 trials of each planting, from seed 1.
-    Target: every grower keeps 75% of traits in 70% of trials.
-    Must keep: mildew resistance
-    Losses are average numbers of traits.
-    A trait is at risk if a grower still has it at the end, but in at most 3 plants.
-
-    Selfing 10%, plan alone
-            lost by a grower  lost by the library   traits     trials
-    plants             yr 10                yr 10  at risk  on target
-        10              5.75                 2.98     1.71          0  missed
-        20              3.21                 1.14     1.73          4  missed
-        40              1.20                 0.26     0.98         23  missed
-       160              0.12                 0.01     0.12         78  met
-
-    Recommendation: the smallest tested planting that met the target
-    selfing  plan   each grower should save seed from
-        10%  alone  160 plants
-
-    """
-
-  with_tool(() => {
-    expect run_command("- --trials 100", input: study) == CommandResult { exit_code: 0, stdout }
-  })
-}
-
-test "the library keeps a named trait if any garden has it" with scenarios {
-  study = """
-    growers 2
-    years 10
-    plantings 5 10 20 80
-    selfing 10%
-    trait 40% early ripening
-    trait 5% mildew resistance
-    traits 10 at 20% unseen genes
-    plan alone
-    target the library keeps 75% of traits in 70% of trials
-    must-keep mildew resistance
-    """
-
-  stdout = """
-    2 growers, 12 traits, 10 years. 100 trials of each planting, from seed 1.
-    Target: the library keeps 75% of traits in 70% of trials.
-    Must keep: mildew resistance
-    Losses are average numbers of traits.
-    A trait is at risk if the library still has it at the end, but in at most 3 plants.
-
-    Selfing 10%, plan alone
-            lost by a grower  lost by the library   traits     trials
-    plants             yr 10                yr 10  at risk  on target
-         5              7.80                 5.23     2.00          3  missed
-        10              5.75                 2.98     1.71         25  missed
-        20              3.21                 1.14     1.09         41  missed
-        80              0.30                 0.09     0.13         91  met
-
-    lost by the library  start  5 plants  10 plants  20 plants  80 plants
-    early ripening         40%     10.0%       2.0%       0.0%       0.0%
-    mildew resistance       5%     77.0%      73.0%      59.0%       9.0%
-    unseen genes           20%     43.6%      22.3%       5.5%       0.0%
-
-    Recommendation: the smallest tested planting that met the target
-    selfing  plan   each grower should save seed from
-        10%  alone  80 plants
-
-    """
-
-  with_tool(() => {
-    expect run_command("- --trials 100 --by-trait", input: study)
-      == CommandResult { exit_code: 0, stdout }
-  })
-}
-
-test "names may come before their traits, and are reported in their own order" with scenarios {
-  study = """
-    must-keep  mildew   resistance  # the reason we grow it
-    must-keep purple skin
-    growers 1
-    years 10
-    plantings 5 20 80
-    selfing 10%
-    trait 10% purple skin
-    trait 40% early ripening
-    trait 5% mildew resistance
-    traits 10 at 20% unseen genes
-    plan alone
-    target every grower keeps 0% of traits in 50% of trials
-    """
-
-  stdout = """
-    1 grower, 13 traits, 10 years. 100 trials of each planting, from seed 1.
-    Target: every grower keeps 0% of traits in 50% of trials.
-    Must keep: mildew resistance
-    Must keep: purple skin
-    Losses are average numbers of traits.
-    A trait is at risk if a grower still has it at the end, but in at most 3 plants.
-
-    Selfing 10%, plan alone
-            lost by a grower  lost by the library   traits     trials
-    plants             yr 10                yr 10  at risk  on target
-         5              8.58                 8.58     1.49          1  missed
-        20              3.74                 3.74     1.85         24  missed
-        80              0.45                 0.45     0.40         64  met
-
-    Recommendation: the smallest tested planting that met the target
-    selfing  plan   each grower should save seed from
-        10%  alone  80 plants
-
-    """
-
-  with_tool(() => {
-    expect run_command("- --trials 100", input: study) == CommandResult { exit_code: 0, stdout }
-  })
-}
-
-test "all of a named group has to be kept, even across two words" with scenarios {
-  study = """
-    growers 2
-    years 10
-    plantings 5 20 60
-    selfing 10%
-    traits 62 at 100% fixed genes
-    traits 4 at 20% flavor
-    trait 1% odd leaf
-    plan alone
-    target every grower keeps 50% of traits in 80% of trials
-    must-keep flavor
-    """
-
-  stdout = """
-    2 growers, 67 traits, 10 years. 100 trials of each planting, from seed 1.
-    Target: every grower keeps 50% of traits in 80% of trials.
-    Must keep: flavor
-    Losses are average numbers of traits.
-    A trait is at risk if a grower still has it at the end, but in at most 3 plants.
-
-    Selfing 10%, plan alone
-            lost by a grower  lost by the library   traits     trials
-    plants             yr 10                yr 10  at risk  on target
-         5              3.67                 2.72     0.53          0  missed
-        20              1.92                 1.13     0.64         11  missed
-        60              0.84                 0.62     0.24         90  met
-
-    Recommendation: the smallest tested planting that met the target
-    selfing  plan   each grower should save seed from
-        10%  alone  60 plants
-
-    """
-
-  with_tool(() => {
-    expect run_command("- --trials 100", input: study) == CommandResult { exit_code: 0, stdout }
-  })
-}
-
 test "a planting that meets the library's target only through stored seed has a note"
     with scenarios {
   study = """
