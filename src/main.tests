@@ -83,6 +83,28 @@ fn lone_plant_row(seed: Str, study: Str) -> Text {
   report.lines().last_where(line => line.starts_with("     1  ")) else panic("there's no such row")
 }
 
+test "a file from Windows is reported with every option at once" with scenarios {
+  study = """
+    growers 3
+    years 51
+    plantings 40 5 17 40
+    selfing 2.5% 95%
+    trait 15% drought tolerance
+    traits 299 at 30% unseen genes
+    chromosomes 7
+    crossover 1.5%
+    at-risk 8
+    plan ring 20% every year
+    target every grower keeps 60% of traits in 80% of trials
+
+    """
+
+  with_tool(() => {
+    write_file("beans.txt", "\u{feff}" + study.replace("\n", "\r\n"))
+    expect run_command("beans.txt --trials 40 --seed 7 --by-trait") == saved_report("every_option")
+  })
+}
+
 test "each kind of mistake has its message and exit code" with scenarios {
   with_tool(() => {
     write_file("latin", [u8(0xe9)])
@@ -91,6 +113,7 @@ test "each kind of mistake has its message and exit code" with scenarios {
       == refusal(1, "line 2: expected a line like: years 30")
     expect run_command("-", input: "") == refusal(1, "the study needs a line like: growers 6")
     expect run_command("peas") == refusal(2, "\"peas\": no such file or folder")
+    expect run_command("peas.txt") == refusal(2, "\"peas.txt\": no such file or folder")
     expect run_command("beans --trials 0")
       == refusal(2, "--trials must be 1 to 4294967295 (see --help)")
   })

@@ -182,3 +182,53 @@ test "the note on draws that start again follows the swap's, and no year is note
       + " (in year 31, before draws start again, it takes 200)",
   ])
 }
+
+test "a row can note three years, and then the old seed" with scenarios {
+  study = """
+    growers 6
+    years 34
+    plantings 25 40 60 80 120 200
+    selfing 10%
+    chromosomes 10
+    crossover 10%
+    at-risk 3
+    target every grower keeps 75% of traits in 90% of trials
+    traits 30 at 20% common genes
+    traits 30 at 5% rare genes
+    shelf-life 4
+    plan pool 10% every 11 years with reserve 50% every 2 years renewed every 30 years
+    plan ring 1% every year with reserve 50% every 17 years renewed every 15 years
+
+    """
+
+  expect_report(study, "--trials 100", "order_all_years", showing: [
+    "40 plants (in year 32, before the last swap, it takes 60)"
+      + " (in year 33, before the last draw, it takes 60)"
+      + " (in year 31, before draws start again, it takes 200)"
+      + " (the reserve was too old to sow in year 6)\n",
+  ])
+}
+
+test "the note on growing plants comes before the one on old seed" with scenarios {
+  study = """
+    growers 1
+    years 24
+    plantings 40 80 100 120 140 200
+    selfing 10%
+    chromosomes 10
+    crossover 10%
+    at-risk 3
+    target the library keeps 75% of traits in 90% of trials
+    traits 30 at 20% common genes
+    traits 30 at 5% rare genes
+    shelf-life 12
+    plan alone with reserve 1% every year renewed every 14 years
+    plan alone
+
+    """
+
+  expect_report(study, "--trials 100", "order_growing_too_old", showing: [
+    "80 plants (counting only growing plants, it takes 120)"
+      + " (the reserve was too old to sow in year 13)\n",
+  ])
+}

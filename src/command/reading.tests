@@ -12,6 +12,22 @@ test "a setting isn't dropped because the line before it ends oddly" with scenar
   )
 }
 
+test "an unusual line break is refused even in a comment" with scenarios {
+  study = """
+    growers 2
+    years 5
+    plantings 3
+    selfing 10%
+    trait 100% red
+    # from the spring list\u{2028}trait 5% purple pods
+    plan alone
+    target every grower keeps 100% of traits in 100% of trials
+
+    """
+
+  expect_refusal(study, "line 6: it goes on after an unusual line break. Retype that with Enter")
+}
+
 test "a count with a comma is told to use digits alone" with scenarios {
   study = """
     growers 2
@@ -44,6 +60,26 @@ test "a planting with a no-break space between its thousands isn't read as two" 
     study,
     "line 2: a no-break space before three digits may mark thousands. Remove it, or retype it as an ordinary space",
     options: "--trials 200",
+  )
+}
+
+test "a second plantings line is refused for its no-break space first" with scenarios {
+  study = """
+    growers 2
+    years 5
+    plantings 3
+    selfing 10%
+    trait 100% red
+    plantings 1\u{a0}000
+    plan alone
+    target every grower keeps 100% of traits in 100% of trials
+
+    """
+
+  expect_refusal(
+    study,
+    "line 6: a no-break space before three digits may mark thousands. "
+      + "Remove it, or retype it as an ordinary space",
   )
 }
 
@@ -133,6 +169,24 @@ test "a trait whose name is only a direction mark is refused" with scenarios {
   )
 }
 
+test "a name that's only a zero-width space is accepted" with scenarios {
+  study = """
+    growers 2
+    years 5
+    plantings 3
+    selfing 10%
+    trait 100% red
+    trait 100% \u{200b}
+    plan alone
+    target every grower keeps 100% of traits in 100% of trials
+
+    """
+
+  expect_report(study, "--trials 10 --by-trait", "zero_width_name", showing: [
+    "\n\u{200b}                   100%",
+  ])
+}
+
 test "a #, a no-break space or a direction mark that can't mislead is still accepted"
     with scenarios {
   study = """
@@ -190,4 +244,20 @@ test "a draw that would come after the study's end is refused" with scenarios {
     study,
     "line 4: this plan's first draw is in year 10, but the study ends in year 9",
   )
+}
+
+test "a lone grower's swap is refused for that, even if it's at 0% and too late" with scenarios {
+  study = """
+    growers 1
+    years 5
+    plantings 3
+    selfing 10%
+    trait 100% red
+    plan ring 0% every 6 years
+    plan alone
+    target every grower keeps 100% of traits in 100% of trials
+
+    """
+
+  expect_refusal(study, "swapping seed takes at least two growers")
 }
