@@ -32,6 +32,8 @@ fn mistake_in(text: Str) -> Mistake {
   panic("the study was accepted")
 }
 
+// Settings in general
+
 test "every setting is read" {
   expect parse(every_setting) == Study {
     growers: 2,
@@ -65,89 +67,11 @@ test "the optional settings have defaults" {
   expect (study.years, study.chromosomes, study.crossover, study.at_risk) == (30, 10, 100_000, 3)
 }
 
-test "a file from Windows reads the same" {
-  expect parse("\u{feff}" + every_setting.replace("\n", "\r\n")) == parse(every_setting)
-}
-
-test "a no-break space means the same as a space, wherever it can't mark thousands" (
-  position: u16,
-) {
-  text = every_setting + sim.one_of(["", "\ntrait 5% purple pods", "\nplan ring 5% every 46 years"])
-  at = Int(position) % (text.size + 1)
-  spaced = text[..at] + " " + text[at..]
-  var pasted = ""
-  for c in spaced.chars {
-    pasted.push_char(if c == ' ' and Sim.below(2) == 0 { '\u{a0}' } else { c })
-  }
-
-  study = parse(spaced) catch e {
-    expect mistake_in(pasted) == e
-    return
-  }
-
-  expect parse(pasted) == study
-}
-
-const thousands_message = "a no-break space before three digits may mark thousands. "
-  + "Remove it, or retype it as an ordinary space"
-
-test "plantings are read as they're typed, unless a no-break space may mark thousands" (count: u8) {
-  var line = sim.one_of(["", "\u{a0}"]) + "plantings", typed = List<Int>(), is_unclear = false
-  for k in 0..=Int(count) % 4 {
-    gap = sim.one_of(["\u{a0}", "\u{a0}", " ", "\t", " \u{a0}", "\u{a0} ", "\u{a0}\u{a0}"])
-    (digits, plants) = sim.one_of([("280", 280), ("005", 5), ("1", 1), ("40", 40), ("1280", 1280)])
-    line.add(gap + digits)
-    typed.push(plants)
-    if k > 0 and gap == "\u{a0}" and digits.size == 3 { is_unclear = true }
-  }
-
-  line.add(sim.one_of(["", "\u{a0}", "#1", " # not 1\u{a0}280", "\r"]))
-  text = shortest.replace("plantings 20 5 20", line)
-  if is_unclear {
-    expect mistake_in(text) == Mistake { line: 2, message: thousands_message }
-  } else {
-    expect Set.of(parse(text).plantings.map(plants => Int(plants))) == Set.of(typed)
-  }
-}
-
-test "a planting with round thousands is refused for its space, and not for its zeros" {
-  plantings = each("1\u{a0}000", "5 1\u{a0}000\u{a0}000")
-  expect mistake_in(shortest.replace("20 5 20", plantings))
-    == Mistake { line: 2, message: thousands_message }
-}
-
-test "on any other line, a no-break space before three digits is a space" {
-  text = shortest + "trait 5% lot 1\u{a0}280\nmust-keep lot\u{a0}1\u{a0}280"
-  expect parse(text).target.must_keep == ["lot 1 280"]
-  expect mistake_in(shortest + "years 1\u{a0}280") == mistake_in(shortest + "years 1 280")
-}
-
-// The characters that Unicode says must start a new line.
-const line_breaks: List<Text> = ["\n", "\u{b}", "\u{c}", "\r", "\u{85}", "\u{2028}", "\u{2029}"]
-
-test "however a line ends, the next is read as its own or that line is refused" {
-  lines = every_setting.lines()
-  at = each(1..lines.size)
-  comment = each("", " # a remark")
-  ending = each(line_breaks) + each("", "\r", "\n")
-  text = lines[..at].join("\n") + comment + ending + lines[at..].join("\n")
-  study = parse(text) catch e {
-    expect e.line == at and ending != "\n" and ending != "\r\n"
-    return
-  }
-
-  expect study == parse(every_setting)
-}
-
-test "an unusual line break is harmless with nothing on one side of it" {
-  ending = each("\r\r\n", "\n\r", "\n\u{c}\n", "\u{2028}\n")
-  expect parse(every_setting.replace("\n", ending)) == parse(every_setting)
-}
-
-test "a plan reads back as it's described" (plan: Plan) {
-  shelf_life = plan.reserve?.shelf_life else 1
-  text = "{shortest}years 4294967295\nplan {plan.describe()}\nshelf-life {shelf_life}"
-  expect parse(text).plans[1] == plan
+test "each required setting is asked for" {
+  line = shortest.lines()[each(0..6)]
+  mistake = mistake_in(shortest.replace(line, ""))
+  expect mistake.line is none
+  expect mistake.message.starts_with("the study needs a line like: {line.cut(' ').0} ")
 }
 
 test "a bad line is refused, with its number" {
@@ -205,74 +129,103 @@ test "a target has to say whose traits it means" {
   expect mistake_in(shortest.replace("the library", "the grower")).line == 6
 }
 
-test "each required setting is asked for" {
-  line = shortest.lines()[each(0..6)]
-  mistake = mistake_in(shortest.replace(line, ""))
-  expect mistake.line is none
-  expect mistake.message.starts_with("the study needs a line like: {line.cut(' ').0} ")
-}
-
 test "settings that can't go together are refused" {
   expect mistake_in(every_setting.replace("growers 2", "growers 1")).message.contains("two growers")
   expect mistake_in(shortest.replace("20 5", "2147483648")).message.contains("plants in all")
   expect parse(shortest.replace("20 5", "2147483647")).plantings == [20, 2_147_483_647]
 }
 
-// Ways to type a name, and how each is printed. A table leaves out a direction mark, and shows any
-// control character as U+FFFD.
-const spellings: List<(Text, Text)> = [
-  ("tall vines", "tall vines"),
-  (" tall \t vines ", "tall vines"),
-  ("tall vines # 12", "tall vines"),
-  ("tall vines\u{200e}", "tall vines"),
-  ("\u{200f} tall \u{61c} vines", "tall vines"),
-  ("Tall vines", "Tall vines"),
-  ("tallvines", "tallvines"),
-  ("tall", "tall"),
-  ("tall\u{1}", "tall\u{fffd}"),
-  ("tall\u{2}", "tall\u{fffd}"),
-]
-
-test "traits are accepted until one would be printed with an earlier one's name" (count: u8) {
-  var text = copy shortest, printed: List<Text> = ["purple pods"]
-  for line in 7..=8 + Int(count) % 5 {
-    (typed, name) = sim.one_of(spellings)
-    text.add(
-      "{sim.one_of(["trait 5%", "trait 40%", "traits 1 at 5%", "traits 9 at 1%"])} {typed}\n"
-    )
-    if printed.has(name) {
-      expect mistake_in(text + "trait 5% purple pods")
-        == Mistake { line, message: "the trait '{name}' was given twice" }
-      return
-    }
-
-    printed.push(name)
-    expect parse(text).groups.size == printed.size
-  }
+test "a damaged study is read or refused, without a panic" (position: u16, new_byte: u8?) {
+  var bytes = copy every_setting.bytes
+  at = Int(position) % bytes.size
+  if new_byte is some(byte) { bytes[at] = byte } else { bytes.truncate(at) }
+  _ = parse(bytes.utf8_lossy()) catch e { expect not e.message.is_empty() }
 }
 
-test "must-keep finds a trait, above or below, just if their names would be printed alike" {
-  (trait_typed, trait_name) = each(spellings)
-  (typed, name) = each(spellings)
-  (text, line) = each(
-    ("{shortest}must-keep {typed}\ntrait 5% {trait_typed}", 7),
-    ("{shortest}traits 3 at 5% {trait_typed}\nmust-keep {typed}", 8),
-  )
+// Line ends
 
-  if name == trait_name {
-    expect parse(text).target.must_keep == [name]
+test "a file from Windows reads the same" {
+  expect parse("\u{feff}" + every_setting.replace("\n", "\r\n")) == parse(every_setting)
+}
+
+// The characters that Unicode says must start a new line.
+const line_breaks: List<Text> = ["\n", "\u{b}", "\u{c}", "\r", "\u{85}", "\u{2028}", "\u{2029}"]
+
+test "however a line ends, the next is read as its own or that line is refused" {
+  lines = every_setting.lines()
+  at = each(1..lines.size)
+  comment = each("", " # a remark")
+  ending = each(line_breaks) + each("", "\r", "\n")
+  text = lines[..at].join("\n") + comment + ending + lines[at..].join("\n")
+  study = parse(text) catch e {
+    expect e.line == at and ending != "\n" and ending != "\r\n"
+    return
+  }
+
+  expect study == parse(every_setting)
+}
+
+test "an unusual line break is harmless with nothing on one side of it" {
+  ending = each("\r\r\n", "\n\r", "\n\u{c}\n", "\u{2028}\n")
+  expect parse(every_setting.replace("\n", ending)) == parse(every_setting)
+}
+
+// No-break spaces
+
+test "a no-break space means the same as a space, wherever it can't mark thousands" (
+  position: u16,
+) {
+  text = every_setting + sim.one_of(["", "\ntrait 5% purple pods", "\nplan ring 5% every 46 years"])
+  at = Int(position) % (text.size + 1)
+  spaced = text[..at] + " " + text[at..]
+  var pasted = ""
+  for c in spaced.chars {
+    pasted.push_char(if c == ' ' and Sim.below(2) == 0 { '\u{a0}' } else { c })
+  }
+
+  study = parse(spaced) catch e {
+    expect mistake_in(pasted) == e
+    return
+  }
+
+  expect parse(pasted) == study
+}
+
+const thousands_message = "a no-break space before three digits may mark thousands. "
+  + "Remove it, or retype it as an ordinary space"
+
+test "plantings are read as they're typed, unless a no-break space may mark thousands" (count: u8) {
+  var line = sim.one_of(["", "\u{a0}"]) + "plantings", typed = List<Int>(), is_unclear = false
+  for k in 0..=Int(count) % 4 {
+    gap = sim.one_of(["\u{a0}", "\u{a0}", " ", "\t", " \u{a0}", "\u{a0} ", "\u{a0}\u{a0}"])
+    (digits, plants) = sim.one_of([("280", 280), ("005", 5), ("1", 1), ("40", 40), ("1280", 1280)])
+    line.add(gap + digits)
+    typed.push(plants)
+    if k > 0 and gap == "\u{a0}" and digits.size == 3 { is_unclear = true }
+  }
+
+  line.add(sim.one_of(["", "\u{a0}", "#1", " # not 1\u{a0}280", "\r"]))
+  text = shortest.replace("plantings 20 5 20", line)
+  if is_unclear {
+    expect mistake_in(text) == Mistake { line: 2, message: thousands_message }
   } else {
-    expect mistake_in(text) == Mistake { line, message: "no trait is named '{name}'" }
+    expect Set.of(parse(text).plantings.map(plants => Int(plants))) == Set.of(typed)
   }
 }
 
-test "a name of only direction marks is refused just as a missing one is" {
-  start = each("trait 5%", "trait 0%", "traits 3 at 5%", "traits x at 5", "must-keep")
-  marks =
-    each("\u{200e}", "\u{200f}", "\u{61c}") + each("", "\u{200e}", " \u{200f}", "\u{a0}\u{61c}")
-  ending = each("", " # a remark") + "\nyears 0"
-  expect mistake_in("{shortest}{start} {marks}{ending}") == mistake_in("{shortest}{start}{ending}")
+test "a planting with round thousands is refused for its space, and not for its zeros" {
+  plantings = each("1\u{a0}000", "5 1\u{a0}000\u{a0}000")
+  expect mistake_in(shortest.replace("20 5 20", plantings))
+    == Mistake { line: 2, message: thousands_message }
 }
+
+test "on any other line, a no-break space before three digits is a space" {
+  text = shortest + "trait 5% lot 1\u{a0}280\nmust-keep lot\u{a0}1\u{a0}280"
+  expect parse(text).target.must_keep == ["lot 1 280"]
+  expect mistake_in(shortest + "years 1\u{a0}280") == mistake_in(shortest + "years 1 280")
+}
+
+// Comments
 
 const hash_message = "a name can't hold a #. Remove it, or put a space after it to start a comment"
 
@@ -308,6 +261,66 @@ test "a name that's only a # and a number is refused for its #" {
   expect mistake_in(shortest + line) == Mistake { line: 7, message: hash_message }
 }
 
+// Names
+
+// Ways to type a name, and how each is printed. A table leaves out a direction mark, and shows any
+// control character as U+FFFD.
+const spellings: List<(Text, Text)> = [
+  ("tall vines", "tall vines"),
+  (" tall \t vines ", "tall vines"),
+  ("tall vines # 12", "tall vines"),
+  ("tall vines\u{200e}", "tall vines"),
+  ("\u{200f} tall \u{61c} vines", "tall vines"),
+  ("Tall vines", "Tall vines"),
+  ("tallvines", "tallvines"),
+  ("tall", "tall"),
+  ("tall\u{1}", "tall\u{fffd}"),
+  ("tall\u{2}", "tall\u{fffd}"),
+]
+
+test "traits are accepted until one would be printed with an earlier one's name" (count: u8) {
+  var text = copy shortest, printed: List<Text> = ["purple pods"]
+  for line in 7..=8 + Int(count) % 5 {
+    (typed, name) = sim.one_of(spellings)
+    text.add(
+      "{sim.one_of(["trait 5%", "trait 40%", "traits 1 at 5%", "traits 9 at 1%"])} {typed}\n"
+    )
+    if printed.has(name) {
+      expect mistake_in(text + "trait 5% purple pods")
+        == Mistake { line, message: "the trait '{name}' was given twice" }
+      return
+    }
+
+    printed.push(name)
+    expect parse(text).groups.size == printed.size
+  }
+}
+
+test "a name of only direction marks is refused just as a missing one is" {
+  start = each("trait 5%", "trait 0%", "traits 3 at 5%", "traits x at 5", "must-keep")
+  marks =
+    each("\u{200e}", "\u{200f}", "\u{61c}") + each("", "\u{200e}", " \u{200f}", "\u{a0}\u{61c}")
+  ending = each("", " # a remark") + "\nyears 0"
+  expect mistake_in("{shortest}{start} {marks}{ending}") == mistake_in("{shortest}{start}{ending}")
+}
+
+// Traits that must be kept
+
+test "must-keep finds a trait, above or below, just if their names would be printed alike" {
+  (trait_typed, trait_name) = each(spellings)
+  (typed, name) = each(spellings)
+  (text, line) = each(
+    ("{shortest}must-keep {typed}\ntrait 5% {trait_typed}", 7),
+    ("{shortest}traits 3 at 5% {trait_typed}\nmust-keep {typed}", 8),
+  )
+
+  if name == trait_name {
+    expect parse(text).target.must_keep == [name]
+  } else {
+    expect mistake_in(text) == Mistake { line, message: "no trait is named '{name}'" }
+  }
+}
+
 test "a name that must be kept twice is refused, and otherwise the first unknown one is" {
   (first_typed, first) = each(spellings)
   (second_typed, second) = each(spellings)
@@ -319,14 +332,55 @@ test "a name that must be kept twice is refused, and otherwise the first unknown
   }
 }
 
-test "an unknown name is reported after any missing line, and before settings that clash" {
-  rest = shortest.replace("alone", "ring 5% every year with reserve 5% every year")
-  text = "must-keep purple\n{rest}shelf-life 5"
-  line = text.lines()[each(1..8)]
-  expect mistake_in(text.replace(line, "")).message
-    .starts_with("the study needs a line like: {line.cut(' ').0} ")
-  expect mistake_in(text.replace("growers 2", each("growers 1", "growers 4294967295")))
-    == Mistake { line: 1, message: "no trait is named 'purple'" }
+test "must-keep is last in the list of settings" {
+  expect mistake_in("shelf life 5").message.ends_with("crossover, at-risk, shelf-life, must-keep")
+}
+
+// Plans and reserves
+
+test "a plan reads back as it's described" (plan: Plan) {
+  shelf_life = plan.reserve?.shelf_life else 1
+  text = "{shortest}years 4294967295\nplan {plan.describe()}\nshelf-life {shelf_life}"
+  expect parse(text).plans[1] == plan
+}
+
+test "a lone grower may have a reserve" {
+  text = shortest.replace("growers 2", "growers 1") + "shelf-life 5\n"
+  expect parse(text + "plan alone with reserve 5% every 1 year").plans[1]
+    == Plan { reserve: Reserve { chance: 50_000, interval: 1, shelf_life: 5 } }
+}
+
+test "shelf-life is given once, and changes nothing without a reserve" {
+  expect mistake_in("shelf-life 5\nshelf-life 5")
+    == Mistake { line: 2, message: "shelf-life was given twice" }
+  expect parse(shortest + "shelf-life 5") == parse(shortest)
+}
+
+test "a misshapen plan is shown a reserve if it has the word with or reserve" {
+  words = each(
+    "with",
+    "reserve 25% every year",
+    "with reserve 25% every year",
+    "alone with reserve",
+    "alone with 25% every year",
+    "alone reserve 25% every year",
+    "alone with reserve 25% every 5",
+    "alone with reserve 25% every year renewed",
+    "alone with reserve 25% every year replaced every year",
+    "alone with reserve 25% every year renewed every year renewed every year",
+    "alone with reserve 25% every year with reserve 25% every year",
+    "star 5% every year with reserve 101% every year",
+    "ring 101% every year with reserve 25%",
+  )
+
+  example = "plan alone with reserve 25% every year renewed every 10 years"
+  expect mistake_in("plan {words}")
+    == Mistake { line: 1, message: "expected a line like: {example}" }
+}
+
+test "any other misshapen plan is shown a ring" {
+  words = each("", "alone renewed every year", "alone without reserves", "ring 5% # with reserve")
+  expect mistake_in("plan {words}").message == "expected a line like: plan ring 10% every 3 years"
 }
 
 test "the first plan that would never swap is refused, wherever the years are given" (
@@ -358,23 +412,6 @@ test "the first plan that would never swap is refused, wherever the years are gi
   }
 }
 
-test "any other mistake is reported before a swap or a draw that never comes" {
-  (good, bad) = each(
-    ("plan alone", "plan"),
-    ("plan alone", "trait 5% purple pods"),
-    ("selfing 5% 95%", ""),
-    ("plan alone", "must-keep tall vines"),
-    ("growers 2", "growers 1"),
-    ("20 5", "2147483648"),
-    ("shelf-life 5", "plan alone with reserve 5% every year"),
-  )
-
-  faulty = "{shortest}shelf-life 5".replace(good, bad)
-  start = each("plan pool 5%", "plan alone with reserve 5%")
-  expect mistake_in("{start} every 31 years\nplan ring 5% every year\n{faulty}")
-    == mistake_in("{start} every 30 years\nplan ring 5% every year\n{faulty}")
-}
-
 test "late swaps and draws are refused plan by plan, the swap first" {
   (swap, draw, line, first) = each(
     (31, 32, 8, "swap is in year 31"),
@@ -393,21 +430,7 @@ test "late swaps and draws are refused plan by plan, the swap first" {
     == Mistake { line, message: "this plan's first {first}, but the study ends in year 30" }
 }
 
-test "a lone grower may have a reserve" {
-  text = shortest.replace("growers 2", "growers 1") + "shelf-life 5\n"
-  expect parse(text + "plan alone with reserve 5% every 1 year").plans[1]
-    == Plan { reserve: Reserve { chance: 50_000, interval: 1, shelf_life: 5 } }
-}
-
-test "must-keep is last in the list of settings" {
-  expect mistake_in("shelf life 5").message.ends_with("crossover, at-risk, shelf-life, must-keep")
-}
-
-test "shelf-life is given once, and changes nothing without a reserve" {
-  expect mistake_in("shelf-life 5\nshelf-life 5")
-    == Mistake { line: 2, message: "shelf-life was given twice" }
-  expect parse(shortest + "shelf-life 5") == parse(shortest)
-}
+// Which mistake in the whole study is reported first
 
 test "shelf-life is asked for after any other missing line, and before settings that clash" {
   text = shortest.replace("alone", "ring 5% every year with reserve 5% every year")
@@ -418,36 +441,29 @@ test "shelf-life is asked for after any other missing line, and before settings 
     == Mistake { message: "the study needs a line like: shelf-life 10" }
 }
 
-test "a misshapen plan is shown a reserve if it has the word with or reserve" {
-  words = each(
-    "with",
-    "reserve 25% every year",
-    "with reserve 25% every year",
-    "alone with reserve",
-    "alone with 25% every year",
-    "alone reserve 25% every year",
-    "alone with reserve 25% every 5",
-    "alone with reserve 25% every year renewed",
-    "alone with reserve 25% every year replaced every year",
-    "alone with reserve 25% every year renewed every year renewed every year",
-    "alone with reserve 25% every year with reserve 25% every year",
-    "star 5% every year with reserve 101% every year",
-    "ring 101% every year with reserve 25%",
+test "an unknown name is reported after any missing line, and before settings that clash" {
+  rest = shortest.replace("alone", "ring 5% every year with reserve 5% every year")
+  text = "must-keep purple\n{rest}shelf-life 5"
+  line = text.lines()[each(1..8)]
+  expect mistake_in(text.replace(line, "")).message
+    .starts_with("the study needs a line like: {line.cut(' ').0} ")
+  expect mistake_in(text.replace("growers 2", each("growers 1", "growers 4294967295")))
+    == Mistake { line: 1, message: "no trait is named 'purple'" }
+}
+
+test "any other mistake is reported before a swap or a draw that never comes" {
+  (good, bad) = each(
+    ("plan alone", "plan"),
+    ("plan alone", "trait 5% purple pods"),
+    ("selfing 5% 95%", ""),
+    ("plan alone", "must-keep tall vines"),
+    ("growers 2", "growers 1"),
+    ("20 5", "2147483648"),
+    ("shelf-life 5", "plan alone with reserve 5% every year"),
   )
 
-  example = "plan alone with reserve 25% every year renewed every 10 years"
-  expect mistake_in("plan {words}")
-    == Mistake { line: 1, message: "expected a line like: {example}" }
-}
-
-test "any other misshapen plan is shown a ring" {
-  words = each("", "alone renewed every year", "alone without reserves", "ring 5% # with reserve")
-  expect mistake_in("plan {words}").message == "expected a line like: plan ring 10% every 3 years"
-}
-
-test "a damaged study is read or refused, without a panic" (position: u16, new_byte: u8?) {
-  var bytes = copy every_setting.bytes
-  at = Int(position) % bytes.size
-  if new_byte is some(byte) { bytes[at] = byte } else { bytes.truncate(at) }
-  _ = parse(bytes.utf8_lossy()) catch e { expect not e.message.is_empty() }
+  faulty = "{shortest}shelf-life 5".replace(good, bad)
+  start = each("plan pool 5%", "plan alone with reserve 5%")
+  expect mistake_in("{start} every 31 years\nplan ring 5% every year\n{faulty}")
+    == mistake_in("{start} every 30 years\nplan ring 5% every year\n{faulty}")
 }

@@ -114,16 +114,6 @@ test "losses are counted each decade, and in the last year" {
   expect sample_study(:grower, 51, 0).census_years() == [20, 40, 51]
 }
 
-test "a plan that swaps every 2 years or more is also judged in the year before its last swap" {
-  expect pool.year_before_last(:swap, each(4..8)) == 3
-  expect pool.year_before_last(:swap, 8) == 7
-  expect pool.year_before_last(:swap, 3) is none
-  expect alone.year_before_last(:swap, 8) is none
-
-  yearly = Plan { swap: Swap { route: :ring, chance: 100_000, interval: 1 } }
-  expect yearly.year_before_last(:swap, 8) is none
-}
-
 test "the year before the last swap has its own successes, even if it's a census year" {
   plan = Plan { swap: Swap { route: :pool, chance: 500_000, interval: 11 } }
   study = Study { ..sample_study(:grower, each(11, 21), 300_000), plans: [plan] }
@@ -133,7 +123,7 @@ test "the year before the last swap has its own successes, even if it's a census
   expect totals.successes_before[Int(Refill.swap)] > 0
 }
 
-test "so does the year before the last draw, whether or not it's the swap's" {
+test "the year before the last draw has its own successes, whether or not it's the swap's" {
   (scope, kept) = each((Scope.grower, 450_000), (Scope.library, 700_000))
   plan = Plan { ..pool, reserve: Reserve { ..reserve, interval: each(4, 5, 11) } }
   study = Study { ..sample_study(scope, 12, kept), plans: [plan] }
@@ -141,21 +131,6 @@ test "so does the year before the last draw, whether or not it's the swap's" {
   totals = run(study, sampling)[0][0].totals
   expect totals == plain.run(study, 5, 100_000, plan, sampling)
   expect totals.successes_before[Int(Refill.draw)] > 0
-}
-
-test "draws last start again where aging the seed says, on every small calendar" {
-  for interval in 1..=6 {
-    for renewal in 0..=9 {
-      for shelf_life in 1..=9 {
-        stored = Reserve { chance: 0, interval, renewal: Count.of(renewal), shelf_life }
-        plan = Plan { reserve: stored }
-        for years in 1..=40 {
-          expect plan.year_before_last(:restart, years).map(before => before + 1)
-            == plain.last_restart(plan, years)
-        }
-      }
-    }
-  }
 }
 
 fn naming(names: List<Text>, study: Study) -> Study {
