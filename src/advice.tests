@@ -1,6 +1,7 @@
 import random { Rng }
 import sim
 import ./plain
+import ./random_plans { any_reserve, any_share, any_swap }
 import ./study_file
 
 // Each row is a planting and its successes in 200 trials, of which the target needs 95%.
@@ -204,15 +205,11 @@ test "a real study has the plain version's totals" {
   expect_plain_totals(text, Sampling { trials: 1, seed: 1 })
 }
 
-fn any_share() -> Text {
-  sim.one_of(["0%", "100%", "50%", "0.0001%", "99.9999%", "{Sim.below(100)}%", "{Sim.below(30)}%"])
-}
-
+// Its intervals are short, so that even a short study has several swaps, draws and renewals.
 fn any_plan(years: Int) -> Text {
-  swap = "{any_share()} every {1 + Sim.below(min(years, 3))} years"
-  reserve = " with reserve {any_share()} every {1 + Sim.below(min(years, 3))} years"
-  sim.one_of(["alone", "ring {swap}", "pool {swap}"])
-    + sim.one_of(["", "", reserve, "{reserve} renewed every {1 + Sim.below(5)} years"])
+  swap = any_swap(min(years, 3))
+  reserve = any_reserve(min(years, 3), longest_renewal: 5)
+  sim.one_of(["alone", swap, swap]) + sim.one_of(["", " {reserve}"])
 }
 
 fn any_traits(number: Int) -> Text {

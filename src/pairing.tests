@@ -1,14 +1,8 @@
 import ./plain
 import ./plan { Reserve, alone }
-import ./tape { Spacing }
+import ./tape { recording }
 
 data Mating { mother: u32, father: u32 }
-
-fn recording(stream: Rng, draws: i128) -> Tape {
-  var tape = Tape(Spacing(Size(draws)))
-  tape.record(stream)
-  tape
-}
 
 fn Pairing.matings(self, selfing: Share) -> List<Mating> {
   var fathers = List.filled(@layout.size(), u32(0))

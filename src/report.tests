@@ -3,6 +3,7 @@ import ./advice { Outcome }
 import ./ledger { Totals }
 import ./plain
 import ./plan { Count, alone }
+import ./random_plans { any_reserve, any_swap }
 import ./study_file
 
 const sample = """
@@ -186,19 +187,6 @@ fn expect_notes(study: Study, drawn: Sampling) {
     stale = expected_stale_note(study, findings[k])
     expect row.ends_with("  {expected_ending(study, findings[k], drawn)}{stale}")
   }
-}
-
-fn any_schedule(years: Int) -> Text {
-  chance = sim.one_of([0, 50, 100, Sim.below(100)])
-  interval = sim.one_of([years, 1 + Sim.below(years), 1 + Sim.below(min(years, 3))])
-  "{chance}% every {interval} years"
-}
-
-fn any_swap(years: Int) -> Text { "{sim.one_of(["ring", "pool"])} {any_schedule(years)}" }
-
-fn any_reserve(years: Int) -> Text {
-  "with reserve {any_schedule(years)}"
-    + sim.one_of(["", " renewed every {1 + Sim.below(25)} years"])
 }
 
 test "a row has a note just if its planting would miss before the last swap or draw" (seed: Int) {

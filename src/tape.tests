@@ -1,5 +1,6 @@
-fn recording(stream: Rng, draws: Size) -> Tape {
-  var tape = Tape(Spacing(draws))
+// Returns a tape of the stream's start, of at least this size.
+pub fn recording(stream: Rng, size: i128) -> Tape {
+  var tape = Tape(Spacing(Size(size)))
   tape.record(stream)
   tape
 }
