@@ -1,7 +1,8 @@
 // Tries each planting under each plan, and recommends one.
 import ./crop { Crop }
 import ./ledger { Totals, is_grown_as, is_on_target }
-import ./plan { Count, Plan, Refill }
+import ./plan { Count, Plan }
+import ./recheck { Recheck }
 import ./share { Share }
 import ./study { Practice, Study }
 import ./trials { Sampling }
@@ -13,8 +14,8 @@ pub data Outcome {
   // For each census year, the crops that those are the totals of.
   crops: ProofOnly<List<List<Crop>>> = proof_only([]),
 
-  // The same, for the year before the last of each Refill.
-  crops_before: ProofOnly<List<List<Crop>>> = proof_only([]),
+  // The same, for each recheck.
+  recheck_crops: ProofOnly<List<List<Crop>>> = proof_only([]),
 }
 
 // What the trials showed for one plan at one selfing rate.
@@ -29,12 +30,11 @@ pub data Finding {
   growing_shortfall: Shortfall? = none,
 }
 
-// The recommended planting missed the target when it was judged another way: in the year before the
-// last swap, draw or restart, or in the last year by its growing plants alone.
+// The recommended planting missed the target in a recheck.
 pub data Shortfall {
   year: Count,
 
-  // The smallest tested planting that met the target both that way and the usual one.
+  // The smallest tested planting that met the target both as usual and in that recheck.
   enough: Count?,
 }
 
@@ -81,10 +81,10 @@ pub fn compare(study: Study, sampling: Sampling) -> List<Finding> {
   }
 
   claim every finding in result {
-    every refill: Refill {
+    every recheck: Recheck {
       is_shortfall(
-        finding.shortfall(refill),
-        refill,
+        finding.shortfall(recheck),
+        recheck,
         study,
         finding.plan,
         finding.outcomes,
@@ -94,69 +94,24 @@ pub fn compare(study: Study, sampling: Sampling) -> List<Finding> {
     }
   }
 
-  // The successes that decide a shortfall are the trials that were on target in its year.
+  // The successes that decide a shortfall are the trials that were on target in its recheck.
   claim every finding in result {
-    every refill: Refill {
-      if finding.plan.year_before_last(refill, study.years) is some(year) {
-        every outcome in finding.outcomes {
-          harvest = outcome.crops_before[Int(refill)]
-          harvest.size == sampling.trials
-            and (every crop in harvest {
-              is_grown_as(crop, study, outcome.plants, finding.practice(), year)
-            })
-            and outcome.totals.successes_before[Int(refill)]
-              == harvest.count(crop => is_on_target(crop, study))
-        }
-      }
+    every outcome in finding.outcomes {
+      outcome.has_true_rechecks(study, finding.practice(), sampling.trials)
     }
   }
 
-  // Nobody is told a size that failed in every trial before the last refill, unless they're
-  // warned. And the warning never asks for fewer plants.
+  // Nobody is told a size that failed a recheck in every trial, unless they're warned. And the
+  // warning never asks for fewer plants.
   claim every finding in result {
-    every refill: Refill {
+    every recheck: Recheck {
       if finding.recommended is some(plants) {
-        match finding.shortfall(refill) {
+        match finding.shortfall(recheck) {
           some(shortfall) => if shortfall.enough is some(enough) { enough > plants }
-          none => if study.target.trials > 0 and finding.plan.has_gap_before(refill, study.years) {
+          none => if study.target.trials > 0 and recheck.applies_to(study, finding.plan) {
             any outcome in finding.outcomes {
-              outcome.plants == plants and outcome.totals.successes_before[Int(refill)] > 0
+              outcome.plants == plants and outcome.totals.recheck_successes[Int(recheck)] > 0
             }
-          }
-        }
-      }
-    }
-  }
-
-  claim every finding in result {
-    is_growing_shortfall(
-      finding.growing_shortfall, study, finding.plan, finding.outcomes, finding.recommended,
-      sampling.trials,
-    )
-  }
-
-  // The successes that decide that are the trials that ended on target without their stored seed.
-  claim every finding in result {
-    if study.target.scope is :library and finding.plan.reserve is not none {
-      every outcome in finding.outcomes {
-        outcome.crops.last() is some(harvest)
-          and outcome.totals.successes_growing
-            == harvest.count(crop => is_on_target(crop.growing(), study))
-      }
-    }
-  }
-
-  // The library is never told a size whose gardens failed in every trial, unless it's warned. And
-  // the warning never asks for fewer plants.
-  claim every finding in result {
-    if finding.recommended is some(plants) {
-      match finding.growing_shortfall {
-        some(shortfall) => if shortfall.enough is some(enough) { enough > plants }
-        none => if study.target.trials > 0
-            and study.target.scope is :library
-            and finding.plan.reserve is not none {
-          any outcome in finding.outcomes {
-            outcome.plants == plants and outcome.totals.successes_growing > 0
           }
         }
       }
@@ -171,16 +126,23 @@ pub fn compare(study: Study, sampling: Sampling) -> List<Finding> {
         plants: study.plantings[i],
         totals: ledgers[i][k].totals,
         crops: ledgers[i][k].crops,
-        crops_before: ledgers[i][k].crops_before,
+        recheck_crops: ledgers[i][k].recheck_crops,
       }
     })
 
+    prove every outcome in outcomes {
+      outcome.has_true_rechecks(study, Practice { selfing, plan }, sampling.trials)
+    }
+
     recommended = recommend(outcomes, sampling.trials, study.target.trials)
-    swap_shortfall = find_shortfall(:swap, study, plan, outcomes, recommended, sampling.trials)
-    draw_shortfall = find_shortfall(:draw, study, plan, outcomes, recommended, sampling.trials)
+    swap_shortfall =
+      find_shortfall(:before_swap, study, plan, outcomes, recommended, sampling.trials)
+    draw_shortfall =
+      find_shortfall(:before_draw, study, plan, outcomes, recommended, sampling.trials)
     restart_shortfall =
-      find_shortfall(:restart, study, plan, outcomes, recommended, sampling.trials)
-    growing_shortfall = find_growing_shortfall(study, plan, outcomes, recommended, sampling.trials)
+      find_shortfall(:before_restart, study, plan, outcomes, recommended, sampling.trials)
+    growing_shortfall =
+      find_shortfall(:growing_only, study, plan, outcomes, recommended, sampling.trials)
     findings.push(Finding {
       selfing,
       plan,
@@ -236,13 +198,35 @@ spec fn grows_named(crop: Crop, study: Study) -> Bool {
   }
 }
 
+// Each recheck that applies has a crop of its year from every trial, and counts those on target.
+// For growing plants, they're the very crops that decide the recommendation.
+spec fn Outcome.has_true_rechecks(
+  self,
+  study: Study,
+  practice: Practice,
+  trial_count: Int,
+) -> Bool {
+  opaque
+  every recheck: Recheck {
+    if recheck.year(study, practice.plan) is some(year) {
+      @recheck_crops.get(Int(recheck)) is some(harvest)
+        and harvest.size == trial_count
+        and (every crop in harvest { is_grown_as(crop, study, @plants, practice, year) })
+        and (recheck is not :growing_only or @crops.last() == harvest)
+        and @totals.recheck_successes[Int(recheck)]
+          == harvest.count(crop => is_on_target(recheck.part_of(crop), study))
+    }
+  }
+}
+
 spec fn Finding.practice(self) -> Practice { Practice { selfing: @selfing, plan: @plan } }
 
-spec fn Finding.shortfall(self, refill: Refill) -> Shortfall? {
-  match refill {
-    :swap => @swap_shortfall
-    :draw => @draw_shortfall
-    :restart => @restart_shortfall
+spec fn Finding.shortfall(self, recheck: Recheck) -> Shortfall? {
+  match recheck {
+    :before_swap => @swap_shortfall
+    :before_draw => @draw_shortfall
+    :growing_only => @growing_shortfall
+    :before_restart => @restart_shortfall
   }
 }
 
@@ -269,57 +253,25 @@ fn recommend(outcomes: [Outcome], trial_count: Count, needed: Share) -> Count? {
     .map(outcome => outcome.plants)
 }
 
-// A swap or a draw refills the gardens, so the last year can hide that they fail in between.
 fn find_shortfall(
-  refill: Refill,
+  recheck: Recheck,
   study: Study,
   plan: Plan,
   outcomes: [Outcome],
   recommended: Count?,
   trial_count: Count,
 ) -> Shortfall? {
-  claim is_shortfall(result, refill, study, plan, outcomes, recommended, trial_count)
+  claim is_shortfall(result, recheck, study, plan, outcomes, recommended, trial_count)
 
   plants = try recommended
-  year = try plan.year_before_last(refill, study.years)
+  year = try recheck.year(study, plan)
   needed = study.target.trials
-  met_then = outcomes.filter(outcome => {
-    share.is_reached(needed, outcome.totals.successes_before[Int(refill)], trial_count)
+  passed = outcomes.filter(outcome => {
+    share.is_reached(needed, outcome.totals.recheck_successes[Int(recheck)], trial_count)
   })
 
-  shortfall_of(plants, year, met_then, trial_count, needed)
-}
-
-// Stored seed can keep the library on target long after its gardens have failed.
-fn find_growing_shortfall(
-  study: Study,
-  plan: Plan,
-  outcomes: [Outcome],
-  recommended: Count?,
-  trial_count: Count,
-) -> Shortfall? {
-  claim is_growing_shortfall(result, study, plan, outcomes, recommended, trial_count)
-
-  plants = try recommended
-  if not study.target.counts_reserve_of(plan) { return none }
-  needed = study.target.trials
-  met_then = outcomes.filter(outcome => {
-    share.is_reached(needed, outcome.totals.successes_growing, trial_count)
-  })
-
-  shortfall_of(plants, study.years, met_then, trial_count, needed)
-}
-
-// `met_then` has the outcomes that met the target when they were judged the other way.
-fn shortfall_of(
-  plants: Count,
-  year: Count,
-  met_then: [Outcome],
-  trial_count: Count,
-  needed: Share,
-) -> Shortfall? {
-  if met_then.any(outcome => outcome.plants == plants) { return none }
-  Shortfall { year, enough: recommend(met_then, trial_count, needed) }
+  if passed.any(outcome => outcome.plants == plants) { return none }
+  Shortfall { year, enough: recommend(passed, trial_count, needed) }
 }
 
 spec fn is_smallest_to_meet(
@@ -339,10 +291,11 @@ spec fn is_smallest_to_meet(
   }
 }
 
-// The recommended planting is judged in the year before the last refill, if there's such a year.
+// There's a shortfall just if the recheck applies, and the recommended planting isn't among those
+// that met the target in it. It gives the year, and the smallest planting that met it both ways.
 spec fn is_shortfall(
   answer: Shortfall?,
-  refill: Refill,
+  recheck: Recheck,
   study: Study,
   plan: Plan,
   outcomes: [Outcome],
@@ -350,53 +303,19 @@ spec fn is_shortfall(
   trial_count: Int,
 ) -> Bool {
   plants = recommended else return answer is none
-  year = plan.year_before_last(refill, study.years) else return answer is none
+  year = recheck.year(study, plan) else return answer is none
   needed = study.target.trials
-  met_then = outcomes.filter(outcome => met_before(refill, outcome, trial_count, needed))
-  is_shortfall_of(answer, plants, year, met_then, trial_count, needed)
-}
-
-// It's judged by its growing plants alone, if the plan has a reserve and the target is the
-// library's.
-spec fn is_growing_shortfall(
-  answer: Shortfall?,
-  study: Study,
-  plan: Plan,
-  outcomes: [Outcome],
-  recommended: Count?,
-  trial_count: Int,
-) -> Bool {
-  plants = recommended else return answer is none
-  if study.target.scope is :grower or plan.reserve is none { return answer is none }
-  needed = study.target.trials
-  met_then = outcomes.filter(outcome => met_growing(outcome, trial_count, needed))
-  is_shortfall_of(answer, plants, study.years, met_then, trial_count, needed)
-}
-
-// There's a shortfall just if the planting isn't among those that met the target the other way. It
-// gives the year, and the smallest planting that met the target both ways.
-spec fn is_shortfall_of(
-  answer: Shortfall?,
-  plants: Int,
-  year: Int,
-  met_then: [Outcome],
-  trial_count: Int,
-  needed: Int,
-) -> Bool {
+  passed = outcomes.filter(outcome => met_in(recheck, outcome, trial_count, needed))
   match answer {
-    none => any outcome in met_then { outcome.plants == plants }
-    some(shortfall) => (every outcome in met_then { outcome.plants != plants })
+    none => any outcome in passed { outcome.plants == plants }
+    some(shortfall) => (every outcome in passed { outcome.plants != plants })
       and shortfall.year == year
-      and is_smallest_to_meet(shortfall.enough, met_then, trial_count, needed)
+      and is_smallest_to_meet(shortfall.enough, passed, trial_count, needed)
   }
 }
 
-spec fn met_before(refill: Refill, outcome: Outcome, trial_count: Int, needed: Int) -> Bool {
-  outcome.totals.successes_before[Int(refill)] * 1_000_000 >= needed * trial_count
-}
-
-spec fn met_growing(outcome: Outcome, trial_count: Int, needed: Int) -> Bool {
-  outcome.totals.successes_growing * 1_000_000 >= needed * trial_count
+spec fn met_in(recheck: Recheck, outcome: Outcome, trial_count: Int, needed: Int) -> Bool {
+  outcome.totals.recheck_successes[Int(recheck)] * 1_000_000 >= needed * trial_count
 }
 
 pub spec fn met(outcome: Outcome, trial_count: Int, needed: Int) -> Bool {

@@ -4,14 +4,14 @@ import ./plain
 import ./random_plans { any_reserve, any_share, any_swap }
 import ./study_file
 
+fn outcome_with(plants: Count, successes: Int) -> Outcome {
+  totals = Totals { lost_by_growers: [], lost_by_library: [], lost_by_group: [], successes }
+  Outcome { plants, totals }
+}
+
 // Each row is a planting and its successes in 200 trials, of which the target needs 95%.
 fn advice_for(rows: [(Count, Int)]) -> Count? {
-  outcomes = rows.map(((plants, successes)) => {
-    totals = Totals { lost_by_growers: [], lost_by_library: [], lost_by_group: [], successes }
-    Outcome { plants, totals }
-  })
-
-  recommend(outcomes, 200, 950_000)
+  recommend(rows.map(((plants, successes)) => outcome_with(plants, successes)), 200, 950_000)
 }
 
 test "meeting the target exactly is enough, and one trial short isn't" {
@@ -27,65 +27,59 @@ test "nothing is recommended if nothing met the target" {
   expect advice_for([]) is none
 }
 
-// Each row is a planting, and its successes in 200 trials, first by its growing plants alone and
-// then with its reserve. The target needs 95%.
-fn growing_shortfall_for(rows: [(Count, Int, Int)]) -> Shortfall? {
-  study = study_file.parse("""
-    growers 2
-    plantings 10
-    selfing 10%
-    trait 5% purple pods
-    plan alone with reserve 0% every year
-    shelf-life 31
-    target the library keeps 100% of traits in 95% of trials
-    """)
-
-  outcomes = rows.map(((plants, successes_growing, successes)) => {
-    blank = Totals { lost_by_growers: [], lost_by_library: [], lost_by_group: [] }
-    Outcome { plants, totals: Totals { ..blank, successes, successes_growing } }
+// Each row is a planting, and its successes in 200 trials, first in the recheck and then as usual.
+// The target needs 95%.
+fn shortfall_in(recheck: Recheck, settings: Str, rows: [(Count, Int, Int)]) -> Shortfall? {
+  study = study_file.parse("growers 2\nplantings 10\nselfing 10%\ntrait 5% purple pods\n{settings}")
+  outcomes = rows.map(((plants, in_recheck, successes)) => {
+    var outcome = outcome_with(plants, successes)
+    outcome.totals.recheck_successes[Int(recheck)] = in_recheck
+    outcome
   })
 
-  find_growing_shortfall(study, study.plans[0], outcomes, recommend(outcomes, 200, 950_000), 200)
+  find_shortfall(recheck, study, study.plans[0], outcomes, recommend(outcomes, 200, 950_000), 200)
 }
 
-test "growing plants that meet the target exactly are enough, and one trial short isn't" {
-  expect growing_shortfall_for([(10, 190, 200), (20, 0, 200)]) is none
-  expect growing_shortfall_for([(10, 0, 0), (20, 0, 189)]) is none
-  expect growing_shortfall_for([(40, 200, 200), (10, 189, 200), (20, 190, 190)])
-    == Shortfall { year: 30, enough: 20 }
-  expect growing_shortfall_for([(10, 189, 200)]) == Shortfall { year: 30, enough: none }
-}
-
-// Each row is a planting, and its successes in 200 trials in years 29 and 35. The target needs 95%.
-fn shortfall_for(rows: [(Count, Int, Int)]) -> Shortfall? {
-  study = study_file.parse("""
-    growers 2
-    years 35
-    plantings 10
-    selfing 10%
-    trait 5% purple pods
-    plan pool 50% every 10 years
-    target every grower keeps 100% of traits in 95% of trials
-    """)
-
-  outcomes = rows.map(((plants, before_swap, successes)) => {
-    blank = Totals { lost_by_growers: [], lost_by_library: [], lost_by_group: [] }
-    Outcome { plants, totals: Totals { ..blank, successes, successes_before: [before_swap, 0, 0] } }
-  })
-
-  find_shortfall(:swap, study, study.plans[0], outcomes, recommend(outcomes, 200, 950_000), 200)
-}
+// The last swap is in year 30.
+const swapping = """
+  years 35
+  plan pool 50% every 10 years
+  target every grower keeps 100% of traits in 95% of trials
+  """
 
 test "there's a shortfall just if the recommended planting missed before the last swap" {
-  expect shortfall_for([(10, 0, 0), (20, 190, 190), (40, 0, 200)]) is none
-  expect shortfall_for([(10, 0, 0), (20, 0, 189)]) is none
-  expect shortfall_for([(10, 189, 190), (20, 190, 190)]) == Shortfall { year: 29, enough: 20 }
+  expect shortfall_in(:before_swap, swapping, [(10, 0, 0), (20, 190, 190), (40, 0, 200)]) is none
+  expect shortfall_in(:before_swap, swapping, [(10, 0, 0), (20, 0, 189)]) is none
+  expect shortfall_in(:before_swap, swapping, [(10, 189, 190), (20, 190, 190)])
+    == Shortfall { year: 29, enough: 20 }
 }
 
 test "a planting is only enough if it met the target in both years" {
-  expect shortfall_for([(80, 200, 200), (5, 200, 0), (10, 0, 200), (20, 200, 189), (40, 190, 190)])
-    == Shortfall { year: 29, enough: 40 }
-  expect shortfall_for([(10, 0, 200), (20, 200, 189)]) == Shortfall { year: 29, enough: none }
+  expect shortfall_in(:before_swap, swapping, [
+    (80, 200, 200),
+    (5, 200, 0),
+    (10, 0, 200),
+    (20, 200, 189),
+    (40, 190, 190),
+  ]) == Shortfall { year: 29, enough: 40 }
+  expect shortfall_in(:before_swap, swapping, [(10, 0, 200), (20, 200, 189)])
+    == Shortfall { year: 29, enough: none }
+}
+
+// The seed outlasts the study's 30 years.
+const storing = """
+  plan alone with reserve 0% every year
+  shelf-life 31
+  target the library keeps 100% of traits in 95% of trials
+  """
+
+test "growing plants that meet the target exactly are enough, and one trial short isn't" {
+  expect shortfall_in(:growing_only, storing, [(10, 190, 200), (20, 0, 200)]) is none
+  expect shortfall_in(:growing_only, storing, [(10, 0, 0), (20, 0, 189)]) is none
+  expect shortfall_in(:growing_only, storing, [(40, 200, 200), (10, 189, 200), (20, 190, 190)])
+    == Shortfall { year: 30, enough: 20 }
+  expect shortfall_in(:growing_only, storing, [(10, 189, 200)])
+    == Shortfall { year: 30, enough: none }
 }
 
 // A plain model of the breeding, written from README.md. It has a Bool for each gene, and shares no

@@ -1,9 +1,11 @@
 // Adds up the censuses of one planting under one practice, over many trials.
+import arrays
 import ./census { Census, Losses }
 import ./crop { Crop }
 import ./genes { has }
 import ./genome { GroupPart }
-import ./plan { Count, Plan, Refill }
+import ./plan { Count, Plan }
+import ./recheck { PerRecheck, Recheck, recheck_count }
 import ./share
 import ./stock { Nursery }
 import ./study { Practice, Study, Target }
@@ -21,27 +23,23 @@ pub data Totals {
   // The number of trials that ended on target.
   successes: Int = 0,
 
-  // The number whose growing plants alone did, if the target counts a reserve.
-  successes_growing: Int = 0,
-
-  // For each Refill, the number that were on target in the year before the last, if there's such a
-  // year.
-  successes_before: [Int; 3] = [0, 0, 0],
+  // The number that were on target in each recheck that applies.
+  recheck_successes: PerRecheck<Int> = [0; recheck_count],
 }
 
 pub type Ledger {
   pub readonly totals: Totals,
 
-  // For each Refill, the year before its plan's last, if there's such a year.
-  pub readonly years_before: [Count?; 3],
+  // The year of each recheck that applies.
+  recheck_years: PerRecheck<Count?>,
 
   // For each census year, the crops that have been counted. Only proofs keep them.
   pub readonly crops: ProofOnly<List<List<Crop>>>,
 
-  // The same, for each of `years_before`.
-  pub readonly crops_before: ProofOnly<List<List<Crop>>>,
+  // The same, for each recheck.
+  pub readonly recheck_crops: ProofOnly<List<List<Crop>>>,
 }
-  claim @crops_before.size == 3
+  claim @recheck_crops.size == recheck_count
 
 pub spec fn Ledger.is_true_of(
   self,
@@ -50,13 +48,13 @@ pub spec fn Ledger.is_true_of(
   plants: Int,
   practice: Practice,
 ) -> Bool {
-  @totals.are_of(@crops, study, years, plants, practice) and every refill: Refill {
-    at = Int(refill)
-    @years_before[at] == practice.plan.year_before_last(refill, study.years)
-      and is_count_before(
-        refill,
-        @totals.successes_before[at],
-        @crops_before[at],
+  @totals.are_of(@crops, study, years, plants, practice) and every recheck: Recheck {
+    at = Int(recheck)
+    @recheck_years[at] == recheck.year(study, practice.plan)
+      and is_recheck_count(
+        recheck,
+        @totals.recheck_successes[at],
+        @recheck_crops[at],
         study,
         plants,
         practice,
@@ -64,10 +62,10 @@ pub spec fn Ledger.is_true_of(
   }
 }
 
-// The crops are of this planting and this practice, in the year before the last such refill, and
-// exactly this many of them are on target.
-pub spec fn is_count_before(
-  refill: Refill,
+// The crops are of this planting and this practice, in the recheck's year, and exactly this many of
+// them pass it.
+pub spec fn is_recheck_count(
+  recheck: Recheck,
   successes: Int,
   crops: [Crop],
   study: Study,
@@ -76,9 +74,9 @@ pub spec fn is_count_before(
 ) -> Bool {
   opaque
   (every crop in crops {
-    practice.plan.year_before_last(refill, study.years) is some(year)
+    recheck.year(study, practice.plan) is some(year)
       and is_grown_as(crop, study, plants, practice, year)
-  }) and successes == crops.count(crop => is_on_target(crop, study))
+  }) and successes == crops.count(crop => is_on_target(recheck.part_of(crop), study))
 }
 
 // The crops of each census are of this planting and this practice, in that census's year, and these
@@ -92,7 +90,7 @@ pub spec fn Totals.are_of(
   practice: Practice,
 ) -> Bool {
   opaque
-  Totals { lost_by_growers, lost_by_library, at_risk, successes, successes_growing, .. } = self
+  Totals { lost_by_growers, lost_by_library, at_risk, successes, .. } = self
   crops.size == years.size
     and lost_by_growers.size == years.size
     and lost_by_library.size == years.size
@@ -105,9 +103,6 @@ pub spec fn Totals.are_of(
     and at_risk
       == crops[years.size - 1].sum(crop => crop.at_risk(study.target.scope, study.at_risk))
     and successes == crops[years.size - 1].count(crop => is_on_target(crop, study))
-    and if study.target.counts_reserve_of(practice.plan) {
-      successes_growing == crops[years.size - 1].count(crop => is_on_target(crop.growing(), study))
-    }
 }
 
 pub spec fn is_grown_as(
@@ -144,7 +139,7 @@ spec fn keeps_enough(crop: Crop, target: Target) -> Bool {
 // Returns a ledger in which nothing has been counted.
 pub fn Ledger.new(study: Study, years: [Count], practice: Practice) -> Ledger {
   require years.size > 0
-  claim result.has_counted(0) and every crops in result.crops_before { crops.size == 0 }
+  claim result.has_counted(0) and every crops in result.recheck_crops { crops.size == 0 }
   claim every plants: Count { result.is_true_of(study, years, plants, practice) }
 
   totals = Totals {
@@ -155,13 +150,9 @@ pub fn Ledger.new(study: Study, years: [Count], practice: Practice) -> Ledger {
 
   Ledger {
     totals,
-    years_before: [
-      practice.plan.year_before_last(:swap, study.years),
-      practice.plan.year_before_last(:draw, study.years),
-      practice.plan.year_before_last(:restart, study.years),
-    ],
+    recheck_years: arrays.map(Recheck.all, recheck => recheck.year(study, practice.plan)),
     crops: proof_only(years.map(_ => no_crops())),
-    crops_before: proof_only([no_crops(), no_crops(), no_crops()]),
+    recheck_crops: proof_only(Recheck.all.map(_ => no_crops())),
   }
 }
 
@@ -172,13 +163,28 @@ pub spec fn Ledger.has_counted(self, trials: Int) -> Bool {
   every crops in @crops { crops.size == trials }
 }
 
-// If the plan has a year before the last of a Refill, it has that year's crop from each of this
-// many trials, and from one more if that has got so far by `reached`.
-pub spec fn Ledger.has_judged(self, study: Study, plan: Plan, trials: Int, reached: Int) -> Bool {
-  every refill: Refill {
-    if plan.year_before_last(refill, study.years) is some(year) {
-      @crops_before[Int(refill)].size == if year <= reached { trials + 1 } else { trials }
+// For each recheck that applies, it has a crop from each of this many trials, and from one more if
+// that has got so far by `reached`.
+pub spec fn Ledger.has_rechecked(
+  self,
+  study: Study,
+  plan: Plan,
+  trials: Int,
+  reached: Int,
+) -> Bool {
+  every recheck: Recheck {
+    if recheck.year(study, plan) is some(year) {
+      @recheck_crops[Int(recheck)].size == if year <= reached { trials + 1 } else { trials }
     }
+  }
+}
+
+// Growing plants are rechecked in the very crops that the last census counts. `pending` has any
+// crop that has been rechecked, but not yet counted.
+pub spec fn Ledger.has_same_harvest(self, study: Study, plan: Plan, pending: [Crop]) -> Bool {
+  if Recheck.growing_only.applies_to(study, plan) {
+    @crops.last() is some(harvest)
+      and @recheck_crops[Int(Recheck.growing_only)] == harvest + pending
   }
 }
 
@@ -245,7 +251,7 @@ pub fn Ledger.add_census<width>(
     k,
     (old @crops)[k] + [Crop.of(nursery, stock, survey.study.all_traits())],
   )
-  claim @crops_before == old @crops_before
+  claim @recheck_crops == old @recheck_crops
 
   Study { at_risk, target, .. } = survey.study
   traits = survey.traits
@@ -275,15 +281,35 @@ pub fn Ledger.add_census<width>(
   prove is_success == is_on_target(crop, survey.study)
   @totals.at_risk += last.at_risk
   @totals.successes += Int(is_success)
-  if target.counts_reserve_of(nursery.stocks[stock].practice.plan) {
-    @totals.successes_growing += Int(survey.judge(nursery, stock, counts_reserve: false))
+}
+
+// Judges one of the nursery's stocks in each recheck that falls in this year.
+pub inline fn Ledger.add_rechecks<width>(
+  edit self,
+  survey: Survey,
+  nursery: Nursery<width>,
+  stock: Size,
+) {
+  proved require stock < nursery.stocks.size, nursery.layout.growers == survey.study.growers
+  spec crop = Crop.of(nursery, stock, survey.study.all_traits())
+  proved require @is_true_of(survey.study, survey.years, crop.layout.plants, crop.practice)
+  claim @is_true_of(survey.study, survey.years, crop.layout.plants, crop.practice)
+  claim @crops == old @crops
+  claim every k, crops in @recheck_crops {
+    was = (old @recheck_crops)[k]
+    crops == if @recheck_years[k] == nursery.year { was + [crop] } else { was }
+  }
+
+  for recheck in Recheck.all {
+    if @recheck_years[Int(recheck)] == nursery.year {
+      @add_recheck(recheck, survey, nursery, stock)
+    }
   }
 }
 
-// Judges one of the nursery's stocks, in the year before its plan's last such refill.
-pub fn Ledger.judge_before<width>(
+fn Ledger.add_recheck<width>(
   edit self,
-  refill: Refill,
+  recheck: Recheck,
   survey: Survey,
   nursery: Nursery<width>,
   stock: Size,
@@ -292,16 +318,17 @@ pub fn Ledger.judge_before<width>(
   spec plants = nursery.layout.plants
   spec practice = nursery.stocks[stock].practice
   spec crop = Crop.of(nursery, stock, survey.study.all_traits())
-  proved require practice.plan.year_before_last(refill, survey.study.years) == nursery.year
+  proved require recheck.year(survey.study, practice.plan) == nursery.year
   proved require nursery.layout.growers == survey.study.growers
   proved require @is_true_of(survey.study, survey.years, plants, practice)
   claim @is_true_of(survey.study, survey.years, plants, practice)
-  spec at = Int(refill)
-  claim @crops_before == (old @crops_before).with_item_at(at, (old @crops_before)[at] + [crop])
+  spec at = Int(recheck)
+  claim @recheck_crops == (old @recheck_crops).with_item_at(at, (old @recheck_crops)[at] + [crop])
   claim @crops == old @crops
 
-  @crops_before = proof_only(@crops_before.with_item_at(at, @crops_before[at] + [crop]))
-  @totals.successes_before[Int(refill)] += Int(survey.judge(nursery, stock, counts_reserve: true))
+  @recheck_crops = proof_only(@recheck_crops.with_item_at(at, @recheck_crops[at] + [crop]))
+  counts_reserve = recheck is not :growing_only
+  @totals.recheck_successes[Int(recheck)] += Int(survey.judge(nursery, stock, counts_reserve))
 }
 
 // Adds in the ledger of some other trials.
@@ -316,7 +343,10 @@ pub fn Ledger.add(
   proved require other.is_true_of(survey.study, survey.years, plants, practice)
   claim @crops.size == other.crops.size
   claim every k, crops in @crops { crops == (old @crops)[k] + other.crops[k] }
-  claim every k, crops in @crops_before { crops == (old @crops_before)[k] + other.crops_before[k] }
+  claim every k, crops in @recheck_crops {
+    crops == (old @recheck_crops)[k] + other.recheck_crops[k]
+  }
+
   claim @is_true_of(survey.study, survey.years, plants, practice)
 
   add_each(edit @totals.lost_by_growers, other.totals.lost_by_growers)
@@ -324,10 +354,10 @@ pub fn Ledger.add(
   add_each(edit @totals.lost_by_group, other.totals.lost_by_group)
   @totals.at_risk += other.totals.at_risk
   @totals.successes += other.totals.successes
-  @totals.successes_growing += other.totals.successes_growing
-  add_each(edit @totals.successes_before, other.totals.successes_before)
+  add_each(edit @totals.recheck_successes, other.totals.recheck_successes)
   @crops = proof_only(range_list(0, @crops.size).map(k => @crops[k] + other.crops[k]))
-  @crops_before = proof_only(range_list(0, 3).map(k => @crops_before[k] + other.crops_before[k]))
+  @recheck_crops =
+    proof_only(range_list(0, recheck_count).map(k => @recheck_crops[k] + other.recheck_crops[k]))
 }
 
 fn add_each(edit sums: [Int], more: [Int]) {

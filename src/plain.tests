@@ -3,6 +3,7 @@
 import random { Rng }
 import ./ledger { Totals }
 import ./plan { Plan }
+import ./recheck { Recheck }
 import ./study { Study }
 import ./trials { Sampling }
 
@@ -181,23 +182,28 @@ pub fn run(study: Study, plants: Int, selfing: Int, plan: Plan, sampling: Sampli
 
   // The year before the last swap, or the last draw, is counted just as if the study had ended
   // then.
-  for k, given in [plan.swap?.interval, plan.reserve?.interval] {
+  for (recheck, given) in [
+    (Recheck.before_swap, plan.swap?.interval),
+    (Recheck.before_draw, plan.reserve?.interval),
+  ] {
     interval = given else continue
     var last = 0
     while last + interval <= study.years { last += interval }
     if interval >= 2 and last > 0 {
       shorter = Study { ..study, years: last - 1 }
-      totals.successes_before[k] = run_to_end(shorter, plants, selfing, plan, sampling).successes
+      totals.recheck_successes[Int(recheck)] =
+        run_to_end(shorter, plants, selfing, plan, sampling).successes
     }
   }
 
   if last_restart(plan, study.years) is some(last) {
     shorter = Study { ..study, years: last - 1 }
-    totals.successes_before[2] = run_to_end(shorter, plants, selfing, plan, sampling).successes
+    totals.recheck_successes[Int(Recheck.before_restart)] =
+      run_to_end(shorter, plants, selfing, plan, sampling).successes
   }
 
   if study.target.scope is :library and plan.reserve is not none {
-    totals.successes_growing =
+    totals.recheck_successes[Int(Recheck.growing_only)] =
       run_to_end(study, plants, selfing, plan, sampling, counts_reserve: false).successes
   }
 

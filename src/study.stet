@@ -20,11 +20,6 @@ pub data Target {
   must_keep: List<Text> = [],
 }
 
-// Returns true if stored seed counts toward the target under this plan.
-pub fn Target.counts_reserve_of(self, plan: Plan) -> Bool {
-  @scope is :library and plan.reserve is not none
-}
-
 // How the growers keep their seed.
 pub data Practice { selfing: Share, plan: Plan }
 

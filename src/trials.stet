@@ -2,11 +2,12 @@
 import parallel
 import random
 import ./column { Shed }
+import ./crop { Crop }
 import ./dice { seed_draws }
 import ./genome { Segment }
 import ./ledger { Ledger, Survey }
 import ./pairing { Layout, draws_needed, gains_from_tape }
-import ./plan { Count, Refill, alone }
+import ./plan { Count, alone }
 import ./stock { Nursery }
 import ./study { Practice, Study }
 import ./tape { Spacing, Tape }
@@ -45,7 +46,8 @@ pub fn run(study: Study, sampling: Sampling, memory: Size = nursery_bytes) -> Li
     row.size == study.practices().size and every k, ledger in row {
       ledger.is_true_of(study, study.census_years(), study.plantings[i], study.practices()[k])
         and ledger.has_counted(sampling.trials)
-        and ledger.has_judged(study, study.practices()[k].plan, sampling.trials, 0)
+        and ledger.has_rechecked(study, study.practices()[k].plan, sampling.trials, 0)
+        and ledger.has_same_harvest(study, study.practices()[k].plan, [])
     }
   }
 
@@ -103,7 +105,8 @@ spec fn Setup.has_run_practice(
 ) -> Bool {
   ledger.is_true_of(@survey.study, @survey.years, plants, practice)
     and ledger.has_counted(trials)
-    and ledger.has_judged(@survey.study, practice.plan, trials, 0)
+    and ledger.has_rechecked(@survey.study, practice.plan, trials, 0)
+    and ledger.has_same_harvest(@survey.study, practice.plan, [])
 }
 
 fn Setup.blank_ledgers(self) -> List<List<Ledger>> {
@@ -275,23 +278,16 @@ fn Setup.follow<width>(
     while nursery.year < census_year {
       invariant nursery.year <= census_year and nursery.is_laid_out_as(sown)
       invariant every i in 0..ledgers.size {
-        @has_reached(ledgers[i], sown.layout.plants, sown.stocks[i].practice, done, k, nursery.year)
+        @has_reached(ledgers[i], nursery, i, done, k, nursery.year)
       }
 
       nursery.grow(@genome, tape)
-      @judge_before_refills(nursery, edit ledgers, done, proof_only(k))
+      @add_rechecks(nursery, edit ledgers, done, proof_only(k))
     }
 
     for stock, edit ledger in ledgers {
       invariant every i in 0..ledgers.size {
-        @has_reached(
-          ledgers[i],
-          sown.layout.plants,
-          sown.stocks[i].practice,
-          done,
-          if i < stock { k + 1 } else { k },
-          nursery.year,
-        )
+        @has_reached(ledgers[i], nursery, i, done, if i < stock { k + 1 } else { k }, nursery.year)
       }
 
       ledger.add_census(@survey, k, nursery, stock)
@@ -299,50 +295,54 @@ fn Setup.follow<width>(
   }
 }
 
-// Judges each stock whose plan has its last swap, draw or restart next year.
-inline fn Setup.judge_before_refills<width>(
+// Judges each stock in any of its rechecks that fall in this year.
+inline fn Setup.add_rechecks<width>(
   self,
   nursery: Nursery<width>,
   edit ledgers: [Ledger],
   done: ProofOnly<Int>,
   censuses: ProofOnly<Int>,
 ) {
-  spec plants = nursery.layout.plants
   proved require nursery.layout.growers == @survey.study.growers
   proved require ledgers.size == nursery.stocks.size and every i in 0..ledgers.size {
-    @has_reached(ledgers[i], plants, nursery.stocks[i].practice, done, censuses, nursery.year - 1)
+    @has_reached(ledgers[i], nursery, i, done, censuses, nursery.year - 1)
   }
 
   claim every i in 0..ledgers.size {
-    @has_reached(ledgers[i], plants, nursery.stocks[i].practice, done, censuses, nursery.year)
+    @has_reached(ledgers[i], nursery, i, done, censuses, nursery.year)
   }
 
   for stock, edit ledger in ledgers {
     invariant every i in 0..ledgers.size {
       year = if i < stock { nursery.year } else { nursery.year - 1 }
-      @has_reached(ledgers[i], plants, nursery.stocks[i].practice, done, censuses, year)
+      @has_reached(ledgers[i], nursery, i, done, censuses, year)
     }
 
-    for refill in Refill.all {
-      if ledger.years_before[Int(refill)] == nursery.year {
-        ledger.judge_before(refill, @survey, nursery, stock)
-      }
-    }
+    ledger.add_rechecks(@survey, nursery, stock)
   }
 }
 
 // The ledger has `done` whole trials, and this many censuses of the next, which is in this year.
-spec fn Setup.has_reached(
+spec fn Setup.has_reached<width>(
   self,
   ledger: Ledger,
-  plants: Int,
-  practice: Practice,
+  nursery: Nursery<width>,
+  stock: Int,
   done: Int,
   censuses: Int,
   year: Int,
 ) -> Bool {
-  ledger.is_true_of(@survey.study, @survey.years, plants, practice)
-    and ledger.has_judged(@survey.study, practice.plan, done, year)
+  require 0 <= stock < nursery.stocks.size
+
+  crop = Crop.of(nursery, stock, @survey.study.all_traits())
+  is_pending = year == @survey.study.years and censuses < @survey.years.size
+  ledger.is_true_of(@survey.study, @survey.years, crop.layout.plants, crop.practice)
+    and ledger.has_rechecked(@survey.study, crop.practice.plan, done, year)
+    and ledger.has_same_harvest(
+      @survey.study,
+      crop.practice.plan,
+      if is_pending { [crop] } else { [] },
+    )
     and ledger.crops.size == @survey.years.size
     and every k, crops in ledger.crops {
       crops.size == if k < censuses { done + 1 } else { done }

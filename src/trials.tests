@@ -2,6 +2,7 @@ import sim
 import ./ledger { Totals }
 import ./plain
 import ./plan { Plan, Reserve, Swap }
+import ./recheck { Recheck }
 import ./share
 import ./study { Scope, Target, TraitGroup }
 
@@ -120,7 +121,7 @@ test "the year before the last swap has its own successes, even if it's a census
   sampling = Sampling { trials: 20, seed: 7 }
   totals = run(study, sampling)[0][0].totals
   expect totals == plain.run(study, 5, 100_000, plan, sampling)
-  expect totals.successes_before[Int(Refill.swap)] > 0
+  expect totals.recheck_successes[Int(Recheck.before_swap)] > 0
 }
 
 test "the year before the last draw has its own successes, whether or not it's the swap's" {
@@ -130,7 +131,7 @@ test "the year before the last draw has its own successes, whether or not it's t
   sampling = Sampling { trials: 20, seed: 7 }
   totals = run(study, sampling)[0][0].totals
   expect totals == plain.run(study, 5, 100_000, plan, sampling)
-  expect totals.successes_before[Int(Refill.draw)] > 0
+  expect totals.recheck_successes[Int(Recheck.before_draw)] > 0
 }
 
 fn naming(names: List<Text>, study: Study) -> Study {
@@ -153,8 +154,7 @@ test "naming traits costs successes in each year that's judged, and changes no o
   (scope, kept, frequency) =
     each((Scope.grower, 380_000, 500_000), (Scope.library, 700_000, 150_000))
 
-  // Draws only start again with the second of these.
-  (renewal, years_judged) = each((3, 2), (8, 3))
+  (renewal, has_restart) = each((3, false), (8, true))
   plan = Plan { ..pool, reserve: Reserve { ..reserve, interval: 5, renewal: Count(renewal) } }
   unnamed = Study {
     ..sample_study(scope, 13, kept),
@@ -170,11 +170,17 @@ test "naming traits costs successes in each year that's judged, and changes no o
   (without, totals) = (run(unnamed, sampling)[0][0].totals, run(named, sampling)[0][0].totals)
   expect totals == plain.run(named, 5, 100_000, plan, sampling)
 
-  Totals { successes, successes_growing, successes_before, .. } = without
+  var rechecks: List<Recheck> = [:before_swap, :before_draw]
+  if has_restart { rechecks.push(:before_restart) }
+  if scope is :library { rechecks.push(:growing_only) }
+
+  Totals { successes, recheck_successes, .. } = without
   expect 0 < totals.successes < successes
-  for k in 0..years_judged { expect 0 < totals.successes_before[k] < successes_before[k] }
-  if scope is :library { expect 0 < totals.successes_growing < successes_growing }
-  expect Totals { ..totals, successes, successes_growing, successes_before } == without
+  for recheck in rechecks {
+    expect 0 < totals.recheck_successes[Int(recheck)] < recheck_successes[Int(recheck)]
+  }
+
+  expect Totals { ..totals, successes, recheck_successes } == without
 }
 
 test "a named trait that's only in reserve is kept by the library, while its seed lasts" {
@@ -189,5 +195,5 @@ test "a named trait that's only in reserve is kept by the library, while its see
 
   totals = run(naming(["common"], study), Sampling { trials: 10, seed: 7 })[0][0].totals
   expect totals.successes == if is_kept { 10 } else { 0 }
-  expect totals.successes_growing == 0
+  expect totals.recheck_successes[Int(Recheck.growing_only)] == 0
 }
