@@ -1,8 +1,9 @@
 // Tries each planting under each plan, and recommends one.
+import arrays
 import ./crop { Crop }
 import ./ledger { Totals, is_grown_as, is_on_target }
 import ./plan { Count, Plan }
-import ./recheck { Recheck }
+import ./recheck { PerRecheck, Recheck, recheck_count }
 import ./share { Share }
 import ./study { Practice, Study }
 import ./trials { Sampling }
@@ -24,10 +25,7 @@ pub data Finding {
   plan: Plan,
   outcomes: List<Outcome>,
   recommended: Count?,
-  swap_shortfall: Shortfall? = none,
-  draw_shortfall: Shortfall? = none,
-  restart_shortfall: Shortfall? = none,
-  growing_shortfall: Shortfall? = none,
+  shortfalls: PerRecheck<Shortfall?> = [none; recheck_count],
 }
 
 // The recommended planting missed the target in a recheck.
@@ -83,7 +81,7 @@ pub fn compare(study: Study, sampling: Sampling) -> List<Finding> {
   claim every finding in result {
     every recheck: Recheck {
       is_shortfall(
-        finding.shortfall(recheck),
+        finding.shortfalls[Int(recheck)],
         recheck,
         study,
         finding.plan,
@@ -106,7 +104,7 @@ pub fn compare(study: Study, sampling: Sampling) -> List<Finding> {
   claim every finding in result {
     every recheck: Recheck {
       if finding.recommended is some(plants) {
-        match finding.shortfall(recheck) {
+        match finding.shortfalls[Int(recheck)] {
           some(shortfall) => if shortfall.enough is some(enough) { enough > plants }
           none => if study.target.trials > 0 and recheck.applies_to(study, finding.plan) {
             any outcome in finding.outcomes {
@@ -114,6 +112,15 @@ pub fn compare(study: Study, sampling: Sampling) -> List<Finding> {
             }
           }
         }
+      }
+    }
+  }
+
+  // Only growing plants fall short in the last year, so their note is never left out as a repeat.
+  claim every finding in result {
+    every recheck: Recheck {
+      if finding.shortfalls[Int(recheck)] is some(shortfall) {
+        (shortfall.year == study.years) == (recheck is :growing_only)
       }
     }
   }
@@ -135,24 +142,11 @@ pub fn compare(study: Study, sampling: Sampling) -> List<Finding> {
     }
 
     recommended = recommend(outcomes, sampling.trials, study.target.trials)
-    swap_shortfall =
-      find_shortfall(:before_swap, study, plan, outcomes, recommended, sampling.trials)
-    draw_shortfall =
-      find_shortfall(:before_draw, study, plan, outcomes, recommended, sampling.trials)
-    restart_shortfall =
-      find_shortfall(:before_restart, study, plan, outcomes, recommended, sampling.trials)
-    growing_shortfall =
-      find_shortfall(:growing_only, study, plan, outcomes, recommended, sampling.trials)
-    findings.push(Finding {
-      selfing,
-      plan,
-      outcomes,
-      recommended,
-      swap_shortfall,
-      draw_shortfall,
-      restart_shortfall,
-      growing_shortfall,
+    shortfalls = arrays.map(Recheck.all, recheck => {
+      find_shortfall(recheck, study, plan, outcomes, recommended, sampling.trials)
     })
+
+    findings.push(Finding { selfing, plan, outcomes, recommended, shortfalls })
   }
 
   findings
@@ -220,15 +214,6 @@ spec fn Outcome.has_true_rechecks(
 }
 
 spec fn Finding.practice(self) -> Practice { Practice { selfing: @selfing, plan: @plan } }
-
-spec fn Finding.shortfall(self, recheck: Recheck) -> Shortfall? {
-  match recheck {
-    :before_swap => @swap_shortfall
-    :before_draw => @draw_shortfall
-    :growing_only => @growing_shortfall
-    :before_restart => @restart_shortfall
-  }
-}
 
 pub fn Outcome.meets(self, trial_count: Count, needed: Share) -> Bool {
   share.is_reached(needed, @totals.successes, trial_count)

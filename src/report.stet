@@ -2,6 +2,7 @@
 import unicode { Align }
 import ./advice { Finding, Shortfall, met }
 import ./plan { Count }
+import ./recheck { Recheck }
 import ./share
 import ./study { Study }
 import ./trials { Sampling }
@@ -154,30 +155,29 @@ fn verdict(study: Study, sampling: Sampling, finding: Finding) -> Text {
     outcome.plants > plants and not outcome.meets(sampling.trials, study.target.trials)
   })
 
-  Finding { swap_shortfall, draw_shortfall, restart_shortfall, growing_shortfall, .. } = finding
-  is_new_draw = draw_shortfall?.year != swap_shortfall?.year
-  is_new_restart = restart_shortfall?.year != swap_shortfall?.year
-    and restart_shortfall?.year != draw_shortfall?.year
-  plants.with_noun("plant", "plants")
-    + (if is_shaky { " (but a larger planting missed)" } else { "" })
-    + shortfall_note(swap_shortfall, "the last swap")
-    + (if is_new_draw { shortfall_note(draw_shortfall, "the last draw") } else { "" })
-    + growing_note(growing_shortfall)
-    + (if is_new_restart { shortfall_note(restart_shortfall, "draws start again") } else { "" })
+  var text = plants.with_noun("plant", "plants")
+  if is_shaky { text.add(" (but a larger planting missed)") }
+  for recheck in Recheck.all { text.add(shortfall_note(finding, recheck)) }
+  text
 }
 
-fn shortfall_note(shortfall: Shortfall?, refill: Str) -> Text {
-  Shortfall { year, enough } = shortfall else return ""
-  " (in year {year.with_commas()}, before {refill}, it takes {amount(enough)})"
+// There's no note if an earlier one gives the same year.
+fn shortfall_note(finding: Finding, recheck: Recheck) -> Text {
+  claim result == note_wording(finding, recheck)
+
+  Shortfall { year, enough } = finding.shortfalls[Int(recheck)] else return ""
+  if finding.shortfalls[..Int(recheck)].any(earlier => earlier?.year == year) { return "" }
+  amount = enough.map(plants => plants.with_commas()) else "more than was tested"
+  " ({circumstance(recheck, year)}, it takes {amount})"
 }
 
-fn growing_note(shortfall: Shortfall?) -> Text {
-  Shortfall { enough, .. } = shortfall else return ""
-  " (counting only growing plants, it takes {amount(enough)})"
-}
-
-fn amount(enough: Count?) -> Text {
-  enough.map(plants => plants.with_commas()) else "more than was tested"
+fn circumstance(recheck: Recheck, year: Count) -> Text {
+  match recheck {
+    :before_swap => "in year {year.with_commas()}, before the last swap"
+    :before_draw => "in year {year.with_commas()}, before the last draw"
+    :growing_only => "counting only growing plants"
+    :before_restart => "in year {year.with_commas()}, before draws start again"
+  }
 }
 
 fn stale_note(first_stale_draw: Count?) -> Text {
@@ -195,36 +195,32 @@ spec fn wording(finding: Finding, trial_count: Int, needed: Int) -> [u8] {
     outcome.plants <= plants or met(outcome, trial_count, needed)
   }
 
-  (swap, draw, restart) =
-    (finding.swap_shortfall, finding.draw_shortfall, finding.restart_shortfall)
-  is_repeat = share_a_year(restart, swap) or share_a_year(restart, draw)
   decimal_with_commas(plants)
     + (if plants == 1 { " plant" } else { " plants" })
     + (if is_steady { "" } else { " (but a larger planting missed)" })
-    + note_wording(swap, "the last swap")
-    + (if share_a_year(draw, swap) { "" } else { note_wording(draw, "the last draw") })
-    + growing_wording(finding.growing_shortfall)
-    + (if is_repeat { "" } else { note_wording(restart, "draws start again") })
+    + note_wording(finding, :before_swap)
+    + note_wording(finding, :before_draw)
+    + note_wording(finding, :growing_only)
+    + note_wording(finding, :before_restart)
 }
 
-spec fn share_a_year(one: Shortfall?, other: Shortfall?) -> Bool {
-  one is some(first) and other is some(second) and first.year == second.year
-}
+spec fn note_wording(finding: Finding, recheck: Recheck) -> [u8] {
+  opaque
+  Shortfall { year, enough } = finding.shortfalls[Int(recheck)] else return ""
+  is_repeat = any k in 0..Int(recheck) {
+    finding.shortfalls[k] is some(earlier) and earlier.year == year
+  }
 
-spec fn note_wording(shortfall: Shortfall?, refill: [u8]) -> [u8] {
-  Shortfall { year, enough } = shortfall else return ""
-  " (in year "
-    + decimal_with_commas(year)
-    + ", before "
-    + refill
-    + ", it takes "
-    + amount_wording(enough)
-    + ")"
-}
+  if is_repeat { return "" }
+  in_year = "in year " + decimal_with_commas(year)
+  opening: [u8] = match recheck {
+    :before_swap => in_year + ", before the last swap"
+    :before_draw => in_year + ", before the last draw"
+    :growing_only => "counting only growing plants"
+    :before_restart => in_year + ", before draws start again"
+  }
 
-spec fn growing_wording(shortfall: Shortfall?) -> [u8] {
-  Shortfall { enough, .. } = shortfall else return ""
-  " (counting only growing plants, it takes " + amount_wording(enough) + ")"
+  " (" + opening + ", it takes " + amount_wording(enough) + ")"
 }
 
 spec fn amount_wording(enough: Count?) -> [u8] {

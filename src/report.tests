@@ -67,23 +67,26 @@ test "it says when nothing met the target, or a larger planting missed it" {
   expect verdict(study, sampling, finding(90, 89, 5)) == "5 plants (but a larger planting missed)"
 }
 
-test "both of the note's numbers take commas" {
-  swap_shortfall = Shortfall { year: 1999, enough: 1000 }
-  expect verdict(study_file.parse(sample), sampling, Finding {
-    ..finding(90, 90, 5),
-    swap_shortfall,
-  }) == "5 plants (in year 1,999, before the last swap, it takes 1,000)"
+// Returns the verdict on a planting of 5 that has these shortfalls.
+fn verdict_with(shortfalls: [(Recheck, Shortfall)]) -> Text {
+  var noted = finding(90, 90, 5)
+  for (recheck, shortfall) in shortfalls { noted.shortfalls[Int(recheck)] = shortfall }
+  verdict(study_file.parse(sample), sampling, noted)
+}
+
+test "both of a note's numbers take commas" {
+  expect verdict_with([(:before_swap, Shortfall { year: 1999, enough: 1000 })])
+    == "5 plants (in year 1,999, before the last swap, it takes 1,000)"
 }
 
 test "the notes come in order, and take commas" {
-  noted = Finding {
-    ..finding(90, 90, 5),
-    draw_shortfall: Shortfall { year: 1999, enough: none },
-    growing_shortfall: Shortfall { year: 2000, enough: 3000 },
-    restart_shortfall: Shortfall { year: 1500, enough: 1000 },
-  }
+  noted = verdict_with([
+    (:before_draw, Shortfall { year: 1999, enough: none }),
+    (:growing_only, Shortfall { year: 2000, enough: 3000 }),
+    (:before_restart, Shortfall { year: 1500, enough: 1000 }),
+  ])
 
-  expect verdict(study_file.parse(sample), sampling, noted)
+  expect noted
     == "5 plants (in year 1,999, before the last draw, it takes more than was tested)"
       + " (counting only growing plants, it takes 3,000)"
       + " (in year 1,500, before draws start again, it takes 1,000)"
