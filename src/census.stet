@@ -12,7 +12,14 @@ import ./tally { Tally, carriers, is_carrier }
 // The first is summed over the gardens.
 pub data Losses { by_growers: Int = 0, by_library: Int = 0 }
 
-pub fn Losses.of<width>(nursery: Nursery<width>, stock: Size, traits: Size) -> Losses {
+// For each column, calls `on_lost` with its index and the traits that each grower has lost, and
+// then with those that the library has.
+pub fn Losses.of<width>(
+  nursery: Nursery<width>,
+  stock: Size,
+  traits: Size,
+  on_lost: fn(Scope, Size, [u64; width]),
+) -> Losses {
   require stock < nursery.stocks.size
   require nursery.stocks[stock].columns.size == traits.ceil_div(word_bits * width)
   spec crop = Crop.of(nursery, stock, traits)
@@ -45,6 +52,7 @@ pub fn Losses.of<width>(nursery: Nursery<width>, stock: Size, traits: Size) -> L
       ).lost
       proof count_marks<width>(lost, k, crop, :grower, garden, :lost)
       losses.by_growers += count_traits<width>(lost)
+      on_lost(:grower, k, lost)
       proof carriers_add_up(crop, garden * layout.plants, layout.plants)
       everywhere = in_both<width>(everywhere, lost)
     }
@@ -52,6 +60,7 @@ pub fn Losses.of<width>(nursery: Nursery<width>, stock: Size, traits: Size) -> L
     gone = except<width>(everywhere, in_reserve(nursery, stock, k, traits))
     proof count_marks<width>(gone, k, crop, :library, 0, :lost)
     losses.by_library += count_traits<width>(gone)
+    on_lost(:library, k, gone)
   }
 
   losses
@@ -71,8 +80,6 @@ pub data Census {
 
 // `named` has a 1 for each trait that must be kept. Unless `counts_reserve` is true, the library
 // keeps only what's growing.
-//
-// Calls `on_lost` for each word of each garden, with the word's index and the traits that are gone.
 pub fn Census.of<width>(
   nursery: Nursery<width>,
   stock: Size,
@@ -81,7 +88,6 @@ pub fn Census.of<width>(
   counts_reserve: Bool,
   at_risk: Count,
   named: [u64],
-  on_lost: fn(Int, u64),
 ) -> Census {
   require stock < nursery.stocks.size
   require nursery.stocks[stock].columns.size == traits.ceil_div(word_bits * width)
@@ -149,7 +155,6 @@ pub fn Census.of<width>(
         invariant census.keeps_named
           == (others_keep and keeps_named_in(crop, scope, garden, named, checked))
 
-        on_lost(k * width + word, found.lost[word])
         proof keeps_named_word(found.lost[word], k * width + word, named, crop, scope, garden)
         if found.lost[word] & named[k * width + word] != 0 { census.keeps_named = false }
       }

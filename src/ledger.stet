@@ -217,6 +217,22 @@ pub fn Survey.new(study: Study) -> Survey {
   }
 }
 
+fn Survey.is_last(self, k: Size) -> Bool { k + 1 == @years.size }
+
+// Adds each of these traits of one column to its group's count.
+inline fn Survey.count_by_group<width>(
+  self,
+  column: Size,
+  traits: [u64; width],
+  edit counts: [Int],
+) {
+  for word, parts in @group_parts[column * width..].first_items(width) {
+    for part in parts {
+      counts[part.group] += (traits[word] & part.traits).count_ones()
+    }
+  }
+}
+
 fn Survey.is_success(self, census: Census) -> Bool {
   census.keeps_named and share.is_reached(@study.target.traits, @traits - census.worst, @traits)
 }
@@ -228,12 +244,11 @@ fn Survey.judge<width>(self, nursery: Nursery<width>, stock: Size, counts_reserv
   claim result == is_on_target(if counts_reserve { crop } else { crop.growing() }, @study)
 
   Study { at_risk, target, .. } = @study
-  @is_success(
-    Census.of(nursery, stock, @traits, target.scope, counts_reserve, at_risk, @named, (_, _) => {})
-  )
+  @is_success(Census.of(nursery, stock, @traits, target.scope, counts_reserve, at_risk, @named))
 }
 
-// Counts one of the nursery's stocks, as the census for the survey's year `k`.
+// Counts one of the nursery's stocks, as the census for the survey's year `k`. Every census adds
+// its losses, and the last also adds how the trial ended.
 pub fn Ledger.add_census<width>(
   edit self,
   survey: Survey,
@@ -253,34 +268,44 @@ pub fn Ledger.add_census<width>(
   )
   claim @recheck_crops == old @recheck_crops
 
-  Study { at_risk, target, .. } = survey.study
-  traits = survey.traits
-  spec crop = Crop.of(nursery, stock, traits)
+  spec crop = Crop.of(nursery, stock, survey.traits)
   @crops = proof_only(@crops.with_item_at(k, @crops[k] + [crop]))
-  losses = Losses.of(nursery, stock, traits)
-  @totals.lost_by_growers[k] += losses.by_growers
-  @totals.lost_by_library[k] += losses.by_library
-  if k + 1 < survey.years.size { return }
+  @totals.add_losses(survey, k, nursery, stock)
+  if survey.is_last(k) { @totals.add_ending(survey, nursery, stock) }
+}
 
-  last = Census.of(
-    nursery,
-    stock,
-    traits,
-    target.scope,
-    counts_reserve: true,
-    at_risk,
-    survey.named,
-    (word, lost) => {
-      for part in survey.group_parts[word] {
-        @totals.lost_by_group[part.group] += (lost & part.traits).count_ones()
-      }
-    },
-  )
+// Only the last year's losses are also counted by group.
+inline fn Totals.add_losses<width>(
+  edit self,
+  survey: Survey,
+  k: Size,
+  nursery: Nursery<width>,
+  stock: Size,
+) {
+  grouped_scope = if survey.is_last(k) { some(survey.study.target.scope) } else { none }
+  losses = Losses.of(nursery, stock, survey.traits, (scope, column, lost) => {
+    if scope == grouped_scope {
+      survey.count_by_group<width>(column, lost, edit @lost_by_group)
+    }
+  })
 
-  is_success = survey.is_success(last)
-  prove is_success == is_on_target(crop, survey.study)
-  @totals.at_risk += last.at_risk
-  @totals.successes += Int(is_success)
+  @lost_by_growers[k] += losses.by_growers
+  @lost_by_library[k] += losses.by_library
+}
+
+// Adds the traits that a trial ended with at risk, and whether it ended on target.
+inline fn Totals.add_ending<width>(
+  edit self,
+  survey: Survey,
+  nursery: Nursery<width>,
+  stock: Size,
+) {
+  Study { at_risk, target, .. } = survey.study
+  census = Census.of(nursery, stock, survey.traits, target.scope, true, at_risk, survey.named)
+  is_success = survey.is_success(census)
+  prove is_success == is_on_target(Crop.of(nursery, stock, survey.traits), survey.study)
+  @at_risk += census.at_risk
+  @successes += Int(is_success)
 }
 
 // Judges one of the nursery's stocks in each recheck that falls in this year.
