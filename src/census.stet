@@ -66,7 +66,35 @@ pub fn Losses.of<width>(
   losses
 }
 
-// The state of one scope: either each garden by itself, or all of them as one.
+// Where a census looks for each trait. The library's gardens count as one.
+pub table Holdings    | scope: Scope {
+  each_garden         | :grower
+  all_gardens         | :library
+  gardens_and_reserve | :library
+}
+
+// Returns all that the scope has. Stored seed is the library's, and no grower's.
+pub table Holdings.of(scope: Scope) -> Holdings {
+  :grower  => :each_garden
+  :library => :gardens_and_reserve
+}
+
+pub spec fn Holdings.part_of(self, crop: Crop) -> Crop {
+  if self is :all_gardens { crop.growing() } else { crop }
+}
+
+// What a census looks for.
+pub data Checklist {
+  traits: Size,
+
+  // A trait is at risk if it's kept, but in no more than this many growing plants.
+  at_risk: Count,
+
+  // These words have a 1 for each trait that must be kept.
+  named: List<u64>,
+}
+
+// The state of some holdings: either each garden by itself, or all of them as one.
 pub data Census {
   // This is summed over the gardens.
   at_risk: Int = 0,
@@ -78,33 +106,32 @@ pub data Census {
   keeps_named: Bool = true,
 }
 
-// `named` has a 1 for each trait that must be kept. Unless `counts_reserve` is true, the library
-// keeps only what's growing.
 pub fn Census.of<width>(
   nursery: Nursery<width>,
   stock: Size,
-  traits: Size,
-  scope: Scope,
-  counts_reserve: Bool,
-  at_risk: Count,
-  named: [u64],
+  holdings: Holdings,
+  checklist: Checklist,
 ) -> Census {
   require stock < nursery.stocks.size
-  require nursery.stocks[stock].columns.size == traits.ceil_div(word_bits * width)
-  require named.size == traits.ceil_div(word_bits)
-  spec whole = Crop.of(nursery, stock, traits)
-  spec crop = if counts_reserve { whole } else { whole.growing() }
-  claim result.at_risk == crop.at_risk(scope, at_risk)
+  require nursery.stocks[stock].columns.size == checklist.traits.ceil_div(word_bits * width)
+  require checklist.named.size == checklist.traits.ceil_div(word_bits)
+  spec crop = holdings.part_of(Crop.of(nursery, stock, checklist.traits))
+  spec scope = holdings.scope
+  claim result.at_risk == crop.at_risk(scope, checklist.at_risk)
   claim every garden in 0..crop.gardens(scope) {
-    crop.lost_in(scope, garden, traits) <= result.worst
+    crop.lost_in(scope, garden, crop.traits) <= result.worst
   }
 
-  claim any garden in 0..crop.gardens(scope) { crop.lost_in(scope, garden, traits) == result.worst }
-  claim result.keeps_named == every position in 0..traits {
-    if has(named[position / 64], position % 64) { crop.keeps(scope, position) }
+  claim any garden in 0..crop.gardens(scope) {
+    crop.lost_in(scope, garden, crop.traits) == result.worst
   }
 
-  (gardens, garden_size) = match scope {
+  claim result.keeps_named == every position in 0..crop.traits {
+    if has(checklist.named[position / 64], position % 64) { crop.keeps(scope, position) }
+  }
+
+  Checklist { traits, at_risk, named } = checklist
+  (gardens, garden_size) = match holdings.scope {
     :grower => (Size(nursery.layout.growers), Size(nursery.layout.plants))
     :library => (Size(1), nursery.layout.size())
   }
@@ -141,7 +168,7 @@ pub fn Census.of<width>(
         traits,
         proof_only(crop),
       )
-      if scope is :library and counts_reserve {
+      if holdings is :gardens_and_reserve {
         found = found.with_reserve(in_reserve(nursery, stock, k, traits))
       }
 

@@ -1,6 +1,6 @@
 // Adds up the censuses of one planting under one practice, over many trials.
 import arrays
-import ./census { Census, Losses }
+import ./census { Census, Checklist, Holdings, Losses }
 import ./crop { Crop }
 import ./genes { has }
 import ./genome { GroupPart }
@@ -192,16 +192,14 @@ pub spec fn Ledger.has_same_harvest(self, study: Study, plan: Plan, pending: [Cr
 pub type Survey {
   pub readonly study: read Study,
   pub readonly years: List<Count>,
-  traits: Size,
+  checklist: Checklist,
   group_parts: List<List<GroupPart>>,
-
-  // These words have a 1 for each trait that must be kept.
-  named: List<u64>,
 }
-  claim @traits == @study.all_traits()
-  claim @named.size == @traits.ceil_div(64) and every position in 0..@traits {
-    has(@named[position / 64], position % 64) == @study.is_named(position)
-  }
+  claim @checklist.traits == @study.all_traits() and @checklist.at_risk == @study.at_risk
+  claim @checklist.named.size == @checklist.traits.ceil_div(64)
+    and every position in 0..@checklist.traits {
+      has(@checklist.named[position / 64], position % 64) == @study.is_named(position)
+    }
   claim every k in 1..@years.size { @years[k - 1] < @years[k] }
   claim @years.size > 0 and @years[@years.size - 1] == @study.years
 
@@ -211,9 +209,12 @@ pub fn Survey.new(study: Study) -> Survey {
   Survey {
     study,
     years: study.census_years(),
-    traits: study.trait_count(),
+    checklist: Checklist {
+      traits: study.trait_count(),
+      at_risk: study.at_risk,
+      named: genome.pack(study.named_traits()),
+    },
     group_parts: genome.group_parts(study.groups.map(group => group.count)),
-    named: genome.pack(study.named_traits()),
   }
 }
 
@@ -233,18 +234,20 @@ inline fn Survey.count_by_group<width>(
   }
 }
 
-fn Survey.is_success(self, census: Census) -> Bool {
-  census.keeps_named and share.is_reached(@study.target.traits, @traits - census.worst, @traits)
-}
+// Whether a stock is on target now, and how many traits it has at risk.
+data Standing { is_success: Bool, at_risk: Int }
 
-// Returns true if one of the nursery's stocks is on target now.
-fn Survey.judge<width>(self, nursery: Nursery<width>, stock: Size, counts_reserve: Bool) -> Bool {
+fn Survey.judge<width>(self, nursery: Nursery<width>, stock: Size, holdings: Holdings) -> Standing {
   require stock < nursery.stocks.size
-  spec crop = Crop.of(nursery, stock, @study.all_traits())
-  claim result == is_on_target(if counts_reserve { crop } else { crop.growing() }, @study)
+  proved require holdings.scope == @study.target.scope
+  spec crop = holdings.part_of(Crop.of(nursery, stock, @study.all_traits()))
+  claim result.is_success == is_on_target(crop, @study)
+  claim result.at_risk == crop.at_risk(@study.target.scope, @study.at_risk)
 
-  Study { at_risk, target, .. } = @study
-  @is_success(Census.of(nursery, stock, @traits, target.scope, counts_reserve, at_risk, @named))
+  census = Census.of(nursery, stock, holdings, @checklist)
+  traits = @checklist.traits
+  keeps_share = share.is_reached(@study.target.traits, traits - census.worst, traits)
+  Standing { is_success: keeps_share and census.keeps_named, at_risk: census.at_risk }
 }
 
 // Counts one of the nursery's stocks, as the census for the survey's year `k`. Every census adds
@@ -268,7 +271,7 @@ pub fn Ledger.add_census<width>(
   )
   claim @recheck_crops == old @recheck_crops
 
-  spec crop = Crop.of(nursery, stock, survey.traits)
+  spec crop = Crop.of(nursery, stock, survey.checklist.traits)
   @crops = proof_only(@crops.with_item_at(k, @crops[k] + [crop]))
   @totals.add_losses(survey, k, nursery, stock)
   if survey.is_last(k) { @totals.add_ending(survey, nursery, stock) }
@@ -283,7 +286,7 @@ inline fn Totals.add_losses<width>(
   stock: Size,
 ) {
   grouped_scope = if survey.is_last(k) { some(survey.study.target.scope) } else { none }
-  losses = Losses.of(nursery, stock, survey.traits, (scope, column, lost) => {
+  losses = Losses.of(nursery, stock, survey.checklist.traits, (scope, column, lost) => {
     if scope == grouped_scope {
       survey.count_by_group<width>(column, lost, edit @lost_by_group)
     }
@@ -300,12 +303,9 @@ inline fn Totals.add_ending<width>(
   nursery: Nursery<width>,
   stock: Size,
 ) {
-  Study { at_risk, target, .. } = survey.study
-  census = Census.of(nursery, stock, survey.traits, target.scope, true, at_risk, survey.named)
-  is_success = survey.is_success(census)
-  prove is_success == is_on_target(Crop.of(nursery, stock, survey.traits), survey.study)
-  @at_risk += census.at_risk
-  @successes += Int(is_success)
+  standing = survey.judge(nursery, stock, Holdings.of(survey.study.target.scope))
+  @at_risk += standing.at_risk
+  @successes += Int(standing.is_success)
 }
 
 // Judges one of the nursery's stocks in each recheck that falls in this year.
@@ -352,8 +352,9 @@ fn Ledger.add_recheck<width>(
   claim @crops == old @crops
 
   @recheck_crops = proof_only(@recheck_crops.with_item_at(at, @recheck_crops[at] + [crop]))
-  counts_reserve = recheck is not :growing_only
-  @totals.recheck_successes[Int(recheck)] += Int(survey.judge(nursery, stock, counts_reserve))
+  scope = survey.study.target.scope
+  holdings = if recheck is :growing_only { Holdings.all_gardens } else { Holdings.of(scope) }
+  @totals.recheck_successes[Int(recheck)] += Int(survey.judge(nursery, stock, holdings).is_success)
 }
 
 // Adds in the ledger of some other trials.
