@@ -136,36 +136,22 @@ spec fn have_own_names(groups: [TraitGroup]) -> Bool {
 }
 
 fn Draft.add(edit self, line: Int, content: Str) {
-  (setting, comment) = content.cut('#')
-  spaced = setting.replace(no_break_space, " ")
-  words = spaced.words().list()
-  if words.is_empty() { return }
-  (first, rest) = (words[0], words[1..])
-  keyword = Keyword.all.first_where(keyword => keyword.word == first) else {
-    known = Keyword.all.map(keyword => keyword.word).join(", ")
-    fail Mistake { message: "'{first}' isn't a setting. The settings are {known}" }
-  }
+  setting = find_setting(content) else return
+  @mark_given(setting.keyword)
+  @read_values(line, setting.keyword, setting.text.words().list()[1..])
+}
 
-  // In "accession #12", the number was probably meant as part of the name.
-  if keyword is :one_trait | :traits | :must_keep and comment?.get(0) is some('0'..='9') {
-    fail Mistake {
-      message: "a name can't hold a #. Remove it, or put a space after it to start a comment",
-    }
-  }
-
-  if keyword is :plantings and may_mark_thousands(setting) {
-    fail Mistake {
-      message: "a no-break space before three digits may mark thousands. "
-        + "Remove it, or retype it as an ordinary space",
-    }
-  }
-
+// Fails if it has been given already, and may not be repeated.
+fn Draft.mark_given(edit self, keyword: Keyword) {
   if @seen.has(keyword) and not keyword.repeats {
-    fail Mistake { message: "{first} was given twice" }
+    fail Mistake { message: "{keyword.word} was given twice" }
   }
 
   @seen.add(keyword)
+}
 
+// `rest` has the words after the keyword.
+fn Draft.read_values(edit self, line: Int, keyword: Keyword, rest: [Str]) {
   match (keyword, rest) {
     (:growers, [count]) => @growers = read_count(count)
     (:years, [count]) => @years = read_count(count)
@@ -183,6 +169,40 @@ fn Draft.add(edit self, line: Int, content: Str) {
     (:shelf_life, [count]) => @shelf_life = read_count(count)
     (:must_keep, _) => @add_must_keep(line, keyword.read_name(rest))
     else => fail keyword.misshapen()
+  }
+}
+
+// Its text starts with the keyword, and has no comment and only ordinary spaces.
+data SettingLine { keyword: Keyword, text: Text }
+
+// Returns none if the line has nothing but spaces and a comment.
+fn find_setting(content: Str) -> SettingLine? {
+  (typed, comment) = content.cut('#')
+  text = typed.replace(no_break_space, " ")
+  keyword = read_keyword(try text.words().first())
+  keyword.refuse_if_ambiguous(typed, comment)
+  SettingLine { keyword, text }
+}
+
+fn read_keyword(word: Str) -> Keyword {
+  Keyword.all.first_where(keyword => keyword.word == word) else {
+    known = Keyword.all.map(keyword => keyword.word).join(", ")
+    fail Mistake { message: "'{word}' isn't a setting. The settings are {known}" }
+  }
+}
+
+// Fails if cutting the comment or replacing no-break spaces may have changed what was meant.
+fn Keyword.refuse_if_ambiguous(self, typed: Str, comment: Str?) {
+  match self {
+    // In "accession #12", the number was probably meant as part of the name.
+    :one_trait | :traits | :must_keep if comment?.get(0) is some('0'..='9') => fail Mistake {
+      message: "a name can't hold a #. Remove it, or put a space after it to start a comment",
+    }
+    :plantings if may_mark_thousands(typed) => fail Mistake {
+      message: "a no-break space before three digits may mark thousands. "
+        + "Remove it, or retype it as an ordinary space",
+    }
+    else => {}
   }
 }
 
