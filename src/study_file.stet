@@ -1,6 +1,6 @@
 // Reads a study, which has one setting on each line. README.md describes them.
 import unicode
-import ./plan { Count, Plan, Refill, Reserve, Route, Swap }
+import ./plan { Count, Plan, Reserve, Route, Swap }
 import ./share { Share }
 import ./study { Scope, Study, Target, TraitGroup }
 
@@ -31,7 +31,7 @@ const ascii_digits = ascii_set("0123456789")
 const reserve_example = "plan alone with reserve 25% every year renewed every 10 years"
 
 // A plan can't be checked until the study's length is known, so it keeps its line's number.
-data ListedPlan { line: Int, swap: Swap?, reserve: ListedReserve? }
+data ListedPlan { line: Int, swap: Swap?, reserve: ListedReserve? = none }
 
 // A reserve's shelf life is on another line, which may come later.
 data ListedReserve { chance: Share, interval: Count, renewal: Count? }
@@ -56,7 +56,7 @@ type Draft {
   must_keep: Map<Text, Int> = Map(),
 }
   claim @crossover <= 500_000 and every group in @groups { group.frequency > 0 }
-  claim every group in @groups { group.name.size > 0 }
+  claim have_names(@groups)
   claim have_own_names(@groups) and every group in @groups { @group_names.has(group.name) }
   claim every name in @group_names {
     any group in @groups { group.name == name }
@@ -64,31 +64,10 @@ type Draft {
 
 pub fn parse(text: Str) -> Study {
   claim if succeeds { is_complete(result) and is_possible(result) }
+  claim if succeeds { have_names(result.groups) }
   claim if succeeds { have_own_names(result.groups) }
-  claim if succeeds {
-    every group in result.groups { group.name.size > 0 }
-  }
-
-  // A misspelled name never leaves the target easier than the librarian meant.
-  claim if succeeds {
-    every name in result.target.must_keep {
-      any group in result.groups { group.name == name }
-    }
-  }
-
-  // The year of each plan's first swap is one that the study reaches.
-  claim if succeeds {
-    every listed in result.plans {
-      if listed.swap is some(swap) { swap.interval <= result.years }
-    }
-  }
-
-  // So is the year of its first draw.
-  claim if succeeds {
-    every listed in result.plans {
-      if listed.reserve is some(reserve) { reserve.interval <= result.years }
-    }
-  }
+  claim if succeeds { names_known_traits(result) }
+  claim if succeeds { starts_plans_in_time(result) }
 
   var draft = Draft {}
   for index, line in text.trim_prefix("\u{feff}").lines() {
@@ -127,6 +106,25 @@ spec fn is_possible(study: Study) -> Bool {
     and (every listed in study.plans { listed.swap is none or study.growers > 1 })
     and (every group in study.groups { group.frequency > 0 })
     and study.crossover <= 500_000
+}
+
+// So a misspelled name never leaves the target easier than the librarian meant.
+spec fn names_known_traits(study: Study) -> Bool {
+  every name in study.target.must_keep {
+    any group in study.groups { group.name == name }
+  }
+}
+
+// It reaches the year of each plan's first swap, and of its first draw.
+spec fn starts_plans_in_time(study: Study) -> Bool {
+  every listed in study.plans {
+    (if listed.swap is some(swap) { swap.interval <= study.years })
+      and (if listed.reserve is some(reserve) { reserve.interval <= study.years })
+  }
+}
+
+spec fn have_names(groups: [TraitGroup]) -> Bool {
+  every group in groups { group.name.size > 0 }
 }
 
 spec fn have_own_names(groups: [TraitGroup]) -> Bool {
@@ -261,11 +259,11 @@ fn Draft.finish(take self) -> Study {
 
   for listed in @plans {
     if listed.swap is some(swap) and swap.interval > @years {
-      fail listed.starts_too_late(:swap, swap.interval, @years)
+      fail listed.starts_too_late("swap", swap.interval, @years)
     }
 
     if listed.reserve is some(reserve) and reserve.interval > @years {
-      fail listed.starts_too_late(:draw, reserve.interval, @years)
+      fail listed.starts_too_late("draw", reserve.interval, @years)
     }
   }
 
@@ -291,10 +289,10 @@ fn ListedPlan.finish(self, shelf_life: Count?) -> Plan {
   Plan { swap: @swap, reserve: Reserve { chance, interval, renewal, shelf_life: years } }
 }
 
-fn ListedPlan.starts_too_late(self, refill: Refill, first_year: Count, years: Count) -> Mistake {
+fn ListedPlan.starts_too_late(self, event: Str, first_year: Count, years: Count) -> Mistake {
   Mistake {
     line: @line,
-    message: "this plan's first {refill.name} is in year {first_year}, "
+    message: "this plan's first {event} is in year {first_year}, "
       + "but the study ends in year {years}",
   }
 }
@@ -332,18 +330,25 @@ fn Keyword.read_name(self, words: [Str]) -> Text {
 
 // Returns none if the words don't have the shape of a plan, even if a number is wrong too.
 fn read_plan(line: Int, words: [Str]) -> ListedPlan? {
-  (swap_words, rest) = try cut_swap(words)
-  reserve_words = if rest.is_empty() { none } else { some(try match_reserve(rest)) }
+  (swap_words, after_swap) = try cut_swap(words)
+  if after_swap.is_empty() { return ListedPlan { line, swap: read_swap(swap_words) } }
+
+  ["with", "reserve", chance, ..] = after_swap else return none
+  (interval, after_interval) = try cut_interval(after_swap[3..])
+  (renewal, []) = (try cut_renewal(after_interval)) else return none
   ListedPlan {
     line,
-    swap: swap_words.map(swap => swap.read_numbers()),
-    reserve: reserve_words.map(reserve => reserve.read_numbers()),
+    swap: read_swap(swap_words),
+    reserve: ListedReserve {
+      chance: read_share(chance),
+      interval: read_count(interval),
+      renewal: renewal.map(years => read_count(years)),
+    },
   }
 }
 
-// The two parts of a plan's line, with their numbers still to be read.
+// A swap's numbers aren't read until the rest of its plan is known to have the right shape.
 data SwapWords { route: Route, chance: Str, interval: Str }
-data ReserveWords { chance: Str, interval: Str, renewal: Str? = none }
 
 // Returns the swap that a plan starts with, unless that's `alone`, and the words after it.
 fn cut_swap(words: [Str]) -> (SwapWords?, [Str])? {
@@ -353,13 +358,11 @@ fn cut_swap(words: [Str]) -> (SwapWords?, [Str])? {
   (SwapWords { route: try Route.from_name(route), chance, interval }, rest)
 }
 
-fn match_reserve(words: [Str]) -> ReserveWords? {
-  ["with", "reserve", chance, ..] = words else return none
-  (interval, rest) = try cut_interval(words[3..])
-  if rest.is_empty() { return ReserveWords { chance, interval } }
-  if rest[0] != "renewed" { return none }
-  (renewal, []) = (try cut_interval(rest[1..])) else return none
-  ReserveWords { chance, interval, renewal }
+// Returns the number in a leading "renewed every 5 years", if there is one, and the words after it.
+fn cut_renewal(words: [Str]) -> (Str?, [Str])? {
+  ["renewed", ..] = words else return (none, words)
+  (renewal, rest) = try cut_interval(words[1..])
+  (renewal, rest)
 }
 
 // Returns the number in a leading "every 5 years", and the words after that phrase.
@@ -371,16 +374,9 @@ fn cut_interval(words: [Str]) -> (Str, [Str])? {
   }
 }
 
-fn SwapWords.read_numbers(self) -> Swap {
-  Swap { route: @route, chance: read_share(@chance), interval: read_count(@interval) }
-}
-
-fn ReserveWords.read_numbers(self) -> ListedReserve {
-  ListedReserve {
-    chance: read_share(@chance),
-    interval: read_count(@interval),
-    renewal: @renewal.map(years => read_count(years)),
-  }
+fn read_swap(words: SwapWords?) -> Swap? {
+  SwapWords { route, chance, interval } = try words
+  Swap { route, chance: read_share(chance), interval: read_count(interval) }
 }
 
 // Returns none if the words don't have the shape of a target.
