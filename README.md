@@ -201,12 +201,12 @@ studies/library.txt breeds 1.5 billion plants of 200 traits. On four cores that 
 seconds and 11 MB with AVX-512, and about twice as long with only AVX2.
 
 - A trial's crossovers are the same for every plan and selfing rate, so those grow side by side and
-  the masks are drawn once (src/stock.stet). That's still over half of the time.
+  the masks are made once (src/stock.stet). That's still over half of the time.
 - Up to 256 traits of a plant are kept together, and spliced as one vector (src/column.stet).
 - Every planting and plan chooses parents from the same random stream. It's recorded once for each
   trial (src/tape.stet), and read for sixteen seeds at a time (src/pairing.stet).
 
-None of that changes a figure. src/plain.tests has a plain version that draws the same numbers.
+None of that changes a figure. src/plain.tests has a plain version that uses the same numbers.
 
 ## What's proved
 `stet prove` proves all of these, for every study and seed, in runs that finish.

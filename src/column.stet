@@ -30,11 +30,11 @@ pub fn Shed.take_column<width>(edit self, plants: Size) -> List<u64> {
 
 pub fn Shed.put_away(edit self, take column: List<u64>) { @columns.push(column) }
 
-// Random words are drawn in runs, each of which has one word for every egg and then one for every
+// Random words are rolled in runs, each of which has one word for every egg and then one for every
 // pollen grain. This returns where a run starts, in a list that's as long as a column.
 pub fn run_start(plants: Size, word: Size) -> Size { 2 * word * plants.round_up(lanes) }
 
-// Makes a column whose plants have the eggs' words and the pollen's, just as they were drawn.
+// Makes a column whose plants have the eggs' words and the pollen's, just as they were rolled.
 pub simd fn gather<width>(runs: [u64], plants: Size, edit column: [u64]) {
   from_runs<width>(runs, plants, false, edit column, (word, _) => word)
 }
@@ -144,7 +144,7 @@ inline fn last_words<width>(tile: [u64], side: Size) -> Row {
   row
 }
 
-// Returns a row for each word of the strings whose draws start at `first` in each run.
+// Returns a row for each word of the strings that start at `first` in each run.
 inline fn convert_rows<width>(
   runs: [u64],
   plants: Size,
@@ -199,13 +199,13 @@ inline fn store_rows<width>(rows: [[Row; width]; 2], edit tile: [u64]) {
   }
 }
 
-// Copies a column, but gives a plant its maternal string twice if its draw is below `inbreeding`.
-pub simd fn inbreed<width>(drawn: [u64], draws: [u32], inbreeding: Share, edit column: [u64]) {
-  require drawn.size >= 2 * width * draws.size, column.size == drawn.size
+// Copies a column, but gives a plant its maternal string twice if its roll is below `inbreeding`.
+pub simd fn inbreed<width>(mixed: [u64], rolls: [u32], inbreeding: Share, edit column: [u64]) {
+  require mixed.size >= 2 * width * rolls.size, column.size == mixed.size
 
-  for i, draw in draws {
-    plant = plant_at<width>(drawn, draws.size, i)
-    mask = u64.max_value() * u64(Int(draw >= inbreeding))
+  for i, roll in rolls {
+    plant = plant_at<width>(mixed, rolls.size, i)
+    mask = u64.max_value() * u64(Int(roll >= inbreeding))
     var maternal = [u64(0); 2 * width]
     for k in 0..2 * width { maternal[k] = plant[k % width] }
     for k in 0..2 * width {

@@ -6,8 +6,8 @@ import random { Rng }
 pub const lanes = 8
 pub type Row = [u64; lanes]
 
-// How many draws `Dice.new` takes.
-pub const seed_draws = 4 * lanes
+// How many rolls `Dice.new` takes.
+pub const seed_rolls = 4 * lanes
 
 // The published state is a, b, c and d. Keeping the next b in place of c saves an instruction.
 pub type Dice { a: Row, b: Row, next_b: Row, d: Row }

@@ -1,6 +1,6 @@
 // Random words in which each bit has its own chance of being 1.
 //
-// A bit is 1 if a random fraction is below its chance. All 64 fractions are drawn together, a
+// A bit is 1 if a random fraction is below its chance. All 64 fractions are rolled together, a
 // binary place at a time, and a bit is settled at the first place where the two differ. Half of the
 // bits are settled by each random word, so few of the places are ever needed.
 import ./dice { Dice, Row, lanes }
@@ -10,7 +10,7 @@ import ./share { Share }
 // A chance is rounded down to this many binary places, which is far finer than a Share.
 const places = 32
 
-// This many places settle a whole row seven times in eight. Drawing them all is quicker than
+// This many places settle a whole row seven times in eight. Rolling them all is quicker than
 // stopping as soon as possible, at a point that the processor can't predict.
 const usual_places = 12
 
@@ -44,21 +44,21 @@ pub fn Odds.new(chances: [Share]) -> Odds {
   odds
 }
 
-// Replaces each word with an independent draw.
+// Replaces each word with an independent sample.
 pub simd fn Odds.fill(self, edit dice: Dice, edit words: [u64]) {
   var at: Size = 0
   while at + lanes <= words.size {
-    row = @draw(edit dice)
+    row = @sample(edit dice)
     for k in 0..lanes { words[at + k] = row[k] }
     at += lanes
   }
 
-  if at < words.size { words[at..].copy_from(@draw(edit dice)[..words.size - at]) }
+  if at < words.size { words[at..].copy_from(@sample(edit dice)[..words.size - at]) }
 }
 
 // A roll has a 1 where the random fraction's digit isn't the chance's. At the first such place, the
 // fraction is the smaller if the chance's digit is 1.
-inline fn Odds.draw(self, edit dice: Dice) -> Row {
+inline fn Odds.sample(self, edit dice: Dice) -> Row {
   var rolls = [[u64(0); lanes]; usual_places], settled = [~@uncertain; lanes]
   for place in 0..usual_places { rolls[place] = dice.roll() }
   for pair in 0..usual_places / 2 {

@@ -17,7 +17,7 @@ pub fn Layout.size(self) -> Size { @growers * @plants }
 
 pub spec fn Layout.garden_of(self, position: Int) -> Int { position / @plants }
 
-// Where the next random draw comes from. The parents are the same either way, but the tape is
+// Where the next random roll comes from. The parents are the same either way, but the tape is
 // several times faster. A pairing leaves it for good at the first year that it can't settle.
 type Source = tape(position: Size) | stream(Rng)
 
@@ -27,11 +27,11 @@ pub type Pairing {
   pub readonly plan: Plan,
   source: Source,
 
-  // A seed's father is its mother's partner, unless its shortened draw stands for a share below the
+  // A seed's father is its mother's partner, unless its shortened roll stands for a share below the
   // selfing rate. These lists have room for a batch after the last seed.
   pub readonly mothers: List<u32>,
   partners: List<u32>,
-  selfing_draws: List<u32>,
+  selfing_rolls: List<u32>,
 
   // The position of the first plant in each seed's own garden. Only reading the tape needs it.
   homes: List<u32>,
@@ -43,17 +43,17 @@ pub type Pairing {
   reserve_rng: Rng,
 }
   claim @mothers.size == @layout.size() + batch
-  claim @partners.size == @mothers.size and @selfing_draws.size == @mothers.size
+  claim @partners.size == @mothers.size and @selfing_rolls.size == @mothers.size
   claim if @source is :tape(_) { has_homes(@layout, @homes) }
 
-// `rng` is the tape's stream, after `position` draws.
+// `rng` is the tape's stream, after `position` rolls.
 pub fn Pairing.new(layout: Layout, plan: Plan, tape: Tape, position: Size, rng: Rng) -> Pairing {
   claim result.layout == layout and result.plan == plan
 
   var source = Source.stream(rng), homes = List<u32>()
 
-  // A lone plant has no partner to draw, so its draws aren't spaced as the tape's reader expects.
-  if layout.plants > 1 and position + 3 * layout.size() < tape.draws().size {
+  // A lone plant has no partner to choose, so its rolls aren't spaced as the tape's reader expects.
+  if layout.plants > 1 and position + 3 * layout.size() < tape.rolls().size {
     source = :tape(position)
     homes.reserve(layout.size() + batch)
     for grower in 0..layout.growers { homes.grow_by(layout.plants, u32(grower * layout.plants)) }
@@ -68,7 +68,7 @@ pub fn Pairing.new(layout: Layout, plan: Plan, tape: Tape, position: Size, rng: 
     source,
     mothers: blank,
     partners: blank,
-    selfing_draws: blank,
+    selfing_rolls: blank,
     homes,
     drawn: [],
     reserve_rng: branch_from(rng),
@@ -90,8 +90,8 @@ pub fn gains_from_tape(layout: Layout, plan: Plan) -> Bool {
   layout.plants > 1 and layout.size() >= batch / 2
 }
 
-// Returns a number of draws that will nearly always be enough for all of these years.
-pub fn draws_needed(layout: Layout, plan: Plan, years: Count) -> i128 {
+// Returns a number of rolls that will nearly always be enough for all of these years.
+pub fn rolls_needed(layout: Layout, plan: Plan, years: Count) -> i128 {
   needed = 3 * i128(layout.size()) * years + 5 * batch
   swap = plan.swap else return needed
   seeds = i128(layout.size()) * (years / swap.interval)
@@ -126,7 +126,7 @@ pub spec fn Pairing.follows_plan(self, year: Int) -> Bool {
 }
 
 pub spec fn Pairing.father(self, seed: Int, selfing: Int) -> Int {
-  if scale(@selfing_draws[seed], share.whole) < selfing { @mothers[seed] } else { @partners[seed] }
+  if scale(@selfing_rolls[seed], share.whole) < selfing { @mothers[seed] } else { @partners[seed] }
 }
 
 pub fn Pairing.choose(edit self, year: Count, tape: Tape) {
@@ -152,7 +152,7 @@ inline fn Pairing.choose_from_gardens(edit self, year: Count, tape: Tape) {
   var rng = match @source {
     :stream(stream) => stream
     :tape(position) => {
-      if @read_year(swap, tape.draws()[position..]) is some(used) {
+      if @read_year(swap, tape.rolls()[position..]) is some(used) {
         @source = :tape(position + used)
         return
       }
@@ -161,7 +161,7 @@ inline fn Pairing.choose_from_gardens(edit self, year: Count, tape: Tape) {
     }
   }
 
-  @draw_year(swap, edit rng)
+  @roll_year(swap, edit rng)
   @source = :stream(rng)
 }
 
@@ -195,16 +195,16 @@ pub simd fn Pairing.find_fathers(self, selfing: Share, edit fathers: [u32]) {
   claim every seed in 0..fathers.size { fathers[seed] == @father(seed, selfing) }
 
   size = fathers.size
-  (mothers, partners, draws) = (@mothers[..size], @partners[..size], @selfing_draws[..size])
+  (mothers, partners, rolls) = (@mothers[..size], @partners[..size], @selfing_rolls[..size])
   if selfing == share.whole { return fathers.copy_from(mothers) }
 
-  limit = tape.least_draw(selfing)
+  limit = tape.least_roll(selfing)
   var seed: Size = 0
   while seed + batch <= size {
     var found = [u32(0); batch]
     for k in 0..batch {
       (mother, partner) = (mothers[seed + k], partners[seed + k])
-      found[k] = if draws[seed + k] < limit { mother } else { partner }
+      found[k] = if rolls[seed + k] < limit { mother } else { partner }
     }
 
     store(found, edit fathers[seed..seed + batch])
@@ -213,11 +213,11 @@ pub simd fn Pairing.find_fathers(self, selfing: Share, edit fathers: [u32]) {
 
   for last in seed..size {
     (mother, partner) = (mothers[last], partners[last])
-    fathers[last] = if draws[last] < limit { mother } else { partner }
+    fathers[last] = if rolls[last] < limit { mother } else { partner }
   }
 }
 
-fn Pairing.draw_year(edit self, swap: Swap?, edit stream: Rng) {
+fn Pairing.roll_year(edit self, swap: Swap?, edit stream: Rng) {
   claim @layout == old @layout and @plan == old @plan
   claim @has_matched(open_route(swap), @layout.size())
 
@@ -238,7 +238,7 @@ fn Pairing.draw_year(edit self, swap: Swap?, edit stream: Rng) {
       mother = rng.below(plants)
       @mothers[seed] = u32(source * plants + mother)
       @partners[seed] = u32(source * plants + choose_other(plants, mother, edit rng))
-      @selfing_draws[seed] = tape.least_draw(rng.below(share.whole))
+      @selfing_rolls[seed] = tape.least_roll(rng.below(share.whole))
     }
   }
 
@@ -259,59 +259,59 @@ inline fn choose_other(count: Count, own: Size, edit rng: Rng) -> Int {
   other + Int(other >= own)
 }
 
-// Does what `draw_year` does, and returns how many draws it used. Returns none if they ran out, or
+// Does what `roll_year` does, and returns how many rolls it used. Returns none if they ran out, or
 // if any was doubtful.
-fn Pairing.read_year(edit self, swap: Swap?, draws: [u32]) -> Size? {
+fn Pairing.read_year(edit self, swap: Swap?, rolls: [u32]) -> Size? {
   proved require has_homes(@layout, @homes)
   claim @is_set_up_as(old self)
   claim if result is not none { @has_matched(open_route(swap), @layout.size()) }
 
-  due = swap else return @read_alone(draws)
+  due = swap else return @read_alone(rolls)
 
   if due.chance == share.whole { return none }  // It has no limit in 32 bits.
 
-  limit = tape.least_draw(due.chance)
+  limit = tape.least_roll(due.chance)
   match due.route {
-    :ring => @read_ring(limit, draws)
-    :pool => @read_pool(limit, draws)
+    :ring => @read_ring(limit, rolls)
+    :pool => @read_pool(limit, rolls)
   }
 }
 
-// Each seed has a draw for its mother, one for her partner and one for selfing.
-simd fn Pairing.read_alone(edit self, draws: [u32]) -> Size? {
+// Each seed has a roll for its mother, one for her partner and one for selfing.
+simd fn Pairing.read_alone(edit self, rolls: [u32]) -> Size? {
   proved require has_homes(@layout, @homes)
   claim @is_set_up_as(old self)
   claim if result is not none { @has_matched(none, @layout.size()) }
 
   size = @layout.size()
-  if draws.size < 3 * (size + batch) { return none }
+  if rolls.size < 3 * (size + batch) { return none }
 
   var margins = [u32.max_value(); batch]
   for seed in 0..size by batch {
     invariant @is_set_up_as(old self) and @has_matched(none, seed)
 
-    @read_batch<3>(seed, draws[3 * seed..][..3 * batch], @homes_at(seed), edit margins)
+    @read_batch<3>(seed, rolls[3 * seed..][..3 * batch], @homes_at(seed), edit margins)
   }
 
   if @has_doubt(margins) { none } else { 3 * size }
 }
 
-// Each seed first has a draw for whether it's swapped.
-simd fn Pairing.read_ring(edit self, limit: u32, draws: [u32]) -> Size? {
+// Each seed first has a roll for whether it's swapped.
+simd fn Pairing.read_ring(edit self, limit: u32, rolls: [u32]) -> Size? {
   proved require has_homes(@layout, @homes)
   spec route = if limit > 0 { some(Route.ring) } else { none }
   claim @is_set_up_as(old self)
   claim if result is not none { @has_matched(route, @layout.size()) }
 
   size = @layout.size()
-  if draws.size < 4 * (size + batch) { return none }
+  if rolls.size < 4 * (size + batch) { return none }
 
   (plants, last_home) = (u32(@layout.plants), u32(size - @layout.plants))
   var margins = [u32.max_value(); batch]
   for seed in 0..size by batch {
     invariant @is_set_up_as(old self) and @has_matched(route, seed)
 
-    part = draws[4 * seed..][..4 * batch]
+    part = rolls[4 * seed..][..4 * batch]
     var gardens = @homes_at(seed)
     for k in 0..batch {
       next = if gardens[k] == last_home { 0 } else { gardens[k] + plants }
@@ -324,9 +324,9 @@ simd fn Pairing.read_ring(edit self, limit: u32, draws: [u32]) -> Size? {
   if @has_doubt(margins) { none } else { 4 * size }
 }
 
-// A swapped seed also has a draw for its donor, which shifts all of the later ones. So a batch is
+// A swapped seed also has a roll for its donor, which shifts all of the later ones. So a batch is
 // only right up to the next such seed, and the following batch starts there.
-simd fn Pairing.read_pool(edit self, limit: u32, draws: [u32]) -> Size? {
+simd fn Pairing.read_pool(edit self, limit: u32, rolls: [u32]) -> Size? {
   proved require has_homes(@layout, @homes)
   spec route = if limit > 0 { some(Route.pool) } else { none }
   claim @is_set_up_as(old self)
@@ -334,18 +334,18 @@ simd fn Pairing.read_pool(edit self, limit: u32, draws: [u32]) -> Size? {
 
   size = @layout.size()
   (plants, donors) = (u32(@layout.plants), u32(@layout.growers - 1))
-  if donors == 0 or draws.is_empty() { return none }
+  if donors == 0 or rolls.is_empty() { return none }
 
   var margins = [u32.max_value(); batch], donor_margin = u32.max_value()
-  var seed: Size = 0, at: Size = 0, is_swapped = draws[0] < limit
+  var seed: Size = 0, at: Size = 0, is_swapped = rolls[0] < limit
   while seed < size {
     invariant @is_set_up_as(old self) and @has_matched(route, seed)
     invariant limit > 0 or not is_swapped
 
     at += Int(is_swapped)
-    if draws.size - at < 4 * batch + 4 { return none }
-    part = draws[at..][..4 * batch + 4]
-    for line in 0..3 { draws.prefetch(at + 512 + batch * line) }
+    if rolls.size - at < 4 * batch + 4 { return none }
+    part = rolls[at..][..4 * batch + 4]
+    for line in 0..3 { rolls.prefetch(at + 512 + batch * line) }
 
     var gardens = @homes_at(seed)
     other = scale(part[0], donors) * plants
@@ -379,15 +379,15 @@ inline fn Pairing.homes_at(self, seed: Size) -> Batch {
   homes
 }
 
-// Chooses a batch's parents in these gardens, from the last three of each seed's `spacing` draws.
+// Chooses a batch's parents in these gardens, from the last three of each seed's `spacing` rolls.
 inline fn Pairing.read_batch<spacing>(
   edit self,
   seed: Size,
-  draws: [u32],
+  rolls: [u32],
   gardens: Batch,
   edit margins: Batch,
 ) {
-  require draws.size == spacing * batch
+  require rolls.size == spacing * batch
   proved require @layout.plants > 1
   claim @is_set_up_as(old self)
   claim every i in 0..seed {
@@ -401,7 +401,7 @@ inline fn Pairing.read_batch<spacing>(
   plants = u32(@layout.plants)
   var rows = [[u32(0); batch]; spacing]
   for row in 0..spacing {
-    for k in 0..batch { rows[row][k] = draws[batch * row + k] }
+    for k in 0..batch { rows[row][k] = rolls[batch * row + k] }
   }
 
   var mothers = every_nth<spacing>(rows, spacing - 3)
@@ -416,7 +416,7 @@ inline fn Pairing.read_batch<spacing>(
 
   store(mothers, edit @mothers[seed..][..batch])
   store(partners, edit @partners[seed..][..batch])
-  store(selfing, edit @selfing_draws[seed..][..batch])
+  store(selfing, edit @selfing_rolls[seed..][..batch])
 }
 
 inline fn every_nth<n>(rows: [Batch; n], first: Size) -> Batch {

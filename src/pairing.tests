@@ -11,7 +11,7 @@ fn Pairing.matings(self, selfing: Share) -> List<Mating> {
 }
 
 fn chosen_in(year: Count, layout: Layout, plan: Plan) -> Pairing {
-  tape = recording(random.new(1), draws_needed(layout, plan, year))
+  tape = recording(random.new(1), rolls_needed(layout, plan, year))
   var pairing = Pairing(layout, plan, tape, 0, random.new(1))
   pairing.choose(year, tape)
   pairing
@@ -132,7 +132,7 @@ fn each_plan() -> Plan {
 test "the tape lasts, and gives the plain version's parents" {
   layout = Layout { growers: each(2, 5), plants: each(2, 16, 37) }
   plan = each_plan()
-  expect years_on_tape(layout, plan, random.new(1), draws_needed(layout, plan, 4)) == 4
+  expect years_on_tape(layout, plan, random.new(1), rolls_needed(layout, plan, 4)) == 4
 }
 
 test "the parents are the same if the tape runs out" {
@@ -140,10 +140,10 @@ test "the parents are the same if the tape runs out" {
   expect years_on_tape(layout, each_plan(), random.new(1), each(0, 200, 400, 600)) < 4
 }
 
-// Returns a stream in which the draw at this position is `draw`.
-fn stream_with(draw: u64, position: Int) -> Rng {
-  // These undo the multiplications by 9 and 5 that make a draw from b.
-  var b = (draw *% 0x8e38_e38e_38e3_8e39).rotate_right(7) *% 0xcccc_cccc_cccc_cccd
+// Returns a stream in which the roll at this position is `roll`.
+fn stream_with(roll: u64, position: Int) -> Rng {
+  // These undo the multiplications by 9 and 5 that make a roll from b.
+  var b = (roll *% 0x8e38_e38e_38e3_8e39).rotate_right(7) *% 0xcccc_cccc_cccc_cccd
   var a = u64(0x1234_5678_9abc_def1), c = u64(0x0fed_cba9_8765_4321), d = u64(0x1357_9bdf_0246_8ace)
   for _ in 0..position {
     mixed = d.rotate_right(45)
@@ -156,13 +156,13 @@ fn stream_with(draw: u64, position: Int) -> Rng {
   Rng.from_stand_in((a, b, c, d)) else panic("that's a valid state")
 }
 
-test "a doubtful draw is settled by the whole stream" {
-  // Each draw is just over a third of the way up, and its top 32 bits are just under.
-  draw = u64.max_value() / 3 + 1000
+test "a doubtful roll is settled by the whole stream" {
+  // Each roll is just over a third of the way up, and its top 32 bits are just under.
+  roll = u64.max_value() / 3 + 1000
   ring = Plan { swap: Swap { route: :ring, chance: 100_000, interval: 1 } }
   pool = Plan { swap: Swap { route: :pool, chance: 999_999, interval: 1 } }
 
-  // The draws are in the second year, for a mother, a partner or a donor.
+  // The rolls are in the second year, for a mother, a partner or a donor.
   (plan, plants, position) = each(
     (alone, 3, 12 * 3 + 33),
     (alone, 4, 16 * 3 + 46),
@@ -171,7 +171,7 @@ test "a doubtful draw is settled by the whole stream" {
     (pool, 5, 20 * 5 + 96),
   )
 
-  stream = stream_with(draw, position)
-  expect recording(stream, 1000).draws()[position] == draw >> 32
+  stream = stream_with(roll, position)
+  expect recording(stream, 1000).rolls()[position] == roll >> 32
   expect years_on_tape(Layout { growers: 4, plants }, plan, stream, 1000) <= 1
 }

@@ -1,5 +1,5 @@
 // The plain version of the trials. It follows one plan at one selfing rate, a word at a time, on
-// one core. It draws the same random numbers as the program, so their totals have to be equal.
+// one core. It rolls the same random numbers as the program, so their totals have to be equal.
 import random { Rng }
 import ./ledger { Totals }
 import ./plan { Plan }
@@ -28,9 +28,9 @@ fn Dice.roll(edit self, lane: Int) -> u64 {
   (a +% d).rotate_left(23) +% a
 }
 
-// Returns `count` words, in which bit i is 1 with chances[i]. They're drawn eight at a time, from
+// Returns `count` words, in which bit i is 1 with chances[i]. They're made eight at a time, from
 // twelve rolls of the dice, and as many more as it takes to settle every bit.
-fn Dice.draw(edit self, chances: [Int], count: Int) -> List<u64> {
+fn Dice.sample(edit self, chances: [Int], count: Int) -> List<u64> {
   certain = bits_where(chances, chance => chance == 1_000_000)
   uncertain = bits_where(chances, chance => 0 < chance < 1_000_000)
   digits = List.filled_by(32, place => {
@@ -70,7 +70,7 @@ fn sow(study: Study, size: Int, selfing: Int, edit rng: Rng) -> (List<Plant>, Di
   var dice = Dice(edit rng), plants = List.filled(size, Plant { maternal: [], paternal: [] })
   frequencies = study.frequencies().map(frequency => Int(frequency))
   for chances in frequencies.chunks(64) {
-    words = dice.draw(chances, 2 * size)
+    words = dice.sample(chances, 2 * size)
     for i, edit plant in plants {
       plant.maternal.push(words[i])
       plant.paternal.push(if is_inbred[i] { words[i] } else { words[size + i] })
@@ -135,7 +135,7 @@ fn breed(study: Study, parents: [Plant], matings: [(Int, Int)], edit dice: Dice)
   sources = matings.map(mating => mating.0) + matings.map(mating => mating.1)
   var gametes = List.filled(sources.size, List<u64>()), masks = List.filled(sources.size, u64(0))
   for word in 0..traits.ceil_div(64) {
-    changes = dice.draw(crossovers[64 * word..].first_items(64), sources.size)
+    changes = dice.sample(crossovers[64 * word..].first_items(64), sources.size)
     for i, source in sources {
       var mask = changes[i] ^ (masks[i] >> 63)
       for span in [1, 2, 4, 8, 16, 32] { mask ^= mask <<% span }

@@ -102,19 +102,19 @@ test "each named trait or group has its chance of being lost" {
 }
 
 // Returns the plantings that would meet the target if the study ended in this year.
-fn enough_in(year: Count, study: Study, finding: Finding, drawn: Sampling) -> List<Count> {
+fn enough_in(year: Count, study: Study, finding: Finding, sampled: Sampling) -> List<Count> {
   ended = Study { ..study, years: year, selfing_rates: [finding.selfing], plans: [finding.plan] }
-  advice.compare(ended, drawn)[0].outcomes
-    .filter(row => row.totals.successes * 1_000_000 >= study.target.trials * drawn.trials)
+  advice.compare(ended, sampled)[0].outcomes
+    .filter(row => row.totals.successes * 1_000_000 >= study.target.trials * sampled.trials)
     .map(row => row.plants)
 }
 
 // Returns the plantings whose growing plants meet the target in the plain version's last year.
-fn enough_growing(study: Study, finding: Finding, drawn: Sampling) -> List<Count> {
+fn enough_growing(study: Study, finding: Finding, sampled: Sampling) -> List<Count> {
   study.plantings.filter(plants => {
     totals =
-      plain.run_to_end(study, plants, finding.selfing, finding.plan, drawn, counts_reserve: false)
-    totals.successes * 1_000_000 >= study.target.trials * drawn.trials
+      plain.run_to_end(study, plants, finding.selfing, finding.plan, sampled, counts_reserve: false)
+    totals.successes * 1_000_000 >= study.target.trials * sampled.trials
   })
 }
 
@@ -134,8 +134,8 @@ fn last_after_a_gap(given: Count?, years: Int) -> Int? {
 
 // Works out how a recommendation's row should end, from studies that stop in each year that's
 // judged, and from one that doesn't count the reserve.
-fn expected_ending(study: Study, finding: Finding, drawn: Sampling) -> Text {
-  at_end = enough_in(study.years, study, finding, drawn)
+fn expected_ending(study: Study, finding: Finding, sampled: Sampling) -> Text {
+  at_end = enough_in(study.years, study, finding, sampled)
   plants = at_end.min() else return "no tested planting met the target"
   var ending = plants.with_noun("plant", "plants")
   if study.plantings.any(larger => larger > plants and not at_end.has(larger)) {
@@ -151,14 +151,14 @@ fn expected_ending(study: Study, finding: Finding, drawn: Sampling) -> Text {
     last = given else continue
     if judged.has(last) { continue }
     judged.add(last)
-    before = enough_in(last - 1, study, finding, drawn)
+    before = enough_in(last - 1, study, finding, sampled)
     if before.has(plants) { continue }
     needed = smallest_in_both(before, at_end)
     ending.add(" (in year {last - 1}, before {event}, it takes {needed})")
   }
 
   if study.target.scope is :library and finding.plan.reserve is not none {
-    growing = enough_growing(study, finding, drawn)
+    growing = enough_growing(study, finding, sampled)
     if not growing.has(plants) {
       ending.add(" (counting only growing plants, it takes {smallest_in_both(growing, at_end)})")
     }
@@ -183,12 +183,12 @@ fn expected_stale_note(study: Study, finding: Finding) -> Text {
   ""
 }
 
-fn expect_notes(study: Study, drawn: Sampling) {
-  findings = advice.compare(study, drawn)
-  report = render(study, drawn, findings, false)
+fn expect_notes(study: Study, sampled: Sampling) {
+  findings = advice.compare(study, sampled)
+  report = render(study, sampled, findings, false)
   for k, row in report.lines().last_items(findings.size) {
     stale = expected_stale_note(study, findings[k])
-    expect row.ends_with("  {expected_ending(study, findings[k], drawn)}{stale}")
+    expect row.ends_with("  {expected_ending(study, findings[k], sampled)}{stale}")
   }
 }
 

@@ -3,7 +3,7 @@ part proofs/stock
 
 import random { Rng }
 import ./column { Shed, has_masks, is_child, is_spliced, pair_in, run_start }
-import ./dice { Dice, seed_draws }
+import ./dice { Dice, seed_rolls }
 import ./genes { carries }
 import ./genome { Segment }
 import ./pairing { Layout, Pairing }
@@ -27,13 +27,14 @@ pub data Stock<width> {
   stored: List<List<u64>> = [],
 }
 
-spec data Draw { crossovers: List<u64>, masks: List<u64> }
+// One column's crossovers in one year, and the masks that were made of them.
+spec data Splicing { crossovers: List<u64>, masks: List<u64> }
 
 // The first planting is year 0.
 type Year = Int where 0 <= it <= plan.max_count
 
 // One trial of one planting, with a stock for each practice. A trial's crossovers are the same
-// under every practice, and drawing them is most of the work, so the stocks grow side by side.
+// under every practice, and rolling them is most of the work, so the stocks grow side by side.
 pub type Nursery<width> {
   pub readonly layout: Layout,
   pub readonly stocks: List<Stock<width>>,
@@ -44,9 +45,8 @@ pub type Nursery<width> {
   // One for each plan, with the parents of the plants that are growing now.
   pub readonly pairings: List<Pairing>,
 
-  // For each column, the crossovers that were drawn this year, and the masks that were made of
-  // them.
-  draws: ProofOnly<List<Draw>>,
+  // This year's, for each column.
+  splicings: ProofOnly<List<Splicing>>,
   dice: Dice,
 
   // These are only kept so that a year doesn't have to allocate. The spare column takes the runs of
@@ -84,18 +84,18 @@ pub fn Nursery.sow<width>(
 
   var rng = stream
   size = layout.size()
-  inbreeding_draws = List.filled_by(size, _ => u32(rng.below(share.whole)))
+  inbreeding_rolls = List.filled_by(size, _ => u32(rng.below(share.whole)))
   var dice = Dice(edit rng), pairings = List<Pairing>(), stocks = List<Stock<width>>()
   for practice in practices {
     pairing = pairings.find_where(known => known.plan == practice.plan) else pairings.size
     if pairing == pairings.size {
-      pairings.push(Pairing(layout, practice.plan, tape, size + seed_draws, rng))
+      pairings.push(Pairing(layout, practice.plan, tape, size + seed_rolls, rng))
     }
 
     stocks.push(Stock { practice, pairing, columns: [] })
   }
 
-  var runs = shed.take_column<width>(size), drawn = shed.take_column<width>(size)
+  var runs = shed.take_column<width>(size), founders = shed.take_column<width>(size)
   for k in 0..genome.size.ceil_div(width) {
     invariant stocks.size == practices.size and every s, stock in stocks {
       stock.is_for(practices[s], pairings)
@@ -108,11 +108,11 @@ pub fn Nursery.sow<width>(
       segment.frequencies.fill(edit dice, edit runs[run_start(size, word)..][..2 * size])
     }
 
-    column.gather<width>(runs, size, edit drawn)
+    column.gather<width>(runs, size, edit founders)
     for edit stock in stocks {
       var plants = shed.take_column<width>(size)
       inbreeding = settled_inbreeding(stock.practice.selfing)
-      column.inbreed<width>(drawn, inbreeding_draws, inbreeding, edit plants)
+      column.inbreed<width>(founders, inbreeding_rolls, inbreeding, edit plants)
       if stock.practice.plan.reserve is not none {
         var stored = shed.take_column<width>(size)
         stored.copy_from(plants)
@@ -128,10 +128,10 @@ pub fn Nursery.sow<width>(
     stocks,
     year: 0,
     pairings,
-    draws: proof_only([]),
+    splicings: proof_only([]),
     dice,
-    fathers: inbreeding_draws,
-    masks: drawn,
+    fathers: inbreeding_rolls,
+    masks: founders,
     spare: runs,
   }
 }
@@ -178,18 +178,19 @@ pub fn Nursery.grow<width>(edit self, genome: [Segment], tape: Tape) {
 
   // Each seed has one mask for its egg and one for its pollen, which run the whole length of its
   // strings, and every stock's seeds are spliced by them.
-  claim @draws.size == genome.size.ceil_div(width) and are_joined<width>(@draws, @layout.size())
+  claim @splicings.size == genome.size.ceil_div(width)
+    and are_joined<width>(@splicings, @layout.size())
   claim every k in 0..@stocks.size {
-    @stocks[k].follows_masks((old @stocks)[k], @pairings[@stocks[k].pairing], @draws)
+    @stocks[k].follows_masks((old @stocks)[k], @pairings[@stocks[k].pairing], @splicings)
   }
 
   @year += 1
-  @draws = proof_only([])
+  @splicings = proof_only([])
   @choose_parents(tape)
   spec chosen = @pairings
   for k in 0..genome.size.ceil_div(width) {
     invariant @year == old @year + 1 and @is_laid_out_as(old self) and identical(@pairings, chosen)
-    invariant @draws.size == k and are_joined<width>(@draws, @layout.size())
+    invariant @splicings.size == k and are_joined<width>(@splicings, @layout.size())
     invariant every s in 0..@stocks.size {
       every c in 0..@stocks[s].columns.size {
         (now, was) = (@stocks[s].columns[c], (old @stocks)[s].columns[c])
@@ -200,7 +201,7 @@ pub fn Nursery.grow<width>(edit self, genome: [Segment], tape: Tape) {
             (old @stocks)[s].stored_column(c),
             @pairings[@stocks[s].pairing],
             @stocks[s].practice.selfing,
-            @draws[c].masks,
+            @splicings[c].masks,
           )
         } else {
           now == was
@@ -208,7 +209,7 @@ pub fn Nursery.grow<width>(edit self, genome: [Segment], tape: Tape) {
       }
     }
 
-    @draw_masks(genome, k)
+    @roll_masks(genome, k)
     @breed_column(k)
   }
 
@@ -252,11 +253,12 @@ inline fn Nursery.choose_parents<width>(edit self, tape: Tape) {
   for edit pairing in @pairings { pairing.choose(@year, tape) }
 }
 
-inline fn Nursery.draw_masks<width>(edit self, genome: [Segment], k: Size) {
-  proved require @draws.size == k and are_joined<width>(@draws, @layout.size())
-  proved require k == 0 or @draws[k - 1].masks == @masks
-  claim @draws.size == k + 1 and are_joined<width>(@draws, @layout.size())
-  claim @draws[k].masks == @masks and every c in 0..k { @draws[c].masks == (old @draws)[c].masks }
+inline fn Nursery.roll_masks<width>(edit self, genome: [Segment], k: Size) {
+  proved require @splicings.size == k and are_joined<width>(@splicings, @layout.size())
+  proved require k == 0 or @splicings[k - 1].masks == @masks
+  claim @splicings.size == k + 1 and are_joined<width>(@splicings, @layout.size())
+  claim @splicings[k].masks == @masks
+    and every c in 0..k { @splicings[c].masks == (old @splicings)[c].masks }
 
   size = @layout.size()
   for word, segment in genome[k * width..].first_items(width) {
@@ -264,7 +266,7 @@ inline fn Nursery.draw_masks<width>(edit self, genome: [Segment], k: Size) {
   }
 
   column.make_masks<width>(@spare, size, k == 0, edit @masks)
-  @draws = proof_only(@draws + [Draw { crossovers: @spare, masks: @masks }])
+  @splicings = proof_only(@splicings + [Splicing { crossovers: @spare, masks: @masks }])
 }
 
 inline fn Nursery.breed_column<width>(edit self, k: Size) {
@@ -303,7 +305,7 @@ inline fn Stock.breed<width>(
 inline fn Nursery.renew_reserves<width>(edit self) {
   require @year > 0
   claim @is_laid_out_as(old self) and @year == old @year
-  claim identical(@pairings, old @pairings) and identical(@draws, old @draws)
+  claim identical(@pairings, old @pairings) and identical(@splicings, old @splicings)
   claim every s in 0..@stocks.size {
     @stocks[s].columns == (old @stocks)[s].columns
       and @stocks[s].is_renewed_on_time((old @stocks)[s], @year)
@@ -377,11 +379,11 @@ spec fn Stock.has_proper_parents<width>(
 }
 
 // In each column, every seed's masks follow its crossovers, and carry on from the column before.
-spec fn are_joined<width>(draws: [Draw], seeds: Int) -> Bool {
-  every k in 0..draws.size {
-    before = if k == 0 { none } else { some(draws[k - 1].masks[..]) }
+spec fn are_joined<width>(splicings: [Splicing], seeds: Int) -> Bool {
+  every k in 0..splicings.size {
+    before = if k == 0 { none } else { some(splicings[k - 1].masks[..]) }
     every i in 0..seeds {
-      has_masks<width>(draws[k].masks, i, draws[k].crossovers, seeds, before)
+      has_masks<width>(splicings[k].masks, i, splicings[k].crossovers, seeds, before)
     }
   }
 }
@@ -390,21 +392,23 @@ spec fn Stock.follows_masks<width>(
   self,
   before: Stock<width>,
   pairing: Pairing,
-  draws: [Draw],
+  splicings: [Splicing],
 ) -> Bool {
-  @columns.size == draws.size and before.columns.size == draws.size and every k in 0..draws.size {
-    every i in 0..pairing.layout.size() {
-      father = pairing.father(i, before.practice.selfing)
-      is_spliced<width>(
-        @columns[k],
-        i,
-        before.parents_of(pairing, i, k),
-        pairing.mothers[i],
-        father,
-        draws[k].masks,
-      )
+  @columns.size == splicings.size
+    and before.columns.size == splicings.size
+    and every k in 0..splicings.size {
+      every i in 0..pairing.layout.size() {
+        father = pairing.father(i, before.practice.selfing)
+        is_spliced<width>(
+          @columns[k],
+          i,
+          before.parents_of(pairing, i, k),
+          pairing.mothers[i],
+          father,
+          splicings[k].masks,
+        )
+      }
     }
-  }
 }
 
 // No trait appears from nowhere. A plant has one only if last year it was in the same garden, or in

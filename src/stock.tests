@@ -3,7 +3,7 @@ import ./genes { Pair }
 import ./plan { Count, Reserve, Swap, alone }
 import ./tape { Spacing }
 
-// With nothing on the tape, a nursery draws from its stream as it goes.
+// With nothing on the tape, a nursery rolls its numbers as it goes.
 fn blank_tape() -> Tape { Tape(Spacing(0)) }
 
 // Returns a nursery with just one stock.

@@ -1,10 +1,12 @@
-// The start of a trial's random stream, drawn in advance. Every planting and plan chooses its
-// parents from that same stream, so it's only drawn once, and eight stretches at a time.
+// The start of a trial's random stream, rolled in advance. Every planting and plan chooses its
+// parents from that same stream, so it's only rolled once, and eight stretches at a time.
+//
+// One random number is a roll. A draw is always of seed from a reserve.
 import random { Rng }
 import ./dice { Dice, Row, lanes }
 import ./share { Share }
 
-// The draws that each lane makes between one store and the next.
+// The rolls that each lane makes between one store and the next.
 const stride = 16
 
 // The stream's step is a linear map, and this is its characteristic polynomial, without the x^256.
@@ -20,9 +22,9 @@ pub type Spacing {
   terms: List<Row>,
 }
 
-// The tape will have at least this many draws.
-pub fn Spacing.new(draws: Size) -> Spacing {
-  lane_size = draws.ceil_div(lanes).round_up(stride)
+// The tape will have at least this many rolls.
+pub fn Spacing.new(rolls: Size) -> Spacing {
+  lane_size = rolls.ceil_div(lanes).round_up(stride)
   var terms = List.filled(min(256, lanes * lane_size), [u64(0); lanes])
 
   // Taking n steps is the same as applying x^n, modulo the step's polynomial.
@@ -53,8 +55,8 @@ pub type Tape {
   starts: Dice,
   recorded: List<u32>,
 
-  // `Rng.below` skips about one draw in 30 trillion when it's asked for a share. If there may be
-  // such a draw on the tape, none of it is used.
+  // `Rng.below` skips about one roll in 30 trillion when it's asked for a share. If there may be
+  // such a roll on the tape, none of it is used.
   is_usable: Bool,
 }
 
@@ -64,8 +66,8 @@ pub fn Tape.new(spacing: Spacing) -> Tape {
   Tape { spacing, starts: Dice.in_step(random.new(0)), recorded, is_usable: false }
 }
 
-// Each is a draw of the stream, shortened as `shorten` says.
-pub fn Tape.draws(self) -> [u32] {
+// Each is a roll of the stream, shortened as `shorten` says.
+pub fn Tape.rolls(self) -> [u32] {
   @recorded[..if @is_usable { @recorded.size } else { 0 }]
 }
 
@@ -81,10 +83,10 @@ pub simd fn Tape.record(edit self, stream: Rng) {
   for at in 0..lane_size by stride {
     var rows = [[u32(0); lanes]; stride]
     for step in 0..stride {
-      draws = dice.roll_as_rng()
+      rolls = dice.roll_as_rng()
       for k in 0..lanes {
-        least[k] = min(least[k], draws[k] *% share.whole)
-        rows[step][k] = shorten(draws[k])
+        least[k] = min(least[k], rolls[k] *% share.whole)
+        rows[step][k] = shorten(rolls[k])
       }
     }
 
@@ -97,43 +99,43 @@ pub simd fn Tape.record(edit self, stream: Rng) {
   @is_usable = least.all(remainder => remainder >= share.whole)
 }
 
-// Returns the stream as it is after this many draws.
+// Returns the stream as it is after this many rolls.
 pub fn Tape.stream_at(self, position: Size) -> Rng {
-  require position < @draws().size
+  require position < @rolls().size
 
   var rng = @starts.rng(position / @spacing.lane_size)
   for _ in 0..position % @spacing.lane_size { _ = rng.next() }
   rng
 }
 
-// Returns a draw's top 32 bits. They're rounded up if they'd otherwise stand for a smaller share
-// than the whole draw does.
-inline fn shorten(draw: u64) -> u32 {
-  claim scale(result, share.whole) == draw.mul_high(share.whole)
-  claim (draw >> 32) <= result <= (draw >> 32) + 1
+// Returns a roll's top 32 bits. They're rounded up if they'd otherwise stand for a smaller share
+// than the whole roll does.
+inline fn shorten(roll: u64) -> u32 {
+  claim scale(result, share.whole) == roll.mul_high(share.whole)
+  claim (roll >> 32) <= result <= (roll >> 32) + 1
 
-  is_carried = draw *% share.whole < (draw & 0xffff_ffff) *% share.whole
-  u32((draw >> 32) + if is_carried { 1 } else { 0 })
+  is_carried = roll *% share.whole < (roll & 0xffff_ffff) *% share.whole
+  u32((roll >> 32) + if is_carried { 1 } else { 0 })
 }
 
-// Returns what `Rng.below(count)` makes of a shortened draw. That's exact for a share, and for any
-// other count unless the draw `is_doubtful`.
-pub inline fn scale(draw: u32, count: u32) -> u32 {
+// Returns what `Rng.below(count)` makes of a shortened roll. That's exact for a share, and for any
+// other count unless the roll `is_doubtful`.
+pub inline fn scale(roll: u32, count: u32) -> u32 {
   claim result < count or count == 0
 
-  u32((u64(draw) * u64(count)) >> 32)
+  u32((u64(roll) * u64(count)) >> 32)
 }
 
-// Returns the least shortened draw that stands for this share.
-pub inline fn least_draw(part: Share) -> u32 {
+// Returns the least shortened roll that stands for this share.
+pub inline fn least_roll(part: Share) -> u32 {
   require part < share.whole
-  claim every draw: u32 { (draw < result) == (scale(draw, share.whole) < part) }
+  claim every roll: u32 { (roll < result) == (scale(roll, share.whole) < part) }
 
   u32((part << 32).ceil_div(share.whole))
 }
 
-// Returns how far past the last boundary between two results a draw is, give or take `count`.
-pub inline fn margin(draw: u32, count: u32) -> u32 { draw *% count +% count }
+// Returns how far past the last boundary between two results a roll is, give or take `count`.
+pub inline fn margin(roll: u32, count: u32) -> u32 { roll *% count +% count }
 
-// The draw is so near a boundary that the bits which were dropped could change the result.
+// The roll is so near a boundary that the bits which were dropped could change the result.
 pub inline fn is_doubtful(margin: u32, count: u32) -> Bool { u64(margin) <= 2 * u64(count) }

@@ -3,10 +3,10 @@ import parallel
 import random
 import ./column { Shed }
 import ./crop { Crop }
-import ./dice { seed_draws }
+import ./dice { seed_rolls }
 import ./genome { Segment }
 import ./ledger { Ledger, Survey }
-import ./pairing { Layout, draws_needed, gains_from_tape }
+import ./pairing { Layout, rolls_needed, gains_from_tape }
 import ./plan { Count, alone }
 import ./stock { Nursery }
 import ./study { Practice, Study }
@@ -21,7 +21,7 @@ const most_batches = 64
 // Stocks grow side by side only as far as they fit in this much memory, on each core.
 const nursery_bytes = 32 << 20
 
-// A tape holds up to this many draws, in 4 MB. A trial that needs more draws the rest as it goes.
+// A tape holds up to this many rolls, in 4 MB. A trial that needs more makes the rest as it goes.
 const longest_tape = 1 << 20
 
 pub data Sampling { trials: Count, seed: Int }
@@ -165,16 +165,16 @@ fn Setup.batch_count(self) -> Int {
   (totals_bytes / max(1, batch_bytes)).clamp(fewest_batches, most_batches)
 }
 
-// Returns how many draws a trial is likely to read from its tape.
+// Returns how many rolls a trial is likely to read from its tape.
 fn tape_size(study: Study) -> Size {
   var size: Size = 0
   for plants in study.plantings {
     layout = Layout { growers: study.growers, plants }
 
     // A planting that would run off the tape within two years gains nothing from it.
-    if draws_needed(layout, alone, 1) > longest_tape / 2 { continue }
+    if rolls_needed(layout, alone, 1) > longest_tape / 2 { continue }
     for plan in study.plans.filter(plan => gains_from_tape(layout, plan)) {
-      needed = layout.size() + seed_draws + draws_needed(layout, plan, study.years)
+      needed = layout.size() + seed_rolls + rolls_needed(layout, plan, study.years)
       size = max(size, Size(min(needed, longest_tape)))
     }
   }

@@ -1,19 +1,19 @@
 // What the stages of `from_runs` have done.
 part of column
 
-// Lane `k` of these rows has the string whose draws are at `draw` in each run.
+// Lane `k` of these rows has the string whose words are at `offset` in each run.
 spec fn is_lane<width>(
   rows: [Row; width],
   k: Int,
   runs: [u64],
   plants: Size,
-  draw: Int,
+  offset: Int,
   last: u64,
   convert: fn(u64, u64) -> u64,
 ) -> Bool {
   every word in 0..width {
     rows[word][k] == convert(
-      runs[run_start(plants, word) + draw],
+      runs[run_start(plants, word) + offset],
       if word > 0 { rows[word - 1][k] } else { last },
     )
   }
