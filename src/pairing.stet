@@ -10,6 +10,14 @@ import ./tape { Tape, is_doubtful, margin, scale }
 const batch = 16
 type Batch = [u32; batch]
 
+// A reader takes a whole batch even for the last seed. That's up to four rolls for each of its
+// seeds, and a pool looks at four more, so the tape needs this many to spare, in whole batches.
+const overrun_rolls = 5 * batch
+
+// A pool's next batch can't be loaded until this one shows where it starts, so the tape is fetched
+// this far ahead. Eight full batches, or 2 KB, gives it time to reach the cache.
+const prefetch_rolls = 8 * 4 * batch
+
 // Every grower has a garden of the same size, and the gardens' plants are stored end to end.
 pub data Layout { growers: Count, plants: Count } where i128(growers) * plants <= plan.max_count
 
@@ -90,14 +98,21 @@ pub fn gains_from_tape(layout: Layout, plan: Plan) -> Bool {
   layout.plants > 1 and layout.size() >= batch / 2
 }
 
-// Returns a number of rolls that will nearly always be enough for all of these years.
+// Returns a number of rolls that will nearly always be enough for all of these years. Running out
+// only costs time, since the stream takes over.
 pub fn rolls_needed(layout: Layout, plan: Plan, years: Count) -> i128 {
-  needed = 3 * i128(layout.size()) * years + 5 * batch
+  needed = 3 * i128(layout.size()) * years + overrun_rolls
   swap = plan.swap else return needed
+
+  // In a swap's year each seed has one more roll, and in a pool each swapped seed has yet another.
   seeds = i128(layout.size()) * (years / swap.interval)
   match swap.route {
     :ring => needed + seeds
-    :pool => needed + seeds + seeds * swap.chance / share.whole + seeds / 64 + batch
+    :pool => {
+      // Chance may swap more than the average, so allow for a 64th of the seeds and a batch more.
+      allowance = seeds / 64 + batch
+      needed + seeds + seeds * swap.chance / share.whole + allowance
+    }
   }
 }
 
@@ -345,7 +360,7 @@ simd fn Pairing.read_pool(edit self, limit: u32, rolls: [u32]) -> Size? {
     at += Int(is_swapped)
     if rolls.size - at < 4 * batch + 4 { return none }
     part = rolls[at..][..4 * batch + 4]
-    for line in 0..3 { rolls.prefetch(at + 512 + batch * line) }
+    for line in 0..3 { rolls.prefetch(at + prefetch_rolls + batch * line) }
 
     var gardens = @homes_at(seed)
     other = scale(part[0], donors) * plants

@@ -123,6 +123,9 @@ pub fn Nursery.sow<width>(
     }
   }
 
+  // Sowing has finished with its three working lists, and they're just the sizes that growing
+  // needs. So they're reused to save allocating, and each year overwrites them before it reads
+  // them.
   Nursery {
     layout,
     stocks,
