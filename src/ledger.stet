@@ -33,6 +33,9 @@ pub type Ledger {
   // The year of each recheck that applies.
   recheck_years: PerRecheck<Count?>,
 
+  // None is before this year. They come late in a study, so most years needn't look at each.
+  rechecks_from: Count,
+
   // For each census year, the crops that have been counted. Only proofs keep them.
   pub readonly crops: ProofOnly<List<List<Crop>>>,
 
@@ -40,6 +43,9 @@ pub type Ledger {
   pub readonly recheck_crops: ProofOnly<List<List<Crop>>>,
 }
   claim @recheck_crops.size == recheck_count
+  claim every due in @recheck_years {
+    if due is some(year) { year >= @rechecks_from }
+  }
 
 pub spec fn Ledger.is_true_of(
   self,
@@ -148,9 +154,16 @@ pub fn Ledger.new(study: Study, years: [Count], practice: Practice) -> Ledger {
     lost_by_group: List.filled(study.groups.size, 0),
   }
 
+  recheck_years = arrays.map(Recheck.all, recheck => recheck.year(study, practice.plan))
+  var rechecks_from: Count = plan.max_count
+  for due in recheck_years {
+    if due is some(year) { rechecks_from = min(rechecks_from, year) }
+  }
+
   Ledger {
     totals,
-    recheck_years: arrays.map(Recheck.all, recheck => recheck.year(study, practice.plan)),
+    recheck_years,
+    rechecks_from,
     crops: proof_only(years.map(_ => no_crops())),
     recheck_crops: proof_only(Recheck.all.map(_ => no_crops())),
   }
@@ -227,8 +240,9 @@ inline fn Survey.count_by_group<width>(
   traits: [u64; width],
   edit counts: [Int],
 ) {
-  for word, parts in @group_parts[column * width..].first_items(width) {
-    for part in parts {
+  for word in 0..width {
+    if traits[word] == 0 { continue }  // That includes any word beyond the last trait.
+    for part in @group_parts[column * width + word] {
       counts[part.group] += (traits[word] & part.traits).count_ones()
     }
   }
@@ -325,6 +339,7 @@ pub inline fn Ledger.add_rechecks<width>(
     crops == if @recheck_years[k] == nursery.year { was + [crop] } else { was }
   }
 
+  if nursery.year < @rechecks_from { return }
   for recheck in Recheck.all {
     if @recheck_years[Int(recheck)] == nursery.year {
       @add_recheck(recheck, survey, nursery, stock)
