@@ -1,42 +1,77 @@
 # How Many Plants to Save
 
-A command for a community seed library. It breeds simulated seed stocks for decades, compares plans
-for swapping and storing seed by the traits that they lose, and recommends how many plants each
-grower should save seed from.
+This command tells a community seed library how many plants each of its growers should save seed
+from. A small planting loses rare traits by chance, a few each year. The command breeds simulated
+gardens for decades, compares plans for swapping and storing seed by the traits that they lose, and
+recommends a number of plants for each plan.
+
+## A first study
+You describe your library in a text file, which is called a study. This one is studies/squash.txt:
+
+    growers 4
+    years 20
+    plantings 20 40 80 160
+    selfing 10%
+    traits 20 at 30% common genes
+    traits 20 at 5% rare genes
+    plan alone
+    plan pool 10% every year
+    target every grower keeps 75% of traits in 90% of trials
+
+Four growers keep a crop for 20 years, and 10% of its seeds are self-pollinated. It has 40 traits,
+half of which are rare. A *planting* is the number of plants in each garden, and the study tries four
+of them under two *plans*. Either every grower keeps their own seed, or each year 10% of it comes
+from the other growers. A *trial* is one simulated run of all 20 years. The *target* says what's good
+enough: in 90% of the trials, every grower has to end with 75% of the traits.
+
+Build the program with Stet and run the study, from the top of this project:
 
     stet build
-    tmp/main studies/heirloom.txt
+    tmp/main studies/squash.txt
 
-That study breeds 670 million plants in 60,000 trials, and takes about a second on four cores. The
-report has a table for each plan at each selfing rate, and ends with the recommendations:
+The second command prints this report:
+
+    4 growers, 40 traits, 20 years. 2,000 trials of each planting, from seed 1.
+    Target: every grower keeps 75% of traits in 90% of trials.
+    Losses are average numbers of traits.
+    A trait is at risk if a grower still has it at the end, but in at most 3 plants.
+
+    Selfing 10%, plan alone
+            lost by a grower  lost by the library   traits     trials
+    plants      yr 10  yr 20         yr 10  yr 20  at risk  on target
+        20      16.56  22.10          5.35   9.32     2.34          0  missed
+        40      10.86  15.77          1.61   4.75     2.17          0  missed
+        80       5.65  10.08          0.12   1.17     1.81        206  missed
+       160       1.65   5.04          0.00   0.08     1.59      1,963  met
 
     Selfing 10%, plan pool 10% every year
-                 lost by a grower    lost by the library   traits     trials
-    plants    yr 10  yr 20  yr 30    yr 10  yr 20  yr 30  at risk  on target
-        10    29.48  33.67  36.80    12.29  20.84  26.98    11.58          0  missed
-        20    17.84  21.98  25.24     4.94  11.46  16.55    12.01          0  missed
-        40     8.45  11.65  14.37     0.93   4.20   7.73     9.87        795  missed
-        80     2.34   4.20   6.05     0.07   0.70   2.08     7.02      2,000  met
-       160     0.25   0.65   1.26     0.00   0.04   0.22     3.12      2,000  met
+            lost by a grower  lost by the library   traits     trials
+    plants      yr 10  yr 20         yr 10  yr 20  at risk  on target
+        20      10.78  13.42          5.57   9.91     6.04         33  missed
+        40       5.56   8.13          1.55   4.93     5.02      1,321  missed
+        80       1.59   3.31          0.16   1.29     4.22      1,998  met
+       160       0.12   0.54          0.00   0.08     1.71      2,000  met
 
     Recommendation: the smallest tested planting that met the target
-    selfing  plan                    each grower should save seed from
-        10%  alone                   no tested planting met the target
-        10%  ring 10% every 5 years  160 plants
-        10%  pool 10% every year     80 plants
-        95%  alone                   no tested planting met the target
-        95%  ring 10% every 5 years  no tested planting met the target
-        95%  pool 10% every year     160 plants
+    selfing  plan                 each grower should save seed from
+        10%  alone                160 plants
+        10%  pool 10% every year  80 plants
 
-The last year decides the recommendation, and a swap shortly before it can hide that the gardens
-fail between swaps. So a plan that swaps every 2 years or more is also judged in the year before its
-last swap, by the same trials and target, just as if the study had ended then. If the recommended
-planting missed in that year, its row gives the smallest one that met the target in both years, or
-says that none did:
+**Start at the bottom.** Growers who work alone should each save seed from 160 plants, and 80 are
+enough if they pool it. Only the plantings that you list are tried, so a number in between might do
+too. If none is enough, the row says `no tested planting met the target`.
 
-    50 plants (in year 29, before the last swap, it takes 100)
-    50 plants (in year 29, before the last swap, it takes more than was tested)
+The tables above that show why. There's one for each plan at each selfing rate, with a row for each
+planting. Take the row for 80 plants under `plan alone`:
 
+- `lost by a grower` is the average number of traits that are gone from one garden. That's 5.65 of
+  the 40 in year 10, and 10.08 in year 20.
+- `lost by the library` counts those that are gone from every garden, which is only 1.17 in year 20.
+- `traits at risk` says that a grower ends with another 1.81 traits in three plants or fewer.
+- `trials on target` says that every grower kept 75% of the traits in only 206 of the 2,000 trials.
+  The target needs 1,800, so this planting `missed`.
+
+## Options and exit codes
 `--trials N` sets the number of trials of each planting (2,000), `--seed N` chooses other random
 numbers, and `--by-trait` also shows how often each trait was lost. A study named `-` is read from
 standard input. The exit code is 0 for a report, even if no planting met the target, 1 for a mistake
@@ -46,24 +81,6 @@ in the study, 2 for a wrong option or an unreadable file, and 3 if the report co
 A study has one setting on each line, in any order, and `#` starts a comment. It needs `growers`,
 `plantings`, `selfing`, a `target`, and at least one trait and one plan. Counts are
 written in digits alone, as in `1000`, and a no-break space (U+00A0) is read as an ordinary one.
-
-An ordinary space always separates two plantings, so `plantings 1 280` tries 1 and 280. But a
-spreadsheet may write 1,280 with a no-break space. So among the numbers of a `plantings` line, one
-that has a digit before it and exactly three digits after it is refused:
-
-    line 2: a no-break space before three digits may mark thousands. Remove it, or retype it as an ordinary space
-
-Each `trait` or `traits` line needs a name of its own. Names are compared as they'd be printed, so
-capitals matter and extra spaces don't. Invisible direction marks (U+200E, U+200F and U+061C) are
-dropped. If that leaves nothing of a name, its `trait`, `traits` or `must-keep` line is refused just
-as if it had none. Only direction marks are dropped, so a name that's just a zero-width space
-(U+200B) is accepted, and looks blank in the report.
-
-A name can't hold a `#`, so write `accession 12`, and not `accession #12`. A `trait`, `traits` or
-`must-keep` line is refused if its first `#` is directly followed by a digit, 0 to 9. Every other `#`
-starts a comment, as in `accession # 12`.
-
-    line 8: a name can't hold a #. Remove it, or put a space after it to start a comment
 
 | Line | Meaning |
 |-|-|
@@ -83,6 +100,27 @@ starts a comment, as in `accession # 12`.
 | `crossover 10%` | The chance of a crossover between neighboring traits on a chromosome (10%) |
 | `at-risk 3` | A trait that's left in no more than this many plants is at risk (3) |
 | `shelf-life 10` | How many years stored seed lasts. It's needed if any plan has a reserve, and otherwise changes nothing |
+
+A plan that swaps needs at least two growers, no trait may start at 0%, and `crossover` is at most
+50%.
+
+An ordinary space always separates two plantings, so `plantings 1 280` tries 1 and 280. But a
+spreadsheet may write 1,280 with a no-break space. So among the numbers of a `plantings` line, one
+that has a digit before it and exactly three digits after it is refused:
+
+    line 2: a no-break space before three digits may mark thousands. Remove it, or retype it as an ordinary space
+
+Each `trait` or `traits` line needs a name of its own. Names are compared as they'd be printed, so
+capitals matter and extra spaces don't. Invisible direction marks (U+200E, U+200F and U+061C) are
+dropped. If that leaves nothing of a name, its `trait`, `traits` or `must-keep` line is refused just
+as if it had none. Only direction marks are dropped, so a name that's just a zero-width space
+(U+200B) is accepted, and looks blank in the report.
+
+A name can't hold a `#`, so write `accession 12`, and not `accession #12`. A `trait`, `traits` or
+`must-keep` line is refused if its first `#` is directly followed by a digit, 0 to 9. Every other `#`
+starts a comment, as in `accession # 12`.
+
+    line 8: a name can't hold a #. Remove it, or put a space after it to start a comment
 
 ## Keeping a reserve
 A reserve is seed that the library stores for later years. studies/reserve.txt tries three of them
@@ -131,27 +169,35 @@ that the reserve's parents carry, if the reserve could still be sown next year. 
 columns, its target and `--by-trait`. "At risk" counts growing plants alone, so a trait that the
 library has only in reserve is at risk.
 
-**Notes.** A plan that draws every 2 years or more is also judged in the year before its last draw,
-just as for a swap, but separately. If both are the same year, only the swap's note is given. If the
-seed is too old for a draw, the row ends with the first such year, even if no planting met the
-target. Both notes go by the calendar, even at 0%, and the last draw counts even if it's too old.
+## Notes on a recommendation
+The last year decides the recommendation, but it can flatter a planting. So some plans are also
+judged in other ways, by the same trials and target. Each of those is a *recheck*, and its note says
+that the recommended planting missed the target in it. The note then gives the smallest planting that
+met the target both ways, or says `it takes more than was tested`. An earlier year is judged just as
+if the study had ended then.
 
-**Draws that start again can hide a bad stretch.** They start again at a draw whose seed is young
-enough, if it was too old for the draw that was due before. That goes by the calendar too, even at 0%
-and for yearly draws. The year before they last start again is judged just as for the last swap. Its
-note follows the last draw's, and is left out if that or the swap's gives the same year:
+A row's notes are printed in this order. Numbers 2 to 5 are the rechecks.
 
-    80 plants (in year 30, before draws start again, it takes 200)
-    80 plants (in year 30, before draws start again, it takes more than was tested)
+1. `(but a larger planting missed)` warns that the recommended planting may have been lucky. It's
+   still recommended, though a larger one missed the target.
+2. `(in year 29, before the last swap, it takes 100)` means that the gardens fail between swaps, and
+   a swap shortly before the end hides that. A plan gets this recheck if it swaps every 2 years or
+   more.
+3. `(in year 29, before the last draw, it takes 200)` means the same of draws from the reserve. A plan
+   gets this recheck if it draws every 2 years or more. The last draw counts even if its seed is too
+   old.
+4. `(counting only growing plants, it takes 160)` means that the library meets its target only
+   through stored seed, which may be about to expire or to be replaced. A plan gets this recheck of
+   its last year if it has a reserve, and the target is for `the library`.
+5. `(in year 30, before draws start again, it takes 200)` means that fresh seed hides a bad stretch.
+   Draws start again at a draw whose seed is young enough, if it was too old for the draw that was
+   due before. Any plan in which that happens is rechecked in the year before it last does, even if
+   it draws every year.
+6. `(the reserve was too old to sow in year 11)` gives the first year in which a draw was due, but
+   the seed was past its shelf life. It's printed even if no planting met the target.
 
-**Stored seed can hide failing gardens.** The library may meet its target only through seed that's
-about to expire, or to be replaced at a renewal. So with a `the library` target, a reserve plan's
-last year is also judged by its growing plants alone, with the same trials and target. If the
-recommended planting missed that way, its row gives the smallest one that met the target both ways,
-or says that none did. This note comes before the one about old seed:
-
-    10 plants (counting only growing plants, it takes 160)
-    10 plants (counting only growing plants, it takes more than was tested)
+A recheck's note is left out if an earlier note gives the same year. Swaps and draws go by the
+calendar here, so they count even at 0%.
 
 ## Naming a trait that must be kept
 A variety is often grown for one trait, which a share of all traits doesn't protect. At the 80 plants
@@ -188,12 +234,12 @@ and then exits with 102 or is killed by the system, with no report.
 ## The model
 Each plant is two bit strings, with a bit for each trait. Each year, every garden is replaced by the
 same number of seedlings. A seedling's mother is any plant in the garden that its seed came from.
-Its father is the same plant at the selfing rate, and otherwise another one in that garden. Each
-parent's two strings are spliced by a crossover mask to make one of the seedling's. A trait is lost
-when no plant has a copy, visible or not. There's no selection, mutation or crop failure, so treat
-the recommendation as a floor.
+Its father is the same plant at the selfing rate, and otherwise another one in that garden, though a
+plant that's alone always selfs. Each parent's two strings are spliced by a crossover mask to make
+one of the seedling's. A trait is lost when no plant has a copy, visible or not. There's no selection,
+mutation or crop failure, so treat the recommendation as a floor.
 
-The first planting is drawn from the starting frequencies. For a selfing rate s, a plant in it has
+The first planting is made from the starting frequencies. For a selfing rate s, a plant in it has
 two identical strings with a chance of s / (2 - s), as in a crop that has always selfed that much.
 
 ## Why it's fast
@@ -209,10 +255,9 @@ seconds and 11 MB with AVX-512, and about twice as long with only AVX2.
 None of that changes a figure. src/plain.tests has a plain version that uses the same numbers.
 
 ## What's proved
-`stet prove` proves all of these, for every study and seed, in runs that finish.
-
-The proofs are about the study as the program read it. It's only tested that this is what your file
-says, with no setting or `must-keep` line dropped or misread.
+`stet prove` proves all of these, for every study and seed, in runs that finish. The proofs are about
+the study as the program read it, and they say what can happen, but not how often. The next section
+lists what they leave out.
 
 **A year's breeding** (src/stock.stet)
 - Every bit of one of a seed's strings is from the same position in one of its mother's two, and
@@ -229,11 +274,6 @@ says, with no setting or `must-keep` line dropped or misread.
 - A trial keeps its plan and selfing rate throughout, and breeds one generation a year. At 100%
   selfing every plant is selfed, and at 0% none is unless it's alone in its garden.
 
-These say what can happen, but not how often. So it's only tested that every plant is as likely to
-be a parent, that each trait starts at its own frequency, that the traits are divided among your
-chromosomes, and that swaps, draws, crossovers and selfing between 0% and 100% happen at your rates.
-Every figure depends on those.
-
 **The figures** (src/crop.stet says what they mean, and src/advice.stet has the claims)
 - A grower has lost a trait just when no plant in their garden carries it. The library has lost it
   just when every grower has, and it isn't in a reserve that's young enough to sow next year.
@@ -244,9 +284,6 @@ Every figure depends on those.
   asked for. Losses are counted in each year that's shown. Traits at risk and trials on target are
   counted in the study's last year.
 
-It's only tested that each trial has its own random numbers, that `--seed` chooses them, and that
-the totals for `--by-trait` are right.
-
 **The recommendation** (src/advice.stet, src/report.stet and src/main.stet)
 - It's the smallest of the study's plantings that was on target in the target's share of the trials,
   and there's none only if none was.
@@ -254,45 +291,43 @@ the totals for `--by-trait` are right.
   planting ended with every `must-keep` trait growing in every garden.
 - The report ends with a table that has a row for each plan at each selfing rate. The row gives that
   planting, with a warning just if a larger one missed, or says that none met the target.
-- A row has the note about the last swap just if its plan swaps every 2 years or more, and its
-  planting missed the target in the year before the last swap. That year's successes are an exact
-  count over as many trials. The note gives the year, and the smallest planting that met the target
-  in both years, which is always a larger one, or says that none did.
-- The same goes for the note about the last draw, except that it's left out if the swap's note gives
-  the same year. It also goes for the note about draws that start again, for any plan in which they
-  do, except that it's left out if either of those notes gives the same year.
-- A row has the note about growing plants just if the target is the library's, its plan has a
-  reserve, and its planting missed the target in the last year when stored seed isn't counted. Those
-  successes are an exact count over the same trials. The note gives the smallest planting that met
-  the target both ways, which is always a larger one, or says that none did.
+- A row has a recheck's note just if its plan and target get that recheck, its planting missed the
+  target in it, and no earlier note gives the same year. The recheck's successes are an exact count
+  over as many trials, and for growing plants over the very same ones.
+- That note gives the smallest planting that met the target both ways, which is always a larger one,
+  or says that none did. If it gives a year, that's the one which was judged.
 - A row says that the reserve was too old just if a draw fell due while the seed was past its shelf
   life. It gives the first such year.
 - No other report is printed, and this one is for your study and the trials that you asked for.
-
-That table's layout, and its spelling of a plan or a percentage, are only tested. So is everything
-that's printed above it, including the averages, `met` and `missed`, and the `Must keep:` lines.
 
 **A study** that's accepted has a planting, a selfing rate, a plan and a trait. No lone grower
 swaps, no plan's first swap or draw is after the study's end, no trait starts at 0%, no trait's name
 is empty, no two `trait` or `traits` lines have the same name, each `must-keep` name is one of
 theirs, and `crossover` is at most 50%. Its gardens hold at most 4,294,967,295 plants, which may not
-fit in memory. It's only tested that a line which breaks these rules is refused and not just skipped,
-that direction marks are dropped, that names which print alike count as the same, and that a good
-study is accepted. So are the refusals of a `#` before a digit and of a no-break space that may mark
-thousands.
+fit in memory.
 
 ## What's only tested
-- The rates of founding, selfing, crossing over and swapping, against textbook genetics and a plain
-  model that has a Bool for each gene. Also that parents and a pool's donors are chosen evenly.
-- The rate of drawing, that a drawn seed's garden is chosen evenly, and that a reserve at 0% changes
-  no grower's figures.
-- That naming a trait changes no figure for traits lost or at risk.
-- That the tape gives the same parents as the stream.
-- Every total, including each trait's losses, against the plain version, on real and generated
-  studies.
-- That the year before the last swap or draw, or before draws start again, is judged just as in a
-  study that ends then.
-- That a seed gives the same report on one core as on several, and the same figures as before.
-- Reading a study, the messages for its mistakes, and the rest of the report.
+`stet test --scripts` runs the tests. None of these is proved:
+
+- **The rates, on which every figure depends.** Each trait starts at its own frequency, and the traits
+  are divided among your chromosomes. Swaps, draws, crossovers and selfing between 0% and 100% happen
+  at your rates. Parents, a pool's donors and a drawn seed's garden are chosen evenly. The tests
+  use textbook genetics, and a plain model that has a Bool for each gene.
+- **The random numbers.** Each trial has its own, `--seed` chooses them, and the tape gives the same
+  parents as the stream. A seed gives the same report on one core as on several, and the same figures
+  as in earlier versions.
+- **The totals for `--by-trait`.** They're compared with the plain version's, as is every other total,
+  on real and generated studies.
+- **How two studies compare.** A reserve at 0% changes no grower's figures. Naming a trait changes no
+  figure for traits lost or at risk. A recheck of an earlier year agrees with a study that ends then.
+- **Reading a study.** The program reads what your file says, with no setting or `must-keep` line
+  dropped or misread. A good study is accepted, and a line that breaks a rule is refused with the right
+  message, and not just skipped. That includes a `#` before a digit, and a no-break space that may mark
+  thousands. Direction marks are dropped, and names that print alike count as the same.
+- **The rest of the report.** That's the last table's layout, its spelling of a plan or a percentage,
+  and everything above it, including the averages, `met` and `missed`, and the `Must keep:` lines.
+
+A module's tests are beside it in src/. Those of the whole command are in src/main.tests and, by
+subject, in src/command/. The scripts in test/ run the built program.
 
 Indexes, arithmetic and each `require` are checked at run time wherever they aren't proved safe.
