@@ -50,8 +50,6 @@ pub simd fn make_masks<width>(crossovers: [u64], plants: Size, is_first: Bool, e
     crossover_mask(word, previous)
   })
 
-  prove every word in 0..width { run_start(plants, word) == word * (crossovers.size / width) }
-
   // Without this step, the proof takes the long search.
   prove every i in 0..plants {
     has_masks<width>(masks, i, crossovers, plants, if is_first { none } else { some(old masks) })
@@ -171,6 +169,7 @@ inline fn convert_rows<width>(
     start = run_start(plants, word) + first
     spec previous = row
     for k in 0..lanes {
+      // The lanes before this one are converted, and the rest are untouched.
       invariant every done in 0..k { row[done] == convert(runs[start + done], previous[done]) }
       invariant every later in k..lanes { row[later] == previous[later] }
 

@@ -239,6 +239,7 @@ fn Pairing.roll_year(edit self, swap: Swap?, edit stream: Rng) {
   Layout { growers, plants } = @layout
   var rng = stream
   for grower in 0..growers {
+    // The earlier gardens' seeds have their parents.
     invariant @has_matched(open_route(swap), grower * plants)
 
     for seed in grower * plants..(grower + 1) * plants {

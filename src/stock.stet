@@ -192,6 +192,7 @@ pub fn Nursery.grow<width>(edit self, genome: [Segment], tape: Tape) {
   @choose_parents(tape)
   spec chosen = @pairings
   for k in 0..genome.size.ceil_div(width) {
+    // Every column is bred from the same parents.
     invariant @year == old @year + 1 and @is_laid_out_as(old self) and identical(@pairings, chosen)
     invariant @splicings.size == k and are_joined<width>(@splicings, @layout.size())
     invariant every s in 0..@stocks.size {

@@ -197,6 +197,7 @@ fn Setup.run_trial(
   // Plantings are in rising order. Starting from the largest, each fits in the last one's columns.
   var shed = Shed()
   for i, plants in reverse @survey.study.plantings {
+    // The larger plantings have had this trial.
     invariant every j in 0..ledgers.size {
       @has_run_planting(ledgers[j], @survey.study.plantings[j], if j < i { done } else { done + 1 })
     }

@@ -88,8 +88,6 @@ proof fn converted_are_masks<width>(
         before[2 * width * seed + width - 1]
       },
     )
-  } by {
-    cases word
   }
 
   prove every word in 0..width {
