@@ -1,5 +1,4 @@
 // Tries each planting under each plan, and recommends one.
-import arrays
 import ./crop { Crop }
 import ./ledger { Totals, is_grown_as, is_on_target }
 import ./plan { Count, Plan }
@@ -142,9 +141,11 @@ pub fn compare(study: Study, sampling: Sampling) -> List<Finding> {
     }
 
     recommended = recommend(outcomes, sampling.trials, study.target.trials)
-    shortfalls = arrays.map(Recheck.all, recheck => {
-      find_shortfall(recheck, study, plan, outcomes, recommended, sampling.trials)
-    })
+    var shortfalls: PerRecheck<Shortfall?> = [none; recheck_count]
+    for recheck in Recheck.all {
+      shortfalls[Int(recheck)] =
+        find_shortfall(recheck, study, plan, outcomes, recommended, sampling.trials)
+    }
 
     findings.push(Finding { selfing, plan, outcomes, recommended, shortfalls })
   }

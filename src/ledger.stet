@@ -1,5 +1,4 @@
 // Adds up the censuses of one planting under one practice, over many trials.
-import arrays
 import ./census { Census, Checklist, Holdings, Losses }
 import ./crop { Crop }
 import ./genes { has }
@@ -154,9 +153,11 @@ pub fn Ledger.new(study: Study, years: [Count], practice: Practice) -> Ledger {
     lost_by_group: List.filled(study.groups.size, 0),
   }
 
-  recheck_years = arrays.map(Recheck.all, recheck => recheck.year(study, practice.plan))
+  var recheck_years: PerRecheck<Count?> = [none; recheck_count]
   var rechecks_from: Count = plan.max_count
-  for due in recheck_years {
+  for recheck in Recheck.all {
+    due = recheck.year(study, practice.plan)
+    recheck_years[Int(recheck)] = due
     if due is some(year) { rechecks_from = min(rechecks_from, year) }
   }
 
