@@ -154,6 +154,8 @@ They need 200 plants each with no reserve, and 25 with one that's drawn on yearl
         10%  alone with reserve 50% every 10 years renewed every 10 years  40 plants (in year 29, before the last draw, it takes 200)
         10%  alone with reserve 25% every year                             200 plants (the reserve was too old to sow in year 11)
 
+The next section explains the notes in parentheses.
+
 **Storing.** The reserve starts as seed from every garden's plants of year 0, and never runs out. In
 each multiple of the `renewed` interval, after sowing and before counting, seed from that year's
 plants replaces all of it. Without `renewed`, that never happens. With `shelf-life 10`, seed that's
@@ -243,6 +245,7 @@ The first planting is made from the starting frequencies. For a selfing rate s, 
 two identical strings with a chance of s / (2 - s), as in a crop that has always selfed that much.
 
 ## Why it's fast
+studies/heirloom.txt breeds 670 million plants in 60,000 trials, in about a second on four cores.
 studies/library.txt breeds 1.5 billion plants of 200 traits. On four cores that takes about 4.5
 seconds and 11 MB with AVX-512, and about twice as long with only AVX2.
 
@@ -321,9 +324,9 @@ fit in memory.
 - **How two studies compare.** A reserve at 0% changes no grower's figures. Naming a trait changes no
   figure for traits lost or at risk. A recheck of an earlier year agrees with a study that ends then.
 - **Reading a study.** The program reads what your file says, with no setting or `must-keep` line
-  dropped or misread. A good study is accepted, and a line that breaks a rule is refused with the right
-  message, and not just skipped. That includes a `#` before a digit, and a no-break space that may mark
-  thousands. Direction marks are dropped, and names that print alike count as the same.
+  dropped or misread. A good study is accepted, and a line that breaks a rule is refused with the
+  right message, and not just skipped. That includes a `#` before a digit, and a no-break space that
+  may mark thousands. Direction marks are dropped, and names that print alike count as the same.
 - **The rest of the report.** That's the last table's layout, its spelling of a plan or a percentage,
   and everything above it, including the averages, `met` and `missed`, and the `Must keep:` lines.
 
